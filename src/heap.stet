@@ -1,0 +1,81 @@
+// One replica's simulated memory: the bytes that radiation can reach, and checked ways to use them.
+// Whatever those bytes hold, an access either stays inside a block or fails with a Fault.
+import random
+import ./allocator { Allocator, Block, BlockSize, SlotCount, class_count }
+
+// The ways that a replica can lose its vote.
+pub table Fault | description: Str {
+  bad_link      | "followed a corrupted offset"
+  overrun       | "ran off the end of a block"
+  out_of_memory | "ran out of memory"
+  watchdog      | "hung until the watchdog fired"
+}
+
+pub const word_bytes = 4
+pub const link_bytes = 8
+
+// What a link holds in place of an offset at the end of a list. It isn't 0, so that a wiped link is
+// caught, and doesn't just cut the list short.
+const no_block: u32 = 0xffff_ffff
+
+pub type Heap { pub readonly bytes: List<u8>, allocator: Allocator }
+
+pub fn Heap.new(slot_counts: [SlotCount; class_count], layout: random.Rng) -> Heap {
+  allocator = Allocator.new(slot_counts, layout)
+  Heap { bytes: List.filled(allocator.extent(), u8(0)), allocator }
+}
+
+// The block is zeroed, since what its slot last held depends on the layout.
+pub inline fn Heap.allocate(edit self, size: BlockSize) -> Block {
+  block = @allocator.allocate(size) else fail Fault.out_of_memory
+  @bytes[block.offset..Int(block.offset) + size].fill(0)
+  block
+}
+
+pub inline fn Heap.free(edit self, block: Block) {
+  if not @allocator.free(block.offset) { fail Fault.bad_link }
+}
+
+pub inline fn Heap.load(self, block: Block, at: Size) -> u32 {
+  @bytes.load_le32(address(block, at, word_bytes))
+}
+
+pub inline fn Heap.store(edit self, block: Block, at: Size, word: u32) {
+  @bytes.store_le32(address(block, at, word_bytes), word)
+}
+
+// Follows the link that's stored in a block. Returns none at the end of a list.
+pub inline fn Heap.load_link(self, block: Block, at: Size) -> Block? {
+  offset = unseal(@bytes.load_le64(address(block, at, link_bytes))) else fail Fault.bad_link
+  if offset == no_block { return none }
+  target = @allocator.block_at(offset) else fail Fault.bad_link
+  target
+}
+
+pub inline fn Heap.store_link(edit self, block: Block, at: Size, target: Block?) {
+  @bytes.store_le64(address(block, at, link_bytes), seal(target?.offset else no_block))
+}
+
+// Replaces a byte, whether or not it's in a block. This is how radiation gets in.
+pub fn Heap.corrupt(edit self, at: Size, byte: u8) {
+  require at < @bytes.size
+
+  @bytes[at] = byte
+}
+
+inline fn address(block: Block, at: Size, width: Size) -> Size {
+  if at + width > block.size { fail Fault.overrun }
+  Int(block.offset) + at
+}
+
+// A link is an offset with a hash of itself above it. Without the hash, a corrupted offset could
+// land on another live block and be followed unnoticed.
+inline fn seal(offset: u32) -> u64 {
+  hash = (offset *% 0x9e37_79b1) ^ 0x5bd1_e995
+  (u64(hash) << 32) | u64(offset)
+}
+
+inline fn unseal(link: u64) -> u32? {
+  offset = u32.wrap(link)
+  if link == seal(offset) { offset } else { none }
+}
