@@ -1,0 +1,121 @@
+import ./sensors { Turn }
+
+// The plain version has no heap. It works a cycle's output out from all the earlier readings.
+fn plain_output(earlier: [Readings]) -> Output {
+  bearings = earlier.last_items(8).flat_map(readings => readings.sightings.map(b => Int(b)))
+  var heading = 0, checksum: u32 = 0
+  for cycle, readings in earlier {
+    for turn in readings.turns {
+      if cycle + turn.delay <= earlier.size { heading += turn.rate * turn.ticks }
+    }
+  }
+
+  if earlier.size >= 4 {
+    for packet in earlier[earlier.size - 4].packets.reversed() {
+      for sample in packet { checksum = u32.wrap(Int(checksum) * 31 + sample) }
+    }
+  }
+
+  Output {
+    fix: if bearings.is_empty() { none } else { u32(bearings.sum() / bearings.size) },
+    heading: u32.wrap(heading),
+    checksum,
+  }
+}
+
+fn expect_plain_outputs(slack: Slack, layout: u64, flight: [Readings]) {
+  var computer = Computer.boot(slack, random.new(layout))
+  for cycle, readings in flight {
+    expect computer.run_cycle(readings) == plain_output(flight[..cycle])
+  }
+}
+
+// A packet is drawn as its first five samples and the rest, so that it's always long enough.
+data DrawnReadings { sightings: List<u16>, turns: List<Turn>, packets: List<([u32; 5], List<u32>)> }
+
+test "any layout gives the plain version's outputs, for any readings" (
+  layout: u64,
+  drawn: List<DrawnReadings>,
+) {
+  flight = drawn.map(cycle => Readings {
+    sightings: cycle.sightings.first_items(20),
+    turns: cycle.turns.first_items(3),
+    packets: cycle.packets.first_items(8).map(((first, rest)) => packet_of(first, rest)),
+  })
+
+  expect_plain_outputs(1, layout, flight)
+}
+
+fn packet_of(first: [u32], rest: [u32]) -> sensors.Packet {
+  var samples = copy first
+  samples.extend(rest.first_items(23))
+  samples
+}
+
+test "any layout gives the plain version's outputs, for the sensors' readings" (
+  layout: u64,
+  seed: u64,
+  is_roomy: Bool,
+) {
+  var rng = random.new(seed)
+  flight = List.filled_by(24, _ => sensors.read(edit rng))
+  expect_plain_outputs(if is_roomy { 8 } else { 1 }, layout, flight)
+}
+
+// Every list is as long as it can be, and all of the turns come due in the same cycle.
+test "the busiest flight fits the tightest heap, and doesn't trip the watchdog" {
+  sample_count = each(5, 12, 13, 28)
+  flight = List.filled_by(40, cycle => Readings {
+    sightings: List.filled(20, u16(0xffff)),
+    turns: List.filled(3, Turn { delay: 16 - cycle % 16, rate: -16, ticks: 32 }),
+    packets: List.filled(8, List.filled(sample_count, u32(7))),
+  })
+
+  expect_plain_outputs(1, 1, flight)
+}
+
+const one_of_each = Readings {
+  sightings: [100],
+  turns: [Turn { delay: 1, rate: 2, ticks: 5 }],
+  packets: [[1, 2, 3, 4, 5]],
+}
+
+// Returns a computer with one item in each list, and the item from the list at list_at.
+fn computer_and_item(list_at: Size) -> (Computer, Block) {
+  var computer = Computer.boot(1, random.new(1))
+  _ = computer.run_cycle(one_of_each)
+  item = computer.heap.load_link(computer.control, list_at) else panic("it was just recorded")
+  (computer, item)
+}
+
+test "a corrupted offset is a fault" {
+  var (computer, item) = computer_and_item(each(sightings_at, turns_at, packets_at))
+  computer.heap.store(item, next_at, item.offset)
+  expect computer.run_cycle(Readings {}) fails :bad_link
+}
+
+test "a list that has become a ring trips the watchdog" {
+  var (computer, sighting) = computer_and_item(sightings_at)
+  computer.heap.store_link(sighting, next_at, sighting)
+  computer.heap.store(sighting, delay_at, 1 << 31)
+  expect computer.run_cycle(Readings {}) fails :watchdog
+}
+
+test "a turn that can never reach its goal trips the watchdog" {
+  var (computer, turn) = computer_and_item(turns_at)
+  computer.heap.store(turn, angle_at, 11)
+  expect computer.run_cycle(Readings {}) fails :watchdog
+}
+
+test "a corrupted sample count is a fault" {
+  var (computer, packet) = computer_and_item(packets_at)
+  computer.heap.store(packet, sample_count_at, each(u32(6), u32(0xffff_ffff)))
+  computer.heap.store(packet, delay_at, 1)
+  expect computer.run_cycle(Readings {}) fails :overrun
+}
+
+test "a corrupted bearing gives a wrong fix, with no fault" {
+  var (computer, sighting) = computer_and_item(sightings_at)
+  computer.heap.store(sighting, bearing_at, 164)
+  expect computer.run_cycle(Readings {}) == Output { fix: 164, heading: 10, checksum: 0 }
+}

@@ -1,0 +1,46 @@
+// What the probe's instruments deliver in one control cycle. Readings live outside the simulated
+// heaps, so every replica gets the same ones.
+import random
+
+pub const max_sightings = 20
+pub const max_turns = 3
+pub const max_packets = 8
+pub const max_turn_delay = 16
+pub const max_turn_ticks = 32
+
+// A turn starts after some cycles, and moves the heading by its rate on each of its ticks.
+pub data Turn { delay: TurnDelay, rate: TurnRate, ticks: TurnTicks }
+
+type TurnDelay = Int where 1 <= it <= max_turn_delay
+type TurnRate = Int where -16 <= it <= 16
+type TurnTicks = Int where 0 <= it <= max_turn_ticks
+
+// The science camera's samples.
+pub type Packet = List<u32> where 5 <= it.size <= 28
+
+pub data Readings {
+  // The star tracker's bearings.
+  sightings: List<u16> = [],
+  turns: List<Turn> = [],
+  packets: List<Packet> = [],
+} where sightings.size <= max_sightings, turns.size <= max_turns, packets.size <= max_packets
+
+pub fn read(edit rng: random.Rng) -> Readings {
+  Readings {
+    sightings: List.filled_by(rng.between(12, max_sightings), _ => u16.wrap(rng.next())),
+    turns: List.filled_by(rng.between(1, max_turns), _ => random_turn(edit rng)),
+    packets: List.filled_by(rng.between(4, max_packets), _ => random_packet(edit rng)),
+  }
+}
+
+fn random_turn(edit rng: random.Rng) -> Turn {
+  Turn {
+    delay: rng.between(1, max_turn_delay),
+    rate: rng.between(-16, 16),
+    ticks: rng.between(1, max_turn_ticks),
+  }
+}
+
+fn random_packet(edit rng: random.Rng) -> Packet {
+  List.filled_by(rng.between(5, 28), _ => u32.wrap(rng.next()))
+}
