@@ -1,0 +1,76 @@
+// Bursts of radiation: when they come, where they land and what they do. None of that depends on
+// what's in a heap, so one burst can be applied to any number of them.
+import random
+import ./heap { Heap }
+
+pub type Shape =
+  | upset   // one flipped bit
+  | streak  // the same bit flipped in 2 to 8 bytes, 64 bytes apart
+  | splash  // 8 to 48 bytes in a row scrambled
+  | wipe    // 32 to 256 bytes in a row zeroed
+
+// A streak runs down a column of a memory chip that has rows of this size.
+const row_bytes = 64
+
+pub type Damage = flip(u8) | zero
+pub data Hit { at: Size, damage: Damage }
+pub data Burst { hits: List<Hit> }
+
+pub fn Burst.strike(self, edit memory: Heap) {
+  for hit in @hits {
+    memory.corrupt(hit.at, match hit.damage {
+      :flip(bits) => memory.bytes[hit.at] ^ bits
+      :zero => 0
+    })
+  }
+}
+
+// One mission's radiation. Its bursts all have the same shape.
+pub type Storm { pub readonly shape: Shape, bursts_left: u32, rng: random.Rng }
+
+// With no shape, it picks one. It draws one either way, so that naming the shape that it would have
+// picked gives the same storm.
+pub fn Storm.new(shape: Shape?, bursts: u32, take rng: random.Rng) -> Storm {
+  drawn = Shape.all[rng.below(Shape.all.size)]
+  Storm { shape: shape else drawn, bursts_left: bursts, rng }
+}
+
+// Returns the next burst that comes before the current cycle, or none when it's time to run that
+// cycle. This shuffles the bursts in among the cycles as it goes, so a burst is as likely to come
+// before one cycle as another, and all have come before the last.
+pub fn Storm.next_burst(edit self, later_cycles: u32, heap_bytes: Size) -> Burst? {
+  require heap_bytes > 0
+
+  if @bursts_left == 0 or @rng.below(Int(@bursts_left) + later_cycles) >= @bursts_left {
+    return none
+  }
+
+  @bursts_left -= 1
+  random_burst(@shape, heap_bytes, edit @rng)
+}
+
+// A burst wraps around the end of the heap, so that the bytes at its edges are hit as often as the
+// rest.
+fn random_burst(shape: Shape, heap_bytes: Size, edit rng: random.Rng) -> Burst {
+  require heap_bytes > 0
+
+  start = rng.below(heap_bytes)
+  bit = u8(1) << rng.below(8)
+  (count, stride) = match shape {
+    :upset => (1, 1)
+    :streak => (rng.between(2, 8), row_bytes)
+    :splash => (rng.between(8, 48), 1)
+    :wipe => (rng.between(32, 256), 1)
+  }
+
+  hits = List.filled_by(count, index => Hit {
+    at: (start + index * stride) % heap_bytes,
+    damage: match shape {
+      :upset | :streak => :flip(bit)
+      :splash => :flip(u8(rng.between(1, 255)))
+      :wipe => :zero
+    },
+  })
+
+  Burst { hits }
+}
