@@ -1,0 +1,43 @@
+// Three replicas that fly side by side. Each owns its heap, and nothing passes between them.
+import arrays
+import random
+import ./flight { Computer, Output, Slack }
+import ./heap { Fault }
+import ./radiation { Burst }
+import ./sensors { Readings }
+import ./vote { Ballots }
+
+// A replica that has had a fault stays stopped for the rest of the mission.
+pub type Replica { pub readonly computer: Computer, pub readonly fault: Fault? = none }
+
+fn Replica.run_cycle(edit self, readings: Readings) -> Output? {
+  if @fault is not none { return none }
+  output = @computer.run_cycle(readings) catch fault {
+    @fault = fault
+    return none
+  }
+
+  output
+}
+
+pub type Trio { pub readonly replicas: [Replica; 3] }
+
+pub fn Trio.boot(slack: Slack, layouts: [random.Rng; 3]) -> Trio {
+  Trio {
+    replicas: arrays.map(layouts, layout => Replica { computer: Computer.boot(slack, layout) }),
+  }
+}
+
+pub fn Trio.strike(edit self, burst: Burst) {
+  for edit replica in @replicas { burst.strike(edit replica.computer.heap) }
+}
+
+pub fn Trio.run_cycle(edit self, readings: Readings) -> Ballots {
+  [
+    @replicas[0].run_cycle(readings),
+    @replicas[1].run_cycle(readings),
+    @replicas[2].run_cycle(readings),
+  ]
+}
+
+pub fn Trio.faults(self) -> [Fault?; 3] { arrays.map(@replicas, replica => replica.fault) }

@@ -1,0 +1,60 @@
+import arrays
+import ./radiation { Hit, Shape, Storm }
+
+fn boot(slack: Slack, seeds: [u64; 3]) -> Trio {
+  Trio.boot(slack, arrays.map(seeds, seed => random.new(seed)))
+}
+
+test "with radiation off, any three layouts give identical outputs" (
+  layouts: [u64; 3],
+  seed: u64,
+  is_roomy: Bool,
+) {
+  var trio = boot(if is_roomy { 8 } else { 1 }, layouts), rng = random.new(seed)
+  for _ in 0..30 {
+    [a, b, c] = trio.run_cycle(sensors.read(edit rng))
+    expect a is not none and a == b and b == c
+  }
+}
+
+test "a burst does the same to the same addresses in all three heaps" {
+  var trio = boot(1, [1, 2, 3])
+  before = trio.replicas.map(replica => replica.computer.heap.bytes)
+  trio.strike(Burst {
+    hits: [Hit { at: 7, damage: :flip(0x10) }, Hit { at: 2600, damage: :flip(3) }],
+  })
+
+  for index, replica in trio.replicas {
+    var expected = copy before[index]
+    expected[7] ^= 0x10
+    expected[2600] ^= 3
+    expect replica.computer.heap.bytes == expected
+  }
+}
+
+test "however badly one replica is hit, the others go on as if it hadn't been" (
+  seed: u64,
+  shape: Shape,
+) {
+  victim = Int(seed % 3)
+  var trio = boot(1, [1, 2, 3]), unharmed = boot(1, [1, 2, 3]), rng = random.new(seed)
+  var storm = Storm.new(shape, 60, random.stream(seed, 1))
+  for later_cycles in reverse 0..30 {
+    edit memory = trio.replicas[victim].computer.heap
+    while storm.next_burst(u32(later_cycles), memory.bytes.size) is some(burst) {
+      burst.strike(edit memory)
+    }
+
+    had_stopped = trio.faults()[victim] is not none
+    readings = sensors.read(edit rng)
+    ballots = trio.run_cycle(readings)
+    expected = unharmed.run_cycle(readings)
+    expect (ballots[victim] is none) == (trio.faults()[victim] is not none)
+    if had_stopped { expect ballots[victim] is none }
+    for other in [(victim + 1) % 3, (victim + 2) % 3] {
+      expect ballots[other] == expected[other]
+      expect trio.replicas[other].computer.heap.bytes
+        == unharmed.replicas[other].computer.heap.bytes
+    }
+  }
+}
