@@ -64,6 +64,13 @@ fn Pool.new(class: SizeClass, start: u32, count: SlotCount) -> Pool {
 // Every block lies below this offset.
 pub fn Allocator.extent(self) -> Size { @sizes.size * granule }
 
+// Returns the extent that an allocator with these slots would have.
+pub fn extent_for(slot_counts: [SlotCount; class_count]) -> Size {
+  var bytes = 0
+  for class in 0..class_count { bytes += slot_counts[class] * slot_bytes(class) }
+  bytes
+}
+
 // Returns the live block that starts at this offset, if there is one.
 pub inline fn Allocator.block_at(self, offset: u32) -> Block? {
   if offset % granule != 0 { return none }

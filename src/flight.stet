@@ -4,7 +4,7 @@
 // Between cycles, all that it knows is in its heap: a control block, and three linked lists that
 // hang from it. It trusts what it reads there, as a real program would.
 import random
-import ./allocator { Block, BlockSize }
+import ./allocator { Block, BlockSize, SlotCount, class_count }
 import ./heap { Fault, Heap, word_bytes }
 import ./sensors { Readings, max_packets, max_sightings, max_turn_delay, max_turn_ticks, max_turns }
 
@@ -52,11 +52,15 @@ const samples_at = 16
 // The control block's own place is kept in a register, which radiation doesn't reach.
 pub type Computer { pub heap: Heap, control: Block }
 
+// The control block is in the turns' size class, and any packet may be in either of the last two.
+fn slot_counts(slack: Slack) -> [SlotCount; class_count] {
+  [slack * peak_sightings, slack * (peak_turns + 1), slack * peak_packets, slack * peak_packets]
+}
+
+pub fn heap_bytes(slack: Slack) -> Size { allocator.extent_for(slot_counts(slack)) }
+
 pub fn Computer.boot(slack: Slack, layout: random.Rng) -> Computer {
-  // The control block is in the turns' size class, and any packet may be in either of the last two.
-  peaks = [peak_sightings, peak_turns + 1, peak_packets, peak_packets]
-  var memory =
-    Heap.new([slack * peaks[0], slack * peaks[1], slack * peaks[2], slack * peaks[3]], layout)
+  var memory = Heap.new(slot_counts(slack), layout)
   control = new_control_block(edit memory) catch _ { panic("an empty heap has room for it") }
   Computer { heap: memory, control }
 }

@@ -119,3 +119,8 @@ test "a corrupted bearing gives a wrong fix, with no fault" {
   computer.heap.store(sighting, bearing_at, 164)
   expect computer.run_cycle(Readings {}) == Output { fix: 164, heading: 10, checksum: 0 }
 }
+
+test "heap_bytes is the size of a booted computer's heap" {
+  slack = each(1, 8, 1000)
+  expect Computer.boot(slack, random.new(1)).heap.bytes.size == heap_bytes(slack)
+}

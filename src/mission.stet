@@ -1,0 +1,83 @@
+// One mission, flown by a scattered trio and a matching trio at once. Everything about it follows
+// from its seed and its settings.
+import random
+import ./flight { Computer, Output, Slack }
+import ./heap { Fault }
+import ./radiation { Burst, Shape, Storm }
+import ./sensors
+import ./trio { Trio }
+import ./vote { Ballots, Verdict, Votes }
+
+pub type Cycles = u32 where it >= 1, "must be at least 1"
+
+pub data Settings { cycles: Cycles, bursts: u32, slack: Slack, shape: Shape? }
+
+// Each use of chance has its own stream of the seed, so that changing one setting doesn't change
+// what the others draw.
+type Stream = sensors | storm | layout_a | layout_b | layout_c | reference_layout
+
+fn generator(seed: u64, stream: Stream) -> random.Rng { random.stream(seed, Int(stream)) }
+
+// One trio's vote in one cycle.
+pub data Poll { ballots: Ballots, faults: [Fault?; 3], verdict: Verdict }
+
+// Cycles count from 1, and a burst comes just before the cycle that it names.
+pub data Strike { cycle: Int, burst: Burst }
+pub data Round { cycle: Int, right: Output, scattered: Poll, matching: Poll }
+pub type Event = strike(Strike) | round(Round)
+
+// How one trio did over the whole mission.
+pub data Score { votes: Votes = Votes {}, faults: [Fault?; 3] = [none; 3] }
+
+pub data Outcome { shape: Shape, scattered: Score = Score {}, matching: Score = Score {} }
+
+// Flies a mission, and passes each event to observe as it happens.
+pub fn fly<E>(seed: u64, settings: Settings, observe: fn(Event) fails E) -> Outcome fails E {
+  a = generator(seed, :layout_a)
+  b = generator(seed, :layout_b)
+  c = generator(seed, :layout_c)
+
+  // The matching trio's layout is just as roomy and as random, but all three replicas share it.
+  var scattered = Trio.boot(settings.slack, [a, b, c])
+  var matching = Trio.boot(settings.slack, [a, a, a])
+
+  // The right answers come from a computer that radiation never reaches.
+  var reference = Computer.boot(1, generator(seed, :reference_layout))
+
+  var instruments = generator(seed, :sensors)
+  var storm = Storm.new(settings.shape, settings.bursts, generator(seed, :storm))
+  var outcome = Outcome { shape: storm.shape }
+  heap_bytes = flight.heap_bytes(settings.slack)
+  for cycle in 1..=Int(settings.cycles) {
+    while storm.next_burst(u32(settings.cycles - cycle), heap_bytes) is some(burst) {
+      scattered.strike(burst)
+      matching.strike(burst)
+      observe(:strike(Strike { cycle, burst }))
+    }
+
+    readings = sensors.read(edit instruments)
+    right = reference.run_cycle(readings) catch _ { panic("only radiation can cause a fault") }
+    round = Round {
+      cycle,
+      right,
+      scattered: poll(edit scattered, readings, right),
+      matching: poll(edit matching, readings, right),
+    }
+
+    outcome.scattered.count(round.scattered)
+    outcome.matching.count(round.matching)
+    observe(:round(round))
+  }
+
+  outcome
+}
+
+fn poll(edit voters: Trio, readings: sensors.Readings, right: Output) -> Poll {
+  ballots = voters.run_cycle(readings)
+  Poll { ballots, faults: voters.faults(), verdict: vote.judge(ballots, right) }
+}
+
+fn Score.count(edit self, latest: Poll) {
+  @votes.count(latest.verdict)
+  @faults = latest.faults
+}

@@ -1,0 +1,76 @@
+const stormy = Settings { cycles: 30, bursts: 4, slack: 2, shape: none }
+
+fn record(seed: u64, settings: Settings) -> (Outcome, List<Event>) {
+  var events = List<Event>()
+  outcome = fly(seed, settings, event => events.push(event))
+  (outcome, events)
+}
+
+fn rounds(events: [Event]) -> List<Round> {
+  events.filter_map(event => if event is :round(round) { round } else { none })
+}
+
+test "with radiation off, every replica gives the right answer in every cycle" (seed: u64) {
+  (outcome, events) = record(seed, Settings { ..stormy, bursts: 0 })
+  expect outcome.scattered == Score { votes: Votes { correct: 30 } }
+  expect outcome.matching == outcome.scattered
+  for round in rounds(events) {
+    expect round.scattered.ballots.all(ballot => ballot == round.right)
+    expect round.matching.ballots.all(ballot => ballot == round.right)
+  }
+}
+
+test "a mission replays exactly from its seed" (seed: u64) {
+  expect record(seed, stormy) == record(seed, stormy)
+  expect record(seed, stormy) != record(seed +% 1, stormy)
+}
+
+test "every burst strikes, and every cycle's vote is counted once" (seed: u64) {
+  (outcome, events) = record(seed, stormy)
+  polled = rounds(events)
+  expect events.count(event => event is :strike(_)) == 4
+  expect polled.map(round => round.cycle) == List.filled_by(30, index => index + 1)
+  expect outcome.scattered == plain_score(polled.map(round => round.scattered))
+  expect outcome.matching == plain_score(polled.map(round => round.matching))
+}
+
+fn plain_score(polls: [Poll]) -> Score {
+  votes = Votes {
+    correct: polls.count(one => one.verdict is :correct),
+    deadlocked: polls.count(one => one.verdict is :deadlocked),
+    wrong: polls.count(one => one.verdict is :wrong),
+  }
+
+  Score { votes, faults: polls[polls.size - 1].faults }
+}
+
+// Replica A has the same layout in both trios, so any difference in its readings or its bursts
+// would show here.
+test "the matching replicas all share the fate of scattered replica A" (seed: u64) {
+  for round in rounds(record(seed, stormy).1) {
+    expect round.matching.ballots == [round.scattered.ballots[0]; 3]
+    expect round.matching.faults == [round.scattered.faults[0]; 3]
+  }
+}
+
+test "the right answers don't depend on the radiation or the slack" (seed: u64) {
+  calm = rounds(record(seed, Settings { ..stormy, bursts: 0, slack: 5 }).1)
+  expect rounds(record(seed, stormy).1).map(round => round.right) == calm.map(round => round.right)
+}
+
+test "each scattered replica is sometimes the only one that's stopped" {
+  var lone_losses = [0; 3]
+  for seed in 0..600 {
+    faults = fly(u64(seed), stormy, _ => {}).scattered.faults
+    if faults.count(fault => fault is not none) != 1 { continue }
+    for index, fault in faults { lone_losses[index] += Int(fault is not none) }
+  }
+
+  expect lone_losses.all(count => count >= 20)
+}
+
+test "the simulator outlasts a storm that wrecks every heap" (seed: u64, shape: Shape) {
+  outcome = fly(seed, Settings { cycles: 20, bursts: 200, slack: 1, shape }, _ => {})
+  expect outcome.shape == shape
+  expect outcome.scattered.votes.total() == 20 and outcome.matching.votes.total() == 20
+}
