@@ -1,0 +1,101 @@
+// Many missions, flown on all cores, and their totals.
+import parallel
+import ./heap { Fault }
+import ./mission { Outcome, Score, Settings }
+import ./radiation { Shape }
+import ./vote { Votes }
+
+pub type Missions = u32 where it >= 1, "must be at least 1"
+
+// The missions have consecutive seeds, so any of them can be named and replayed.
+pub data Plan { first_seed: u64, missions: Missions, settings: Settings }
+  where first_seed <= u64.max_value() - (missions - 1)
+
+// How one kind of layout did.
+pub data LayoutTotals {
+  by_shape: [Votes; 4] = [Votes {}; 4],
+  replicas_lost: [Int; 4] = [0; 4],  // by Fault
+  flawless_missions: Int = 0,
+  missions_with_wrong_win: Int = 0,
+}
+
+pub fn LayoutTotals.votes(self) -> Votes {
+  var all = Votes {}
+  for votes in @by_shape { all.add(votes) }
+  all
+}
+
+// The missions of some kind: how many there were, and the first one's seed.
+pub data Cases { count: Int = 0, first_seed: u64? = none }
+
+pub data Totals {
+  scattered: LayoutTotals = LayoutTotals {},
+  matching: LayoutTotals = LayoutTotals {},
+
+  // The missions in which the scattered trio had more correct votes than the matching one, and
+  // fewer.
+  helped: Cases = Cases {},
+  hurt: Cases = Cases {},
+
+  // The missions in which a wrong answer won in the scattered trio.
+  fooled: Cases = Cases {},
+}
+
+// This many parts keep every core busy to the end.
+const parts = 256
+
+pub fn fly(plan: Plan) -> Totals {
+  parallel.fold(
+    plan.missions,
+    parts,
+    Totals {},
+    (edit totals, index) => {
+      seed = plan.first_seed + u64(index)
+      totals.count(seed, mission.fly(seed, plan.settings, _ => {}))
+    },
+    (edit totals, take later) => totals.add(later),
+  )
+}
+
+fn Totals.count(edit self, seed: u64, outcome: Outcome) {
+  @scattered.count(outcome.shape, outcome.scattered)
+  @matching.count(outcome.shape, outcome.matching)
+
+  this_mission = Cases { count: 1, first_seed: seed }
+  gain = outcome.scattered.votes.correct - outcome.matching.votes.correct
+  if gain > 0 { @helped.add(this_mission) }
+  if gain < 0 { @hurt.add(this_mission) }
+  if outcome.scattered.votes.wrong > 0 { @fooled.add(this_mission) }
+}
+
+fn Totals.add(edit self, later: Totals) {
+  @scattered.add(later.scattered)
+  @matching.add(later.matching)
+  @helped.add(later.helped)
+  @hurt.add(later.hurt)
+  @fooled.add(later.fooled)
+}
+
+fn LayoutTotals.count(edit self, shape: Shape, score: Score) {
+  @by_shape[Int(shape)].add(score.votes)
+  @flawless_missions += Int(score.votes.failed() == 0)
+  @missions_with_wrong_win += Int(score.votes.wrong > 0)
+  for stopped in score.faults {
+    if stopped is some(fault) { @replicas_lost[Int(fault)] += 1 }
+  }
+}
+
+fn LayoutTotals.add(edit self, other: LayoutTotals) {
+  for shape in Shape.all { @by_shape[Int(shape)].add(other.by_shape[Int(shape)]) }
+  for fault in Fault.all {
+    @replicas_lost[Int(fault)] += other.replicas_lost[Int(fault)]
+  }
+
+  @flawless_missions += other.flawless_missions
+  @missions_with_wrong_win += other.missions_with_wrong_win
+}
+
+fn Cases.add(edit self, later: Cases) {
+  @count += later.count
+  @first_seed = @first_seed else later.first_seed
+}
