@@ -1,0 +1,41 @@
+// These tests run the real main on a simulated machine.
+import server/scenarios { CommandResult, run_command }
+
+fn with_tool(scene: fn()) { scenarios.run(main, autostart: false, scene) }
+
+test "with radiation off, every vote is correct" with scenarios {
+  with_tool(() => {
+    run = run_command("fly --missions 5 --cycles 20 --bursts 0")
+    expect run.exit_code == 0 and run.stderr == ""
+    expect run.stdout.contains("none    scattered      100           0          0   0.00%\n")
+    expect run.stdout.contains("        matching       100           0          0   0.00%\n")
+    expect run.stdout.ends_with("\nEvery vote was correct.\n")
+  })
+}
+
+test "every option reaches the campaign" with scenarios {
+  settings = Settings { cycles: 25, bursts: 5, slack: 3, shape: :streak }
+  plan = Plan { first_seed: 70, missions: 12, settings }
+  with_tool(() => {
+    expect run_command(
+      "fly --first-seed 70 --missions 12 --cycles 25 --bursts 5 --slack 3 --shape streak"
+    ) == CommandResult { stdout: report.text(plan, campaign.fly(plan)) }
+  })
+}
+
+test "an option that's out of range is refused" with scenarios {
+  with_tool(() => {
+    for options in [
+      "--missions 0",
+      "--cycles 0",
+      "--slack 0",
+      "--slack 1001",
+      "--bursts -1",
+      "--shape comet",
+      "--first-seed 18446744073709551615 --missions 2",
+    ] {
+      run = run_command("fly {options}")
+      expect run.exit_code == 2 and run.stdout == "" and run.stderr.starts_with("heaps: ")
+    }
+  })
+}
