@@ -78,6 +78,20 @@ pub inline fn Allocator.block_at(self, offset: u32) -> Block? {
   Block { offset, size: try BlockSize.of(size) }
 }
 
+// Whether any live block has this byte.
+pub fn Allocator.is_in_use(self, at: Size) -> Bool {
+  last_start = at - at % granule
+  for start in max(last_start + granule - max_block_bytes, 0)..=last_start by granule {
+    if u32.of(start) is some(offset)
+        and @block_at(offset) is some(block)
+        and at < start + block.size {
+      return true
+    }
+  }
+
+  false
+}
+
 // Picks any vacant slot of the right class, each as likely as the others. Returns none if they're
 // all taken.
 pub inline fn Allocator.allocate(edit self, size: BlockSize) -> Block? {

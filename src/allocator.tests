@@ -32,6 +32,10 @@ test "it agrees with a plain list of blocks, none of which overlap" (seed: u64, 
   found =
     List.filled_by(allocator.extent() + 32, x => u32(x)).filter_map(at => allocator.block_at(at))
   expect found == live.sorted_by(block => block.offset)
+  for at in 0..allocator.extent() + 32 {
+    expect allocator.is_in_use(at)
+      == live.any(block => block.offset <= at < block.offset + block.size)
+  }
 }
 
 test "a pool hands out every slot once, and is then full" {

@@ -56,6 +56,8 @@ pub inline fn Heap.store_link(edit self, block: Block, at: Size, target: Block?)
   @bytes.store_le64(address(block, at, link_bytes), seal(target?.offset else no_block))
 }
 
+pub fn Heap.is_in_use(self, at: Size) -> Bool { @allocator.is_in_use(at) }
+
 // Replaces a byte, whether or not it's in a block. This is how radiation gets in.
 pub fn Heap.corrupt(edit self, at: Size, byte: u8) {
   require at < @bytes.size

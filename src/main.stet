@@ -4,6 +4,7 @@ import ./campaign { Missions, Plan }
 import ./flight { Slack }
 import ./mission { Cycles, Settings }
 import ./radiation { Shape }
+import ./replay
 import ./report
 
 // Measures how much random heap placement helps three voting replicas under radiation.
@@ -16,7 +17,8 @@ data Options {
 }
 
 type Command =
-  | fly(Fly)  // fly many missions, and report on their votes
+  | fly(Fly)           // fly many missions, and report on their votes
+  | replay(seed: u64)  // fly one mission again, and show what happened in it
 
 data Fly {
   missions: Missions = 3000,  // how many to fly
@@ -40,6 +42,7 @@ fn main() -> u8 {
       plan = Plan { first_seed: fly.first_seed, missions: fly.missions, settings }
       Console.print(report.text(plan, campaign.fly(plan)).trim_end())
     }
+    :replay(seed) => replay.narrate(seed, settings, line => Console.print(line))
   }
 
   0

@@ -39,3 +39,20 @@ test "an option that's out of range is refused" with scenarios {
     }
   })
 }
+
+test "the command that a report suggests replays the mission that it means" with scenarios {
+  with_tool(() => {
+    printed = run_command("fly --missions 60 --cycles 25 --bursts 3 --slack 2 --shape wipe").stdout
+    suggested = printed.lines().filter(line => line.starts_with("Scattering hurt:"))
+    command = suggested[0].cut_text("heaps ").1 else panic("the line names a command")
+    expect command.ends_with(" --cycles 25 --bursts 3 --slack 2 --shape wipe")
+
+    replayed = run_command(command)
+    expect replayed.exit_code == 0
+    scores = replayed.stdout.lines().last_items(2).map(line => {
+      line.words().get(1)?.to_int() else panic("the line has a count of correct votes")
+    })
+
+    expect scores[0] < scores[1]
+  })
+}

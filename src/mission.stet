@@ -22,7 +22,7 @@ fn generator(seed: u64, stream: Stream) -> random.Rng { random.stream(seed, Int(
 pub data Poll { ballots: Ballots, faults: [Fault?; 3], verdict: Verdict }
 
 // Cycles count from 1, and a burst comes just before the cycle that it names.
-pub data Strike { cycle: Int, burst: Burst }
+pub data Strike { cycle: Int, shape: Shape, burst: Burst, scattered_exposure: [Int?; 3] }
 pub data Round { cycle: Int, right: Output, scattered: Poll, matching: Poll }
 pub type Event = strike(Strike) | round(Round)
 
@@ -32,7 +32,7 @@ pub data Score { votes: Votes = Votes {}, faults: [Fault?; 3] = [none; 3] }
 pub data Outcome { shape: Shape, scattered: Score = Score {}, matching: Score = Score {} }
 
 // Flies a mission, and passes each event to observe as it happens.
-pub fn fly<E>(seed: u64, settings: Settings, observe: fn(Event) fails E) -> Outcome fails E {
+pub fn fly(seed: u64, settings: Settings, observe: fn(Event)) -> Outcome {
   a = generator(seed, :layout_a)
   b = generator(seed, :layout_b)
   c = generator(seed, :layout_c)
@@ -52,7 +52,8 @@ pub fn fly<E>(seed: u64, settings: Settings, observe: fn(Event) fails E) -> Outc
     while storm.next_burst(u32(settings.cycles - cycle), heap_bytes) is some(burst) {
       scattered.strike(burst)
       matching.strike(burst)
-      observe(:strike(Strike { cycle, burst }))
+      scattered_exposure = scattered.exposure(burst)
+      observe(:strike(Strike { cycle, shape: storm.shape, burst, scattered_exposure }))
     }
 
     readings = sensors.read(edit instruments)

@@ -74,3 +74,15 @@ test "the simulator outlasts a storm that wrecks every heap" (seed: u64, shape: 
   expect outcome.shape == shape
   expect outcome.scattered.votes.total() == 20 and outcome.matching.votes.total() == 20
 }
+
+test "a replica is never wrong or stopped until a burst has hit its live data" (seed: u64) {
+  var was_hit = [false; 3]
+  for event in record(seed, Settings { ..stormy, slack: 8 }).1 {
+    for index in 0..3 {
+      match event {
+        :strike(strike) => if strike.scattered_exposure[index] != 0 { was_hit[index] = true }
+        :round(round) => expect was_hit[index] or round.scattered.ballots[index] == round.right
+      }
+    }
+  }
+}

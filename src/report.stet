@@ -8,9 +8,9 @@ import ./vote { Votes }
 import ./flight
 
 pub fn text(plan: Plan, totals: Totals) -> Text {
-  heading = "{Int(plan.missions).with_noun("mission")}, starting from seed {plan.first_seed}\n"
+  heading = "{Int(plan.missions).with_noun("mission")}, starting from seed {plan.first_seed}"
   sections: List<Text> = [
-    heading + describe(plan.settings),
+    "{heading}\n{describe(plan.settings)}\n",
     votes_table(totals, has_radiation: plan.settings.bursts > 0),
     missions_table(totals),
     findings(totals),
@@ -23,7 +23,7 @@ pub fn describe(settings: Settings) -> Text {
   size = "{flight.heap_bytes(settings.slack).with_noun("byte")} (slack {settings.slack})"
   cycles = Int(settings.cycles).with_noun("cycle")
   bursts = Int(settings.bursts).with_noun("burst")
-  "{cycles} and {bursts} per mission, in heaps of {size}\n"
+  "{cycles} and {bursts} per mission, in heaps of {size}"
 }
 
 fn votes_table(totals: Totals, has_radiation: Bool) -> Text {

@@ -32,6 +32,14 @@ pub fn Trio.strike(edit self, burst: Burst) {
   for edit replica in @replicas { burst.strike(edit replica.computer.heap) }
 }
 
+// For each replica that's still running, how many of the burst's bytes are in its live blocks.
+pub fn Trio.exposure(self, burst: Burst) -> [Int?; 3] {
+  arrays.map(@replicas, replica => {
+    if replica.fault is not none { return none }
+    some(burst.hits.count(hit => replica.computer.heap.is_in_use(hit.at)))
+  })
+}
+
 pub fn Trio.run_cycle(edit self, readings: Readings) -> Ballots {
   [
     @replicas[0].run_cycle(readings),

@@ -1,0 +1,101 @@
+// The story of one mission: its bursts, its faults and its votes.
+import arrays
+import ./flight { Output }
+import ./mission { Round, Settings, Strike }
+import ./report
+import ./vote { Verdict, Votes }
+
+const replica_names: List<Text> = ["A", "B", "C"]
+
+type Status = right | wrong | stopped
+
+// A run of cycles that all went the same way, which takes one row.
+data Stretch { first: Int, last: Int, scene: Scene }
+data Scene { replicas: [Status; 3], scattered: Verdict, matching: Verdict }
+
+// Passes each line to print as soon as it's known, so a long mission needs no more memory.
+pub fn narrate(seed: u64, settings: Settings, print: fn(Str)) {
+  print("Mission {seed}")
+  print(report.describe(settings))
+  print("A, B and C are the scattered replicas. The matching ones all have A's layout.")
+  print("")
+  print(row("Cycles", ["A", "B", "C"], "Scattered", "Matching"))
+
+  var pending: Stretch? = none, has_stopped = [false; 3]
+  outcome = mission.fly(seed, settings, event => match event {
+    :strike(strike) => {
+      flush(edit pending, print)
+      print(strike_line(strike))
+    }
+    :round(round) => {
+      scene = scene_of(round)
+      if pending?.scene != scene { flush(edit pending, print) }
+      for index, stopped_by in round.scattered.faults {
+        if stopped_by is some(fault) and not has_stopped[index] {
+          print("  ! {replica_names[index]} {fault.description}")
+          has_stopped[index] = true
+        }
+      }
+
+      pending = Stretch { first: pending?.first else round.cycle, last: round.cycle, scene }
+    }
+  })
+
+  flush(edit pending, print)
+
+  print("")
+  print("Scattered: {summary(outcome.scattered.votes)}")
+  print("Matching:  {summary(outcome.matching.votes)}")
+}
+
+fn scene_of(round: Round) -> Scene {
+  Scene {
+    replicas: arrays.map(round.scattered.ballots, ballot => status(ballot, round.right)),
+    scattered: round.scattered.verdict,
+    matching: round.matching.verdict,
+  }
+}
+
+fn status(ballot: Output?, right: Output) -> Status {
+  if ballot is none { :stopped } else if ballot == right { :right } else { :wrong }
+}
+
+fn flush(edit pending: Stretch?, print: fn(Str)) {
+  Stretch { first, last, scene } = pending.take() else return
+  cycles = if first == last { "{first}" } else { "{first}-{last}" }
+  print(
+    row(
+      cycles,
+      scene.replicas.map(one => one.name),
+      verdict_text(scene.scattered),
+      verdict_text(scene.matching),
+    )
+  )
+}
+
+table verdict_text(verdict: Verdict) -> Str {
+  :correct    => "correct"
+  :deadlocked => "deadlocked"
+  :wrong      => "WRONG WON"
+}
+
+fn row(cycles: Str, replicas: [Str], scattered: Str, matching: Str) -> Text {
+  statuses = replicas.map(cell => cell.pad_end(7)).join("  ")
+  "{cycles.pad_end(9)}  {statuses}  {scattered.pad_end(10)}  {matching}"
+}
+
+fn strike_line(strike: Strike) -> Text {
+  var struck = List<Text>()
+  for index, exposure in strike.scattered_exposure {
+    if exposure is some(bytes) and bytes > 0 { struck.push("{bytes} in {replica_names[index]}") }
+  }
+
+  hits = strike.burst.hits
+  effect = if struck.is_empty() { "none" } else { struck.join(", ") }
+  "  * {strike.shape.name} of {hits.size.with_noun("byte")} at 0x{hits[0].at.hex(5)}; live bytes hit: {effect}"
+}
+
+fn summary(votes: Votes) -> Text {
+  correct = votes.correct.with_commas()
+  "{correct} correct, {votes.deadlocked.with_commas()} deadlocked, {votes.wrong.with_commas()} wrong"
+}

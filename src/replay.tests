@@ -1,0 +1,52 @@
+fn story(seed: u64, settings: Settings) -> List<Text> {
+  var lines = List<Text>()
+  narrate(seed, settings, line => lines.push(line))
+  lines
+}
+
+// If this changes, then seeds that people have written down no longer name the same missions.
+test "a known mission comes out as it always has" {
+  expect story(13, Settings { cycles: 40, bursts: 4, slack: 2, shape: :upset }).join("\n") == """
+    Mission 13
+    40 cycles and 4 bursts per mission, in heaps of 20,544 bytes (slack 2)
+    A, B and C are the scattered replicas. The matching ones all have A's layout.
+
+    Cycles     A        B        C        Scattered   Matching
+    1          right    right    right    correct     correct
+      * upset of 1 byte at 0x00473; live bytes hit: none
+    2-16       right    right    right    correct     correct
+      * upset of 1 byte at 0x015cf; live bytes hit: 1 in B
+    17         right    right    right    correct     correct
+      ! B hung until the watchdog fired
+    18         right    stopped  right    correct     correct
+      * upset of 1 byte at 0x04c06; live bytes hit: none
+    19-29      right    stopped  right    correct     correct
+      * upset of 1 byte at 0x015ad; live bytes hit: none
+    30-40      right    stopped  right    correct     correct
+
+    Scattered: 40 correct, 0 deadlocked, 0 wrong
+    Matching:  40 correct, 0 deadlocked, 0 wrong
+    """
+}
+
+test "the rows cover every cycle once, and agree with the mission's score" (seed: u64) {
+  settings = Settings { cycles: 30, bursts: 4, slack: 2, shape: none }
+  lines = story(seed, settings)
+  var scattered = Votes {}, matching = Votes {}
+  for line in lines[5..lines.size - 3] {
+    if line.starts_with(" ") { continue }
+    cells = line.replace("WRONG WON", "wrong").words().list()
+    (first, last) = cells[0].cut('-')
+    expect first.to_int() == scattered.total() + 1
+    while scattered.total() != (last else first).to_int() {
+      scattered.count(Verdict.from_name(cells[4]) else panic("not a verdict"))
+      matching.count(Verdict.from_name(cells[5]) else panic("not a verdict"))
+    }
+  }
+
+  outcome = mission.fly(seed, settings, _ => {})
+  expect scattered == outcome.scattered.votes and matching == outcome.matching.votes
+  expect lines.count(line => line.starts_with("  * ")) == 4
+  expect lines.count(line => line.starts_with("  ! "))
+    == outcome.scattered.faults.count(fault => fault is not none)
+}
