@@ -44,6 +44,29 @@ pub type Allocator {
   sizes: List<u8>,
   rng: random.Rng,
 }
+  // The pools lie one after another, and start on granules.
+  claim every class in 0..class_count {
+    @pools[class].start % granule == 0
+      and @pools[class].start <= @pools[class].end <= @sizes.size * granule
+  }
+  claim @pools[0].end <= @pools[1].start
+    and @pools[1].end <= @pools[2].start
+    and @pools[2].end <= @pools[3].start
+
+  // A pool lists only its own slots, none of them live and none of them twice.
+  claim every class in 0..class_count {
+    every offset in @pools[class].vacant {
+      is_slot(@pools[class], class, offset) and @sizes[offset / granule] == 0
+    }
+  }
+  claim every class in 0..class_count { has_no_repeats(@pools[class].vacant) }
+
+  // Every live block is in a slot of its own class.
+  claim every at in 0..@sizes.size {
+    @sizes[at] == 0
+      or (@sizes[at] <= max_block_bytes
+        and is_slot(@pools[class_of(@sizes[at])], class_of(@sizes[at]), at * granule))
+  }
 
 // The counts are of slots of 16, 32, 64 and 128 bytes. The generator decides the layout.
 pub fn Allocator.new(slot_counts: [SlotCount; class_count], rng: random.Rng) -> Allocator {
@@ -73,6 +96,8 @@ pub fn extent_for(slot_counts: [SlotCount; class_count]) -> Size {
 
 // Returns the live block that starts at this offset, if there is one.
 pub inline fn Allocator.block_at(self, offset: u32) -> Block? {
+  claim if result is some(block) { block.offset == offset and offset + block.size <= @extent() }
+
   if offset % granule != 0 { return none }
   size = try @sizes.get(offset / granule)
   Block { offset, size: try BlockSize.of(size) }
@@ -95,6 +120,19 @@ pub fn Allocator.is_in_use(self, at: Size) -> Bool {
 // Picks any vacant slot of the right class, each as likely as the others. Returns none if they're
 // all taken.
 pub inline fn Allocator.allocate(edit self, size: BlockSize) -> Block? {
+  claim (result is none) == (old @pools[class_of(size)].vacant.is_empty())
+  claim @extent() == old @extent()
+  claim if result is some(block) {
+    block.size == size and @block_at(block.offset) == block and block.offset + size <= @extent()
+  }
+
+  // Every block that was live still is, and shares no byte with the new one.
+  claim every offset: u32 {
+    if (old self).block_at(offset) is some(other) {
+      @block_at(offset) == other and (if result is some(block) { are_apart(block, other) })
+    }
+  }
+
   edit vacant = @pools[class_of(size)].vacant
   if vacant.is_empty() { return none }
   offset = vacant.swap_remove(@rng.below(vacant.size))
@@ -104,8 +142,33 @@ pub inline fn Allocator.allocate(edit self, size: BlockSize) -> Block? {
 
 // Returns false, and changes nothing, unless a live block starts at this offset.
 pub inline fn Allocator.free(edit self, offset: u32) -> Bool {
+  claim result == ((old self).block_at(offset) is not none)
+  claim @block_at(offset) is none and @extent() == old @extent()
+  claim every other: u32 {
+    other == offset or @block_at(other) == (old self).block_at(other)
+  }
+
   block = @block_at(offset) else return false
   @sizes[offset / granule] = 0
   @pools[class_of(block.size)].vacant.push(offset)
   true
+}
+
+spec fn are_apart(a: Block, b: Block) -> Bool {
+  a.offset + a.size <= b.offset or b.offset + b.size <= a.offset
+}
+
+spec fn is_slot(pool: Pool, class: SizeClass, offset: Int) -> Bool {
+  pool.start <= offset and offset + slot_bytes(class) <= pool.end and match class {
+    0 => (offset - pool.start) % 16 == 0
+    1 => (offset - pool.start) % 32 == 0
+    2 => (offset - pool.start) % 64 == 0
+    else => (offset - pool.start) % 128 == 0
+  }
+}
+
+spec fn has_no_repeats(offsets: [u32]) -> Bool {
+  every i in 0..offsets.size {
+    every j in 0..i { offsets[i] != offsets[j] }
+  }
 }
