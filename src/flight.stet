@@ -6,6 +6,7 @@
 import random
 import ./allocator { Block, BlockSize, SlotCount, class_count }
 import ./heap { Fault, Heap, word_bytes }
+import ./radiation { Burst }
 import ./sensors { Readings, max_packets, max_sightings, max_turn_delay, max_turn_ticks, max_turns }
 
 // What the replicas vote on. There's no fix until a star has been sighted.
@@ -50,7 +51,8 @@ const sample_count_at = 12
 const samples_at = 16
 
 // The control block's own place is kept in a register, which radiation doesn't reach.
-pub type Computer { pub heap: Heap, control: Block }
+pub type Computer { pub readonly heap: Heap, control: Block }
+  claim @heap.contains(@control)
 
 // The control block is in the turns' size class, and any packet may be in either of the last two.
 fn slot_counts(slack: Slack) -> [SlotCount; class_count] {
@@ -70,6 +72,8 @@ fn new_control_block(edit memory: Heap) -> Block {
   for list_at in [sightings_at, turns_at, packets_at] { memory.store_link(control, list_at, none) }
   control
 }
+
+pub fn Computer.suffer(edit self, burst: Burst) { burst.strike(edit @heap) }
 
 // Runs one control cycle. After a Fault, the heap may be half changed.
 pub fn Computer.run_cycle(edit self, readings: Readings) -> Output {
@@ -116,6 +120,8 @@ fn Computer.steer(edit self, edit watchdog: Watchdog) -> u32 {
 fn slew(from: u32, angle: u32, rate: u32, edit watchdog: Watchdog) -> u32 {
   var heading = from
   while heading != from +% angle {
+    decreases watchdog.steps_left
+
     watchdog.step()
     heading +%= rate
   }
@@ -148,6 +154,10 @@ inline fn Computer.sweep(
   // The link to the current item is at link_at in holder.
   var holder = @control, link_at = list_at, next = @heap.load_link(@control, list_at)
   while next is some(item) {
+    invariant @heap.contains(@control) and @heap.contains(holder)
+    invariant if next is some(block) { @heap.contains(block) }
+    decreases watchdog.steps_left
+
     watchdog.step()
     delay = @heap.load(item, delay_at)
     is_due = delay <= 1

@@ -14,11 +14,11 @@ pub table Fault | description: Str {
 pub const word_bytes = 4
 pub const link_bytes = 8
 
-// What a link holds in place of an offset at the end of a list. It isn't 0, so that a wiped link is
-// caught, and doesn't just cut the list short.
+// What a link holds in place of an offset at the end of a list.
 const no_block: u32 = 0xffff_ffff
 
 pub type Heap { pub readonly bytes: List<u8>, allocator: Allocator }
+  claim @bytes.size == @allocator.extent()
 
 pub fn Heap.new(slot_counts: [SlotCount; class_count], layout: random.Rng) -> Heap {
   allocator = Allocator.new(slot_counts, layout)
@@ -46,14 +46,24 @@ pub inline fn Heap.store(edit self, block: Block, at: Size, word: u32) {
 
 // Follows the link that's stored in a block. Returns none at the end of a list.
 pub inline fn Heap.load_link(self, block: Block, at: Size) -> Block? {
-  offset = unseal(@bytes.load_le64(address(block, at, link_bytes))) else fail Fault.bad_link
+  // A link whose seal is broken is never followed.
+  claim if succeeds {
+    @bytes.load_le32(block.offset + at + word_bytes) == seal(@bytes.load_le32(block.offset + at))
+  }
+
+  start = address(block, at, link_bytes)
+  offset = @bytes.load_le32(start)
+  if @bytes.load_le32(start + word_bytes) != seal(offset) { fail Fault.bad_link }
   if offset == no_block { return none }
   target = @allocator.block_at(offset) else fail Fault.bad_link
   target
 }
 
 pub inline fn Heap.store_link(edit self, block: Block, at: Size, target: Block?) {
-  @bytes.store_le64(address(block, at, link_bytes), seal(target?.offset else no_block))
+  start = address(block, at, link_bytes)
+  offset = target?.offset else no_block
+  @bytes.store_le32(start, offset)
+  @bytes.store_le32(start + word_bytes, seal(offset))
 }
 
 pub fn Heap.is_in_use(self, at: Size) -> Bool { @allocator.is_in_use(at) }
@@ -65,19 +75,25 @@ pub fn Heap.corrupt(edit self, at: Size, byte: u8) {
   @bytes[at] = byte
 }
 
+pub spec fn Heap.contains(self, block: Block) -> Bool { block.offset + block.size <= @bytes.size }
+
 inline fn address(block: Block, at: Size, width: Size) -> Size {
   if at + width > block.size { fail Fault.overrun }
   Int(block.offset) + at
 }
 
-// A link is an offset with a hash of itself above it. Without the hash, a corrupted offset could
+// A link is two words: an offset, and then its seal. Without the seal, a corrupted offset could
 // land on another live block and be followed unnoticed.
-inline fn seal(offset: u32) -> u64 {
-  hash = (offset *% 0x9e37_79b1) ^ 0x5bd1_e995
-  (u64(hash) << 32) | u64(offset)
+inline fn seal(offset: u32) -> u32 { ~offset }
+
+// Damage to a link is caught unless it flips exactly the same bits in both words.
+pub proof fn damage_breaks_the_seal(offset: u32, offset_flips: u32, seal_flips: u32) {
+  require offset_flips != seal_flips
+  claim seal(offset ^ offset_flips) != seal(offset) ^ seal_flips
 }
 
-inline fn unseal(link: u64) -> u32? {
-  offset = u32.wrap(link)
-  if link == seal(offset) { offset } else { none }
+// Zeroing never does that, whichever bits it reaches.
+pub proof fn wiping_breaks_the_seal(offset: u32, offset_mask: u32, seal_mask: u32) {
+  require (offset & offset_mask) != offset or (seal(offset) & seal_mask) != seal(offset)
+  claim seal(offset & offset_mask) != seal(offset) & seal_mask
 }

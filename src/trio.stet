@@ -29,7 +29,7 @@ pub fn Trio.boot(slack: Slack, layouts: [random.Rng; 3]) -> Trio {
 }
 
 pub fn Trio.strike(edit self, burst: Burst) {
-  for edit replica in @replicas { burst.strike(edit replica.computer.heap) }
+  for edit replica in @replicas { replica.computer.suffer(burst) }
 }
 
 // For each replica that's still running, how many of the burst's bytes are in its live blocks.
@@ -41,6 +41,21 @@ pub fn Trio.exposure(self, burst: Burst) -> [Int?; 3] {
 }
 
 pub fn Trio.run_cycle(edit self, readings: Readings) -> Ballots {
+  // Whatever the heaps hold, no replica can crash or hang the simulator.
+  claim never panics
+  claim terminates
+
+  // A replica votes exactly if it has never had a fault.
+  claim every index in 0..3 {
+    (result[index] is none) == (@replicas[index].fault is not none)
+  }
+
+  claim every index in 0..3 {
+    if old @replicas[index].fault is not none {
+      @replicas[index].fault == old @replicas[index].fault
+    }
+  }
+
   [
     @replicas[0].run_cycle(readings),
     @replicas[1].run_cycle(readings),

@@ -40,9 +40,8 @@ test "however badly one replica is hit, the others go on as if it hadn't been" (
   var trio = boot(1, [1, 2, 3]), unharmed = boot(1, [1, 2, 3]), rng = random.new(seed)
   var storm = Storm.new(shape, 60, random.stream(seed, 1))
   for later_cycles in reverse 0..30 {
-    edit memory = trio.replicas[victim].computer.heap
-    while storm.next_burst(u32(later_cycles), memory.bytes.size) is some(burst) {
-      burst.strike(edit memory)
+    while storm.next_burst(u32(later_cycles), flight.heap_bytes(1)) is some(burst) {
+      trio.replicas[victim].computer.suffer(burst)
     }
 
     had_stopped = trio.faults()[victim] is not none
