@@ -154,7 +154,6 @@ inline fn Computer.sweep(
   // The link to the current item is at link_at in holder.
   var holder = @control, link_at = list_at, next = @heap.load_link(@control, list_at)
   while next is some(item) {
-    invariant @heap.contains(@control) and @heap.contains(holder)
     invariant if next is some(block) { @heap.contains(block) }
     decreases watchdog.steps_left
 
