@@ -16,3 +16,16 @@
 5. The comparison is fair: every replica, scattered or matching, gets the same sensor readings and
    the same bursts at the same addresses.
 6. Any mission replays exactly from its seed, alone or in a campaign, on any number of cores.
+
+## Other rules
+- Radiation reaches only the heaps' bytes. The allocator's books, the watchdog, the sensors and the
+  voter are taken to be hardened.
+- Bursts come between cycles. Any cycle and any address is as likely as another, and a burst that
+  runs past the end of the heap wraps around to its start.
+- A new block is zeroed, so damage to vacant slots is harmless.
+- A replica that's outvoted keeps its vote, and may be right again once the damaged block is gone.
+- The vote is on a cycle's whole output, and not on each field.
+- The matching replicas all have scattered replica A's layout.
+- A mission's sensor readings depend only on its seed, so changing the slack or the radiation leaves
+  its right answers as they were.
+- The program exits with 0 however the votes went, and with 2 for a bad command line.
