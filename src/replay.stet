@@ -1,8 +1,8 @@
 // The story of one mission: its bursts, its faults and its votes.
-import arrays
 import ./flight { Output }
 import ./mission { Round, Settings, Strike }
 import ./report
+import ./trio
 import ./vote { Verdict, Votes }
 
 const replica_names: List<Text> = ["A", "B", "C"]
@@ -50,7 +50,7 @@ pub fn narrate(seed: u64, settings: Settings, print: fn(Str)) {
 
 fn scene_of(round: Round) -> Scene {
   Scene {
-    replicas: arrays.map(round.scattered.ballots, ballot => status(ballot, round.right)),
+    replicas: trio.three(index => status(round.scattered.ballots[index], round.right)),
     scattered: round.scattered.verdict,
     matching: round.matching.verdict,
   }

@@ -1,11 +1,11 @@
 // The report on a campaign.
 import unicode
 import ./campaign { Cases, LayoutTotals, Plan, Totals }
+import ./flight
 import ./heap { Fault }
 import ./mission { Settings }
 import ./radiation { Shape }
 import ./vote { Votes }
-import ./flight
 
 pub fn text(plan: Plan, totals: Totals) -> Text {
   heading = "{Int(plan.missions).with_noun("mission")}, starting from seed {plan.first_seed}"

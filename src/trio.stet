@@ -1,5 +1,4 @@
 // Three replicas that fly side by side. Each owns its heap, and nothing passes between them.
-import arrays
 import random
 import ./flight { Computer, Output, Slack }
 import ./heap { Fault }
@@ -23,9 +22,7 @@ fn Replica.run_cycle(edit self, readings: Readings) -> Output? {
 pub type Trio { pub readonly replicas: [Replica; 3] }
 
 pub fn Trio.boot(slack: Slack, layouts: [random.Rng; 3]) -> Trio {
-  Trio {
-    replicas: arrays.map(layouts, layout => Replica { computer: Computer.boot(slack, layout) }),
-  }
+  Trio { replicas: three(index => Replica { computer: Computer.boot(slack, layouts[index]) }) }
 }
 
 pub fn Trio.strike(edit self, burst: Burst) {
@@ -34,7 +31,8 @@ pub fn Trio.strike(edit self, burst: Burst) {
 
 // For each replica that's still running, how many of the burst's bytes are in its live blocks.
 pub fn Trio.exposure(self, burst: Burst) -> [Int?; 3] {
-  arrays.map(@replicas, replica => {
+  three(index => {
+    replica = @replicas[index]
     if replica.fault is not none { return none }
     some(burst.hits.count(hit => replica.computer.heap.is_in_use(hit.at)))
   })
@@ -63,4 +61,7 @@ pub fn Trio.run_cycle(edit self, readings: Readings) -> Ballots {
   ]
 }
 
-pub fn Trio.faults(self) -> [Fault?; 3] { arrays.map(@replicas, replica => replica.fault) }
+pub fn Trio.faults(self) -> [Fault?; 3] { three(index => @replicas[index].fault) }
+
+// Makes one value for each replica.
+pub inline fn three<T: Owned>(make: fn(Int) -> T) -> [T; 3] { [make(0), make(1), make(2)] }

@@ -1,8 +1,7 @@
-import arrays
 import ./radiation { Hit, Shape, Storm }
 
 fn boot(slack: Slack, seeds: [u64; 3]) -> Trio {
-  Trio.boot(slack, arrays.map(seeds, seed => random.new(seed)))
+  Trio.boot(slack, three(index => random.new(seeds[index])))
 }
 
 test "with radiation off, any three layouts give identical outputs" (
