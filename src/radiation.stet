@@ -12,16 +12,33 @@ pub type Shape =
 // A streak runs down a column of a memory chip that has rows of this size.
 const row_bytes = 64
 
-pub type Damage = flip(u8) | zero
-pub data Hit { at: Size, damage: Damage }
-pub data Burst { hits: List<Hit> }
+const max_splash_bytes = 48
+
+// A scramble has the bits to flip in each of its bytes.
+pub type Damage = flip(u8) | scramble([u8; max_splash_bytes]) | zero
+
+// A burst hits a number of evenly spaced bytes. It wraps around the end of the heap, so that the
+// bytes at its edges are hit as often as the rest.
+pub data Burst { start: Size, hits: Size, stride: Size, heap_bytes: Size, damage: Damage }
+
+pub inline fn Burst.address(self, hit: Size) -> Size {
+  at = @start + hit * @stride
+  if at < @heap_bytes { at } else { at % @heap_bytes }
+}
+
+// Returns what a hit leaves of a byte.
+pub inline fn Burst.damaged(self, hit: Size, byte: u8) -> u8 {
+  match @damage {
+    :flip(bits) => byte ^ bits
+    :scramble(bits) => byte ^ bits[hit]
+    :zero => 0
+  }
+}
 
 pub fn Burst.strike(self, edit memory: Heap) {
-  for hit in @hits {
-    memory.corrupt(hit.at, match hit.damage {
-      :flip(bits) => memory.bytes[hit.at] ^ bits
-      :zero => 0
-    })
+  for hit in 0..@hits {
+    at = @address(hit)
+    memory.corrupt(at, @damaged(hit, memory.bytes[at]))
   }
 }
 
@@ -49,28 +66,29 @@ pub fn Storm.next_burst(edit self, later_cycles: u32, heap_bytes: Size) -> Burst
   random_burst(@shape, heap_bytes, edit @rng)
 }
 
-// A burst wraps around the end of the heap, so that the bytes at its edges are hit as often as the
-// rest.
 fn random_burst(shape: Shape, heap_bytes: Size, edit rng: random.Rng) -> Burst {
   require heap_bytes > 0
 
   start = rng.below(heap_bytes)
   bit = u8(1) << rng.below(8)
-  (count, stride) = match shape {
+  (hits, stride) = match shape {
     :upset => (1, 1)
     :streak => (rng.between(2, 8), row_bytes)
-    :splash => (rng.between(8, 48), 1)
+    :splash => (rng.between(8, max_splash_bytes), 1)
     :wipe => (rng.between(32, 256), 1)
   }
 
-  hits = List.filled_by(count, index => Hit {
-    at: (start + index * stride) % heap_bytes,
-    damage: match shape {
-      :upset | :streak => :flip(bit)
-      :splash => :flip(u8(rng.between(1, 255)))
-      :wipe => :zero
-    },
-  })
+  damage: Damage = match shape {
+    :upset | :streak => :flip(bit)
+    :splash => :scramble(random_flips(hits, edit rng))
+    :wipe => :zero
+  }
 
-  Burst { hits }
+  Burst { start, hits, stride, heap_bytes, damage }
+}
+
+fn random_flips(count: Size, edit rng: random.Rng) -> [u8; max_splash_bytes] {
+  var flips = [u8(0); max_splash_bytes]
+  for edit bits in flips[..count] { bits = u8(rng.between(1, 255)) }
+  flips
 }

@@ -28,10 +28,10 @@ test "each shape does the damage that it describes" (seed: u64, shape: Shape) {
   burst.strike(edit memory)
 
   changed = memory.bytes.filter(byte => byte != 0xff)
-  expect changed.size == burst.hits.size
-  for index, hit in burst.hits {
-    expect hit.at == (burst.hits[0].at + index * if shape is :streak { 64 } else { 1 }) % 1024
-    expect memory.bytes[hit.at] != 0xff
+  expect changed.size == burst.hits
+  for hit in 0..burst.hits {
+    expect burst.address(hit) == (burst.start + hit * if shape is :streak { 64 } else { 1 }) % 1024
+    expect memory.bytes[burst.address(hit)] != 0xff
   }
 
   is_one_bit = changed.all(byte => byte == changed[0] and byte.count_ones() == 7)
@@ -47,4 +47,29 @@ test "naming the shape that a storm would have picked gives the same bursts" (se
   var picked = Storm.new(none, 1, random.new(seed))
   var named = Storm.new(picked.shape, 1, random.new(seed))
   expect picked.next_burst(0, 1024) == named.next_burst(0, 1024)
+}
+
+// The plain version damages each byte as it draws it.
+fn plain_strike(shape: Shape, edit bytes: [u8], edit rng: random.Rng) {
+  start = rng.below(bytes.size)
+  bit = u8(1) << rng.below(8)
+  match shape {
+    :upset => bytes[start] ^= bit
+    :streak => for row in 0..rng.between(2, 8) { bytes[(start + row * 64) % bytes.size] ^= bit }
+    :splash => for at in start..start + rng.between(8, 48) {
+      bytes[at % bytes.size] ^= u8(rng.between(1, 255))
+    }
+    :wipe => for at in start..start + rng.between(32, 256) { bytes[at % bytes.size] = 0 }
+  }
+}
+
+test "bursts do what the plain version's do" (seed: u64, shape: Shape) {
+  var memory = Heap.new([32, 0, 0, 0], random.new(1)), expected = List.filled(512, u8(0xa5))
+  for at in 0..512 { memory.corrupt(at, 0xa5) }
+  var rng = random.new(seed), plain_rng = random.new(seed)
+  for _ in 0..3 {
+    random_burst(shape, 512, edit rng).strike(edit memory)
+    plain_strike(shape, edit expected, edit plain_rng)
+    expect memory.bytes == expected
+  }
 }

@@ -90,9 +90,9 @@ fn strike_line(strike: Strike) -> Text {
     if exposure is some(bytes) and bytes > 0 { struck.push("{bytes} in {replica_names[index]}") }
   }
 
-  hits = strike.burst.hits
+  burst = strike.burst
   effect = if struck.is_empty() { "none" } else { struck.join(", ") }
-  "  * {strike.shape.name} of {hits.size.with_noun("byte")} at 0x{hits[0].at.hex(5)}; live bytes hit: {effect}"
+  "  * {strike.shape.name} of {burst.hits.with_noun("byte")} at 0x{burst.start.hex(5)}; live bytes hit: {effect}"
 }
 
 fn summary(votes: Votes) -> Text {

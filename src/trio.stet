@@ -34,7 +34,12 @@ pub fn Trio.exposure(self, burst: Burst) -> [Int?; 3] {
   three(index => {
     replica = @replicas[index]
     if replica.fault is not none { return none }
-    some(burst.hits.count(hit => replica.computer.heap.is_in_use(hit.at)))
+    var live = 0
+    for hit in 0..burst.hits {
+      live += Int(replica.computer.heap.is_in_use(burst.address(hit)))
+    }
+
+    some(live)
   })
 }
 

@@ -1,4 +1,4 @@
-import ./radiation { Hit, Shape, Storm }
+import ./radiation { Shape, Storm }
 
 fn boot(slack: Slack, seeds: [u64; 3]) -> Trio {
   Trio.boot(slack, three(index => random.new(seeds[index])))
@@ -19,9 +19,10 @@ test "with radiation off, any three layouts give identical outputs" (
 test "a burst does the same to the same addresses in all three heaps" {
   var trio = boot(1, [1, 2, 3])
   before = trio.replicas.map(replica => replica.computer.heap.bytes)
-  trio.strike(Burst {
-    hits: [Hit { at: 7, damage: :flip(0x10) }, Hit { at: 2600, damage: :flip(3) }],
-  })
+  var flips = [u8(0x10); 48]
+  flips[1] = 3
+  heap_bytes = flight.heap_bytes(1)
+  trio.strike(Burst { start: 7, hits: 2, stride: 2593, heap_bytes, damage: :scramble(flips) })
 
   for index, replica in trio.replicas {
     var expected = copy before[index]
