@@ -14,12 +14,12 @@ pub const max_block_bytes = 128
 const granule = 16
 
 pub type BlockSize = Int where 1 <= it <= max_block_bytes
-type SizeClass = Int where 0 <= it < class_count
+pub type SizeClass = Int where 0 <= it < class_count
 
 // The limit keeps every offset within 32 bits.
 pub type SlotCount = Int where 0 <= it <= 1 << 24
 
-table class_of(size: BlockSize) -> SizeClass {
+pub table class_of(size: BlockSize) -> SizeClass {
   1..=16  => 0
   17..=32 => 1
   33..=64 => 2

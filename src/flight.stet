@@ -16,8 +16,8 @@ pub data Output { fix: u32?, heading: u32, checksum: u32 }
 pub type Slack = Int where 1 <= it <= 1000
 
 // How many cycles a sighting is used for, and a packet waits.
-const sighting_delay = 8
-const packet_delay = 4
+pub const sighting_delay = 8
+pub const packet_delay = 4
 
 const peak_sightings = max_sightings * sighting_delay
 const peak_turns = max_turns * max_turn_delay
