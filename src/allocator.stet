@@ -26,7 +26,7 @@ pub table class_of(size: BlockSize) -> SizeClass {
   else    => 3
 }
 
-table slot_bytes(class: SizeClass) -> BlockSize {
+pub table slot_bytes(class: SizeClass) -> BlockSize {
   0    => 16
   1    => 32
   2    => 64

@@ -55,7 +55,7 @@ pub type Computer { pub readonly heap: Heap, control: Block }
   claim @heap.contains(@control)
 
 // The control block is in the turns' size class, and any packet may be in either of the last two.
-fn slot_counts(slack: Slack) -> [SlotCount; class_count] {
+pub fn slot_counts(slack: Slack) -> [SlotCount; class_count] {
   [slack * peak_sightings, slack * (peak_turns + 1), slack * peak_packets, slack * peak_packets]
 }
 
