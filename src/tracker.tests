@@ -1,0 +1,73 @@
+import random
+import ./allocator { Allocator, slot_bytes }
+import ./radiation { Shape, Storm }
+
+data Block { order: Order, due: Int, slot: Slot }
+
+// The plain version is the real allocator, and a list of all the live blocks, oldest first. A block
+// that's hit gets a new delay, which depends on its slot.
+test "it finds the same items under the bursts as the allocator puts there" (
+  seed: u64,
+  shape: Shape,
+  is_roomy: Bool,
+) {
+  cycles = 40
+  slack = if is_roomy { 3 } else { 1 }
+  pools = Pools.new(slack)
+  var forecast = Forecast.new(Storm.new(shape, 12, random.stream(seed, 0)), u32(cycles), pools)
+  var instruments = random.stream(seed, 1), layout = random.stream(seed, 2)
+  var allocator = Allocator.new(flight.slot_counts(slack), layout), live = List<Block>()
+
+  var tracker = Tracker.new(pools, forecast), watched = Set.of(forecast.slots)
+  var vacant: [Int; class_count] = [0; class_count], manifests = List<Manifest>()
+  for class, pool in pools.by_class { vacant[class] = pool.slots }
+
+  for cycle in 1..=cycles {
+    var found = List<(Target, Item)>(), expected = List<(Target, Item)>()
+    for target, slot in forecast.slots {
+      if forecast.strike(target).cycle != cycle { continue }
+      for edit block in live {
+        if block.slot != slot { continue }
+        expected.push((target, block.order.item))
+        block.due = cycle + slot % 12
+      }
+    }
+
+    if not expected.is_empty() { expect tracker.next_event(forecast) == cycle }
+    tracker.strike(cycle, forecast, tenant => {
+      found.push((tenant.target, tenant.order.item))
+      cycle + tenant.slot % 12
+    })
+
+    expect found.sorted_by(pair => pair.0) == expected
+
+    for block in reverse live {
+      offset = pools.offset_of(block.order.class, block.slot)
+      if block.due == cycle { expect allocator.free(u32(offset)) }
+    }
+
+    live.retain(block => block.due != cycle)
+    for index, earlier in manifests {
+      earlier.each_order(index + 1, order => { vacant[order.class] += Int(order.due == cycle) })
+    }
+
+    tracker.release(cycle, vacant, pools, born => manifests[born - 1], at => { watched.add(at) })
+
+    forecast.advance_to(cycle)
+    manifests.push(Manifest.read(edit instruments))
+    var orders = List<Order>()
+    manifests[cycle - 1].each_order(cycle, order => orders.push(order))
+    for order in orders {
+      block = allocator.allocate(slot_bytes(order.class)) else return
+      live.push(Block { order, due: order.due, slot: pools.slot_at(order.class, block.offset) })
+
+      first = pools.by_class[order.class].first
+      size = vacant[order.class] + tracker.surplus[order.class]
+      (position, last) = (first + u32(layout.below(size)), first + u32(size - 1))
+      vacant[order.class] -= 1
+      if watched.has(position) or last < tracker.tops[order.class] {
+        tracker.allocate(order, position, last, pools, forecast, at => { watched.add(at) })
+      }
+    }
+  }
+}
