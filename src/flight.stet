@@ -30,7 +30,7 @@ const watchdog_steps = peak_sightings + peak_packets + peak_turns * (1 + max_tur
 const sightings_at = 0
 const turns_at = 8
 const packets_at = 16
-const heading_at = 24
+pub const heading_at = 24
 const control_bytes = 28
 
 // Every item of a list begins with a link to the next, and the cycles left until it's due.
@@ -51,7 +51,7 @@ const sample_count_at = 12
 const samples_at = 16
 
 // The control block's own place is kept in a register, which radiation doesn't reach.
-pub type Computer { pub readonly heap: Heap, control: Block }
+pub type Computer { pub readonly heap: Heap, pub readonly control: Block }
   claim @heap.contains(@control)
 
 // The control block is in the turns' size class, and any packet may be in either of the last two.

@@ -1,0 +1,37 @@
+import ./allocator { Block }
+import ./flight { Computer }
+
+test "it recovers the heading and the links of a real computer" (seed: u64, cycles: u8) {
+  flown = Int(cycles % 24)
+  pools = Pools.new(2)
+  var computer = Computer.boot(2, random.new(seed)), instruments = random.stream(seed, 1)
+  for _ in 0..flown { _ = computer.run_cycle(sensors.read(edit instruments)) }
+  expect heading(random.stream(seed, 1), flown + 1)
+    == computer.heap.load(computer.control, flight.heading_at)
+
+  var layout = random.new(seed)
+  control_slot = pools.by_class[1].first + u32(layout.below(pools.by_class[1].slots))
+  for index, list in [Kind.sighting, Kind.turn, Kind.packet] {
+    // This follows the list's first few links.
+    var holder = manifest.control_block, block = computer.control, link_at = 8 * index
+    for item in live_items(seed, flown, list).first_items(4) + [holder] {
+      next = computer.heap.load_link(block, link_at)
+      link = Link { holder, list }
+      expect offset(link, flown + 1, random.stream(seed, 1), layout, control_slot, [], pools)
+        == next?.offset
+      (holder, block, link_at) = (item, next else break, 0)
+    }
+  }
+}
+
+// Returns a list's items after some cycles, newest first.
+fn live_items(seed: u64, flown: Int, list: Kind) -> List<Item> {
+  var instruments = random.stream(seed, 1), items = List<Item>()
+  for cycle in 1..=flown {
+    Manifest.read(edit instruments).each_order(cycle, order => {
+      if order.item.kind == list and order.due > flown { items.push(order.item) }
+    })
+  }
+
+  items.reversed()
+}
