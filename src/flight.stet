@@ -20,35 +20,35 @@ pub const sighting_delay = 8
 pub const packet_delay = 4
 
 const peak_sightings = max_sightings * sighting_delay
-const peak_turns = max_turns * max_turn_delay
+pub const peak_turns = max_turns * max_turn_delay
 const peak_packets = max_packets * packet_delay
 
 // The most that a healthy cycle can do is to visit every item, and make every turn at its longest.
 const watchdog_steps = peak_sightings + peak_packets + peak_turns * (1 + max_turn_ticks)
 
 // The control block has the head of each list, and the probe's heading.
-const sightings_at = 0
-const turns_at = 8
-const packets_at = 16
+pub const sightings_at = 0
+pub const turns_at = 8
+pub const packets_at = 16
 pub const heading_at = 24
-const control_bytes = 28
+pub const control_bytes = 28
 
 // Every item of a list begins with a link to the next, and the cycles left until it's due.
-const next_at = 0
-const delay_at = 8
+pub const next_at = 0
+pub const delay_at = 8
 
 // A sighting goes on with its bearing.
-const bearing_at = 12
-const sighting_bytes = 16
+pub const bearing_at = 12
+pub const sighting_bytes = 16
 
 // A turn goes on with its whole angle, and how much of it to turn in each tick.
-const angle_at = 12
-const rate_at = 16
-const turn_bytes = 20
+pub const angle_at = 12
+pub const rate_at = 16
+pub const turn_bytes = 20
 
 // A packet goes on with the number of its samples, and then the samples.
-const sample_count_at = 12
-const samples_at = 16
+pub const sample_count_at = 12
+pub const samples_at = 16
 
 // The control block's own place is kept in a register, which radiation doesn't reach.
 pub type Computer { pub readonly heap: Heap, pub readonly control: Block }
@@ -129,19 +129,28 @@ fn slew(from: u32, angle: u32, rate: u32, edit watchdog: Watchdog) -> u32 {
   heading
 }
 
+// Fails if the turn would trip the watchdog even in a cycle that did nothing else.
+pub fn ticks_to_turn(angle: u32, rate: u32) -> Int {
+  var watchdog = Watchdog { steps_left: watchdog_steps }
+  _ = slew(0, angle, rate, edit watchdog)
+  watchdog_steps - watchdog.steps_left
+}
+
 // Sends the packets that are due, and returns a checksum of their samples.
 fn Computer.downlink(edit self, edit watchdog: Watchdog) -> u32 {
   var checksum: u32 = 0
   @sweep(packets_at, edit watchdog, (memory, packet, is_due, edit _) => {
     if is_due {
       for index in 0..Int(memory.load(packet, sample_count_at)) {
-        checksum = (checksum *% 31) +% memory.load(packet, samples_at + index * word_bytes)
+        checksum = add_to_checksum(checksum, memory.load(packet, samples_at + index * word_bytes))
       }
     }
   })
 
   checksum
 }
+
+pub inline fn add_to_checksum(checksum: u32, sample: u32) -> u32 { (checksum *% 31) +% sample }
 
 // Visits each item of a list, newest first, and says whether it's due. Those that are due are then
 // freed, and the rest come a cycle closer.

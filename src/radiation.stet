@@ -26,6 +26,13 @@ pub inline fn Burst.address(self, hit: Size) -> Size {
   if at < @heap_bytes { at } else { at % @heap_bytes }
 }
 
+// Returns which of the hits lands on an address, if any. No burst goes all the way round a heap.
+pub inline fn Burst.hit_at(self, address: Size) -> Size? {
+  distance = if address >= @start { address - @start } else { address + @heap_bytes - @start }
+  if distance >= @hits * @stride or distance % @stride != 0 { return none }
+  distance / @stride
+}
+
 // Returns what a hit leaves of a byte.
 pub inline fn Burst.damaged(self, hit: Size, byte: u8) -> u8 {
   match @damage {

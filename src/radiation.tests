@@ -32,7 +32,10 @@ test "each shape does the damage that it describes" (seed: u64, shape: Shape) {
   for hit in 0..burst.hits {
     expect burst.address(hit) == (burst.start + hit * if shape is :streak { 64 } else { 1 }) % 1024
     expect memory.bytes[burst.address(hit)] != 0xff
+    expect burst.hit_at(burst.address(hit)) == hit
   }
+
+  for at, byte in memory.bytes { expect (burst.hit_at(at) is none) == (byte == 0xff) }
 
   is_one_bit = changed.all(byte => byte == changed[0] and byte.count_ones() == 7)
   expect match shape {

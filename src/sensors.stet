@@ -33,10 +33,17 @@ pub data Readings {
 
 pub fn read(edit rng: random.Rng) -> Readings {
   Readings {
-    sightings: List.filled_by(rng.between(min_sightings, max_sightings), _ => u16.wrap(rng.next())),
+    sightings: read_sightings(edit rng),
     turns: List.filled_by(rng.between(min_turns, max_turns), _ => random_turn(edit rng)),
     packets: List.filled_by(rng.between(min_packets, max_packets), _ => random_packet(edit rng)),
   }
+}
+
+// A cycle's readings start with these.
+pub fn read_sightings(edit rng: random.Rng) -> List<u16> {
+  claim result.size <= max_sightings
+
+  List.filled_by(rng.between(min_sightings, max_sightings), _ => u16.wrap(rng.next()))
 }
 
 pub inline fn random_turn(edit rng: random.Rng) -> Turn {
