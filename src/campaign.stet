@@ -3,6 +3,7 @@ import parallel
 import ./heap { Fault }
 import ./mission { Outcome, Score, Settings }
 import ./radiation { Shape }
+import ./sortie
 import ./vote { Votes }
 
 pub type Missions = u32 where it >= 1, "must be at least 1"
@@ -51,7 +52,11 @@ pub fn fly(plan: Plan) -> Totals {
     Totals {},
     (edit totals, index) => {
       seed = plan.first_seed + u64(index)
-      totals.count(seed, mission.fly(seed, plan.settings, _ => {}))
+      outcome = sortie.fly(seed, plan.settings) catch _ {
+        mission.fly(seed, plan.settings, _ => {})
+      }
+
+      totals.count(seed, outcome)
     },
     (edit totals, take later) => totals.add(later),
   )

@@ -23,8 +23,8 @@ pub type Forecast {
   first_ahead: Target = 0,
 }
 
-pub fn Forecast.new(take storm: Storm, cycles: u32, pools: Pools) -> Forecast {
-  var forecast = Forecast {}
+pub fn Forecast.new(new_storm: Storm, cycles: u32, pools: Pools) -> Forecast {
+  var forecast = Forecast {}, storm = copy new_storm
   for cycle in 1..=Int(cycles) {
     while storm.next_burst(u32(cycles - cycle), pools.heap_bytes) is some(burst) {
       forecast.add(Strike { cycle, burst }, pools)

@@ -60,7 +60,7 @@ pub inline fn Manifest.order(self, item: Item) -> Order {
 }
 
 // Visits the orders in the sequence that the flight program allocates them.
-pub inline fn Manifest.each_order(self, cycle: Int, visit: fn(Order)) {
+pub inline fn Manifest.each_order<E>(self, cycle: Int, visit: fn(Order) fails E) {
   for index in 0..@count(:sighting) { visit(@order(Item { kind: :sighting, born: cycle, index })) }
   for index in 0..@count(:turn) { visit(@order(Item { kind: :turn, born: cycle, index })) }
   for index in 0..@count(:packet) { visit(@order(Item { kind: :packet, born: cycle, index })) }

@@ -14,9 +14,11 @@ pub data Settings { cycles: Cycles, bursts: u32, slack: Slack, shape: Shape? }
 
 // Each use of chance has its own stream of the seed, so that changing one setting doesn't change
 // what the others draw.
-type Stream = sensors | storm | layout_a | layout_b | layout_c | reference_layout
+pub type Stream = sensors | storm | layout_a | layout_b | layout_c | reference_layout
 
-fn generator(seed: u64, stream: Stream) -> random.Rng { random.stream(seed, Int(stream)) }
+pub const layout_streams: [Stream; 3] = [:layout_a, :layout_b, :layout_c]
+
+pub fn generator(seed: u64, stream: Stream) -> random.Rng { random.stream(seed, Int(stream)) }
 
 // One trio's vote in one cycle.
 pub data Poll { ballots: Ballots, faults: [Fault?; 3], verdict: Verdict }

@@ -7,8 +7,8 @@ import ./sensors
 import ./tracker { Change }
 
 // Returns the heading that an undamaged replica has when this cycle starts.
-pub fn heading(take instruments: random.Rng, cycle: Int) -> u32 {
-  var total: u32 = 0
+pub fn heading(first_instruments: random.Rng, cycle: Int) -> u32 {
+  var instruments = copy first_instruments, total: u32 = 0
   for born in 1..cycle {
     for turn in sensors.read(edit instruments).turns {
       if born + turn.delay < cycle { total +%= u32.wrap(turn.rate * turn.ticks) }
@@ -24,16 +24,17 @@ pub data Link { holder: Item, list: Kind }
 data Placed { order: Order, due: Int, slot: Slot }
 
 // Returns the offset that a link holds when this cycle starts, or none at the end of its list.
-// `layout` has made the control block's draw, and none of its later ones may have been rejected.
+// The layout has made the control block's draw, and none of its later ones may have been rejected.
 pub fn offset(
   link: Link,
   cycle: Int,
-  take instruments: random.Rng,
-  take layout: random.Rng,
+  first_instruments: random.Rng,
+  first_layout: random.Rng,
   control_slot: Slot,
   changes: [Change],
   pools: Pools,
 ) -> u32? {
+  var instruments = copy first_instruments, layout = copy first_layout
   var vacant = VacantLists.new(pools), live = List<Placed>()
   _ = vacant.remove(manifest.control_order, control_slot)
   for now in 1..cycle {

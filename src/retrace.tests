@@ -1,4 +1,3 @@
-import ./allocator { Block }
 import ./flight { Computer }
 
 test "it recovers the heading and the links of a real computer" (seed: u64, cycles: u8) {

@@ -45,11 +45,11 @@ pub fn Votes.total(self) -> Int { @correct + @failed() }
 
 pub fn Votes.failed(self) -> Int { @deadlocked + @wrong }
 
-pub fn Votes.count(edit self, verdict: Verdict) {
+pub fn Votes.count(edit self, verdict: Verdict, times: Int = 1) {
   match verdict {
-    :correct => @correct += 1
-    :deadlocked => @deadlocked += 1
-    :wrong => @wrong += 1
+    :correct => @correct += times
+    :deadlocked => @deadlocked += times
+    :wrong => @wrong += times
   }
 }
 

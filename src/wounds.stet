@@ -44,6 +44,8 @@ pub type Wounds {
   sighted_until: Int = 0,
 }
 
+pub fn Wounds.new() -> Wounds { Wounds {} }
+
 // Once they've healed, every cycle's error is the lasting one, until the next strike.
 pub fn Wounds.have_healed(self) -> Bool { @blocks.is_empty() }
 

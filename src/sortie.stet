@@ -1,0 +1,276 @@
+// A mission that's flown for its outcome alone, which is exactly mission.fly's.
+//
+// A replica's answers don't depend on its layout until a burst lands on one of its live blocks. So
+// a sortie holds no heaps. It follows the slots that will be struck through each replica's
+// allocations, and works out the effect on any block that's in one at the time. The matching
+// replicas have A's layout and A's bursts, so they all vote as A does.
+import random
+import ./allocator { class_count }
+import ./flight { Output }
+import ./forecast { Forecast }
+import ./heap { Fault }
+import ./manifest { Manifest, Order, control_order }
+import ./mission { Outcome, Settings, generator }
+import ./pools { Pools, Position, Slot }
+import ./radiation { Storm }
+import ./retrace
+import ./tracker { NoShortcut, Tracker }
+import ./trio { three }
+import ./vote
+import ./watchlist { ReplicaIndex, Watchlist, all_replicas, only }
+import ./wounds { Wounds, no_error }
+
+pub type Replica {
+  pub readonly tracker: Tracker,
+  wounds: Wounds = Wounds.new(),
+  pub readonly fault: Fault? = none,
+
+  // The layout's generator, just after it has placed the control block.
+  pub readonly layout: random.Rng,
+  control_slot: Slot,
+}
+
+pub type Sortie {
+  pub readonly seed: u64,
+  cycles: Int,
+  pools: Pools,
+  pub readonly forecast: Forecast,
+  pub readonly replicas: [Replica; 3],
+
+  // The votes of this many cycles have been counted.
+  counted: Int = 0,
+  outcome: Outcome,
+}
+
+// An undamaged replica's state, once it has freed what's due in a cycle.
+pub data Stock { vacant: [Int; class_count], turns_due: Int }
+
+// A forecast takes memory for each burst. A storm with more than this hits nearly every slot that's
+// used, so following the slots would save little.
+const max_forecast_bursts = 4096
+
+pub fn Sortie.launch(
+  seed: u64,
+  settings: Settings,
+  pools: Pools,
+  edit watchlist: Watchlist,
+) -> Sortie {
+  if settings.bursts > max_forecast_bursts { fail NoShortcut {} }
+  storm = Storm.new(settings.shape, settings.bursts, generator(seed, :storm))
+  outcome = Outcome { shape: storm.shape }
+  forecast = Forecast.new(storm, settings.cycles, pools)
+  watchlist.clear()
+  for slot in forecast.slots { watchlist.add(slot, all_replicas) }
+
+  tracker = Tracker.new(pools, forecast)
+  pool = pools.by_class[control_order.class]
+  replicas = three(index => {
+    var layout = generator(seed, mission.layout_streams[index])
+    control_slot = pool.first + u32(layout.below(pool.slots))
+    Replica { tracker, layout, control_slot }
+  })
+
+  var sortie = Sortie { seed, cycles: settings.cycles, pools, forecast, replicas, outcome }
+  for index in 0..3 {
+    slot = sortie.replicas[index].control_slot
+    sortie.place(index, control_order, slot, pool.first + pool.slots - 1, edit watchlist)
+  }
+
+  sortie
+}
+
+// Makes one of a replica's allocations, from the next number of its layout's generator. `vacant` is
+// how many slots an undamaged replica has to choose from.
+pub inline fn Sortie.allocate(
+  edit self,
+  index: ReplicaIndex,
+  order: Order,
+  draw: u64,
+  vacant: Int,
+  edit watchlist: Watchlist,
+) {
+  choices = u64.of(vacant + @replicas[index].tracker.surplus[order.class]) else fail NoShortcut {}
+
+  // To stay unbiased, Rng.below may reject such a draw and make another. That's at most one in
+  // 2^46.
+  if draw *% choices <= choices { fail NoShortcut {} }
+
+  first = @pools.by_class[order.class].first
+  @place(
+    index,
+    order,
+    first + u32(draw.mul_high(choices)),
+    first + u32(choices - 1),
+    edit watchlist,
+  )
+}
+
+inline fn Sortie.place(
+  edit self,
+  index: ReplicaIndex,
+  order: Order,
+  position: Position,
+  last: Position,
+  edit watchlist: Watchlist,
+) {
+  edit tracker = @replicas[index].tracker
+  if not watchlist.has(position, index) and last >= tracker.tops[order.class] { return }
+  watchlist.forget(position, index)
+  watchlist.forget(last, index)
+  @forecast.advance_to(order.item.born)
+  tracker.allocate(order, position, last, @pools, @forecast, at => watchlist.add(at, only(index)))
+}
+
+// Returns the first cycle after this one that start_cycle has to be called for.
+pub fn Sortie.next_event(self, cycle: Int) -> Int {
+  var soonest = max(@forecast.last_cycle(), cycle + 1)
+  for replica in @replicas {
+    if replica.fault is not none { continue }
+    if not replica.wounds.have_healed() { return cycle + 1 }
+    soonest = min(soonest, replica.tracker.next_event(@forecast))
+  }
+
+  soonest
+}
+
+// Does all of a cycle but its allocations, and returns the outcome as soon as that's settled. The
+// two functions describe any of the last 16 cycles.
+pub fn Sortie.start_cycle(
+  edit self,
+  cycle: Int,
+  stock: Stock,
+  manifest_of: fn(Int) -> Manifest,
+  recent_instruments: fn(Int) -> random.Rng,
+  edit watchlist: Watchlist,
+) -> Outcome? {
+  (seed, pools) = (@seed, @pools)
+  for edit replica in @replicas {
+    if replica.fault is not none { continue }
+    replica.tracker.strike(cycle, @forecast, tenant => {
+      offset = pools.offset_of(tenant.order.class, tenant.slot)
+      burst = @forecast.strike(tenant.target).burst
+      replica.wounds.strike(tenant.order, offset, burst, cycle, born => {
+        if born == 1 { generator(seed, :sensors) } else { recent_instruments(born) }
+      })
+    })
+  }
+
+  if @replicas.any(replica => replica.is_wounded()) {
+    @count_steady_votes(cycle - 1)
+    var errors: vote.Ballots = [none; 3]
+    for index, edit replica in @replicas {
+      errors[index] = replica.run_cycle(seed, cycle, stock.turns_due, pools, recent_instruments)
+    }
+
+    @count_votes(errors, cycle)
+  }
+
+  is_settled =
+    cycle >= @forecast.last_cycle() and not @replicas.any(replica => replica.is_wounded())
+  if is_settled or cycle == @cycles or @replicas.all(replica => replica.fault is not none) {
+    return @finish()
+  }
+
+  for index, edit replica in @replicas {
+    if replica.fault is not none { continue }
+    replica.tracker.release(cycle, stock.vacant, pools, manifest_of, at => {
+      watchlist.add(at, only(index))
+    })
+  }
+
+  none
+}
+
+fn Replica.is_wounded(self) -> Bool { @fault is none and not @wounds.have_healed() }
+
+// The ballot of a replica that isn't wounded.
+fn Replica.steady_error(self) -> Output? {
+  if @fault is none { @wounds.lasting_error() } else { none }
+}
+
+// Returns the replica's output less the right one.
+fn Replica.run_cycle(
+  edit self,
+  seed: u64,
+  cycle: Int,
+  turns_due: Int,
+  pools: Pools,
+  recent_instruments: fn(Int) -> random.Rng,
+) -> Output? {
+  if not @is_wounded() { return @steady_error() }
+  error = @wounds.run_cycle(cycle, turns_due, recent_instruments, link => {
+    instruments = generator(seed, :sensors)
+    retrace.offset(link, cycle, instruments, @layout, @control_slot, @tracker.changes, pools)
+  }) catch Fault(fault) {
+    @fault = fault
+    return none
+  }
+
+  error
+}
+
+fn Sortie.count_steady_votes(edit self, until: Int) {
+  if until > @counted {
+    @count_votes(three(index => @replicas[index].steady_error()), until)
+  }
+}
+
+// Two outputs are equal exactly if their errors are, so the voter can be given those.
+fn Sortie.count_votes(edit self, errors: vote.Ballots, until: Int) {
+  @outcome.scattered.votes.count(vote.judge(errors, no_error), until - @counted)
+  @outcome.matching.votes.count(vote.judge([errors[0]; 3], no_error), until - @counted)
+  @counted = until
+}
+
+fn Sortie.finish(edit self) -> Outcome {
+  @count_steady_votes(@cycles)
+  @outcome.scattered.faults = three(index => @replicas[index].fault)
+  @outcome.matching.faults = [@replicas[0].fault; 3]
+  @outcome
+}
+
+// Flies one sortie, and tells it of every allocation.
+pub fn fly(seed: u64, settings: Settings) -> Outcome {
+  pools = Pools.new(settings.slack)
+  var watchlist = Watchlist.new(pools)
+  var sortie = Sortie.launch(seed, settings, pools, edit watchlist)
+  var instruments = generator(seed, :sensors)
+  var layouts = three(index => sortie.replicas[index].layout)
+  var recent = [(instruments, Manifest {}); 16], frees = [[0; class_count]; 16]
+  var vacant = [0; class_count], next_event = sortie.next_event(0)
+  for class, pool in pools.by_class {
+    vacant[class] = Int(pool.slots) - Int(class == control_order.class)
+  }
+
+  for cycle in 1..=Int(settings.cycles) {
+    freed = replace(edit frees[cycle % 16], [0; class_count])
+    for class in 0..class_count { vacant[class] += freed[class] }
+    if cycle == next_event {
+      stock = Stock { vacant, turns_due: freed[1] }
+      settled = sortie.start_cycle(
+        cycle,
+        stock,
+        at => recent[at % 16].1,
+        at => recent[at % 16].0,
+        edit watchlist,
+      )
+      if settled is some(outcome) { return outcome }
+    }
+
+    recent[cycle % 16].0 = instruments
+    recent[cycle % 16].1 = Manifest.read(edit instruments)
+    recent[cycle % 16].1.each_order(cycle, order => {
+      for index in 0..3 {
+        if sortie.replicas[index].fault is not none { continue }
+        sortie.allocate(index, order, layouts[index].next(), vacant[order.class], edit watchlist)
+      }
+
+      vacant[order.class] -= 1
+      frees[order.due % 16][order.class] += 1
+    })
+
+    next_event = sortie.next_event(cycle)
+  }
+
+  panic("a sortie is settled by its last cycle")
+}
