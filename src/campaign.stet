@@ -1,9 +1,9 @@
 // Many missions, flown on all cores, and their totals.
 import parallel
+import ./fleet
 import ./heap { Fault }
 import ./mission { Outcome, Score, Settings }
 import ./radiation { Shape }
-import ./sortie
 import ./vote { Votes }
 
 pub type Missions = u32 where it >= 1, "must be at least 1"
@@ -42,21 +42,24 @@ pub data Totals {
   fooled: Cases = Cases {},
 }
 
+// A fleet's lanes fall idle one by one as it finishes, so each has enough missions to make up for
+// that.
+const missions_per_fleet = 128
+
 // This many parts keep every core busy to the end.
-const parts = 256
+const max_parts = 64
 
 pub fn fly(plan: Plan) -> Totals {
+  parts = min(Int(plan.missions).ceil_div(missions_per_fleet), max_parts)
   parallel.fold(
-    plan.missions,
+    parts,
     parts,
     Totals {},
-    (edit totals, index) => {
-      seed = plan.first_seed + u64(index)
-      outcome = sortie.fly(seed, plan.settings) catch _ {
-        mission.fly(seed, plan.settings, _ => {})
-      }
-
-      totals.count(seed, outcome)
+    (edit totals, part) => {
+      (start, end) = (plan.missions * part / parts, plan.missions * (part + 1) / parts)
+      fleet.fly(plan.first_seed + u64(start), end - start, plan.settings, (seed, outcome) => {
+        totals.count(seed, outcome)
+      })
     },
     (edit totals, take later) => totals.add(later),
   )
@@ -100,7 +103,7 @@ fn LayoutTotals.add(edit self, other: LayoutTotals) {
   @missions_with_wrong_win += other.missions_with_wrong_win
 }
 
-fn Cases.add(edit self, later: Cases) {
-  @count += later.count
-  @first_seed = @first_seed else later.first_seed
+fn Cases.add(edit self, other: Cases) {
+  @count += other.count
+  if other.first_seed is some(seed) { @first_seed = min(seed, @first_seed else seed) }
 }

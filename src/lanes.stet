@@ -10,6 +10,10 @@ pub type Row = [u64; lane_count]
 // A set of lanes, with a bit for each.
 pub type Lanes = u32
 
+pub inline fn only(lane: Lane) -> Lanes { u32(1) << lane }
+
+pub inline fn has(lanes: Lanes, lane: Lane) -> Bool { ((lanes >> lane) & 1) != 0 }
+
 pub inline fn row(value: fn(Lane) -> u64) -> Row {
   var values: Row = [0; lane_count]
   for lane in 0..lane_count { values[lane] = value(lane) }

@@ -73,7 +73,7 @@ pub fn Sortie.launch(
   var sortie = Sortie { seed, cycles: settings.cycles, pools, forecast, replicas, outcome }
   for index in 0..3 {
     slot = sortie.replicas[index].control_slot
-    sortie.place(index, control_order, slot, pool.first + pool.slots - 1, edit watchlist)
+    sortie.place(index, control_order, slot, pool.slots, edit watchlist)
   }
 
   sortie
@@ -81,39 +81,36 @@ pub fn Sortie.launch(
 
 // Makes one of a replica's allocations, from the next number of its layout's generator. `vacant` is
 // how many slots an undamaged replica has to choose from.
-pub inline fn Sortie.allocate(
+pub inline fn Sortie.draw(
   edit self,
   index: ReplicaIndex,
   order: Order,
-  draw: u64,
+  number: u64,
   vacant: Int,
   edit watchlist: Watchlist,
 ) {
-  choices = u64.of(vacant + @replicas[index].tracker.surplus[order.class]) else fail NoShortcut {}
+  choices = u64(vacant + @replicas[index].tracker.surplus[order.class])
 
-  // To stay unbiased, Rng.below may reject such a draw and make another. That's at most one in
-  // 2^46.
-  if draw *% choices <= choices { fail NoShortcut {} }
+  // To stay unbiased, Rng.below may reject such a number and draw another, which happens at most
+  // once in 2^46 draws. This catches a full pool too.
+  if number *% choices <= choices { fail NoShortcut {} }
 
-  first = @pools.by_class[order.class].first
-  @place(
-    index,
-    order,
-    first + u32(draw.mul_high(choices)),
-    first + u32(choices - 1),
-    edit watchlist,
-  )
+  position = @pools.by_class[order.class].first + u32(number.mul_high(choices))
+  @place(index, order, position, vacant, edit watchlist)
 }
 
-inline fn Sortie.place(
+// Makes an allocation whose position is known. It can be left out if the position isn't on the
+// watchlist and the pool hasn't reached its top, or if no burst is still to land on the pool.
+pub inline fn Sortie.place(
   edit self,
   index: ReplicaIndex,
   order: Order,
   position: Position,
-  last: Position,
+  vacant: Int,
   edit watchlist: Watchlist,
 ) {
   edit tracker = @replicas[index].tracker
+  last = u32(@pools.by_class[order.class].first + vacant + tracker.surplus[order.class] - 1)
   if not watchlist.has(position, index) and last >= tracker.tops[order.class] { return }
   watchlist.forget(position, index)
   watchlist.forget(last, index)
@@ -227,50 +224,4 @@ fn Sortie.finish(edit self) -> Outcome {
   @outcome.scattered.faults = three(index => @replicas[index].fault)
   @outcome.matching.faults = [@replicas[0].fault; 3]
   @outcome
-}
-
-// Flies one sortie, and tells it of every allocation.
-pub fn fly(seed: u64, settings: Settings) -> Outcome {
-  pools = Pools.new(settings.slack)
-  var watchlist = Watchlist.new(pools)
-  var sortie = Sortie.launch(seed, settings, pools, edit watchlist)
-  var instruments = generator(seed, :sensors)
-  var layouts = three(index => sortie.replicas[index].layout)
-  var recent = [(instruments, Manifest {}); 16], frees = [[0; class_count]; 16]
-  var vacant = [0; class_count], next_event = sortie.next_event(0)
-  for class, pool in pools.by_class {
-    vacant[class] = Int(pool.slots) - Int(class == control_order.class)
-  }
-
-  for cycle in 1..=Int(settings.cycles) {
-    freed = replace(edit frees[cycle % 16], [0; class_count])
-    for class in 0..class_count { vacant[class] += freed[class] }
-    if cycle == next_event {
-      stock = Stock { vacant, turns_due: freed[1] }
-      settled = sortie.start_cycle(
-        cycle,
-        stock,
-        at => recent[at % 16].1,
-        at => recent[at % 16].0,
-        edit watchlist,
-      )
-      if settled is some(outcome) { return outcome }
-    }
-
-    recent[cycle % 16].0 = instruments
-    recent[cycle % 16].1 = Manifest.read(edit instruments)
-    recent[cycle % 16].1.each_order(cycle, order => {
-      for index in 0..3 {
-        if sortie.replicas[index].fault is not none { continue }
-        sortie.allocate(index, order, layouts[index].next(), vacant[order.class], edit watchlist)
-      }
-
-      vacant[order.class] -= 1
-      frees[order.due % 16][order.class] += 1
-    })
-
-    next_event = sortie.next_event(cycle)
-  }
-
-  panic("a sortie is settled by its last cycle")
 }

@@ -1,5 +1,51 @@
 import ./radiation { Shape }
 
+// Flies one sortie, and tells it of every allocation.
+fn fly(seed: u64, settings: Settings) -> Outcome {
+  pools = Pools.new(settings.slack)
+  var watchlist = Watchlist.new(pools)
+  var sortie = Sortie.launch(seed, settings, pools, edit watchlist)
+  var instruments = generator(seed, :sensors)
+  var layouts = three(index => sortie.replicas[index].layout)
+  var recent = [(instruments, Manifest {}); 16], frees = [[0; class_count]; 16]
+  var vacant = [0; class_count], next_event = sortie.next_event(0)
+  for class, pool in pools.by_class {
+    vacant[class] = Int(pool.slots) - Int(class == control_order.class)
+  }
+
+  for cycle in 1..=Int(settings.cycles) {
+    freed = replace(edit frees[cycle % 16], [0; class_count])
+    for class in 0..class_count { vacant[class] += freed[class] }
+    if cycle == next_event {
+      stock = Stock { vacant, turns_due: freed[1] }
+      settled = sortie.start_cycle(
+        cycle,
+        stock,
+        at => recent[at % 16].1,
+        at => recent[at % 16].0,
+        edit watchlist,
+      )
+      if settled is some(outcome) { return outcome }
+    }
+
+    recent[cycle % 16].0 = instruments
+    recent[cycle % 16].1 = Manifest.read(edit instruments)
+    recent[cycle % 16].1.each_order(cycle, order => {
+      for index in 0..3 {
+        if sortie.replicas[index].fault is not none { continue }
+        sortie.draw(index, order, layouts[index].next(), vacant[order.class], edit watchlist)
+      }
+
+      vacant[order.class] -= 1
+      frees[order.due % 16][order.class] += 1
+    })
+
+    next_event = sortie.next_event(cycle)
+  }
+
+  panic("a sortie is settled by its last cycle")
+}
+
 fn flown_in_full(seed: u64, settings: Settings) -> Outcome {
   mission.fly(seed, settings, _ => {})
 }
@@ -21,4 +67,12 @@ test "ordinary missions don't have to be flown in full" {
   for seed in 0..100 {
     expect fly(u64(seed), settings) == flown_in_full(u64(seed), settings)
   }
+}
+
+test "a number that Rng.below would reject has no shortcut" {
+  settings = Settings { cycles: 9, bursts: 1, slack: 1, shape: none }
+  var watchlist = Watchlist.new(Pools.new(1))
+  var sortie = Sortie.launch(1, settings, Pools.new(1), edit watchlist)
+  order = Order { item: manifest.Item { kind: :sighting, born: 1, index: 0 }, class: 0, due: 9 }
+  expect sortie.draw(0, order, each(u64(0), 1 << 63), 160, edit watchlist) fails NoShortcut {}
 }
