@@ -42,15 +42,15 @@ pub data Totals {
   fooled: Cases = Cases {},
 }
 
-// A fleet's lanes fall idle one by one as it finishes, so each has enough missions to make up for
-// that.
-const missions_per_fleet = 128
-
-// This many parts keep every core busy to the end.
-const max_parts = 64
+// There are enough parts to keep every core busy, if each can still fill a fleet. Past that, a part
+// is kept long, since a fleet's lanes fall idle one by one as it finishes.
+fn part_count(plan: Plan) -> Int {
+  missions = Int(plan.missions)
+  min(missions.ceil_div(fleet.width(plan.settings)), (missions / 400).clamp(16, 256))
+}
 
 pub fn fly(plan: Plan) -> Totals {
-  parts = min(Int(plan.missions).ceil_div(missions_per_fleet), max_parts)
+  parts = part_count(plan)
   parallel.fold(
     parts,
     parts,

@@ -4,14 +4,14 @@
 import ./allocator { class_count }
 import ./lanes { Lane, Lanes, each_lane, lane_count }
 import ./layouts { Alerts, Layouts, Section }
-import ./manifest { Item }
+import ./manifest { Manifest }
 import ./mission { Outcome, Settings }
 import ./pools { Pools }
 import ./sortie { Sortie }
 import ./stocks { Stocks }
 import ./survey { Survey }
 import ./trio { three }
-import ./watchlist { ReplicaIndex, Watchlist, only }
+import ./watchlist { ReplicaIndex, Watchlist, flag_bit }
 
 // Passes each mission's seed and outcome to report, in the order that they're settled.
 pub fn fly(first_seed: u64, missions: Size, settings: Settings, report: fn(u64, Outcome)) {
@@ -35,6 +35,11 @@ pub fn fly(first_seed: u64, missions: Size, settings: Settings, report: fn(u64, 
       report(seed, fly_in_full(seed, settings))
     })
   }
+}
+
+// Returns how many missions a fleet flies at once.
+pub fn width(settings: Settings) -> Int {
+  if settings.bursts > sortie.max_forecast_bursts { 1 } else { lane_count }
 }
 
 fn fly_in_full(seed: u64, settings: Settings) -> Outcome {
@@ -154,23 +159,63 @@ fn Fleet.allocate(edit self) -> Lanes {
 
   for index in 0..3 {
     alerts = @layouts[index].draw(manifests, @stocks, @pools)
-    running = @running[index] & ~failed
-    noticed: [Lanes; 3] = [
-      @flagged(index, :sightings, watched[0] & running) | alerts.reached_top[0],
-      @flagged(index, :turns, watched[1] & running) | alerts.reached_top[1],
-      @flagged(index, :packets, watched[2] & running) | alerts.reached_top[2],
-    ]
-    each_lane((noticed[0] | noticed[1] | noticed[2] | alerts.doubts) & running, lane => {
-      @tell(lane, index, noticed, alerts) catch _ { failed |= lanes.only(lane) }
+    each_lane(alerts.doubts & @running[index], lane => {
+      @layouts[index].settle(lane, Manifest { bits: manifests[lane] }, @stocks, @pools) catch _ {
+        failed |= lanes.only(lane)
+      }
     })
+
+    failed |= @tell(index, :sightings, watched[0], alerts, failed)
+    failed |= @tell(index, :turns, watched[1], alerts, failed)
+    failed |= @tell(index, :packets, watched[2], alerts, failed)
   }
 
   @tick += 1
   failed
 }
 
+// Tells each sortie that may care of a replica's allocations in one section. Returns the lanes that
+// have no shortcut.
+inline fn Fleet.tell(
+  edit self,
+  index: ReplicaIndex,
+  section: Section,
+  watched: Lanes,
+  alerts: Alerts,
+  skipped: Lanes,
+) -> Lanes {
+  running = @running[index] & ~skipped
+  var failed: Lanes = 0
+  noticed = @flagged(index, section, watched & running) | alerts.reached_top[Int(section)]
+  each_lane(noticed & running, lane => {
+    edit berth = @berths[lane]
+    edit flown = berth.sortie else panic("the lane is busy")
+    var vacant = [0; class_count]
+    for class in 0..class_count { vacant[class] = Int(@stocks.before[class][lane]) }
+    flown.allocate(
+      index,
+      section.kind,
+      @tick - berth.origin,
+      @survey.manifest(@tick, lane),
+      vacant,
+      section.rows,
+      row => @layouts[index].position(section, row, lane),
+      edit berth.watchlist,
+    ) catch _ {
+      failed |= lanes.only(lane)
+    }
+
+    tracker = flown.replicas[index].tracker
+    @wakes[lane] = berth.origin + min(@wakes[lane] - berth.origin, tracker.next_event)
+    @layouts[index].follow(lane, tracker.surplus, tracker.tops, @pools)
+  })
+
+  failed
+}
+
 // Returns those of the lanes in which a section drew a position that's on the watchlist.
 inline fn Fleet.flagged(self, index: ReplicaIndex, section: Section, among: Lanes) -> Lanes {
+  bit = flag_bit(section.first_class, index)
   var found: Lanes = 0
   each_lane(among, lane => {
     var flags: u8 = 0
@@ -179,39 +224,8 @@ inline fn Fleet.flagged(self, index: ReplicaIndex, section: Section, among: Lane
       flags |= watchlist.flags[u16.wrap(@layouts[index].position(section, row, lane))]
     }
 
-    found |= u32((flags & only(index)) != 0) << lane
+    found |= u32((flags & bit) != 0) << lane
   })
 
   found
-}
-
-// Tells a sortie of a replica's allocations in the sections that were noticed. If the estimates are
-// in doubt, it gives the sortie every draw instead.
-fn Fleet.tell(edit self, lane: Lane, index: ReplicaIndex, noticed: [Lanes; 3], alerts: Alerts) {
-  edit berth = @berths[lane]
-  edit flown = berth.sortie else panic("the lane is busy")
-  cycle = @tick - berth.origin
-  manifest = @survey.manifest(@tick, lane)
-  var vacant = [0; class_count]
-  for class in 0..class_count { vacant[class] = Int(@stocks.before[class][lane]) }
-
-  if lanes.has(alerts.doubts, lane) {
-    var layout = @layouts[index].generator_before(lane)
-    manifest.each_order(cycle, order => {
-      flown.draw(index, order, layout.next(), vacant[order.class], edit berth.watchlist)
-      vacant[order.class] -= 1
-    })
-  } else {
-    for section in Section.all {
-      if not lanes.has(noticed[Int(section)], lane) { continue }
-      for row in 0..manifest.count(section.kind) {
-        order = manifest.order(Item { kind: section.kind, born: cycle, index: row })
-        position = @layouts[index].position(section, row, lane)
-        flown.place(index, order, position, vacant[order.class], edit berth.watchlist)
-        vacant[order.class] -= 1
-      }
-    }
-  }
-
-  @follow(lane, @tick)
 }

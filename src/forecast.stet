@@ -1,74 +1,91 @@
 // All of a mission's bursts, drawn before it starts, and the slots that they'll land on.
-import ./allocator { SizeClass, class_count }
-import ./pools { Pools, Slot }
+import ./allocator { class_count }
+import ./pools { Pools, Slot, size_bits }
 import ./radiation { Burst, Storm }
 
-// A burst comes just before the cycle that it names.
-pub data Strike { cycle: Int, burst: Burst }
+// One slot that one burst lands on, just before a cycle. They're numbered in the order of their
+// bursts.
+pub data Target { number: Size, cycle: Int }
 
-// A target is one slot that one burst lands on. They're numbered in the order of their bursts.
-pub type Target = Size
+data Strike { cycle: u32, burst: u32 }
 
 pub type Forecast {
-  strikes: List<Strike> = [],
+  bursts: List<Burst> = [],
 
   // By target. The slots have a list to themselves, since they're searched often.
   pub readonly slots: List<Slot> = [],
-  strike_indexes: List<u32> = [],
+  strikes: List<Strike> = [],
 
-  // For each pool, the last cycle that a burst comes before, or 0.
+  // The last cycle that a burst comes before, or 0, for each pool and for the whole heap.
   pub readonly last_cycles: [Int; class_count] = [0; class_count],
-
-  // The targets before this one are in the past.
-  first_ahead: Target = 0,
+  pub readonly last_cycle: Int = 0,
 }
 
 pub fn Forecast.new(new_storm: Storm, cycles: u32, pools: Pools) -> Forecast {
   var forecast = Forecast {}, storm = copy new_storm
+  forecast.bursts.reserve(storm.bursts_left)
+  forecast.slots.reserve(usual_targets * storm.bursts_left)
+  forecast.strikes.reserve(usual_targets * storm.bursts_left)
   for cycle in 1..=Int(cycles) {
     while storm.next_burst(u32(cycles - cycle), pools.heap_bytes) is some(burst) {
-      forecast.add(Strike { cycle, burst }, pools)
+      forecast.add(burst, u32(cycle), pools)
     }
+
+    if storm.bursts_left == 0 { break }
   }
 
   forecast
 }
 
-fn Forecast.add(edit self, strike: Strike, pools: Pools) {
+// Most storms have fewer targets than this for each burst.
+const usual_targets = 8
+
+fn Forecast.add(edit self, burst: Burst, cycle: u32, pools: Pools) {
+  strike = Strike { cycle, burst: u32(@bursts.size) }
+  @bursts.push(burst)
+  @last_cycle = cycle
+
+  // A burst that wraps around, or runs from one pool into the next, takes more than one pass.
   var hit = 0
-  while hit < strike.burst.hits {
-    address = strike.burst.address(hit)
-    class = pools.class_at(address)
-    slot = pools.slot_at(class, address)
-    @slots.push(slot)
-    @strike_indexes.push(u32(@strikes.size))
-    @last_cycles[class] = strike.cycle
+  while hit < burst.hits {
+    start = burst.address(hit)
+    class = pools.class_at(start)
+    @last_cycles[class] = cycle
 
-    bytes_left = pools.offset_of(class, slot + 1) - address
-    hit += bytes_left.ceil_div(strike.burst.stride)
+    var hits = burst.hits - hit
+    room = pools.end_of(class) - start
+    if (hits - 1) * burst.stride >= room { hits = room.ceil_div(burst.stride) }
+    hit += hits
+
+    // A stride that's longer than a slot is a whole number of them, as both are powers of two.
+    step = u32(max(burst.stride >> size_bits(class), 1))
+    var slot = pools.slot_at(class, start)
+    last = pools.slot_at(class, start + (hits - 1) * burst.stride)
+    while slot <= last {
+      @slots.push(slot)
+      @strikes.push(strike)
+      slot += step
+    }
   }
-
-  @strikes.push(strike)
 }
 
-// Nothing is struck after this cycle has started.
-pub fn Forecast.last_cycle(self) -> Int { @strikes.last()?.cycle else 0 }
-
-pub inline fn Forecast.strike(self, target: Target) -> read Strike {
-  @strikes[@strike_indexes[target]]
+pub inline fn Forecast.burst(self, target: Target) -> read Burst {
+  @bursts[@strikes[target.number].burst]
 }
 
-// Leaves out of later searches the bursts that came before this cycle started.
-pub fn Forecast.advance_to(edit self, cycle: Int) {
-  while @first_ahead < @slots.size and @strike(@first_ahead).cycle <= cycle { @first_ahead += 1 }
+// Returns the first time that the slot is struck after this cycle has started.
+pub fn Forecast.next_target(self, slot: Slot, cycle: Int) -> Target? {
+  var target = try @find(slot, 0)
+  while target.cycle <= cycle { target = try @target_after(target) }
+  target
 }
-
-// Returns the next time that the slot is struck.
-pub fn Forecast.next_target(self, slot: Slot) -> Target? { @find(slot, @first_ahead) }
 
 // Returns the next time that a target's slot is struck.
-pub fn Forecast.target_after(self, target: Target) -> Target? { @find(@slots[target], target + 1) }
+pub fn Forecast.target_after(self, target: Target) -> Target? {
+  @find(@slots[target.number], target.number + 1)
+}
 
-fn Forecast.find(self, slot: Slot, from: Target) -> Target? {
-  from + (try @slots[from..].find(slot))
+fn Forecast.find(self, slot: Slot, from: Size) -> Target? {
+  number = from + (try @slots[from..].find(slot))
+  Target { number, cycle: @strikes[number].cycle }
 }

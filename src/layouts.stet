@@ -1,18 +1,21 @@
 // Makes a cycle's draws for one replica in each of eight missions, and picks out the few lanes
 // whose trackers may have to hear of them.
 import random
-import ./allocator { class_count }
+import ./allocator { SizeClass, class_count }
 import ./lanes { Estimator, Generators, Lane, Lanes, Row, lane_count, lanes_where }
-import ./manifest { Kind, large_packets_shift, packets_shift, sightings_shift, turns_shift }
+import ./manifest {
+  Kind, Manifest, large_packets_shift, packets_shift, sightings_shift, turns_shift,
+}
 import ./pools { Pools, Position }
 import ./sensors { max_packets, max_sightings, max_turns, min_packets, min_sightings, min_turns }
 import ./stocks { Stocks }
+import ./tracker { NoShortcut }
 
 // Each list's draws have their own rows, enough for the most that a cycle can make.
-pub table Section | kind: Kind | first_row: Size           | rows: Size {
-  sightings       | :sighting  | 0                         | max_sightings
-  turns           | :turn      | max_sightings             | max_turns
-  packets         | :packet    | max_sightings + max_turns | max_packets
+pub table Section | kind: Kind | first_class: SizeClass | first_row: Size           | rows: Size {
+  sightings       | :sighting  | 0                      | 0                         | max_sightings
+  turns           | :turn      | 1                      | max_sightings             | max_turns
+  packets         | :packet    | 2                      | max_sightings + max_turns | max_packets
 }
 
 const row_count = max_sightings + max_turns + max_packets
@@ -59,7 +62,28 @@ pub inline fn Layouts.position(self, section: Section, index: Size, lane: Lane) 
   u32.wrap(@positions[section.first_row + index][lane])
 }
 
-pub inline fn Layouts.generator_before(self, lane: Lane) -> random.Rng { @before.get(lane) }
+// Works out exactly the positions of a lane that's in doubt.
+pub fn Layouts.settle(edit self, lane: Lane, manifest: Manifest, stocks: Stocks, pools: Pools) {
+  var rng = @before.get(lane), vacant = [u64(0); class_count]
+  for class in 0..class_count {
+    vacant[class] = stocks.before[class][lane] +% @surplus[class][lane]
+  }
+
+  for section in Section.all {
+    for index in 0..manifest.count(section.kind) {
+      class = manifest.class(section.kind, index)
+      number = rng.next()
+
+      // To stay unbiased, Rng.below may reject such a number and draw another, which happens at
+      // most once in 2^46 draws. This catches a full pool too.
+      if number *% vacant[class] <= vacant[class] { fail NoShortcut {} }
+
+      position = pools.by_class[class].first + number.mul_high(vacant[class])
+      @positions[section.first_row + index][lane] = position
+      vacant[class] -= 1
+    }
+  }
+}
 
 // Makes the draws for the cycle that the stocks have just run.
 pub simd fn Layouts.draw(edit self, manifests: Row, stocks: Stocks, pools: Pools) -> Alerts {

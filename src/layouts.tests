@@ -2,11 +2,11 @@ import ./manifest { Item, Manifest }
 import ./rigged
 import ./flight
 
-// Returns the lanes that were in doubt.
+// Returns the lanes that had no shortcut.
 fn expect_plain_draws(slack: flight.Slack, first_rngs: [random.Rng], seed: u64) -> Lanes {
   pools = Pools.new(slack)
   var layouts = Layouts.new(), stocks = Stocks.new(), instruments = random.new(seed)
-  var rngs = copy first_rngs, doubted: Lanes = 0
+  var rngs = copy first_rngs, failed: Lanes = 0
   depths: [u32; class_count] = [60, 8, 6, 12]
   surplus = [-1, 0, -2, -3]
   var tops = [u32(0); class_count]
@@ -21,9 +21,14 @@ fn expect_plain_draws(slack: flight.Slack, first_rngs: [random.Rng], seed: u64) 
     manifests = lanes.row(_ => Manifest.read(edit instruments).bits)
     stocks.run_cycle(manifests)
     alerts = layouts.draw(manifests, stocks, pools)
-    doubted |= alerts.doubts
     for lane, edit rng in rngs {
-      expect layouts.generator_before(lane).stand_in() == rng.stand_in()
+      if lanes.has(alerts.doubts, lane) {
+        layouts.settle(lane, Manifest { bits: manifests[lane] }, stocks, pools) catch _ {
+          failed |= lanes.only(lane)
+        }
+      }
+
+      if lanes.has(failed, lane) { continue }
       manifest = Manifest { bits: manifests[lane] }
       var vacant =
         List.filled_by(class_count, class => Int(stocks.before[class][lane]) + surplus[class])
@@ -32,14 +37,7 @@ fn expect_plain_draws(slack: flight.Slack, first_rngs: [random.Rng], seed: u64) 
         for index in 0..manifest.count(section.kind) {
           class = manifest.order(Item { kind: section.kind, born, index }).class
           first = pools.by_class[class].first
-          var drawn = copy rng
-          position = first + drawn.below(vacant[class])
-          _ = rng.next()
-          if ((alerts.doubts >> lane) & 1) == 0 {
-            expect layouts.position(section, index, lane) == position
-            expect drawn.stand_in() == rng.stand_in()
-          }
-
+          expect layouts.position(section, index, lane) == first + rng.below(vacant[class])
           vacant[class] -= 1
           reached_top = reached_top or first + vacant[class] < tops[class]
         }
@@ -49,15 +47,15 @@ fn expect_plain_draws(slack: flight.Slack, first_rngs: [random.Rng], seed: u64) 
     }
   }
 
-  doubted
+  failed
 }
 
 test "each lane draws the positions that its generator gives alone" (seed: u64, is_roomy: Bool) {
   rngs = List.filled_by(lane_count, lane => random.stream(seed, 1 + lane))
-  _ = expect_plain_draws(if is_roomy { 1000 } else { 2 }, rngs, seed)
+  expect expect_plain_draws(if is_roomy { 1000 } else { 2 }, rngs, seed) == 0
 }
 
-test "a draw that could be rejected is doubted, wherever it comes" {
+test "a draw that could be rejected has no shortcut, wherever it comes" {
   first = each(0, 8, 16, 24, 32)
   rngs = List.filled_by(lane_count, lane => rigged.giving(0, first + lane))
   expect expect_plain_draws(2, rngs, 1) == 0xff

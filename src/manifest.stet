@@ -46,17 +46,31 @@ pub inline fn Manifest.count(self, kind: Kind) -> Int {
   }
 }
 
+pub inline fn Manifest.class(self, kind: Kind, index: Size) -> SizeClass {
+  match kind {
+    :sighting => 0
+    :control | :turn => 1
+    :packet => 2 + ((@byte(large_packets_shift) >> index) & 1)
+  }
+}
+
+// Counts how many of the first items in a list go in one of its pools.
+pub inline fn Manifest.count_in_pool(self, class: SizeClass, items: Size) -> Int {
+  if class < 2 { return items }
+  large = (@byte(large_packets_shift) & ((1 << items) - 1)).count_ones()
+  if class == 3 { large } else { items - large }
+}
+
 // The item has to be one of this manifest's.
 pub inline fn Manifest.order(self, item: Item) -> Order {
-  match item.kind {
-    :control => control_order
-    :sighting => Order { item, class: 0, due: item.born + sighting_delay }
-    :turn => Order { item, class: 1, due: item.born + @byte(turn_delays_shift + 8 * item.index) }
-    :packet => {
-      is_large = (@byte(large_packets_shift) >> item.index) & 1
-      Order { item, class: 2 + is_large, due: item.born + packet_delay }
-    }
+  delay = match item.kind {
+    :control => return control_order
+    :sighting => sighting_delay
+    :turn => @byte(turn_delays_shift + 8 * item.index)
+    :packet => packet_delay
   }
+
+  Order { item, class: @class(item.kind, item.index), due: item.born + delay }
 }
 
 // Visits the orders in the sequence that the flight program allocates them.

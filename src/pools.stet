@@ -38,12 +38,23 @@ pub fn Pools.new(slack: Slack) -> Pools {
 pub fn Pools.slot_count(self) -> Size { @by_class[3].first + @by_class[3].slots }
 
 // A slot's size is 16 bytes, doubled for each class.
-inline fn size_bits(class: SizeClass) -> Int { 4 + class }
+pub inline fn size_bits(class: SizeClass) -> Int { 4 + class }
+
+// Returns the address just past a pool.
+pub inline fn Pools.end_of(self, class: SizeClass) -> Size {
+  @by_class[class].offset + (Int(@by_class[class].slots) << size_bits(class))
+}
 
 pub inline fn Pools.class_at(self, address: Size) -> SizeClass {
   Int(address >= @by_class[1].offset)
     + Int(address >= @by_class[2].offset)
     + Int(address >= @by_class[3].offset)
+}
+
+pub inline fn Pools.class_of(self, slot: Slot) -> SizeClass {
+  Int(slot >= @by_class[1].first)
+    + Int(slot >= @by_class[2].first)
+    + Int(slot >= @by_class[3].first)
 }
 
 pub inline fn Pools.slot_at(self, class: SizeClass, address: Size) -> Slot {

@@ -10,7 +10,7 @@ test "the slots are those that the allocator hands out, in the order of their ad
       slot = pools.slot_at(class, block.offset)
       last_byte = Int(block.offset) + block.size - 1
       expect pools.class_at(block.offset) == class and pools.class_at(last_byte) == class
-      expect pools.slot_at(class, last_byte) == slot
+      expect pools.slot_at(class, last_byte) == slot and pools.class_of(slot) == class
       expect pools.offset_of(class, slot) == block.offset
       slots.push(slot)
     }

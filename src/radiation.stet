@@ -50,7 +50,7 @@ pub fn Burst.strike(self, edit memory: Heap) {
 }
 
 // One mission's radiation. Its bursts all have the same shape.
-pub type Storm { pub readonly shape: Shape, bursts_left: u32, rng: random.Rng }
+pub type Storm { pub readonly shape: Shape, pub readonly bursts_left: u32, rng: random.Rng }
 
 // With no shape, it picks one. It draws one either way, so that naming the shape that it would have
 // picked gives the same storm.
@@ -62,7 +62,7 @@ pub fn Storm.new(shape: Shape?, bursts: u32, take rng: random.Rng) -> Storm {
 // Returns the next burst that comes before the current cycle, or none when it's time to run that
 // cycle. This shuffles the bursts in among the cycles as it goes, so a burst is as likely to come
 // before one cycle as another, and all have come before the last.
-pub fn Storm.next_burst(edit self, later_cycles: u32, heap_bytes: Size) -> Burst? {
+pub inline fn Storm.next_burst(edit self, later_cycles: u32, heap_bytes: Size) -> Burst? {
   require heap_bytes > 0
 
   if @bursts_left == 0 or @rng.below(Int(@bursts_left) + later_cycles) >= @bursts_left {

@@ -9,7 +9,7 @@ import ./allocator { class_count }
 import ./flight { Output }
 import ./forecast { Forecast }
 import ./heap { Fault }
-import ./manifest { Manifest, Order, control_order }
+import ./manifest { Item, Kind, Manifest, Order, control_order }
 import ./mission { Outcome, Settings, generator }
 import ./pools { Pools, Position, Slot }
 import ./radiation { Storm }
@@ -17,7 +17,7 @@ import ./retrace
 import ./tracker { NoShortcut, Tracker }
 import ./trio { three }
 import ./vote
-import ./watchlist { ReplicaIndex, Watchlist, all_replicas, only }
+import ./watchlist { ReplicaIndex, Watchlist }
 import ./wounds { Wounds, no_error }
 
 pub type Replica {
@@ -47,7 +47,7 @@ pub data Stock { vacant: [Int; class_count], turns_due: Int }
 
 // A forecast takes memory for each burst. A storm with more than this hits nearly every slot that's
 // used, so following the slots would save little.
-const max_forecast_bursts = 4096
+pub const max_forecast_bursts = 4096
 
 pub fn Sortie.launch(
   seed: u64,
@@ -60,7 +60,7 @@ pub fn Sortie.launch(
   outcome = Outcome { shape: storm.shape }
   forecast = Forecast.new(storm, settings.cycles, pools)
   watchlist.clear()
-  for slot in forecast.slots { watchlist.add(slot, all_replicas) }
+  for slot in forecast.slots { watchlist.add_for_all(slot, pools.class_of(slot)) }
 
   tracker = Tracker.new(pools, forecast)
   pool = pools.by_class[control_order.class]
@@ -79,29 +79,55 @@ pub fn Sortie.launch(
   sortie
 }
 
-// Makes one of a replica's allocations, from the next number of its layout's generator. `vacant` is
-// how many slots an undamaged replica has to choose from.
-pub inline fn Sortie.draw(
+// Makes a cycle's allocations for one of a replica's lists. `vacant` has how many slots an
+// undamaged replica has before them, and `position_of` must have some answer for the first
+// `max_count`.
+//
+// The call can be left out if no position is on the watchlist and no pool reaches its top. So long
+// as none reaches its shoreline, it can also be left out once the list's pools have had their last
+// burst.
+pub inline fn Sortie.allocate(
   edit self,
   index: ReplicaIndex,
-  order: Order,
-  number: u64,
-  vacant: Int,
+  kind: Kind,
+  cycle: Int,
+  manifest: Manifest,
+  vacant: [Int; class_count],
+  max_count: Size,
+  position_of: fn(Size) -> Position,
   edit watchlist: Watchlist,
 ) {
-  choices = u64(vacant + @replicas[index].tracker.surplus[order.class])
+  // Each has a bit, which saves a hard-to-predict branch on each.
+  var left = (u64(1) << manifest.count(kind)) - 1
+  loop {
+    tracker = @replicas[index].tracker
+    (class_a, class_b) = if kind is :packet {
+      (2, 3)
+    } else {
+      (manifest.class(kind, 0), manifest.class(kind, 0))
+    }
 
-  // To stay unbiased, Rng.below may reject such a number and draw another, which happens at most
-  // once in 2^46 draws. This catches a full pool too.
-  if number *% choices <= choices { fail NoShortcut {} }
+    before_top = min(
+      tracker.above_top(class_a, vacant[class_a], @pools),
+      tracker.above_top(class_b, vacant[class_b], @pools),
+    )
 
-  position = @pools.by_class[order.class].first + u32(number.mul_high(choices))
-  @place(index, order, position, vacant, edit watchlist)
+    var matter = u64.max_value() <<% before_top.clamp(0, max_count)
+    for at in 0..max_count {
+      matter |= u64(watchlist.has(position_of(at), class_a, index)) << at
+    }
+
+    if (matter & left) == 0 { return }
+
+    at = (matter & left).trailing_zeros()
+    order = manifest.order(Item { kind, born: cycle, index: at })
+    earlier = manifest.count_in_pool(order.class, at)
+    @place(index, order, position_of(at), vacant[order.class] - earlier, edit watchlist)
+    left &= u64.max_value() <<% (at + 1)
+  }
 }
 
-// Makes an allocation whose position is known. It can be left out if the position isn't on the
-// watchlist and the pool hasn't reached its top, or if no burst is still to land on the pool.
-pub inline fn Sortie.place(
+fn Sortie.place(
   edit self,
   index: ReplicaIndex,
   order: Order,
@@ -110,21 +136,21 @@ pub inline fn Sortie.place(
   edit watchlist: Watchlist,
 ) {
   edit tracker = @replicas[index].tracker
-  last = u32(@pools.by_class[order.class].first + vacant + tracker.surplus[order.class] - 1)
-  if not watchlist.has(position, index) and last >= tracker.tops[order.class] { return }
-  watchlist.forget(position, index)
-  watchlist.forget(last, index)
-  @forecast.advance_to(order.item.born)
-  tracker.allocate(order, position, last, @pools, @forecast, at => watchlist.add(at, only(index)))
+  class = order.class
+  last = u32(@pools.by_class[class].first + vacant + tracker.surplus[class] - 1)
+  if not watchlist.has(position, class, index) and last >= tracker.tops[class] { return }
+  watchlist.forget(position, class, index)
+  watchlist.forget(last, class, index)
+  tracker.allocate(order, position, last, @pools, @forecast, at => watchlist.add(at, class, index))
 }
 
 // Returns the first cycle after this one that start_cycle has to be called for.
 pub fn Sortie.next_event(self, cycle: Int) -> Int {
-  var soonest = max(@forecast.last_cycle(), cycle + 1)
+  var soonest = max(@forecast.last_cycle, cycle + 1)
   for replica in @replicas {
     if replica.fault is not none { continue }
     if not replica.wounds.have_healed() { return cycle + 1 }
-    soonest = min(soonest, replica.tracker.next_event(@forecast))
+    soonest = min(soonest, replica.tracker.next_event)
   }
 
   soonest
@@ -142,16 +168,18 @@ pub fn Sortie.start_cycle(
 ) -> Outcome? {
   (seed, pools) = (@seed, @pools)
   for edit replica in @replicas {
-    if replica.fault is not none { continue }
+    if replica.fault is not none or replica.tracker.next_event != cycle { continue }
     replica.tracker.strike(cycle, @forecast, tenant => {
       offset = pools.offset_of(tenant.order.class, tenant.slot)
-      burst = @forecast.strike(tenant.target).burst
+      burst = @forecast.burst(tenant.target)
       replica.wounds.strike(tenant.order, offset, burst, cycle, born => {
         if born == 1 { generator(seed, :sensors) } else { recent_instruments(born) }
       })
     })
   }
 
+  has_event =
+    three(index => @replicas[index].tracker.next_event == cycle or @replicas[index].is_wounded())
   if @replicas.any(replica => replica.is_wounded()) {
     @count_steady_votes(cycle - 1)
     var errors: vote.Ballots = [none; 3]
@@ -162,16 +190,15 @@ pub fn Sortie.start_cycle(
     @count_votes(errors, cycle)
   }
 
-  is_settled =
-    cycle >= @forecast.last_cycle() and not @replicas.any(replica => replica.is_wounded())
+  is_settled = cycle >= @forecast.last_cycle and not @replicas.any(replica => replica.is_wounded())
   if is_settled or cycle == @cycles or @replicas.all(replica => replica.fault is not none) {
     return @finish()
   }
 
   for index, edit replica in @replicas {
-    if replica.fault is not none { continue }
-    replica.tracker.release(cycle, stock.vacant, pools, manifest_of, at => {
-      watchlist.add(at, only(index))
+    if replica.fault is not none or not has_event[index] { continue }
+    replica.tracker.release(cycle, stock.vacant, pools, manifest_of, (at, class) => {
+      watchlist.add(at, class, index)
     })
   }
 

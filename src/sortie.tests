@@ -30,12 +30,32 @@ fn fly(seed: u64, settings: Settings) -> Outcome {
 
     recent[cycle % 16].0 = instruments
     recent[cycle % 16].1 = Manifest.read(edit instruments)
-    recent[cycle % 16].1.each_order(cycle, order => {
-      for index in 0..3 {
-        if sortie.replicas[index].fault is not none { continue }
-        sortie.draw(index, order, layouts[index].next(), vacant[order.class], edit watchlist)
-      }
+    manifest = recent[cycle % 16].1
+    for index in 0..3 {
+      if sortie.replicas[index].fault is not none { continue }
+      for kind in [Kind.sighting, Kind.turn, Kind.packet] {
+        var left = copy vacant
+        positions = List.filled_by(manifest.count(kind), at => {
+          class = manifest.class(kind, at)
+          choices = left[class] + sortie.replicas[index].tracker.surplus[class]
+          left[class] -= 1
+          pools.by_class[class].first + u32(layouts[index].below(max(choices, 1)))
+        })
 
+        sortie.allocate(
+          index,
+          kind,
+          cycle,
+          manifest,
+          vacant,
+          positions.size,
+          at => positions[at],
+          edit watchlist,
+        )
+      }
+    }
+
+    manifest.each_order(cycle, order => {
       vacant[order.class] -= 1
       frees[order.due % 16][order.class] += 1
     })
@@ -67,12 +87,4 @@ test "ordinary missions don't have to be flown in full" {
   for seed in 0..100 {
     expect fly(u64(seed), settings) == flown_in_full(u64(seed), settings)
   }
-}
-
-test "a number that Rng.below would reject has no shortcut" {
-  settings = Settings { cycles: 9, bursts: 1, slack: 1, shape: none }
-  var watchlist = Watchlist.new(Pools.new(1))
-  var sortie = Sortie.launch(1, settings, Pools.new(1), edit watchlist)
-  order = Order { item: manifest.Item { kind: :sighting, born: 1, index: 0 }, class: 0, due: 9 }
-  expect sortie.draw(0, order, each(u64(0), 1 << 63), 160, edit watchlist) fails NoShortcut {}
 }

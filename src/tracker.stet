@@ -8,7 +8,7 @@ import ./flight { packet_delay, sighting_delay }
 import ./forecast { Forecast, Target }
 import ./manifest { Item, Manifest, Order }
 import ./pools { Pools, Position, Slot }
-import ./sensors { max_turn_delay }
+import ./sensors { max_turn_delay, max_turns }
 
 // Something happened that's too rare to have a shortcut, so the mission has to be flown in full.
 pub data NoShortcut {}
@@ -32,35 +32,29 @@ pub type Tracker {
 
   // For each pool, the first position that's above the shoreline and all of its vacancies.
   pub readonly tops: [Position; class_count],
+
+  // The next cycle in which a tenant is struck or freed.
+  pub readonly next_event: Int = Int.max_value(),
 }
 
 pub fn Tracker.new(pools: Pools, forecast: Forecast) -> Tracker {
   var tracker = Tracker { tops: [0; class_count] }
-  for class, pool in pools.by_class {
-    for slot in forecast.slots {
-      if pool.shoreline <= slot < pool.first + pool.slots and not tracker.is_following(slot) {
-        tracker.vacancies.push(Vacancy { slot, position: slot })
-      }
-    }
-
-    tracker.find_top(class, pools)
+  for class, pool in pools.by_class { tracker.tops[class] = pool.shoreline }
+  for slot in forecast.slots {
+    class = pools.class_of(slot)
+    if slot < pools.by_class[class].shoreline { continue }
+    if tracker.vacancies.any(vacancy => vacancy.slot == slot) { continue }
+    tracker.vacancies.push(Vacancy { slot, position: slot })
+    tracker.tops[class] = max(tracker.tops[class], slot + 1)
   }
 
   tracker
 }
 
-fn Tracker.is_following(self, slot: Slot) -> Bool {
-  @vacancies.any(vacancy => vacancy.slot == slot) or @tenants.any(tenant => tenant.slot == slot)
-}
-
-fn Tracker.find_top(edit self, class: SizeClass, pools: Pools) {
-  pool = pools.by_class[class]
-  var top = pool.shoreline
-  for vacancy in @vacancies {
-    if vacancy.position < pool.first + pool.slots { top = max(top, vacancy.position + 1) }
-  }
-
-  @tops[class] = top
+// Returns how many allocations a pool can make before it reaches its top, from an undamaged
+// replica's number of vacant slots.
+pub inline fn Tracker.above_top(self, class: SizeClass, vacant: Int, pools: Pools) -> Int {
+  pools.by_class[class].first + vacant + @surplus[class] - @tops[class]
 }
 
 // Records that an order drew a position, while the list ended at `last`. The caller may leave an
@@ -75,38 +69,34 @@ pub fn Tracker.allocate(
   forecast: Forecast,
   watch: fn(Position),
 ) {
+  pool = pools.by_class[order.class]
+
   // Only items that outstay their delays could fill a pool this far.
-  if last < pools.by_class[order.class].shoreline { fail NoShortcut {} }
+  if last < pool.shoreline { fail NoShortcut {} }
 
-  var drawn: Slot? = none
-  if @vacancies.find_where(vacancy => vacancy.position == position) is some(index) {
-    drawn = @vacancies.swap_remove(index).slot
-  } else if not @is_following(position) {
-    drawn = position
+  // One pass finds everything, since the end of each loop is hard to predict.
+  var drawn = -1, moved = -1, is_away = false, top = pool.shoreline
+  for index, vacancy in @vacancies {
+    drawn = if vacancy.position == position { index } else { drawn }
+    moved = if vacancy.position == last { index } else { moved }
+    is_away |= vacancy.slot == position
+    stays = (vacancy.position < last) & (vacancy.position != position)
+    top = max(top, if stays { vacancy.position + 1 } else { 0 })
   }
 
-  for edit vacancy in @vacancies {
-    if vacancy.position == last {
-      vacancy.position = position
-      watch(position)
-    }
+  if moved >= 0 and position != last {
+    @vacancies[moved].position = position
+    top = max(top, position + 1)
+    watch(position)
   }
 
-  if drawn is some(slot) and forecast.next_target(slot) is some(target) {
+  @tops[order.class] = top
+  if drawn < 0 and (is_away or @tenants.any(tenant => tenant.slot == position)) { return }
+  slot = if drawn >= 0 { @vacancies.swap_remove(drawn).slot } else { position }
+  if forecast.next_target(slot, order.item.born) is some(target) {
     @tenants.push(Tenant { order, due: order.due, slot, target })
+    @next_event = min(@next_event, min(order.due, target.cycle))
   }
-
-  @find_top(order.class, pools)
-}
-
-// Returns the next cycle in which a tenant is struck or freed.
-pub fn Tracker.next_event(self, forecast: Forecast) -> Int {
-  var soonest = Int.max_value()
-  for tenant in @tenants {
-    soonest = min(soonest, min(tenant.due, forecast.strike(tenant.target).cycle))
-  }
-
-  soonest
 }
 
 // Passes on each burst that lands on a tenant before this cycle. `hit` returns when the item is due
@@ -120,7 +110,7 @@ pub fn Tracker.strike<E>(
   var index = 0
   while index < @tenants.size {
     tenant = @tenants[index]
-    if forecast.strike(tenant.target).cycle != cycle {
+    if tenant.target.cycle != cycle {
       index += 1
       continue
     }
@@ -149,7 +139,7 @@ pub fn Tracker.release(
   vacant: [Int; class_count],
   pools: Pools,
   manifest_of: fn(Int) -> Manifest,
-  watch: fn(Position),
+  watch: fn(Position, SizeClass),
 ) {
   for change in @changes { @surplus[change.order.class] += change.extra_frees(cycle) }
   while @tenants.find_where(tenant => tenant.due == cycle) is some(index) {
@@ -160,7 +150,12 @@ pub fn Tracker.release(
     position = u32(last - @older_and_due(order, cycle, manifest_of))
     @vacancies.push(Vacancy { slot, position })
     @tops[order.class] = max(@tops[order.class], position + 1)
-    watch(position)
+    watch(position, order.class)
+  }
+
+  @next_event = Int.max_value()
+  for tenant in @tenants {
+    @next_event = min(@next_event, min(tenant.due, tenant.target.cycle))
   }
 }
 
@@ -170,19 +165,25 @@ inline fn Change.extra_frees(self, cycle: Int) -> Int {
 
 // Counts the items in an order's pool that are older than it, and are freed in this cycle.
 fn Tracker.older_and_due(self, order: Order, cycle: Int, manifest_of: fn(Int) -> Manifest) -> Int {
-  kind = order.item.kind
-  (longest_delay, shortest_delay) = match kind {
-    :sighting => (sighting_delay, sighting_delay)
-    :turn | :control => (max_turn_delay, 1)
-    :packet => (packet_delay, packet_delay)
-  }
-
+  Item { kind, born, index } = order.item
   var count = 0
-  for born in max(cycle - longest_delay, 1)..=min(cycle - shortest_delay, order.item.born) {
-    manifest = manifest_of(born)
-    for index in 0..if born == order.item.born { order.item.index } else { manifest.count(kind) } {
-      other = manifest.order(Item { kind, born, index })
-      count += Int((other.class == order.class) & (other.due == cycle))
+  if kind is :turn {
+    for earlier in max(cycle - max_turn_delay, 1)..=born {
+      manifest = manifest_of(earlier)
+      for turn in 0..max_turns {
+        other = Item { kind, born: earlier, index: turn }
+
+        // A turn that's missing has no delay.
+        count += Int((manifest.order(other).due == cycle) & other.is_older_than(order.item))
+      }
+    }
+  } else {
+    // The rest of the items that are due were all recorded in one cycle.
+    recorded = cycle - if kind is :sighting { sighting_delay } else { packet_delay }
+    if 1 <= recorded <= born {
+      manifest = manifest_of(recorded)
+      older = if recorded == born { index } else { manifest.count(kind) }
+      count = manifest.count_in_pool(order.class, older)
     }
   }
 

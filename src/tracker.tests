@@ -4,6 +4,12 @@ import ./radiation { Shape, Storm }
 
 data Block { order: Order, due: Int, slot: Slot }
 
+fn is_struck_in(cycle: Int, number: Size, forecast: Forecast) -> Bool {
+  var next = forecast.next_target(forecast.slots[number], cycle - 1)
+  while next is some(target) and target.number < number { next = forecast.target_after(target) }
+  next == Target { number, cycle }
+}
+
 // The plain version is the real allocator, and a list of all the live blocks, oldest first. A block
 // that's hit gets a new delay, which depends on its slot.
 test "it finds the same items under the bursts as the allocator puts there" (
@@ -14,7 +20,7 @@ test "it finds the same items under the bursts as the allocator puts there" (
   cycles = 40
   slack = if is_roomy { 3 } else { 1 }
   pools = Pools.new(slack)
-  var forecast = Forecast.new(Storm.new(shape, 12, random.stream(seed, 0)), u32(cycles), pools)
+  forecast = Forecast.new(Storm.new(shape, 12, random.stream(seed, 0)), u32(cycles), pools)
   var instruments = random.stream(seed, 1), layout = random.stream(seed, 2)
   var allocator = Allocator.new(flight.slot_counts(slack), layout), live = List<Block>()
 
@@ -23,9 +29,9 @@ test "it finds the same items under the bursts as the allocator puts there" (
   for class, pool in pools.by_class { vacant[class] = pool.slots }
 
   for cycle in 1..=cycles {
-    var found = List<(Target, Item)>(), expected = List<(Target, Item)>()
+    var found = List<(Size, Item)>(), expected = List<(Size, Item)>()
     for target, slot in forecast.slots {
-      if forecast.strike(target).cycle != cycle { continue }
+      if not is_struck_in(cycle, target, forecast) { continue }
       for edit block in live {
         if block.slot != slot { continue }
         expected.push((target, block.order.item))
@@ -33,9 +39,9 @@ test "it finds the same items under the bursts as the allocator puts there" (
       }
     }
 
-    if not expected.is_empty() { expect tracker.next_event(forecast) == cycle }
+    if not expected.is_empty() { expect tracker.next_event == cycle }
     tracker.strike(cycle, forecast, tenant => {
-      found.push((tenant.target, tenant.order.item))
+      found.push((tenant.target.number, tenant.order.item))
       cycle + tenant.slot % 12
     })
 
@@ -51,9 +57,14 @@ test "it finds the same items under the bursts as the allocator puts there" (
       earlier.each_order(index + 1, order => { vacant[order.class] += Int(order.due == cycle) })
     }
 
-    tracker.release(cycle, vacant, pools, born => manifests[born - 1], at => { watched.add(at) })
+    tracker.release(
+      cycle,
+      vacant,
+      pools,
+      born => manifests[born - 1],
+      (at, _) => { watched.add(at) },
+    )
 
-    forecast.advance_to(cycle)
     manifests.push(Manifest.read(edit instruments))
     var orders = List<Order>()
     manifests[cycle - 1].each_order(cycle, order => orders.push(order))

@@ -14,11 +14,11 @@ test "it never misses a position, and is exact unless flags are shared" (
   for step in steps {
     match step {
       :add(pick) => {
-        watchlist.add(position_of(pick, is_roomy), only(1))
+        watchlist.add(position_of(pick, is_roomy), 0, 1)
         plain.add(position_of(pick, is_roomy))
       }
       :forget(pick) => {
-        watchlist.forget(position_of(pick, is_roomy), 1)
+        watchlist.forget(position_of(pick, is_roomy), 0, 1)
         _ = plain.swap_remove(position_of(pick, is_roomy))
       }
       :clear => {
@@ -29,9 +29,10 @@ test "it never misses a position, and is exact unless flags are shared" (
 
     for pick in 0..8 {
       position = position_of(u8(pick), is_roomy)
-      expect not watchlist.has(position, 0) and not watchlist.has(position, 2)
+      expect not watchlist.has(position, 0, 0) and not watchlist.has(position, 0, 2)
+      expect not watchlist.has(position, 1, 1)
       if plain.has(position) or plain.is_empty() and step is :clear or not is_roomy {
-        expect watchlist.has(position, 1) == plain.has(position)
+        expect watchlist.has(position, 0, 1) == plain.has(position)
       }
     }
   }
