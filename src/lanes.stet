@@ -97,33 +97,48 @@ pub inline fn Generators.skip_where(edit self, count: Size, is_skipping: fn(Lane
 // next number. That's 45 * (b >> 25) in 32 bits, plus less than 45. The estimate is exact unless
 // the fraction that it drops is within a margin of a whole number, which covers the draws that
 // Rng.below rejects too.
-pub type Estimator { margin: u32, least_fraction: Row }
+pub type Estimator { margin: u64, least: Row }
 
 pub inline fn Estimator.new(max_choices: u32) -> Estimator {
-  Estimator { margin: 45 * max_choices, least_fraction: [1 << 32; lane_count] }
+  Estimator { margin: 45 * u64(max_choices), least: [u64.max_value(); lane_count] }
 }
 
-// Returns `first + below(choices)` for each lane's next number, without using it up.
+// Returns what to give `peek` for estimates that count from this number.
+pub inline fn Estimator.origin(self, first: u32) -> u64 { (u64(first) << 32) +% @margin }
+
+// Estimates `below(choices)` for each lane's next number, without using it up. Only the low half of
+// `choices` counts. An estimate is in the low half of its lane, and its fraction is above it.
 pub inline fn Estimator.peek(
   edit self,
   generators: Generators,
-  first: fn(Lane) -> u32,
-  choices: fn(Lane) -> u32,
+  origin: fn(Lane) -> u64,
+  choices: fn(Lane) -> u64,
 ) -> Row {
-  var values: Row = [0; lane_count]
+  var estimates: Row = [0; lane_count]
   for lane in 0..lane_count {
     top_half = low_half(low_half(generators.b[lane] >> 25) * 45)
-    scaled = (top_half * u64(choices(lane))) +% ((u64(first(lane)) << 32) | u64(@margin))
-    @least_fraction[lane] = min(@least_fraction[lane], low_half(scaled))
-    values[lane] = scaled >> 32
+    estimates[lane] = ((top_half * low_half(choices(lane))) +% origin(lane)).rotate_left(32)
+    @least[lane] = min(@least[lane], estimates[lane])
   }
 
-  values
+  estimates
+}
+
+// Estimates `between(low, high)` in the same way.
+pub inline fn Estimator.peek_between(
+  edit self,
+  generators: Generators,
+  low: u32,
+  high: u32,
+) -> Row {
+  origin = @origin(low)
+  estimates = @peek(generators, _ => origin, _ => high - low + 1)
+  row(lane => low_half(estimates[lane]))
 }
 
 // Returns the lanes in which an estimate may have been wrong.
 pub inline fn Estimator.doubts(self) -> Lanes {
-  lanes_where(lane => @least_fraction[lane] <= @margin)
+  lanes_where(lane => (@least[lane] >> 32) <= @margin)
 }
 
 inline fn low_half(x: u64) -> u64 { x & 0xffff_ffff }

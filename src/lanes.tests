@@ -24,7 +24,7 @@ test "each lane is the generator that it was given, after any skips" (seed: u64,
 // Returns the lanes that were in doubt.
 fn expect_exact_or_doubted(rngs: [random.Rng], choices: u32) -> Lanes {
   var estimator = Estimator.new(choices)
-  values = estimator.peek(side_by_side(rngs), _ => 7, _ => choices)
+  values = estimator.peek_between(side_by_side(rngs), 7, 6 + choices)
   for lane in 0..lane_count {
     if ((estimator.doubts() >> lane) & 1) != 0 { continue }
     var drawn = copy rngs[lane], stepped = copy rngs[lane]

@@ -132,9 +132,9 @@ inline fn Layouts.draw_from_pool(
   counts = lanes.row(lane => (manifests[lane] >> shift) & 0xff)
   pool = pools.by_class[class]
   var estimator = Estimator.new(pool.slots), vacant = @vacant(class, stocks), ahead = copy rng
+  origin = estimator.origin(pool.first)
   for index in 0..section.rows {
-    @positions[section.first_row + index] =
-      estimator.peek(ahead, _ => pool.first, lane => u32.wrap(vacant[lane]))
+    @positions[section.first_row + index] = estimator.peek(ahead, _ => origin, lane => vacant[lane])
     for lane in 0..lane_count { vacant[lane] -%= 1 }
     ahead.skip(1)
     rng.copy_where(ahead, lane => index < fewest or u64(index) < counts[lane])
@@ -154,19 +154,21 @@ inline fn Layouts.draw_packets(
   (medium_pool, large_pool) = (pools.by_class[2], pools.by_class[3])
   var estimator = Estimator.new(max(medium_pool.slots, large_pool.slots)), ahead = copy rng
   var medium = @vacant(2, stocks), large = @vacant(3, stocks)
+  (medium_origin, large_origin) =
+    (estimator.origin(medium_pool.first), estimator.origin(large_pool.first))
   for index in 0..max_packets {
-    is_large = lanes.row(lane => (manifests[lane] >> (large_packets_shift + index)) & 1)
-    @positions[Section.packets.first_row + index] = estimator.peek(
-      ahead,
-      lane => if is_large[lane] != 0 { large_pool.first } else { medium_pool.first },
-      lane => u32.wrap(if is_large[lane] != 0 { large[lane] } else { medium[lane] }),
-    )
-
+    large_bit = u64(1) << (large_packets_shift + index)
+    var origin = zeros, vacant = zeros
     for lane in 0..lane_count {
-      large[lane] -%= is_large[lane]
-      medium[lane] -%= is_large[lane] ^ 1
+      is_large = (manifests[lane] & large_bit) != 0
+      origin[lane] = if is_large { large_origin } else { medium_origin }
+      vacant[lane] = if is_large { large[lane] } else { medium[lane] }
+      large[lane] = if is_large { large[lane] -% 1 } else { large[lane] }
+      medium[lane] = if is_large { medium[lane] } else { medium[lane] -% 1 }
     }
 
+    @positions[Section.packets.first_row + index] =
+      estimator.peek(ahead, lane => origin[lane], lane => vacant[lane])
     ahead.skip(1)
     rng.copy_where(ahead, lane => index < min_packets or u64(index) < counts[lane])
   }

@@ -54,21 +54,21 @@ simd fn estimate(edit instruments: Generators, edit entry: Entry) -> Lanes {
   var rng = instruments, estimator = Estimator.new(turn_rates)
   entry.instruments = rng
 
-  more_sightings = estimator.peek(rng, _ => 0, _ => max_sightings - min_sightings + 1)
+  more_sightings = estimator.peek_between(rng, 0, max_sightings - min_sightings)
   rng.skip(1 + min_sightings)
   skip_up_to_8(edit rng, more_sightings)
   var bits = row(lane => (min_sightings + more_sightings[lane]) << manifest.sightings_shift)
 
-  turns = estimator.peek(rng, _ => min_turns, _ => max_turns - min_turns + 1)
+  turns = estimator.peek_between(rng, min_turns, max_turns)
   rng.skip(1)
   for lane in 0..lane_count { bits[lane] |= turns[lane] <<% manifest.turns_shift }
   for turn in 0..max_turns {
     var ahead = copy rng
-    delays = estimator.peek(ahead, _ => 1, _ => max_turn_delay)
+    delays = estimator.peek_between(ahead, 1, max_turn_delay)
     ahead.skip(1)
 
     // The rate's draw might be rejected. The ticks' never is, as their number is a power of two.
-    _ = estimator.peek(ahead, _ => 0, _ => turn_rates)
+    _ = estimator.peek_between(ahead, 1, turn_rates)
     ahead.skip(2)
     rng.copy_where(ahead, lane => turn < min_turns or u64(turn) < turns[lane])
     for lane in 0..lane_count {
@@ -77,12 +77,12 @@ simd fn estimate(edit instruments: Generators, edit entry: Entry) -> Lanes {
     }
   }
 
-  packets = estimator.peek(rng, _ => min_packets, _ => max_packets - min_packets + 1)
+  packets = estimator.peek_between(rng, min_packets, max_packets)
   rng.skip(1)
   for lane in 0..lane_count { bits[lane] |= packets[lane] <<% manifest.packets_shift }
   for packet in 0..max_packets {
     var ahead = copy rng
-    more_samples = estimator.peek(ahead, _ => 0, _ => max_samples - min_samples + 1)
+    more_samples = estimator.peek_between(ahead, 0, max_samples - min_samples)
     ahead.skip(1 + min_samples)
     skip_up_to_23(edit ahead, more_samples)
     rng.copy_where(ahead, lane => packet < min_packets or u64(packet) < packets[lane])
