@@ -11,7 +11,7 @@ import ./sortie { Sortie }
 import ./stocks { Stocks }
 import ./survey { Survey }
 import ./trio { three }
-import ./watchlist { ReplicaIndex, Watchlist, flag_bit }
+import ./watchlist { ReplicaIndex, Watchlist }
 
 // Passes each mission's seed and outcome to report, in the order that they're settled.
 pub fn fly(first_seed: u64, missions: Size, settings: Settings, report: fn(u64, Outcome)) {
@@ -48,7 +48,6 @@ fn fly_in_full(seed: u64, settings: Settings) -> Outcome {
 
 type Berth {
   sortie: Sortie? = none,
-  watchlist: Watchlist,
 
   // The tick that was the sortie's cycle 0.
   origin: Int = 0,
@@ -60,6 +59,7 @@ type Fleet {
   survey: Survey,
   stocks: Stocks,
   layouts: [Layouts; 3],
+  watchlist: Watchlist,
   berths: List<Berth>,
   tick: Int = 1,
 
@@ -81,7 +81,8 @@ fn Fleet.new(settings: Settings) -> Fleet {
     survey: Survey.new(),
     stocks: Stocks.new(),
     layouts: three(_ => Layouts.new()),
-    berths: List.filled_by(lane_count, _ => Berth { watchlist: Watchlist.new(pools) }),
+    watchlist: Watchlist.new(pools),
+    berths: List.filled_by(lane_count, _ => Berth {}),
   }
 }
 
@@ -91,7 +92,7 @@ fn Fleet.waking(self) -> Lanes { lanes.lanes_where(lane => @wakes[lane] == @tick
 
 fn Fleet.launch(edit self, lane: Lane, seed: u64) {
   edit berth = @berths[lane]
-  launched = Sortie.launch(seed, @settings, @pools, edit berth.watchlist)
+  launched = Sortie.launch(seed, @settings, @pools, lane, edit @watchlist)
   berth.origin = @tick - 1
   @survey.start(lane, mission.generator(seed, :sensors))
   @stocks.start(lane, @pools)
@@ -137,7 +138,7 @@ fn Fleet.start_cycle(edit self, lane: Lane) -> Outcome? {
     @stocks.next_stock(lane),
     cycle => @survey.manifest(origin + cycle, lane),
     cycle => @survey.instruments_at(origin + cycle, lane),
-    edit berth.watchlist,
+    edit @watchlist,
   ) catch _ {
     fly_in_full(flown.seed, @settings)
   }
@@ -200,7 +201,7 @@ inline fn Fleet.tell(
       vacant,
       section.rows,
       row => @layouts[index].position(section, row, lane),
-      edit berth.watchlist,
+      edit @watchlist,
     ) catch _ {
       failed |= lanes.only(lane)
     }
@@ -215,16 +216,15 @@ inline fn Fleet.tell(
 
 // Returns those of the lanes in which a section drew a position that's on the watchlist.
 inline fn Fleet.flagged(self, index: ReplicaIndex, section: Section, among: Lanes) -> Lanes {
-  bit = flag_bit(section.first_class, index)
+  page = @watchlist.page(index, section.first_class)
   var found: Lanes = 0
   each_lane(among, lane => {
     var flags: u8 = 0
-    watchlist = @berths[lane].watchlist
     for row in 0..section.rows {
-      flags |= watchlist.flags[u16.wrap(@layouts[index].position(section, row, lane))]
+      flags |= page[u16.wrap(@layouts[index].position(section, row, lane))]
     }
 
-    found |= u32((flags & bit) != 0) << lane
+    found |= flags & lanes.only(lane)
   })
 
   found

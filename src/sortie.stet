@@ -9,6 +9,7 @@ import ./allocator { class_count }
 import ./flight { Output }
 import ./forecast { Forecast }
 import ./heap { Fault }
+import ./lanes { Lane }
 import ./manifest { Item, Kind, Manifest, Order, control_order }
 import ./mission { Outcome, Settings, generator }
 import ./pools { Pools, Position, Slot }
@@ -17,7 +18,7 @@ import ./retrace
 import ./tracker { NoShortcut, Tracker }
 import ./trio { three }
 import ./vote
-import ./watchlist { ReplicaIndex, Watchlist }
+import ./watchlist { ReplicaIndex, Watcher, Watchlist }
 import ./wounds { Wounds, no_error }
 
 pub type Replica {
@@ -32,6 +33,7 @@ pub type Replica {
 
 pub type Sortie {
   pub readonly seed: u64,
+  lane: Lane,
   cycles: Int,
   pools: Pools,
   pub readonly forecast: Forecast,
@@ -53,14 +55,15 @@ pub fn Sortie.launch(
   seed: u64,
   settings: Settings,
   pools: Pools,
+  lane: Lane,
   edit watchlist: Watchlist,
 ) -> Sortie {
   if settings.bursts > max_forecast_bursts { fail NoShortcut {} }
   storm = Storm.new(settings.shape, settings.bursts, generator(seed, :storm))
   outcome = Outcome { shape: storm.shape }
   forecast = Forecast.new(storm, settings.cycles, pools)
-  watchlist.clear()
-  for slot in forecast.slots { watchlist.add_for_all(slot, pools.class_of(slot)) }
+  watchlist.clear(lane)
+  for slot in forecast.slots { watchlist.add_for_all(lane, pools.class_of(slot), slot) }
 
   tracker = Tracker.new(pools, forecast)
   pool = pools.by_class[control_order.class]
@@ -70,7 +73,7 @@ pub fn Sortie.launch(
     Replica { tracker, layout, control_slot }
   })
 
-  var sortie = Sortie { seed, cycles: settings.cycles, pools, forecast, replicas, outcome }
+  var sortie = Sortie { seed, lane, cycles: settings.cycles, pools, forecast, replicas, outcome }
   for index in 0..3 {
     slot = sortie.replicas[index].control_slot
     sortie.place(index, control_order, slot, pool.slots, edit watchlist)
@@ -112,10 +115,9 @@ pub inline fn Sortie.allocate(
       tracker.above_top(class_b, vacant[class_b], @pools),
     )
 
+    watcher = Watcher { lane: @lane, replica: index, class: class_a }
     var matter = u64.max_value() <<% before_top.clamp(0, max_count)
-    for at in 0..max_count {
-      matter |= u64(watchlist.has(position_of(at), class_a, index)) << at
-    }
+    for at in 0..max_count { matter |= u64(watchlist.has(watcher, position_of(at))) << at }
 
     if (matter & left) == 0 { return }
 
@@ -138,10 +140,11 @@ fn Sortie.place(
   edit tracker = @replicas[index].tracker
   class = order.class
   last = u32(@pools.by_class[class].first + vacant + tracker.surplus[class] - 1)
-  if not watchlist.has(position, class, index) and last >= tracker.tops[class] { return }
-  watchlist.forget(position, class, index)
-  watchlist.forget(last, class, index)
-  tracker.allocate(order, position, last, @pools, @forecast, at => watchlist.add(at, class, index))
+  watcher = Watcher { lane: @lane, replica: index, class }
+  if not watchlist.has(watcher, position) and last >= tracker.tops[class] { return }
+  watchlist.forget(watcher, position)
+  watchlist.forget(watcher, last)
+  tracker.allocate(order, position, last, @pools, @forecast, at => watchlist.add(watcher, at))
 }
 
 // Returns the first cycle after this one that start_cycle has to be called for.
@@ -198,7 +201,7 @@ pub fn Sortie.start_cycle(
   for index, edit replica in @replicas {
     if replica.fault is not none or not has_event[index] { continue }
     replica.tracker.release(cycle, stock.vacant, pools, manifest_of, (at, class) => {
-      watchlist.add(at, class, index)
+      watchlist.add(Watcher { lane: @lane, replica: index, class }, at)
     })
   }
 

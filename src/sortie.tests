@@ -4,7 +4,7 @@ import ./radiation { Shape }
 fn fly(seed: u64, settings: Settings) -> Outcome {
   pools = Pools.new(settings.slack)
   var watchlist = Watchlist.new(pools)
-  var sortie = Sortie.launch(seed, settings, pools, edit watchlist)
+  var sortie = Sortie.launch(seed, settings, pools, 0, edit watchlist)
   var instruments = generator(seed, :sensors)
   var layouts = three(index => sortie.replicas[index].layout)
   var recent = [(instruments, Manifest {}); 16], frees = [[0; class_count]; 16]

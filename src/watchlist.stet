@@ -1,73 +1,86 @@
-// A quick first test of whether an allocation could matter to a replica's tracker. It may flag a
-// position that doesn't, but never misses one that does.
+// A quick first test of whether an allocation could matter to a tracker. It may flag a position
+// that doesn't, but never misses one that does. All the lanes share it, which keeps it in the
+// cache.
 import ./allocator { SizeClass }
+import ./lanes { Lane, lane_count }
 import ./pools { Pools, Position }
 
 // Positions share a flag if they have the same low bits, so any u16 is in range.
-const flag_count = 1 << 16
+const page_size = 1 << 16
+const page_count = 3
+
+// Each flag has a bit for each lane.
+pub type Page = [u8; page_size]
 
 pub type ReplicaIndex = Int where 0 <= it < 3
+type PageIndex = Int where 0 <= it < page_count
 
-// A flag has a bit for each replica. The first pool has the most draws, and so three bits of its
-// own.
-pub inline fn flag_bit(class: SizeClass, replica: ReplicaIndex) -> u8 {
-  u8(1) << (replica + 3 * Int(class > 0))
-}
+// Whose positions are meant.
+pub data Watcher { lane: Lane, replica: ReplicaIndex, class: SizeClass }
+
+data Flag { page: u8, index: u16 }
 
 pub type Watchlist {
-  pub readonly flags: [u8; flag_count],
-  are_flags_shared: Bool,
+  pages: List<Page>,
 
-  // Every flag that has been set, so that a mission can clear just its own.
-  used: List<u16> = [],
+  // If every position fits on a page, each replica has its own. Otherwise they share, and the pages
+  // go by list, so that fewer positions are mistaken for each other.
+  is_exact: Bool,
+
+  // The flags that each lane has set, so that a mission can clear just its own.
+  used: [List<Flag>; lane_count] = [[], [], [], [], [], [], [], []],
 }
 
-// This is above the replicas' bits, and marks a flag that's listed in `used`.
-const is_used: u8 = 0x80
+// A lane that sets more flags than this stops listing them, and clears all of them.
+const max_used = page_size / 8
 
 pub fn Watchlist.new(pools: Pools) -> Watchlist {
-  Watchlist { flags: [0; flag_count], are_flags_shared: pools.slot_count() > flag_count }
+  Watchlist {
+    pages: List.filled(page_count, [u8(0); page_size]),
+    is_exact: pools.slot_count() <= page_size,
+  }
 }
 
-pub inline fn Watchlist.has(
-  self,
-  position: Position,
-  class: SizeClass,
-  replica: ReplicaIndex,
-) -> Bool {
-  (@flags[u16.wrap(position)] & flag_bit(class, replica)) != 0
+inline fn Watchlist.page_index(self, replica: ReplicaIndex, class: SizeClass) -> PageIndex {
+  if @is_exact { replica } else { min(class, 2) }
 }
 
-pub inline fn Watchlist.add(
-  edit self,
-  position: Position,
-  class: SizeClass,
-  replica: ReplicaIndex,
-) {
-  @set(position, flag_bit(class, replica))
+pub inline fn Watchlist.page(self, replica: ReplicaIndex, class: SizeClass) -> read Page {
+  @pages[@page_index(replica, class)]
 }
 
-pub inline fn Watchlist.add_for_all(edit self, position: Position, class: SizeClass) {
-  @set(position, flag_bit(class, 0) * 0b111)
+pub inline fn Watchlist.has(self, watcher: Watcher, position: Position) -> Bool {
+  ((@page(watcher.replica, watcher.class)[u16.wrap(position)] >> watcher.lane) & 1) != 0
 }
 
-inline fn Watchlist.set(edit self, position: Position, bits: u8) {
-  index = u16.wrap(position)
-  if @flags[index] == 0 { @used.push(index) }
-  @flags[index] |= bits | is_used
+pub inline fn Watchlist.add(edit self, watcher: Watcher, position: Position) {
+  flag = Flag { page: u8(@page_index(watcher.replica, watcher.class)), index: u16.wrap(position) }
+  @pages[flag.page][flag.index] |= u8(1) << watcher.lane
+  if @used[watcher.lane].size < max_used { @used[watcher.lane].push(flag) }
 }
 
-// Leaves the flag set if another position might need it.
-pub inline fn Watchlist.forget(
-  edit self,
-  position: Position,
-  class: SizeClass,
-  replica: ReplicaIndex,
-) {
-  if not @are_flags_shared { @flags[u16.wrap(position)] &= ~flag_bit(class, replica) }
+pub inline fn Watchlist.add_for_all(edit self, lane: Lane, class: SizeClass, position: Position) {
+  @add(Watcher { lane, replica: 0, class }, position)
+  if not @is_exact { return }
+  for replica in 1..3 { @add(Watcher { lane, replica, class }, position) }
 }
 
-pub fn Watchlist.clear(edit self) {
-  for index in @used { @flags[index] = 0 }
-  @used.clear()
+// Leaves the flag set if another position or replica might need it.
+pub inline fn Watchlist.forget(edit self, watcher: Watcher, position: Position) {
+  if @is_exact {
+    @pages[watcher.replica][u16.wrap(position)] &= ~(u8(1) << watcher.lane)
+  }
+}
+
+pub fn Watchlist.clear(edit self, lane: Lane) {
+  others = ~(u8(1) << lane)
+  if @used[lane].size < max_used {
+    for flag in @used[lane] { @pages[flag.page][flag.index] &= others }
+  } else {
+    for edit page in @pages {
+      for edit flag in page { flag &= others }
+    }
+  }
+
+  @used[lane].clear()
 }
