@@ -42,15 +42,12 @@ pub data Totals {
   fooled: Cases = Cases {},
 }
 
-// There are enough parts to keep every core busy, if each can still fill a fleet. Past that, a part
-// is kept long, since a fleet's lanes fall idle one by one as it finishes.
-fn part_count(plan: Plan) -> Int {
-  missions = Int(plan.missions)
-  min(missions.ceil_div(fleet.width(plan.settings)), (missions / 400).clamp(16, 256))
-}
+// There are enough parts to keep every core busy. Past that, a part is kept long, since a fleet's
+// lanes fall idle one by one as it finishes.
+fn part_count(missions: Int) -> Int { min(missions, (missions / 400).clamp(16, 256)) }
 
 pub fn fly(plan: Plan) -> Totals {
-  parts = part_count(plan)
+  parts = part_count(plan.missions)
   parallel.fold(
     parts,
     parts,

@@ -37,11 +37,6 @@ pub fn fly(first_seed: u64, missions: Size, settings: Settings, report: fn(u64, 
   }
 }
 
-// Returns how many missions a fleet flies at once.
-pub fn width(settings: Settings) -> Int {
-  if settings.bursts > sortie.max_forecast_bursts { 1 } else { lane_count }
-}
-
 fn fly_in_full(seed: u64, settings: Settings) -> Outcome {
   mission.fly(seed, settings, _ => {})
 }

@@ -37,3 +37,11 @@ test "it holds in heaps so roomy that flags are shared and estimates are often d
 test "a storm that's too long to forecast is flown in full" {
   expect_plain_outcomes(1, 2, Settings { cycles: 2, bursts: 5000, slack: 1, shape: :upset })
 }
+
+test "it holds in missions that are long enough to renew their flags" {
+  expect_plain_outcomes(1, 8, Settings { cycles: 300, bursts: 12, slack: 4, shape: :streak })
+}
+
+test "a mission with too many slots to follow is flown in full" {
+  expect_plain_outcomes(1, 9, Settings { cycles: 200, bursts: 300, slack: 1, shape: :streak })
+}

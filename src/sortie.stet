@@ -39,6 +39,9 @@ pub type Sortie {
   pub readonly forecast: Forecast,
   pub readonly replicas: [Replica; 3],
 
+  // The flags are renewed once more than this have been added.
+  max_flags: Size = 0,
+
   // The votes of this many cycles have been counted.
   counted: Int = 0,
   outcome: Outcome,
@@ -49,7 +52,7 @@ pub data Stock { vacant: [Int; class_count], turns_due: Int }
 
 // A forecast takes memory for each burst. A storm with more than this hits nearly every slot that's
 // used, so following the slots would save little.
-pub const max_forecast_bursts = 4096
+const max_forecast_bursts = 4096
 
 pub fn Sortie.launch(
   seed: u64,
@@ -62,8 +65,6 @@ pub fn Sortie.launch(
   storm = Storm.new(settings.shape, settings.bursts, generator(seed, :storm))
   outcome = Outcome { shape: storm.shape }
   forecast = Forecast.new(storm, settings.cycles, pools)
-  watchlist.clear(lane)
-  for slot in forecast.slots { watchlist.add_for_all(lane, pools.class_of(slot), slot) }
 
   tracker = Tracker.new(pools, forecast)
   pool = pools.by_class[control_order.class]
@@ -74,6 +75,7 @@ pub fn Sortie.launch(
   })
 
   var sortie = Sortie { seed, lane, cycles: settings.cycles, pools, forecast, replicas, outcome }
+  sortie.renew_flags(edit watchlist)
   for index in 0..3 {
     slot = sortie.replicas[index].control_slot
     sortie.place(index, control_order, slot, pool.slots, edit watchlist)
@@ -81,6 +83,23 @@ pub fn Sortie.launch(
 
   sortie
 }
+
+// Flags just the positions that matter now. In a long mission, old flags would otherwise pile up.
+fn Sortie.renew_flags(edit self, edit watchlist: Watchlist) {
+  watchlist.clear(@lane)
+  for slot in @forecast.slots { watchlist.add_for_all(@lane, @pools.class_of(slot), slot) }
+  for index, replica in @replicas {
+    for vacancy in replica.tracker.vacancies {
+      class = @pools.class_of(vacancy.slot)
+      watchlist.add(Watcher { lane: @lane, replica: index, class }, vacancy.position)
+    }
+  }
+
+  @max_flags = 2 * watchlist.added(@lane) + min_spare_flags
+}
+
+// This many keep an ordinary mission from having to renew its flags.
+const min_spare_flags = 256
 
 // Makes a cycle's allocations for one of a replica's lists. `vacant` has how many slots an
 // undamaged replica has before them, and `position_of` must have some answer for the first
@@ -145,6 +164,7 @@ fn Sortie.place(
   watchlist.forget(watcher, position)
   watchlist.forget(watcher, last)
   tracker.allocate(order, position, last, @pools, @forecast, at => watchlist.add(watcher, at))
+  if watchlist.added(@lane) > @max_flags { @renew_flags(edit watchlist) }
 }
 
 // Returns the first cycle after this one that start_cycle has to be called for.

@@ -10,11 +10,12 @@ import ./manifest { Item, Manifest, Order }
 import ./pools { Pools, Position, Slot }
 import ./sensors { max_turn_delay, max_turns }
 
-// Something happened that's too rare to have a shortcut, so the mission has to be flown in full.
+// The mission has to be flown in full. Either something happened that's too rare to have a
+// shortcut, or there's too much to follow for one to pay.
 pub data NoShortcut {}
 
 // A vacant slot that has left home, or whose home is above the shoreline.
-data Vacancy { slot: Slot, position: Position }
+pub data Vacancy { slot: Slot, position: Position }
 
 // An item, in a slot that's next struck by the target.
 pub data Tenant { order: Order, due: Int, slot: Slot, target: Target }
@@ -23,7 +24,7 @@ pub data Tenant { order: Order, due: Int, slot: Slot, target: Target }
 pub data Change { order: Order, due: Int }
 
 pub type Tracker {
-  vacancies: List<Vacancy> = [],
+  pub readonly vacancies: List<Vacancy> = [],
   tenants: List<Tenant> = [],
   pub readonly changes: List<Change> = [],
 
@@ -36,6 +37,10 @@ pub type Tracker {
   // The next cycle in which a tenant is struck or freed.
   pub readonly next_event: Int = Int.max_value(),
 }
+
+// Each allocation that's recorded looks through all the vacancies. With more than this, it's
+// quicker to fly the mission in full.
+const max_vacancies = 256
 
 pub fn Tracker.new(pools: Pools, forecast: Forecast) -> Tracker {
   var tracker = Tracker { tops: [0; class_count] }
@@ -73,6 +78,8 @@ pub fn Tracker.allocate(
 
   // Only items that outstay their delays could fill a pool this far.
   if last < pool.shoreline { fail NoShortcut {} }
+
+  if @vacancies.size > max_vacancies { fail NoShortcut {} }
 
   // One pass finds everything, since the end of each loop is hard to predict.
   var drawn = -1, moved = -1, is_away = false, top = pool.shoreline

@@ -31,9 +31,6 @@ pub type Watchlist {
   used: [List<Flag>; lane_count] = [[], [], [], [], [], [], [], []],
 }
 
-// A lane that sets more flags than this stops listing them, and clears all of them.
-const max_used = page_size / 8
-
 pub fn Watchlist.new(pools: Pools) -> Watchlist {
   Watchlist {
     pages: List.filled(page_count, [u8(0); page_size]),
@@ -56,7 +53,7 @@ pub inline fn Watchlist.has(self, watcher: Watcher, position: Position) -> Bool 
 pub inline fn Watchlist.add(edit self, watcher: Watcher, position: Position) {
   flag = Flag { page: u8(@page_index(watcher.replica, watcher.class)), index: u16.wrap(position) }
   @pages[flag.page][flag.index] |= u8(1) << watcher.lane
-  if @used[watcher.lane].size < max_used { @used[watcher.lane].push(flag) }
+  @used[watcher.lane].push(flag)
 }
 
 pub inline fn Watchlist.add_for_all(edit self, lane: Lane, class: SizeClass, position: Position) {
@@ -72,15 +69,10 @@ pub inline fn Watchlist.forget(edit self, watcher: Watcher, position: Position) 
   }
 }
 
-pub fn Watchlist.clear(edit self, lane: Lane) {
-  others = ~(u8(1) << lane)
-  if @used[lane].size < max_used {
-    for flag in @used[lane] { @pages[flag.page][flag.index] &= others }
-  } else {
-    for edit page in @pages {
-      for edit flag in page { flag &= others }
-    }
-  }
+// Counts the flags that a lane has set since it was cleared, even if they were then forgotten.
+pub inline fn Watchlist.added(self, lane: Lane) -> Size { @used[lane].size }
 
+pub fn Watchlist.clear(edit self, lane: Lane) {
+  for flag in @used[lane] { @pages[flag.page][flag.index] &= ~(u8(1) << lane) }
   @used[lane].clear()
 }

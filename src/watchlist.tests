@@ -51,7 +51,7 @@ test "it never misses a position, and is exact unless flags are shared" (
   }
 }
 
-test "a lane that has set too many flags to list still clears them all, and no others" {
+test "a lane clears all of its flags, and no others" {
   var watchlist = Watchlist.new(Pools.new(1000))
   for lane in 0..2 {
     for position in 0..20_000 { watchlist.add_for_all(lane, 0, u32(position)) }
