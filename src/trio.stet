@@ -25,8 +25,11 @@ pub fn Trio.boot(slack: Slack, layouts: [random.Rng; 3]) -> Trio {
   Trio { replicas: three(index => Replica { computer: Computer.boot(slack, layouts[index]) }) }
 }
 
+// A stopped replica's heap is never read again.
 pub fn Trio.strike(edit self, burst: Burst) {
-  for edit replica in @replicas { replica.computer.suffer(burst) }
+  for edit replica in @replicas {
+    if replica.fault is none { replica.computer.suffer(burst) }
+  }
 }
 
 // For each replica that's still running, how many of the burst's bytes are in its live blocks.
