@@ -37,8 +37,8 @@ pub fn Forecast.new(new_storm: Storm, cycles: u32, pools: Pools) -> Forecast {
   forecast
 }
 
-// Most storms have fewer targets than this for each burst.
-const usual_targets = 8
+// A burst has about this many targets, on average over the shapes.
+const usual_targets = 4
 
 fn Forecast.add(edit self, burst: Burst, cycle: u32, pools: Pools) {
   strike = Strike { cycle, burst: u32(@bursts.size) }

@@ -9,31 +9,27 @@ import ./pools { Pools, Position }
 const page_size = 1 << 16
 const page_count = 3
 
-// Each flag has a bit for each lane.
-pub type Page = [u8; page_size]
-
 pub type ReplicaIndex = Int where 0 <= it < 3
 type PageIndex = Int where 0 <= it < page_count
 
 // Whose positions are meant.
 pub data Watcher { lane: Lane, replica: ReplicaIndex, class: SizeClass }
 
-data Flag { page: u8, index: u16 }
-
 pub type Watchlist {
-  pages: List<Page>,
+  // The pages lie one after another. Each flag has a bit for each lane.
+  flags: List<u8>,
 
   // If every position fits on a page, each replica has its own. Otherwise they share, and the pages
   // go by list, so that fewer positions are mistaken for each other.
   is_exact: Bool,
 
   // The flags that each lane has set, so that a mission can clear just its own.
-  used: [List<Flag>; lane_count] = [[], [], [], [], [], [], [], []],
+  used: [List<u32>; lane_count] = [[], [], [], [], [], [], [], []],
 }
 
 pub fn Watchlist.new(pools: Pools) -> Watchlist {
   Watchlist {
-    pages: List.filled(page_count, [u8(0); page_size]),
+    flags: List.filled(page_count * page_size, u8(0)),
     is_exact: pools.slot_count() <= page_size,
   }
 }
@@ -42,18 +38,22 @@ inline fn Watchlist.page_index(self, replica: ReplicaIndex, class: SizeClass) ->
   if @is_exact { replica } else { min(class, 2) }
 }
 
-pub inline fn Watchlist.page(self, replica: ReplicaIndex, class: SizeClass) -> read Page {
-  @pages[@page_index(replica, class)]
+inline fn Watchlist.flag_index(self, watcher: Watcher, position: Position) -> Size {
+  @page_index(watcher.replica, watcher.class) * page_size + u16.wrap(position)
+}
+
+pub inline fn Watchlist.page(self, replica: ReplicaIndex, class: SizeClass) -> [u8] {
+  @flags[@page_index(replica, class) * page_size..][..page_size]
 }
 
 pub inline fn Watchlist.has(self, watcher: Watcher, position: Position) -> Bool {
-  ((@page(watcher.replica, watcher.class)[u16.wrap(position)] >> watcher.lane) & 1) != 0
+  ((@flags[@flag_index(watcher, position)] >> watcher.lane) & 1) != 0
 }
 
 pub inline fn Watchlist.add(edit self, watcher: Watcher, position: Position) {
-  flag = Flag { page: u8(@page_index(watcher.replica, watcher.class)), index: u16.wrap(position) }
-  @pages[flag.page][flag.index] |= u8(1) << watcher.lane
-  @used[watcher.lane].push(flag)
+  flag = @flag_index(watcher, position)
+  @flags[flag] |= u8(1) << watcher.lane
+  @used[watcher.lane].push(u32(flag))
 }
 
 pub inline fn Watchlist.add_for_all(edit self, lane: Lane, class: SizeClass, position: Position) {
@@ -65,7 +65,7 @@ pub inline fn Watchlist.add_for_all(edit self, lane: Lane, class: SizeClass, pos
 // Leaves the flag set if another position or replica might need it.
 pub inline fn Watchlist.forget(edit self, watcher: Watcher, position: Position) {
   if @is_exact {
-    @pages[watcher.replica][u16.wrap(position)] &= ~(u8(1) << watcher.lane)
+    @flags[@flag_index(watcher, position)] &= ~(u8(1) << watcher.lane)
   }
 }
 
@@ -73,6 +73,6 @@ pub inline fn Watchlist.forget(edit self, watcher: Watcher, position: Position) 
 pub inline fn Watchlist.added(self, lane: Lane) -> Size { @used[lane].size }
 
 pub fn Watchlist.clear(edit self, lane: Lane) {
-  for flag in @used[lane] { @pages[flag.page][flag.index] &= ~(u8(1) << lane) }
+  for flag in @used[lane] { @flags[flag] &= ~(u8(1) << lane) }
   @used[lane].clear()
 }
