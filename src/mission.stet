@@ -1,5 +1,9 @@
 // One mission, flown by a scattered trio and a matching trio at once. Everything about it follows
 // from its seed and its settings.
+//
+// This flies it in full, with every byte of every heap. A campaign takes the shortcut in
+// sortie.stet instead, so a change to the flight program, the allocator or the sensors has to be
+// made there too.
 import random
 import ./flight { Computer, Output, Slack }
 import ./heap { Fault }

@@ -50,8 +50,7 @@ pub type Sortie {
 // An undamaged replica's state, once it has freed what's due in a cycle.
 pub data Stock { vacant: [Int; class_count], turns_due: Int }
 
-// A forecast takes memory for each burst. A storm with more than this hits nearly every slot that's
-// used, so following the slots would save little.
+// A forecast takes memory for each burst, and a full flight doesn't.
 const max_forecast_bursts = 4096
 
 pub fn Sortie.launch(
@@ -119,25 +118,26 @@ pub inline fn Sortie.allocate(
   position_of: fn(Size) -> Position,
   edit watchlist: Watchlist,
 ) {
-  // Each has a bit, which saves a hard-to-predict branch on each.
+  // Packets go in either of two pools.
+  (low, high) = if kind is :packet {
+    (2, 3)
+  } else {
+    (manifest.class(kind, 0), manifest.class(kind, 0))
+  }
+
+  watcher = Watcher { lane: @lane, replica: index, class: low }
+
+  // The allocations are bits of a mask, which saves a hard-to-predict branch on each. One that
+  // matters can change which of the later ones do.
   var left = (u64(1) << manifest.count(kind)) - 1
   loop {
     tracker = @replicas[index].tracker
-    (class_a, class_b) = if kind is :packet {
-      (2, 3)
-    } else {
-      (manifest.class(kind, 0), manifest.class(kind, 0))
-    }
-
     before_top = min(
-      tracker.above_top(class_a, vacant[class_a], @pools),
-      tracker.above_top(class_b, vacant[class_b], @pools),
+      tracker.above_top(low, vacant[low], @pools),
+      tracker.above_top(high, vacant[high], @pools),
     )
-
-    watcher = Watcher { lane: @lane, replica: index, class: class_a }
     var matter = u64.max_value() <<% before_top.clamp(0, max_count)
     for at in 0..max_count { matter |= u64(watchlist.has(watcher, position_of(at))) << at }
-
     if (matter & left) == 0 { return }
 
     at = (matter & left).trailing_zeros()

@@ -74,12 +74,11 @@ pub fn Tracker.allocate(
   forecast: Forecast,
   watch: fn(Position),
 ) {
+  if @vacancies.size > max_vacancies { fail NoShortcut {} }
   pool = pools.by_class[order.class]
 
   // Only items that outstay their delays could fill a pool this far.
   if last < pool.shoreline { fail NoShortcut {} }
-
-  if @vacancies.size > max_vacancies { fail NoShortcut {} }
 
   // One pass finds everything, since the end of each loop is hard to predict.
   var drawn = -1, moved = -1, is_away = false, top = pool.shoreline

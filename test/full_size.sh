@@ -11,11 +11,40 @@ timeout 60 "$PROGRAM" fly > default
 expect_line default 'all scattered 579,376 20,608 16 3.44%'
 expect_line default ' matching 567,085 30,069 2,846 5.49%'
 
+# A campaign takes shortcuts. These totals are from flying every mission in full.
+expect_totals() {
+  "$PROGRAM" fly $1 > totals
+  expect_line totals "all scattered $2"
+  expect_line totals " matching $3"
+  expect_line totals "Replicas that followed a corrupted offset $4"
+}
+
+expect_totals '--missions 20000' \
+  '3,858,628 141,055 317 3.53%' '3,774,358 206,299 19,343 5.64%' '6,110 6,114'
+expect_totals '--slack 8 --bursts 1' \
+  '577,273 22,692 35 3.79%' '569,434 28,100 2,466 5.09%' '875 837'
+expect_totals '--slack 64 --bursts 8' \
+  '582,663 17,334 3 2.89%' '564,380 33,052 2,568 5.94%' '969 948'
+expect_totals '--slack 256 --bursts 32' \
+  '587,184 12,815 1 2.14%' '560,802 36,291 2,907 6.53%' '949 1,002'
+expect_totals '--slack 1000 --bursts 125' \
+  '586,170 13,830 0 2.31%' '563,871 33,667 2,462 6.02%' '1,002 1,002'
+expect_totals '--slack 1 --bursts 3 --cycles 60 --missions 20000' \
+  '693,610 501,112 5,278 42.20%' '701,452 449,264 49,284 41.55%' '37,149 37,041'
+expect_totals '--slack 8 --bursts 20 --cycles 5000 --missions 200' \
+  '467,798 532,186 16 53.22%' '438,898 513,812 47,290 56.11%' '402 402'
+
 # With radiation off, no replica is lost or outvoted, even in the tightest heaps.
 "$PROGRAM" fly --bursts 0 --slack 1 > calm
 expect_line calm 'none scattered 600,000 0 0 0.00%'
 expect_line calm 'Replicas that ran out of memory 0 0'
 expect_line calm 'Every vote was correct.'
+
+# A campaign knows that without running the replicas, but a replay runs them all.
+for slack in 1 1000; do
+  "$PROGRAM" replay 1 --cycles 20000 --bursts 0 --slack $slack > calm_replay
+  expect_line calm_replay '1-20000 right right right correct correct'
+done
 
 # The report doesn't depend on the number of cores.
 if command -v taskset > /dev/null; then
