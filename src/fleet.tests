@@ -45,3 +45,8 @@ test "it holds in missions that are long enough to renew their flags" {
 test "a mission with too many slots to follow is flown in full" {
   expect_plain_outcomes(1, 9, Settings { cycles: 200, bursts: 300, slack: 1, shape: :streak })
 }
+
+// This seed was found by leaving doubted estimates as they were.
+test "a mission whose outcome turns on a doubted estimate" {
+  expect_plain_outcomes(799, 1, Settings { cycles: 20, bursts: 1000, slack: 1000, shape: :upset })
+}

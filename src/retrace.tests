@@ -1,4 +1,5 @@
 import ./flight { Computer }
+import ./radiation { Burst }
 
 test "it recovers the heading and the links of a real computer" (seed: u64, cycles: u8) {
   flown = Int(cycles % 24)
@@ -33,4 +34,24 @@ fn live_items(seed: u64, flown: Int, list: Kind) -> List<Item> {
   }
 
   items.reversed()
+}
+
+test "it allows for an item whose delay was corrupted" (seed: u64, delay: u8) {
+  pools = Pools.new(2)
+  var computer = Computer.boot(2, random.new(seed)), instruments = random.stream(seed, 1)
+  _ = computer.run_cycle(sensors.read(edit instruments))
+  victim = computer.heap.load_link(computer.control, flight.sightings_at) else panic("it has some")
+  at = Int(victim.offset) + flight.delay_at
+  new_delay = 1 + delay % 16
+  damage: radiation.Damage = :flip(u8(flight.sighting_delay) ^ new_delay)
+  computer.suffer(Burst { start: at, hits: 1, stride: 1, heap_bytes: pools.heap_bytes, damage })
+  for _ in 0..12 { _ = computer.run_cycle(sensors.read(edit instruments)) }
+
+  var layout = random.new(seed)
+  control_slot = pools.by_class[1].first + u32(layout.below(pools.by_class[1].slots))
+  order = Order { item: live_items(seed, 1, :sighting)[0], class: 0, due: 9 }
+  changes = [Change { order, due: 1 + new_delay }]
+  link = Link { holder: manifest.control_block, list: :sighting }
+  expect offset(link, 14, random.stream(seed, 1), layout, control_slot, changes, pools)
+    == computer.heap.load_link(computer.control, flight.sightings_at)?.offset
 }

@@ -82,3 +82,12 @@ test "it finds the same items under the bursts as the allocator puts there" (
     }
   }
 }
+
+test "a pool that's fuller than the workload could make it has no shortcut" {
+  pools = Pools.new(2)
+  forecast = Forecast.new(Storm.new(none, 0, random.new(1)), 1, pools)
+  var tracker = Tracker.new(pools, forecast)
+  order = Order { item: Item { kind: :sighting, born: 1, index: 0 }, class: 0, due: 9 }
+  tracker.allocate(order, 0, 160, pools, forecast, _ => {})
+  expect tracker.allocate(order, 0, 159, pools, forecast, _ => {}) fails NoShortcut {}
+}

@@ -112,3 +112,30 @@ test "a wipe that left a link as it was isn't held against its next value" {
   expect wounds.run_cycle(2, 0, _ => random.new(1), _ => u32(16)) == no_error
   expect wounds.run_cycle(3, 0, _ => random.new(1), _ => none) == no_error
 }
+
+test "a second hit on the heading can undo the first" {
+  var wounds = Wounds {}
+  burst = Burst { start: heading_at, hits: 1, stride: 1, heap_bytes: 1024, damage: :flip(4) }
+  for cycle, heading in [u32(4), 0] {
+    // No turn is due before the second cycle, so the right heading is 0.
+    _ = wounds.strike(manifest.control_order, 0, burst, 1 + cycle, _ => random.new(1))
+    expect wounds.run_cycle(1 + cycle, 0, _ => random.new(1), _ => none)
+      == Output { ..no_error, heading }
+  }
+}
+
+const first_turn = Order { item: Item { kind: :turn, born: 1, index: 0 }, class: 1, due: 2 }
+
+test "the same flips in an offset and its seal have no shortcut" {
+  var wounds = Wounds {}
+  burst = Burst { start: 0, hits: 2, stride: 4, heap_bytes: 1024, damage: :flip(32) }
+  _ = wounds.strike(first_turn, 0, burst, 2, _ => random.new(1))
+  expect wounds.run_cycle(2, 1, _ => random.new(1), _ => none) fails NoShortcut {}
+}
+
+test "a cycle that might just trip the watchdog has no shortcut" {
+  var wounds = Wounds {}
+  burst = Burst { start: 31, hits: 1, stride: 1, heap_bytes: 1024, damage: :flip(1) }
+  _ = wounds.strike(first_turn, 0, burst, 2, _ => random.new(1))
+  expect wounds.run_cycle(2, flight.peak_turns, _ => random.new(1), _ => none) fails NoShortcut {}
+}
