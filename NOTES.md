@@ -5,6 +5,9 @@
   the other two would turn many deadlocks into correct votes.
 - **Can a lone survivor win?** Here it can't. An answer needs two votes, and anything less counts as
   a deadlock, even when all three replicas have stopped.
+- **Must a campaign run an undamaged replica's flight program?** Here it doesn't. It makes every
+  placement that could affect a vote, and relies on rule 2 for the rest. So `fly --bursts 0` is no
+  longer a check of that rule, but `replay --bursts 0` is.
 
 ## Rules that must always hold
 1. The allocator never hands out overlapping blocks.
@@ -16,6 +19,7 @@
 5. The comparison is fair: every replica, scattered or matching, gets the same sensor readings and
    the same bursts at the same addresses.
 6. Any mission replays exactly from its seed, alone or in a campaign, on any number of cores.
+7. A campaign's shortcuts never change a mission's votes or faults.
 
 ## Other rules
 - Radiation reaches only the heaps' bytes. The allocator's books, the watchdog, the sensors and the

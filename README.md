@@ -6,7 +6,7 @@ flown with **scattered** layouts, where each replica places its blocks independe
 **matching** ones, where all three share one layout.
 
     stet build -o tmp/heaps
-    tmp/heaps fly                          # 3,000 missions, in about 2 seconds on four cores
+    tmp/heaps fly                          # 3,000 missions, in about 0.03 seconds on four cores
     tmp/heaps replay 3                     # what happened in the mission with seed 3
     tmp/heaps fly --bursts 0               # radiation off
     tmp/heaps fly --slack 64 --bursts 8    # four times the room, and the same bursts per byte
@@ -46,7 +46,31 @@ To replay a mission, give the same first four options as when it was flown.
 - **Votes.** An answer that two replicas give wins, and otherwise the vote is deadlocked. A flight
   with no radiation says whether the winner was correct.
 
+## How a campaign is flown
+`replay` flies a mission **in full**: it runs every replica through every cycle, on the bytes of its
+heap. `fly` gets exactly the same outcomes by a **shortcut**, which is about 100 times as fast and
+takes under 5 MB at slack 1,000 with 125 bursts.
+
+A replica gives the right answers until a burst lands on one of its live blocks. So the shortcut
+draws the bursts first, makes each replica's random placements without holding a heap, and follows
+only the slots that will be struck. If one holds a block when its burst comes, it works out what the
+flight program does with the damaged bytes. The matching replicas vote as A does.
+
+| Modules | Job |
+|-|-|
+| `allocator`, `heap`, `flight`, `trio`, `mission` | The full flight, which defines the right outcome |
+| `forecast`, `pools`, `manifest`, `tracker`, `watchlist` | Which block each burst lands on |
+| `wounds`, `retrace` | What the damage does |
+| `sortie` | One mission, by the shortcut |
+| `lanes`, `survey`, `stocks`, `layouts`, `fleet` | The random draws of eight missions at once, in vectors |
+
+A mission is flown in full if it has over 4,096 bursts, if a replica has over 256 vacant slots to
+follow, or if something very rare happens, such as damage that leaves a link's seal intact. That
+changes only the time and memory, which is then about 70 KB for each unit of slack on each core.
+
 ## What's proved
+The first three are about the full flight. That the shortcut agrees with it is only tested.
+
 - A new block shares no byte with any live block, and lies inside the heap. Allocating or freeing
   one block leaves the others where they were. That a request is only refused when every slot of its
   class is in use, and that placement is uniform, are only tested.
@@ -58,6 +82,7 @@ To replay a mission, give the same first four options as when it was flown.
   when two gave the same wrong one.
 
 ## What's only tested
+- The shortcut gives each mission the outcome of its full flight, and doesn't crash or hang.
 - With radiation off, any layouts give identical outputs, which are those of a plain version with no
   heap. The busiest possible flight fits at slack 1, and doesn't trip the watchdog.
 - Damage to one replica changes nothing in the others' heaps or votes.
