@@ -70,6 +70,9 @@ pub type Allocator {
 
 // The counts are of slots of 16, 32, 64 and 128 bytes. The generator decides the layout.
 pub fn Allocator.new(slot_counts: [SlotCount; class_count], rng: random.Rng) -> Allocator {
+  claim every class in 0..class_count { result.room(class) == slot_counts[class] }
+  claim result.extent() == extent_for(slot_counts)
+
   tiny = Pool.new(0, 0, slot_counts[0])
   small = Pool.new(1, tiny.end, slot_counts[1])
   medium = Pool.new(2, small.end, slot_counts[2])
@@ -83,6 +86,9 @@ fn Pool.new(class: SizeClass, start: u32, count: SlotCount) -> Pool {
   vacant = List.filled_by(count, slot => u32(Int(start) + slot * step))
   Pool { start, end: u32(Int(start) + count * step), vacant }
 }
+
+// How many more blocks of a class would fit.
+pub spec fn Allocator.room(self, class: SizeClass) -> Int { @pools[class].vacant.size }
 
 // Every block lies below this offset.
 pub fn Allocator.extent(self) -> Size { @sizes.size * granule }
@@ -120,7 +126,11 @@ pub fn Allocator.is_in_use(self, at: Size) -> Bool {
 // Picks any vacant slot of the right class, each as likely as the others. Returns none if they're
 // all taken.
 pub inline fn Allocator.allocate(edit self, size: BlockSize) -> Block? {
-  claim (result is none) == (old @pools[class_of(size)].vacant.is_empty())
+  claim (result is none) == ((old self).room(class_of(size)) == 0)
+  claim every class in 0..class_count {
+    @room(class) == (old self).room(class) - Int(result is not none and class == class_of(size))
+  }
+
   claim @extent() == old @extent()
   claim if result is some(block) {
     block.size == size and @block_at(block.offset) == block and block.offset + size <= @extent()
@@ -131,6 +141,11 @@ pub inline fn Allocator.allocate(edit self, size: BlockSize) -> Block? {
     if (old self).block_at(offset) is some(other) {
       @block_at(offset) == other and (if result is some(block) { are_apart(block, other) })
     }
+  }
+
+  // No other block comes to life.
+  claim every offset: u32 {
+    result?.offset == offset or @block_at(offset) == (old self).block_at(offset)
   }
 
   edit vacant = @pools[class_of(size)].vacant
@@ -148,13 +163,25 @@ pub inline fn Allocator.free(edit self, offset: u32) -> Bool {
     other == offset or @block_at(other) == (old self).block_at(other)
   }
 
+  claim every class in 0..class_count {
+    @room(class)
+      == (old self).room(class)
+        + Int((old self).block_at(offset) is some(block) and class == class_of(block.size))
+  }
+
   block = @block_at(offset) else return false
   @sizes[offset / granule] = 0
   @pools[class_of(block.size)].vacant.push(offset)
   true
 }
 
-spec fn are_apart(a: Block, b: Block) -> Bool {
+// However they came to be there, no two live blocks share a byte.
+pub proof fn live_blocks_are_apart(allocator: Allocator, a: Block, b: Block) {
+  require allocator.block_at(a.offset) == a, allocator.block_at(b.offset) == b, a != b
+  claim are_apart(a, b)
+}
+
+pub spec fn are_apart(a: Block, b: Block) -> Bool {
   a.offset + a.size <= b.offset or b.offset + b.size <= a.offset
 }
 
