@@ -94,7 +94,20 @@ fn new_control_block(edit memory: Heap) -> Block {
   control
 }
 
-pub fn Computer.suffer(edit self, burst: Burst) { burst.strike(edit @heap) }
+pub fn Computer.suffer(edit self, burst: Burst) {
+  // A burst that lands only on vacant slots does no harm.
+  claim if (old self).is_sound() and burst.misses(old @heap) {
+    @is_sound() and @ideal == old @ideal
+  }
+
+  spec before = self
+  burst.strike(edit @heap)
+  proof if before.is_sound() and burst.misses(before.heap) {
+    list_is_kept(before, @heap, :sightings)
+    list_is_kept(before, @heap, :turns)
+    list_is_kept(before, @heap, :packets)
+  }
+}
 
 // Runs one control cycle. After a Fault, the heap may be half changed.
 pub fn Computer.run_cycle(edit self, readings: Readings) -> Output {

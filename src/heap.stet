@@ -48,6 +48,12 @@ pub spec fn Heap.has_room_of(self, other: Heap) -> Bool {
   every class in 0..class_count { @room(class) == other.room(class) }
 }
 
+pub spec fn Heap.has_words_of(self, other: Heap) -> Bool {
+  every block: Block {
+    every at: Int { @word(block, at) == other.word(block, at) }
+  }
+}
+
 pub fn Heap.new(slot_counts: [SlotCount; class_count], layout: random.Rng) -> Heap {
   claim every class in 0..class_count { result.room(class) == slot_counts[class] }
 
@@ -180,7 +186,8 @@ pub fn Heap.corrupt(edit self, at: Size, byte: u8) {
   // Only the block that has the byte is affected, if there is one.
   claim every block: Block {
     every word_at: Int {
-      block.offset <= at < block.offset + block.size
+      (block.offset <= at < block.offset + block.size
+          and (old self).word(block, word_at) is not none)
         or @word(block, word_at) == (old self).word(block, word_at)
     }
   }

@@ -39,6 +39,25 @@ pub data Outcome { shape: Shape, scattered: Score = Score {}, matching: Score = 
 
 // Flies a mission, and passes each event to observe as it happens.
 pub fn fly(seed: u64, settings: Settings, observe: fn(Event)) -> Outcome {
+  // Every cycle's vote is counted once.
+  claim result.scattered.votes.total() == settings.cycles
+  claim result.matching.votes.total() == settings.cycles
+
+  // With radiation off, all six replicas give the same output in every cycle, and none stops.
+  claim if settings.bursts == 0 {
+    every poll(_, _, right) returned polled {
+      every ballot in polled.ballots { ballot == right }
+    }
+  }
+
+  claim if settings.bursts == 0 {
+    flawless = Score { votes: Votes { correct: settings.cycles } }
+    result.scattered == flawless and result.matching == flawless
+  }
+
+  // The matching replicas all share the fate of scattered replica A.
+  claim every fault in result.matching.faults { fault == result.scattered.faults[0] }
+
   a = generator(seed, :layout_a)
   b = generator(seed, :layout_b)
   c = generator(seed, :layout_c)
@@ -54,8 +73,27 @@ pub fn fly(seed: u64, settings: Settings, observe: fn(Event)) -> Outcome {
   var storm = Storm.new(settings.shape, settings.bursts, generator(seed, :storm))
   var outcome = Outcome { shape: storm.shape }
   heap_bytes = flight.heap_bytes(settings.slack)
-  for cycle in 1..=Int(settings.cycles) {
+  for cycle in 1..Int(settings.cycles) + 1 {
+    invariant reference.is_sound()
+    invariant every replica in matching.replicas { replica == scattered.replicas[0] }
+    invariant every fault in outcome.matching.faults { fault == outcome.scattered.faults[0] }
+    invariant outcome.scattered.votes.total() == cycle - 1
+      and outcome.matching.votes.total() == cycle - 1
+    invariant if settings.bursts == 0 {
+      flawless = Score { votes: Votes { correct: cycle - 1 } }
+      storm.bursts_left == 0
+        and outcome.scattered == flawless
+        and outcome.matching == flawless
+        and every replica in scattered.replicas { replica.is_healthy(reference.ideal) }
+    }
+
     while storm.next_burst(u32(settings.cycles - cycle), heap_bytes) is some(burst) {
+      invariant every replica in matching.replicas { replica == scattered.replicas[0] }
+      invariant if settings.bursts == 0 {
+        storm.bursts_left == 0
+          and every replica in scattered.replicas { replica.is_healthy(reference.ideal) }
+      }
+
       scattered.strike(burst)
       matching.strike(burst)
       scattered_exposure = scattered.exposure(burst)

@@ -1,6 +1,7 @@
 // Bursts of radiation: when they come, where they land and what they do. None of that depends on
 // what's in a heap, so one burst can be applied to any number of them.
 import random
+import ./allocator { Block }
 import ./heap { Heap }
 
 pub type Shape =
@@ -42,8 +43,27 @@ pub inline fn Burst.damaged(self, hit: Size, byte: u8) -> u8 {
   }
 }
 
+pub spec fn Burst.lands_on(self, block: Block, hits: Int) -> Bool {
+  any hit in 0..min(hits, @hits) { block.offset <= @address(hit) < block.offset + block.size }
+}
+
+// Whether none of its bytes is in a live block.
+pub spec fn Burst.misses(self, memory: Heap) -> Bool {
+  every block: Block {
+    every at: Int {
+      memory.word(block, at) is none or not @lands_on(block, @hits)
+    }
+  }
+}
+
 pub fn Burst.strike(self, edit memory: Heap) {
+  claim memory.has_room_of(old memory)
+  claim if @misses(old memory) { memory.has_words_of(old memory) }
+
   for hit in 0..@hits {
+    invariant memory.has_room_of(old memory)
+    invariant if @misses(old memory) { memory.has_words_of(old memory) }
+
     at = @address(hit)
     memory.corrupt(at, @damaged(hit, memory.bytes[at]))
   }

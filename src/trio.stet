@@ -2,6 +2,7 @@
 import random
 import ./flight { Computer, Output, Slack }
 import ./heap { Fault }
+import ./ideal { Probe }
 import ./radiation { Burst }
 import ./sensors { Readings }
 import ./vote { Ballots }
@@ -19,14 +20,40 @@ fn Replica.run_cycle(edit self, readings: Readings) -> Output? {
   output
 }
 
+// What a replica would be after a burst or a cycle, and how it would vote, if it flew alone.
+pub spec fn Replica.struck(self, burst: Burst) -> Replica {
+  var alone = self
+  if alone.fault is none { alone.computer.suffer(burst) }
+  alone
+}
+
+pub spec fn Replica.stepped(self, readings: Readings) -> (Replica, Output?) {
+  var alone = self
+  ballot = alone.run_cycle(readings)
+  (alone, ballot)
+}
+
+// Whether it's running, and its heap holds just what the probe does.
+pub spec fn Replica.is_healthy(self, probe: Probe) -> Bool {
+  @fault is none and @computer.is_sound() and @computer.ideal == probe
+}
+
 pub type Trio { pub readonly replicas: [Replica; 3] }
 
 pub fn Trio.boot(slack: Slack, layouts: [random.Rng; 3]) -> Trio {
+  claim every index in 0..3 {
+    result.replicas[index] == Replica { computer: Computer.boot(slack, layouts[index]) }
+      and result.replicas[index].is_healthy(Probe {})
+  }
+
   Trio { replicas: three(index => Replica { computer: Computer.boot(slack, layouts[index]) }) }
 }
 
 // A stopped replica's heap is never read again.
 pub fn Trio.strike(edit self, burst: Burst) {
+  // Each replica gets the same burst, and fares as it would alone.
+  claim every index in 0..3 { @replicas[index] == (old @replicas[index]).struck(burst) }
+
   for edit replica in @replicas {
     if replica.fault is none { replica.computer.suffer(burst) }
   }
@@ -59,6 +86,19 @@ pub fn Trio.run_cycle(edit self, readings: Readings) -> Ballots {
   claim every index in 0..3 {
     if old @replicas[index].fault is not none {
       @replicas[index].fault == old @replicas[index].fault
+    }
+  }
+
+  // No replica disturbs another. Each gets the same readings, and does what it would alone.
+  claim every index in 0..3 {
+    (@replicas[index], result[index]) == (old @replicas[index]).stepped(readings)
+  }
+
+  // So a healthy one gives the ideal output, whatever its layout and however the others fare.
+  claim every index in 0..3 {
+    if old @replicas[index].is_healthy(@replicas[index].computer.ideal) {
+      probe = old @replicas[index].computer.ideal
+      result[index] == probe.output() and @replicas[index].is_healthy(probe.after(readings))
     }
   }
 
