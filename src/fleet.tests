@@ -50,3 +50,29 @@ test "a mission with too many slots to follow is flown in full" {
 test "a mission whose outcome turns on a doubted estimate" {
   expect_plain_outcomes(799, 1, Settings { cycles: 20, bursts: 1000, slack: 1000, shape: :upset })
 }
+
+// About one such mission in 10,000 has a replica that runs out of memory. In these it's A, B, C or
+// several, and the missions before it put it in each lane in turn.
+test "a replica that runs out of memory does so in a campaign too" {
+  cases: List<(u64, u32, u32, [Bool; 3])> = [
+    (175_169, 200, 3, [true, false, false]),
+    (9812, 100, 3, [false, true, false]),
+    (9812, 100, 8, [false, false, true]),
+    (7166, 100, 3, [true, true, true]),
+  ]
+
+  (seed, cycles, bursts, lost) = each(cases)
+  settings = Settings { cycles, bursts, slack: 1, shape: :streak }
+  expected = mission.fly(seed, settings, _ => {})
+  expect expected.scattered.faults.map(fault => fault == :out_of_memory) == lost
+  for lane in 0..lane_count {
+    var found = List<Outcome>()
+    fly(seed - u64(lane), lane_count, settings, (flown, outcome) => {
+      if flown == seed { found.push(outcome) }
+    })
+
+    expect found == [expected]
+  }
+
+  expect_plain_outcomes(seed - 3, 12, settings)
+}

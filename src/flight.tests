@@ -114,6 +114,25 @@ test "a corrupted sample count is a fault" {
   expect computer.run_cycle(Readings {}) fails :overrun
 }
 
+// The readings would fill each pool exactly, so one item that never comes due is one too many.
+test "an item that outstays its delay can leave no room for a new one" {
+  (list_at, sample_count) =
+    each((sightings_at, 5), (turns_at, 5), (packets_at, 5), (packets_at, 28))
+  busiest = Readings {
+    sightings: List.filled(20, u16(1)),
+    turns: List.filled(3, Turn { delay: 16, rate: 1, ticks: 1 }),
+    packets: List.filled(8, List.filled(sample_count, u32(7))),
+  }
+
+  var computer = Computer.boot(1, random.new(1))
+  _ = computer.run_cycle(busiest)
+  item = computer.heap.load_link(computer.control, list_at) else panic("it was just recorded")
+  delay = computer.heap.load(item, delay_at)
+  computer.heap.store(item, delay_at, 1000)
+  for _ in 1..delay { _ = computer.run_cycle(busiest) }
+  expect computer.run_cycle(busiest) fails :out_of_memory
+}
+
 test "a corrupted bearing gives a wrong fix, with no fault" {
   var (computer, sighting) = computer_and_item(sightings_at)
   computer.heap.store(sighting, bearing_at, 164)

@@ -56,3 +56,16 @@ test "the command that a report suggests replays the mission that it means" with
     expect scores[0] < scores[1]
   })
 }
+
+test "the report and the replay both show a replica that ran out of memory" with scenarios {
+  with_tool(() => {
+    options = "--slack 1 --bursts 3 --shape streak"
+    printed = run_command("fly --first-seed 175169 --missions 1 {options}").stdout
+    expect printed.contains("streak  scattered       16         184          0  92.00%\n")
+    expect printed.contains("        matching        16         111         73  92.00%\n")
+    expect printed.contains("Replicas that ran out of memory                      1         3\n")
+    expect run_command("replay 175169 {options}").stdout.contains(
+      "  ! A ran out of memory\n90-200     stopped  wrong    wrong    deadlocked  deadlocked\n"
+    )
+  })
+}

@@ -86,3 +86,16 @@ test "a replica is never wrong or stopped until a burst has hit its live data" (
     }
   }
 }
+
+test "a replica that runs out of memory stops there, and the others vote on" {
+  (outcome, events) = record(175_169, Settings { cycles: 200, bursts: 3, slack: 1, shape: :streak })
+  for round in rounds(events) {
+    fault: Fault? = if round.cycle >= 90 { :out_of_memory } else { none }
+    expect round.scattered.faults == [fault, none, none] and round.matching.faults == [fault; 3]
+    expect round.scattered.ballots.map(ballot => ballot is none)
+      == [round.cycle >= 90, false, false]
+  }
+
+  expect outcome.scattered.votes == Votes { correct: 16, deadlocked: 184 }
+  expect outcome.matching.votes == Votes { correct: 16, deadlocked: 111, wrong: 73 }
+}
