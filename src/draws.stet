@@ -20,6 +20,8 @@ pub spec fn skipped(rng: Rng, count: Int) -> Rng {
 
 pub proof fn skips_add_up(rng: Rng, first: Int, then: Int) {
   require first >= 0, then >= 0
+
+  about skipped(skipped(rng, first), then)
   claim skipped(skipped(rng, first), then) == skipped(rng, first + then)
 }
 

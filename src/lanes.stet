@@ -40,9 +40,21 @@ pub inline fn lanes_where(is_in: fn(Lane) -> Bool) -> Lanes {
 pub inline fn each_lane<E>(lanes: Lanes, visit: fn(Lane) fails E) {
   var left = lanes
   while left != 0 {
-    visit(left.trailing_zeros())
-    left &= left - 1
+    decreases left
+
+    visit(take_lowest(edit left))
   }
+}
+
+pub inline fn take_lowest(edit lanes: Lanes) -> Lane {
+  claim lanes < old lanes and has(old lanes, result)
+  claim every lane in 0..lane_count {
+    has(lanes, lane) == (has(old lanes, lane) and lane != result)
+  }
+
+  lowest = lanes.trailing_zeros()
+  lanes &= lanes - 1
+  lowest
 }
 
 // An Rng is xoshiro256**, whose state is (a, b, c, d), and whose output depends on b alone. A step

@@ -1,9 +1,12 @@
 // The items that one cycle's readings add to the heap, without their contents. That's all that the
 // placement of blocks depends on.
 import random
-import ./allocator { SizeClass }
+import ./allocator { SizeClass, class_of }
+import ./draws
 import ./flight { packet_delay, sighting_delay }
-import ./sensors
+import ./outline
+import ./sensors { between }
+import ./heap
 
 // The control block is followed by the lists' items, in the order that a cycle deals with them.
 pub type Kind = control | sighting | turn | packet
@@ -80,27 +83,157 @@ pub inline fn Manifest.each_order<E>(self, cycle: Int, visit: fn(Order) fails E)
   for index in 0..@count(:packet) { visit(@order(Item { kind: :packet, born: cycle, index })) }
 }
 
+// Whether it lists the readings that the generator gives.
+pub spec fn Manifest.describes(self, rng: random.Rng) -> Bool {
+  @count(:sighting) == outline.sightings(rng)
+    and @count(:turn) == outline.turns(rng)
+    and @count(:packet) == outline.packets(rng)
+    and @byte(large_packets_shift) == large_packets(rng, outline.packets(rng))
+    and every index in 0..sensors.max_turns {
+      @turn_delay(index)
+        == if index < outline.turns(rng) { outline.turn_delay(rng, index) } else { 0 }
+    }
+}
+
+// A turn that's missing has no delay.
+pub spec fn Manifest.turn_delay(self, index: Int) -> Int {
+  if 0 <= index < sensors.max_turns { @byte(turn_delays_shift + 8 * index) } else { 0 }
+}
+
+// A bit for each of the first packets that's in the last size class.
+pub spec fn large_packets(rng: random.Rng, packets: Int) -> Int {
+  claim 0 <= result < 1 << max(packets, 0)
+
+  if packets <= 0 { return 0 }
+  is_large = outline.samples(rng, packets - 1) > max_medium_samples
+  large_packets(rng, packets - 1) + if is_large { 1 << (packets - 1) } else { 0 }
+}
+
+// The bits of the first few turns' delays.
+pub spec fn turn_delays(rng: random.Rng, turns: Int) -> Int {
+  (if turns > 0 { outline.turn_delay(rng, 0) } else { 0 })
+    + (if turns > 1 { outline.turn_delay(rng, 1) << 8 } else { 0 })
+    + if turns > 2 { outline.turn_delay(rng, 2) << 16 } else { 0 }
+}
+
 // Makes the same draws as sensors.read, but keeps none of the data.
 pub fn Manifest.read(edit instruments: random.Rng) -> Manifest {
-  var rng = instruments
-  sightings = rng.between(sensors.min_sightings, sensors.max_sightings)
-  for _ in 0..sightings { _ = rng.next() }
-  var bits = sightings << sightings_shift
+  spec start = old instruments
+  claim result.describes(start) and instruments == outline.next_cycle(start)
 
-  turns = rng.between(sensors.min_turns, sensors.max_turns)
-  bits |= turns << turns_shift
+  var rng = instruments
+  sightings = between(edit rng, sensors.min_sightings, sensors.max_sightings)
+  skip(edit rng, sightings)
+
+  turns = between(edit rng, sensors.min_turns, sensors.max_turns)
+  var delays: u64 = 0
   for index in 0..turns {
-    bits |= sensors.random_turn(edit rng).delay << (turn_delays_shift + 8 * index)
+    invariant rng == outline.turn_start(start, index) and delays == turn_delays(start, index)
+
+    delays += u64(sensors.random_turn(edit rng).delay) << (8 * index)
   }
 
-  packets = rng.between(sensors.min_packets, sensors.max_packets)
-  bits |= packets << packets_shift
+  packets = between(edit rng, sensors.min_packets, sensors.max_packets)
+  var large: u64 = 0
   for index in 0..packets {
-    samples = rng.between(sensors.min_samples, sensors.max_samples)
-    for _ in 0..samples { _ = rng.next() }
-    bits |= Int(samples > max_medium_samples) << (large_packets_shift + index)
+    invariant rng == outline.packet_start(start, index)
+    invariant large == large_packets(start, index) and large < 1 << index
+
+    samples = between(edit rng, sensors.min_samples, sensors.max_samples)
+    skip(edit rng, samples)
+    large += u64(samples > max_medium_samples) << index
   }
 
   instruments = rng
-  Manifest { bits: u64(bits) }
+  Manifest.pack(u64(sightings), u64(turns), u64(packets), large, delays)
+}
+
+pub inline fn Manifest.pack(
+  sightings: u64,
+  turns: u64,
+  packets: u64,
+  large: u64,
+  delays: u64,
+) -> Manifest {
+  claim if sightings < 256 and turns < 256 and packets < 256 and large < 256 and delays < 1 << 24 {
+    result.count(:sighting) == sightings
+      and result.count(:turn) == turns
+      and result.count(:packet) == packets
+      and result.byte(large_packets_shift) == large
+      and result.turn_delay(0) == delays % 256
+      and result.turn_delay(1) == delays / 256 % 256
+      and result.turn_delay(2) == delays / 65_536
+  }
+
+  Manifest {
+    bits: (sightings <<% sightings_shift)
+      | (turns <<% turns_shift)
+      | (packets <<% packets_shift)
+      | (large <<% large_packets_shift)
+      | (delays <<% turn_delays_shift),
+  }
+}
+
+inline fn skip(edit rng: random.Rng, count: Size) {
+  claim rng == draws.skipped(old rng, count)
+
+  for done in 0..count {
+    invariant rng == draws.skipped(old rng, done)
+
+    _ = rng.next()
+  }
+}
+
+// A manifest has an order for each block that the flight program allocates for the same readings,
+// in the same pool and with the same delay.
+pub proof fn orders_are_the_readings(
+  manifest: Manifest,
+  readings: sensors.Readings,
+  rng: random.Rng,
+  born: u32,
+) {
+  require manifest.describes(rng), readings.has_outline(rng)
+  claim manifest.count(:sighting) == readings.sightings.size
+  claim manifest.count(:turn) == readings.turns.size
+  claim manifest.count(:packet) == readings.packets.size
+  claim every index in 0..readings.sightings.size {
+    order = manifest.order(Item { kind: :sighting, born, index })
+    order.class == class_of(flight.sighting_bytes) and order.due == born + sighting_delay
+  }
+
+  claim every index, turn in readings.turns {
+    order = manifest.order(Item { kind: :turn, born, index })
+    order.class == class_of(flight.turn_bytes) and order.due == born + turn.delay
+  }
+
+  claim every index, samples in readings.packets {
+    order = manifest.order(Item { kind: :packet, born, index })
+    order.class == class_of(flight.samples_at + samples.size * heap.word_bytes)
+      and order.due == born + packet_delay
+  }
+
+  large_packets_has_bits(rng, outline.packets(rng))
+}
+
+pub proof fn large_packets_has_bits(rng: random.Rng, packets: Int) {
+  require 0 <= packets <= sensors.max_packets
+  claim 0 <= large_packets(rng, packets) < 1 << packets
+  claim every index in 0..packets {
+    ((large_packets(rng, packets) >> index) & 1)
+      == Int(outline.samples(rng, index) > max_medium_samples)
+  }
+
+  if packets > 0 {
+    large_packets_has_bits(rng, packets - 1)
+    is_large = outline.samples(rng, packets - 1) > max_medium_samples
+    adding_a_bit(u8(large_packets(rng, packets - 1)), u8(packets - 1), is_large)
+  }
+}
+
+proof fn adding_a_bit(bits: u8, at: u8, is_set: Bool) {
+  require at < 8, bits < 1 << at
+  claim every index in 0..8 {
+    (((bits + if is_set { 1 << at } else { 0 }) >> index) & 1)
+      == if index == at { Int(is_set) } else { (bits >> index) & 1 }
+  } by bits
 }

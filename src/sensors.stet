@@ -1,6 +1,8 @@
 // What the probe's instruments deliver in one control cycle. Readings live outside the simulated
 // heaps, so every replica gets the same ones.
 import random
+import ./draws
+import ./outline
 
 pub const min_sightings = 12
 pub const max_sightings = 20
@@ -31,29 +33,77 @@ pub data Readings {
   packets: List<Packet> = [],
 } where sightings.size <= max_sightings, turns.size <= max_turns, packets.size <= max_packets
 
+// Whether these are as many readings, as large and as long delayed, as the generator gives.
+pub spec fn Readings.has_outline(self, rng: random.Rng) -> Bool {
+  @sightings.size == outline.sightings(rng)
+    and @turns.size == outline.turns(rng)
+    and @packets.size == outline.packets(rng)
+    and (every index, turn in @turns { turn.delay == outline.turn_delay(rng, index) })
+    and every index, samples in @packets { samples.size == outline.samples(rng, index) }
+}
+
 pub fn read(edit rng: random.Rng) -> Readings {
+  claim result.has_outline(old rng) and rng == outline.next_cycle(old rng)
+
   Readings {
     sightings: read_sightings(edit rng),
-    turns: List.filled_by(rng.between(min_turns, max_turns), _ => random_turn(edit rng)),
-    packets: List.filled_by(rng.between(min_packets, max_packets), _ => random_packet(edit rng)),
+    turns: List.filled_by(between(edit rng, min_turns, max_turns), index => {
+      invariant rng == outline.turn_start(old rng, index)
+
+      random_turn(edit rng)
+    }),
+    packets: List.filled_by(between(edit rng, min_packets, max_packets), index => {
+      invariant rng == outline.packet_start(old rng, index)
+
+      random_packet(edit rng)
+    }),
   }
 }
 
 // A cycle's readings start with these.
 pub fn read_sightings(edit rng: random.Rng) -> List<u16> {
-  claim result.size <= max_sightings
+  claim min_sightings <= result.size <= max_sightings
+  claim result.size == outline.sightings(old rng) and rng == outline.after_sightings(old rng)
 
-  List.filled_by(rng.between(min_sightings, max_sightings), _ => u16.wrap(rng.next()))
+  count = between(edit rng, min_sightings, max_sightings)
+  spec first = rng
+  List.filled_by(count, index => {
+    invariant rng == draws.skipped(first, index)
+
+    u16.wrap(rng.next())
+  })
 }
 
 pub inline fn random_turn(edit rng: random.Rng) -> Turn {
+  claim result.delay == outline.between(old rng, 1, max_turn_delay)
+  claim rng == outline.after_turn(old rng)
+
   Turn {
-    delay: rng.between(1, max_turn_delay),
-    rate: rng.between(-max_turn_rate, max_turn_rate),
-    ticks: rng.between(1, max_turn_ticks),
+    delay: between(edit rng, 1, max_turn_delay),
+    rate: between(edit rng, -max_turn_rate, max_turn_rate),
+    ticks: between(edit rng, 1, max_turn_ticks),
   }
 }
 
 fn random_packet(edit rng: random.Rng) -> Packet {
-  List.filled_by(rng.between(min_samples, max_samples), _ => u32.wrap(rng.next()))
+  claim result.size == outline.between(old rng, min_samples, max_samples)
+  claim rng == outline.after_packet(old rng)
+
+  count = between(edit rng, min_samples, max_samples)
+  spec first = rng
+  List.filled_by(count, index => {
+    invariant rng == draws.skipped(first, index)
+
+    u32.wrap(rng.next())
+  })
+}
+
+// This is Rng.between, with a claim in the outline's terms.
+pub inline fn between(edit rng: random.Rng, low: i8, high: i8) -> Int {
+  require low <= high
+  claim low <= result <= high
+  claim result == outline.between(old rng, low, high)
+  claim rng == outline.after_between(old rng, low, high)
+
+  rng.between(low, high)
 }
