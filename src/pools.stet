@@ -18,9 +18,49 @@ pub data Pool {
   shoreline: Position,
 }
 
-pub data Pools { by_class: [Pool; class_count], heap_bytes: Size }
+// No heap has this many slots.
+pub const slot_limit = 1 << 19
+
+pub type Pools { pub readonly by_class: [Pool; class_count], pub readonly heap_bytes: Size }
+  // The pools lie one after another, from the start of the heap to its end.
+  claim @by_class[0].first == 0 and @by_class[0].offset == 0
+  claim are_adjacent(@by_class[0], @by_class[1], 16)
+    and are_adjacent(@by_class[1], @by_class[2], 32)
+    and are_adjacent(@by_class[2], @by_class[3], 64)
+  claim @heap_bytes == @by_class[3].offset + 128 * @by_class[3].slots
+  claim @by_class[3].first + @by_class[3].slots < slot_limit
+  claim every pool in @by_class {
+    pool.slots >= 32 and pool.first <= pool.shoreline < pool.first + pool.slots
+  }
+
+spec fn are_adjacent(pool: Pool, next: Pool, slot_bytes: Int) -> Bool {
+  next.first == pool.first + pool.slots and next.offset == pool.offset + slot_bytes * pool.slots
+}
+
+// Whether a slot, or a position, is one of a pool's.
+pub inline fn Pools.has(self, class: SizeClass, slot: Int) -> Bool {
+  @by_class[class].first <= slot < Int(@by_class[class].first) + @by_class[class].slots
+}
+
+// Whether an address is in a slot.
+pub spec fn Pools.covers(self, slot: Slot, address: Int) -> Bool {
+  any class in 0..class_count {
+    start = @by_class[class].offset + (slot - @by_class[class].first) * slot_bytes(class)
+    @has(class, slot) and start <= address < start + slot_bytes(class)
+  }
+}
+
+pub proof fn slots_share_no_byte(pools: Pools, a: Slot, b: Slot, address: Int) {
+  require pools.covers(a, address), pools.covers(b, address)
+  claim a == b
+}
 
 pub fn Pools.new(slack: Slack) -> Pools {
+  claim result.heap_bytes == flight.heap_bytes(slack)
+  claim every class in 0..class_count {
+    result.by_class[class].slots == flight.slot_counts(slack)[class]
+  }
+
   counts = flight.slot_counts(slack)
   peaks = flight.slot_counts(1)
   var by_class = [Pool { first: 0, slots: 0, offset: 0, shoreline: 0 }; class_count]
@@ -58,9 +98,27 @@ pub inline fn Pools.class_of(self, slot: Slot) -> SizeClass {
 }
 
 pub inline fn Pools.slot_at(self, class: SizeClass, address: Size) -> Slot {
+  claim if @by_class[class].offset <= address < @end_of(class) {
+    @has(class, result) and @covers(result, address)
+  }
+
   @by_class[class].first + u32((address - @by_class[class].offset) >> size_bits(class))
 }
 
+pub spec fn Pools.slot_of(self, address: Size) -> Slot {
+  class = @class_at(address)
+  u32.wrap(@by_class[class].first + ((address - @by_class[class].offset) >> size_bits(class)))
+}
+
+pub proof fn every_byte_has_a_slot(pools: Pools, address: Size) {
+  require address < pools.heap_bytes
+  claim pools.covers(pools.slot_of(address), address)
+}
+
 pub inline fn Pools.offset_of(self, class: SizeClass, slot: Slot) -> Size {
+  claim if @has(class, slot) {
+    @covers(slot, result) and @covers(slot, result + slot_bytes(class) - 1)
+  }
+
   @by_class[class].offset + (Int(slot - @by_class[class].first) << size_bits(class))
 }

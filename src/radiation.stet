@@ -22,6 +22,15 @@ pub type Damage = flip(u8) | scramble([u8; max_splash_bytes]) | zero
 // bytes at its edges are hit as often as the rest.
 pub data Burst { start: Size, hits: Size, stride: Size, heap_bytes: Size, damage: Damage }
 
+// Whether it's of a kind that a storm can bring to a heap of this size.
+pub spec fn Burst.fits(self, heap_bytes: Int) -> Bool {
+  @heap_bytes == heap_bytes
+    and @start < heap_bytes
+    and 1 <= @hits <= 256
+    and (@stride == 1 or (@stride == row_bytes and @hits <= 8))
+    and (@damage is not :scramble(_) or @hits <= max_splash_bytes)
+}
+
 pub inline fn Burst.address(self, hit: Size) -> Size {
   at = @start + hit * @stride
   if at < @heap_bytes { at } else { at % @heap_bytes }
@@ -29,6 +38,12 @@ pub inline fn Burst.address(self, hit: Size) -> Size {
 
 // Returns which of the hits lands on an address, if any. No burst goes all the way round a heap.
 pub inline fn Burst.hit_at(self, address: Size) -> Size? {
+  // The shortcut finds a byte's hit by this, where a full flight goes from each hit to its byte.
+  claim if @fits(@heap_bytes) and 512 <= @heap_bytes and address < @heap_bytes {
+    (if result is some(hit) { hit < @hits })
+      and every hit in 0..@hits { (result == hit) == (@address(hit) == address) }
+  }
+
   distance = if address >= @start { address - @start } else { address + @heap_bytes - @start }
   if distance >= @hits * @stride or distance % @stride != 0 { return none }
   distance / @stride
@@ -84,6 +99,11 @@ pub fn Storm.new(shape: Shape?, bursts: u32, take rng: random.Rng) -> Storm {
 // before one cycle as another, and all have come before the last.
 pub inline fn Storm.next_burst(edit self, later_cycles: u32, heap_bytes: Size) -> Burst? {
   require heap_bytes > 0
+  claim @bursts_left == old @bursts_left - Int(result is not none) and @shape == old @shape
+  claim if result is some(burst) { burst.fits(heap_bytes) }
+
+  // Every burst comes before the last cycle has run.
+  claim if later_cycles == 0 and result is none { @bursts_left == 0 }
 
   if @bursts_left == 0 or @rng.below(Int(@bursts_left) + later_cycles) >= @bursts_left {
     return none
@@ -95,6 +115,7 @@ pub inline fn Storm.next_burst(edit self, later_cycles: u32, heap_bytes: Size) -
 
 fn random_burst(shape: Shape, heap_bytes: Size, edit rng: random.Rng) -> Burst {
   require heap_bytes > 0
+  claim result.fits(heap_bytes)
 
   start = rng.below(heap_bytes)
   bit = u8(1) << rng.below(8)
