@@ -2,6 +2,7 @@
 // whose trackers may have to hear of them.
 import random
 import ./allocator { SizeClass, class_count }
+import ./draws
 import ./lanes { Estimator, Generators, Lane, Lanes, Row, lane_count, lanes_where }
 import ./manifest {
   Kind, Manifest, large_packets_shift, packets_shift, sightings_shift, turns_shift,
@@ -41,7 +42,84 @@ pub data Alerts { reached_top: [Lanes; 3], doubts: Lanes }
 
 pub fn Layouts.new() -> Layouts { Layouts {} }
 
-pub fn Layouts.start(edit self, lane: Lane, layout: random.Rng) { @generators.put(lane, layout) }
+pub fn Layouts.start(edit self, lane: Lane, layout: random.Rng) {
+  claim every other in 0..lane_count {
+    @rng(other) == if other == lane { layout } else { (old self).rng(other) }
+  }
+
+  @generators.put(lane, layout)
+}
+
+// A lane's generator, for the next cycle.
+pub spec fn Layouts.rng(self, lane: Lane) -> random.Rng { @generators.rngs[lane] }
+
+// How many slots a lane's replica had vacant in a pool, before the latest cycle's allocations.
+pub spec fn Layouts.vacant_in(self, lane: Lane, class: SizeClass, stocks: Stocks) -> Int {
+  stocks.before[class][lane] +% @surplus[class][lane]
+}
+
+// Whether a lane's manifest and its counts of vacant slots are ones that a mission could have.
+pub spec fn Layouts.is_flying(
+  self,
+  lane: Lane,
+  manifest: Manifest,
+  stocks: Stocks,
+  pools: Pools,
+) -> Bool {
+  manifest.is_possible() and every class in 0..class_count {
+    @vacant_in(lane, class, stocks) <= pools.by_class[class].slots
+  }
+}
+
+// How many of a cycle's draws come before a section's.
+spec fn draws_before(section: Section, manifest: Manifest) -> Int {
+  match section {
+    :sightings => 0
+    :turns => manifest.count(:sighting)
+    :packets => manifest.count(:sighting) + manifest.count(:turn)
+  }
+}
+
+// Whether the first few of a section's positions are those that the allocator draws: each is from
+// the slots that are left in its pool, and uses up one number.
+pub spec fn Layouts.has_drawn(
+  self,
+  lane: Lane,
+  section: Section,
+  count: Int,
+  manifest: Manifest,
+  stocks: Stocks,
+  pools: Pools,
+) -> Bool {
+  every index in 0..min(count, section.rows) {
+    class = manifest.class(section.kind, index)
+    draws.is_one_draw(
+      draws.skipped(@before.rngs[lane], draws_before(section, manifest) + index),
+      @vacant_in(lane, class, stocks) - manifest.count_in_pool(class, index),
+      @position(section, index, lane) - pools.by_class[class].first,
+    )
+  }
+}
+
+pub spec fn Layouts.has_drawn_all(
+  self,
+  lane: Lane,
+  manifest: Manifest,
+  stocks: Stocks,
+  pools: Pools,
+) -> Bool {
+  @has_drawn(lane, :sightings, manifest.count(:sighting), manifest, stocks, pools)
+    and @has_drawn(lane, :turns, manifest.count(:turn), manifest, stocks, pools)
+    and @has_drawn(lane, :packets, manifest.count(:packet), manifest, stocks, pools)
+}
+
+// Whether only one section's positions have changed.
+spec fn Layouts.has_only_drawn(self, was: Layouts, section: Section) -> Bool {
+  identical(self, Layouts { ..was, positions: @positions }) and every row in 0..row_count {
+    section.first_row <= row < section.first_row + section.rows
+      or @positions[row] == was.positions[row]
+  }
+}
 
 // Takes note of a tracker's surplus and tops.
 pub inline fn Layouts.follow(
@@ -64,29 +142,92 @@ pub inline fn Layouts.position(self, section: Section, index: Size, lane: Lane) 
 
 // Works out exactly the positions of a lane that's in doubt.
 pub fn Layouts.settle(edit self, lane: Lane, manifest: Manifest, stocks: Stocks, pools: Pools) {
-  var rng = @before.get(lane), vacant = [u64(0); class_count]
-  for class in 0..class_count {
-    vacant[class] = stocks.before[class][lane] +% @surplus[class][lane]
+  claim if succeeds and @is_flying(lane, manifest, stocks, pools) {
+    @has_drawn_all(lane, manifest, stocks, pools)
   }
 
-  for section in Section.all {
-    for index in 0..manifest.count(section.kind) {
-      class = manifest.class(section.kind, index)
-      number = rng.next()
+  claim @has_only_settled(old self, lane, 0)
 
-      // To stay unbiased, Rng.below may reject such a number and draw another, which happens at
-      // most once in 2^46 draws. This catches a full pool too.
-      if number *% vacant[class] <= vacant[class] { fail NoShortcut {} }
+  var rng = @before.get(lane)
+  @settle_section(edit rng, lane, :sightings, manifest, stocks, pools)
+  @settle_section(edit rng, lane, :turns, manifest, stocks, pools)
+  @settle_section(edit rng, lane, :packets, manifest, stocks, pools)
+}
 
-      position = pools.by_class[class].first + number.mul_high(vacant[class])
-      @positions[section.first_row + index][lane] = position
-      vacant[class] -= 1
+// Whether only one lane's positions have changed, from this row on.
+pub spec fn Layouts.has_only_settled(self, was: Layouts, lane: Lane, first_row: Int) -> Bool {
+  identical(self, Layouts { ..was, positions: @positions }) and every row in 0..row_count {
+    every other in 0..lane_count {
+      (other == lane and row >= first_row) or @positions[row][other] == was.positions[row][other]
     }
   }
 }
 
+inline fn Layouts.settle_section(
+  edit self,
+  edit rng: random.Rng,
+  lane: Lane,
+  section: Section,
+  manifest: Manifest,
+  stocks: Stocks,
+  pools: Pools,
+) {
+  spec first = draws_before(section, manifest)
+  spec is_ready = (old self).is_flying(lane, manifest, stocks, pools)
+    and old rng == draws.skipped(old @before.rngs[lane], first)
+  claim @has_only_settled(old self, lane, section.first_row)
+  claim if succeeds and is_ready {
+    @has_drawn(lane, section, manifest.count(section.kind), manifest, stocks, pools)
+      and rng == draws.skipped(@before.rngs[lane], first + manifest.count(section.kind))
+  }
+
+  for index in 0..min(manifest.count(section.kind), section.rows) {
+    invariant @has_only_settled(old self, lane, section.first_row)
+    invariant if is_ready {
+      @has_drawn(lane, section, index, manifest, stocks, pools)
+        and rng == draws.skipped(@before.rngs[lane], first + index)
+    }
+
+    class = manifest.class(section.kind, index)
+    at_start = stocks.before[class][lane] +% @surplus[class][lane]
+    vacant = u32.of(i128(at_start) - manifest.count_in_pool(class, index)) else fail NoShortcut {}
+    position = pools.by_class[class].first + draw_once(edit rng, vacant)
+    @positions[section.first_row + index][lane] = position
+  }
+}
+
+// Does Rng.below, if that takes just one number.
+inline fn draw_once(edit rng: random.Rng, choices: u32) -> u64 {
+  claim if succeeds {
+    draws.is_one_draw(old rng, choices, result) and rng == draws.stepped(old rng)
+  }
+
+  number = rng.next()
+
+  // To stay unbiased, Rng.below may reject such a number and draw another, which happens at most
+  // once in 2^46 draws. This catches a full pool too.
+  if number *% u64(choices) <= choices { fail NoShortcut {} }
+  proof draws.is_kept(old rng, choices)
+  number.mul_high(choices)
+}
+
 // Makes the draws for the cycle that the stocks have just run.
 pub simd fn Layouts.draw(edit self, manifests: Row, stocks: Stocks, pools: Pools) -> Alerts {
+  claim result.doubts < 1 << lane_count
+    and @surplus == old @surplus
+    and @low_stock == old @low_stock
+
+  // A lane that isn't in doubt has exactly the positions that its allocator would draw.
+  claim every lane in 0..lane_count {
+    manifest = Manifest { bits: manifests[lane] }
+    if @is_flying(lane, manifest, stocks, pools) {
+      total = draws_before(:packets, manifest) + manifest.count(:packet)
+      @before.rngs[lane] == (old self).rng(lane)
+        and @rng(lane) == draws.skipped((old self).rng(lane), total)
+        and (lanes.has(result.doubts, lane) or @has_drawn_all(lane, manifest, stocks, pools))
+    }
+  }
+
   var rng = @generators
   @before = rng
 
@@ -113,16 +254,66 @@ inline fn Layouts.vacant(self, class: Size, stocks: Stocks) -> Row {
   lanes.row(lane => stocks.before[class][lane] +% @surplus[class][lane])
 }
 
+// Whether a lane is flying, and its generator is at the start of a section.
+spec fn Layouts.is_ready(
+  self,
+  lane: Lane,
+  rng: Generators,
+  section: Section,
+  manifests: Row,
+  stocks: Stocks,
+  pools: Pools,
+) -> Bool {
+  manifest = Manifest { bits: manifests[lane] }
+  @is_flying(lane, manifest, stocks, pools)
+    and rng.rngs[lane] == draws.skipped(@before.rngs[lane], draws_before(section, manifest))
+}
+
+// Whether a lane has been through some of a section's rows, and is right unless it's in doubt.
+spec fn Layouts.has_reached(
+  self,
+  lane: Lane,
+  rng: Generators,
+  section: Section,
+  rows: Int,
+  is_sure: Bool,
+  manifests: Row,
+  stocks: Stocks,
+  pools: Pools,
+) -> Bool {
+  manifest = Manifest { bits: manifests[lane] }
+  done = min(rows, manifest.count(section.kind))
+  rng.rngs[lane] == draws.skipped(@before.rngs[lane], draws_before(section, manifest) + done)
+    and (not is_sure or @has_drawn(lane, section, done, manifest, stocks, pools))
+}
+
 // In the rows that a lane doesn't use, its count of vacant slots may go below zero.
 inline fn Layouts.draw_from_pool(
   edit self,
   edit rng: Generators,
   section: Section,
-  class: Size,
+  class: SizeClass,
   manifests: Row,
   stocks: Stocks,
   pools: Pools,
 ) -> Lanes {
+  proved require section is not :packets and class == section.first_class
+  claim result < 1 << lane_count and @has_only_drawn(old self, section)
+  claim every lane in 0..lane_count {
+    if (old self).is_ready(lane, old rng, section, manifests, stocks, pools) {
+      @has_reached(
+        lane,
+        rng,
+        section,
+        section.rows,
+        not lanes.has(result, lane),
+        manifests,
+        stocks,
+        pools,
+      )
+    }
+  }
+
   (fewest, shift) = if section is :sightings {
     (min_sightings, sightings_shift)
   } else {
@@ -134,8 +325,28 @@ inline fn Layouts.draw_from_pool(
   var estimator = Estimator.new(pool.slots), vacant = @vacant(class, stocks), ahead = copy rng
   origin = estimator.origin(pool.first)
   for index in 0..section.rows {
+    invariant @has_only_drawn(old self, section) and estimator.margin == 45 * pool.slots
+    invariant every lane in 0..lane_count {
+      if (old self).is_ready(lane, old rng, section, manifests, stocks, pools) {
+        first = draws_before(section, Manifest { bits: manifests[lane] })
+        ahead.rngs[lane] == draws.skipped(@before.rngs[lane], first + index)
+          and (not estimator.is_sure(lane)
+            or vacant[lane] == @vacant_in(lane, class, stocks) - index)
+          and @has_reached(
+            lane,
+            rng,
+            section,
+            index,
+            estimator.is_sure(lane),
+            manifests,
+            stocks,
+            pools,
+          )
+      }
+    }
+
     @positions[section.first_row + index] = estimator.peek(ahead, _ => origin, lane => vacant[lane])
-    for lane in 0..lane_count { vacant[lane] -%= 1 }
+    vacant = lanes.row(lane => vacant[lane] -% 1)
     ahead.skip(1)
     rng.copy_where(ahead, lane => index < fewest or u64(index) < counts[lane])
   }
@@ -150,6 +361,22 @@ inline fn Layouts.draw_packets(
   stocks: Stocks,
   pools: Pools,
 ) -> Lanes {
+  claim result < 1 << lane_count and @has_only_drawn(old self, :packets)
+  claim every lane in 0..lane_count {
+    if (old self).is_ready(lane, old rng, :packets, manifests, stocks, pools) {
+      @has_reached(
+        lane,
+        rng,
+        :packets,
+        max_packets,
+        not lanes.has(result, lane),
+        manifests,
+        stocks,
+        pools,
+      )
+    }
+  }
+
   counts = lanes.row(lane => (manifests[lane] >> packets_shift) & 0xff)
   (medium_pool, large_pool) = (pools.by_class[2], pools.by_class[3])
   var estimator = Estimator.new(max(medium_pool.slots, large_pool.slots)), ahead = copy rng
@@ -157,16 +384,45 @@ inline fn Layouts.draw_packets(
   (medium_origin, large_origin) =
     (estimator.origin(medium_pool.first), estimator.origin(large_pool.first))
   for index in 0..max_packets {
-    large_bit = u64(1) << (large_packets_shift + index)
-    var origin = zeros, vacant = zeros
-    for lane in 0..lane_count {
-      is_large = (manifests[lane] & large_bit) != 0
-      origin[lane] = if is_large { large_origin } else { medium_origin }
-      vacant[lane] = if is_large { large[lane] } else { medium[lane] }
-      large[lane] = if is_large { large[lane] -% 1 } else { large[lane] }
-      medium[lane] = if is_large { medium[lane] } else { medium[lane] -% 1 }
+    invariant @has_only_drawn(old self, :packets)
+    invariant estimator.margin == 45 * max(medium_pool.slots, large_pool.slots)
+    invariant every lane in 0..lane_count {
+      if (old self).is_ready(lane, old rng, :packets, manifests, stocks, pools) {
+        manifest = Manifest { bits: manifests[lane] }
+        ahead.rngs[lane]
+            == draws.skipped(@before.rngs[lane], draws_before(:packets, manifest) + index)
+          and (not estimator.is_sure(lane)
+            or (medium[lane] == @vacant_in(lane, 2, stocks) - manifest.count_in_pool(2, index)
+              and large[lane] == @vacant_in(lane, 3, stocks) - manifest.count_in_pool(3, index)))
+          and @has_reached(
+            lane,
+            rng,
+            :packets,
+            index,
+            estimator.is_sure(lane),
+            manifests,
+            stocks,
+            pools,
+          )
+      }
     }
 
+    large_bit = u64(1) << (large_packets_shift + index)
+    prove every lane in 0..lane_count {
+      manifest = Manifest { bits: manifests[lane] }
+      class = manifest.class(:packet, index)
+      class == (if (manifests[lane] & large_bit) != 0 { 3 } else { 2 })
+        and 0 <= manifest.count_in_pool(class, index)
+        and manifest.count_in_pool(class, index + 1) == manifest.count_in_pool(class, index) + 1
+        and manifest.count_in_pool(5 - class, index + 1) == manifest.count_in_pool(5 - class, index)
+    } by {
+      packet_joins_one_pool(manifests[lane], index)
+    }
+
+    origin = choose(manifests, large_bit, _ => large_origin, _ => medium_origin)
+    vacant = choose(manifests, large_bit, lane => large[lane], lane => medium[lane])
+    large = choose(manifests, large_bit, lane => large[lane] -% 1, lane => large[lane])
+    medium = choose(manifests, large_bit, lane => medium[lane], lane => medium[lane] -% 1)
     @positions[Section.packets.first_row + index] =
       estimator.peek(ahead, lane => origin[lane], lane => vacant[lane])
     ahead.skip(1)
@@ -174,4 +430,27 @@ inline fn Layouts.draw_packets(
   }
 
   estimator.doubts()
+}
+
+// Chooses between two values in each lane, by a bit of its manifest.
+inline fn choose(
+  manifests: Row,
+  bit: u64,
+  if_set: fn(Lane) -> u64,
+  if_clear: fn(Lane) -> u64,
+) -> Row {
+  lanes.row(lane => if (manifests[lane] & bit) != 0 { if_set(lane) } else { if_clear(lane) })
+}
+
+proof fn packet_joins_one_pool(bits: u64, index: Int) {
+  require 0 <= index < max_packets
+
+  spec manifest = Manifest { bits }
+  spec class = manifest.class(:packet, index)
+  claim class == if (bits & (u64(1) << (large_packets_shift + index))) != 0 { 3 } else { 2 }
+  claim 0 <= manifest.count_in_pool(class, index)
+  claim manifest.count_in_pool(class, index + 1) == manifest.count_in_pool(class, index) + 1
+  claim manifest.count_in_pool(5 - class, index + 1) == manifest.count_in_pool(5 - class, index)
+
+  cases index
 }

@@ -59,6 +59,8 @@ pub inline fn Manifest.class(self, kind: Kind, index: Size) -> SizeClass {
 
 // Counts how many of the first items in a list go in one of its pools.
 pub inline fn Manifest.count_in_pool(self, class: SizeClass, items: Size) -> Int {
+  claim if class < 2 or items <= sensors.max_packets { 0 <= result <= items }
+
   if class < 2 { return items }
   large = (@byte(large_packets_shift) & ((1 << items) - 1)).count_ones()
   if class == 3 { large } else { items - large }
@@ -83,8 +85,42 @@ pub inline fn Manifest.each_order<E>(self, cycle: Int, visit: fn(Order) fails E)
   for index in 0..@count(:packet) { visit(@order(Item { kind: :packet, born: cycle, index })) }
 }
 
+// Whether the sensors could have given it.
+pub spec fn Manifest.is_possible(self) -> Bool {
+  sensors.min_sightings <= @count(:sighting) <= sensors.max_sightings
+    and sensors.min_turns <= @count(:turn) <= sensors.max_turns
+    and sensors.min_packets <= @count(:packet) <= sensors.max_packets
+    and @byte(large_packets_shift) < 1 << @count(:packet)
+    and every index in 0..sensors.max_turns {
+      @turn_delay(index) <= sensors.max_turn_delay
+        and (@turn_delay(index) > 0) == (index < @count(:turn))
+    }
+}
+
+// How many of its items go in a pool.
+pub spec fn Manifest.taken(self, class: SizeClass) -> Int {
+  large = @byte(large_packets_shift).count_ones()
+  match class {
+    0 => @count(:sighting)
+    1 => @count(:turn)
+    2 => @count(:packet) - large
+    else => large
+  }
+}
+
+// How many of those are due after this many cycles.
+pub spec fn Manifest.due_after(self, class: SizeClass, delay: Int) -> Int {
+  match class {
+    0 => if delay == sighting_delay { @taken(class) } else { 0 }
+    1 => Int(@turn_delay(0) == delay) + Int(@turn_delay(1) == delay) + Int(@turn_delay(2) == delay)
+    else => if delay == packet_delay { @taken(class) } else { 0 }
+  }
+}
+
 // Whether it lists the readings that the generator gives.
 pub spec fn Manifest.describes(self, rng: random.Rng) -> Bool {
+  claim if result { @is_possible() }
+
   @count(:sighting) == outline.sightings(rng)
     and @count(:turn) == outline.turns(rng)
     and @count(:packet) == outline.packets(rng)

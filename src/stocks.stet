@@ -2,13 +2,13 @@
 //
 // The counts stay between 0 and a pool's size, and each byte of a calendar counts at most 48 items.
 // So nothing here really wraps, but vectors have no cheap test for that.
-import ./allocator { class_count }
+import ./allocator { SizeClass, class_count }
 import ./flight { packet_delay, sighting_delay }
 import ./lanes { Lane, Row, lane_count }
 import ./manifest { control_order, large_packets_shift, packets_shift, sightings_shift }
-import ./manifest { turn_delays_shift, turns_shift }
+import ./manifest { Manifest, turn_delays_shift, turns_shift }
 import ./pools { Pools }
-import ./sensors { max_turns }
+import ./sensors { max_turn_delay, max_turns }
 import ./sortie { Stock }
 
 const zeros: Row = [0; lane_count]
@@ -17,7 +17,7 @@ pub type Stocks {
   // Before and after the latest cycle's allocations, and after the next cycle's frees.
   pub readonly before: [Row; class_count] = [zeros; class_count],
   pub readonly after: [Row; class_count] = [zeros; class_count],
-  next: [Row; class_count] = [zeros; class_count],
+  pub readonly next: [Row; class_count] = [zeros; class_count],
 
   // For each pool, a byte for the items that are due in each coming cycle, from the lowest up. The
   // turns need a second word.
@@ -27,8 +27,45 @@ pub type Stocks {
 
 pub fn Stocks.new() -> Stocks { Stocks {} }
 
+// How many of a pool's items are due in a coming cycle, where the next is 1.
+pub spec fn Stocks.due_in(self, lane: Lane, class: SizeClass, cycles: Int) -> Int {
+  due_in_calendar(@calendars[class][lane], if class == 1 { @later_turns[lane] } else { 0 }, cycles)
+}
+
+spec fn due_in_calendar(sooner: u64, later: u64, cycles: Int) -> Int {
+  if not 1 <= cycles <= 16 { return 0 }
+  if cycles <= 8 { byte(sooner, 8 * (cycles - 1)) } else { byte(later, 8 * (cycles - 9)) }
+}
+
+// Whether the calendars are within what the workload could fill them with, so that no byte carries.
+pub spec fn Stocks.is_paced(self, lane: Lane) -> Bool {
+  turns_are_paced(@calendars[1][lane], @later_turns[lane])
+    and @calendars[2][lane] < 1 << (8 * packet_delay)
+    and @calendars[3][lane] < 1 << (8 * packet_delay)
+}
+
+spec fn turns_are_paced(sooner: u64, later: u64) -> Bool {
+  every cycles in 1..17 {
+    due_in_calendar(sooner, later, cycles) <= max_turns * (17 - cycles)
+  }
+}
+
 // Starts a lane off with just its control block.
 pub fn Stocks.start(edit self, lane: Lane, pools: Pools) {
+  claim @is_paced(lane)
+  claim every class in 0..class_count {
+    @next[class][lane] == pools.by_class[class].slots - Int(class == control_order.class)
+      and every cycles in 1..17 { @due_in(lane, class, cycles) == 0 }
+  }
+
+  claim every other in 0..lane_count {
+    other == lane
+      or (@later_turns[other] == old @later_turns[other] and every class in 0..class_count {
+        @next[class][other] == old @next[class][other]
+          and @calendars[class][other] == old @calendars[class][other]
+      })
+  }
+
   for class in 0..class_count {
     @next[class][lane] = pools.by_class[class].slots - u32(class == control_order.class)
     @calendars[class][lane] = 0
@@ -40,51 +77,191 @@ pub fn Stocks.start(edit self, lane: Lane, pools: Pools) {
 // Returns the stock for the cycle after the latest.
 pub inline fn Stocks.next_stock(self, lane: Lane) -> Stock {
   var vacant = [0; class_count]
-  for class in 0..class_count { vacant[class] = Int(@next[class][lane]) }
+  for class in 0..class_count { vacant[class] = u32.wrap(@next[class][lane]) }
   Stock { vacant, turns_due: Int(byte(@calendars[1][lane], 0)) }
 }
 
 // Makes one cycle's allocations, and then the next cycle's frees.
 pub simd fn Stocks.run_cycle(edit self, manifests: Row) {
-  var taken = [zeros; class_count], calendars = @calendars, later_turns = @later_turns
-  for lane in 0..lane_count {
-    bits = manifests[lane]
-    large = count_bits(byte(bits, large_packets_shift))
-    taken[0][lane] = byte(bits, sightings_shift)
-    taken[1][lane] = byte(bits, turns_shift)
-    taken[2][lane] = byte(bits, packets_shift) -% large
-    taken[3][lane] = large
+  claim @before == old @next
 
-    calendars[0][lane] = a_cycle_on(calendars[0][lane], taken[0][lane], sighting_delay)
-    calendars[1][lane] = a_cycle_on(calendars[1][lane], later_turns[lane], 8)
-    calendars[2][lane] = a_cycle_on(calendars[2][lane], taken[2][lane], packet_delay)
-    calendars[3][lane] = a_cycle_on(calendars[3][lane], taken[3][lane], packet_delay)
-    later_turns[lane] >>= 8
+  // Each of a manifest's items takes a slot from its pool, and gives it back when it's due.
+  claim every lane in 0..lane_count {
+    manifest = Manifest { bits: manifests[lane] }
+    if (old self).is_paced(lane) and manifest.is_possible() {
+      @is_paced(lane) and every class in 0..class_count {
+        @after[class][lane] == u64.wrap(@before[class][lane] - manifest.taken(class))
+          and @next[class][lane] == u64.wrap(@after[class][lane] + @due_in(lane, class, 1))
+          and every cycles in 1..17 {
+            @due_in(lane, class, cycles)
+              == (old self).due_in(lane, class, cycles + 1) + manifest.due_after(class, cycles)
+          }
+      }
+    }
+  } by {
+    lane_follows_manifest(old self, self, lane, manifests[lane])
   }
 
-  for turn in 0..max_turns {
-    for lane in 0..lane_count {
-      // A turn that's missing has a delay of 0, and so goes in neither word.
-      index = byte(manifests[lane], turn_delays_shift + 8 * turn) -% 1
-      one = u64(1) << Int((index & 7) << 3)
-      calendars[1][lane] +%= if index < 8 { one } else { 0 }
-      later_turns[lane] +%= if (index >> 3) == 1 { one } else { 0 }
+  var taken = [zeros; class_count], calendars = @calendars, later_turns = @later_turns
+  for lane in 0..lane_count {
+    invariant every done in 0..lane {
+      made = manifests[done]
+      (every class in 0..class_count { taken[class][done] == taken_from(made, class) })
+        and calendars[0][done] == a_cycle_on(@calendars[0][done], taken[0][done], sighting_delay)
+        and (calendars[1][done], later_turns[done])
+          == with_turns(@calendars[1][done], @later_turns[done], made)
+        and calendars[2][done] == a_cycle_on(@calendars[2][done], taken[2][done], packet_delay)
+        and calendars[3][done] == a_cycle_on(@calendars[3][done], taken[3][done], packet_delay)
     }
+
+    invariant every left in lane..lane_count {
+      later_turns[left] == @later_turns[left]
+        and every class in 0..class_count { calendars[class][left] == @calendars[class][left] }
+    }
+
+    bits = manifests[lane]
+    taken[0][lane] = taken_from(bits, 0)
+    taken[1][lane] = taken_from(bits, 1)
+    taken[2][lane] = taken_from(bits, 2)
+    taken[3][lane] = taken_from(bits, 3)
+
+    calendars[0][lane] = a_cycle_on(calendars[0][lane], taken[0][lane], sighting_delay)
+    (calendars[1][lane], later_turns[lane]) =
+      with_turns(calendars[1][lane], later_turns[lane], bits)
+    calendars[2][lane] = a_cycle_on(calendars[2][lane], taken[2][lane], packet_delay)
+    calendars[3][lane] = a_cycle_on(calendars[3][lane], taken[3][lane], packet_delay)
   }
 
   @before = @next
   for class in 0..class_count {
-    for lane in 0..lane_count {
-      @after[class][lane] = @before[class][lane] -% taken[class][lane]
+    invariant @before == old @next and every done in 0..class {
+      every lane in 0..lane_count {
+        @after[done][lane] == @before[done][lane] -% taken[done][lane]
+          and @next[done][lane] == @after[done][lane] +% byte(calendars[done][lane], 0)
+      }
     }
 
-    for lane in 0..lane_count {
-      @next[class][lane] = @after[class][lane] +% byte(calendars[class][lane], 0)
-    }
+    @after[class] = lanes.row(lane => @before[class][lane] -% taken[class][lane])
+    @next[class] = lanes.row(lane => @after[class][lane] +% byte(calendars[class][lane], 0))
   }
 
   @calendars = calendars
   @later_turns = later_turns
+}
+
+proof fn lane_follows_manifest(was: Stocks, now: Stocks, lane: Lane, bits: u64) {
+  require now.calendars[0][lane]
+    == a_cycle_on(was.calendars[0][lane], taken_from(bits, 0), sighting_delay)
+  require (now.calendars[1][lane], now.later_turns[lane])
+    == with_turns(was.calendars[1][lane], was.later_turns[lane], bits)
+  require now.calendars[2][lane]
+    == a_cycle_on(was.calendars[2][lane], taken_from(bits, 2), packet_delay)
+  require now.calendars[3][lane]
+    == a_cycle_on(was.calendars[3][lane], taken_from(bits, 3), packet_delay)
+
+  spec manifest = Manifest { bits }
+  claim if was.is_paced(lane) and manifest.is_possible() {
+    now.is_paced(lane) and every class in 0..class_count {
+      taken_from(bits, class) == manifest.taken(class) and every cycles in 1..17 {
+        now.due_in(lane, class, cycles)
+          == was.due_in(lane, class, cycles + 1) + manifest.due_after(class, cycles)
+      }
+    }
+  }
+
+  if was.is_paced(lane) and manifest.is_possible() {
+    counts_are_the_manifests(bits)
+    calendar_moves_on(was.calendars[0][lane], taken_from(bits, 0), sighting_delay)
+    turns_move_on(was.calendars[1][lane], was.later_turns[lane], bits)
+    calendar_moves_on(was.calendars[2][lane], taken_from(bits, 2), packet_delay)
+    calendar_moves_on(was.calendars[3][lane], taken_from(bits, 3), packet_delay)
+  }
+}
+
+proof fn counts_are_the_manifests(bits: u64) {
+  spec manifest = Manifest { bits }
+
+  require manifest.is_possible()
+
+  claim every class in 0..4 { taken_from(bits, class) == manifest.taken(class) < 256 }
+}
+
+proof fn calendar_moves_on(calendar: u64, items: u64, delay: Int) {
+  require items < 256, delay == 8 or (delay == 4 and calendar < 1 << 32)
+
+  spec after = a_cycle_on(calendar, items, delay)
+  claim delay == 8 or after < 1 << 32
+  claim every cycles in 1..17 {
+    due_in_calendar(after, 0, cycles)
+      == due_in_calendar(calendar, 0, cycles + 1) + if cycles == delay { items } else { 0 }
+  }
+
+  cases delay == 8
+}
+
+proof fn turns_move_on(sooner: u64, later: u64, bits: u64) {
+  spec manifest = Manifest { bits }
+  spec after = with_turns(sooner, later, bits)
+
+  require turns_are_paced(sooner, later), manifest.is_possible()
+
+  claim every cycles in 1..17 {
+    due_in_calendar(after.0, after.1, cycles)
+      == due_in_calendar(sooner, later, cycles + 1) + manifest.due_after(1, cycles)
+  }
+
+  claim turns_are_paced(after.0, after.1)
+
+  none_added = (a_cycle_on(sooner, later, 8), later >> 8)
+  prove every cycles in 1..17 {
+    due_in_calendar(none_added.0, none_added.1, cycles)
+      == due_in_calendar(sooner, later, cycles + 1)
+  }
+
+  one_added = with_turn(none_added, bits, 0)
+  turn_is_added(none_added, bits, 0)
+  turn_is_added(one_added, bits, 1)
+  turn_is_added(with_turn(one_added, bits, 1), bits, 2)
+}
+
+proof fn turn_is_added(calendar: (u64, u64), bits: u64, turn: Int) {
+  require 0 <= turn < max_turns
+  require every cycles in 1..17 { due_in_calendar(calendar.0, calendar.1, cycles) < 255 }
+
+  spec after = with_turn(calendar, bits, turn)
+  claim every cycles in 1..17 {
+    due_in_calendar(after.0, after.1, cycles)
+      == due_in_calendar(calendar.0, calendar.1, cycles)
+        + Int(Manifest { bits }.turn_delay(turn) == cycles)
+  }
+
+  cases turn
+}
+
+inline fn taken_from(manifest: u64, class: SizeClass) -> u64 {
+  large = count_bits(byte(manifest, large_packets_shift))
+  match class {
+    0 => byte(manifest, sightings_shift)
+    1 => byte(manifest, turns_shift)
+    2 => byte(manifest, packets_shift) -% large
+    else => large
+  }
+}
+
+// Moves the turns' two words a cycle on, and adds a manifest's turns to them.
+inline fn with_turns(sooner: u64, later: u64, manifest: u64) -> (u64, u64) {
+  moved = (a_cycle_on(sooner, later, 8), later >> 8)
+  with_turn(with_turn(with_turn(moved, manifest, 0), manifest, 1), manifest, 2)
+}
+
+inline fn with_turn(calendar: (u64, u64), manifest: u64, turn: Int) -> (u64, u64) {
+  // A turn that's missing has a delay of 0, and so goes in neither word.
+  index = byte(manifest, turn_delays_shift + 8 * turn) -% 1
+  one = u64(1) << Int((index & 7) << 3)
+  (
+    calendar.0 +% if index < 8 { one } else { 0 },
+    calendar.1 +% if (index >> 3) == 1 { one } else { 0 },
+  )
 }
 
 inline fn a_cycle_on(calendar: u64, items: u64, delay: Int) -> u64 {

@@ -26,8 +26,21 @@ pub type Watchlist {
   // The flags that each lane has set, so that a mission can clear just its own.
   used: [List<u32>; lane_count] = [[], [], [], [], [], [], [], []],
 }
+  claim @flags.size == page_count * page_size
+  claim every flags in @used {
+    every flag in flags { flag < page_count * page_size }
+  }
+
+// Whether every position that another watchlist flags is flagged here too.
+spec fn Watchlist.covers(self, other: Watchlist) -> Bool {
+  every watcher: Watcher {
+    every position: Position { @has(watcher, position) or not other.has(watcher, position) }
+  }
+}
 
 pub fn Watchlist.new(pools: Pools) -> Watchlist {
+  claim if result.is_exact { pools.slot_count() <= page_size }
+
   Watchlist {
     flags: List.filled(page_count * page_size, u8(0)),
     is_exact: pools.slot_count() <= page_size,
@@ -43,6 +56,14 @@ inline fn Watchlist.flag_index(self, watcher: Watcher, position: Position) -> Si
 }
 
 pub inline fn Watchlist.page(self, replica: ReplicaIndex, class: SizeClass) -> [u8] {
+  claim result.size == page_size
+  claim every lane in 0..lane_count {
+    every position: Position {
+      lanes.has(result[u16.wrap(position)], lane)
+        == @has(Watcher { lane, replica, class }, position)
+    }
+  }
+
   @flags[@page_index(replica, class) * page_size..][..page_size]
 }
 
@@ -51,19 +72,35 @@ pub inline fn Watchlist.has(self, watcher: Watcher, position: Position) -> Bool 
 }
 
 pub inline fn Watchlist.add(edit self, watcher: Watcher, position: Position) {
+  claim @has(watcher, position) and @covers(old self)
+
   flag = @flag_index(watcher, position)
   @flags[flag] |= u8(1) << watcher.lane
   @used[watcher.lane].push(u32(flag))
 }
 
 pub inline fn Watchlist.add_for_all(edit self, lane: Lane, class: SizeClass, position: Position) {
+  claim every replica in 0..3 { @has(Watcher { lane, replica, class }, position) }
+  claim @covers(old self)
+
   @add(Watcher { lane, replica: 0, class }, position)
   if not @is_exact { return }
-  for replica in 1..3 { @add(Watcher { lane, replica, class }, position) }
+  @add(Watcher { lane, replica: 1, class }, position)
+  @add(Watcher { lane, replica: 2, class }, position)
 }
 
 // Leaves the flag set if another position or replica might need it.
 pub inline fn Watchlist.forget(edit self, watcher: Watcher, position: Position) {
+  claim @is_exact or identical(self, old self)
+  claim every other: Watcher {
+    every at: Position {
+      is_same = other.lane == watcher.lane
+        and other.replica == watcher.replica
+        and at % page_size == position % page_size
+      is_same or @has(other, at) == (old self).has(other, at)
+    }
+  }
+
   if @is_exact {
     @flags[@flag_index(watcher, position)] &= ~(u8(1) << watcher.lane)
   }
@@ -73,6 +110,21 @@ pub inline fn Watchlist.forget(edit self, watcher: Watcher, position: Position) 
 pub inline fn Watchlist.added(self, lane: Lane) -> Size { @used[lane].size }
 
 pub fn Watchlist.clear(edit self, lane: Lane) {
-  for flag in @used[lane] { @flags[flag] &= ~(u8(1) << lane) }
+  // One mission never clears another's flags.
+  claim every other: Watcher {
+    every at: Position {
+      other.lane == lane or @has(other, at) == (old self).has(other, at)
+    }
+  }
+
+  for flag in @used[lane] {
+    invariant @flags.size == old @flags.size
+    invariant every at in 0..@flags.size {
+      (@flags[at] | (u8(1) << lane)) == (old @flags[at] | (u8(1) << lane))
+    }
+
+    @flags[flag] &= ~(u8(1) << lane)
+  }
+
   @used[lane].clear()
 }
