@@ -76,3 +76,15 @@ test "a replica that runs out of memory does so in a campaign too" {
 
   expect_plain_outcomes(seed - 3, 12, settings)
 }
+
+// A sortie never makes its last cycle's allocations, and once missed that they didn't fit.
+test "a replica that runs out of memory in the very last cycle loses that vote" {
+  settings = Settings { cycles: 30, bursts: 6, slack: 1, shape: :streak }
+  var stopped_in = 0
+  _ = mission.fly(127_074, settings, event => {
+    if event is :round(round) and round.scattered.faults[1] is none { stopped_in = round.cycle + 1 }
+  })
+
+  expect stopped_in == 30
+  expect_plain_outcomes(127_074, 1, settings)
+}

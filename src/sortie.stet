@@ -15,6 +15,7 @@ import ./mission { Outcome, Settings, generator }
 import ./pools { Pools, Position, Slot }
 import ./radiation { Storm }
 import ./retrace
+import ./sensors { max_packets, max_sightings, max_turns }
 import ./tracker { NoShortcut, Tracker }
 import ./trio { three }
 import ./vote
@@ -214,9 +215,7 @@ pub fn Sortie.start_cycle(
   }
 
   is_settled = cycle >= @forecast.last_cycle and not @replicas.any(replica => replica.is_wounded())
-  if is_settled or cycle == @cycles or @replicas.all(replica => replica.fault is not none) {
-    return @finish()
-  }
+  if is_settled or @replicas.all(replica => replica.fault is not none) { return @finish() }
 
   for index, edit replica in @replicas {
     if replica.fault is not none or not has_event[index] { continue }
@@ -225,8 +224,21 @@ pub fn Sortie.start_cycle(
     })
   }
 
-  none
+  if cycle < @cycles { return none }
+
+  // The last cycle's allocations aren't made, but a replica that they'd run out of memory loses its
+  // vote in this one.
+  if @replicas.any(replica => replica.may_run_out(stock)) { fail NoShortcut {} }
+  @finish()
 }
+
+fn Replica.may_run_out(self, stock: Stock) -> Bool {
+  @fault is none and any class in 0..class_count {
+    stock.vacant[class] + @tracker.surplus[class] < most_per_cycle[class]
+  }
+}
+
+const most_per_cycle = [max_sightings, max_turns, max_packets, max_packets]
 
 fn Replica.is_wounded(self) -> Bool { @fault is none and not @wounds.have_healed() }
 
