@@ -27,7 +27,7 @@ pub const peak_turns = max_turns * max_turn_delay
 const peak_packets = max_packets * packet_delay
 
 // The most that a healthy cycle can do is to visit every item, and make every turn at its longest.
-const watchdog_steps = peak_sightings + peak_packets + peak_turns * (1 + max_turn_ticks)
+pub const watchdog_steps = peak_sightings + peak_packets + peak_turns * (1 + max_turn_ticks)
 
 // The control block has the head of each list, and the probe's heading.
 pub const sightings_at = 0

@@ -15,7 +15,7 @@ pub const word_bytes = 4
 pub const link_bytes = 8
 
 // What a link holds in place of an offset at the end of a list.
-const no_block: u32 = 0xffff_ffff
+pub const no_block: u32 = 0xffff_ffff
 
 pub type Heap { pub readonly bytes: List<u8>, allocator: Allocator }
   claim @bytes.size == @allocator.extent()

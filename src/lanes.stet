@@ -1,7 +1,7 @@
 // Eight random.Rngs that run side by side in vectors, each giving exactly the numbers that it would
 // alone.
 import random
-import ./draws
+import ./model/draws
 
 pub const lane_count = 8
 

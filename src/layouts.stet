@@ -2,7 +2,7 @@
 // whose trackers may have to hear of them.
 import random
 import ./allocator { SizeClass, class_count }
-import ./draws
+import ./model/draws
 import ./lanes { Estimator, Generators, Lane, Lanes, Row, lane_count, lanes_where }
 import ./manifest {
   Kind, Manifest, large_packets_shift, packets_shift, sightings_shift, turns_shift,
@@ -409,14 +409,14 @@ inline fn Layouts.draw_packets(
 
     large_bit = u64(1) << (large_packets_shift + index)
     prove every lane in 0..lane_count {
-      manifest = Manifest { bits: manifests[lane] }
-      class = manifest.class(:packet, index)
+      packets = Manifest { bits: manifests[lane] }
+      class = packets.class(:packet, index)
       class == (if (manifests[lane] & large_bit) != 0 { 3 } else { 2 })
-        and 0 <= manifest.count_in_pool(class, index)
-        and manifest.count_in_pool(class, index + 1) == manifest.count_in_pool(class, index) + 1
-        and manifest.count_in_pool(5 - class, index + 1) == manifest.count_in_pool(5 - class, index)
+        and 0 <= packets.count_in_pool(class, index)
+        and packets.count_in_pool(class, index + 1) == packets.count_in_pool(class, index) + 1
+        and packets.count_in_pool(5 - class, index + 1) == packets.count_in_pool(5 - class, index)
     } by {
-      packet_joins_one_pool(manifests[lane], index)
+      manifest.packet_joins_one_pool(manifests[lane], index)
     }
 
     origin = choose(manifests, large_bit, _ => large_origin, _ => medium_origin)
@@ -440,17 +440,4 @@ inline fn choose(
   if_clear: fn(Lane) -> u64,
 ) -> Row {
   lanes.row(lane => if (manifests[lane] & bit) != 0 { if_set(lane) } else { if_clear(lane) })
-}
-
-proof fn packet_joins_one_pool(bits: u64, index: Int) {
-  require 0 <= index < max_packets
-
-  spec manifest = Manifest { bits }
-  spec class = manifest.class(:packet, index)
-  claim class == if (bits & (u64(1) << (large_packets_shift + index))) != 0 { 3 } else { 2 }
-  claim 0 <= manifest.count_in_pool(class, index)
-  claim manifest.count_in_pool(class, index + 1) == manifest.count_in_pool(class, index) + 1
-  claim manifest.count_in_pool(5 - class, index + 1) == manifest.count_in_pool(5 - class, index)
-
-  cases index
 }

@@ -2,9 +2,9 @@
 // placement of blocks depends on.
 import random
 import ./allocator { SizeClass, class_of }
-import ./draws
+import ./model/draws
 import ./flight { packet_delay, sighting_delay }
-import ./outline
+import ./model/outline
 import ./sensors { between }
 import ./heap
 
@@ -152,10 +152,24 @@ pub spec fn turn_delays(rng: random.Rng, turns: Int) -> Int {
     + if turns > 2 { outline.turn_delay(rng, 2) << 16 } else { 0 }
 }
 
+// The manifest of the readings that a generator gives.
+pub spec fn Manifest.of(rng: random.Rng) -> Manifest {
+  claim result.describes(rng)
+
+  (turns, packets) = (outline.turns(rng), outline.packets(rng))
+  Manifest.pack(
+    u64(outline.sightings(rng)),
+    u64(turns),
+    u64(packets),
+    u64(large_packets(rng, packets)),
+    u64(turn_delays(rng, turns)),
+  )
+}
+
 // Makes the same draws as sensors.read, but keeps none of the data.
 pub fn Manifest.read(edit instruments: random.Rng) -> Manifest {
   spec start = old instruments
-  claim result.describes(start) and instruments == outline.next_cycle(start)
+  claim result == Manifest.of(start) and instruments == outline.next_cycle(start)
 
   var rng = instruments
   sightings = between(edit rng, sensors.min_sightings, sensors.max_sightings)
@@ -272,4 +286,17 @@ proof fn adding_a_bit(bits: u8, at: u8, is_set: Bool) {
     (((bits + if is_set { 1 << at } else { 0 }) >> index) & 1)
       == if index == at { Int(is_set) } else { (bits >> index) & 1 }
   } by bits
+}
+
+pub proof fn packet_joins_one_pool(bits: u64, index: Int) {
+  require 0 <= index < sensors.max_packets
+
+  spec manifest = Manifest { bits }
+  spec class = manifest.class(:packet, index)
+  claim class == if (bits & (u64(1) << (large_packets_shift + index))) != 0 { 3 } else { 2 }
+  claim 0 <= manifest.count_in_pool(class, index)
+  claim manifest.count_in_pool(class, index + 1) == manifest.count_in_pool(class, index) + 1
+  claim manifest.count_in_pool(5 - class, index + 1) == manifest.count_in_pool(5 - class, index)
+
+  cases index
 }

@@ -99,6 +99,8 @@ pub fn Storm.new(shape: Shape?, bursts: u32, take rng: random.Rng) -> Storm {
 // before one cycle as another, and all have come before the last.
 pub inline fn Storm.next_burst(edit self, later_cycles: u32, heap_bytes: Size) -> Burst? {
   require heap_bytes > 0
+  claim never panics
+  claim terminates
   claim @bursts_left == old @bursts_left - Int(result is not none) and @shape == old @shape
   claim if result is some(burst) { burst.fits(heap_bytes) }
 

@@ -1,8 +1,8 @@
 // What the probe's instruments deliver in one control cycle. Readings live outside the simulated
 // heaps, so every replica gets the same ones.
 import random
-import ./draws
-import ./outline
+import ./model/draws
+import ./model/outline
 
 pub const min_sightings = 12
 pub const max_sightings = 20
@@ -43,6 +43,8 @@ pub spec fn Readings.has_outline(self, rng: random.Rng) -> Bool {
 }
 
 pub fn read(edit rng: random.Rng) -> Readings {
+  claim never panics
+  claim terminates
   claim result.has_outline(old rng) and rng == outline.next_cycle(old rng)
 
   Readings {

@@ -1,7 +1,7 @@
 // Reads eight missions' manifests at once, and keeps the recent ones.
 import random
-import ./draws
-import ./outline
+import ./model/draws
+import ./model/outline
 import ./lanes { Estimator, Generators, Lane, Lanes, Row, lane_count, row }
 import ./manifest { Manifest, max_medium_samples }
 import ./sensors {
@@ -57,7 +57,7 @@ pub fn Survey.read(edit self, tick: Size, busy: Lanes) {
   claim every lane in 0..lane_count {
     if lanes.has(busy, lane) {
       start = (old self).next_instruments(lane)
-      @manifest(tick, lane).describes(start)
+      @manifest(tick, lane) == Manifest.of(start)
         and @logged_instruments(tick, lane) == start
         and @next_instruments(lane) == outline.next_cycle(start)
     }
@@ -75,7 +75,7 @@ pub fn Survey.read(edit self, tick: Size, busy: Lanes) {
       start = (old self).next_instruments(lane)
       entry.instruments.rngs[lane] == start
         and if lanes.has(busy, lane) and not lanes.has(left, lane) {
-          Manifest { bits: entry.manifests[lane] }.describes(start)
+          Manifest { bits: entry.manifests[lane] } == Manifest.of(start)
             and @instruments.rngs[lane] == outline.next_cycle(start)
         } else {
           true
@@ -98,7 +98,7 @@ simd fn estimate(edit instruments: Generators, edit entry: Entry) -> Lanes {
   claim result < 1 << lane_count and entry.instruments.rngs == starts
   claim every lane in 0..lane_count {
     if not lanes.has(result, lane) {
-      Manifest { bits: entry.manifests[lane] }.describes(starts[lane])
+      Manifest { bits: entry.manifests[lane] } == Manifest.of(starts[lane])
         and instruments.rngs[lane] == outline.next_cycle(starts[lane])
     }
   }

@@ -2,8 +2,10 @@
 // the generator as it is when the cycle starts.
 import random { Rng }
 import ./draws { after_below, below, skipped }
-import ./sensors { max_packets, max_samples, max_sightings, max_turn_delay, max_turn_rate }
-import ./sensors { max_turn_ticks, max_turns, min_packets, min_samples, min_sightings, min_turns }
+import /src/sensors { max_packets, max_samples, max_sightings, max_turn_delay, max_turn_rate }
+import /src/sensors {
+  max_turn_ticks, max_turns, min_packets, min_samples, min_sightings, min_turns,
+}
 
 pub spec fn between(rng: Rng, low: Int, high: Int) -> Int { low + below(rng, high - low + 1) }
 
