@@ -1,7 +1,7 @@
 // The flight program as it would be with no heap, for proofs. Nothing here depends on a layout, so
 // any two replicas that agree with it agree with each other.
 import ./flight { Chain, Output, packet_delay, sighting_delay }
-import ./model/course
+import ./model/calm
 import ./sensors { Packet, Readings, Turn }
 
 pub spec type Reading = sighting(u16) | turn(Turn) | packet(Packet)

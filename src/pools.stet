@@ -29,6 +29,7 @@ pub type Pools { pub readonly by_class: [Pool; class_count], pub readonly heap_b
     and are_adjacent(@by_class[2], @by_class[3], 64)
   claim @heap_bytes == @by_class[3].offset + 128 * @by_class[3].slots
   claim @by_class[3].first + @by_class[3].slots < slot_limit
+  claim @by_class[0].slots >= 160 and @by_class[1].slots >= 49
   claim every pool in @by_class {
     pool.slots >= 32 and pool.first <= pool.shoreline < pool.first + pool.slots
   }
@@ -40,6 +41,10 @@ spec fn are_adjacent(pool: Pool, next: Pool, slot_bytes: Int) -> Bool {
 // Whether a slot, or a position, is one of a pool's.
 pub inline fn Pools.has(self, class: SizeClass, slot: Int) -> Bool {
   @by_class[class].first <= slot < Int(@by_class[class].first) + @by_class[class].slots
+}
+
+pub spec fn Pools.has_slot(self, class: SizeClass, slot: Int) -> Bool {
+  @by_class[class].first <= slot < @by_class[class].first + @by_class[class].slots
 }
 
 // Whether an address is in a slot.
