@@ -6,6 +6,7 @@
 // pool lists its vacant slots, and a request draws one from the list in constant time, however full
 // the pool is.
 import random
+import ./model/draws
 
 pub const class_count = 4
 pub const max_block_bytes = 128
@@ -70,7 +71,15 @@ pub type Allocator {
 
 // The counts are of slots of 16, 32, 64 and 128 bytes. The generator decides the layout.
 pub fn Allocator.new(slot_counts: [SlotCount; class_count], rng: random.Rng) -> Allocator {
-  claim every class in 0..class_count { result.room(class) == slot_counts[class] }
+  claim result.generator() == rng
+  claim every class in 0..class_count {
+    start = range_list(0, class).sum(lower => slot_counts[lower] * slot_bytes(lower))
+    result.vacant(class).size == slot_counts[class]
+      and every index, offset in result.vacant(class) {
+        offset == start + index * slot_bytes(class)
+      }
+  }
+
   claim result.extent() == extent_for(slot_counts)
 
   tiny = Pool.new(0, 0, slot_counts[0])
@@ -87,8 +96,29 @@ fn Pool.new(class: SizeClass, start: u32, count: SlotCount) -> Pool {
   Pool { start, end: u32(Int(start) + count * step), vacant }
 }
 
-// How many more blocks of a class would fit.
-pub spec fn Allocator.room(self, class: SizeClass) -> Int { @pools[class].vacant.size }
+// The offsets of a class's vacant slots, in the order that it keeps them.
+pub spec fn Allocator.vacant(self, class: SizeClass) -> [u32] { @pools[class].vacant }
+
+pub spec fn Allocator.generator(self) -> random.Rng { @rng }
+
+// Whether it has given a block the slot that its generator drew, and filled the gap in that pool's
+// list with the last entry.
+pub spec fn Allocator.has_allocated(self, before: Allocator, block: Block) -> Bool {
+  (class, was) = (class_of(block.size), before.vacant(class_of(block.size)))
+  index = draws.below(before.generator(), was.size)
+  was.size > 0
+    and block.offset == was[index]
+    and @generator() == draws.after_below(before.generator(), was.size)
+    and @vacant(class) == was.with_item_at(index, was[was.size - 1])[..was.size - 1]
+    and every other in 0..class_count { other == class or @vacant(other) == before.vacant(other) }
+}
+
+pub spec fn Allocator.has_freed(self, before: Allocator, block: Block) -> Bool {
+  @generator() == before.generator() and every class in 0..class_count {
+    @vacant(class)
+      == before.vacant(class) + if class == class_of(block.size) { [block.offset] } else { [] }
+  }
+}
 
 // Every block lies below this offset.
 pub fn Allocator.extent(self) -> Size { @sizes.size * granule }
@@ -126,9 +156,9 @@ pub fn Allocator.is_in_use(self, at: Size) -> Bool {
 // Picks any vacant slot of the right class, each as likely as the others. Returns none if they're
 // all taken.
 pub inline fn Allocator.allocate(edit self, size: BlockSize) -> Block? {
-  claim (result is none) == ((old self).room(class_of(size)) == 0)
-  claim every class in 0..class_count {
-    @room(class) == (old self).room(class) - Int(result is not none and class == class_of(size))
+  claim (result is none) == (old self).vacant(class_of(size)).is_empty()
+  claim if result is some(block) and (old self).vacant(class_of(size)).size < 1 << 32 {
+    @has_allocated(old self, block)
   }
 
   claim @extent() == old @extent()
@@ -163,11 +193,7 @@ pub inline fn Allocator.free(edit self, offset: u32) -> Bool {
     other == offset or @block_at(other) == (old self).block_at(other)
   }
 
-  claim every class in 0..class_count {
-    @room(class)
-      == (old self).room(class)
-        + Int((old self).block_at(offset) is some(block) and class == class_of(block.size))
-  }
+  claim if (old self).block_at(offset) is some(block) { @has_freed(old self, block) }
 
   block = @block_at(offset) else return false
   @sizes[offset / granule] = 0

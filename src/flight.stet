@@ -3,12 +3,17 @@
 //
 // Between cycles, all that it knows is in its heap: a control block, and three linked lists that
 // hang from it. It trusts what it reads there, as a real program would.
-part soundness
+part proofs/flight
 
 import random
-import ./allocator { Block, BlockSize, SlotCount, class_count, class_of }
+import ./allocator { Block, BlockSize, SizeClass, SlotCount, class_count, class_of }
 import ./heap { Fault, Heap, word_bytes }
-import ./ideal { Item, Probe, Reading }
+import ./manifest { Kind }
+import ./model/calm
+import ./model/course { Course, Trouble, head_at, link_trouble, unplanned }
+import ./model/placement
+import ./model/scars
+import ./model/workload { born, first_id, kind_of }
 import ./radiation { Burst }
 import ./sensors { Readings, max_packets, max_sightings, max_turn_delay, max_turn_ticks, max_turns }
 
@@ -36,11 +41,10 @@ pub const packets_at = 16
 pub const heading_at = 24
 pub const control_bytes = 28
 
-// The lists, with the most items that each can gain in a cycle, and hold at once.
-pub table Chain | head_at: Size | per_cycle: Int | peak: Int {
-  sightings     | sightings_at  | max_sightings  | peak_sightings
-  turns         | turns_at      | max_turns      | peak_turns
-  packets       | packets_at    | max_packets    | peak_packets
+table Chain | head_at: Size {
+  sightings | sightings_at
+  turns     | turns_at
+  packets   | packets_at
 }
 
 // Every item of a list begins with a link to the next, and the cycles left until it's due.
@@ -65,9 +69,9 @@ pub type Computer {
   pub readonly heap: Heap,
   pub readonly control: Block,
 
-  // What the heap holds so long as it's sound, and where.
-  pub readonly ideal: ProofOnly<Probe> = proof_only(Probe {}),
-  places: ProofOnly<Places> = proof_only(Places {}),
+  // For proofs, the course that it's meant to follow, and how far along that it is.
+  pub readonly course: ProofOnly<Course>,
+  pub readonly stage: ProofOnly<Stage> = proof_only(Stage {}),
 }
   claim @heap.contains(@control)
 
@@ -78,12 +82,31 @@ pub fn slot_counts(slack: Slack) -> [SlotCount; class_count] {
 
 pub fn heap_bytes(slack: Slack) -> Size { allocator.extent_for(slot_counts(slack)) }
 
-pub fn Computer.boot(slack: Slack, layout: random.Rng) -> Computer {
-  claim result.is_sound() and result.ideal == Probe {}
+pub fn Computer.boot(
+  slack: Slack,
+  layout: random.Rng,
+  plan: ProofOnly<Course> = unplanned(),
+) -> Computer {
+  spec course = Course { ..plan, layout }
+  claim never panics
+  claim result.heap.bytes.size == heap_bytes(slack)
+  claim if course.pools.is_for(slack) { result.is_at(course, start_of(1)) }
 
   var memory = Heap.new(slot_counts(slack), layout)
+  spec empty = memory
   control = new_control_block(edit memory) catch _ { panic("an empty heap has room for it") }
-  Computer { heap: memory, control }
+  proof if course.pools.is_for(slack) {
+    prove every class in 0..class_count {
+      lists_slots(empty.vacant(class), course, class, course.vacant(class, 0))
+    } by {
+      unfold course.vacant(class, 0)
+      cases class
+    }
+
+    new_heap_is_on_course(empty, memory, control, course)
+  }
+
+  Computer { heap: memory, control, course: proof_only(course) }
 }
 
 fn new_control_block(edit memory: Heap) -> Block {
@@ -95,46 +118,52 @@ fn new_control_block(edit memory: Heap) -> Block {
 }
 
 pub fn Computer.suffer(edit self, burst: Burst) {
-  // A burst that lands only on vacant slots does no harm.
-  claim if (old self).is_sound() and burst.misses(old @heap) {
-    @is_sound() and @ideal == old @ideal
+  proved require burst.fits(@heap.bytes.size) and @heap.bytes.size >= 512
+  spec stage = old @stage
+  spec is_ready =
+    (old self).is_at(old @course, Stage { ..start_of(stage.cycle), bursts: stage.bursts })
+  claim never panics
+  claim @heap.bytes.size == old @heap.bytes.size
+  claim if is_ready {
+    @is_at(old @course, Stage { ..stage, bursts: stage.bursts + [burst] })
   }
 
-  spec before = self
   burst.strike(edit @heap)
-  proof if before.is_sound() and burst.misses(before.heap) {
-    list_is_kept(before, @heap, :sightings)
-    list_is_kept(before, @heap, :turns)
-    list_is_kept(before, @heap, :packets)
+  @stage = proof_only(Stage { ..stage, bursts: stage.bursts + [burst] })
+  proof if is_ready {
+    burst_scars_the_words(old @heap, @heap, @course, stage, burst)
   }
 }
 
 // Runs one control cycle. After a Fault, the heap may be half changed.
 pub fn Computer.run_cycle(edit self, readings: Readings) -> Output {
-  // Wherever its blocks are, a sound computer has no fault, does what the ideal probe does, and
-  // stays sound.
-  claim if (old self).is_sound() {
-    succeeds
-      and result == (old @ideal).output()
-      and @ideal == (old @ideal).after(readings)
-      and @is_sound()
+  spec course = old @course
+  spec cycle = old @stage.cycle
+  spec is_ready = (old self).is_at(course, Stage {
+    ..start_of(cycle),
+    bursts: course.bursts(cycle),
+  }) and readings == course.work.readings(cycle)
+
+  claim never panics
+  claim terminates
+  claim @heap.bytes.size == old @heap.bytes.size
+
+  // It gives the output that its course does, or has the same fault.
+  claim if is_ready and course.trouble(cycle) is none {
+    succeeds and result == course.output(cycle) and @is_at(course, start_of(cycle + 1))
   }
 
-  spec start = self
-  proof if start.is_sound() {
-    aging_makes_room(:sightings, start.ideal.sightings)
-    aging_makes_room(:turns, start.ideal.turns)
-    aging_makes_room(:packets, start.ideal.packets)
-    pace_limits_size(:sightings, start.ideal.sightings, 0)
-    pace_limits_size(:turns, start.ideal.turns, 0)
-    pace_limits_size(:packets, start.ideal.packets, 0)
-  }
+  claim if is_ready and course.trouble(cycle) is some(:fault(fault)) { fails fault }
 
   var watchdog = Watchdog { steps_left: watchdog_steps }
   fix = @navigate(edit watchdog)
   heading = @steer(edit watchdog)
   (checksum, _) = @sweep(:packets, 0, edit watchdog)
-  prove if start.is_sound() { @is_linked() and @ideal == start.ideal.swept() }
+  prove if is_ready and course.trouble(cycle) != :astray {
+    course.sweep_trouble(cycle) is none
+      and @is_at(course, recording(course, cycle, first_id(cycle) - 1))
+  }
+
   @record(readings)
   Output { fix, heading, checksum }
 }
@@ -148,13 +177,13 @@ inline fn Watchdog.step(edit self) {
 
 // Returns the mean bearing of the recent sightings.
 fn Computer.navigate(edit self, edit watchdog: Watchdog) -> u32? {
-  spec items = (old @ideal).sightings
-  claim if (old self).is_ready(:sightings, old watchdog) {
-    succeeds
-      and result == ideal.mean(ideal.total(0, items), items.size)
-      and @is_linked()
-      and @ideal == Probe { ..old @ideal, sightings: ideal.aged(items) }
-      and watchdog.steps_left >= old watchdog.steps_left - items.size
+  spec course = old @course
+  spec cycle = old @stage.cycle
+  spec is_ready = (old self).is_ready(:sightings, old watchdog)
+  claim @heap.bytes.size == old @heap.bytes.size and @stage.has_steered == old @stage.has_steered
+  claim if is_ready and course.list_trouble(:sighting, cycle) is some(:fault(fault)) { fails fault }
+  claim if is_ready and course.list_trouble(:sighting, cycle) is none {
+    succeeds and result == course.output(cycle).fix and @has_swept(old self, :sightings, watchdog)
   }
 
   (sum, count) = @sweep(:sightings, 0, edit watchdog)
@@ -163,23 +192,31 @@ fn Computer.navigate(edit self, edit watchdog: Watchdog) -> u32? {
 
 // Makes the turns that are due, and returns the new heading, which wraps around at a full circle.
 fn Computer.steer(edit self, edit watchdog: Watchdog) -> u32 {
-  spec items = (old @ideal).turns
-  claim if (old self).is_ready(:turns, old watchdog) {
+  spec course = old @course
+  spec cycle = old @stage.cycle
+  spec is_ready = (old self).is_ready(:turns, old watchdog) and not old @stage.has_steered
+  claim @heap.bytes.size == old @heap.bytes.size
+  claim if is_ready and course.list_trouble(:turn, cycle) is some(:fault(fault)) { fails fault }
+  claim if is_ready and course.list_trouble(:turn, cycle) is none {
     succeeds
-      and result == ideal.total(old @ideal.heading, items)
-      and @is_linked()
-      and @ideal == Probe { ..old @ideal, turns: ideal.aged(items), heading: result }
-      and watchdog.steps_left >= old watchdog.steps_left - most_steps(:turns, items.size)
+      and result == course.heading(cycle)
+      and @has_swept(old self, :turns, watchdog)
+      and @stage.has_steered
+  }
+
+  proof if is_ready {
+    word_is_held(@heap, course, @stage, 0, heading_at)
+    unfold @stage.word(course, 0, heading_at)
+    unfold course.heading(cycle)
   }
 
   (heading, _) = @sweep(:turns, @heap.load(@control, heading_at), edit watchdog)
-  spec before = self
+  spec swept = self
+  proof if is_ready { word_is_held(@heap, course, @stage, 0, heading_at) }
   @heap.store(@control, heading_at, heading)
-  @ideal = proof_only(Probe { ..@ideal, heading })
-  proof if before.is_linked() {
-    list_is_kept(before, @heap, :sightings)
-    list_is_kept(before, @heap, :turns)
-    list_is_kept(before, @heap, :packets)
+  @stage = proof_only(Stage { ..@stage, has_steered: true })
+  proof if is_ready {
+    steering_follows_course(swept.heap, @heap, course, swept.stage)
   }
 
   heading
@@ -187,34 +224,38 @@ fn Computer.steer(edit self, edit watchdog: Watchdog) -> u32 {
 
 // If the angle or the rate is corrupted, this can step over its goal and go round forever.
 fn slew(from: u32, angle: u32, rate: u32, edit watchdog: Watchdog) -> u32 {
-  claim watchdog.steps_left <= old watchdog.steps_left
-  claim if succeeds { result == from +% angle }
-  claim every ticks in 0..=max_turn_ticks {
-    if angle == u32.wrap(rate * ticks) and ticks <= old watchdog.steps_left {
-      succeeds and watchdog.steps_left >= old watchdog.steps_left - ticks
-    }
+  spec ticks = workload.ticks(angle, rate)
+  spec steps = old watchdog.steps_left
+  claim watchdog.steps_left <= steps
+  claim if ticks <= steps <= watchdog_steps {
+    succeeds and result == from +% angle and watchdog.steps_left == steps - ticks
   }
+
+  claim if steps < ticks { fails :watchdog }
 
   var heading = from
   while heading != from +% angle {
-    spec taken = old watchdog.steps_left - watchdog.steps_left
+    spec taken = steps - watchdog.steps_left
 
     invariant taken >= 0 and heading == u32.wrap(from + rate * taken)
-    invariant every ticks in 0..=max_turn_ticks {
-      if angle == u32.wrap(rate * ticks) { taken <= ticks }
-    }
-
+    invariant taken <= ticks or steps > watchdog_steps
     decreases watchdog.steps_left
 
     watchdog.step()
     heading +%= rate
   }
 
+  proof workload.ticks_are_fewest(angle, rate, steps - watchdog.steps_left)
   heading
 }
 
 // Fails if the turn would trip the watchdog even in a cycle that did nothing else.
 pub fn ticks_to_turn(angle: u32, rate: u32) -> Int {
+  spec ticks = workload.ticks(angle, rate)
+  claim never panics
+  claim terminates
+  claim if ticks <= watchdog_steps { succeeds and result == ticks } else { fails :watchdog }
+
   var watchdog = Watchdog { steps_left: watchdog_steps }
   _ = slew(0, angle, rate, edit watchdog)
   watchdog_steps - watchdog.steps_left
@@ -223,15 +264,23 @@ pub fn ticks_to_turn(angle: u32, rate: u32) -> Int {
 pub inline fn add_to_checksum(checksum: u32, sample: u32) -> u32 { (checksum *% 31) +% sample }
 
 // Adds a packet's samples to a checksum.
-inline fn send(memory: Heap, packet: Block, start: u32, samples: ProofOnly<List<u32>>) -> u32 {
-  spec is_intact = holds_samples(memory, packet, samples)
-  claim if is_intact { succeeds and result == ideal.checksum(start, samples) }
+inline fn Computer.send(self, packet: Block, start: u32, id: ProofOnly<Id>) -> u32 {
+  spec cycle = @stage.cycle
+  spec count = @course.struck(id.value, cycle, sample_count_at)
+  spec is_ready = holds_item(@heap, packet, @course, id.value, cycle)
+  claim if is_ready and samples_at + 4 * count > packet.size { fails :overrun }
+  claim if is_ready and samples_at + 4 * count <= packet.size {
+    succeeds and result == @course.add_samples(start, id.value, cycle, count)
+  }
 
   var checksum = start
-  for index in 0..Int(memory.load(packet, sample_count_at)) {
-    invariant if is_intact { checksum == ideal.checksum(start, samples[..index]) }
+  for index in 0..Int(@heap.load(packet, sample_count_at)) {
+    invariant if is_ready {
+      checksum == @course.add_samples(start, id.value, cycle, index)
+        and samples_at + 4 * index <= packet.size
+    }
 
-    checksum = add_to_checksum(checksum, memory.load(packet, samples_at + index * word_bytes))
+    checksum = add_to_checksum(checksum, @heap.load(packet, samples_at + index * word_bytes))
   }
 
   checksum
@@ -239,37 +288,53 @@ inline fn send(memory: Heap, packet: Block, start: u32, samples: ProofOnly<List<
 
 // Adds an item to its list's total. A sighting counts in every cycle, but a turn is only made, and
 // a packet sent, when it's due.
-inline fn visit(
-  memory: Heap,
+inline fn Computer.visit(
+  self,
   chain: Chain,
-  block: Block,
+  item: Block,
   is_due: Bool,
   total: u32,
   edit watchdog: Watchdog,
-  item: ProofOnly<Item?>,
+  id: ProofOnly<Id>,
 ) -> u32 {
+  spec cycle = @stage.cycle
+  spec list = chain.list()
+  spec trouble = visit_trouble(@course, id.value, cycle, old watchdog.steps_left)
+  spec is_ready = holds_item(@heap, item, @course, id.value, cycle)
+    and kind_of(id.value) == list
+    and @course.is_live(id.value, cycle)
+    and is_due == @course.is_due(id.value, cycle)
+    and old watchdog.steps_left <= watchdog_steps
   claim watchdog.steps_left <= old watchdog.steps_left
-  claim if item is some(held)
-      and chain_of(held.reading) == chain
-      and holds_item(memory, block, held)
-      and is_due == (held.delay <= 1)
-      and old watchdog.steps_left >= most_steps(chain, 1) - 1 {
+  claim if is_ready and trouble is some(fault) { fails fault }
+  claim if is_ready and trouble is none {
     succeeds
-      and result == held.added_to(total)
-      and watchdog.steps_left >= old watchdog.steps_left - (most_steps(chain, 1) - 1)
+      and watchdog.steps_left
+        == old watchdog.steps_left + 1 - @course.amount(:steps(list), cycle, id.value)
+      and result
+        == if list is :packet and is_due {
+          @course.add_samples(
+            total,
+            id.value,
+            cycle,
+            @course.struck(id.value, cycle, sample_count_at),
+          )
+        } else {
+          u32.wrap(total + @course.amount(:value(list), cycle, id.value))
+        }
   }
 
   match chain {
-    :sightings => total +% memory.load(block, bearing_at)
+    :sightings => total +% @heap.load(item, bearing_at)
     :turns if is_due =>
-      slew(total, memory.load(block, angle_at), memory.load(block, rate_at), edit watchdog)
-    :packets if is_due => send(memory, block, total, proof_only(samples_of(item)))
+      slew(total, @heap.load(item, angle_at), @heap.load(item, rate_at), edit watchdog)
+    :packets if is_due => @send(item, total, id)
     else => total
   }
 }
 
 // Where a sweep has got to. The link to its next item is at link_at in holder.
-data Cursor { holder: Block, link_at: Size, next: Block?, index: ProofOnly<Size> }
+data Cursor { holder: Block, link_at: Size, next: Block?, holder_id: ProofOnly<Id> }
 
 // Visits each item of a list, newest first, and returns their total and their number. Those that
 // are due are freed, and the rest come a cycle closer.
@@ -279,226 +344,239 @@ inline fn Computer.sweep(
   start: u32,
   edit watchdog: Watchdog,
 ) -> (u32, u32) {
-  spec items = (old @ideal).items(chain)
-  spec is_ready = (old self).is_ready(chain, old watchdog)
-  claim if is_ready {
+  spec course = old @course
+  spec cycle = old @stage.cycle
+  spec list = chain.list()
+  spec is_ready = (old self).is_ready(chain, old watchdog) and (list is not :packet or start == 0)
+  claim @heap.bytes.size == old @heap.bytes.size and @stage.has_steered == old @stage.has_steered
+  claim if is_ready and course.list_trouble(list, cycle) is some(:fault(fault)) { fails fault }
+  claim if is_ready and course.list_trouble(list, cycle) is none {
     succeeds
-      and result.0 == ideal.total(start, items)
-      and result.1 == items.size
-      and @is_linked()
-      and @ideal == (old @ideal).with_items(chain, ideal.aged(items))
-      and watchdog.steps_left >= old watchdog.steps_left - most_steps(chain, items.size)
+      and result.0 == swept_total(course, list, cycle, start, 0)
+      and (list is not :sighting or result.1 == course.total(:steps(list), cycle))
+      and @has_swept(old self, chain, watchdog)
   }
+
+  claim if is_ready and succeeds { course.list_trouble(list, cycle) is none }
 
   var cursor = @first(chain), total = start, count: u32 = 0
   while cursor.next is some(item) {
     invariant if cursor.next is some(block) { @heap.contains(block) }
+    invariant @heap.bytes.size == old @heap.bytes.size
+      and @stage.has_steered == old @stage.has_steered
     invariant if is_ready {
-      count <= items.size
-        and @is_at(chain, cursor)
-        and total == ideal.total(start, items[..count])
-        and cursor.index == ideal.aged(items[..count]).size
-        and @ideal == (old @ideal).with_items(chain, ideal.aged(items[..count]) + items[count..])
-        and watchdog.steps_left >= old watchdog.steps_left - most_steps(chain, count)
+      @is_at(course, Stage { ..old @stage, list, swept: @stage.swept })
+        and cursor.is_in(course, @stage)
+        and course.list_trouble(list, cycle) == course.trouble_below(list, cycle, @stage.swept)
+        and total == swept_total(course, list, cycle, start, @stage.swept)
+        and watchdog.steps_left == watchdog_steps - course.steps(list, cycle, @stage.swept)
+        and watchdog.steps_left <= watchdog_steps
+        and (list is not :sighting or count == course.steps(list, cycle, @stage.swept))
     }
 
     decreases watchdog.steps_left
 
-    proof if is_ready { cursor_has_item(self, chain, cursor) }
-    prove if is_ready {
-      count < items.size and @ideal.items(chain)[cursor.index] == items[count]
+    id: ProofOnly<Id> = proof_only(Id { value: course.older(list, cycle, @stage.swept) })
+    proof if is_ready {
+      trouble_comes_in_order(course, list, cycle, @stage.swept)
+      next_item_is_held(@heap, course, @stage, id.value)
     }
 
     watchdog.step()
     delay = @heap.load(item, delay_at)
-    is_due = delay <= 1
-    total = visit(@heap, chain, item, is_due, total, edit watchdog, proof_only(items.get(count)))
-    if is_due {
-      @unlink(chain, item, edit cursor)
-    } else {
-      @postpone(chain, item, delay - 1, edit cursor)
-    }
-
+    total = @visit(chain, item, delay <= 1, total, edit watchdog, id)
+    @pass(item, delay, edit cursor, id)
     count +%= 1
   }
 
-  proof if is_ready { cursor_has_item(self, chain, cursor) }
+  proof if is_ready {
+    calm.empty_stretch(course, list, cycle, 0, @stage.swept)
+    sweep_skips(@heap, course, @stage, 0)
+  }
+
+  @stage = proof_only(Stage { ..@stage, swept: 0 })
   (total, count)
 }
 
-inline fn Computer.first(self, chain: Chain) -> Cursor {
+inline fn Computer.first(edit self, chain: Chain) -> Cursor {
+  spec stage = old @stage
+  spec list = chain.list()
+  spec trouble = old @course.head_trouble(list, stage.cycle)
+  spec is_ready = (old self).is_on_course()
+    and stage.is_sweeping(old @course)
+    and stage.swept == 0
+    and Int(stage.list) + 1 == Int(list)
+  claim @heap == old @heap and @stage.has_steered == stage.has_steered
   claim if succeeds and result.next is some(block) { @heap.contains(block) }
-  claim if @is_linked() { succeeds and result.index == 0 and @is_at(chain, result) }
+  claim if is_ready and trouble is some(:fault(fault)) { fails fault }
+  claim if is_ready and trouble is none {
+    succeeds
+      and @is_at(old @course, Stage { ..stage, list, swept: first_id(stage.cycle) })
+      and result.is_in(@course, @stage)
+  }
+
+  proof if is_ready {
+    link_is_judged(
+      @heap,
+      @course,
+      stage,
+      0,
+      chain.head_at,
+      @course.older(list, stage.cycle, first_id(stage.cycle)),
+    )
+    if trouble is none { sweep_starts(@heap, @course, stage, list) }
+  }
 
   next = @heap.load_link(@control, chain.head_at)
-  Cursor { holder: @control, link_at: chain.head_at, next, index: proof_only(0) }
+  @stage = proof_only(Stage { ..stage, list, swept: first_id(stage.cycle) })
+  Cursor { holder: @control, link_at: chain.head_at, next, holder_id: proof_only(Id { value: 0 }) }
 }
 
-// Takes the cursor's item out of its list, and frees it.
-inline fn Computer.unlink(edit self, chain: Chain, item: Block, edit cursor: Cursor) {
-  spec index = old cursor.index
-  spec is_ready = (old self).is_at(chain, old cursor) and old cursor.next == item
+// Frees the cursor's item if it's due, and otherwise brings it a cycle closer. Then moves on.
+inline fn Computer.pass(
+  edit self,
+  item: Block,
+  delay: u32,
+  edit cursor: Cursor,
+  id: ProofOnly<Id>,
+) {
+  spec course = old @course
+  spec stage = old @stage
+  spec reached = Stage { ..stage, swept: id.value + 1 }
+  spec trouble = own_link_trouble(course, id.value, stage.cycle)
+  spec is_ready = (old self).is_on_course()
+    and (old cursor).is_in(course, stage)
+    and 0 < id.value
+    and id.value == course.older(stage.list, stage.cycle, stage.swept)
+    and item == course.block(id.value)
+    and delay == course.struck(id.value, stage.cycle, delay_at)
+  claim @heap.bytes.size == old @heap.bytes.size and @stage.has_steered == stage.has_steered
   claim if succeeds and cursor.next is some(block) { @heap.contains(block) }
-  claim if is_ready {
-    succeeds
-      and @is_at(chain, cursor)
-      and cursor.index == index
-      and @ideal == (old @ideal).with_items(chain, less((old @ideal).items(chain), index))
+  claim if is_ready and trouble is some(:fault(fault)) { fails fault }
+  claim if is_ready and trouble is none {
+    succeeds and @is_at(course, Stage { ..stage, swept: id.value }) and cursor.is_in(course, @stage)
   }
 
-  spec before = self
-  proof if is_ready { cursor_has_item(self, chain, cursor) }
-  cursor.next = @heap.load_link(item, next_at)
-  @heap.store_link(cursor.holder, cursor.link_at, cursor.next)
-  @heap.free(item)
-  @ideal = proof_only(@ideal.with_items(chain, less(@ideal.items(chain), index)))
-  @places = proof_only(@places.with_blocks(chain, less(@places.blocks(chain), index)))
   proof if is_ready {
-    other_lists_are_kept(before, @heap, chain)
-    unlinking_keeps_list(
-      before.heap,
-      @heap,
-      @control,
-      chain,
-      before.places.blocks(chain),
-      before.ideal.items(chain),
-      old cursor,
-    )
-  }
-}
-
-// Gives the cursor's item a new delay, and moves on to the next.
-inline fn Computer.postpone(edit self, chain: Chain, item: Block, delay: u32, edit cursor: Cursor) {
-  spec index = old cursor.index
-  spec is_ready =
-    (old self).is_at(chain, old cursor) and old cursor.next == item and index < watchdog_steps
-  claim if succeeds and cursor.next is some(block) { @heap.contains(block) }
-  claim if is_ready {
-    succeeds
-      and @is_at(chain, cursor)
-      and cursor.index == index + 1
-      and @ideal == (old @ideal).with_items(chain, delayed((old @ideal).items(chain), index, delay))
+    placement.due_follows_life(course, id.value, stage.cycle)
+    placement.items_live_until_due(course, stage.cycle)
+    sweep_skips(@heap, course, stage, id.value + 1)
+    prove cursor.is_in(course, reached)
+    item_can_be_passed(@heap, course, reached, cursor, id.value)
   }
 
-  spec before = self
-  proof if is_ready { cursor_has_item(self, chain, cursor) }
   next = @heap.load_link(item, next_at)
-  @heap.store(item, delay_at, delay)
-  @ideal = proof_only(@ideal.with_items(chain, delayed(@ideal.items(chain), index, delay)))
-  proof if is_ready {
-    other_lists_are_kept(before, @heap, chain)
-    postponing_keeps_list(
-      before.heap,
-      @heap,
-      @control,
-      chain,
-      before.places.blocks(chain),
-      before.ideal.items(chain),
-      index,
-      delay,
-    )
+  if delay <= 1 {
+    @heap.store_link(cursor.holder, cursor.link_at, next)
+    spec linked = @heap
+    @heap.free(item)
+    proof if is_ready and trouble is none {
+      unlinking_follows_course(old @heap, linked, @heap, course, reached, cursor, id.value)
+    }
+
+    cursor.next = next
+  } else {
+    @heap.store(item, delay_at, delay - 1)
+    proof if is_ready and trouble is none {
+      postponing_follows_course(old @heap, @heap, course, reached, id.value)
+    }
+
+    cursor = Cursor { holder: item, link_at: next_at, next, holder_id: id }
   }
 
-  cursor = Cursor {
-    holder: item,
-    link_at: next_at,
-    next,
-    index: proof_only(Size.of(index + 1) else 0),
-  }
+  @stage = proof_only(Stage { ..stage, swept: id.value })
 }
 
 fn Computer.record(edit self, readings: Readings) {
-  spec start = old @ideal
-  spec is_ready = (old self).is_linked()
-    and every chain: Chain { is_paced(chain, start.items(chain), chain.per_cycle) }
-  claim if is_ready {
-    succeeds and @is_sound() and @ideal == start.recorded(readings)
+  spec course = old @course
+  spec cycle = old @stage.cycle
+  spec first = first_id(cycle)
+  spec is_ready = (old self).is_at(course, recording(course, cycle, first - 1))
+    and readings == course.work.readings(cycle)
+  claim @heap.bytes.size == old @heap.bytes.size
+  claim if is_ready and not course.has_room(first + 32) { fails :out_of_memory }
+  claim if is_ready and course.has_room(first + 32) {
+    succeeds and @is_at(course, start_of(cycle + 1))
   }
 
+  proof workload.readings_fit_manifest(course.work, cycle)
   for index, bearing in readings.sightings {
-    invariant if is_ready {
-      @is_linked()
-        and is_paced(:sightings, @ideal.sightings, max_sightings - index)
-        and @ideal == Probe {
-          ..start,
-          sightings: ideal.with_sightings(start.sightings, readings.sightings[..index]),
-        }
-    }
+    invariant @heap.bytes.size == old @heap.bytes.size
+    invariant if is_ready { @is_before(course, first + index) }
 
-    @record_sighting(bearing, proof_only(max_sightings - index))
+    @record_sighting(bearing, proof_only(Id { value: first + index }))
   }
 
-  spec sighted = @ideal
   for index, order in readings.turns {
-    invariant if is_ready {
-      @is_linked()
-        and is_paced(:turns, @ideal.turns, max_turns - index)
-        and @ideal
-          == Probe { ..sighted, turns: ideal.with_turns(start.turns, readings.turns[..index]) }
-    }
+    invariant @heap.bytes.size == old @heap.bytes.size
+    invariant if is_ready { @is_before(course, first + 20 + index) }
 
-    @record_turn(order, proof_only(max_turns - index))
+    @record_turn(order, proof_only(Id { value: first + 20 + index }))
   }
 
-  spec ordered = @ideal
   for index, samples in readings.packets {
-    invariant if is_ready {
-      @is_linked()
-        and is_paced(:packets, @ideal.packets, max_packets - index)
-        and @ideal == Probe {
-          ..ordered,
-          packets: ideal.with_packets(start.packets, readings.packets[..index]),
-        }
-    }
+    invariant @heap.bytes.size == old @heap.bytes.size
+    invariant if is_ready { @is_before(course, first + 23 + index) }
 
-    @record_packet(samples, proof_only(max_packets - index))
+    @record_packet(samples, proof_only(Id { value: first + 23 + index }))
   }
+
+  proof if is_ready { cycle_ends(@heap, course, @stage) }
+  @stage = proof_only(start_of(cycle + 1))
 }
 
-inline fn Computer.record_sighting(edit self, bearing: u16, spare: ProofOnly<Int>) {
-  spec item = Item { reading: :sighting(bearing), delay: sighting_delay }
-  spec is_ready = (old self).can_add(item, spare)
-  claim if is_ready { succeeds and @has_added(old self, item, spare) }
+inline fn Computer.record_sighting(edit self, bearing: u16, id: ProofOnly<Id>) {
+  spec course = old @course
+  spec is_ready = (old self).can_record(id.value, :sighting)
+    and course.work.readings(born(id.value)).sightings.get(workload.index_of(id.value)) == bearing
+  claim @heap.bytes.size == old @heap.bytes.size
+  claim if is_ready and not course.has_room(id.value + 1) { fails :out_of_memory }
+  claim if is_ready and course.has_room(id.value + 1) {
+    succeeds and @is_before(course, id.value + 1)
+  }
 
-  spec before = self
-  sighting = @push(:sightings, sighting_bytes, sighting_delay, proof_only(item), spare)
-  @heap.store(sighting, bearing_at, bearing)
-  proof if is_ready { filling_adds_item(before, self, sighting, item, spare) }
+  proof if is_ready { workload.item_is_well_made(course.work, id.value) }
+  sighting = @push(:sightings, sighting_bytes, sighting_delay, id)
+  @fill(sighting, bearing_at, bearing, id)
 }
 
-inline fn Computer.record_turn(edit self, order: sensors.Turn, spare: ProofOnly<Int>) {
-  spec item = Item { reading: :turn(order), delay: u32(order.delay) }
-  spec is_ready = (old self).can_add(item, spare)
-  claim if is_ready { succeeds and @has_added(old self, item, spare) }
+inline fn Computer.record_turn(edit self, order: sensors.Turn, id: ProofOnly<Id>) {
+  spec course = old @course
+  spec is_ready = (old self).can_record(id.value, :turn)
+    and course.work.readings(born(id.value)).turns.get(workload.index_of(id.value)) == order
+  claim @heap.bytes.size == old @heap.bytes.size
+  claim if is_ready and not course.has_room(id.value + 1) { fails :out_of_memory }
+  claim if is_ready and course.has_room(id.value + 1) {
+    succeeds and @is_before(course, id.value + 1)
+  }
 
-  spec before = self
-  turn = @push(:turns, turn_bytes, u32(order.delay), proof_only(item), spare)
-  @heap.store(turn, angle_at, u32.wrap(order.rate * order.ticks))
-  @heap.store(turn, rate_at, u32.wrap(order.rate))
-  proof if is_ready { filling_adds_item(before, self, turn, item, spare) }
+  proof if is_ready { workload.item_is_well_made(course.work, id.value) }
+  turn = @push(:turns, turn_bytes, u32(order.delay), id)
+  @fill(turn, angle_at, u32.wrap(order.rate * order.ticks), id)
+  @fill(turn, rate_at, u32.wrap(order.rate), id)
 }
 
-inline fn Computer.record_packet(edit self, samples: sensors.Packet, spare: ProofOnly<Int>) {
-  spec item = Item { reading: :packet(samples), delay: packet_delay }
-  spec is_ready = (old self).can_add(item, spare)
-  claim if is_ready { succeeds and @has_added(old self, item, spare) }
+inline fn Computer.record_packet(edit self, samples: sensors.Packet, id: ProofOnly<Id>) {
+  spec course = old @course
+  spec is_ready = (old self).can_record(id.value, :packet)
+    and course.work.readings(born(id.value)).packets.get(workload.index_of(id.value)) == samples
+  claim @heap.bytes.size == old @heap.bytes.size
+  claim if is_ready and not course.has_room(id.value + 1) { fails :out_of_memory }
+  claim if is_ready and course.has_room(id.value + 1) {
+    succeeds and @is_before(course, id.value + 1)
+  }
 
-  spec before = self
-  packet =
-    @push(:packets, samples_at + samples.size * word_bytes, packet_delay, proof_only(item), spare)
-  @heap.store(packet, sample_count_at, u32(samples.size))
+  proof if is_ready { workload.item_is_well_made(course.work, id.value) }
+  packet = @push(:packets, samples_at + samples.size * word_bytes, packet_delay, id)
+  @fill(packet, sample_count_at, u32(samples.size), id)
   for index, sample in samples {
+    invariant @heap.bytes.size == old @heap.bytes.size
     invariant if is_ready {
-      @has_pushed(before, packet, item)
-        and every at in sample_count_at..samples_at + index * word_bytes {
-          at % word_bytes != 0 or @heap.word(packet, at) == word_of(item.reading, at)
-        }
+      @is_filling(course, id.value, samples_at + index * word_bytes)
     }
 
-    @heap.store(packet, samples_at + index * word_bytes, sample)
+    @fill(packet, samples_at + index * word_bytes, sample, id)
   }
-
-  proof if is_ready { filling_adds_item(before, self, packet, item, spare) }
 }
 
 // Allocates an item, and puts it at the front of a list.
@@ -507,22 +585,60 @@ inline fn Computer.push(
   chain: Chain,
   size: BlockSize,
   delay: u32,
-  item: ProofOnly<Item>,
-  spare: ProofOnly<Int>,
+  id: ProofOnly<Id>,
 ) -> Block {
-  spec is_ready = (old self).can_add(item, spare)
-    and chain == chain_of(item.reading)
-    and size == size_of(item.reading)
-    and delay == item.delay
+  spec course = old @course
+  spec cycle = born(id.value)
+  spec is_ready = (old self).can_record(id.value, chain.list())
+    and size == course.work.size(id.value)
+    and delay == course.work.due(id.value) - cycle
+  claim @heap.bytes.size == old @heap.bytes.size
   claim if succeeds { result.size == size and @heap.contains(result) }
-  claim if is_ready { succeeds and @has_pushed(old self, result, item) }
+  claim if is_ready and not course.has_room(id.value + 1) { fails :out_of_memory }
+  claim if is_ready and course.has_room(id.value + 1) {
+    succeeds and result == course.block(id.value) and @is_filling(course, id.value, 12)
+  }
 
-  proof if is_ready { list_has_room(self, item, spare) }
-  block = @heap.allocate(size)
-  @heap.store_link(block, next_at, @heap.load_link(@control, chain.head_at))
-  @heap.store(block, delay_at, delay)
-  @heap.store_link(@control, chain.head_at, block)
-  @ideal = proof_only(@ideal.with_items(chain, [item] + @ideal.items(chain)))
-  @places = proof_only(@places.with_blocks(chain, [block] + @places.blocks(chain)))
-  block
+  proof if is_ready {
+    recording_skips(@heap, course, @stage, id.value)
+    head_is_held(@heap, course, cycle, id.value)
+    workload.item_is_well_made(course.work, id.value)
+    placement.slots_are_counted(course, class_of(size), id.value)
+    prove course.has_room(id.value + 1) == (@heap.vacant(class_of(size)).size > 0)
+  }
+
+  item = @heap.allocate(size)
+  proof if is_ready {
+    allocation_follows_course(old @heap, @heap, item, course, id.value)
+  }
+
+  @heap.store_link(item, next_at, @heap.load_link(@control, chain.head_at))
+  @heap.store(item, delay_at, delay)
+  @heap.store_link(@control, chain.head_at, item)
+  proof if is_ready {
+    pushing_follows_course(old @heap, @heap, course, cycle, id.value)
+  }
+
+  @stage = proof_only(Stage { ..recording(course, cycle, id.value + 1), filled: 12 })
+  item
+}
+
+// Writes the next word of the item that was just pushed.
+inline fn Computer.fill(edit self, item: Block, at: Size, word: u32, id: ProofOnly<Id>) {
+  spec course = old @course
+  spec is_ready = (old self).is_filling(course, id.value, at)
+    and item == course.block(id.value)
+    and 12 <= at < item.size
+    and at % 4 == 0
+    and word == course.work.word(id.value, at)
+  claim @heap.bytes.size == old @heap.bytes.size
+  claim if is_ready { succeeds and @is_filling(course, id.value, at + 4) }
+
+  proof if is_ready { next_word_is_held(self, id.value, at) }
+  @heap.store(item, at, word)
+  proof if is_ready {
+    filling_follows_course(old @heap, @heap, course, @stage, id.value)
+  }
+
+  @stage = proof_only(Stage { ..@stage, filled: at + 4 })
 }

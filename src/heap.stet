@@ -20,10 +20,14 @@ pub const no_block: u32 = 0xffff_ffff
 pub type Heap { pub readonly bytes: List<u8>, allocator: Allocator }
   claim @bytes.size == @allocator.extent()
 
-// To a proof, a heap is its live blocks' words, and the room that's left. This is none unless the
+// To a proof, a heap is its live blocks' words, and its allocator's books. This is none unless the
 // block is live, and one of its words starts there.
 pub spec fn Heap.word(self, block: Block, at: Int) -> u32? {
   opaque
+
+  claim if result is some(word) {
+    @contains(block) and has_word(block, at) and word == @bytes.load_le32(block.offset + at)
+  }
 
   is_there = @allocator.block_at(block.offset) == block and has_word(block, at)
   if is_there { @bytes.load_le32(block.offset + at) } else { none }
@@ -33,7 +37,9 @@ pub spec fn has_word(block: Block, at: Int) -> Bool {
   0 <= at <= block.size - word_bytes and at % word_bytes == 0
 }
 
-pub spec fn Heap.room(self, class: SizeClass) -> Int { @allocator.room(class) }
+pub spec fn Heap.vacant(self, class: SizeClass) -> [u32] { @allocator.vacant(class) }
+
+pub spec fn Heap.rng(self) -> random.Rng { @allocator.generator() }
 
 pub spec fn Heap.has_link(self, block: Block, at: Int, target: Block?) -> Bool {
   @word(block, at) == link_word(target, 0) and @word(block, at + word_bytes) == link_word(target, 4)
@@ -44,33 +50,69 @@ pub spec fn link_word(target: Block?, at: Int) -> u32 {
   if at == 0 { offset } else { seal(offset) }
 }
 
-pub spec fn Heap.has_room_of(self, other: Heap) -> Bool {
-  every class in 0..class_count { @room(class) == other.room(class) }
+pub spec fn Heap.has_broken_link(self, block: Block, at: Int) -> Bool {
+  @word(block, at) is some(offset)
+    and @word(block, at + word_bytes) is some(other)
+    and other != seal(offset)
 }
 
-pub spec fn Heap.has_words_of(self, other: Heap) -> Bool {
-  every block: Block {
-    every at: Int { @word(block, at) == other.word(block, at) }
+pub spec fn Heap.has_books_of(self, other: Heap) -> Bool { @allocator == other.allocator }
+
+pub proof fn same_books_have_same_words(heap: Heap, other: Heap, block: Block, at: Int) {
+  require heap.has_books_of(other)
+  claim (heap.word(block, at) is none) == (other.word(block, at) is none)
+}
+
+pub spec fn Heap.has_allocated(self, before: Heap, block: Block) -> Bool {
+  @allocator.has_allocated(before.allocator, block)
+}
+
+// In each of these, no other word changes, in this block or any other.
+pub spec fn Heap.has_freed(self, before: Heap, block: Block) -> Bool {
+  @allocator.has_freed(before.allocator, block) and every other: Block {
+    every at: Int { other == block or @word(other, at) == before.word(other, at) }
+  }
+}
+
+pub spec fn Heap.has_stored(self, before: Heap, block: Block, at: Int, word: u32) -> Bool {
+  every other: Block {
+    every other_at: Int {
+      @word(other, other_at)
+        == if other == block and other_at == at { word } else { before.word(other, other_at) }
+    }
+  }
+}
+
+pub spec fn Heap.has_linked(self, before: Heap, block: Block, at: Int, target: Block?) -> Bool {
+  @has_link(block, at, target) and every other: Block {
+    every other_at: Int {
+      (other == block and at <= other_at < at + link_bytes)
+        or @word(other, other_at) == before.word(other, other_at)
+    }
   }
 }
 
 pub fn Heap.new(slot_counts: [SlotCount; class_count], layout: random.Rng) -> Heap {
-  claim every class in 0..class_count { result.room(class) == slot_counts[class] }
+  claim result.rng() == layout and result.bytes.size == allocator.extent_for(slot_counts)
+  claim every class in 0..class_count {
+    start = range_list(0, class).sum(lower => slot_counts[lower] * allocator.slot_bytes(lower))
+    result.vacant(class).size == slot_counts[class]
+      and every index, offset in result.vacant(class) {
+        offset == start + index * allocator.slot_bytes(class)
+      }
+  }
 
-  allocator = Allocator.new(slot_counts, layout)
-  Heap { bytes: List.filled(allocator.extent(), u8(0)), allocator }
+  books = Allocator.new(slot_counts, layout)
+  Heap { bytes: List.filled(books.extent(), u8(0)), allocator: books }
 }
 
 // The block is zeroed, since what its slot last held depends on the layout.
 pub inline fn Heap.allocate(edit self, size: BlockSize) -> Block {
-  claim succeeds == ((old self).room(class_of(size)) > 0)
+  spec room = (old self).vacant(class_of(size)).size
+  claim if room > 0 { succeeds } else { fails :out_of_memory }
+  claim if succeeds and room < 1 << 32 { @has_allocated(old self, result) }
   claim if succeeds {
-    result.size == size
-      and @contains(result)
-      and (old self).word(result, 0) is none
-      and every class in 0..class_count {
-        @room(class) == (old self).room(class) - Int(class == class_of(size))
-      }
+    result.size == size and @contains(result) and (old self).word(result, 0) is none
   }
 
   claim if succeeds {
@@ -88,41 +130,22 @@ pub inline fn Heap.allocate(edit self, size: BlockSize) -> Block {
 }
 
 pub inline fn Heap.free(edit self, block: Block) {
-  spec was_live = (old self).word(block, 0) is not none
-  claim if was_live {
-    succeeds and every class in 0..class_count {
-      @room(class) == (old self).room(class) + Int(class == class_of(block.size))
-    }
-  }
-
-  claim if was_live {
-    every other: Block {
-      every at: Int {
-        other == block or @word(other, at) == (old self).word(other, at)
-      }
-    }
-  }
+  claim if (old self).word(block, 0) is not none { succeeds and @has_freed(old self, block) }
 
   if not @allocator.free(block.offset) { fail Fault.bad_link }
 }
 
 pub inline fn Heap.load(self, block: Block, at: Size) -> u32 {
   claim if @word(block, at) is some(word) { succeeds and result == word }
+  claim if at + word_bytes > block.size { fails :overrun }
 
   @bytes.load_le32(address(block, at, word_bytes))
 }
 
 pub inline fn Heap.store(edit self, block: Block, at: Size, word: u32) {
-  claim @has_room_of(old self)
-
-  // No other word changes, in this block or any other.
+  claim @has_books_of(old self)
   claim if (old self).word(block, at) is not none {
-    succeeds and every other: Block {
-      every other_at: Int {
-        @word(other, other_at)
-          == if other == block and other_at == at { word } else { (old self).word(other, other_at) }
-      }
-    }
+    succeeds and @has_stored(old self, block, at, word)
   }
 
   @bytes.store_le32(address(block, at, word_bytes), word)
@@ -134,6 +157,8 @@ pub inline fn Heap.load_link(self, block: Block, at: Size) -> Block? {
   claim if succeeds {
     @bytes.load_le32(block.offset + at + word_bytes) == seal(@bytes.load_le32(block.offset + at))
   }
+
+  claim if @has_broken_link(block, at) { fails :bad_link }
 
   // One that's intact leads where it did, if that block is still live.
   claim if @has_link(block, at, none) { succeeds and result is none }
@@ -153,16 +178,8 @@ pub inline fn Heap.load_link(self, block: Block, at: Size) -> Block? {
 
 pub inline fn Heap.store_link(edit self, block: Block, at: Size, target: Block?) {
   spec fits = (old self).word(block, at) is not none and has_word(block, at + word_bytes)
-  claim @has_room_of(old self)
-  claim if fits { succeeds and @has_link(block, at, target) }
-  claim if fits {
-    every other: Block {
-      every other_at: Int {
-        (other == block and at <= other_at < at + link_bytes)
-          or @word(other, other_at) == (old self).word(other, other_at)
-      }
-    }
-  }
+  claim @has_books_of(old self)
+  claim if fits { succeeds and @has_linked(old self, block, at, target) }
 
   start = address(block, at, link_bytes)
   offset = target?.offset else no_block
@@ -181,16 +198,7 @@ pub fn Heap.is_in_use(self, at: Size) -> Bool { @allocator.is_in_use(at) }
 // Replaces a byte, whether or not it's in a block. This is how radiation gets in.
 pub fn Heap.corrupt(edit self, at: Size, byte: u8) {
   require at < @bytes.size
-  claim @has_room_of(old self)
-
-  // Only the block that has the byte is affected, if there is one.
-  claim every block: Block {
-    every word_at: Int {
-      (block.offset <= at < block.offset + block.size
-          and (old self).word(block, word_at) is not none)
-        or @word(block, word_at) == (old self).word(block, word_at)
-    }
-  }
+  claim @has_books_of(old self) and @bytes == (old @bytes).with_item_at(at, byte)
 
   @bytes[at] = byte
 }

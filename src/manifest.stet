@@ -38,7 +38,12 @@ pub const packets_shift = 16
 pub const large_packets_shift = 24  // a bit for each packet
 pub const turn_delays_shift = 32    // a byte for each turn
 
-inline fn Manifest.byte(self, shift: Int) -> Int { Int(u8.wrap(@bits >> shift)) }
+inline fn Manifest.byte(self, shift: Int) -> Int {
+  require 0 <= shift < 64
+  claim never panics
+
+  Int(u8.wrap(@bits >> shift))
+}
 
 pub inline fn Manifest.count(self, kind: Kind) -> Int {
   match kind {
@@ -50,6 +55,9 @@ pub inline fn Manifest.count(self, kind: Kind) -> Int {
 }
 
 pub inline fn Manifest.class(self, kind: Kind, index: Size) -> SizeClass {
+  require kind is not :packet or index <= sensors.max_packets
+  claim never panics
+
   match kind {
     :sighting => 0
     :control | :turn => 1
@@ -59,7 +67,9 @@ pub inline fn Manifest.class(self, kind: Kind, index: Size) -> SizeClass {
 
 // Counts how many of the first items in a list go in one of its pools.
 pub inline fn Manifest.count_in_pool(self, class: SizeClass, items: Size) -> Int {
-  claim if class < 2 or items <= sensors.max_packets { 0 <= result <= items }
+  require class < 2 or items <= sensors.max_packets
+  claim never panics
+  claim 0 <= result <= items
 
   if class < 2 { return items }
   large = (@byte(large_packets_shift) & ((1 << items) - 1)).count_ones()

@@ -7,9 +7,13 @@
 import random
 import ./flight { Computer, Output, Slack }
 import ./heap { Fault }
+import ./model/calm
+import ./model/course { Course, bursts_from, storm_after }
+import ./model/prediction { Mission }
+import ./pools { Pools }
 import ./radiation { Burst, Shape, Storm }
 import ./sensors
-import ./trio { Trio }
+import ./trio { Trio, burst_keeps_course }
 import ./vote { Ballots, Verdict, Votes }
 
 pub type Cycles = u32 where it >= 1, "must be at least 1"
@@ -37,16 +41,34 @@ pub data Score { votes: Votes = Votes {}, faults: [Fault?; 3] = [none; 3] }
 
 pub data Outcome { shape: Shape, scattered: Score = Score {}, matching: Score = Score {} }
 
+// Flies a mission for its outcome alone.
+pub fn outcome_of(seed: u64, settings: Settings) -> Outcome {
+  spec flown = Mission { seed, settings }
+  claim never panics
+  claim terminates
+  claim if flown.stays_on_course() { flown.predicts(result) }
+  claim result.has_votes_for(settings.cycles)
+
+  fly(seed, settings, _ => {})
+}
+
+// Whether each trio has one vote for each cycle.
+pub spec fn Outcome.has_votes_for(self, cycles: Int) -> Bool {
+  @scattered.votes.add_up_to(cycles) and @matching.votes.add_up_to(cycles)
+}
+
 // Flies a mission, and passes each event to observe as it happens.
 pub fn fly(seed: u64, settings: Settings, observe: fn(Event)) -> Outcome {
+  spec flown = Mission { seed, settings }
+  claim if flown.stays_on_course() { flown.predicts(result) }
+
   // Every cycle's vote is counted once.
-  claim result.scattered.votes.total() == settings.cycles
-  claim result.matching.votes.total() == settings.cycles
+  claim result.has_votes_for(settings.cycles)
 
   // With radiation off, all six replicas give the same output in every cycle, and none stops.
   claim if settings.bursts == 0 {
-    every poll(_, _, right) returned polled {
-      every ballot in polled.ballots { ballot == right }
+    every Probe.run_cycle(_, _, _) returned round {
+      every ballot in round.scattered.ballots + round.matching.ballots { ballot == round.right }
     }
   }
 
@@ -55,69 +77,319 @@ pub fn fly(seed: u64, settings: Settings, observe: fn(Event)) -> Outcome {
     result.scattered == flawless and result.matching == flawless
   }
 
-  // The matching replicas all share the fate of scattered replica A.
-  claim every fault in result.matching.faults { fault == result.scattered.faults[0] }
+  var probe = Probe.launch(seed, settings)
+  for cycle in 1..Int(settings.cycles) + 1 {
+    invariant probe.is_at(flown, cycle, []) and probe.storm == flown.course(0).storm_before(cycle)
+
+    spec path = flown.course(0)
+    later_cycles = u32(settings.cycles - cycle)
+    spec var bursts = List<Burst>()
+    proof {
+      unfold path.bursts(cycle)
+      unfold path.storm_before(cycle + 1)
+    }
+
+    while probe.strike(later_cycles, proof_only(flown), proof_only(cycle), proof_only(bursts))
+        is some(burst) {
+      invariant probe.is_at(flown, cycle, bursts)
+      invariant bursts + bursts_from(probe.storm, later_cycles, path.pools) == path.bursts(cycle)
+      invariant storm_after(probe.storm, later_cycles, path.pools) == path.storm_before(cycle + 1)
+      decreases probe.storm.bursts_left
+
+      spec bursts = bursts + [burst]
+      scattered_exposure = probe.scattered.exposure(burst)
+      observe(:strike(Strike { cycle, shape: probe.storm.shape, burst, scattered_exposure }))
+    }
+
+    observe(:round(probe.run_cycle(cycle, proof_only(flown))))
+  }
+
+  probe.outcome
+}
+
+// Everything that a mission has in flight.
+type Probe {
+  scattered: Trio,
+  matching: Trio,
+
+  // The right answers come from a computer that radiation never reaches.
+  reference: Computer,
+  instruments: random.Rng,
+  storm: Storm,
+  heap_bytes: Size,
+  outcome: Outcome,
+}
+
+spec fn reference_course(flown: Mission) -> Course {
+  layout = generator(flown.seed, :reference_layout)
+  Course { ..flown.course(0), pools: Pools.new(1), storm: Storm.new(none, 0, layout), layout }
+}
+
+// Whether it's where the mission's courses are, after some of a cycle's bursts.
+spec fn Probe.is_at(self, flown: Mission, cycle: Int, bursts: [Burst]) -> Bool {
+  cycle >= 1
+    and @heap_bytes == flown.course(0).pools.heap_bytes
+    and @storm.shape == flown.course(0).storm.shape
+    and @scattered.has_heaps_of(@heap_bytes)
+    and @instruments == flown.work().instruments(cycle)
+    and @reference.is_at(reference_course(flown), flight.start_of(cycle))
+    and (every index in 0..3 {
+      @scattered.replicas[index].follows(flown.course(index), cycle, bursts)
+    })
+    and (every replica in @matching.replicas { replica.follows(flown.course(0), cycle, bursts) })
+    and @matching.has_heaps_of(@heap_bytes)
+    and has_counted(@outcome, flown, cycle - 1)
+}
+
+spec fn has_counted(outcome: Outcome, flown: Mission, cycles: Int) -> Bool {
+  flawless = Score { votes: Votes { correct: Int.of(cycles) else 0 } }
+  outcome.has_votes_for(cycles)
+    and (not flown.stays_on_course() or flown.has_outcome(cycles, outcome))
+    and (flown.settings.bursts > 0
+      or (outcome.scattered == flawless and outcome.matching == flawless))
+}
+
+fn Probe.launch(seed: u64, settings: Settings) -> Probe {
+  spec flown = Mission { seed, settings }
+  claim never panics
+  claim result.is_at(flown, 1, []) and result.storm == flown.course(0).storm_before(1)
 
   a = generator(seed, :layout_a)
   b = generator(seed, :layout_b)
   c = generator(seed, :layout_c)
-
-  // The matching trio's layout is just as roomy and as random, but all three replicas share it.
-  var scattered = Trio.boot(settings.slack, [a, b, c])
-  var matching = Trio.boot(settings.slack, [a, a, a])
-
-  // The right answers come from a computer that radiation never reaches.
-  var reference = Computer.boot(1, generator(seed, :reference_layout))
-
-  var instruments = generator(seed, :sensors)
-  var storm = Storm.new(settings.shape, settings.bursts, generator(seed, :storm))
-  var outcome = Outcome { shape: storm.shape }
-  heap_bytes = flight.heap_bytes(settings.slack)
-  for cycle in 1..Int(settings.cycles) + 1 {
-    invariant reference.is_sound()
-    invariant every replica in matching.replicas { replica == scattered.replicas[0] }
-    invariant every fault in outcome.matching.faults { fault == outcome.scattered.faults[0] }
-    invariant outcome.scattered.votes.total() == cycle - 1
-      and outcome.matching.votes.total() == cycle - 1
-    invariant if settings.bursts == 0 {
-      flawless = Score { votes: Votes { correct: cycle - 1 } }
-      storm.bursts_left == 0
-        and outcome.scattered == flawless
-        and outcome.matching == flawless
-        and every replica in scattered.replicas { replica.is_healthy(reference.ideal) }
+  storm = Storm.new(settings.shape, settings.bursts, generator(seed, :storm))
+  proof {
+    unfold flown.course(0).storm_before(1)
+    unfold flown.work().instruments(1)
+    prove every index in 0..3 { flown.course(index).stopped_by(0) is none } by {
+      calm.new_replica_has_healed(flown.course(index))
     }
-
-    while storm.next_burst(u32(settings.cycles - cycle), heap_bytes) is some(burst) {
-      invariant every replica in matching.replicas { replica == scattered.replicas[0] }
-      invariant if settings.bursts == 0 {
-        storm.bursts_left == 0
-          and every replica in scattered.replicas { replica.is_healthy(reference.ideal) }
-      }
-
-      scattered.strike(burst)
-      matching.strike(burst)
-      scattered_exposure = scattered.exposure(burst)
-      observe(:strike(Strike { cycle, shape: storm.shape, burst, scattered_exposure }))
-    }
-
-    readings = sensors.read(edit instruments)
-    right = reference.run_cycle(readings) catch _ { panic("only radiation can cause a fault") }
-    round = Round {
-      cycle,
-      right,
-      scattered: poll(edit scattered, readings, right),
-      matching: poll(edit matching, readings, right),
-    }
-
-    outcome.scattered.count(round.scattered)
-    outcome.matching.count(round.matching)
-    observe(:round(round))
   }
 
-  outcome
+  Probe {
+    // The matching trio's layout is just as roomy and as random, but all three replicas share it.
+    scattered: Trio.boot(settings.slack, [a, b, c], proof_only(flown.course(0))),
+    matching: Trio.boot(settings.slack, [a, a, a], proof_only(flown.course(0))),
+    reference: Computer.boot(
+      1,
+      generator(seed, :reference_layout),
+      proof_only(reference_course(flown)),
+    ),
+    instruments: generator(seed, :sensors),
+    outcome: Outcome { shape: storm.shape },
+    storm,
+    heap_bytes: flight.heap_bytes(settings.slack),
+  }
+}
+
+// Strikes both trios with the next burst, if another comes before this cycle.
+inline fn Probe.strike(
+  edit self,
+  later_cycles: u32,
+  flown: ProofOnly<Mission>,
+  cycle: ProofOnly<Int>,
+  bursts: ProofOnly<List<Burst>>,
+) -> Burst? {
+  proved require @is_at(flown, cycle, bursts)
+  claim never panics
+  claim (result, @storm) == course.next_burst(old @storm, later_cycles, flown.course(0).pools)
+  claim if result is some(burst) {
+    burst.fits(burst.heap_bytes) and @is_at(flown, cycle, bursts + [burst])
+  } else {
+    @is_at(flown, cycle, bursts)
+  }
+
+  proof unfold course.next_burst(@storm, later_cycles, flown.course(0).pools)
+  burst = try @storm.next_burst(later_cycles, @heap_bytes)
+  prove every index in 0..3 {
+    @scattered.replicas[index].struck(burst).follows(flown.course(index), cycle, bursts + [burst])
+  } by {
+    burst_keeps_course(@scattered.replicas[index], flown.course(index), cycle, bursts, burst)
+  }
+
+  prove every replica in @matching.replicas {
+    replica.struck(burst).follows(flown.course(0), cycle, bursts + [burst])
+  } by {
+    burst_keeps_course(replica, flown.course(0), cycle, bursts, burst)
+  }
+
+  @scattered.strike(burst)
+  @matching.strike(burst)
+  burst
+}
+
+fn Probe.run_cycle(edit self, cycle: Int, flown: ProofOnly<Mission>) -> Round {
+  proved require @is_at(flown, cycle, flown.course(0).bursts(cycle))
+    and cycle <= flown.settings.cycles
+  claim never panics
+  claim terminates
+  claim @is_at(flown, cycle + 1, []) and @storm == old @storm
+  claim if flown.settings.bursts == 0 {
+    every ballot in result.scattered.ballots + result.matching.ballots { ballot == result.right }
+  }
+
+  proof {
+    unfold flown.work().readings(cycle)
+    unfold flown.work().instruments(cycle + 1)
+    calm.no_bursts_are_left(reference_course(flown), cycle)
+    calm.unstruck_replica_is_right(reference_course(flown), cycle)
+  }
+
+  readings = sensors.read(edit @instruments)
+  spec was = self
+  spec calm_course = reference_course(flown)
+  prove readings == calm_course.work.readings(cycle) and calm_course.trouble(cycle) is none
+  prove @reference.is_at(calm_course, flight.Stage {
+    ..flight.start_of(cycle),
+    bursts: calm_course.bursts(cycle),
+  })
+
+  right = @reference.run_cycle(readings) catch _ { panic("only radiation can cause a fault") }
+  round = Round {
+    cycle,
+    right,
+    scattered: poll(edit @scattered, readings, right),
+    matching: poll(edit @matching, readings, right),
+  }
+
+  prove every index in 0..3 {
+    is_kept(@scattered.replicas[index], flown, index, cycle, round.scattered.ballots[index])
+  } by {
+    course_is_kept(
+      was.scattered.replicas[index],
+      @scattered.replicas[index],
+      flown,
+      index,
+      cycle,
+      round.scattered.ballots[index],
+    )
+  }
+
+  prove every index in 0..3 {
+    is_kept(@matching.replicas[index], flown, 0, cycle, round.matching.ballots[index])
+  } by {
+    course_is_kept(
+      was.matching.replicas[index],
+      @matching.replicas[index],
+      flown,
+      0,
+      cycle,
+      round.matching.ballots[index],
+    )
+  }
+
+  count_round(edit @outcome, round, flown)
+  round
+}
+
+fn count_round(edit outcome: Outcome, round: Round, flown: ProofOnly<Mission>) {
+  proved require 1 <= round.cycle <= flown.settings.cycles
+    and has_counted(outcome, flown, round.cycle - 1)
+  proved require round.right == flown.work().output(round.cycle)
+  proved require round.scattered.verdict == vote.judge(round.scattered.ballots, round.right)
+  proved require round.matching.verdict == vote.judge(round.matching.ballots, round.right)
+  proved require every index in 0..3 {
+    is_predicted(
+      flown,
+      index,
+      round.cycle,
+      round.scattered.ballots[index],
+      round.scattered.faults[index],
+    )
+      and is_predicted(
+        flown,
+        0,
+        round.cycle,
+        round.matching.ballots[index],
+        round.matching.faults[index],
+      )
+  }
+
+  claim never panics
+  claim has_counted(outcome, flown, round.cycle)
+
+  prove if flown.stays_on_course() {
+    round.scattered.verdict == flown.verdict(false, round.cycle)
+      and round.matching.verdict == flown.verdict(true, round.cycle)
+  } by {
+    unfold flown.verdict(false, round.cycle)
+    unfold flown.verdict(true, round.cycle)
+  }
+
+  outcome.scattered.count(round.scattered)
+  outcome.matching.count(round.matching)
+}
+
+// Whether a replica's ballot and fault in a cycle are the ones that they have to be.
+spec fn is_predicted(
+  flown: Mission,
+  index: Int,
+  cycle: Int,
+  ballot: Output?,
+  fault: Fault?,
+) -> Bool {
+  path = flown.course(index)
+  (not flown.stays_on_course()
+      or (ballot == path.ballot(cycle) and fault == prediction.fault_of(path, cycle)))
+    and (flown.settings.bursts > 0 or (ballot == flown.work().output(cycle) and fault is none))
+}
+
+spec fn is_kept(
+  replica: trio.Replica,
+  flown: Mission,
+  index: Int,
+  cycle: Int,
+  ballot: Output?,
+) -> Bool {
+  replica.follows(flown.course(index), cycle + 1, [])
+    and is_predicted(flown, index, cycle, ballot, replica.fault)
+}
+
+proof fn course_is_kept(
+  was: trio.Replica,
+  now: trio.Replica,
+  flown: Mission,
+  index: Int,
+  cycle: Int,
+  ballot: Output?,
+) {
+  spec path = flown.course(index)
+
+  require 1 <= cycle <= flown.settings.cycles, 0 <= index < 3
+  require was.follows(path, cycle, flown.course(0).bursts(cycle))
+  require now.has_kept(was, path, cycle, flown.work().readings(cycle), ballot)
+
+  claim is_kept(now, flown, index, cycle, ballot)
+
+  course.same_storms_strike_alike(flown.course(0), path, cycle)
+  prediction.stopping_is_final(path, cycle, flown.settings.cycles)
+  if flown.settings.bursts == 0 { calm.unstruck_replica_is_right(path, cycle) }
 }
 
 fn poll(edit voters: Trio, readings: sensors.Readings, right: Output) -> Poll {
+  claim result.verdict == vote.judge(result.ballots, right)
+  claim every index in 0..3 {
+    (voters.replicas[index], result.ballots[index])
+        == (old voters.replicas[index]).stepped(readings)
+      and result.faults[index] == voters.replicas[index].fault
+      and voters.replicas[index].computer.heap.bytes.size
+        == old voters.replicas[index].computer.heap.bytes.size
+  }
+
+  claim every index in 0..3 {
+    every path: Course {
+      every cycle in 1..1 << 32 {
+        voters.replicas[index].has_kept(
+          old voters.replicas[index],
+          path,
+          cycle,
+          readings,
+          result.ballots[index],
+        )
+      }
+    }
+  }
+
   ballots = voters.run_cycle(readings)
   Poll { ballots, faults: voters.faults(), verdict: vote.judge(ballots, right) }
 }

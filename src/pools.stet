@@ -43,6 +43,10 @@ pub inline fn Pools.has(self, class: SizeClass, slot: Int) -> Bool {
   @by_class[class].first <= slot < Int(@by_class[class].first) + @by_class[class].slots
 }
 
+pub spec fn Pools.is_for(self, slack: Slack) -> Bool {
+  every class in 0..class_count { @by_class[class].slots == flight.slot_counts(slack)[class] }
+}
+
 pub spec fn Pools.has_slot(self, class: SizeClass, slot: Int) -> Bool {
   @by_class[class].first <= slot < @by_class[class].first + @by_class[class].slots
 }
@@ -62,9 +66,8 @@ pub proof fn slots_share_no_byte(pools: Pools, a: Slot, b: Slot, address: Int) {
 
 pub fn Pools.new(slack: Slack) -> Pools {
   claim result.heap_bytes == flight.heap_bytes(slack)
-  claim every class in 0..class_count {
-    result.by_class[class].slots == flight.slot_counts(slack)[class]
-  }
+  claim result.is_for(slack)
+  claim never panics
 
   counts = flight.slot_counts(slack)
   peaks = flight.slot_counts(1)

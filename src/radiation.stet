@@ -3,6 +3,7 @@
 import random
 import ./allocator { Block }
 import ./heap { Heap }
+import ./model/scars
 
 pub type Shape =
   | upset   // one flipped bit
@@ -58,29 +59,60 @@ pub inline fn Burst.damaged(self, hit: Size, byte: u8) -> u8 {
   }
 }
 
-pub spec fn Burst.lands_on(self, block: Block, hits: Int) -> Bool {
-  any hit in 0..min(hits, @hits) { block.offset <= @address(hit) < block.offset + block.size }
-}
-
-// Whether none of its bytes is in a live block.
-pub spec fn Burst.misses(self, memory: Heap) -> Bool {
+// Whether each word of a heap's live blocks has the scar that the burst gives its address.
+pub spec fn Burst.has_struck(self, before: Heap, after: Heap) -> Bool {
   every block: Block {
     every at: Int {
-      memory.word(block, at) is none or not @lands_on(block, @hits)
+      if before.word(block, at) is some(word) {
+        after.word(block, at) == scars.scar(self, block.offset + at).on(word)
+      }
     }
   }
 }
 
 pub fn Burst.strike(self, edit memory: Heap) {
-  claim memory.has_room_of(old memory)
-  claim if @misses(old memory) { memory.has_words_of(old memory) }
+  proved require @fits(memory.bytes.size) and memory.bytes.size >= 512
+  spec before = old memory
+  claim never panics
+  claim memory.has_books_of(before)
+  claim @has_struck(before, memory)
 
   for hit in 0..@hits {
-    invariant memory.has_room_of(old memory)
-    invariant if @misses(old memory) { memory.has_words_of(old memory) }
+    invariant memory.has_books_of(before)
+    invariant every at in 0..before.bytes.size {
+      memory.bytes[at]
+        == if scars.hit_on(self, at) < hit {
+          scars.scarred_byte(self, at, before.bytes[at])
+        } else {
+          before.bytes[at]
+        }
+    }
 
     at = @address(hit)
+    prove every other in 0..before.bytes.size {
+      (scars.hit_on(self, other) == hit) == (other == at)
+    } by {
+      cases @stride == 1
+    }
+
     memory.corrupt(at, @damaged(hit, memory.bytes[at]))
+  }
+
+  prove every block: Block {
+    every at: Int {
+      if before.word(block, at) is some(word) {
+        memory.word(block, at) == scars.scar(self, block.offset + at).on(word)
+      }
+    }
+  } by {
+    heap.same_books_have_same_words(memory, before, block, at)
+    scars.bytes_scar_their_word(
+      before.bytes,
+      memory.bytes,
+      block.offset + at,
+      self,
+      block.offset + at,
+    )
   }
 }
 

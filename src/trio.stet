@@ -1,8 +1,8 @@
 // Three replicas that fly side by side. Each owns its heap, and nothing passes between them.
 import random
-import ./flight { Computer, Output, Slack }
+import ./flight { Computer, Output, Slack, Stage, start_of }
 import ./heap { Fault }
-import ./ideal { Probe }
+import ./model/course { Course, unplanned }
 import ./radiation { Burst }
 import ./sensors { Readings }
 import ./vote { Ballots }
@@ -11,6 +11,14 @@ import ./vote { Ballots }
 pub type Replica { pub readonly computer: Computer, pub readonly fault: Fault? = none }
 
 fn Replica.run_cycle(edit self, readings: Readings) -> Output? {
+  claim never panics
+  claim terminates
+  claim every course: Course {
+    every cycle in 1..1 << 32 { @has_kept(old self, course, cycle, readings, result) }
+  } by {
+    unfold course.stopped_by(cycle)
+  }
+
   if @fault is not none { return none }
   output = @computer.run_cycle(readings) catch fault {
     @fault = fault
@@ -21,36 +29,89 @@ fn Replica.run_cycle(edit self, readings: Readings) -> Output? {
 }
 
 // What a replica would be after a burst or a cycle, and how it would vote, if it flew alone.
-pub spec fn Replica.struck(self, burst: Burst) -> Replica {
-  var alone = self
+pub fn Replica.struck(self, burst: Burst) -> Replica {
+  proved require burst.fits(@computer.heap.bytes.size), @computer.heap.bytes.size >= 512
+  claim never panics
+  claim terminates
+
+  var alone = copy self
   if alone.fault is none { alone.computer.suffer(burst) }
   alone
 }
 
-pub spec fn Replica.stepped(self, readings: Readings) -> (Replica, Output?) {
-  var alone = self
+pub fn Replica.stepped(self, readings: Readings) -> (Replica, Output?) {
+  claim never panics
+  claim terminates
+
+  var alone = copy self
   ballot = alone.run_cycle(readings)
   (alone, ballot)
 }
 
-// Whether it's running, and its heap holds just what the probe does.
-pub spec fn Replica.is_healthy(self, probe: Probe) -> Bool {
-  @fault is none and @computer.is_sound() and @computer.ideal == probe
+// Whether it's where its course is after some of a cycle's bursts, unless that has gone astray.
+pub spec fn Replica.follows(self, course: Course, cycle: Int, bursts: [Burst]) -> Bool {
+  match course.stopped_by(cycle - 1) {
+    none => @fault is none and @computer.is_at(course, Stage { ..start_of(cycle), bursts })
+    some(:fault(fault)) => @fault == fault
+    some(:astray) => true
+  }
+}
+
+pub proof fn burst_keeps_course(
+  replica: Replica,
+  course: Course,
+  cycle: Int,
+  bursts: [Burst],
+  burst: Burst,
+) {
+  require replica.follows(course, cycle, bursts)
+  require burst.fits(replica.computer.heap.bytes.size), replica.computer.heap.bytes.size >= 512
+  claim replica.struck(burst).follows(course, cycle, bursts + [burst])
+}
+
+// Whether it's still following a course after a cycle, and cast its ballot, if it was before.
+pub spec fn Replica.has_kept(
+  self,
+  was: Replica,
+  course: Course,
+  cycle: Int,
+  readings: Readings,
+  ballot: Output?,
+) -> Bool {
+  if was.follows(course, cycle, course.bursts(cycle)) and readings == course.work.readings(cycle) {
+    @follows(course, cycle + 1, [])
+      and (course.stopped_by(cycle) == :astray or ballot == course.ballot(cycle))
+  } else {
+    true
+  }
 }
 
 pub type Trio { pub readonly replicas: [Replica; 3] }
 
-pub fn Trio.boot(slack: Slack, layouts: [random.Rng; 3]) -> Trio {
+pub fn Trio.boot(
+  slack: Slack,
+  layouts: [random.Rng; 3],
+  plan: ProofOnly<Course> = unplanned(),
+) -> Trio {
   claim every index in 0..3 {
-    result.replicas[index] == Replica { computer: Computer.boot(slack, layouts[index]) }
-      and result.replicas[index].is_healthy(Probe {})
+    result.replicas[index] == Replica { computer: Computer.boot(slack, layouts[index], plan) }
   }
 
-  Trio { replicas: three(index => Replica { computer: Computer.boot(slack, layouts[index]) }) }
+  Trio {
+    replicas: three(index => Replica { computer: Computer.boot(slack, layouts[index], plan) }),
+  }
+}
+
+pub spec fn Trio.has_heaps_of(self, bytes: Int) -> Bool {
+  bytes >= 512 and every replica in @replicas { replica.computer.heap.bytes.size == bytes }
 }
 
 // A stopped replica's heap is never read again.
 pub fn Trio.strike(edit self, burst: Burst) {
+  proved require @has_heaps_of(burst.heap_bytes) and burst.fits(burst.heap_bytes)
+  claim never panics
+  claim @has_heaps_of(burst.heap_bytes)
+
   // Each replica gets the same burst, and fares as it would alone.
   claim every index in 0..3 { @replicas[index] == (old @replicas[index]).struck(burst) }
 
@@ -61,6 +122,9 @@ pub fn Trio.strike(edit self, burst: Burst) {
 
 // For each replica that's still running, how many of the burst's bytes are in its live blocks.
 pub fn Trio.exposure(self, burst: Burst) -> [Int?; 3] {
+  proved require burst.fits(burst.heap_bytes)
+  claim never panics
+
   three(index => {
     replica = @replicas[index]
     if replica.fault is not none { return none }
@@ -94,11 +158,15 @@ pub fn Trio.run_cycle(edit self, readings: Readings) -> Ballots {
     (@replicas[index], result[index]) == (old @replicas[index]).stepped(readings)
   }
 
-  // So a healthy one gives the ideal output, whatever its layout and however the others fare.
   claim every index in 0..3 {
-    if old @replicas[index].is_healthy(@replicas[index].computer.ideal) {
-      probe = old @replicas[index].computer.ideal
-      result[index] == probe.output() and @replicas[index].is_healthy(probe.after(readings))
+    @replicas[index].computer.heap.bytes.size == old @replicas[index].computer.heap.bytes.size
+  }
+
+  claim every index in 0..3 {
+    every course: Course {
+      every cycle in 1..1 << 32 {
+        @replicas[index].has_kept(old @replicas[index], course, cycle, readings, result[index])
+      }
     }
   }
 

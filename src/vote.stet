@@ -41,6 +41,10 @@ spec fn votes_for(ballots: Ballots, answer: Output) -> Int {
 
 pub data Votes { correct: Int = 0, deadlocked: Int = 0, wrong: Int = 0 }
 
+pub spec fn Votes.add_up_to(self, total: Int) -> Bool {
+  @correct >= 0 and @deadlocked >= 0 and @wrong >= 0 and @correct + @deadlocked + @wrong == total
+}
+
 pub fn Votes.total(self) -> Int { @correct + @failed() }
 
 pub fn Votes.failed(self) -> Int { @deadlocked + @wrong }

@@ -18,15 +18,17 @@ import ./workload { Measure, Workload, born, first_id, kind_of }
 pub spec data Course { work: Workload, pools: Pools, storm: Storm, cycles: u32, layout: Rng }
 
 // This stands in where there's nothing to prove, as in a test.
-pub spec fn unknown() -> Course {
-  rng = random.new(0)
-  Course {
-    work: Workload { sensors: rng },
-    pools: Pools.new(1),
-    storm: Storm.new(none, 0, rng),
-    cycles: 1,
-    layout: rng,
-  }
+pub fn unplanned() -> ProofOnly<Course> {
+  spec rng = random.new(0)
+  proof_only(
+    Course {
+      work: Workload { sensors: rng },
+      pools: Pools.new(1),
+      storm: Storm.new(none, 0, rng),
+      cycles: 1,
+      layout: rng,
+    }
+  )
 }
 
 // A storm's next burst in a cycle that has some others after it, and the storm that's left.
@@ -68,6 +70,20 @@ pub spec fn Course.bursts(self, cycle: Int) -> [Burst] {
   opaque
 
   bursts_from(@storm_before(cycle), u32.wrap(@cycles - cycle), @pools)
+}
+
+// The bursts don't depend on the layout.
+pub proof fn same_storms_strike_alike(course: Course, other: Course, cycle: Int) {
+  require other == Course { ..course, layout: other.layout }
+  decreases cycle
+  claim course.storm_before(cycle) == other.storm_before(cycle)
+    and course.bursts(cycle) == other.bursts(cycle)
+
+  if cycle > 1 { same_storms_strike_alike(course, other, cycle - 1) }
+  unfold course.storm_before(cycle)
+  unfold other.storm_before(cycle)
+  unfold course.bursts(cycle)
+  unfold other.bursts(cycle)
 }
 
 // What the bursts before a cycle do to a word of an item's block.

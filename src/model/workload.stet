@@ -296,7 +296,7 @@ proof fn turn_takes_its_ticks(turn: sensors.Turn) {
   ticks_are_fewest(u32.wrap(turn.rate * turn.ticks), u32.wrap(turn.rate), turn.ticks)
 }
 
-proof fn ticks_are_fewest(angle: u32, rate: u32, count: Int) {
+pub proof fn ticks_are_fewest(angle: u32, rate: u32, count: Int) {
   require count >= 0, u32.wrap(rate * count) == angle
   claim ticks(angle, rate) <= count
 }

@@ -1,0 +1,89 @@
+// The outcome that a mission's three courses give it, for proofs.
+import /src/flight { Output }
+import /src/heap { Fault }
+import /src/mission { Outcome, Settings, generator }
+import /src/pools { Pools }
+import /src/radiation { Storm }
+import /src/vote { Ballots, Verdict, Votes }
+import ./course { Course }
+import ./workload { Workload }
+
+pub spec data Mission { seed: u64, settings: Settings }
+
+pub spec fn Mission.work(self) -> Workload { Workload { sensors: generator(@seed, :sensors) } }
+
+// The replicas have the same readings, heap size and bursts, and differ only in their layouts.
+pub spec fn Mission.course(self, index: Int) -> Course {
+  Course {
+    work: @work(),
+    pools: Pools.new(@settings.slack),
+    storm: Storm.new(@settings.shape, @settings.bursts, generator(@seed, :storm)),
+    cycles: @settings.cycles,
+    layout: generator(
+      @seed,
+      if index == 0 { :layout_a } else if index == 1 { :layout_b } else { :layout_c },
+    ),
+  }
+}
+
+// The matching replicas all have the first course.
+pub spec fn Mission.verdict(self, is_matching: Bool, cycle: Int) -> Verdict {
+  opaque
+
+  (b, c) = if is_matching { (0, 0) } else { (1, 2) }
+  ballots: Ballots = [@course(0).ballot(cycle), @course(b).ballot(cycle), @course(c).ballot(cycle)]
+  vote.judge(ballots, @work().output(cycle))
+}
+
+pub spec fn Mission.count(self, is_matching: Bool, verdict: Verdict, cycles: Int) -> Int {
+  claim 0 <= result <= max(cycles, 0)
+
+  if cycles <= 0 { return 0 }
+  @count(is_matching, verdict, cycles - 1) + Int(@verdict(is_matching, cycles) == verdict)
+}
+
+// Whether these are a trio's votes after some cycles.
+pub spec fn Mission.has_votes(self, is_matching: Bool, cycles: Int, votes: Votes) -> Bool {
+  votes.correct == @count(is_matching, :correct, cycles)
+    and votes.deadlocked == @count(is_matching, :deadlocked, cycles)
+    and votes.wrong == @count(is_matching, :wrong, cycles)
+}
+
+pub spec fn Mission.stays_on_course(self) -> Bool {
+  every index in 0..3 { @course(index).stopped_by(@settings.cycles) != :astray }
+}
+
+pub spec fn fault_of(course: Course, cycle: Int) -> Fault? {
+  if course.stopped_by(cycle) is some(:fault(fault)) { fault } else { none }
+}
+
+// Whether this is the outcome after some cycles.
+pub spec fn Mission.has_outcome(self, cycles: Int, outcome: Outcome) -> Bool {
+  outcome.shape == @course(0).storm.shape
+    and @has_votes(false, cycles, outcome.scattered.votes)
+    and @has_votes(true, cycles, outcome.matching.votes)
+    and every index in 0..3 {
+      outcome.scattered.faults[index] == fault_of(@course(index), cycles)
+        and outcome.matching.faults[index] == fault_of(@course(0), cycles)
+    }
+}
+
+pub spec fn Mission.predicts(self, outcome: Outcome) -> Bool {
+  @stays_on_course() and @has_outcome(@settings.cycles, outcome)
+}
+
+pub proof fn only_one_outcome(flown: Mission, a: Outcome, b: Outcome) {
+  require flown.predicts(a), flown.predicts(b)
+  claim a == b
+}
+
+// A replica that has stopped stays stopped, and casts no more votes.
+pub proof fn stopping_is_final(course: Course, cycle: Int, later: Int) {
+  require cycle <= later
+  decreases later - cycle
+  claim course.stopped_by(cycle) is none or course.stopped_by(later) == course.stopped_by(cycle)
+
+  unfold course.stopped_by(cycle)
+  unfold course.stopped_by(later)
+  if cycle < later { stopping_is_final(course, cycle, later - 1) }
+}
