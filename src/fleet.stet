@@ -1,65 +1,80 @@
 // Flies sorties eight at a time, one in each lane of a vector. A tick takes each lane through one
 // cycle. The vectors make every draw, and a sortie only hears of the few that it may care about.
 // When a sortie is settled, the next mission takes its lane.
+part proofs/fleet
+
 import ./allocator { class_count }
-import ./lanes { Lane, Lanes, each_lane, lane_count }
-import ./layouts { Alerts, Layouts, Section }
+import ./lanes { Generators, Lane, Lanes, has, lane_count, take_lowest }
+import ./layouts { Alerts, Layouts, Section, is_drawn_until }
 import ./manifest { Manifest }
 import ./mission { Outcome, Settings }
+import ./model/prediction { Mission }
+import ./model/workload { first_id, first_row, rows }
 import ./pools { Pools }
-import ./sortie { Sortie }
+import ./sortie { Sortie, all_rows, flags_are_kept, replica_rows, sortie_is_sound }
 import ./stocks { Stocks }
-import ./survey { Survey }
+import ./survey { Logbook, Survey }
+import ./tracker { NoShortcut }
 import ./trio { three }
-import ./watchlist { ReplicaIndex, Watchlist }
+import ./watchlist { ReplicaIndex, Watcher, Watchlist }
+import ./retrace
 
 // Passes each mission's seed and outcome to report, in the order that they're settled.
 pub fn fly(first_seed: u64, missions: Size, settings: Settings, report: fn(u64, Outcome)) {
-  var fleet = Fleet.new(settings), launched = 0
-  loop {
-    while launched < missions and fleet.free_lane() is some(lane) {
-      seed = first_seed + u64(launched)
-      launched += 1
-      fleet.launch(lane, seed) catch _ { report(seed, fly_in_full(seed, settings)) }
-    }
+  require missions == 0 or first_seed <= u64.max_value() - u64(missions - 1)
+  claim never panics except [Generators.get]
+  claim terminates
 
-    if fleet.busy == 0 { return }
-    each_lane(fleet.waking(), lane => {
-      if fleet.start_cycle(lane) is some(outcome) { report(fleet.dismiss(lane), outcome) }
-    })
+  var fleet = Fleet.new(first_seed, missions, settings)
+  while not fleet.is_done() {
+    invariant fleet.is_sound()
+    decreases (fleet.work_left().0, fleet.work_left().1, fleet.work_left().2, fleet.work_left().3)
 
-    // A lane that has just been freed is better off with a new mission than idle for this tick.
-    if fleet.busy == 0 or (launched < missions and fleet.free_lane() is not none) { continue }
-    each_lane(fleet.allocate(), lane => {
-      seed = fleet.dismiss(lane)
-      report(seed, fly_in_full(seed, settings))
-    })
+    if fleet.step() is some(landing) { report(landing.seed, landing.outcome) }
   }
 }
 
-fn fly_in_full(seed: u64, settings: Settings) -> Outcome {
-  mission.fly(seed, settings, _ => {})
-}
+data Landing { seed: u64, outcome: Outcome }
 
 type Berth {
   sortie: Sortie? = none,
 
   // The tick that was the sortie's cycle 0.
-  origin: Int = 0,
+  origin: Size = 0,
+}
+
+// Which missions are yet to land.
+data Roster {
+  first_seed: u64,
+  missions: Size,
+  launched: Size = 0,
+
+  // The lanes that have a mission, and their seeds.
+  taken: Lanes = 0,
+  seeds: [u64; lane_count] = [0; lane_count],
+
+  // Every sortie will have ended by this tick.
+  deadline: Int = 0,
 }
 
 type Fleet {
   settings: Settings,
   pools: Pools,
+  roster: Roster,
   survey: Survey,
   stocks: Stocks,
   layouts: [Layouts; 3],
   watchlist: Watchlist,
   berths: List<Berth>,
-  tick: Int = 1,
+  tick: Size = 1,
 
-  // The lanes that have a sortie, and those in which each replica is still running.
+  // The lanes that have a sortie. Any other that's taken has a mission with no shortcut.
   busy: Lanes = 0,
+
+  // The busy lanes that have an event in this tick, and are yet to start their cycle.
+  awake: Lanes = 0,
+
+  // Among the busy lanes, those in which each replica is still running.
   running: [Lanes; 3] = [0; 3],
 
   // For each lane, the tick of its next event, and the tick of the last burst in each section's
@@ -68,11 +83,20 @@ type Fleet {
   last_bursts: [[Int; lane_count]; 3] = [[0; lane_count]; 3],
 }
 
-fn Fleet.new(settings: Settings) -> Fleet {
+fn Fleet.new(first_seed: u64, missions: Size, settings: Settings) -> Fleet {
+  proved require first_seed + missions <= 1 << 64
+  claim never panics
+  claim terminates
+  claim result.is_sound() and result.settings == settings
+  claim every seed: u64 {
+    result.roster.awaits(seed) == (first_seed <= seed < first_seed + missions)
+  }
+
   pools = Pools.new(settings.slack)
   Fleet {
     settings,
     pools,
+    roster: Roster { first_seed, missions },
     survey: Survey.new(),
     stocks: Stocks.new(),
     layouts: three(_ => Layouts.new()),
@@ -81,146 +105,475 @@ fn Fleet.new(settings: Settings) -> Fleet {
   }
 }
 
-fn Fleet.free_lane(self) -> Lane? { Lane.of((~@busy).trailing_zeros()) }
-
-fn Fleet.waking(self) -> Lanes { lanes.lanes_where(lane => @wakes[lane] == @tick) & @busy }
-
-fn Fleet.launch(edit self, lane: Lane, seed: u64) {
-  edit berth = @berths[lane]
-  launched = Sortie.launch(seed, @settings, @pools, lane, edit @watchlist)
-  berth.origin = @tick - 1
-  @survey.start(lane, mission.generator(seed, :sensors))
-  @stocks.start(lane, @pools)
-  for index in 0..3 {
-    @layouts[index].start(lane, launched.replicas[index].layout)
-    @running[index] |= lanes.only(lane)
+fn Fleet.is_done(self) -> Bool {
+  claim if result {
+    every seed: u64 { not @roster.awaits(seed) }
   }
 
-  last_cycles = launched.forecast.last_cycles
-  @last_bursts[Int(Section.sightings)][lane] = berth.origin + last_cycles[0]
-  @last_bursts[Int(Section.turns)][lane] = berth.origin + last_cycles[1]
-  @last_bursts[Int(Section.packets)][lane] = berth.origin + max(last_cycles[2], last_cycles[3])
-  berth.sortie = launched
-  @busy |= lanes.only(lane)
-  @follow(lane, @tick - 1)
+  @roster.launched >= @roster.missions and @roster.taken == 0
 }
+
+// Does the next thing that's to be done, which may land a mission.
+inline fn Fleet.step(edit self) -> Landing? {
+  proved require @is_sound() and not @is_done()
+  claim never panics except [Generators.get]
+  claim terminates
+  claim @is_sound() and @settings == old @settings and @has_less_work(old self)
+
+  // A mission has just the outcome that it has when it's flown alone and in full, whichever lane it
+  // takes, and whatever is in the others.
+  claim if result is some(landing) {
+    landing.outcome == mission.outcome_of(landing.seed, @settings)
+  }
+
+  // Each mission lands once, and no others do.
+  claim if result is some(landing) { (old @roster).awaits(landing.seed) }
+  claim every seed: u64 {
+    @roster.awaits(seed) == ((old @roster).awaits(seed) and result?.seed != seed)
+  }
+
+  if (@roster.taken & ~@busy) != 0 {
+    lane = lanes.first_of(@roster.taken, @busy)
+    seed = @dismiss(lane)
+    return Landing { seed, outcome: mission.outcome_of(seed, @settings) }
+  }
+
+  // A lane that has just been freed is better off with a new mission than idle for this tick.
+  if @roster.launched < @roster.missions and (all_lanes & ~@busy) != 0 {
+    @launch(lanes.first_of(all_lanes, @busy))
+    return none
+  }
+
+  if @awake == 0 {
+    @allocate()
+    return none
+  }
+
+  lane = lanes.first_of(@awake, 0)
+  outcome = try @start_cycle(lane)
+  seed = @dismiss(lane)
+  spec in_full = mission.outcome_of(seed, @settings)
+  proof prediction.only_one_outcome(Mission { seed, settings: @settings }, outcome, in_full)
+  Landing { seed, outcome }
+}
+
+const all_lanes: Lanes = (1 << lane_count) - 1
 
 // Frees a lane, and returns the seed of the mission that had it.
-fn Fleet.dismiss(edit self, lane: Lane) -> u64 {
-  @busy &= ~lanes.only(lane)
-  for edit running in @running { running &= @busy }
-  @berths[lane].sortie.take()?.seed else panic("the lane was busy")
+inline fn Fleet.dismiss(edit self, lane: Lane) -> u64 {
+  proved require @is_sound() and has(@roster.taken, lane) and not has(@busy, lane)
+  claim never panics
+  claim @is_sound() and identical(self, Fleet {
+    ..old self,
+    roster: Roster { ..old @roster, taken: @roster.taken },
+  })
+
+  claim @roster.taken < old @roster.taken
+    and result == @roster.seeds[lane]
+    and (old @roster).awaits(result)
+  claim every seed: u64 {
+    @roster.awaits(seed) == ((old @roster).awaits(seed) and seed != result)
+  }
+
+  proof sorties_end_in_time(self)
+  lanes.remove(edit @roster.taken, lane)
+  proof other_lanes_wait(old self, self, lane)
+  @roster.seeds[lane]
 }
 
-// Brings the vectors up to date with a sortie, which has been told of everything up to this tick.
-fn Fleet.follow(edit self, lane: Lane, tick: Int) {
+fn Roster.admit(edit self, lane: Lane, deadline: Int) -> u64 {
+  proved require @is_tidy() and @launched < @missions and not has(@taken, lane)
+  claim never panics
+  claim @is_tidy()
+    and @launched == old @launched + 1
+    and @missions == old @missions
+    and @deadline == deadline
+  claim @seeds[lane] == result and every other in 0..lane_count {
+    has(@taken, other) == (other == lane or has(old @taken, other))
+      and (other == lane or @seeds[other] == old @seeds[other])
+  }
+
+  claim every seed: u64 { @awaits(seed) == (old self).awaits(seed) }
+
+  @seeds[lane] = @first_seed + u64(@launched)
+  @launched += 1
+  @deadline = deadline
+  lanes.add(edit @taken, lane)
+  @seeds[lane]
+}
+
+// No computer will get this far, but past it a mission would be flown in full.
+const last_tick = 1 << 55
+
+fn Fleet.launch(edit self, lane: Lane) {
+  proved require @is_sound()
+    and @roster.launched < @roster.missions
+    and not has(@roster.taken, lane)
+  claim never panics
+  claim terminates
+  claim @is_sound() and @settings == old @settings
+  claim @roster.launched == old @roster.launched + 1 and @roster.missions == old @roster.missions
+  claim every seed: u64 { @roster.awaits(seed) == (old @roster).awaits(seed) }
+
+  spec was = self
+  proof sorties_end_in_time(self)
+  seed = @roster.admit(lane, min(@tick, last_tick) + @settings.cycles)
+  if @tick > last_tick {
+    proof other_lanes_wait(was, self, lane)
+    return
+  }
+
+  launched = Sortie.launch(seed, @settings, @pools, lane, edit @watchlist) catch _ {
+    proof other_lanes_wait(was, self, lane)
+    return
+  }
+
+  spec flown = Mission { seed, settings: @settings }
+  origin = @tick - 1
+  @survey.start(lane, mission.generator(seed, :sensors))
+  @stocks.start(lane, @pools)
+  @layouts[0].start(lane, launched.replicas[0].origin.layout)
+  @layouts[1].start(lane, launched.replicas[1].origin.layout)
+  @layouts[2].start(lane, launched.replicas[2].origin.layout)
+  last_cycles = launched.forecast.last_cycles
+  @last_bursts[Int(Section.sightings)][lane] = origin + last_cycles[0]
+  @last_bursts[Int(Section.turns)][lane] = origin + last_cycles[1]
+  @last_bursts[Int(Section.packets)][lane] = origin + max(last_cycles[2], last_cycles[3])
+  @berths[lane] = Berth { sortie: launched, origin }
+  @follow(lane, 0, proof_only(all_rows))
+  lanes.add(edit @busy, lane)
+  if @wakes[lane] == @tick { lanes.add(edit @awake, lane) }
+  proof {
+    survey.first_cycle_is_next(@survey, lane, origin, flown.work())
+    stocks.first_cycle_is_next(@stocks, lane, flown.work(), @pools)
+    lane_is_launched(self, lane)
+    other_lanes_wait(was, self, lane)
+  }
+}
+
+// Brings the vectors up to date with a sortie, which has been told of everything up to a cycle.
+fn Fleet.follow(edit self, lane: Lane, cycle: u32, progress: ProofOnly<Int>) {
+  proved require @has_berth(lane)
+    and @berth(lane).sortie is some(flown)
+    and flown.is_at(cycle, progress)
+  claim never panics
+  claim terminates
+  claim identical(self, Fleet { ..old self, wakes: @wakes, running: @running, layouts: @layouts })
+  claim @has_only_followed(old self, lane) and @is_following(lane) and @can_sleep(lane, cycle)
+
   berth = @berths[lane]
   flown = berth.sortie else panic("the lane is busy")
-  @wakes[lane] = berth.origin + flown.next_event(tick - berth.origin)
+  proof sortie_is_sound(flown, cycle, progress)
+  @wakes[lane] = berth.origin + flown.next_event(cycle)
   for index, replica in flown.replicas {
-    @layouts[index].follow(lane, replica.tracker.surplus, replica.tracker.tops, @pools)
-    if replica.fault is not none { @running[index] &= ~lanes.only(lane) }
+    invariant identical(self, Fleet {
+      ..old self,
+      wakes: @wakes,
+      running: @running,
+      layouts: @layouts,
+    })
+
+    invariant @has_only_followed(old self, lane) and @can_sleep(lane, cycle)
+    invariant every done in 0..index { @follows_replica(lane, flown, done) }
+
+    if replica.fault is none {
+      @layouts[index].follow(lane, replica.tracker.surplus, replica.tracker.tops, @pools)
+      lanes.add(edit @running[index], lane)
+    } else {
+      lanes.remove(edit @running[index], lane)
+    }
   }
 }
 
 // Returns the outcome, if that's now settled.
 fn Fleet.start_cycle(edit self, lane: Lane) -> Outcome? {
-  edit berth = @berths[lane]
-  edit flown = berth.sortie else panic("the lane is busy")
-  origin = berth.origin
-  outcome = flown.start_cycle(
-    @tick - origin,
-    @stocks.next_stock(lane),
-    cycle => @survey.manifest(origin + cycle, lane),
-    cycle => @survey.instruments_at(origin + cycle, lane),
-    edit @watchlist,
-  ) catch _ {
-    fly_in_full(flown.seed, @settings)
+  proved require @is_sound() and has(@awake, lane)
+  claim never panics except [Generators.get]
+  claim terminates
+  claim @is_sound() and @has_same_missions(old self) and @tick == old @tick and @awake < old @awake
+  claim if result is some(outcome) { not has(@busy, lane) and @mission(lane).predicts(outcome) }
+
+  spec was = self
+  proof {
+    sorties_end_in_time(self)
+    unfold @waits(lane)
+    stocks.stock_is_the_courses(@stocks, lane, @mission(lane).course(0), @cycle(lane))
   }
 
-  if outcome is none { @follow(lane, @tick) }
+  prove every index in 0..3 {
+    not has(@running[index], lane)
+      or retrace.is_smooth(@mission(lane).course(index), first_id(@cycle(lane)))
+  } by {
+    unfold is_drawn_until(@mission(lane).course(index), @layouts[index].rng(lane), @cycle(lane))
+  }
+
+  lanes.remove(edit @awake, lane)
+  origin = @berths[lane].origin
+  cycle = u32(@tick - origin)
+  edit flown = @berths[lane].sortie else panic("the lane is busy")
+  logbook = Logbook { survey: @survey, lane, origin }
+  outcome = flown.start_cycle(cycle, @stocks.next_stock(lane), logbook, edit @watchlist) catch _ {
+    lanes.remove(edit @busy, lane)
+    proof other_lanes_wait(was, self, lane)
+    return none
+  }
+
+  if outcome is none {
+    @follow(lane, cycle, proof_only(0))
+    proof unfold @waits(lane)
+  } else {
+    lanes.remove(edit @busy, lane)
+  }
+
+  proof other_lanes_wait(was, self, lane)
   outcome
 }
 
-// Makes this tick's allocations, and moves on to the next. Returns the lanes that have no shortcut.
-fn Fleet.allocate(edit self) -> Lanes {
+// Makes this tick's allocations, and moves on to the next.
+fn Fleet.allocate(edit self) {
+  proved require @is_sound() and @awake == 0 and @busy != 0
+  claim never panics except [Generators.get]
+  claim terminates
+  claim @is_sound()
+    and @has_same_missions(old self)
+    and @tick == old @tick + 1
+    and @tick <= @roster.deadline
+
+  spec was = self
+  spec some_lane = lanes.first_of(@busy, 0)
+  proof unfold @waits(some_lane)
   @survey.read(@tick, @busy)
   manifests = copy @survey.manifests(@tick)
   @stocks.run_cycle(manifests)
-
-  var watched: [Lanes; 3] = [0; 3], failed: Lanes = 0
-  for section in 0..3 {
-    watched[section] = lanes.lanes_where(lane => @last_bursts[section][lane] > @tick)
+  prove every lane in 0..lane_count { not has(@busy, lane) or @records(lane, 0, 0) } by {
+    lane_has_read(was, self, lane)
   }
 
+  var watched: [Lanes; 3] = [0; 3]
+  watched[0] = lanes.lanes_where(lane => @last_bursts[0][lane] > @tick)
+  watched[1] = lanes.lanes_where(lane => @last_bursts[1][lane] > @tick)
+  watched[2] = lanes.lanes_where(lane => @last_bursts[2][lane] > @tick)
+  spec read = self
   for index in 0..3 {
-    alerts = @layouts[index].draw(manifests, @stocks, @pools)
-    each_lane(alerts.doubts & @running[index], lane => {
-      @layouts[index].settle(lane, Manifest { bits: manifests[lane] }, @stocks, @pools) catch _ {
-        failed |= lanes.only(lane)
-      }
-    })
+    invariant @is_in_order() and @is_in_tick(read)
+    invariant every lane in 0..lane_count {
+      not has(@busy, lane) or @records(lane, replica_rows * index, index)
+    }
 
-    failed |= @tell(index, :sightings, watched[0], alerts, failed)
-    failed |= @tell(index, :turns, watched[1], alerts, failed)
-    failed |= @tell(index, :packets, watched[2], alerts, failed)
+    alerts = @draw(index, manifests)
+    @tell(index, :sightings, watched[0], alerts)
+    @tell(index, :turns, watched[1], alerts)
+    @tell(index, :packets, watched[2], alerts)
+    prove every lane in 0..lane_count {
+      not has(@busy, lane) or @records(lane, replica_rows * (index + 1), index + 1)
+    } by {
+      unfold @has_news(lane, index, replica_rows, alerts)
+    }
   }
 
+  spec recorded = self
   @tick += 1
-  failed
+  @awake = lanes.lanes_where(lane => @wakes[lane] == @tick) & @busy
+  prove every lane in 0..lane_count { not has(@busy, lane) or @waits(lane) } by {
+    lane_moves_on(recorded, self, lane)
+  }
 }
 
-// Tells each sortie that may care of a replica's allocations in one section. Returns the lanes that
-// have no shortcut.
+// Makes one replica's draws in every lane.
+inline fn Fleet.draw(edit self, index: ReplicaIndex, manifests: lanes.Row) -> Alerts {
+  proved require @is_in_order() and @awake == 0 and manifests == @survey.manifests(@tick)
+  proved require every lane in 0..lane_count {
+    not has(@busy, lane) or @records(lane, replica_rows * index, index)
+  }
+
+  claim never panics except [Generators.get]
+  claim terminates
+  claim @is_in_order() and @is_in_tick(old self)
+  claim every lane in 0..lane_count { not has(@busy, lane) or @has_news(lane, index, 0, result) }
+
+  spec was = self
+  prove every lane in 0..lane_count {
+    not has(@busy, lane) or not has(@running[index], lane) or @has_vacant(lane, index)
+  } by {
+    lane_has_vacant(self, lane, index)
+  }
+
+  alerts = @layouts[index].draw(manifests, @stocks, @pools)
+  spec drawn = @layouts[index]
+  var doubts = alerts.doubts & @running[index] & @busy
+  while doubts != 0 {
+    invariant doubts <= all_lanes
+      and @is_in_order()
+      and @is_in_tick(was)
+      and @has_only_drawn(was, index)
+    invariant @layouts[index].has_only_moved(drawn)
+    invariant every lane in 0..lane_count {
+      not has(@busy, lane)
+        or not has(@running[index], lane)
+        or has(doubts, lane)
+        or @layouts[index].has_drawn_all(lane, Manifest { bits: manifests[lane] }, @stocks, @pools)
+    }
+
+    decreases doubts
+
+    lane = take_lowest(edit doubts)
+    @layouts[index].settle(lane, Manifest { bits: manifests[lane] }, @stocks, @pools) catch _ {
+      lanes.remove(edit @busy, lane)
+    }
+  }
+
+  prove every lane in 0..lane_count {
+    not has(@busy, lane) or @has_news(lane, index, 0, alerts)
+  } by {
+    lane_has_drawn(was, self, lane, index, alerts)
+  }
+
+  alerts
+}
+
+// Tells each sortie that may care of a replica's allocations in one section.
 inline fn Fleet.tell(
   edit self,
   index: ReplicaIndex,
   section: Section,
   watched: Lanes,
   alerts: Alerts,
-  skipped: Lanes,
-) -> Lanes {
-  running = @running[index] & ~skipped
-  var failed: Lanes = 0
-  noticed = @flagged(index, section, watched & running) | alerts.reached_top[Int(section)]
-  each_lane(noticed & running, lane => {
-    edit berth = @berths[lane]
-    edit flown = berth.sortie else panic("the lane is busy")
-    var vacant = [0; class_count]
-    for class in 0..class_count { vacant[class] = Int(@stocks.before[class][lane]) }
-    flown.allocate(
-      index,
-      section.kind,
-      @tick - berth.origin,
-      @survey.manifest(@tick, lane),
-      vacant,
-      section.rows,
-      row => @layouts[index].position(section, row, lane),
-      edit @watchlist,
-    ) catch _ {
-      failed |= lanes.only(lane)
+) {
+  spec start = section.first_row
+  spec end = start + section.rows
+  proved require @is_in_order() and @awake == 0
+  proved require every lane in 0..lane_count {
+    has(watched, lane) == (@last_bursts[Int(section)][lane] > @tick)
+  }
+
+  proved require every lane in 0..lane_count {
+    not has(@busy, lane) or @has_news(lane, index, start, alerts)
+  }
+
+  claim never panics
+  claim terminates
+  claim @is_in_order() and @is_in_tick(old self)
+  claim every lane in 0..lane_count { not has(@busy, lane) or @has_news(lane, index, end, alerts) }
+
+  running = @running[index] & @busy
+  var noticed =
+    (@flagged(index, section, watched & running) | alerts.reached_top[Int(section)]) & running
+  prove every lane in 0..lane_count {
+    not has(@busy, lane) or has(noticed, lane) or @has_news(lane, index, end, alerts)
+  } by {
+    lane_passes_by(self, lane, index, section, alerts)
+  }
+
+  while noticed != 0 {
+    invariant noticed <= all_lanes and @is_in_order() and @is_in_tick(old self)
+    invariant every lane in 0..lane_count {
+      not has(noticed, lane) or (has(@busy, lane) and has(@running[index], lane))
     }
 
-    tracker = flown.replicas[index].tracker
-    @wakes[lane] = berth.origin + min(@wakes[lane] - berth.origin, tracker.next_event)
-    @layouts[index].follow(lane, tracker.surplus, tracker.tops, @pools)
-  })
+    invariant every lane in 0..lane_count {
+      not has(@busy, lane)
+        or @has_news(lane, index, if has(noticed, lane) { start } else { end }, alerts)
+    }
 
-  failed
+    decreases noticed
+
+    spec before = self
+    lane = take_lowest(edit noticed)
+    @tell_lane(lane, index, section, proof_only(alerts))
+    prove every other in 0..lane_count {
+      other == lane
+        or not has(@busy, other)
+        or @has_news(other, index, if has(noticed, other) { start } else { end }, alerts)
+    } by {
+      news_is_kept(
+        before,
+        self,
+        lane,
+        other,
+        index,
+        if has(noticed, other) { start } else { end },
+        alerts,
+      )
+    }
+  }
+}
+
+inline fn Fleet.tell_lane(
+  edit self,
+  lane: Lane,
+  index: ReplicaIndex,
+  section: Section,
+  alerts: ProofOnly<Alerts>,
+) {
+  proved require @is_in_order()
+    and @awake == 0
+    and has(@running[index], lane)
+    and @has_news(lane, index, section.first_row, alerts)
+  claim never panics
+  claim terminates
+  claim @is_in_order() and @is_in_tick(old self) and @has_only_touched(old self, lane)
+  claim not has(@busy, lane) or @has_news(lane, index, section.first_row + section.rows, alerts)
+
+  spec was = self
+  proof lane_can_be_told(self, lane, index, section, alerts)
+  origin = @berths[lane].origin
+  edit flown = @berths[lane].sortie else panic("the lane is busy")
+  flown.allocate(
+    index,
+    section.kind,
+    u32(@tick - origin),
+    @survey.manifest(@tick, lane),
+    @stocks.vacant_before(lane),
+    @layouts[index].rows(section),
+    edit @watchlist,
+  ) catch _ {
+    lanes.remove(edit @busy, lane)
+    return
+  }
+
+  proof sortie_is_sound(
+    flown,
+    @tick - origin,
+    replica_rows * index + section.first_row + section.rows,
+  )
+  tracker = flown.replicas[index].tracker
+  @wakes[lane] = origin + min(@wakes[lane] - origin, tracker.next_event)
+  @layouts[index].follow(lane, tracker.surplus, tracker.tops, @pools)
+  proof lane_is_told(was, self, lane, index, section, alerts)
 }
 
 // Returns those of the lanes in which a section drew a position that's on the watchlist.
 inline fn Fleet.flagged(self, index: ReplicaIndex, section: Section, among: Lanes) -> Lanes {
+  proved require among <= all_lanes
+  claim never panics
+  claim terminates
+  claim every lane in 0..lane_count {
+    not has(among, lane) or has(result, lane) or @is_unflagged(lane, index, section, section.rows)
+  }
+
   page = @watchlist.page(index, section.first_class)
-  var found: Lanes = 0
-  each_lane(among, lane => {
+  var found: Lanes = 0, left = among
+  while left != 0 {
+    invariant left <= all_lanes
+    invariant every lane in 0..lane_count {
+      not has(among, lane)
+        or has(left, lane)
+        or has(found, lane)
+        or @is_unflagged(lane, index, section, section.rows)
+    }
+
+    decreases left
+
+    lane = take_lowest(edit left)
     var flags: u8 = 0
     for row in 0..section.rows {
+      invariant has(flags, lane) or @is_unflagged(lane, index, section, row)
+
       flags |= page[u16.wrap(@layouts[index].position(section, row, lane))]
     }
 
     found |= flags & lanes.only(lane)
-  })
+  }
 
   found
 }

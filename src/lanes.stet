@@ -331,3 +331,30 @@ pub inline fn Estimator.doubts(self) -> Lanes {
 }
 
 inline fn low_half(x: u64) -> u64 { x & 0xffff_ffff }
+
+pub inline fn add(edit lanes: Lanes, lane: Lane) {
+  claim old lanes >= 1 << lane_count or lanes < 1 << lane_count
+  claim every other in 0..lane_count {
+    has(lanes, other) == (other == lane or has(old lanes, other))
+  }
+
+  lanes |= only(lane)
+}
+
+pub inline fn remove(edit lanes: Lanes, lane: Lane) {
+  claim lanes <= old lanes and (lanes < old lanes or not has(old lanes, lane))
+  claim every other in 0..lane_count {
+    has(lanes, other) == (other != lane and has(old lanes, other))
+  }
+
+  lanes &= ~only(lane)
+}
+
+// Returns the lowest of some lanes that isn't among some others.
+pub inline fn first_of(lanes: Lanes, skipped: Lanes) -> Lane {
+  proved require lanes < 1 << lane_count and (lanes & ~skipped) != 0
+  claim never panics
+  claim has(lanes, result) and not has(skipped, result)
+
+  (lanes & ~skipped).trailing_zeros()
+}

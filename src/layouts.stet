@@ -2,15 +2,21 @@
 // whose trackers may have to hear of them.
 import random
 import ./allocator { SizeClass, class_count }
+import ./model/calm
+import ./model/course { Course }
 import ./model/draws
+import ./model/placement
+import ./model/workload { first_id, items_before }
 import ./lanes { Estimator, Generators, Lane, Lanes, Row, lane_count, lanes_where }
 import ./manifest {
   Kind, Manifest, large_packets_shift, packets_shift, sightings_shift, turns_shift,
 }
 import ./pools { Pools, Position }
 import ./sensors { max_packets, max_sightings, max_turns, min_packets, min_sightings, min_turns }
+import ./replica { item_has_its_place }
+import ./retrace { is_smooth }
 import ./stocks { Stocks }
-import ./tracker { NoShortcut }
+import ./tracker { NoShortcut, position_of }
 
 // Each list's draws have their own rows, enough for the most that a cycle can make.
 pub table Section | kind: Kind | first_class: SizeClass | first_row: Size           | rows: Size {
@@ -43,6 +49,7 @@ pub data Alerts { reached_top: [Lanes; 3], doubts: Lanes }
 pub fn Layouts.new() -> Layouts { Layouts {} }
 
 pub fn Layouts.start(edit self, lane: Lane, layout: random.Rng) {
+  claim @has_same_gauges(old self)
   claim every other in 0..lane_count {
     @rng(other) == if other == lane { layout } else { (old self).rng(other) }
   }
@@ -129,11 +136,80 @@ pub inline fn Layouts.follow(
   tops: [Position; class_count],
   pools: Pools,
 ) {
+  proved require every count in surplus { -(1 << 32) < count < 1 << 32 }
+  claim never panics
+  claim @is_following(lane, surplus, tops, pools) and @has_only_followed(old self, lane)
+
   for class in 0..class_count {
+    invariant @has_only_followed(old self, lane)
+      and every done in 0..class { @follows_pool(lane, done, surplus, tops, pools) }
+
     @surplus[class][lane] = u64.wrap(surplus[class])
     @low_stock[class][lane] =
       u64(max(Int(tops[class]) - pools.by_class[class].first - surplus[class], 0))
   }
+}
+
+spec fn Layouts.follows_pool(
+  self,
+  lane: Lane,
+  class: SizeClass,
+  surplus: [Int; class_count],
+  tops: [Position; class_count],
+  pools: Pools,
+) -> Bool {
+  @surplus[class][lane] == u64.wrap(surplus[class])
+    and @low_stock[class][lane] >= tops[class] - pools.by_class[class].first - surplus[class]
+}
+
+pub spec fn Layouts.is_following(
+  self,
+  lane: Lane,
+  surplus: [Int; class_count],
+  tops: [Position; class_count],
+  pools: Pools,
+) -> Bool {
+  every class in 0..class_count { @follows_pool(lane, class, surplus, tops, pools) }
+}
+
+// Whether a lane has the generator, the surplus and the tops that it had.
+pub spec fn Layouts.has_kept(self, was: Layouts, lane: Lane) -> Bool {
+  @rng(lane) == was.rng(lane) and every class in 0..class_count {
+    @surplus[class][lane] == was.surplus[class][lane]
+      and @low_stock[class][lane] == was.low_stock[class][lane]
+  }
+}
+
+pub spec fn Layouts.has_only_followed(self, was: Layouts, lane: Lane) -> Bool {
+  identical(self, Layouts { ..was, surplus: @surplus, low_stock: @low_stock })
+    and every other in 0..lane_count { other == lane or @has_kept(was, other) }
+}
+
+pub spec fn Layouts.has_same_gauges(self, was: Layouts) -> Bool {
+  @surplus == was.surplus and @low_stock == was.low_stock
+}
+
+pub spec fn Layouts.has_only_moved(self, was: Layouts) -> Bool {
+  identical(self, Layouts { ..was, positions: @positions })
+}
+
+// Whether the alerts have each pool that a lane's cycle takes below its low stock.
+pub spec fn Layouts.has_alerted(self, lane: Lane, alerts: Alerts, stocks: Stocks) -> Bool {
+  every class in 0..class_count {
+    lanes.has(alerts.reached_top[min(class, 2)], lane)
+      or stocks.after[class][lane] >= @low_stock[class][lane]
+  }
+}
+
+// Whether a lane's generator has moved on by one number for each of a manifest's items.
+pub spec fn Layouts.has_skipped(self, lane: Lane, start: random.Rng, manifest: Manifest) -> Bool {
+  @before.rngs[lane] == start
+    and @rng(lane)
+      == draws.skipped(start, draws_before(:packets, manifest) + manifest.count(:packet))
+}
+
+pub inline fn Layouts.rows(self, section: Section) -> [Row] {
+  @positions[section.first_row..section.first_row + section.rows]
 }
 
 pub inline fn Layouts.position(self, section: Section, index: Size, lane: Lane) -> Position {
@@ -142,6 +218,8 @@ pub inline fn Layouts.position(self, section: Section, index: Size, lane: Lane) 
 
 // Works out exactly the positions of a lane that's in doubt.
 pub fn Layouts.settle(edit self, lane: Lane, manifest: Manifest, stocks: Stocks, pools: Pools) {
+  claim never panics except [Generators.get]
+  claim terminates
   claim if succeeds and @is_flying(lane, manifest, stocks, pools) {
     @has_drawn_all(lane, manifest, stocks, pools)
   }
@@ -216,6 +294,8 @@ pub simd fn Layouts.draw(edit self, manifests: Row, stocks: Stocks, pools: Pools
   claim result.doubts < 1 << lane_count
     and @surplus == old @surplus
     and @low_stock == old @low_stock
+
+  claim every lane in 0..lane_count { @has_alerted(lane, result, stocks) }
 
   // A lane that isn't in doubt has exactly the positions that its allocator would draw.
   claim every lane in 0..lane_count {
@@ -440,4 +520,124 @@ inline fn choose(
   if_clear: fn(Lane) -> u64,
 ) -> Row {
   lanes.row(lane => if (manifests[lane] & bit) != 0 { if_set(lane) } else { if_clear(lane) })
+}
+
+// Whether a course has had room for every item before a cycle, each with one draw, and this is its
+// layout's generator.
+pub spec fn is_drawn_until(course: Course, rng: random.Rng, cycle: Int) -> Bool {
+  opaque
+
+  rng == course.rng(first_id(cycle))
+    and course.has_room(first_id(cycle))
+    and is_smooth(course, first_id(cycle))
+}
+
+pub proof fn control_block_is_drawn(course: Course) {
+  claim is_drawn_until(course, course.rng(1), 1)
+
+  calm.new_replica_has_healed(course)
+  placement.empty_rows_do_nothing(course, 1, 31)
+  placement.items_are_freed(course, 1)
+  unfold is_drawn_until(course, course.rng(1), 1)
+}
+
+// Whether the first few of a lane's rows have the positions that its course draws.
+pub spec fn Layouts.has_positions(self, lane: Lane, course: Course, cycle: Int, rows: Int) -> Bool {
+  every row in 0..min(rows, row_count) {
+    not course.work.has(first_id(cycle) + row)
+      or u32.wrap(@positions[row][lane]) == position_of(course, first_id(cycle) + row)
+  }
+}
+
+spec fn Layouts.has_drawn_for(
+  self,
+  lane: Lane,
+  start: random.Rng,
+  stocks: Stocks,
+  course: Course,
+  cycle: Int,
+) -> Bool {
+  manifest = course.work.manifest(cycle)
+  cycle >= 1
+    and is_drawn_until(course, start, cycle)
+    and @has_skipped(lane, start, manifest)
+    and @has_drawn_all(lane, manifest, stocks, course.pools)
+    and every class in 0..class_count {
+      @vacant_in(lane, class, stocks) == course.vacant(class, first_id(cycle)).size
+    }
+}
+
+proof fn rows_are_drawn(
+  layouts: Layouts,
+  lane: Lane,
+  start: random.Rng,
+  stocks: Stocks,
+  course: Course,
+  cycle: Int,
+  row: Int,
+) {
+  spec manifest = course.work.manifest(cycle)
+  spec time = first_id(cycle) + row
+
+  require layouts.has_drawn_for(lane, start, stocks, course, cycle), 0 <= row <= row_count
+  decreases row
+
+  claim course.has_room(time)
+    and is_smooth(course, time)
+    and layouts.has_positions(lane, course, cycle, row)
+  claim course.rng(time) == draws.skipped(
+    start,
+    items_before(manifest, :sighting, row)
+      + items_before(manifest, :turn, row)
+      + items_before(manifest, :packet, row),
+  )
+
+  if row == 0 {
+    unfold is_drawn_until(course, start, cycle)
+  } else {
+    rows_are_drawn(layouts, lane, start, stocks, course, cycle, row - 1)
+    id = time - 1
+    prove workload.born(id) == cycle
+    section: Section = if row <= 20 { :sightings } else if row <= 23 { :turns } else { :packets }
+    index = row - 1 - section.first_row
+    if course.work.has(id) {
+      item_has_its_place(course, cycle, section.kind, index)
+      class = course.work.class(id)
+      prove course.rng(id) == draws.skipped(start, draws_before(section, manifest) + index)
+      prove layouts.has_drawn(
+        lane,
+        section,
+        manifest.count(section.kind),
+        manifest,
+        stocks,
+        course.pools,
+      )
+      prove draws.is_one_draw(
+        course.rng(id),
+        course.vacant(class, id).size,
+        layouts.position(section, index, lane) - course.pools.by_class[class].first,
+      )
+      placement.item_is_placed(course, id)
+      prove course.rng(time) == draws.skipped(start, draws_before(section, manifest) + index + 1)
+    } else {
+      placement.empty_rows_do_nothing(course, id, time)
+    }
+  }
+}
+
+pub proof fn cycle_is_drawn(
+  layouts: Layouts,
+  lane: Lane,
+  start: random.Rng,
+  stocks: Stocks,
+  course: Course,
+  cycle: Int,
+) {
+  require layouts.has_drawn_for(lane, start, stocks, course, cycle)
+  claim is_drawn_until(course, layouts.rng(lane), cycle + 1)
+    and layouts.has_positions(lane, course, cycle, row_count)
+
+  rows_are_drawn(layouts, lane, start, stocks, course, cycle, row_count)
+  placement.items_are_freed(course, cycle + 1)
+  unfold is_drawn_until(course, layouts.rng(lane), cycle + 1)
 }

@@ -15,6 +15,8 @@ data Options {
   shape: Shape?,         // the bursts' shape; without this, each mission picks one
   command: Command,
 }
+  where command is not :fly(fly) or u64(cycles) * fly.missions <= Int.max_value(),
+    "there would be too many votes to count"
 
 type Command =
   | fly(Fly)           // fly many missions, and report on their votes

@@ -33,6 +33,7 @@ test "an option that's out of range is refused" with scenarios {
       "--bursts -1",
       "--shape comet",
       "--first-seed 18446744073709551615 --missions 2",
+      "--bursts 0 --cycles 4294967295 --missions 2147483649",
     ] {
       run = run_command("fly {options}")
       expect run.exit_code == 2 and run.stdout == "" and run.stderr.starts_with("heaps: ")

@@ -81,7 +81,7 @@ pub inline fn Manifest.order(self, item: Item) -> Order {
   delay = match item.kind {
     :control => return control_order
     :sighting => sighting_delay
-    :turn => @byte(turn_delays_shift + 8 * item.index)
+    :turn => @turn_delay(item.index)
     :packet => packet_delay
   }
 
@@ -142,7 +142,9 @@ pub spec fn Manifest.describes(self, rng: random.Rng) -> Bool {
 }
 
 // A turn that's missing has no delay.
-pub spec fn Manifest.turn_delay(self, index: Int) -> Int {
+pub inline fn Manifest.turn_delay(self, index: Int) -> Int {
+  claim never panics
+
   if 0 <= index < sensors.max_turns { @byte(turn_delays_shift + 8 * index) } else { 0 }
 }
 

@@ -278,6 +278,11 @@ fn Probe.run_cycle(edit self, cycle: Int, flown: ProofOnly<Mission>) -> Round {
     )
   }
 
+  prove every index in 0..3 {
+    round.scattered.faults[index] == @scattered.replicas[index].fault
+      and round.matching.faults[index] == @matching.replicas[index].fault
+  }
+
   count_round(edit @outcome, round, flown)
   round
 }
@@ -369,9 +374,7 @@ proof fn course_is_kept(
 fn poll(edit voters: Trio, readings: sensors.Readings, right: Output) -> Poll {
   claim result.verdict == vote.judge(result.ballots, right)
   claim every index in 0..3 {
-    (voters.replicas[index], result.ballots[index])
-        == (old voters.replicas[index]).stepped(readings)
-      and result.faults[index] == voters.replicas[index].fault
+    result.faults[index] == voters.replicas[index].fault
       and voters.replicas[index].computer.heap.bytes.size
         == old voters.replicas[index].computer.heap.bytes.size
   }

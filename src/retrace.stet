@@ -1,86 +1,443 @@
 // Goes back over a mission from its start, to recover a value that's too seldom needed to keep.
 import random
-import ./flight
+import ./allocator { SizeClass, class_count }
+import ./heap
 import ./manifest { Item, Kind, Manifest, Order }
-import ./pools { Pools, Position, Slot }
+import ./model/course { Course, swap_removed, unplanned }
+import ./model/draws
+import ./model/placement
+import ./model/workload { Workload, born, first_id, first_row, id_of, kind_of, list_of, rows }
+import ./pools { Pools, Slot }
 import ./sensors
-import ./tracker { Change }
+import ./tracker { Change, are_changes, changes_give_due, counts_are_bounded }
+
+// Where a replica starts from. The layout's generator has just placed the control block.
+pub data Origin { instruments: random.Rng, layout: random.Rng, control_slot: Slot }
+
+pub spec fn Origin.is_of(self, course: Course) -> Bool {
+  @instruments == course.work.sensors
+    and @layout == course.rng(1)
+    and @control_slot == course.slot(0)
+}
+
+// Whether each draw after the control block's has used just one number.
+pub spec fn is_smooth(course: Course, time: Int) -> Bool {
+  every id in 1..time {
+    not course.work.has(id) or course.rng(id + 1) == draws.stepped(course.rng(id))
+  }
+}
 
 // Returns the heading that an undamaged replica has when this cycle starts.
-pub fn heading(first_instruments: random.Rng, cycle: Int) -> u32 {
+pub fn heading(first_instruments: random.Rng, cycle: u32) -> u32 {
+  spec work = Workload { sensors: first_instruments }
+  claim never panics
+  claim terminates
+  claim result == work.heading(cycle - 1)
+
   var instruments = copy first_instruments, total: u32 = 0
-  for born in 1..cycle {
-    for turn in sensors.read(edit instruments).turns {
-      if born + turn.delay < cycle { total +%= u32.wrap(turn.rate * turn.ticks) }
+  proof {
+    unfold work.instruments(1)
+    no_turns_are_between(work, cycle, 0, first_id(1))
+    turns_make_the_heading(work, cycle)
+  }
+
+  for recorded in 1..max(Int(cycle), 1) {
+    invariant instruments == work.instruments(recorded)
+      and total == u32.wrap(turned(work, cycle, first_id(recorded)))
+
+    spec first = first_id(recorded) + first_row(:turn)
+    turns = sensors.read(edit instruments).turns
+    proof {
+      unfold work.readings(recorded)
+      unfold work.instruments(recorded + 1)
+      workload.readings_fit_manifest(work, recorded)
+      no_turns_are_between(work, cycle, first_id(recorded), first)
+      no_turns_are_between(work, cycle, first + turns.size, first_id(recorded + 1))
+    }
+
+    for index, turn in turns {
+      invariant total == u32.wrap(turned(work, cycle, first + index))
+
+      proof workload.item_is_well_made(work, first + index)
+      if recorded + turn.delay < cycle { total +%= u32.wrap(turn.rate * turn.ticks) }
     }
   }
 
   total
 }
 
-// The link to the next item of a list, which is in another item or in the control block.
-pub data Link { holder: Item, list: Kind }
+// Adds up the angles of the turns below an id that were due before a cycle.
+spec fn turned(work: Workload, cycle: Int, below: Int) -> Int {
+  if below <= 0 { return 0 }
+  id = below - 1
+  turned(work, cycle, id) + if is_made(work, cycle, id) { Int(work.word(id, 12)) } else { 0 }
+}
+
+spec fn is_made(work: Workload, cycle: Int, id: Int) -> Bool {
+  kind_of(id) is :turn and work.has(id) and work.due(id) < cycle
+}
+
+proof fn no_turns_are_between(work: Workload, cycle: Int, from: Int, below: Int) {
+  require from <= below, every id in from..below { not is_made(work, cycle, id) }
+  decreases below - from
+  claim turned(work, cycle, below) == turned(work, cycle, from)
+
+  if from < below { no_turns_are_between(work, cycle, from, below - 1) }
+}
+
+proof fn due_turns_are_made(work: Workload, cycle: Int, below: Int) {
+  decreases below
+  claim turned(work, cycle + 1, below)
+    == turned(work, cycle, below) + work.sum(:value(:turn), cycle, below)
+
+  if below > 0 {
+    due_turns_are_made(work, cycle, below - 1)
+    if work.has(below - 1) { workload.item_is_well_made(work, below - 1) }
+  }
+}
+
+proof fn turns_make_the_heading(work: Workload, cycle: Int) {
+  decreases cycle
+  claim work.heading(cycle - 1) == u32.wrap(turned(work, cycle, first_id(max(cycle, 1))))
+
+  unfold work.heading(cycle - 1)
+  if cycle <= 1 {
+    no_turns_are_between(work, cycle, 0, first_id(1))
+  } else {
+    turns_make_the_heading(work, cycle - 1)
+    due_turns_are_made(work, cycle - 1, first_id(cycle - 1))
+    prove every id in first_id(cycle - 1)..first_id(cycle) { not is_made(work, cycle, id) } by {
+      workload.item_is_well_made(work, id)
+    }
+
+    no_turns_are_between(work, cycle, first_id(cycle - 1), first_id(cycle))
+  }
+}
+
+// All that's needed to go over a replica's allocations before some cycle.
+pub data Past { origin: read Origin, changes: [Change], pools: read Pools }
+
+pub spec fn Past.is_of(self, course: Course, cycle: Int) -> Bool {
+  cycle >= 1
+    and @origin.is_of(course)
+    and @pools == course.pools
+    and are_changes(@changes, course, cycle)
+    and course.has_room(first_id(cycle) - 1)
+    and is_smooth(course, first_id(cycle))
+}
+
+// Returns what the link to the next item of a list holds when this cycle starts. The link is in
+// another item, or in the control block.
+pub fn Past.link(
+  self,
+  holder: Item,
+  list: Kind,
+  cycle: u32,
+  plan: ProofOnly<Course> = unplanned(),
+) -> u32 {
+  spec below = if holder.kind is :control { first_id(cycle) } else { id_of(holder) }
+  proved require @is_of(plan, cycle) and list is not :control
+  proved require holder.kind is :control
+    or (holder.kind == list and holder.born < cycle and 0 <= holder.index < rows(list))
+  claim never panics
+  claim terminates
+  claim result == plan.link_to(plan.older(list, cycle, below))
+
+  var replay = Replay.new(self, list, proof_only(cycle), plan)
+  var instruments = copy @origin.instruments
+  proof unfold plan.work.instruments(1)
+  for now in 1..Int(cycle) {
+    invariant replay.list == list and instruments == plan.work.instruments(now)
+    invariant replay.is_at(plan, cycle, first_id(now) - 1)
+
+    manifest = Manifest.read(edit instruments)
+    proof {
+      unfold plan.work.manifest(now)
+      unfold plan.work.instruments(now + 1)
+    }
+
+    replay.free(now, proof_only(cycle), plan)
+    replay.record(:sighting, manifest, now, self, proof_only(cycle), plan)
+    replay.record(:turn, manifest, now, self, proof_only(cycle), plan)
+    replay.record(:packet, manifest, now, self, proof_only(cycle), plan)
+  }
+
+  proof items_are_live(replay.live, plan, list, cycle, cycle)
+  for index in reverse 0..replay.live.size {
+    invariant every later in index + 1..replay.live.size {
+      id_of(replay.live[later].order.item) >= below
+    }
+
+    next = replay.live[index]
+    if holder.kind is :control or next.order.item.is_older_than(holder) {
+      proof placement.placed_slots_differ(plan, id_of(next.order.item), first_id(cycle) - 1)
+      prove plan.older(list, cycle, below) == id_of(next.order.item)
+      return u32(@pools.offset_of(next.order.class, next.slot))
+    }
+  }
+
+  heap.no_block
+}
 
 data Placed { order: Order, due: Int, slot: Slot }
 
-// Returns the offset that a link holds when this cycle starts, or none at the end of its list.
-// The layout has made the control block's draw, and none of its later ones may have been rejected.
-pub fn offset(
-  link: Link,
-  cycle: Int,
-  first_instruments: random.Rng,
-  first_layout: random.Rng,
-  control_slot: Slot,
-  changes: [Change],
-  pools: Pools,
-) -> u32? {
-  var instruments = copy first_instruments, layout = copy first_layout
-  var vacant = VacantLists.new(pools), live = List<Placed>()
-  _ = vacant.remove(manifest.control_order, control_slot)
-  for now in 1..cycle {
-    for placed in reverse live {
-      if placed.due == now { vacant.push(placed.order, placed.slot) }
+// One list's part of an allocator. No two lists share a pool.
+type Replay {
+  list: Kind,
+  layout: random.Rng,
+  vacant: [VacantList; class_count],
+  live: List<Placed> = [],
+}
+
+spec fn Replay.is_at(self, course: Course, cycle: Int, time: Int) -> Bool {
+  @list is not :control
+    and @layout == course.rng(time)
+    and are_placed(@live, course, @list, cycle, time)
+    and every class in 0..class_count {
+      list_of(class) != @list or @vacant[class].holds(course.vacant(class, time))
     }
+}
 
-    live.retain(placed => placed.due != now)
-    Manifest.read(edit instruments).each_order(now, order => {
-      // No two lists share a pool.
-      if order.item.kind != link.list {
-        _ = layout.next()
-        return
-      }
-
-      first = pools.by_class[order.class].first
-      slot = vacant.remove(order, first + u32(layout.below(vacant.ends[order.class] - first)))
-      due = changes.first_where(change => change.order.item == order.item)?.due else order.due
-      live.push(Placed { order, due, slot })
+// Whether these are a list's items at some time, oldest first, with their dues as a later cycle
+// knows them.
+spec fn are_placed(live: [Placed], course: Course, list: Kind, cycle: Int, time: Int) -> Bool {
+  (every placed in live {
+    id = id_of(placed.order.item)
+    course.work.has_order(placed.order)
+      and placed.order.item.kind == list
+      and 0 < id < time
+      and placed.slot == course.slot(id)
+      and placed.due == course.due(id, cycle)
+      and placed.due > born(time)
+  })
+    and (every i in 0..live.size {
+      every j in 0..i { id_of(live[j].order.item) < id_of(live[i].order.item) }
     })
+    and every id in 1..time {
+      kind_of(id) != list
+        or not course.work.has(id)
+        or course.due(id, cycle) <= born(time)
+        or any placed in live { id_of(placed.order.item) == id }
+    }
+}
+
+proof fn items_are_live(live: [Placed], course: Course, list: Kind, cycle: Int, now: Int) {
+  require 1 <= now <= cycle, are_placed(live, course, list, cycle, first_id(now) - 1)
+  claim every placed in live {
+    id = id_of(placed.order.item)
+    course.is_live(id, now) and course.is_due(id, now) == (placed.due == now)
+  } by {
+    placement.past_is_settled(course, id_of(placed.order.item), now, cycle)
   }
 
-  next = try live.last_where(placed => {
-    link.holder.kind is :control or placed.order.item.is_older_than(link.holder)
-  })
-
-  u32(pools.offset_of(next.order.class, next.slot))
+  claim every id in 1..first_id(now) {
+    kind_of(id) != list
+      or not (course.is_live(id, now) or course.is_due(id, now))
+      or any placed in live { id_of(placed.order.item) == id }
+  } by {
+    placement.past_is_settled(course, id, now, cycle)
+  }
 }
 
-// The allocator's lists. Only the slots that have left home take any memory.
-type VacantLists { moved: Map<Position, Slot> = Map(), ends: [Position; 4] = [0; 4] }
+fn Replay.new(past: Past, list: Kind, cycle: ProofOnly<Int>, plan: ProofOnly<Course>) -> Replay {
+  proved require past.is_of(plan, cycle) and list is not :control
+  claim never panics
+  claim result.list == list and result.is_at(plan, cycle, first_id(1) - 1)
 
-fn VacantLists.new(pools: Pools) -> VacantLists {
-  var lists = VacantLists {}
-  for class, pool in pools.by_class { lists.ends[class] = pool.first + pool.slots }
-  lists
+  pools = past.pools.by_class
+  var vacant = [
+    VacantList.new(pools[0]),
+    VacantList.new(pools[1]),
+    VacantList.new(pools[2]),
+    VacantList.new(pools[3]),
+  ]
+  prove every class in 0..class_count { vacant[class].holds(plan.vacant(class, 0)) } by {
+    unfold plan.vacant(class, 0)
+  }
+
+  proof {
+    unfold plan.vacant(1, 0)
+    placement.item_is_placed(plan, 0)
+    placement.empty_rows_do_nothing(plan, 1, first_id(1) - 1)
+  }
+
+  _ = vacant[1].remove(past.origin.control_slot - pools[1].first, proof_only(plan.vacant(1, 0)))
+  Replay { list, layout: past.origin.layout, vacant }
 }
 
-fn VacantLists.remove(edit self, order: Order, position: Position) -> Slot {
-  @ends[order.class] -= 1
-  last = @ends[order.class]
-  filler = @moved.get(last) else last
-  replace(edit @moved.get_or_insert(position, position), filler)
+fn Replay.free(edit self, now: Int, cycle: ProofOnly<Int>, plan: ProofOnly<Course>) {
+  spec time = first_id(now)
+  proved require 1 <= now < cycle and @is_at(plan, cycle, time - 1) and plan.has_room(time)
+  claim never panics
+  claim terminates
+  claim @list == old @list and @is_at(plan, cycle, time)
+
+  spec var below = time
+  proof {
+    items_are_live(@live, plan, @list, cycle, now)
+    placement.items_are_freed(plan, now)
+    counts_are_bounded(plan, time)
+  }
+
+  prove every class in 0..class_count { plan.freed(class, now, time).is_empty() } by {
+    unfold plan.freed(class, now, time)
+  }
+
+  for index in reverse 0..@live.size {
+    invariant @list == old @list and @live == old @live and @layout == old @layout
+    invariant below
+      == if index + 1 < @live.size { id_of(@live[index + 1].order.item) } else { time }
+    invariant @has_freed(plan, now, below)
+
+    (class, slot) = (@live[index].order.class, @live[index].slot)
+    spec id = id_of(@live[index].order.item)
+    proof {
+      none_are_freed(self, plan, now, id + 1, below)
+      placement.freed_in_order(plan, class, now, id)
+      placement.freed_in_order(plan, class, now, 0)
+    }
+
+    if @live[index].due == now {
+      @vacant[class].push(
+        slot,
+        proof_only(plan.vacant(class, time - 1) + plan.freed(class, now, id + 1)),
+      )
+    }
+
+    prove every pool in 0..class_count {
+      list_of(pool) != @list
+        or @vacant[pool].holds(plan.vacant(pool, time - 1) + plan.freed(pool, now, id))
+    } by {
+      unfold plan.freed(pool, now, id)
+    }
+
+    spec below = id
+  }
+
+  proof none_are_freed(self, plan, now, 0, below)
+  @live.retain(placed => placed.due != now)
 }
 
-fn VacantLists.push(edit self, order: Order, slot: Slot) {
-  @moved[@ends[order.class]] = slot
-  @ends[order.class] += 1
+spec fn Replay.has_freed(self, course: Course, now: Int, from: Int) -> Bool {
+  every class in 0..class_count {
+    list_of(class) != @list
+      or @vacant[class].holds(
+        course.vacant(class, first_id(now) - 1) + course.freed(class, now, from)
+      )
+  }
+}
+
+proof fn none_are_freed(replay: Replay, course: Course, now: Int, from: Int, below: Int) {
+  require 0 <= from <= below <= first_id(now), replay.has_freed(course, now, below)
+  require every id in from..below { kind_of(id) != replay.list or not course.is_due(id, now) }
+  claim replay.has_freed(course, now, from)
+
+  prove every class in 0..class_count {
+    list_of(class) != replay.list
+      or course.freed(class, now, from) == course.freed(class, now, below)
+  } by {
+    placement.none_are_freed(course, class, now, from, below)
+  }
+}
+
+// Makes a cycle's draws for one kind of item.
+fn Replay.record(
+  edit self,
+  kind: Kind,
+  manifest: Manifest,
+  now: Int,
+  past: Past,
+  cycle: ProofOnly<Int>,
+  plan: ProofOnly<Course>,
+) {
+  spec first = first_id(now) + first_row(kind)
+  proved require kind is not :control
+    and 1 <= now < cycle <= u32.max_value()
+    and past.is_of(plan, cycle)
+  proved require manifest == plan.work.manifest(now) and @is_at(plan, cycle, first)
+  claim never panics
+  claim terminates
+  claim @list == old @list and @is_at(plan, cycle, first + rows(kind))
+
+  for index in 0..manifest.count(kind) {
+    invariant @list == old @list and @is_at(plan, cycle, first + index)
+
+    spec id = first + index
+    prove born(id) == now and born(id + 1) == now and kind_of(id) == kind and plan.work.has(id)
+    proof placement.item_is_placed(plan, id)
+    if kind == @list {
+      order = manifest.order(Item { kind, born: now, index })
+      proof unfold plan.work.class(id)
+      @place(order, past.changes, cycle, plan)
+    } else {
+      _ = @layout.next()
+    }
+  }
+
+  proof placement.empty_rows_do_nothing(plan, first + manifest.count(kind), first + rows(kind))
+}
+
+inline fn Replay.place(
+  edit self,
+  order: Order,
+  changes: [Change],
+  cycle: ProofOnly<Int>,
+  plan: ProofOnly<Course>,
+) {
+  spec id = id_of(order.item)
+  proved require plan.work.has_order(order)
+    and order.item.kind == @list
+    and 1 <= order.item.born < cycle
+  proved require @is_at(plan, cycle, id)
+    and plan.has_room(id + 1)
+    and are_changes(changes, plan, cycle)
+  claim never panics
+  claim terminates
+  claim @list == old @list and @is_at(plan, cycle, id + 1)
+
+  proof {
+    placement.item_is_placed(plan, id)
+    placement.due_follows_life(plan, id, cycle)
+    changes_give_due(changes, plan, cycle, order)
+  }
+
+  prove born(id + 1) == born(id)
+  drawn = @layout.below(@vacant[order.class].size)
+  slot = @vacant[order.class].remove(u32(drawn), proof_only(plan.vacant(order.class, id)))
+  due = changes.first_where(change => change.order.item == order.item)?.due else order.due
+  @live.push(Placed { order, due, slot })
+  prove id_of(@live[@live.size - 1].order.item) == id
+  prove every at, placed in old @live { @live[at] == placed }
+}
+
+// A pool's list of vacant slots. Only those that have left home take any memory.
+type VacantList { first: Slot, size: u32, moved: Map<u32, Slot> = Map() }
+
+fn VacantList.new(pool: pools.Pool) -> VacantList {
+  VacantList { first: pool.first, size: pool.slots }
+}
+
+inline fn VacantList.at(self, index: u32) -> Slot { @moved.get(index) else @first +% index }
+
+spec fn VacantList.holds(self, slots: [Int]) -> Bool {
+  @size == slots.size and every index in 0..@size { @at(index) == slots[index] }
+}
+
+fn VacantList.remove(edit self, index: u32, slots: ProofOnly<[Int]>) -> Slot {
+  proved require @holds(slots) and index < @size
+  claim never panics
+  claim result == slots[index] and @holds(swap_removed(slots, index))
+
+  @size -= 1
+  filler = @at(@size)
+  replace(edit @moved.get_or_insert(index, @first +% index), filler)
+}
+
+fn VacantList.push(edit self, slot: Slot, slots: ProofOnly<[Int]>) {
+  proved require @holds(slots) and @size < u32.max_value()
+  claim never panics
+  claim @holds(slots + [Int(slot)])
+
+  @moved[@size] = slot
+  @size += 1
 }

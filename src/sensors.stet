@@ -33,9 +33,11 @@ pub data Readings {
   packets: List<Packet> = [],
 } where sightings.size <= max_sightings, turns.size <= max_turns, packets.size <= max_packets
 
-// Whether these are as many readings, as large and as long delayed, as the generator gives.
+// Whether these are as many readings, as large and as long delayed, as the generator gives, and its
+// bearings.
 pub spec fn Readings.has_outline(self, rng: random.Rng) -> Bool {
   @sightings.size == outline.sightings(rng)
+    and (every index, bearing in @sightings { bearing == outline.bearing(rng, index) })
     and @turns.size == outline.turns(rng)
     and @packets.size == outline.packets(rng)
     and (every index, turn in @turns { turn.delay == outline.turn_delay(rng, index) })
@@ -64,6 +66,9 @@ pub fn read(edit rng: random.Rng) -> Readings {
 
 // A cycle's readings start with these.
 pub fn read_sightings(edit rng: random.Rng) -> List<u16> {
+  claim never panics
+  claim terminates
+  claim every index, bearing in result { bearing == outline.bearing(old rng, index) }
   claim min_sightings <= result.size <= max_sightings
   claim result.size == outline.sightings(old rng) and rng == outline.after_sightings(old rng)
 

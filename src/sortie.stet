@@ -4,52 +4,43 @@
 // a sortie holds no heaps. It follows the slots that will be struck through each replica's
 // allocations, and works out the effect on any block that's in one at the time. The matching
 // replicas have A's layout and A's bursts, so they all vote as A does.
-import random
-import ./allocator { class_count }
-import ./flight { Output }
-import ./forecast { Forecast }
-import ./heap { Fault }
-import ./lanes { Lane }
+part proofs/sortie
+
+import ./allocator { SizeClass, class_count }
+import ./flight
+import ./forecast { Forecast, forecast_fits_any_layout }
+import ./lanes { Generators, Lane, Row }
 import ./manifest { Item, Kind, Manifest, Order, control_order }
 import ./mission { Outcome, Settings, generator }
-import ./pools { Pools, Position, Slot }
-import ./radiation { Storm }
-import ./retrace
-import ./sensors { max_packets, max_sightings, max_turns }
-import ./tracker { NoShortcut, Tracker }
-import ./trio { three }
-import ./vote
-import ./watchlist { ReplicaIndex, Watcher, Watchlist }
-import ./wounds { Wounds, no_error }
-
-pub type Replica {
-  pub readonly tracker: Tracker,
-  wounds: Wounds = Wounds.new(),
-  pub readonly fault: Fault? = none,
-
-  // The layout's generator, just after it has placed the control block.
-  pub readonly layout: random.Rng,
-  control_slot: Slot,
+import ./model/calm
+import ./model/course { Course }
+import ./model/prediction { Mission }
+import ./model/workload { first_id, first_row, id_of, list_of, rows }
+import ./pools { Pools, Position }
+import ./radiation { Shape, Storm }
+import ./replica {
+  Replica, Stock, is_stock, item_has_its_place, replica_has_its_surplus, rows_are_skipped,
 }
+import ./retrace { is_smooth }
+import ./survey { Logbook }
+import ./tally { Tally, is_ballot_error }
+import ./tracker { NoShortcut, Tracker, is_active, position_of }
+import ./vote { Ballots }
+import ./watchlist { ReplicaIndex, Watcher, Watchlist }
 
 pub type Sortie {
   pub readonly seed: u64,
-  lane: Lane,
-  cycles: Int,
+  pub readonly lane: Lane,
+  pub readonly settings: Settings,
   pools: Pools,
+  shape: Shape,
   pub readonly forecast: Forecast,
   pub readonly replicas: [Replica; 3],
+  tally: Tally = Tally.new(),
 
   // The flags are renewed once more than this have been added.
   max_flags: Size = 0,
-
-  // The votes of this many cycles have been counted.
-  counted: Int = 0,
-  outcome: Outcome,
 }
-
-// An undamaged replica's state, once it has freed what's due in a cycle.
-pub data Stock { vacant: [Int; class_count], turns_due: Int }
 
 // A forecast takes memory for each burst, and a full flight doesn't.
 const max_forecast_bursts = 4096
@@ -61,64 +52,181 @@ pub fn Sortie.launch(
   lane: Lane,
   edit watchlist: Watchlist,
 ) -> Sortie {
+  spec flown = Mission { seed, settings }
+  proved require pools == Pools.new(settings.slack) and watchlist.is_for(pools)
+  claim never panics
+  claim terminates
+  claim watchlist.has_kept(old watchlist, lane)
+  claim if succeeds {
+    result.mission() == flown
+      and result.lane == lane
+      and result.is_at(0, all_rows)
+      and result.is_watched(watchlist, 0)
+      and every index, replica in result.replicas {
+        replica.fault is none and replica.origin.is_of(flown.course(index))
+      }
+  }
+
   if settings.bursts > max_forecast_bursts { fail NoShortcut {} }
   storm = Storm.new(settings.shape, settings.bursts, generator(seed, :storm))
-  outcome = Outcome { shape: storm.shape }
-  forecast = Forecast.new(storm, settings.cycles, pools)
+  forecast = Forecast.new(storm, settings.cycles, pools, proof_only(flown.course(0)))
+  proof {
+    forecast_fits_any_layout(forecast, flown.course(0), flown.course(1))
+    forecast_fits_any_layout(forecast, flown.course(0), flown.course(2))
+  }
 
   tracker = Tracker.new(pools, forecast)
-  pool = pools.by_class[control_order.class]
-  replicas = three(index => {
-    var layout = generator(seed, mission.layout_streams[index])
-    control_slot = pool.first + u32(layout.below(pool.slots))
-    Replica { tracker, layout, control_slot }
-  })
+  instruments = generator(seed, :sensors)
+  replicas = [
+    Replica.new(
+      tracker,
+      instruments,
+      generator(seed, :layout_a),
+      pools,
+      forecast,
+      proof_only(flown.course(0)),
+    ),
+    Replica.new(
+      tracker,
+      instruments,
+      generator(seed, :layout_b),
+      pools,
+      forecast,
+      proof_only(flown.course(1)),
+    ),
+    Replica.new(
+      tracker,
+      instruments,
+      generator(seed, :layout_c),
+      pools,
+      forecast,
+      proof_only(flown.course(2)),
+    ),
+  ]
 
-  var sortie = Sortie { seed, lane, cycles: settings.cycles, pools, forecast, replicas, outcome }
-  sortie.renew_flags(edit watchlist)
+  var sortie = Sortie { seed, lane, settings, pools, shape: storm.shape, forecast, replicas }
+  proof unfold sortie.is_at(0, 0)
+  sortie.renew_flags(edit watchlist, proof_only(0), proof_only(0))
   for index in 0..3 {
-    slot = sortie.replicas[index].control_slot
-    sortie.place(index, control_order, slot, pool.slots, edit watchlist)
+    invariant sortie.mission() == flown
+      and sortie.lane == lane
+      and watchlist.has_kept(old watchlist, lane)
+    invariant sortie.is_at(0, replica_rows * index) and sortie.is_watched(watchlist, 0)
+    invariant every at, replica in sortie.replicas {
+      replica.fault is none
+        and replica.origin.is_of(flown.course(at))
+        and replica.origin.control_slot == position_of(flown.course(at), 0)
+    }
+
+    proof calm.new_replica_has_healed(flown.course(index))
+    slot = sortie.replicas[index].origin.control_slot
+    sortie.place(
+      index,
+      control_order,
+      slot,
+      pools.by_class[control_order.class].slots,
+      edit watchlist,
+    )
+    proof launch_goes_on(sortie, index)
   }
 
   sortie
 }
 
 // Flags just the positions that matter now. In a long mission, old flags would otherwise pile up.
-fn Sortie.renew_flags(edit self, edit watchlist: Watchlist) {
+fn Sortie.renew_flags(
+  edit self,
+  edit watchlist: Watchlist,
+  cycle: ProofOnly<Int>,
+  progress: ProofOnly<Int>,
+) {
+  proved require @is_at(cycle, progress)
+  claim never panics
+  claim terminates
+  claim self == Sortie { ..old self, max_flags: @max_flags } and @is_at(cycle, progress)
+  claim @is_watched(watchlist, cycle) and watchlist.has_kept(old watchlist, @lane)
+
+  proof sortie_is_sound(self, cycle, progress)
   watchlist.clear(@lane)
-  for slot in @forecast.slots { watchlist.add_for_all(@lane, @pools.class_of(slot), slot) }
-  for index, replica in @replicas {
-    for vacancy in replica.tracker.vacancies {
-      class = @pools.class_of(vacancy.slot)
-      watchlist.add(Watcher { lane: @lane, replica: index, class }, vacancy.position)
-    }
+  for number, slot in @forecast.slots {
+    invariant watchlist.has_kept(old watchlist, @lane) and @has_flagged_targets(watchlist, number)
+
+    watchlist.add_for_all(@lane, @pools.class_of(slot), slot)
   }
 
-  @max_flags = 2 * watchlist.added(@lane) + min_spare_flags
+  for index in 0..3 {
+    invariant watchlist.has_kept(old watchlist, @lane)
+      and @has_flagged_targets(watchlist, @forecast.slots.size)
+    invariant every done in 0..index { @has_flagged_vacancies(watchlist, done, 0) }
+
+    @flag_vacancies(index, 0, edit watchlist)
+  }
+
+  @max_flags = 2 * min(watchlist.added(@lane), 1 << 40) + min_spare_flags
+  proof all_is_flagged(old self, self, watchlist, cycle, progress)
 }
 
 // This many keep an ordinary mission from having to renew its flags.
 const min_spare_flags = 256
 
+// Flags a replica's vacancies, from one of them on.
+inline fn Sortie.flag_vacancies(self, index: ReplicaIndex, first: Size, edit watchlist: Watchlist) {
+  claim never panics
+  claim terminates
+  claim watchlist.covers(old watchlist) and @has_flagged_vacancies(watchlist, index, first)
+
+  vacancies = @replicas[index].tracker.vacancies
+  for at in first..max(vacancies.size, first) {
+    invariant watchlist.covers(old watchlist)
+      and every done in first..at { @has_flagged(watchlist, index, vacancies[done]) }
+
+    class = @pools.class_of(vacancies[at].slot)
+    watchlist.add(Watcher { lane: @lane, replica: index, class }, vacancies[at].position)
+  }
+}
+
 // Makes a cycle's allocations for one of a replica's lists. `vacant` has how many slots an
-// undamaged replica has before them, and `position_of` must have some answer for the first
-// `max_count`.
+// undamaged replica has before them, and `positions` has a row for each item that the list could
+// get.
 //
-// The call can be left out if no position is on the watchlist and no pool reaches its top. So long
-// as none reaches its shoreline, it can also be left out once the list's pools have had their last
-// burst.
+// The call can be left out if no position is on the watchlist and no pool reaches its top. It can
+// also be left out once the list's pools have had their last burst.
 pub inline fn Sortie.allocate(
   edit self,
   index: ReplicaIndex,
   kind: Kind,
-  cycle: Int,
+  cycle: u32,
   manifest: Manifest,
   vacant: [Int; class_count],
-  max_count: Size,
-  position_of: fn(Size) -> Position,
+  positions: [Row],
   edit watchlist: Watchlist,
 ) {
+  spec plan = (old self).course(index)
+  spec start = replica_rows * index + first_row(kind)
+  spec first = first_id(cycle) + first_row(kind)
+  proved require kind is not :control
+    and cycle >= 1
+    and @is_at(cycle, start)
+    and @is_watched(watchlist, cycle)
+  proved require @replicas[index].fault is none
+    and plan.has_room(first_id(cycle + 1))
+    and watchlist.is_for(plan.pools)
+  proved require manifest == plan.work.manifest(cycle)
+    and is_stock(vacant, plan, cycle)
+    and positions.size == rows(kind)
+  proved require every at in 0..manifest.count(kind) {
+    u32.wrap(positions[at][@lane]) == position_of(plan, first + at)
+  }
+
+  claim never panics
+  claim terminates
+  claim watchlist.has_kept(old watchlist, old @lane)
+  claim if succeeds {
+    @is_at(cycle, start + rows(kind))
+      and @is_watched(watchlist, cycle)
+      and @has_only_placed(old self, index, kind)
+  }
+
   // Packets go in either of two pools.
   (low, high) = if kind is :packet {
     (2, 3)
@@ -128,25 +236,86 @@ pub inline fn Sortie.allocate(
 
   watcher = Watcher { lane: @lane, replica: index, class: low }
 
-  // The allocations are bits of a mask, which saves a hard-to-predict branch on each. One that
-  // matters can change which of the later ones do.
-  var left = (u64(1) << manifest.count(kind)) - 1
+  // An allocation that matters can change which of the later ones do.
+  var done = 0
   loop {
+    invariant 0 <= done <= manifest.count(kind)
+      and @has_only_placed(old self, index, kind)
+      and watchlist.has_kept(old watchlist, @lane)
+    invariant @is_at(cycle, start + done) and @is_watched(watchlist, cycle)
+    decreases manifest.count(kind) - done
+
+    proof sortie_is_sound(self, cycle, start + done)
     tracker = @replicas[index].tracker
     before_top = min(
       tracker.above_top(low, vacant[low], @pools),
       tracker.above_top(high, vacant[high], @pools),
     )
-    var matter = u64.max_value() <<% before_top.clamp(0, max_count)
-    for at in 0..max_count { matter |= u64(watchlist.has(watcher, position_of(at))) << at }
-    if (matter & left) == 0 { return }
+    at = first_to_matter(done, before_top, positions, watcher, watchlist)
+    if at >= manifest.count(kind) {
+      proof rows_pass_by(self, watchlist, cycle, index, kind, done, rows(kind))
+      return
+    }
 
-    at = (matter & left).trailing_zeros()
+    proof {
+      rows_pass_by(self, watchlist, cycle, index, kind, done, at)
+      item_has_its_place(plan, cycle, kind, at)
+      replica.rows_take_slots(plan, manifest.class(kind, at), cycle, first_row(kind) + at)
+    }
+
     order = manifest.order(Item { kind, born: cycle, index: at })
+    position = u32.wrap(positions[at][@lane])
     earlier = manifest.count_in_pool(order.class, at)
-    @place(index, order, position_of(at), vacant[order.class] - earlier, edit watchlist)
-    left &= u64.max_value() <<% (at + 1)
+    if watchlist.has(watcher, position)
+        or earlier >= tracker.above_top(order.class, vacant[order.class], @pools) {
+      @place(index, order, position, vacant[order.class] - earlier, edit watchlist)
+    } else {
+      proof rows_pass_by(self, watchlist, cycle, index, kind, at, at + 1)
+    }
+
+    done = at + 1
   }
+}
+
+// Returns the first row, from one on, that's flagged or isn't before the top. The rows are bits of
+// a mask, which saves a hard-to-predict branch on each.
+inline fn first_to_matter(
+  from: Size,
+  before_top: Int,
+  positions: [Row],
+  watcher: Watcher,
+  watchlist: Watchlist,
+) -> Size {
+  proved require from <= positions.size <= 20
+  claim never panics
+  claim from <= result
+  claim every at in from..min(result, positions.size) {
+    at < before_top and not watchlist.has(watcher, u32.wrap(positions[at][watcher.lane]))
+  }
+
+  var flags: u32 = 0
+  for at in 0..positions.size {
+    invariant every done in 0..at {
+      has_bit(flags, done) or not watchlist.has(watcher, u32.wrap(positions[done][watcher.lane]))
+    }
+
+    spec before = flags
+    is_flagged = watchlist.has(watcher, u32.wrap(positions[at][watcher.lane]))
+    flags |= u32(is_flagged) << at
+    prove every done in 0..at + 1 {
+      has_bit(flags, done) == (has_bit(before, done) or (done == at and is_flagged))
+    } by {
+      bit_is_set(before, at, is_flagged, done)
+    }
+  }
+
+  first = Size((flags & (u32.max_value() <<% from)).trailing_zeros())
+  proof lowest_bit_is_first(flags, from, from)
+  prove every at in from..first { not has_bit(flags, at) } by {
+    lowest_bit_is_first(flags, from, at)
+  }
+
+  min(first, max(before_top, from))
 }
 
 fn Sortie.place(
@@ -157,133 +326,164 @@ fn Sortie.place(
   vacant: Int,
   edit watchlist: Watchlist,
 ) {
-  edit tracker = @replicas[index].tracker
-  class = order.class
-  last = u32(@pools.by_class[class].first + vacant + tracker.surplus[class] - 1)
-  watcher = Watcher { lane: @lane, replica: index, class }
-  if not watchlist.has(watcher, position) and last >= tracker.tops[class] { return }
+  spec plan = (old self).course(index)
+  spec id = id_of(order.item)
+  spec cycle = order.item.born
+  spec progress = replica_rows * index + id - first_id(cycle)
+  proved require plan.work.has_order(order)
+    and @is_at(cycle, progress)
+    and @is_watched(watchlist, cycle)
+    and watchlist.is_for(plan.pools)
+  proved require @replicas[index].fault is none and plan.has_room(id + 1)
+  proved require position == position_of(plan, id)
+    and vacant == tracker.stock(plan, order.class, id)
+  claim never panics
+  claim terminates
+  claim watchlist.has_kept(old watchlist, old @lane)
+  claim if succeeds {
+    @is_at(cycle, progress + 1)
+      and @is_watched(watchlist, cycle)
+      and @has_only_placed(old self, index, list_of(order.class))
+  }
+
+  proof sortie_is_sound(self, cycle, progress)
+  (last, has_moved) =
+    @replicas[index].place(order, position, vacant, @pools, @forecast, proof_only(plan))
+  proof replica_goes_on(old self, self, cycle, index, list_of(order.class), progress, progress + 1)
+  watcher = Watcher { lane: @lane, replica: index, class: order.class }
   watchlist.forget(watcher, position)
   watchlist.forget(watcher, last)
-  tracker.allocate(order, position, last, @pools, @forecast, at => watchlist.add(watcher, at))
-  if watchlist.added(@lane) > @max_flags { @renew_flags(edit watchlist) }
+  if has_moved { watchlist.add(watcher, position) }
+  proof flags_follow_draw(
+    old self,
+    self,
+    old watchlist,
+    watchlist,
+    cycle,
+    index,
+    order.class,
+    position,
+    last,
+    has_moved,
+  )
+  if watchlist.added(@lane) > @max_flags {
+    @renew_flags(edit watchlist, proof_only(cycle), proof_only(progress + 1))
+  }
 }
 
 // Returns the first cycle after this one that start_cycle has to be called for.
-pub fn Sortie.next_event(self, cycle: Int) -> Int {
-  var soonest = max(@forecast.last_cycle, cycle + 1)
-  for replica in @replicas {
+pub fn Sortie.next_event(self, cycle: u32) -> Int {
+  claim never panics
+  claim terminates
+  claim @can_rest(cycle, result)
+
+  var soonest = max(@forecast.last_cycle, Int(cycle) + 1)
+  for index, replica in @replicas {
+    invariant cycle < soonest <= max(@forecast.last_cycle, cycle + 1)
+    invariant every done in 0..index {
+      soonest == cycle + 1 or @replicas[done].is_resting(soonest - 1)
+    }
+
     if replica.fault is not none { continue }
-    if not replica.wounds.have_healed() { return cycle + 1 }
-    soonest = min(soonest, replica.tracker.next_event)
+    if replica.is_wounded() { return Int(cycle) + 1 }
+    soonest = max(min(soonest, replica.tracker.next_event), Int(cycle) + 1)
   }
 
   soonest
 }
 
-// Does all of a cycle but its allocations, and returns the outcome as soon as that's settled. The
-// two functions describe any of the last 16 cycles.
+// Does all of a cycle but its allocations, and returns the outcome as soon as that's settled.
 pub fn Sortie.start_cycle(
   edit self,
-  cycle: Int,
+  cycle: u32,
   stock: Stock,
-  manifest_of: fn(Int) -> Manifest,
-  recent_instruments: fn(Int) -> random.Rng,
+  logbook: Logbook,
   edit watchlist: Watchlist,
 ) -> Outcome? {
-  (seed, pools) = (@seed, @pools)
-  for edit replica in @replicas {
-    if replica.fault is not none or replica.tracker.next_event != cycle { continue }
-    replica.tracker.strike(cycle, @forecast, tenant => {
-      offset = pools.offset_of(tenant.order.class, tenant.slot)
-      burst = @forecast.burst(tenant.target)
-      replica.wounds.strike(tenant.order, offset, burst, cycle, born => {
-        if born == 1 { generator(seed, :sensors) } else { recent_instruments(born) }
-      })
-    })
+  spec flown = (old self).mission()
+  spec was = old self
+  proved require 1 <= cycle <= @settings.cycles
+    and @is_at(cycle - 1, all_rows)
+    and @is_watched(watchlist, cycle - 1)
+  proved require stock.is_of(@course(0), cycle) and logbook.has_read(flown.work(), cycle)
+  proved require every index, replica in @replicas {
+    replica.fault is not none or is_smooth(@course(index), first_id(cycle))
   }
 
-  has_event =
-    three(index => @replicas[index].tracker.next_event == cycle or @replicas[index].is_wounded())
-  if @replicas.any(replica => replica.is_wounded()) {
-    @count_steady_votes(cycle - 1)
-    var errors: vote.Ballots = [none; 3]
-    for index, edit replica in @replicas {
-      errors[index] = replica.run_cycle(seed, cycle, stock.turns_due, pools, recent_instruments)
-    }
-
-    @count_votes(errors, cycle)
+  claim never panics except [Generators.get]
+  claim terminates
+  claim watchlist.covers(old watchlist)
+  claim if succeeds and result is some(outcome) { flown.predicts(outcome) }
+  claim if succeeds and result is none {
+    cycle < @settings.cycles
+      and @is_at(cycle, 0)
+      and @is_watched(watchlist, cycle)
+      and @is_same_mission(was)
+      and every index in 0..3 {
+        was.replicas[index].fault is none or @replicas[index].fault is not none
+      }
   }
 
-  is_settled = cycle >= @forecast.last_cycle and not @replicas.any(replica => replica.is_wounded())
-  if is_settled or @replicas.all(replica => replica.fault is not none) { return @finish() }
+  proof cycle_is_over(self, cycle - 1)
+  var errors: Ballots = [none; 3]
+  for index in 0..3 {
+    invariant self == Sortie { ..was, replicas: @replicas } and watchlist.covers(old watchlist)
+    invariant every left in index..3 { @replicas[left] == was.replicas[left] }
+    invariant every done in 0..index { @has_started(was, watchlist, cycle, done, errors[done]) }
 
-  for index, edit replica in @replicas {
-    if replica.fault is not none or not has_event[index] { continue }
-    replica.tracker.release(cycle, stock.vacant, pools, manifest_of, (at, class) => {
-      watchlist.add(Watcher { lane: @lane, replica: index, class }, at)
-    })
+    known = @replicas[index].tracker.vacancies.size
+    errors[index] = @replicas[index].start_cycle(
+      cycle,
+      stock,
+      @pools,
+      logbook,
+      @forecast,
+      proof_only(flown.course(index)),
+    )
+    @flag_vacancies(index, known, edit watchlist)
   }
 
-  if cycle < @cycles { return none }
+  @tally.change_after(cycle - 1, errors)
+  proof if @has_room(cycle) { tally.cycle_is_counted(@tally, flown, cycle) }
+  @tally.change_after(cycle, @steady_errors())
+  proof cycle_has_started(was, self, old watchlist, watchlist, cycle, errors)
+  if @replicas.all(replica => replica.is_settled(cycle, @forecast)) {
+    proof settled_sortie_is_done(self, cycle, @settings.cycles)
+    return @finish()
+  }
+
+  if cycle < @settings.cycles { return none }
 
   // The last cycle's allocations aren't made, but a replica that they'd run out of memory loses its
   // vote in this one.
-  if @replicas.any(replica => replica.may_run_out(stock)) { fail NoShortcut {} }
+  for index, replica in @replicas {
+    invariant every done in 0..index {
+      @replicas[done].has_room(@course(done), cycle)
+        and @replicas[done].has_fault_of(@course(done), cycle)
+    }
+
+    if replica.may_run_out(stock, @forecast, proof_only(cycle), proof_only(flown.course(index))) {
+      fail NoShortcut {}
+    }
+  }
+
   @finish()
 }
 
-fn Replica.may_run_out(self, stock: Stock) -> Bool {
-  @fault is none and any class in 0..class_count {
-    stock.vacant[class] + @tracker.surplus[class] < most_per_cycle[class]
-  }
-}
-
-const most_per_cycle = [max_sightings, max_turns, max_packets, max_packets]
-
-fn Replica.is_wounded(self) -> Bool { @fault is none and not @wounds.have_healed() }
-
-// The ballot of a replica that isn't wounded.
-fn Replica.steady_error(self) -> Output? {
-  if @fault is none { @wounds.lasting_error() } else { none }
-}
-
-// Returns the replica's output less the right one.
-fn Replica.run_cycle(
-  edit self,
-  seed: u64,
-  cycle: Int,
-  turns_due: Int,
-  pools: Pools,
-  recent_instruments: fn(Int) -> random.Rng,
-) -> Output? {
-  if not @is_wounded() { return @steady_error() }
-  error = @wounds.run_cycle(cycle, turns_due, recent_instruments, link => {
-    instruments = generator(seed, :sensors)
-    retrace.offset(link, cycle, instruments, @layout, @control_slot, @tracker.changes, pools)
-  }) catch Fault(fault) {
-    @fault = fault
-    return none
-  }
-
-  error
-}
-
-fn Sortie.count_steady_votes(edit self, until: Int) {
-  if until > @counted {
-    @count_votes(three(index => @replicas[index].steady_error()), until)
-  }
-}
-
-// Two outputs are equal exactly if their errors are, so the voter can be given those.
-fn Sortie.count_votes(edit self, errors: vote.Ballots, until: Int) {
-  @outcome.scattered.votes.count(vote.judge(errors, no_error), until - @counted)
-  @outcome.matching.votes.count(vote.judge([errors[0]; 3], no_error), until - @counted)
-  @counted = until
+inline fn Sortie.steady_errors(self) -> Ballots {
+  [@replicas[0].steady_error(), @replicas[1].steady_error(), @replicas[2].steady_error()]
 }
 
 fn Sortie.finish(edit self) -> Outcome {
-  @count_steady_votes(@cycles)
-  @outcome.scattered.faults = three(index => @replicas[index].fault)
-  @outcome.matching.faults = [@replicas[0].fault; 3]
-  @outcome
+  proved require @is_done(@settings.cycles) and @shape == @course(0).storm.shape
+  claim never panics
+  claim (old self).mission().predicts(result)
+
+  @tally.count_until(@settings.cycles)
+  var outcome = Outcome { shape: @shape }
+  outcome.scattered.votes = @tally.scattered
+  outcome.matching.votes = @tally.matching
+  outcome.scattered.faults = [@replicas[0].fault, @replicas[1].fault, @replicas[2].fault]
+  outcome.matching.faults = [@replicas[0].fault; 3]
+  outcome
 }

@@ -1,4 +1,6 @@
-import ./radiation { Shape }
+import ./trio
+import ./lanes { lane_count }
+import ./survey { Survey }
 
 // Flies one sortie, and tells it of every allocation.
 fn fly(seed: u64, settings: Settings) -> Outcome {
@@ -6,40 +8,37 @@ fn fly(seed: u64, settings: Settings) -> Outcome {
   var watchlist = Watchlist.new(pools)
   var sortie = Sortie.launch(seed, settings, pools, 0, edit watchlist)
   var instruments = generator(seed, :sensors)
-  var layouts = three(index => sortie.replicas[index].layout)
-  var recent = [(instruments, Manifest {}); 16], frees = [[0; class_count]; 16]
+  var layouts = trio.three(index => sortie.replicas[index].origin.layout)
+  var survey = Survey.new(), frees = [[0; class_count]; 16]
   var vacant = [0; class_count], next_event = sortie.next_event(0)
+  survey.start(0, instruments)
   for class, pool in pools.by_class {
     vacant[class] = Int(pool.slots) - Int(class == control_order.class)
   }
 
-  for cycle in 1..=Int(settings.cycles) {
+  for cycle in 1..=settings.cycles {
     freed = replace(edit frees[cycle % 16], [0; class_count])
     for class in 0..class_count { vacant[class] += freed[class] }
     if cycle == next_event {
       stock = Stock { vacant, turns_due: freed[1] }
-      settled = sortie.start_cycle(
-        cycle,
-        stock,
-        at => recent[at % 16].1,
-        at => recent[at % 16].0,
-        edit watchlist,
-      )
+      settled =
+        sortie.start_cycle(cycle, stock, Logbook { survey, lane: 0, origin: 0 }, edit watchlist)
       if settled is some(outcome) { return outcome }
     }
 
-    recent[cycle % 16].0 = instruments
-    recent[cycle % 16].1 = Manifest.read(edit instruments)
-    manifest = recent[cycle % 16].1
+    survey.read(cycle, 1)
+    manifest = Manifest.read(edit instruments)
     for index in 0..3 {
       if sortie.replicas[index].fault is not none { continue }
       for kind in [Kind.sighting, Kind.turn, Kind.packet] {
+        max_rows = if kind is :sighting { 20 } else if kind is :turn { 3 } else { 8 }
         var left = copy vacant
         positions = List.filled_by(manifest.count(kind), at => {
           class = manifest.class(kind, at)
           choices = left[class] + sortie.replicas[index].tracker.surplus[class]
           left[class] -= 1
-          pools.by_class[class].first + u32(layouts[index].below(max(choices, 1)))
+          if choices <= 0 { fail NoShortcut {} }
+          [u64(pools.by_class[class].first + layouts[index].below(choices)); lane_count]
         })
 
         sortie.allocate(
@@ -48,8 +47,7 @@ fn fly(seed: u64, settings: Settings) -> Outcome {
           cycle,
           manifest,
           vacant,
-          positions.size,
-          at => positions[at],
+          positions + List.filled(max_rows - positions.size, [u64(0); lane_count]),
           edit watchlist,
         )
       }

@@ -7,9 +7,11 @@ import ./flight { packet_delay, sighting_delay }
 import ./lanes { Lane, Row, lane_count }
 import ./manifest { control_order, large_packets_shift, packets_shift, sightings_shift }
 import ./manifest { Manifest, turn_delays_shift, turns_shift }
+import ./model/course { Course }
+import ./model/workload { Workload, first_id }
 import ./pools { Pools }
 import ./sensors { max_turn_delay, max_turns }
-import ./sortie { Stock }
+import ./replica { Stock }
 
 const zeros: Row = [0; lane_count]
 
@@ -76,9 +78,19 @@ pub fn Stocks.start(edit self, lane: Lane, pools: Pools) {
 
 // Returns the stock for the cycle after the latest.
 pub inline fn Stocks.next_stock(self, lane: Lane) -> Stock {
-  var vacant = [0; class_count]
-  for class in 0..class_count { vacant[class] = u32.wrap(@next[class][lane]) }
-  Stock { vacant, turns_due: Int(byte(@calendars[1][lane], 0)) }
+  Stock { vacant: column(@next, lane), turns_due: Int(byte(@calendars[1][lane], 0)) }
+}
+
+// Returns how many slots were vacant before the latest cycle's allocations.
+pub inline fn Stocks.vacant_before(self, lane: Lane) -> [Int; class_count] { column(@before, lane) }
+
+inline fn column(counts: [Row; class_count], lane: Lane) -> [Int; class_count] {
+  [
+    u32.wrap(counts[0][lane]),
+    u32.wrap(counts[1][lane]),
+    u32.wrap(counts[2][lane]),
+    u32.wrap(counts[3][lane]),
+  ]
 }
 
 // Makes one cycle's allocations, and then the next cycle's frees.
@@ -274,4 +286,165 @@ inline fn count_bits(bits: u64) -> u64 {
   pairs = bits -% ((bits >> 1) & 0x55)
   fours = (pairs & 0x33) + ((pairs >> 2) & 0x33)
   (fours + (fours >> 4)) & 0xf
+}
+
+// How many slots an undamaged replica has vacant, once it has freed what's due in a cycle.
+spec fn vacant_in(work: Workload, pools: Pools, class: SizeClass, cycle: Int) -> Int {
+  pools.by_class[class].slots - work.sum(:live(class), cycle + 1, first_id(cycle))
+}
+
+// Whether a lane has followed its workload up to a cycle's allocations.
+pub spec fn Stocks.is_before(self, lane: Lane, work: Workload, pools: Pools, cycle: Int) -> Bool {
+  opaque
+
+  @is_paced(lane) and every class in 0..class_count {
+    @next[class][lane] == vacant_in(work, pools, class, cycle) and every cycles in 1..17 {
+      @due_in(lane, class, cycles) == work.sum(:due(class), cycle + cycles - 1, first_id(cycle))
+    }
+  }
+}
+
+pub spec fn Stocks.has_run(self, lane: Lane, work: Workload, pools: Pools, cycle: Int) -> Bool {
+  @is_before(lane, work, pools, cycle + 1) and every class in 0..class_count {
+    @before[class][lane] == vacant_in(work, pools, class, cycle) <= pools.by_class[class].slots
+      and @after[class][lane] == @before[class][lane] - work.manifest(cycle).taken(class)
+  }
+}
+
+pub spec fn Stocks.has_kept(self, was: Stocks, lane: Lane) -> Bool {
+  @later_turns[lane] == was.later_turns[lane] and every class in 0..class_count {
+    @next[class][lane] == was.next[class][lane]
+      and @calendars[class][lane] == was.calendars[class][lane]
+  }
+}
+
+// Whether each of a manifest's items has taken a slot from its pool, and will give it back when
+// it's due.
+pub spec fn Stocks.has_moved_on(self, was: Stocks, lane: Lane, manifest: Manifest) -> Bool {
+  not was.is_paced(lane)
+    or not manifest.is_possible()
+    or (@is_paced(lane) and every class in 0..class_count {
+      @before[class][lane] == was.next[class][lane]
+        and @after[class][lane] == u64.wrap(@before[class][lane] - manifest.taken(class))
+        and @next[class][lane] == u64.wrap(@after[class][lane] + @due_in(lane, class, 1))
+        and every cycles in 1..17 {
+          @due_in(lane, class, cycles)
+            == was.due_in(lane, class, cycles + 1) + manifest.due_after(class, cycles)
+        }
+    })
+}
+
+pub proof fn first_cycle_is_next(stocks: Stocks, lane: Lane, work: Workload, pools: Pools) {
+  require stocks.is_paced(lane),
+    every class in 0..class_count {
+      stocks.next[class][lane] == pools.by_class[class].slots - Int(class == control_order.class)
+        and every cycles in 1..17 { stocks.due_in(lane, class, cycles) == 0 }
+    }
+
+  claim stocks.is_before(lane, work, pools, 1)
+
+  prove every class in 0..class_count {
+    every cycle in 1..17 {
+      work.sum(:live(class), 2, 32) == Int(class == 1) and work.sum(:due(class), cycle, 32) == 0
+    }
+  } by {
+    control_block_is_alone(work, class, cycle, 32)
+  }
+
+  unfold stocks.is_before(lane, work, pools, 1)
+}
+
+proof fn control_block_is_alone(work: Workload, class: SizeClass, cycle: Int, below: Int) {
+  require 1 <= below <= first_id(1)
+  decreases below
+  claim work.sum(:live(class), 2, below) == Int(class == 1)
+    and work.sum(:due(class), cycle, below) == 0
+
+  if below > 1 { control_block_is_alone(work, class, cycle, below - 1) }
+}
+
+pub proof fn stock_is_kept(
+  was: Stocks,
+  now: Stocks,
+  lane: Lane,
+  work: Workload,
+  pools: Pools,
+  cycle: Int,
+) {
+  require was.is_before(lane, work, pools, cycle), now.has_kept(was, lane)
+  claim now.is_before(lane, work, pools, cycle)
+
+  unfold was.is_before(lane, work, pools, cycle)
+  unfold now.is_before(lane, work, pools, cycle)
+}
+
+pub proof fn stock_is_the_courses(stocks: Stocks, lane: Lane, course: Course, cycle: Int) {
+  require stocks.is_before(lane, course.work, course.pools, cycle)
+  claim stocks.next_stock(lane).is_of(course, cycle)
+
+  unfold stocks.is_before(lane, course.work, course.pools, cycle)
+  prove stocks.due_in(lane, 1, 1) == course.work.total(:due(1), cycle)
+}
+
+proof fn dues_move_on(work: Workload, class: SizeClass, cycle: Int, cycles: Int) {
+  require cycle >= 1, 1 <= cycles <= 16
+  claim work.sum(:due(class), cycle + cycles, first_id(cycle + 1))
+    == (if cycles < 16 { work.sum(:due(class), cycle + cycles, first_id(cycle)) } else { 0 })
+      + work.manifest(cycle).due_after(class, cycles)
+
+  workload.rows_add_up(work, class, cycle, 32, cycle + cycles)
+  workload.whole_cycle_is_its_manifest(work.manifest(cycle), class, cycles)
+  if cycles == 16 {
+    prove every id in 0..first_id(cycle) { not work.is_due(id, cycle + 16) } by {
+      if work.has(id) { workload.item_is_well_made(work, id) }
+    }
+
+    workload.none_are_due(work, class, cycle + 16, 0, first_id(cycle))
+  }
+}
+
+proof fn pool_moves_on(work: Workload, pools: Pools, class: SizeClass, cycle: Int) {
+  require cycle >= 1
+
+  spec after = vacant_in(work, pools, class, cycle) - work.manifest(cycle).taken(class)
+  claim after >= 0
+    and vacant_in(work, pools, class, cycle + 1) == after + work.total(:due(class), cycle + 1)
+
+  workload.rows_add_up(work, class, cycle, 32, cycle)
+  workload.whole_cycle_is_its_manifest(work.manifest(cycle), class, 1)
+  workload.pool_is_within_peak(work, class, cycle + 1, first_id(cycle + 1))
+  workload.due_items_leave(work, class, cycle + 1, first_id(cycle + 1))
+}
+
+pub proof fn cycle_is_run(
+  was: Stocks,
+  now: Stocks,
+  lane: Lane,
+  work: Workload,
+  pools: Pools,
+  cycle: Int,
+) {
+  require cycle >= 1,
+    was.is_before(lane, work, pools, cycle),
+    now.has_moved_on(was, lane, work.manifest(cycle))
+  claim now.has_run(lane, work, pools, cycle)
+
+  unfold was.is_before(lane, work, pools, cycle)
+  prove every class in 0..class_count {
+    every cycles in 1..17 {
+      now.due_in(lane, class, cycles) == work.sum(:due(class), cycle + cycles, first_id(cycle + 1))
+    }
+  } by {
+    dues_move_on(work, class, cycle, cycles)
+  }
+
+  prove every class in 0..class_count {
+    now.after[class][lane] == now.before[class][lane] - work.manifest(cycle).taken(class)
+      and now.next[class][lane] == vacant_in(work, pools, class, cycle + 1)
+  } by {
+    pool_moves_on(work, pools, class, cycle)
+    prove now.due_in(lane, class, 1) == work.total(:due(class), cycle + 1)
+  }
+
+  unfold now.is_before(lane, work, pools, cycle + 1)
 }

@@ -3,12 +3,20 @@
 // The allocator draws a position in a pool's list of vacant slots, takes the slot that's there, and
 // fills the gap with the list's last entry. A slot that's freed goes on the end. So to know which
 // item a slot holds when its burst comes, it's enough to know where that one slot is in the list.
+part proofs/tracker
+
+import arrays
 import ./allocator { SizeClass, class_count }
 import ./flight { packet_delay, sighting_delay }
-import ./forecast { Forecast, Target }
-import ./manifest { Item, Manifest, Order }
+import ./forecast { Forecast, missed_item_is_spared }
+import ./manifest { Item, Order }
+import ./model/calm
+import ./model/course { Course, unplanned }
+import ./model/placement { is_placed }
+import ./model/workload { Workload, born, first_id, id_of }
 import ./pools { Pools, Position, Slot }
 import ./sensors { max_turn_delay, max_turns }
+import ./survey { Logbook }
 
 // The mission has to be flown in full. Either something happened that's too rare to have a
 // shortcut, or there's too much to follow for one to pay.
@@ -17,15 +25,15 @@ pub data NoShortcut {}
 // A vacant slot that has left home, or whose home is above the shoreline.
 pub data Vacancy { slot: Slot, position: Position }
 
-// An item, in a slot that's next struck by the target.
-pub data Tenant { order: Order, due: Int, slot: Slot, target: Target }
+// An item, in a slot that's next struck just before a cycle.
+pub data Tenant { order: Order, due: Int, slot: Slot, struck_in: Int }
 
 // An item whose delay was corrupted, and the cycle that will free it instead.
 pub data Change { order: Order, due: Int }
 
 pub type Tracker {
   pub readonly vacancies: List<Vacancy> = [],
-  tenants: List<Tenant> = [],
+  pub readonly tenants: List<Tenant> = [],
   pub readonly changes: List<Change> = [],
 
   // For each pool, how many more slots are vacant than in an undamaged replica.
@@ -43,9 +51,16 @@ pub type Tracker {
 const max_vacancies = 256
 
 pub fn Tracker.new(pools: Pools, forecast: Forecast) -> Tracker {
-  var tracker = Tracker { tops: [0; class_count] }
-  for class, pool in pools.by_class { tracker.tops[class] = pool.shoreline }
-  for slot in forecast.slots {
+  proved require forecast.is_for(pools)
+  claim never panics
+  claim terminates
+  claim result.is_new(pools, forecast)
+
+  var tracker = Tracker { tops: arrays.map(pools.by_class, pool => pool.shoreline) }
+  for number, slot in forecast.slots {
+    invariant tracker.has_started(pools, forecast, number)
+
+    prove forecast.hits[number].slot == slot
     class = pools.class_of(slot)
     if slot < pools.by_class[class].shoreline { continue }
     if tracker.vacancies.any(vacancy => vacancy.slot == slot) { continue }
@@ -62,9 +77,9 @@ pub inline fn Tracker.above_top(self, class: SizeClass, vacant: Int, pools: Pool
   pools.by_class[class].first + vacant + @surplus[class] - @tops[class]
 }
 
-// Records that an order drew a position, while the list ended at `last`. The caller may leave an
-// allocation out, unless `last` is below the pool's top, or the position is a target's home or has
-// been passed to `watch`.
+// Records that an order drew a position, while the list ended at `last`. Returns true if that moved
+// a vacancy to the position. The caller may leave an allocation out, unless `last` is below the
+// pool's top, or the position is a vacancy's or a target's home.
 pub fn Tracker.allocate(
   edit self,
   order: Order,
@@ -72,17 +87,68 @@ pub fn Tracker.allocate(
   last: Position,
   pools: Pools,
   forecast: Forecast,
-  watch: fn(Position),
-) {
+  plan: ProofOnly<Course> = unplanned(),
+) -> Bool {
+  spec id = id_of(order.item)
+  spec cycle = order.item.born
+  proved require plan.work.has_order(order) and pools == plan.pools and forecast.is_of(plan)
+  proved require @follows(plan, forecast, id, cycle) and plan.vacant(order.class, id).size > 0
+  proved require position == position_of(plan, id) and last == last_position(plan, id)
+  claim never panics
+  claim terminates
+  claim if succeeds {
+    @follows(plan, forecast, id + 1, cycle)
+      and @needs_less(old self, pools, forecast, cycle, position, last, result)
+      and (old @next_event <= cycle or @next_event > cycle)
+      and @next_event <= old @next_event
+      and @surplus == old @surplus
+      and every class in 0..class_count { class == order.class or @tops[class] == old @tops[class] }
+  }
+
   if @vacancies.size > max_vacancies { fail NoShortcut {} }
-  pool = pools.by_class[order.class]
+  shoreline = pools.by_class[order.class].shoreline
 
   // Only items that outstay their delays could fill a pool this far.
-  if last < pool.shoreline { fail NoShortcut {} }
+  if last < shoreline { fail NoShortcut {} }
 
-  // One pass finds everything, since the end of each loop is hard to predict.
-  var drawn = -1, moved = -1, is_away = false, top = pool.shoreline
-  for index, vacancy in @vacancies {
+  proof counts_are_bounded(plan, id)
+  search = Search.of(@vacancies, position, last, shoreline)
+  slot = @slot_drawn(search, position)
+  has_moved = search.moved >= 0 and position != last
+  redraw(edit @vacancies, search, position, last)
+  @tops[order.class] = if has_moved { max(search.top, position + 1) } else { search.top }
+  if slot is some(drawn) and forecast.next_target(drawn, order.item.born) is some(target) {
+    @tenants.push(Tenant { order, due: order.due, slot: drawn, struck_in: target.cycle })
+    @next_event = min(@next_event, min(order.due, target.cycle))
+  }
+
+  proof draw_is_followed(old self, self, plan, forecast, order, search, position, last, slot)
+  has_moved
+}
+
+// Which vacancies, or -1, are at the position that was drawn and at the last. Also whether the slot
+// whose home was drawn is a vacancy, and the top of those that stay where they are.
+data Search { drawn: Int = -1, moved: Int = -1, is_away: Bool = false, top: Position }
+
+// One pass finds everything, since the end of each loop is hard to predict.
+inline fn Search.of(
+  vacancies: [Vacancy],
+  position: Position,
+  last: Position,
+  shoreline: Position,
+) -> Search {
+  claim never panics
+  claim result.is_of(vacancies, position, last, shoreline)
+
+  var drawn = -1, moved = -1, is_away = false, top = shoreline
+  for index, vacancy in vacancies {
+    invariant Search { drawn, moved, is_away, top }.is_of(
+      vacancies[..index],
+      position,
+      last,
+      shoreline,
+    )
+
     drawn = if vacancy.position == position { index } else { drawn }
     moved = if vacancy.position == last { index } else { moved }
     is_away |= vacancy.slot == position
@@ -90,78 +156,211 @@ pub fn Tracker.allocate(
     top = max(top, if stays { vacancy.position + 1 } else { 0 })
   }
 
-  if moved >= 0 and position != last {
-    @vacancies[moved].position = position
-    top = max(top, position + 1)
-    watch(position)
-  }
-
-  @tops[order.class] = top
-  if drawn < 0 and (is_away or @tenants.any(tenant => tenant.slot == position)) { return }
-  slot = if drawn >= 0 { @vacancies.swap_remove(drawn).slot } else { position }
-  if forecast.next_target(slot, order.item.born) is some(target) {
-    @tenants.push(Tenant { order, due: order.due, slot, target })
-    @next_event = min(@next_event, min(order.due, target.cycle))
-  }
+  Search { drawn, moved, is_away, top }
 }
 
-// Passes on each burst that lands on a tenant before this cycle. `hit` returns when the item is due
-// after that.
-pub fn Tracker.strike<E>(
-  edit self,
-  cycle: Int,
-  forecast: Forecast,
-  hit: fn(Tenant) -> Int fails E,
+// Returns the slot that's at a position, if it could be one that's yet to be struck.
+inline fn Tracker.slot_drawn(self, search: Search, position: Position) -> Slot? {
+  if search.drawn >= 0 { return @vacancies[search.drawn].slot }
+  if search.is_away or @tenants.any(tenant => tenant.slot == position) { none } else { position }
+}
+
+inline fn redraw(
+  edit vacancies: List<Vacancy>,
+  search: Search,
+  position: Position,
+  last: Position,
 ) {
-  var index = 0
-  while index < @tenants.size {
-    tenant = @tenants[index]
-    if tenant.target.cycle != cycle {
-      index += 1
-      continue
+  proved require search.drawn < vacancies.size and search.moved < vacancies.size
+  claim never panics
+  claim are_redrawn(old vacancies, vacancies, search, position, last)
+
+  if search.moved >= 0 and position != last { vacancies[search.moved].position = position }
+  if search.drawn >= 0 { _ = vacancies.swap_remove(search.drawn) }
+}
+
+// Returns the item that's in a slot, if the slot is yet to be struck.
+pub inline fn Tracker.tenant_in(self, slot: Slot) -> Order? {
+  @tenants.first_where(tenant => tenant.slot == slot)?.order
+}
+
+// Takes note of the bursts that came before a cycle, which has to be the next event. `due_of` says
+// when an item that they hit is now due.
+pub fn Tracker.note_strikes(
+  edit self,
+  cycle: u32,
+  forecast: Forecast,
+  due_of: fn(Order) -> Int,
+  plan: ProofOnly<Course> = unplanned(),
+) {
+  spec time = first_id(cycle) - 1
+  spec was = old self
+  proved require 1 <= cycle <= plan.cycles and @next_event == cycle and forecast.is_of(plan)
+  proved require @follows(plan, forecast, time, cycle - 1)
+  proved require every tenant in @tenants {
+    due_of(tenant.order) == plan.due(id_of(tenant.order.item), cycle)
+  }
+
+  claim never panics
+  claim terminates
+  claim @follows(plan, forecast, time, cycle) and @needs_only_new(was, forecast, cycle - 1, cycle)
+  claim @vacancies == was.vacancies
+
+  proof noting_starts(self, plan, forecast, cycle)
+  for index in 0..@tenants.size {
+    invariant @tenants.size == was.tenants.size
+      and self == Tracker { ..was, tenants: @tenants, changes: @changes }
+    invariant every at in 0..index {
+      is_noted(was.tenants[at], @tenants[at], plan, forecast, cycle)
     }
 
-    due = hit(tenant)
-    if due != tenant.due { @reschedule(tenant.order, due) }
-    if forecast.target_after(tenant.target) is some(target) {
-      @tenants[index] = Tenant { ..tenant, due, target }
-    } else {
-      _ = @tenants.swap_remove(index)
+    invariant every at in index..@tenants.size { @tenants[at] == was.tenants[at] }
+    invariant have_noted(@changes, was.tenants, index, plan, cycle)
+
+    tenant = copy @tenants[index]
+    spec changes = @changes
+    if tenant.struck_in == cycle {
+      due = due_of(tenant.order)
+      if due != tenant.due {
+        reschedule(edit @changes, tenant.order, due, proof_only(plan.work), cycle)
+      }
+
+      struck_in = forecast.next_target(tenant.slot, cycle)?.cycle else 0
+      @tenants[index] = Tenant { ..tenant, due, struck_in }
     }
+
+    proof one_more_is_noted(changes, @changes, was.tenants, index, plan, cycle)
+  }
+
+  spec noted = @tenants
+  prove every i in 0..noted.size {
+    every j in 0..i { noted[i].slot != noted[j].slot }
+  }
+
+  @tenants.retain(tenant => tenant.struck_in > cycle)
+  proof noting_ends(was, self, noted, plan, forecast, cycle)
+}
+
+fn reschedule(
+  edit changes: List<Change>,
+  order: Order,
+  due: Int,
+  work: ProofOnly<Workload>,
+  cycle: u32,
+) {
+  proved require are_tidy(changes, work, cycle)
+    and work.has_order(order)
+    and 1 <= order.item.born < cycle
+  claim never panics
+  claim terminates
+  claim are_tidy(changes, work, cycle)
+    and is_rescheduled(old changes, changes, id_of(order.item), due)
+
+  if changes.find_where(change => change.order.item == order.item) is some(index) {
+    changes[index].due = due
+  } else {
+    changes.push(Change { order, due })
   }
 }
 
-fn Tracker.reschedule(edit self, order: Order, due: Int) {
-  @changes.retain(change => change.order.item != order.item)
-  @changes.push(Change { order, due })
-}
-
-// Frees the items that are due. It has to be called for the cycles that next_event names, and for
-// those in which a changed item is due or would have been. `vacant` has the number of slots that an
-// undamaged replica has vacant in each pool, once it has freed its own.
+// Frees the items that are due, and adds their slots to the end of the vacancies. It has to be
+// called for the cycles that next_event names, and for those in which a changed item is due or
+// would have been. `vacant` has the number of slots that an undamaged replica has vacant in each
+// pool, once it has freed its own.
 pub fn Tracker.release(
   edit self,
-  cycle: Int,
+  cycle: u32,
   vacant: [Int; class_count],
   pools: Pools,
-  manifest_of: fn(Int) -> Manifest,
-  watch: fn(Position, SizeClass),
+  logbook: Logbook,
+  forecast: Forecast,
+  plan: ProofOnly<Course> = unplanned(),
 ) {
-  for change in @changes { @surplus[change.order.class] += change.extra_frees(cycle) }
-  while @tenants.find_where(tenant => tenant.due == cycle) is some(index) {
-    Tenant { order, slot, .. } = @tenants.swap_remove(index)
+  spec time = first_id(cycle)
+  spec was = old self
+  proved require cycle >= 1
+    and pools == plan.pools
+    and forecast.is_of(plan)
+    and logbook.has_read(plan.work, cycle)
+  proved require @follows(plan, forecast, time - 1, cycle)
+  proved require every class in 0..class_count { vacant[class] == stock(plan, class, time) }
+  claim never panics
+  claim terminates
+  claim @follows(plan, forecast, time, cycle)
+    and @needs_only_new(was, forecast, cycle, cycle)
+    and @next_event > cycle
 
-    // A sweep frees the newest items first, so the oldest ends up last in the list.
-    last = pools.by_class[order.class].first + vacant[order.class] + @surplus[order.class] - 1
-    position = u32(last - @older_and_due(order, cycle, manifest_of))
-    @vacancies.push(Vacancy { slot, position })
-    @tops[order.class] = max(@tops[order.class], position + 1)
-    watch(position, order.class)
+  proof {
+    tenants_can_leave(self, plan, forecast, cycle)
+    placement.items_are_freed(plan, cycle)
+    counts_are_bounded(plan, time)
   }
 
-  @next_event = Int.max_value()
-  for tenant in @tenants {
-    @next_event = min(@next_event, min(tenant.due, tenant.target.cycle))
+  add_extra_frees(edit @surplus, @changes, cycle, plan)
+  for index, tenant in @tenants {
+    invariant self == Tracker { ..was, vacancies: @vacancies, tops: @tops, surplus: @surplus }
+    invariant has_surplus(@surplus, plan, time) and @has_released(was, index, plan, cycle)
+
+    if tenant.due != cycle { continue }
+    class = tenant.order.class
+    proof freed_slot_is_listed(plan, cycle, id_of(tenant.order.item))
+
+    // A sweep frees the newest items first, so the oldest ends up last in the list.
+    last = pools.by_class[class].first + vacant[class] + @surplus[class] - 1
+    position = u32(last - older_and_due(tenant.order, cycle, @changes, logbook, plan))
+    @vacancies.push(Vacancy { slot: tenant.slot, position })
+    @tops[class] = max(@tops[class], position + 1)
+  }
+
+  @tenants.retain(tenant => tenant.due != cycle)
+  @next_event = soonest_event(@tenants)
+  proof releasing_ends(was, self, plan, forecast, cycle)
+}
+
+inline fn soonest_event(tenants: [Tenant]) -> Int {
+  claim every tenant in tenants { result <= min(tenant.due, tenant.struck_in) }
+  claim result == Int.max_value()
+    or any tenant in tenants { result == min(tenant.due, tenant.struck_in) }
+
+  var soonest = Int.max_value()
+  for tenant in tenants { soonest = min(soonest, min(tenant.due, tenant.struck_in)) }
+  soonest
+}
+
+inline fn add_extra_frees(
+  edit surplus: [Int; class_count],
+  changes: [Change],
+  cycle: u32,
+  plan: ProofOnly<Course>,
+) {
+  spec time = first_id(cycle)
+  proved require cycle >= 1
+    and are_changes(changes, plan, cycle)
+    and plan.has_room(time - 1)
+    and has_surplus(surplus, plan, time - 1)
+  claim never panics
+  claim has_surplus(surplus, plan, time)
+
+  proof {
+    changes_are_tidy(changes, plan, cycle)
+    counts_are_bounded(plan, time - 1)
+  }
+
+  for index, change in changes {
+    invariant every class in 0..class_count {
+      surplus[class] == old surplus[class] + extra_frees(changes[..index], class, cycle, time)
+    }
+
+    surplus[change.order.class] += change.extra_frees(cycle)
+  }
+
+  proof placement.items_are_freed(plan, cycle)
+  prove every class in 0..class_count {
+    plan.vacant(class, time).size == stock(plan, class, time) + surplus[class]
+  } by {
+    changes_account_for_frees(changes, plan, class, cycle, time)
+    placement.freed_in_order(plan, class, cycle, 0)
+    workload.due_items_leave(plan.work, class, cycle, time)
   }
 }
 
@@ -170,34 +369,110 @@ inline fn Change.extra_frees(self, cycle: Int) -> Int {
 }
 
 // Counts the items in an order's pool that are older than it, and are freed in this cycle.
-fn Tracker.older_and_due(self, order: Order, cycle: Int, manifest_of: fn(Int) -> Manifest) -> Int {
-  Item { kind, born, index } = order.item
-  var count = 0
-  if kind is :turn {
-    for earlier in max(cycle - max_turn_delay, 1)..=born {
-      manifest = manifest_of(earlier)
-      for turn in 0..max_turns {
-        other = Item { kind, born: earlier, index: turn }
+fn older_and_due(
+  order: Order,
+  cycle: u32,
+  changes: [Change],
+  logbook: Logbook,
+  plan: ProofOnly<Course>,
+) -> Int {
+  spec id = id_of(order.item)
+  proved require plan.work.has_order(order) and 1 <= order.item.born < cycle
+  proved require are_changes(changes, plan, cycle) and logbook.has_read(plan.work, cycle)
+  claim never panics
+  claim terminates
+  claim result == plan.sum(:due(order.class), cycle, id)
 
-        // A turn that's missing has no delay.
-        count += Int((manifest.order(other).due == cycle) & other.is_older_than(order.item))
-      }
-    }
-  } else {
-    // The rest of the items that are due were all recorded in one cycle.
-    recorded = cycle - if kind is :sighting { sighting_delay } else { packet_delay }
-    if 1 <= recorded <= born {
-      manifest = manifest_of(recorded)
-      older = if recorded == born { index } else { manifest.count(kind) }
-      count = manifest.count_in_pool(order.class, older)
-    }
+  proof {
+    changes_are_tidy(changes, plan, cycle)
+    changes_account_for_frees(changes, plan, order.class, cycle, id)
+    workload.pool_is_within_peak(plan.work, order.class, cycle, id)
   }
 
-  for change in @changes {
+  var count = if order.item.kind is :turn {
+    older_turns_due(order, cycle, logbook, proof_only(plan.work))
+  } else {
+    older_items_due(order, cycle, logbook, proof_only(plan.work))
+  }
+
+  for index, change in changes {
+    invariant count
+      == plan.work.sum(:due(order.class), cycle, id)
+        + extra_frees(changes[..index], order.class, cycle, id)
+
     if change.order.class == order.class and change.order.item.is_older_than(order.item) {
       count += change.extra_frees(cycle)
     }
   }
 
   count
+}
+
+inline fn older_turns_due(
+  order: Order,
+  cycle: u32,
+  logbook: Logbook,
+  work: ProofOnly<Workload>,
+) -> Int {
+  spec id = id_of(order.item)
+  proved require work.has_order(order)
+    and order.item.kind is :turn
+    and order.item.born < cycle
+    and logbook.has_read(work, cycle)
+  claim never panics
+  claim result == work.sum(:due(1), cycle, id)
+
+  first = max(Int(cycle) - max_turn_delay, 1)
+  proof workload.none_are_due(work, 1, cycle, 0, min(first_id(first), id))
+  var count = 0
+  for earlier in first..max(order.item.born + 1, first) {
+    invariant count == work.sum(:due(1), cycle, min(first_id(earlier), id))
+      and count <= 3 * (earlier - first)
+
+    manifest = logbook.manifest(earlier, work, proof_only(cycle))
+    older = if earlier < order.item.born { max_turns } else { order.item.index }
+    delay = cycle - earlier
+    count += Int((older > 0) & (manifest.turn_delay(0) == delay))
+      + Int((older > 1) & (manifest.turn_delay(1) == delay))
+      + Int((older > 2) & (manifest.turn_delay(2) == delay))
+    proof workload.rows_add_up(work, 1, earlier, min(id - first_id(earlier), 32), cycle)
+  }
+
+  count
+}
+
+// The sightings or the packets that are due were all recorded in one cycle.
+inline fn older_items_due(
+  order: Order,
+  cycle: u32,
+  logbook: Logbook,
+  work: ProofOnly<Workload>,
+) -> Int {
+  spec id = id_of(order.item)
+  proved require work.has_order(order)
+    and order.item.kind is :sighting | :packet
+    and logbook.has_read(work, cycle)
+  claim never panics
+  claim result == work.sum(:due(order.class), cycle, id)
+
+  recorded = Int(cycle) - if order.item.kind is :sighting { sighting_delay } else { packet_delay }
+  if not 1 <= recorded <= order.item.born {
+    proof workload.none_are_due(work, order.class, cycle, 0, id)
+    return 0
+  }
+
+  proof {
+    workload.none_are_due(work, order.class, cycle, 0, first_id(recorded))
+    workload.rows_add_up(work, order.class, recorded, min(id - first_id(recorded), 32), cycle)
+    workload.none_are_due(work, order.class, cycle, min(id, first_id(recorded + 1)), id)
+  }
+
+  manifest = logbook.manifest(recorded, work, proof_only(cycle))
+  older = if recorded == order.item.born {
+    order.item.index
+  } else {
+    manifest.count(order.item.kind)
+  }
+
+  manifest.count_in_pool(order.class, older)
 }

@@ -1,13 +1,16 @@
 import random
 import ./allocator { Allocator, slot_bytes }
+import ./forecast { Target }
+import ./manifest { Manifest }
 import ./radiation { Shape, Storm }
+import ./survey { Survey }
 
 data Block { order: Order, due: Int, slot: Slot }
 
 fn is_struck_in(cycle: Int, number: Size, forecast: Forecast) -> Bool {
   var next = forecast.next_target(forecast.slots[number], cycle - 1)
   while next is some(target) and target.number < number { next = forecast.target_after(target) }
-  next == Target { number, cycle }
+  next == forecast.Target { number, cycle }
 }
 
 // The plain version is the real allocator, and a list of all the live blocks, oldest first. A block
@@ -24,8 +27,11 @@ test "it finds the same items under the bursts as the allocator puts there" (
   var instruments = random.stream(seed, 1), layout = random.stream(seed, 2)
   var allocator = Allocator.new(flight.slot_counts(slack), layout), live = List<Block>()
 
+  var survey = Survey.new()
+  survey.start(0, instruments)
+
   var tracker = Tracker.new(pools, forecast), watched = Set.of(forecast.slots)
-  var vacant: [Int; class_count] = [0; class_count], manifests = List<Manifest>()
+  var vacant: [Int; class_count] = [0; class_count], manifests = List<manifest.Manifest>()
   for class, pool in pools.by_class { vacant[class] = pool.slots }
 
   for cycle in 1..=cycles {
@@ -40,12 +46,23 @@ test "it finds the same items under the bursts as the allocator puts there" (
     }
 
     if not expected.is_empty() { expect tracker.next_event == cycle }
-    tracker.strike(cycle, forecast, tenant => {
-      found.push((tenant.target.number, tenant.order.item))
-      cycle + tenant.slot % 12
-    })
+    (first_target, end) = forecast.targets_in(cycle)
+    for target in first_target..end {
+      if tracker.tenant_in(forecast.slots[target]) is some(order) {
+        found.push((target, order.item))
+      }
+    }
 
-    expect found.sorted_by(pair => pair.0) == expected
+    if tracker.next_event == cycle {
+      tenants = copy tracker.tenants
+      tracker.note_strikes(u32(cycle), forecast, order => {
+        cycle
+          + (tenants.first_where(tenant => tenant.order == order)?.slot else panic("it's a tenant"))
+            % 12
+      })
+    }
+
+    expect found == expected
 
     for block in reverse live {
       offset = pools.offset_of(block.order.class, block.slot)
@@ -57,15 +74,12 @@ test "it finds the same items under the bursts as the allocator puts there" (
       earlier.each_order(index + 1, order => { vacant[order.class] += Int(order.due == cycle) })
     }
 
-    tracker.release(
-      cycle,
-      vacant,
-      pools,
-      born => manifests[born - 1],
-      (at, _) => { watched.add(at) },
-    )
+    known = tracker.vacancies.size
+    tracker.release(u32(cycle), vacant, pools, Logbook { survey, lane: 0, origin: 0 }, forecast)
+    for vacancy in tracker.vacancies[known..] { watched.add(vacancy.position) }
 
-    manifests.push(Manifest.read(edit instruments))
+    survey.read(cycle, 1)
+    manifests.push(manifest.Manifest.read(edit instruments))
     var orders = List<Order>()
     manifests[cycle - 1].each_order(cycle, order => orders.push(order))
     for order in orders {
@@ -77,7 +91,7 @@ test "it finds the same items under the bursts as the allocator puts there" (
       (position, last) = (first + u32(layout.below(size)), first + u32(size - 1))
       vacant[order.class] -= 1
       if watched.has(position) or last < tracker.tops[order.class] {
-        tracker.allocate(order, position, last, pools, forecast, at => { watched.add(at) })
+        if tracker.allocate(order, position, last, pools, forecast) { watched.add(position) }
       }
     }
   }
@@ -88,6 +102,6 @@ test "a pool that's fuller than the workload could make it has no shortcut" {
   forecast = Forecast.new(Storm.new(none, 0, random.new(1)), 1, pools)
   var tracker = Tracker.new(pools, forecast)
   order = Order { item: Item { kind: :sighting, born: 1, index: 0 }, class: 0, due: 9 }
-  tracker.allocate(order, 0, 160, pools, forecast, _ => {})
-  expect tracker.allocate(order, 0, 159, pools, forecast, _ => {}) fails NoShortcut {}
+  _ = tracker.allocate(order, 0, 160, pools, forecast)
+  expect tracker.allocate(order, 0, 159, pools, forecast) fails NoShortcut {}
 }

@@ -32,14 +32,27 @@ pub type Watchlist {
   }
 
 // Whether every position that another watchlist flags is flagged here too.
-spec fn Watchlist.covers(self, other: Watchlist) -> Bool {
-  every watcher: Watcher {
+pub spec fn Watchlist.covers(self, other: Watchlist) -> Bool {
+  @is_exact == other.is_exact and every watcher: Watcher {
     every position: Position { @has(watcher, position) or not other.has(watcher, position) }
   }
 }
 
+// Whether it has all the flags that it had, but for one lane's.
+pub spec fn Watchlist.has_kept(self, was: Watchlist, lane: Lane) -> Bool {
+  @is_exact == was.is_exact and every watcher: Watcher {
+    every position: Position {
+      watcher.lane == lane or @has(watcher, position) or not was.has(watcher, position)
+    }
+  }
+}
+
+pub spec fn Watchlist.is_for(self, pools: Pools) -> Bool {
+  not @is_exact or pools.slot_count() <= page_size
+}
+
 pub fn Watchlist.new(pools: Pools) -> Watchlist {
-  claim if result.is_exact { pools.slot_count() <= page_size }
+  claim result.is_for(pools)
 
   Watchlist {
     flags: List.filled(page_count * page_size, u8(0)),
@@ -91,7 +104,7 @@ pub inline fn Watchlist.add_for_all(edit self, lane: Lane, class: SizeClass, pos
 
 // Leaves the flag set if another position or replica might need it.
 pub inline fn Watchlist.forget(edit self, watcher: Watcher, position: Position) {
-  claim @is_exact or identical(self, old self)
+  claim @is_exact == old @is_exact and (@is_exact or identical(self, old self))
   claim every other: Watcher {
     every at: Position {
       is_same = other.lane == watcher.lane
@@ -110,6 +123,8 @@ pub inline fn Watchlist.forget(edit self, watcher: Watcher, position: Position) 
 pub inline fn Watchlist.added(self, lane: Lane) -> Size { @used[lane].size }
 
 pub fn Watchlist.clear(edit self, lane: Lane) {
+  claim @is_exact == old @is_exact
+
   // One mission never clears another's flags.
   claim every other: Watcher {
     every at: Position {

@@ -1,20 +1,32 @@
 // Works out what the flight program does with a damaged heap, from just the blocks that were hit.
 // The rest of the heap gives what it gives in every other replica, so the output is kept as a
 // difference from the right one.
+part proofs/wounds
+
 import random
 import ./allocator { BlockSize, max_block_bytes }
-import ./flight { Output, delay_at, heading_at, packet_delay, sighting_delay }
-import ./heap { Fault, link_bytes, word_bytes }
+import ./flight { Output, delay_at, heading_at, packet_delay, sighting_delay, watchdog_steps }
+import ./heap { Fault, word_bytes }
+import ./lanes { Generators }
 import ./manifest { Item, Kind, Order }
+import ./model/calm
+import ./model/course { Course, Trouble, head_at, link_trouble, unplanned }
+import ./model/outline
+import ./model/placement
+import ./model/scars { Hit, Scar, scar_of_hits }
+import ./model/workload { Workload, born, first_id, id_of, kind_of }
 import ./radiation { Burst }
-import ./retrace { Link }
+import ./retrace { Origin, Past }
 import ./sensors { Readings, max_turn_ticks }
+import ./survey { Logbook }
 import ./tracker { NoShortcut }
 
 // The difference between a right answer and itself.
 pub const no_error = Output { fix: 0, heading: 0, checksum: 0 }
 
-type Image = [u8; max_block_bytes]
+const image_words = max_block_bytes / word_bytes
+const link_words = heading_at / word_bytes
+type Image = [u32; image_words]
 
 // A block that was hit. Its links aren't known, so they start as zeros and collect the flipped
 // bits.
@@ -24,103 +36,220 @@ data Wound {
   intact: Image,
   damaged: Image,
 
-  // The bits of its links that were zeroed. No storm both flips bits and zeroes them.
-  wiped: [u8; heading_at] = [0; heading_at],
+  // The bits of its links that were zeroed.
+  wiped: [u32; link_words] = [0; link_words],
 
   // A block that's freed early is still missed, until it would have been due.
   is_freed: Bool = false,
 }
 
-// The sum and the number of some bearings.
-data Bearings { sum: u32 = 0, count: u32 = 0 }
+// The sum and the number of the bearings that a cycle recorded.
+data Sighted { born: Int = 0, sum: u32 = 0, count: u8 = 0 }
 
 pub type Wounds {
-  // In the order that a cycle comes to them.
+  control: Wound? = none,
+
+  // From the newest to the oldest, as a cycle comes to them.
   blocks: List<Wound> = [],
   heading_error: u32 = 0,
-
-  // Each recent cycle's sightings, up to and including sighted_until.
-  sighted: [Bearings; sighting_delay] = [Bearings {}; sighting_delay],
-  sighted_until: Int = 0,
+  sighted: [Sighted; sighting_delay] = [Sighted {}; sighting_delay],
 }
 
 pub fn Wounds.new() -> Wounds { Wounds {} }
 
 // Once they've healed, every cycle's error is the lasting one, until the next strike.
-pub fn Wounds.have_healed(self) -> Bool { @blocks.is_empty() }
+pub fn Wounds.have_healed(self) -> Bool { @blocks.is_empty() and @control is none }
 
 pub fn Wounds.lasting_error(self) -> Output { Output { ..no_error, heading: @heading_error } }
 
-// Applies a burst to the live block at an offset, and returns the cycle that will now free it.
-// `instruments_at` has to give the sensors' generator at the start of cycle 1, and of any cycle
-// that a live item could have been recorded in.
+// Applies a burst to a live item's block, which is at an offset.
 pub fn Wounds.strike(
   edit self,
   order: Order,
   offset: Size,
   burst: Burst,
-  cycle: Int,
-  instruments_at: fn(Int) -> random.Rng,
-) -> Int {
-  heading_error = @heading_error
-  index = @find_or_add(order.item, () => {
-    if order.item.kind is :control {
-      return control_wound(retrace.heading(instruments_at(1), cycle) +% heading_error)
+  cycle: u32,
+  origin: Origin,
+  logbook: Logbook,
+  hits: ProofOnly<[Hit]>,
+  plan: ProofOnly<Course>,
+) {
+  spec id = id_of(order.item)
+  spec hit = Hit { cycle, slot: plan.slot(id), burst }
+  proved require cycle >= 1
+    and @match_up(plan, cycle, hits)
+    and plan.work.has_order(order)
+    and plan.is_live(id, cycle)
+  proved require offset == plan.offset(id)
+    and burst.fits(burst.heap_bytes)
+    and offset + plan.work.size(id) <= burst.heap_bytes
+  proved require plan.has_room(first_id(cycle) - 1)
+    and origin.is_of(plan)
+    and logbook.has_read(plan.work, cycle)
+  claim never panics except [Generators.get]
+  claim terminates
+  claim @match_up(plan, cycle, hits + [hit])
+
+  if order.item.kind is :control {
+    if @control is none {
+      @control = control_wound(retrace.heading(origin.instruments, cycle) +% @heading_error)
     }
 
-    var instruments = instruments_at(order.item.born)
-    item_wound(order, sensors.read(edit instruments), cycle)
-  })
-
-  edit wound = @blocks[index]
-  links_end = if order.item.kind is :control { heading_at } else { link_bytes }
-  for at in 0..wound.size {
-    hit = burst.hit_at(offset + at) else continue
-    wound.damaged[at] = burst.damaged(hit, wound.damaged[at])
-    if burst.damage is :zero and at < links_end { wound.wiped[at] = 0xff }
+    prove @match_up(plan, cycle, hits)
+    spec was = self
+    edit wound = @control else return
+    wound.strike(offset, burst)
+    proof one_wound_is_struck(was, self, 0, plan, cycle, hits, id, burst)
+  } else {
+    index = @find_or_add(order, cycle, logbook, proof_only(hits), plan)
+    spec was = self
+    @blocks[index].strike(offset, burst)
+    proof one_wound_is_struck(was, self, index, plan, cycle, hits, id, burst)
   }
-
-  if order.item.kind is :control { return order.due }
-  cycle + max(Int(wound.damaged.load_le32(delay_at)), 1) - 1
 }
 
-inline fn Wounds.find_or_add(edit self, item: Item, make: fn() -> Wound) -> Size {
-  index = @blocks.partition_point(wound => comes_before(wound.order.item, item))
-  if @blocks.get(index)?.order.item != item { @blocks.insert(index, make()) }
+fn Wound.strike(edit self, offset: Size, burst: Burst) {
+  proved require burst.fits(burst.heap_bytes) and offset + @size <= burst.heap_bytes
+  claim never panics
+  claim terminates
+  claim @is_struck(old self, offset, burst, @size / word_bytes)
+
+  for word in 0..@size / word_bytes {
+    invariant @is_struck(old self, offset, burst, word)
+
+    (wiped, flips) = word_damage(burst, offset + word * word_bytes)
+    @damaged[word] = (@damaged[word] & ~wiped) ^ flips
+    if word < link_words { @wiped[word] |= wiped }
+  }
+}
+
+// Returns the bits of a word that a burst zeroes, and those that it flips.
+inline fn word_damage(burst: Burst, address: Size) -> (u32, u32) {
+  proved require burst.fits(burst.heap_bytes) and address + word_bytes <= burst.heap_bytes
+  claim never panics
+  claim Scar { wiped: result.0, flips: result.1 } == scars.scar(burst, address)
+
+  (a, b) = (byte_damage(burst, address), byte_damage(burst, address + 1))
+  (c, d) = (byte_damage(burst, address + 2), byte_damage(burst, address + 3))
+  proof unfold scars.scar(burst, address)
+  (
+    u32(a.0) | (u32(b.0) << 8) | (u32(c.0) << 16) | (u32(d.0) << 24),
+    u32(a.1) | (u32(b.1) << 8) | (u32(c.1) << 16) | (u32(d.1) << 24),
+  )
+}
+
+inline fn byte_damage(burst: Burst, address: Size) -> (u8, u8) {
+  proved require burst.fits(burst.heap_bytes) and address < burst.heap_bytes
+  claim never panics
+  claim result == (scars.wiped_bits(burst, address), scars.flipped_bits(burst, address))
+
+  hit = burst.hit_at(address) else return (0, 0)
+  (if burst.damage is :zero { 0xff } else { 0 }, burst.damaged(hit, 0))
+}
+
+// Returns the cycle that will now free a live item.
+pub fn Wounds.due_of(self, order: Order, cycle: u32) -> Int {
+  claim never panics
+  claim terminates
+
+  wound = @blocks.first_where(wound => wound.order.item == order.item) else return order.due
+  Int(cycle) + max(Int(wound.damaged[delay_at / word_bytes]), 1) - 1
+}
+
+fn Wounds.find_or_add(
+  edit self,
+  order: Order,
+  cycle: u32,
+  logbook: Logbook,
+  hits: ProofOnly<[Hit]?>,
+  plan: ProofOnly<Course>,
+) -> Size {
+  spec id = id_of(order.item)
+  proved require @match_up(plan, cycle, hits) and plan.work.has_order(order) and id != 0
+  proved require (plan.is_live(id, cycle) or plan.work.is_live(id, cycle))
+    and logbook.has_read(plan.work, cycle)
+  claim never panics except [Generators.get]
+  claim terminates
+  claim @match_up(plan, cycle, hits) and result < @blocks.size and @blocks[result].id() == id
+  claim every wound in old @blocks { @has(wound.id()) }
+
+  index = @blocks.find_where(wound => not is_older(order.item, wound.order.item)) else @blocks.size
+  if index < @blocks.size and @blocks[index].order.item == order.item { return index }
+  prove (every at in 0..index { @blocks[at].id() > id })
+    and every at in index..@blocks.size { @blocks[at].id() < id }
+  prove is_unharmed(plan, id, cycle, hits)
+  proof {
+    unfold calm.is_intact(plan, id, cycle)
+    workload.item_is_well_made(plan.work, id)
+    unfold plan.work.readings(order.item.born)
+  }
+
+  var instruments = logbook.instruments(order.item.born, proof_only(plan.work), proof_only(cycle))
+  wound = item_wound(order, sensors.read(edit instruments), cycle, proof_only(plan.work))
+  prove wound.matches(plan, cycle, hits) by { unfold wound.matches(plan, cycle, hits) }
+  @blocks.insert(index, wound)
+  prove every at, earlier in old @blocks {
+    @blocks[if at < index { at } else { at + 1 }] == earlier
+  }
+
   index
 }
 
-fn comes_before(a: Item, b: Item) -> Bool {
-  if a.kind == b.kind { b.is_older_than(a) } else { Int(a.kind) < Int(b.kind) }
+inline fn is_older(a: Item, b: Item) -> Bool {
+  if a.born != b.born {
+    a.born < b.born
+  } else if a.kind != b.kind {
+    Int(a.kind) < Int(b.kind)
+  } else {
+    a.index < b.index
+  }
 }
 
 fn control_wound(heading: u32) -> Wound {
-  var image: Image = [0; max_block_bytes]
-  image.store_le32(heading_at, heading)
+  var image: Image = [0; image_words]
+  image[heading_at / word_bytes] = heading
   Wound { order: manifest.control_order, size: flight.control_bytes, intact: image, damaged: image }
 }
 
 // Returns an item's block as it is when this cycle starts.
-fn item_wound(order: Order, readings: Readings, cycle: Int) -> Wound {
-  var image: Image = [0; max_block_bytes]
-  image.store_le32(delay_at, u32(order.due - cycle + 1))
+fn item_wound(order: Order, readings: Readings, cycle: u32, work: ProofOnly<Workload>) -> Wound {
+  spec id = id_of(order.item)
+  proved require work.has_order(order)
+    and id != 0
+    and readings == work.readings(order.item.born)
+    and work.is_live(id, cycle)
+  claim never panics
+  claim terminates
+  claim result == Wound { order, size: result.size, intact: result.intact, damaged: result.intact }
+  claim result.size == work.size(id) and result.intact[0] == 0 and result.intact[1] == 0
+  claim every at in delay_at..work.size(id) {
+    at % 4 != 0 or result.intact[at / 4] == work.stored(id, cycle, at)
+  }
+
+  proof workload.item_is_well_made(work, id)
+  var image: Image = [0; image_words]
+  image[delay_at / word_bytes] = u32(order.due - cycle + 1)
   size = match order.item.kind {
     :control => panic("the control block isn't made from a reading")
     :sighting => {
-      image.store_le32(flight.bearing_at, readings.sightings[order.item.index])
+      image[flight.bearing_at / word_bytes] = readings.sightings[order.item.index]
       flight.sighting_bytes
     }
     :turn => {
       turn = readings.turns[order.item.index]
-      image.store_le32(flight.angle_at, u32.wrap(turn.rate * turn.ticks))
-      image.store_le32(flight.rate_at, u32.wrap(turn.rate))
+      image[flight.angle_at / word_bytes] = u32.wrap(turn.rate * turn.ticks)
+      image[flight.rate_at / word_bytes] = u32.wrap(turn.rate)
       flight.turn_bytes
     }
     :packet => {
       samples = readings.packets[order.item.index]
-      image.store_le32(flight.sample_count_at, u32(samples.size))
+      image[flight.sample_count_at / word_bytes] = u32(samples.size)
       for index, sample in samples {
-        image.store_le32(flight.samples_at + index * word_bytes, sample)
+        invariant every word in 0..first_sample + index {
+          image[word] == if word < 2 { 0 } else { work.stored(id, cycle, 4 * word) }
+        }
+
+        image[first_sample + index] = sample
       }
 
       flight.samples_at + samples.size * word_bytes
@@ -130,148 +259,468 @@ fn item_wound(order: Order, readings: Readings, cycle: Int) -> Wound {
   Wound { order, size, intact: image, damaged: image }
 }
 
-// What the wounded blocks add to a cycle's output.
-data Share { bearings: Bearings = Bearings {}, turned: u32 = 0, checksum: u32 = 0 }
-
-fn Share.add(edit self, wound: Wound, image: Image, is_due: Bool) {
-  match wound.order.item.kind {
-    :control => @turned +%= image.load_le32(heading_at)
-    :sighting => @bearings.add(Bearings { sum: image.load_le32(flight.bearing_at), count: 1 })
-    :turn => if is_due { @turned +%= image.load_le32(flight.angle_at) }
-    :packet => if is_due {
-      for index in 0..Int(image.load_le32(flight.sample_count_at)) {
-        at = flight.samples_at + index * word_bytes
-        if at + word_bytes > wound.size { fail Fault.overrun }
-        @checksum = flight.add_to_checksum(@checksum, image.load_le32(at))
-      }
-    }
-  }
-}
-
-fn Bearings.add(edit self, other: Bearings) {
-  @sum +%= other.sum
-  @count +%= other.count
-}
+const first_sample = flight.samples_at / word_bytes
 
 // Returns a cycle's output less the right one, or fails with the Fault that the flight program has.
 // It has to be called for every cycle from a strike until the wounds have healed. `turns_due` is an
-// undamaged replica's, and `offset_in` says what a link held before it was hit.
+// undamaged replica's.
 pub fn Wounds.run_cycle(
   edit self,
-  cycle: Int,
+  cycle: u32,
   turns_due: Int,
-  instruments_at: fn(Int) -> random.Rng,
-  offset_in: fn(Link) -> u32?,
+  logbook: Logbook,
+  past: Past,
+  plan: ProofOnly<Course>,
 ) -> Output {
-  if @blocks.any(wound => wound.affects_checksum(cycle)) { @add_due_packets(cycle, instruments_at) }
-
-  var right = Share {}, actual = Share {}, control: Wound? = none
-  var spare_steps = (flight.peak_turns - turns_due) * max_turn_ticks
-  if @blocks.first()?.order.item.kind == :control {
-    wound = @blocks.remove(0)
-    right.add(wound, wound.intact, false)
-    actual.add(wound, wound.damaged, false)
-    control = wound
+  proved require @match_up(plan, cycle, none)
+    and past.is_of(plan, cycle)
+    and logbook.has_read(plan.work, cycle)
+  proved require turns_due == plan.work.total(:due(1), cycle)
+  claim never panics except [Generators.get]
+  claim terminates
+  claim if fails Fault(fault) { plan.sweep_trouble(cycle) == Trouble.fault(fault) }
+  claim if succeeds {
+    plan.sweep_trouble(cycle) is none
+      and is_error(result, plan.output(cycle), plan.work.output(cycle))
+      and @are_ready(plan, cycle + 1)
   }
 
-  for (list, head_at) in flight_lists {
-    if control is some(wound) { wound.follow_link(head_at, list, offset_in) }
-    for edit wound in @blocks {
-      if wound.order.item.kind != list { continue }
-      if cycle <= wound.order.due { right.add(wound, wound.intact, cycle == wound.order.due) }
-      if wound.is_freed { continue }
+  sends_all = @blocks.any(wound => wound.affects_checksum(cycle))
+  if sends_all { @add_due_packets(cycle, logbook, plan) }
 
-      // The steps of the blocks that weren't hit are only known to be within a bound.
-      spare_steps -= wound.steps()
-      if spare_steps < 0 { fail NoShortcut {} }
+  proof workload.watchdog_never_fires(plan.work, cycle)
+  var spare_steps = (flight.peak_turns - turns_due) * max_turn_ticks
+  sightings = @sweep(:sighting, edit spare_steps, cycle, past, proof_only(sends_all), plan)
+  turns = @sweep(:turn, edit spare_steps, cycle, past, proof_only(sends_all), plan)
+  packets = @sweep(:packet, edit spare_steps, cycle, past, proof_only(sends_all), plan)
+  fix = fix_error(edit @sighted, sightings, cycle, logbook, plan)
+  @end_cycle(cycle, turns.value, plan)
+  Output { fix, heading: @heading_error, checksum: packets.checksum -% packets.right_checksum }
+}
 
-      actual.add(wound, wound.damaged, wound.is_due())
-      wound.follow_link(flight.next_at, list, offset_in)
-      wound.wiped = [0; heading_at]  // The link was unchanged, and may be rewritten from here on.
-      wound.is_freed = wound.is_due()
-      wound.damaged.store_le32(delay_at, wound.damaged.load_le32(delay_at) -% 1)
+// What the wounded blocks of a list add to its sum and its length, and their checksums.
+data Share { value: u32 = 0, count: u32 = 0, checksum: u32 = 0, right_checksum: u32 = 0 }
+
+inline fn Wounds.sweep(
+  self,
+  list: Kind,
+  edit spare_steps: Int,
+  cycle: u32,
+  past: Past,
+  sends_all: ProofOnly<Bool>,
+  plan: ProofOnly<Course>,
+) -> Share {
+  proved require list is not :control and @match_up(plan, cycle, none) and past.is_of(plan, cycle)
+  proved require @can_send(plan.work, cycle, sends_all)
+    and has_spare_steps(plan, list, cycle, first_id(cycle), spare_steps)
+  claim never panics
+  claim terminates
+  claim if fails Fault(fault) { plan.list_trouble(list, cycle) == Trouble.fault(fault) }
+  claim if succeeds {
+    plan.list_trouble(list, cycle) is none
+      and result.is_of(plan, list, cycle, 0, sends_all, spare_steps)
+  }
+
+  proof heads_match(self, plan, cycle)
+  if @control is some(wound) {
+    at = if list is :sighting {
+      flight.sightings_at
+    } else if list is :turn {
+      flight.turns_at
+    } else {
+      flight.packets_at
+    }
+
+    wound.follow_link(at / word_bytes, list, cycle, past, plan)
+  }
+
+  prove plan.head_trouble(list, cycle) is none
+  var share = Share {}
+  spec var below = first_id(cycle)
+  for index, wound in @blocks {
+    invariant below == if index > 0 { @blocks[index - 1].id() } else { first_id(cycle) }
+    invariant share.is_of(plan, list, cycle, below, sends_all, spare_steps)
+
+    proof gap_is_swept(
+      self,
+      share,
+      plan,
+      list,
+      cycle,
+      wound.id() + 1,
+      below,
+      sends_all,
+      spare_steps,
+    )
+    if wound.order.item.kind == list {
+      share.add(wound, edit spare_steps, cycle, past, sends_all, plan)
+    } else {
+      proof gap_is_swept(
+        self,
+        share,
+        plan,
+        list,
+        cycle,
+        wound.id(),
+        wound.id() + 1,
+        sends_all,
+        spare_steps,
+      )
+    }
+
+    spec below = wound.id()
+  }
+
+  proof gap_is_swept(self, share, plan, list, cycle, 0, below, sends_all, spare_steps)
+  share
+}
+
+inline fn Share.add(
+  edit self,
+  wound: Wound,
+  edit spare_steps: Int,
+  cycle: u32,
+  past: Past,
+  sends_all: ProofOnly<Bool>,
+  plan: ProofOnly<Course>,
+) {
+  spec id = wound.id()
+  spec kind = wound.order.item.kind
+  proved require wound.is_item(plan.work, cycle)
+    and wound.matches(plan, cycle, none)
+    and past.is_of(plan, cycle)
+  proved require @is_of(plan, kind, cycle, id + 1, sends_all, spare_steps)
+    and (sends_all or not wound.affects_checksum(cycle))
+  claim never panics
+  claim terminates
+  claim if fails Fault(fault) {
+    plan.trouble_below(kind, cycle, id + 1) == Trouble.fault(fault)
+  }
+
+  claim if succeeds { @is_of(plan, kind, cycle, id, sends_all, spare_steps) }
+
+  proof {
+    wound_has_its_words(wound, plan, cycle)
+    unfold plan.item_trouble(id, cycle)
+  }
+
+  list = wound.order.item.kind
+  is_due = cycle == wound.order.due
+  if cycle <= wound.order.due {
+    @count -%= 1
+    if list is :sighting or (list is :turn and is_due) {
+      @value -%= wound.intact[flight.bearing_at / word_bytes]
+    }
+
+    if list is :packet and is_due {
+      @right_checksum = wound.right_checksum(@right_checksum, proof_only(plan.work))
     }
   }
 
-  @blocks.retain(wound => not wound.is_freed or cycle < wound.order.due)
-  @heading_error +%= actual.turned -% right.turned
-  Output {
-    fix: @fix_error(cycle, right.bearings, actual.bearings, instruments_at),
-    heading: @heading_error,
-    checksum: actual.checksum -% right.checksum,
+  if not wound.is_freed {
+    // The steps of the blocks that weren't hit are only known to be within a bound.
+    proof steps_are_counted(plan, list, cycle, id)
+    spare_steps -= wound.steps()
+    if spare_steps < 0 { fail NoShortcut {} }
+
+    prove plan.steps(list, cycle, id) <= watchdog_steps
+    @count +%= 1
+    if list is :sighting or (list is :turn and wound.is_due()) {
+      @value +%= wound.damaged[flight.bearing_at / word_bytes]
+    }
+
+    if list is :packet and wound.is_due() {
+      @checksum = wound.checksum(@checksum, proof_only(cycle), plan)
+    }
+
+    wound.follow_link(0, list, cycle, past, plan)
   }
+
+  proof item_is_swept(old self, self, plan, cycle, id, sends_all, old spare_steps, spare_steps)
 }
 
-const flight_lists: [(Kind, Size); 3] = [
-  (:sighting, flight.sightings_at),
-  (:turn, flight.turns_at),
-  (:packet, flight.packets_at),
-]
+fn Wound.right_checksum(self, start: u32, work: ProofOnly<Workload>) -> u32 {
+  spec samples = work.samples(@id())
+  proved require @size == 16 + 4 * samples.size
+    and every index, sample in samples { @intact[first_sample + index] == sample }
+  claim never panics
+  claim result == workload.add_samples(start, samples)
 
-fn Wound.is_due(self) -> Bool { @damaged.load_le32(delay_at) <= 1 }
+  var checksum = start
+  for index in 0..@size / word_bytes - first_sample {
+    invariant checksum == workload.add_samples(start, samples[..index])
+
+    checksum = flight.add_to_checksum(checksum, @intact[first_sample + index])
+  }
+
+  checksum
+}
+
+fn Wound.checksum(self, start: u32, cycle: ProofOnly<Int>, plan: ProofOnly<Course>) -> u32 {
+  spec count = plan.struck(@id(), cycle, 12)
+  proved require 16 <= @size and every at in 12..@size {
+    at % 4 != 0 or @damaged[at / 4] == plan.struck(@id(), cycle, at)
+  }
+
+  claim never panics
+  claim if 16 + 4 * count > @size {
+    fails :overrun
+  } else {
+    succeeds and result == plan.add_samples(start, @id(), cycle, count)
+  }
+
+  samples = Int(@damaged[flight.sample_count_at / word_bytes])
+  if flight.samples_at + samples * word_bytes > @size { fail Fault.overrun }
+  var checksum = start
+  for index in 0..samples {
+    invariant checksum == plan.add_samples(start, @id(), cycle, index)
+
+    prove @damaged[first_sample + index] == plan.struck(@id(), cycle, 16 + 4 * index)
+    checksum = flight.add_to_checksum(checksum, @damaged[first_sample + index])
+  }
+
+  checksum
+}
+
+fn Wound.is_due(self) -> Bool { @damaged[delay_at / word_bytes] <= 1 }
 
 fn Wound.affects_checksum(self, cycle: Int) -> Bool {
   @order.item.kind is :packet and (cycle == @order.due or (@is_due() and not @is_freed))
 }
 
 // A checksum depends on the order of all its packets, so those that weren't hit are needed too.
-fn Wounds.add_due_packets(edit self, cycle: Int, instruments_at: fn(Int) -> random.Rng) {
-  born = cycle - packet_delay
-  if born < 1 { return }
-  var instruments = instruments_at(born)
-  readings = sensors.read(edit instruments)
-  for index, samples in readings.packets {
-    item = Item { kind: :packet, born, index }
-    class = allocator.class_of(flight.samples_at + samples.size * word_bytes)
-    _ = @find_or_add(item, () => item_wound(Order { item, class, due: cycle }, readings, cycle))
+fn Wounds.add_due_packets(edit self, cycle: u32, logbook: Logbook, plan: ProofOnly<Course>) {
+  proved require @match_up(plan, cycle, none) and logbook.has_read(plan.work, cycle)
+  claim never panics except [Generators.get]
+  claim terminates
+  claim @match_up(plan, cycle, none) and @can_send(plan.work, cycle, true)
+
+  recorded = Int(cycle) - packet_delay
+  if recorded < 1 { return }
+  manifest = logbook.manifest(recorded, proof_only(plan.work), proof_only(cycle))
+  spec first = first_id(recorded) + workload.first_row(:packet)
+  for index in 0..manifest.count(:packet) {
+    invariant @match_up(plan, cycle, none) and every id in first..first + index { @has(id) }
+
+    proof unfold plan.work.class(first + index)
+    _ = @find_or_add(
+      manifest.order(Item { kind: :packet, born: recorded, index }),
+      cycle,
+      logbook,
+      proof_only(none),
+      plan,
+    )
   }
 }
 
 // Returns how many of the watchdog's steps the block takes, or fails if that's more than all of
 // them.
 fn Wound.steps(self) -> Int {
+  spec ticks = if @order.item.kind is :turn and @is_due() {
+    workload.ticks(@damaged[3], @damaged[4])
+  } else {
+    0
+  }
+
+  claim never panics
+  claim terminates
+  claim if ticks <= watchdog_steps { succeeds and result == 1 + ticks } else { fails :watchdog }
+
   if @order.item.kind is not :turn or not @is_due() { return 1 }
-  1 + flight.ticks_to_turn(@damaged.load_le32(flight.angle_at), @damaged.load_le32(flight.rate_at))
+  1 + flight.ticks_to_turn(
+    @damaged[flight.angle_at / word_bytes],
+    @damaged[flight.rate_at / word_bytes],
+  )
 }
 
-// Fails as the heap does if the link's seal is broken.
-fn Wound.follow_link(self, at: Size, list: Kind, offset_in: fn(Link) -> u32?) {
-  flips = @damaged.load_le32(at)
-  if flips != @damaged.load_le32(at + word_bytes) { fail Fault.bad_link }
+// Fails as the heap does if the seal of the link that starts at a word is broken.
+fn Wound.follow_link(
+  self,
+  word: Size,
+  list: Kind,
+  cycle: u32,
+  past: Past,
+  plan: ProofOnly<Course>,
+) {
+  spec holder = @order.item
+  spec target = plan.link_to(
+    plan.older(list, cycle, if holder.kind is :control { first_id(cycle) } else { @id() })
+  )
+  proved require word + 1 < link_words and past.is_of(plan, cycle) and list is not :control
+  proved require holder.kind is :control or (holder.kind == list and @is_item(plan.work, cycle))
+  claim never panics
+  claim terminates
+  claim if succeeds {
+    link_trouble(target, @link_scar(word), @link_scar(word + 1)) is none
+  }
 
-  // The seal still fits, and there's no telling from here where the link leads.
-  if flips != 0 { fail NoShortcut {} }
+  claim if fails Fault(fault) {
+    link_trouble(target, @link_scar(word), @link_scar(word + 1)) == Trouble.fault(fault)
+  }
+
+  (flips, seal_flips) = (@damaged[word], @damaged[word + 1])
+  (wiped, seal_wiped) = (@wiped[word], @wiped[word + 1])
+  proof seal_is_tested(target, flips, seal_flips, wiped, seal_wiped)
+  if wiped == 0 and seal_wiped == 0 {
+    if flips != seal_flips { fail Fault.bad_link }
+
+    // The seal still fits, and there's no telling from here where the link leads.
+    if flips != 0 { fail NoShortcut {} }
+    return
+  }
+
+  // No storm both flips bits and zeroes them.
+  if flips != 0 or seal_flips != 0 { fail NoShortcut {} }
 
   // Zeroing any bit that was set breaks the seal, and each bit is set in one word or the other.
-  if (@wiped.load_le32(at) & @wiped.load_le32(at + word_bytes)) != 0 { fail Fault.bad_link }
-  wiped = @wiped.load_le64(at)
-  if wiped == 0 { return }
-  link = heap.link_bits(offset_in(Link { holder: @order.item, list }))
-  if (link & wiped) != 0 { fail Fault.bad_link }
+  if (wiped & seal_wiped) != 0 { fail Fault.bad_link }
+  link = past.link(@order.item, list, cycle, plan)
+  if (link & wiped) != 0 or (~link & seal_wiped) != 0 { fail Fault.bad_link }
+}
+
+// Takes the wounds on to the start of the next cycle.
+fn Wounds.end_cycle(edit self, cycle: u32, turned: u32, plan: ProofOnly<Course>) {
+  proved require cycle >= 1 and @match_up(plan, cycle, none)
+  proved require turned
+    == u32.wrap(plan.total(:value(:turn), cycle) - plan.work.total(:value(:turn), cycle))
+  claim never panics
+  claim terminates
+  claim @are_ready(plan, cycle + 1)
+
+  proof {
+    heads_match(self, plan, cycle)
+    unfold plan.heading(cycle)
+    unfold plan.work.heading(cycle)
+  }
+
+  @heading_error +%= turned
+  if @control is some(wound) {
+    @heading_error +%= wound.damaged[link_words] -% wound.intact[link_words]
+  }
+
+  @control = none
+  prove @heading_error == calm.heading_error(plan, cycle)
+  for index in 0..@blocks.size {
+    invariant self == Wounds {
+      ..old self,
+      blocks: @blocks,
+      control: none,
+      heading_error: calm.heading_error(plan, cycle),
+    }
+
+    invariant @blocks.size == old @blocks.size
+    invariant every at in 0..index {
+      @blocks[at].order == old @blocks[at].order and @blocks[at].matches(plan, cycle + 1, [])
+    }
+
+    invariant every at in index..@blocks.size { @blocks[at] == old @blocks[at] }
+
+    @blocks[index].age(proof_only(cycle), plan)
+  }
+
+  spec aged = @blocks
+  prove are_in_order(aged)
+  @blocks.retain(wound => not wound.is_freed or cycle < wound.order.due)
+  proof cycle_ends(old self, self, aged, plan, cycle)
+}
+
+inline fn Wound.age(edit self, cycle: ProofOnly<Int>, plan: ProofOnly<Course>) {
+  proved require @is_item(plan.work, cycle) and @matches(plan, cycle, none)
+  claim never panics
+  claim @order == old @order and @matches(plan, cycle + 1, [])
+
+  spec id = @id()
+  proof {
+    unfold @matches(plan, cycle, none)
+    wound_has_its_words(self, plan, cycle)
+    placement.due_follows_life(plan, id, cycle)
+  }
+
+  // The link was unchanged, and may be rewritten from here on.
+  @wiped = [0; link_words]
+  @damaged[0] = 0
+  @damaged[1] = 0
+  @is_freed |= @is_due()
+  @damaged[delay_at / word_bytes] -%= 1
+  prove @is_freed or every at in 8..@size {
+    at % 4 != 0 or @damaged[at / 4] == plan.stored(id, cycle + 1, at)
+  } by {
+    if not @is_freed {
+      prove every at in 8..@size {
+        at % 4 != 0 or @damaged[at / 4] == plan.stored(id, cycle + 1, at)
+      } by {
+        unfold plan.stored(id, cycle + 1, at)
+      }
+    }
+  }
+
+  proof unfold @matches(plan, cycle + 1, [])
 }
 
 // Returns none if the replica has no sightings left, and so no fix.
-fn Wounds.fix_error(
-  edit self,
-  cycle: Int,
-  right: Bearings,
-  actual: Bearings,
-  instruments_at: fn(Int) -> random.Rng,
+fn fix_error(
+  edit sighted: [Sighted; sighting_delay],
+  share: Share,
+  cycle: u32,
+  logbook: Logbook,
+  plan: ProofOnly<Course>,
 ) -> u32? {
-  if actual == right { return 0 }
-  for born in max(@sighted_until + 1, cycle - sighting_delay)..cycle {
-    var instruments = instruments_at(born), bearings = Bearings {}
-    for bearing in sensors.read_sightings(edit instruments) {
-      bearings.add(Bearings { sum: bearing, count: 1 })
-    }
-
-    @sighted[born % sighting_delay] = bearings
-    @sighted_until = born
+  spec work = plan.work
+  proved require cycle >= 1 and are_sighted(sighted, work) and logbook.has_read(work, cycle)
+  proved require share.value
+    == u32.wrap(plan.total(:value(:sighting), cycle) - work.total(:value(:sighting), cycle))
+  proved require share.count
+    == u32.wrap(plan.total(:steps(:sighting), cycle) - work.total(:steps(:sighting), cycle))
+  proved require plan.total(:steps(:sighting), cycle) <= watchdog_steps
+  claim never panics except [Generators.get]
+  claim terminates
+  claim if succeeds {
+    are_sighted(sighted, work)
+      and is_fix_error(result, plan.output(cycle).fix, work.output(cycle).fix)
   }
 
-  var all = Bearings {}
-  for bearings in @sighted { all.add(bearings) }
-  count = all.count - right.count + actual.count
+  proof workload.watchdog_never_fires(work, cycle)
+  if share.value == 0 and share.count == 0 { return 0 }
+  first = max(Int(cycle) - sighting_delay, 1)
+  proof old_sightings_are_gone(work, cycle, first_id(first))
+  var sum: u32 = 0, right_count: u32 = 0
+  for recorded in first..Int(cycle) {
+    invariant are_sighted(sighted, work) and right_count <= 20 * (recorded - first)
+    invariant sum == u32.wrap(work.sum(:value(:sighting), cycle, first_id(recorded)))
+    invariant right_count == work.sum(:steps(:sighting), cycle, first_id(recorded))
+
+    at = recorded % sighting_delay
+    if sighted[at].born != recorded {
+      sighted[at] =
+        sight(recorded, logbook.instruments(recorded, proof_only(work), proof_only(cycle)))
+    }
+
+    proof sightings_add_up(work, cycle, recorded, 32)
+    sum +%= sighted[at].sum
+    right_count += sighted[at].count
+  }
+
+  // Only the first cycle has no sightings, and it has none to hit.
+  if right_count == 0 { fail NoShortcut {} }
+  count = right_count +% share.count
   if count == 0 { return none }
-  ((all.sum -% right.sum +% actual.sum) / count) -% (all.sum / all.count)
+  prove count == plan.total(:steps(:sighting), cycle)
+    and sum +% share.value == u32.wrap(plan.total(:value(:sighting), cycle))
+  ((sum +% share.value) / count) -% (sum / right_count)
+}
+
+fn sight(recorded: Int, start: random.Rng) -> Sighted {
+  claim never panics
+  claim terminates
+  claim result.born == recorded and result.is_of(start)
+
+  var instruments = copy start, sum: u32 = 0
+  bearings = sensors.read_sightings(edit instruments)
+  for index, bearing in bearings {
+    invariant sum == u32.wrap(sum_of_bearings(start, index))
+
+    sum +%= bearing
+  }
+
+  Sighted { born: recorded, sum, count: u8(bearings.size) }
 }

@@ -2,7 +2,48 @@ import sim
 import ./allocator { Block }
 import ./flight { Computer }
 import ./manifest { Manifest }
+import ./pools { Pools }
 import ./radiation { Damage }
+import ./survey { Survey }
+import ./tracker { Change }
+
+// One replica's wounds, with all that they look up.
+type Patient {
+  wounds: Wounds = Wounds {},
+  pools: Pools,
+  origin: Origin,
+  survey: Survey,
+  changes: List<Change> = [],
+  cycle: u32 = 1,
+}
+
+fn Patient.new(seed: u64) -> Patient {
+  pools = Pools.new(2)
+  var layout = random.new(seed), survey = Survey.new()
+  control_slot = pools.by_class[1].first + u32(layout.below(pools.by_class[1].slots))
+  origin = Origin { instruments: random.stream(seed, 1), layout, control_slot }
+  survey.start(0, origin.instruments)
+  Patient { pools, origin, survey }
+}
+
+// Returns the cycle that will now free the item.
+fn Patient.strike(edit self, order: Order, offset: Size, burst: Burst) -> Int {
+  logbook = Logbook { survey: @survey, lane: 0, origin: 0 }
+  @wounds.strike(order, offset, burst, @cycle, @origin, logbook, proof_only([]), unplanned())
+  due = @wounds.due_of(order, @cycle)
+  @changes.retain(change => change.order != order)
+  if due != order.due { @changes.push(Change { order, due }) }
+  due
+}
+
+fn Patient.run_cycle(edit self, turns_due: Int = 0) -> Output {
+  logbook = Logbook { survey: @survey, lane: 0, origin: 0 }
+  past = Past { origin: @origin, changes: @changes, pools: @pools }
+  error = @wounds.run_cycle(@cycle, turns_due, logbook, past, unplanned())
+  @survey.read(@cycle, 1)
+  @cycle += 1
+  error
+}
 
 // An item in a real computer's heap.
 data Live { order: Order, block: Block, due: Int }
@@ -41,24 +82,22 @@ fn error_in(output: Output, right: Output) -> Output {
 
 test "the errors and the fault are those of a real computer" (seed: u64, is_wipe: Bool) {
   var computer = Computer.boot(2, random.new(seed)), reference = Computer.boot(1, random.new(1))
-  var wounds = Wounds {}, planned = List<Order>()
-  var logbook: List<random.Rng> = [random.stream(seed, 1)]
+  var patient = Patient.new(seed), planned = List<Order>(), instruments = random.stream(seed, 1)
   var live: List<Live> = [Live { order: manifest.control_order, block: computer.control, due: 99 }]
   for cycle in 1..=30 {
-    before = copy computer
     for _ in 0..Sim.below(3) {
       kind = sim.one_of([Kind.sighting, Kind.turn, Kind.packet, Kind.packet])
       victim = live.filter(one => one.order.item.kind == kind).get(Sim.below(12)) else live[0]
       if victim == live[0] and Sim.below(8) != 0 { continue }
       burst = burst_within(victim.block, is_wipe)
       computer.suffer(burst)
-      due = wounds.strike(victim.order, victim.block.offset, burst, cycle, at => logbook[at - 1])
+      due = patient.strike(victim.order, victim.block.offset, burst)
       for edit one in live {
         if one.order == victim.order { one.due = due }
       }
     }
 
-    var instruments = logbook[cycle - 1], skimmed = copy instruments, fault: Fault? = none
+    var skimmed = copy instruments, fault: Fault? = none
     readings = sensors.read(edit instruments)
     right = reference.run_cycle(readings)
     output = computer.run_cycle(readings) catch e {
@@ -66,18 +105,9 @@ test "the errors and the fault are those of a real computer" (seed: u64, is_wipe
       right
     }
 
-    had_healed = wounds.have_healed()
+    had_healed = patient.wounds.have_healed()
     turns_due = planned.count(order => order.item.kind is :turn and order.due == cycle)
-    found = wounds.run_cycle(
-      cycle,
-      turns_due,
-      at => logbook[at - 1],
-      link => {
-        holder = live.first_where(one => one.order.item == link.holder) else panic("it's live")
-        at = if link.holder.kind is :control { 8 * (Int(link.list) - 1) } else { 0 }
-        (before.heap.load_link(holder.block, at) catch _ { panic("it was intact") })?.offset
-      },
-    ) catch e {
+    found = patient.run_cycle(turns_due) catch e {
       match e {
         Fault(found_fault) => expect fault == found_fault
         NoShortcut(_) => {}  // It gives no answer to compare.
@@ -87,12 +117,15 @@ test "the errors and the fault are those of a real computer" (seed: u64, is_wipe
     }
 
     expect fault is none and found == error_in(output, right)
-    if had_healed { expect found == wounds.lasting_error() }
+    if had_healed { expect found == patient.wounds.lasting_error() }
 
-    logbook.push(instruments)
     live.retain(one => one.due != cycle)
     added = Manifest.read(edit skimmed)
-    for (kind, head_at) in flight_lists {
+    for (kind, head_at) in [
+      (Kind.sighting, flight.sightings_at),
+      (Kind.turn, flight.turns_at),
+      (Kind.packet, flight.packets_at),
+    ] {
       blocks = list_of(computer, head_at)
       expect blocks.size == live.count(one => one.order.item.kind == kind) + added.count(kind)
       for index in 0..added.count(kind) {
@@ -105,37 +138,51 @@ test "the errors and the fault are those of a real computer" (seed: u64, is_wipe
 }
 
 test "a wipe that left a link as it was isn't held against its next value" {
-  var wounds = Wounds {}
+  var patient = Patient.new(1)
+  _ = patient.run_cycle()
+
+  // The link's third byte is zero until the item that it leads to is freed early.
+  patient.changes.push(Change {
+    order: Order { item: Item { kind: :sighting, born: 1, index: 0 }, class: 0, due: 9 },
+    due: 2,
+  })
+
   order = Order { item: Item { kind: :sighting, born: 1, index: 1 }, class: 0, due: 9 }
   burst = Burst { start: 2, hits: 1, stride: 1, heap_bytes: 1024, damage: :zero }
-  expect wounds.strike(order, 0, burst, 2, _ => random.new(1)) == 9
-  expect wounds.run_cycle(2, 0, _ => random.new(1), _ => u32(16)) == no_error
-  expect wounds.run_cycle(3, 0, _ => random.new(1), _ => none) == no_error
+  expect patient.strike(order, 0, burst) == 9
+  expect patient.run_cycle() == no_error
+  expect Past { origin: patient.origin, changes: patient.changes, pools: patient.pools }.link(
+    order.item,
+    :sighting,
+    3,
+  ) == heap.no_block
+  expect patient.run_cycle() == no_error
 }
 
 test "a second hit on the heading can undo the first" {
-  var wounds = Wounds {}
+  var patient = Patient.new(1)
   burst = Burst { start: heading_at, hits: 1, stride: 1, heap_bytes: 1024, damage: :flip(4) }
-  for cycle, heading in [u32(4), 0] {
+  for heading in [u32(4), 0] {
     // No turn is due before the second cycle, so the right heading is 0.
-    _ = wounds.strike(manifest.control_order, 0, burst, 1 + cycle, _ => random.new(1))
-    expect wounds.run_cycle(1 + cycle, 0, _ => random.new(1), _ => none)
-      == Output { ..no_error, heading }
+    _ = patient.strike(manifest.control_order, 0, burst)
+    expect patient.run_cycle() == Output { ..no_error, heading }
   }
 }
 
 const first_turn = Order { item: Item { kind: :turn, born: 1, index: 0 }, class: 1, due: 2 }
 
 test "the same flips in an offset and its seal have no shortcut" {
-  var wounds = Wounds {}
+  var patient = Patient.new(1)
+  _ = patient.run_cycle()
   burst = Burst { start: 0, hits: 2, stride: 4, heap_bytes: 1024, damage: :flip(32) }
-  _ = wounds.strike(first_turn, 0, burst, 2, _ => random.new(1))
-  expect wounds.run_cycle(2, 1, _ => random.new(1), _ => none) fails NoShortcut {}
+  _ = patient.strike(first_turn, 0, burst)
+  expect patient.run_cycle(1) fails NoShortcut {}
 }
 
 test "a cycle that might just trip the watchdog has no shortcut" {
-  var wounds = Wounds {}
+  var patient = Patient.new(1)
+  _ = patient.run_cycle()
   burst = Burst { start: 31, hits: 1, stride: 1, heap_bytes: 1024, damage: :flip(1) }
-  _ = wounds.strike(first_turn, 0, burst, 2, _ => random.new(1))
-  expect wounds.run_cycle(2, flight.peak_turns, _ => random.new(1), _ => none) fails NoShortcut {}
+  _ = patient.strike(first_turn, 0, burst)
+  expect patient.run_cycle(flight.peak_turns) fails NoShortcut {}
 }

@@ -64,6 +64,25 @@ pub proof fn whole_item_does_its_work(course: Course, id: Int, cycle: Int) {
   }
 }
 
+pub proof fn spared_item_keeps_its_due(course: Course, id: Int, cycle: Int) {
+  require course.work.has(id), is_spared(course, id, cycle)
+  claim course.due(id, cycle) == course.due(id, cycle - 1)
+
+  if id == 0 {
+    unfold course.due(0, cycle)
+    unfold course.due(0, cycle - 1)
+  } else {
+    workload.item_is_well_made(course.work, id)
+    placement.due_follows_life(course, id, cycle)
+    placement.due_follows_life(course, id, cycle - 1)
+    if course.is_live(id, cycle) {
+      prove course.scar(id, cycle, 8) == Scar {}
+      prove course.struck(id, cycle, 8) == course.stored(id, cycle, 8)
+      unfold course.stored(id, cycle, 8)
+    }
+  }
+}
+
 pub proof fn new_item_is_intact(course: Course, id: Int, cycle: Int) {
   require id == 0 or born(id) + 1 >= cycle
   claim is_intact(course, id, cycle)
@@ -235,7 +254,7 @@ pub proof fn quiet_cycle(course: Course, cycle: Int) {
   }
 }
 
-proof fn same_items_are_live(course: Course, class: SizeClass, cycle: Int, below: Int) {
+pub proof fn same_items_are_live(course: Course, class: SizeClass, cycle: Int, below: Int) {
   require has_healed(course, cycle), below <= first_id(cycle)
   decreases below
   claim course.sum(:live(class), cycle, below) == course.work.sum(:live(class), cycle, below)

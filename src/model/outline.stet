@@ -13,6 +13,10 @@ pub spec fn after_between(rng: Rng, low: Int, high: Int) -> Rng { after_below(rn
 
 pub spec fn sightings(rng: Rng) -> Int { between(rng, min_sightings, max_sightings) }
 
+pub spec fn bearing(rng: Rng, index: Int) -> u16 {
+  u16.wrap(draws.number(skipped(after_between(rng, min_sightings, max_sightings), index)))
+}
+
 pub spec fn after_sightings(rng: Rng) -> Rng {
   skipped(after_between(rng, min_sightings, max_sightings), sightings(rng))
 }

@@ -148,3 +148,50 @@ proof fn bytes_mark_alike(x: [u8; 4], w: [u8; 4]) {
   claim word_of(x[0] | w[0], x[1] | w[1], x[2] | w[2], x[3] | w[3])
     == (word_of(x[0], x[1], x[2], x[3]) | word_of(w[0], w[1], w[2], w[3])) by bits
 }
+
+// A burst that lands on a slot, just before a cycle.
+pub spec data Hit { cycle: Int, slot: Int, burst: Burst }
+
+// What some hits do to a word of a slot, before one cycle.
+pub spec fn scar_of_hits(hits: [Hit], cycle: Int, slot: Int, address: Int) -> Scar {
+  hit = hits.last() else return Scar {}
+  earlier = scar_of_hits(hits[..hits.size - 1], cycle, slot, address)
+  if hit.cycle == cycle and hit.slot == slot {
+    earlier.then(scar(hit.burst, address))
+  } else {
+    earlier
+  }
+}
+
+pub spec fn lands_on(hits: [Hit], cycle: Int, slot: Int) -> Bool {
+  any hit in hits { hit.cycle == cycle and hit.slot == slot }
+}
+
+// Only the hits in the same cycle and slot count.
+pub proof fn other_hits_are_ignored(hits: [Hit], count: Int, cycle: Int, slot: Int, address: Int) {
+  require 0 <= count <= hits.size
+  require every at in count..hits.size { hits[at].cycle != cycle or hits[at].slot != slot }
+  decreases hits.size
+  claim scar_of_hits(hits, cycle, slot, address)
+    == scar_of_hits(hits[..count], cycle, slot, address)
+
+  if count < hits.size {
+    other_hits_are_ignored(hits[..hits.size - 1], count, cycle, slot, address)
+  }
+}
+
+// A burst that has one hit in a slot scars it once.
+pub proof fn one_hit_counts(hits: [Hit], count: Int, only: Int, address: Int) {
+  require 0 <= count <= only < hits.size
+
+  spec hit = hits[only]
+
+  require every at in count..hits.size { at == only or hits[at].slot != hit.slot }
+
+  claim scar_of_hits(hits, hit.cycle, hit.slot, address)
+    == scar_of_hits(hits[..count], hit.cycle, hit.slot, address).then(scar(hit.burst, address))
+
+  other_hits_are_ignored(hits, only + 1, hit.cycle, hit.slot, address)
+  other_hits_are_ignored(hits[..only], count, hit.cycle, hit.slot, address)
+  prove hits[..only + 1][..only] == hits[..only] and hits[..only][..count] == hits[..count]
+}

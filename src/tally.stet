@@ -1,0 +1,124 @@
+// Counts a sortie's votes, a run of like cycles at a time. Two outputs are equal exactly if their
+// errors are, so the voter can be given those.
+import ./flight { Output }
+import ./model/course { Course }
+import ./model/prediction { Mission }
+import ./vote { Ballots, Verdict, Votes }
+import ./wounds { is_error, no_error }
+
+pub type Tally {
+  // The errors of every cycle since those that have been counted.
+  pub readonly errors: Ballots = [no_error; 3],
+  pub readonly counted: u32 = 0,
+  pub readonly scattered: Votes = Votes {},
+  pub readonly matching: Votes = Votes {},
+}
+
+pub fn Tally.new() -> Tally { Tally {} }
+
+pub spec fn Tally.is_within(self, cycle: Int) -> Bool {
+  @counted <= cycle and @scattered.add_up_to(@counted) and @matching.add_up_to(@counted)
+}
+
+// The matching replicas all vote as the first does.
+inline fn verdict_of(errors: Ballots, is_matching: Bool) -> Verdict {
+  vote.judge(if is_matching { [errors[0]; 3] } else { errors }, no_error)
+}
+
+// The votes once a cycle has been counted.
+pub spec fn Tally.votes(self, is_matching: Bool, cycle: Int) -> Votes {
+  votes = if is_matching { @matching } else { @scattered }
+  (verdict, more) = (verdict_of(@errors, is_matching), cycle - @counted)
+  Votes {
+    correct: Int.wrap(votes.correct + if verdict is :correct { more } else { 0 }),
+    deadlocked: Int.wrap(votes.deadlocked + if verdict is :deadlocked { more } else { 0 }),
+    wrong: Int.wrap(votes.wrong + if verdict is :wrong { more } else { 0 }),
+  }
+}
+
+pub spec fn Tally.is_of(self, flown: Mission, cycle: Int) -> Bool {
+  flown.has_votes(false, cycle, @votes(false, cycle))
+    and flown.has_votes(true, cycle, @votes(true, cycle))
+}
+
+// Takes note of the errors that the cycles after this one have.
+pub inline fn Tally.change_after(edit self, cycle: u32, errors: Ballots) {
+  proved require @is_within(cycle)
+  claim never panics
+  claim @is_within(cycle) and @errors == errors
+  claim @votes(false, cycle) == (old self).votes(false, cycle)
+    and @votes(true, cycle) == (old self).votes(true, cycle)
+
+  if errors == @errors { return }
+  @count_until(cycle)
+  @errors = errors
+}
+
+pub fn Tally.count_until(edit self, cycle: u32) {
+  proved require @is_within(cycle)
+  claim never panics
+  claim @is_within(cycle) and @counted == cycle and @errors == old @errors
+  claim @scattered == (old self).votes(false, cycle) and @matching == (old self).votes(true, cycle)
+
+  @scattered.count(verdict_of(@errors, false), cycle - @counted)
+  @matching.count(verdict_of(@errors, true), cycle - @counted)
+  @counted = cycle
+}
+
+// Whether this is a course's ballot less the right answer. A replica that has stopped has neither.
+pub spec fn is_ballot_error(error: Output?, course: Course, cycle: Int) -> Bool {
+  if course.stopped_by(cycle) is not none { return error is none }
+  error is some(difference)
+    and is_error(difference, course.output(cycle), course.work.output(cycle))
+}
+
+pub proof fn cycle_is_counted(tally: Tally, flown: Mission, cycle: Int) {
+  require 1 <= cycle <= u32.max_value(), tally.is_within(cycle - 1), tally.is_of(flown, cycle - 1)
+  require every index in 0..3 {
+    is_ballot_error(tally.errors[index], flown.course(index), cycle)
+  }
+
+  claim tally.is_of(flown, cycle)
+
+  right = flown.work().output(cycle)
+  (a, b, c) =
+    (flown.course(0).ballot(cycle), flown.course(1).ballot(cycle), flown.course(2).ballot(cycle))
+  prove stands_for(tally.errors[0], a, right)
+    and stands_for(tally.errors[1], b, right)
+    and stands_for(tally.errors[2], c, right)
+  errors_vote_alike(tally.errors, [a, b, c], right)
+  errors_vote_alike([tally.errors[0]; 3], [a, a, a], right)
+  unfold flown.verdict(false, cycle)
+  unfold flown.verdict(true, cycle)
+}
+
+spec fn stands_for(error: Output?, ballot: Output?, right: Output) -> Bool {
+  if ballot is some(output) {
+    error is some(difference) and is_error(difference, output, right)
+  } else {
+    error is none
+  }
+}
+
+proof fn errors_vote_alike(errors: Ballots, ballots: Ballots, right: Output) {
+  require stands_for(errors[0], ballots[0], right),
+    stands_for(errors[1], ballots[1], right),
+    stands_for(errors[2], ballots[2], right)
+  claim vote.judge(errors, no_error) == vote.judge(ballots, right)
+
+  errors_differ_alike(errors[0], errors[1], ballots[0], ballots[1], right)
+  errors_differ_alike(errors[0], errors[2], ballots[0], ballots[2], right)
+  errors_differ_alike(errors[1], errors[2], ballots[1], ballots[2], right)
+}
+
+proof fn errors_differ_alike(
+  error: Output?,
+  other_error: Output?,
+  ballot: Output?,
+  other: Output?,
+  right: Output,
+) {
+  require stands_for(error, ballot, right), stands_for(other_error, other, right)
+  claim (error == other_error) == (ballot == other)
+  claim (error == no_error) == (ballot == right) and (other_error == no_error) == (other == right)
+}
