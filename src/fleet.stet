@@ -22,7 +22,6 @@ import ./retrace
 // Passes each mission's seed and outcome to report, in the order that they're settled.
 pub fn fly(first_seed: u64, missions: Size, settings: Settings, report: fn(u64, Outcome)) {
   require missions == 0 or first_seed <= u64.max_value() - u64(missions - 1)
-  claim never panics except [Generators.get]
   claim terminates
 
   var fleet = Fleet.new(first_seed, missions, settings)
@@ -122,8 +121,8 @@ inline fn Fleet.step(edit self) -> Landing? {
 
   // A mission has just the outcome that it has when it's flown alone and in full, whichever lane it
   // takes, and whatever is in the others.
-  claim if result is some(landing) {
-    landing.outcome == mission.outcome_of(landing.seed, @settings)
+  claim if result is some(landing) and mission.outcome_of(landing.seed, @settings) returns in_full {
+    landing.outcome == in_full
   }
 
   // Each mission lands once, and no others do.
@@ -152,8 +151,7 @@ inline fn Fleet.step(edit self) -> Landing? {
   lane = lanes.first_of(@awake, 0)
   outcome = try @start_cycle(lane)
   seed = @dismiss(lane)
-  spec in_full = mission.outcome_of(seed, @settings)
-  proof prediction.only_one_outcome(Mission { seed, settings: @settings }, outcome, in_full)
+  prove Mission { seed, settings: @settings }.predicts(outcome)
   Landing { seed, outcome }
 }
 

@@ -475,6 +475,7 @@ pub fn Replica.may_run_out(
   }
 
   if @fault is not none { return false }
+  proof counts_are_bounded(plan, first_id(cycle))
   for class in 0..class_count {
     invariant every done in 0..class {
       plan.vacant(done, first_id(cycle)).size >= most_per_cycle[done]

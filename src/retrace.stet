@@ -164,18 +164,23 @@ pub fn Past.link(
 
   proof items_are_live(replay.live, plan, list, cycle, cycle)
   for index in reverse 0..replay.live.size {
-    invariant every later in index + 1..replay.live.size {
+    invariant every later in index..replay.live.size {
       id_of(replay.live[later].order.item) >= below
     }
 
     next = replay.live[index]
     if holder.kind is :control or next.order.item.is_older_than(holder) {
+      prove not plan.work.has(first_id(cycle) - 1)
       proof placement.placed_slots_differ(plan, id_of(next.order.item), first_id(cycle) - 1)
       prove plan.older(list, cycle, below) == id_of(next.order.item)
-      return u32(@pools.offset_of(next.order.class, next.slot))
+      prove @pools.has_slot(next.order.class, next.slot)
+      offset = @pools.offset_of(next.order.class, next.slot)
+      prove offset == plan.offset(id_of(next.order.item)) by { cases next.order.class }
+      return u32(offset)
     }
   }
 
+  prove plan.older(list, cycle, below) == 0
   heap.no_block
 }
 
@@ -285,8 +290,7 @@ fn Replay.free(edit self, now: Int, cycle: ProofOnly<Int>, plan: ProofOnly<Cours
 
   for index in reverse 0..@live.size {
     invariant @list == old @list and @live == old @live and @layout == old @layout
-    invariant below
-      == if index + 1 < @live.size { id_of(@live[index + 1].order.item) } else { time }
+    invariant below == if index < @live.size { id_of(@live[index].order.item) } else { time }
     invariant @has_freed(plan, now, below)
 
     (class, slot) = (@live[index].order.class, @live[index].slot)
@@ -362,22 +366,38 @@ fn Replay.record(
   for index in 0..manifest.count(kind) {
     invariant @list == old @list and @is_at(plan, cycle, first + index)
 
-    spec id = first + index
-    prove born(id) == now and born(id + 1) == now and kind_of(id) == kind and plan.work.has(id)
-    proof placement.item_is_placed(plan, id)
+    item = Item { kind, born: now, index }
+    prove born(first + index) == now
+      and kind_of(first + index) == kind
+      and plan.work.has(first + index)
     if kind == @list {
-      order = manifest.order(Item { kind, born: now, index })
-      proof unfold plan.work.class(id)
-      @place(order, past.changes, cycle, plan)
+      proof unfold plan.work.class(first + index)
+      @place(manifest.order(item), past.changes, cycle, plan)
     } else {
-      _ = @layout.next()
+      @skip(proof_only(first + index), cycle, plan)
     }
   }
 
   proof placement.empty_rows_do_nothing(plan, first + manifest.count(kind), first + rows(kind))
 }
 
-inline fn Replay.place(
+inline fn Replay.skip(
+  edit self,
+  id: ProofOnly<Int>,
+  cycle: ProofOnly<Int>,
+  plan: ProofOnly<Course>,
+) {
+  proved require id >= 1 and plan.work.has(id) and kind_of(id) != @list and @is_at(plan, cycle, id)
+  proved require plan.has_room(id + 1) and is_smooth(plan, id + 1)
+  claim never panics
+  claim @list == old @list and @is_at(plan, cycle, id + 1)
+
+  proof placement.item_is_placed(plan, id)
+  prove born(id + 1) == born(id)
+  _ = @layout.next()
+}
+
+fn Replay.place(
   edit self,
   order: Order,
   changes: [Change],

@@ -92,7 +92,9 @@ pub fn Wounds.strike(
 
   if order.item.kind is :control {
     if @control is none {
-      @control = control_wound(retrace.heading(origin.instruments, cycle) +% @heading_error)
+      added = control_wound(retrace.heading(origin.instruments, cycle) +% @heading_error)
+      proof new_wound_matches(added, plan, cycle, hits)
+      @control = added
     }
 
     prove @match_up(plan, cycle, hits)
@@ -186,7 +188,7 @@ fn Wounds.find_or_add(
 
   var instruments = logbook.instruments(order.item.born, proof_only(plan.work), proof_only(cycle))
   wound = item_wound(order, sensors.read(edit instruments), cycle, proof_only(plan.work))
-  prove wound.matches(plan, cycle, hits) by { unfold wound.matches(plan, cycle, hits) }
+  proof new_wound_matches(wound, plan, cycle, hits)
   @blocks.insert(index, wound)
   prove every at, earlier in old @blocks {
     @blocks[if at < index { at } else { at + 1 }] == earlier
@@ -332,6 +334,10 @@ inline fn Wounds.sweep(
     }
 
     wound.follow_link(at / word_bytes, list, cycle, past, plan)
+  }
+
+  proof if @control is none {
+    unscarred_link_holds(plan.link_to(plan.older(list, cycle, first_id(cycle))))
   }
 
   prove plan.head_trouble(list, cycle) is none

@@ -424,6 +424,30 @@ proof fn cycle_has_started(
   unfold now.is_at(cycle, 0)
   sortie_is_sound(now, cycle, 0)
   unfold was.is_watched(before, cycle - 1)
+  prove every index in 0..3 {
+    every class in 0..class_count {
+      every at: Position {
+        not now.pools.has_slot(class, at)
+          or not now.replicas[index].needs(now.forecast, class, cycle, at)
+          or after.has(Watcher { lane: now.lane, replica: index, class }, at)
+      }
+    }
+  } by {
+    prove now.has_started(was, after, cycle, index, errors[index])
+    (known, vacancies) =
+      (was.replicas[index].tracker.vacancies.size, now.replicas[index].tracker.vacancies)
+    if was.replicas[index].needs(now.forecast, class, cycle - 1, at) {
+      prove before.has(Watcher { lane: now.lane, replica: index, class }, at)
+    } else {
+      prove any new in known..vacancies.size { vacancies[new].position == at }
+      prove every new in known..vacancies.size {
+        vacancies[new].position != at or now.pools.class_of(vacancies[new].slot) == class
+      } by {
+        prove tracker.is_in_heap(vacancies[new], now.pools)
+      }
+    }
+  }
+
   unfold now.is_watched(after, cycle)
 }
 

@@ -74,6 +74,7 @@ spec fn is_tenant(tenant: Tenant, course: Course, forecast: Forecast, time: Int,
     and tenant.due == course.due(id, now)
     and now < tenant.struck_in
     and forecast.spares(tenant.slot, now, tenant.struck_in)
+    and forecast.strikes_later(tenant.slot, now)
 }
 
 spec fn has_tenants(
@@ -765,6 +766,7 @@ spec fn is_noted(
     and tenant.due == course.due(id_of(was.order.item), cycle)
     and if tenant.struck_in > cycle {
       forecast.spares(tenant.slot, cycle, tenant.struck_in)
+        and forecast.strikes_later(tenant.slot, cycle)
     } else {
       not forecast.strikes_later(tenant.slot, cycle)
     }
@@ -1019,6 +1021,20 @@ proof fn releasing_ends(
   }
 
   prove every at, vacancy in was.vacancies { now.vacancies[at] == vacancy }
+  prove every vacancy in was.vacancies {
+    every tenant in was.tenants { vacancy.slot != tenant.slot }
+  } by {
+    unfold has_tenants(was.tenants, was.next_event, course, forecast, time - 1, cycle)
+    tenant_is_not_vacant(tenant, vacancy, was.tops, course, forecast, time - 1, cycle)
+  }
+
+  prove every i in 0..now.vacancies.size {
+    every j in 0..i { now.vacancies[i].slot != now.vacancies[j].slot }
+  } by {
+    if j < was.vacancies.size { prove now.vacancies[j] == was.vacancies[j] }
+    if i < was.vacancies.size { prove now.vacancies[i] == was.vacancies[i] }
+  }
+
   unfold has_vacancies(now.vacancies, now.tops, course, forecast, time, cycle)
   prove every hit in forecast.hits { not was.lists(hit.slot) or now.lists(hit.slot) }
   prove every hit in forecast.hits {
@@ -1027,6 +1043,32 @@ proof fn releasing_ends(
 
   unfold was.covers(course, forecast, time - 1, cycle)
   unfold now.covers(course, forecast, time, cycle)
+}
+
+proof fn tenant_is_not_vacant(
+  tenant: Tenant,
+  vacancy: Vacancy,
+  tops: [Position; 4],
+  course: Course,
+  forecast: Forecast,
+  time: Int,
+  now: Int,
+) {
+  require forecast.is_of(course), course.has_room(time)
+  require is_tenant(tenant, course, forecast, time, now),
+    is_vacancy(vacancy, tops, course, forecast, time, now)
+  claim vacancy.slot != tenant.slot
+
+  class = course.pools.class_of(vacancy.slot)
+  if vacancy.slot == tenant.slot {
+    prove is_active(forecast, class, now)
+    placement.vacant_slots_differ(
+      course,
+      class,
+      time,
+      vacancy.position - course.pools.by_class[class].first,
+    )
+  }
 }
 
 proof fn tenants_can_leave(tracker: Tracker, course: Course, forecast: Forecast, cycle: Int) {

@@ -174,6 +174,47 @@ pub proof fn wounds_still_match(
   }
 }
 
+// An item that's unharmed so far is as the workload made it.
+proof fn new_wound_matches(wound: Wound, course: Course, cycle: Int, hits: [Hit]?) {
+  spec id = wound.id()
+
+  require is_unharmed(course, id, cycle, hits),
+    course.is_live(id, cycle),
+    wound.size == course.work.size(id)
+  require wound
+    == Wound { order: wound.order, size: wound.size, intact: wound.intact, damaged: wound.intact }
+  require every at in 0..wound.size {
+    at % 4 != 0
+      or wound.intact[at / 4]
+        == if id == 0 {
+          if at == heading_at { course.heading(cycle - 1) } else { 0 }
+        } else {
+          if at < 8 { 0 } else { course.work.stored(id, cycle, at) }
+        }
+  }
+
+  claim wound.matches(course, cycle, hits)
+
+  unfold calm.is_intact(course, id, cycle)
+  prove id != 0 or wound.intact[heading_at / 4] == course.heading(cycle - 1)
+  prove every at in 0..if id == 0 { heading_at } else { 8 } {
+    at % 4 != 0 or wound.link_scar(at / 4) == Scar {}
+  }
+
+  prove every at in 0..wound.size {
+    word = if id == 0 { course.heading(cycle - 1) } else { course.stored(id, cycle, at) }
+    scar = scar_so_far(course, id, cycle, at, hits)
+    at % 4 != 0
+      or (scar == Scar {}
+        and scar.on(word) == word
+        and (id == 0 or at < 8 or word == course.work.stored(id, cycle, at)))
+  }
+
+  unfold wound.matches(course, cycle, hits)
+}
+
+proof fn unscarred_link_holds(target: u32) { claim link_trouble(target, Scar {}, Scar {}) is none }
+
 // Whether a burst has been applied to its first few words.
 spec fn Wound.is_struck(self, was: Wound, offset: Int, burst: Burst, words: Int) -> Bool {
   self == Wound { ..was, damaged: @damaged, wiped: @wiped } and every word in 0..image_words {
@@ -315,9 +356,10 @@ pub proof fn wounds_give_due(wounds: Wounds, course: Course, cycle: u32, order: 
 
 proof fn heads_match(wounds: Wounds, course: Course, cycle: Int) {
   require cycle >= 1, wounds.match_up(course, cycle, none)
-  claim every word in 0..link_words {
-    course.scar(0, cycle, 4 * word)
-      == if wounds.control is some(wound) { wound.link_scar(word) } else { Scar {} }
+  claim every at in 0..heading_at {
+    at % 4 != 0
+      or course.scar(0, cycle, at)
+        == if wounds.control is some(wound) { wound.link_scar(at / 4) } else { Scar {} }
   }
 
   claim if wounds.control is some(wound) {
