@@ -483,7 +483,7 @@ pub inline fn Forecast.burst(self, target: Target) -> read Burst {
 }
 
 // Returns the first time that the slot is struck after this cycle has started.
-pub fn Forecast.next_target(self, slot: Slot, cycle: Int) -> Target? {
+pub inline fn Forecast.next_target(self, slot: Slot, cycle: Int) -> Target? {
   claim never panics
   claim terminates
   claim (result is not none) == @strikes_later(slot, cycle)

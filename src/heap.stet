@@ -187,12 +187,6 @@ pub inline fn Heap.store_link(edit self, block: Block, at: Size, target: Block?)
   @bytes.store_le32(start + word_bytes, seal(offset))
 }
 
-// Returns the bytes of a link to this offset, as one little-endian number.
-pub fn link_bits(target: u32?) -> u64 {
-  offset = target else no_block
-  u64(offset) | (u64(seal(offset)) << 32)
-}
-
 pub fn Heap.is_in_use(self, at: Size) -> Bool { @allocator.is_in_use(at) }
 
 // Replaces a byte, whether or not it's in a block. This is how radiation gets in.

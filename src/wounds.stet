@@ -103,7 +103,8 @@ pub fn Wounds.strike(
     wound.strike(offset, burst)
     proof one_wound_is_struck(was, self, 0, plan, cycle, hits, id, burst)
   } else {
-    index = @find_or_add(order, cycle, logbook, proof_only(hits), plan)
+    var readings: Readings? = none
+    index = @find_or_add(order, cycle, logbook, edit readings, proof_only(hits), plan)
     spec was = self
     @blocks[index].strike(offset, burst)
     proof one_wound_is_struck(was, self, index, plan, cycle, hits, id, burst)
@@ -158,22 +159,26 @@ pub fn Wounds.due_of(self, order: Order, cycle: u32) -> Int {
   Int(cycle) + max(Int(wound.damaged[delay_at / word_bytes]), 1) - 1
 }
 
+// `readings` keeps those of the item's cycle, once they've been needed.
 fn Wounds.find_or_add(
   edit self,
   order: Order,
   cycle: u32,
   logbook: Logbook,
+  edit readings: Readings?,
   hits: ProofOnly<[Hit]?>,
   plan: ProofOnly<Course>,
 ) -> Size {
   spec id = id_of(order.item)
   proved require @match_up(plan, cycle, hits) and plan.work.has_order(order) and id != 0
+  proved require readings is none or readings == plan.work.readings(order.item.born)
   proved require (plan.is_live(id, cycle) or plan.work.is_live(id, cycle))
     and logbook.has_read(plan.work, cycle)
   claim never panics except [Generators.get]
   claim terminates
   claim @match_up(plan, cycle, hits) and result < @blocks.size and @blocks[result].id() == id
   claim every wound in old @blocks { @has(wound.id()) }
+  claim readings is none or readings == plan.work.readings(order.item.born)
 
   index = @blocks.find_where(wound => not is_older(order.item, wound.order.item)) else @blocks.size
   if index < @blocks.size and @blocks[index].order.item == order.item { return index }
@@ -186,8 +191,12 @@ fn Wounds.find_or_add(
     unfold plan.work.readings(order.item.born)
   }
 
-  var instruments = logbook.instruments(order.item.born, proof_only(plan.work), proof_only(cycle))
-  wound = item_wound(order, sensors.read(edit instruments), cycle, proof_only(plan.work))
+  if readings is none {
+    var instruments = logbook.instruments(order.item.born, proof_only(plan.work), proof_only(cycle))
+    readings = sensors.read(edit instruments)
+  }
+
+  wound = item_wound(order, readings else panic("they've been read"), cycle, proof_only(plan.work))
   proof new_wound_matches(wound, plan, cycle, hits)
   @blocks.insert(index, wound)
   prove every at, earlier in old @blocks {
@@ -505,7 +514,9 @@ fn Wounds.add_due_packets(edit self, cycle: u32, logbook: Logbook, plan: ProofOn
   if recorded < 1 { return }
   manifest = logbook.manifest(recorded, proof_only(plan.work), proof_only(cycle))
   spec first = first_id(recorded) + workload.first_row(:packet)
+  var readings: Readings? = none
   for index in 0..manifest.count(:packet) {
+    invariant readings is none or readings == plan.work.readings(recorded)
     invariant @match_up(plan, cycle, none) and every id in first..first + index { @has(id) }
 
     proof unfold plan.work.class(first + index)
@@ -513,6 +524,7 @@ fn Wounds.add_due_packets(edit self, cycle: u32, logbook: Logbook, plan: ProofOn
       manifest.order(Item { kind: :packet, born: recorded, index }),
       cycle,
       logbook,
+      edit readings,
       proof_only(none),
       plan,
     )
