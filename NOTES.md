@@ -6,8 +6,8 @@
 - **Can a lone survivor win?** Here it can't. An answer needs two votes, and anything less counts as
   a deadlock, even when all three replicas have stopped.
 - **Must a campaign run an undamaged replica's flight program?** Here it doesn't. It makes every
-  placement that could affect a vote, and relies on rule 2 for the rest. So `fly --bursts 0` is no
-  longer a check of that rule, but `replay --bursts 0` is.
+  placement that could affect a vote, and relies on rule 2 for the rest. So `fly --bursts 0` runs no
+  replica, but `replay --bursts 0` runs all six.
 
 ## Rules that must always hold
 1. The allocator never hands out overlapping blocks.
@@ -32,4 +32,5 @@
 - The matching replicas all have scattered replica A's layout.
 - A mission's sensor readings depend only on its seed, so changing the slack or the radiation leaves
   its right answers as they were.
+- A replica that runs out of memory loses that cycle's vote too, even in a mission's last cycle.
 - The program exits with 0 however the votes went, and with 2 for a bad command line.

@@ -31,6 +31,8 @@ way. It does less for deadlocks, since a wide burst can hit different blocks in 
 | `--missions N` | 3,000 | For `fly`, how many missions to fly. |
 | `--first-seed N` | 1 | For `fly`, the first mission's seed. The others count up from it. |
 
+A campaign's missions times its cycles has to be under 2^63, so that its votes can be counted.
+
 To replay a mission, give the same first four options as when it was flown.
 
 ## The model
@@ -61,31 +63,62 @@ flight program does with the damaged bytes. The matching replicas vote as A does
 | `allocator`, `heap`, `flight`, `trio`, `mission` | The full flight, which defines the right outcome |
 | `forecast`, `pools`, `manifest`, `tracker`, `watchlist` | Which block each burst lands on |
 | `wounds`, `retrace` | What the damage does |
-| `sortie` | One mission, by the shortcut |
+| `replica`, `tally`, `sortie` | One mission, by the shortcut |
 | `lanes`, `survey`, `stocks`, `layouts`, `fleet` | The random draws of eight missions at once, in vectors |
+| `model/` | Each replica's **course** through a mission, as plain functions of time, for proofs |
+| `proofs/` | Why each module follows that course |
 
 A mission is flown in full if it has over 4,096 bursts, if a replica has over 256 vacant slots to
-follow, or if something very rare happens, such as damage that leaves a link's seal intact. That
-changes only the time and memory, which is then about 70 KB for each unit of slack on each core.
+follow, or if something very rare happens, such as damage that leaves a link's seal intact, or a
+pool that's nearly full in the last cycle. That changes only the time and memory, which is then
+about 70 KB for each unit of slack on each core.
 
 ## What's proved
-The first three are about the full flight. That the shortcut agrees with it is only tested.
+These hold for every seed and all settings, so long as the simulator's own memory lasts.
 
+**The shortcut**
+- A mission in a campaign gets exactly the shape, votes and faults that it gets when it's flown
+  alone and in full, whichever lane it takes and whatever is in the others. Both ways are proved to
+  follow the same course, so what's said below of a mission's votes and faults holds for `fly` too.
+- A fleet that's given a run of seeds lands each of them once, and no others.
+- The shortcut never hangs, and has only one crash that isn't ruled out: `Generators.get` panics if
+  a generator's state is all zeros, which the `random` package never lets it be.
+
+**A full flight**
 - A new block shares no byte with any live block, and lies inside the heap. Allocating or freeing
-  one block leaves the others where they were. That a request is only refused when every slot of its
-  class is in use, and that placement is uniform, are only tested.
+  one block leaves the others where they were.
+- With radiation off, no replica ever stops, and all six give the same output in every cycle,
+  whatever their layouts and the slack. So every vote is correct.
 - Whatever bytes the heaps hold, running a cycle of the replicas neither crashes nor hangs the
-  simulator. A replica that has had a fault casts no more votes, and one that hasn't always votes.
+  simulator, and nor does a whole mission. A replica that has had a fault casts no more votes, and
+  one that hasn't always votes.
+- In a trio's cycle, each replica ends with just the heap, fault and ballot that it would have
+  alone, on the same readings. So no damage to one disturbs another.
+- A mission's outcome is the one that its seed and settings give in the model, where all six
+  replicas have the same readings and bursts, and the matching ones have A's layout. So `replay`
+  and a campaign agree on it. This stops short of a mission in which a replica goes *astray*, by
+  following a damaged link whose seal still fits. The shortcut never settles such a mission, so a
+  campaign flies it in full, with the code that `replay` runs.
 - An offset that doesn't match its complement is never followed. Zeroing any of their bits breaks
   the match, and so does any other damage, unless it flips exactly the same bits in both.
+
+**Votes**
 - A vote is correct exactly when two replicas gave the right answer, and a wrong answer wins exactly
   when two gave the same wrong one.
+- Each trio has one vote counted for each cycle.
+
+The model takes its readings, bursts and random numbers from the program's own `sensors`,
+`radiation` and `random`. The proofs say that every replica gets the same ones, and not that they're
+as described above.
 
 ## What's only tested
-- The shortcut gives each mission the outcome of its full flight, and doesn't crash or hang.
-- With radiation off, any layouts give identical outputs, which are those of a plain version with no
-  heap. The busiest possible flight fits at slack 1, and doesn't trip the watchdog.
-- Damage to one replica changes nothing in the others' heaps or votes.
-- Scattered and matching replicas get the same readings and the same bursts.
-- A mission replays exactly from its seed, and a report is the same on one core as on several.
-- The shapes and timing of the bursts, the totals, and the printed report.
+- The shortcut is taken for ordinary missions. A program that flew them all in full would meet the
+  same claims.
+- A campaign shares its seeds out among fleets, passes on what they land, and adds it up. Its report
+  is the same on one core as on several.
+- The shapes and timing of the bursts, that placement is uniform, and that a request is only refused
+  when every slot of its class is in use.
+- The command line, the printed report, and the story that `replay` tells.
+
+Tests also compare the two ways of flying on 20,000 crowded missions, and on missions in which A, B,
+C or all three run out of memory, in every lane and in the very last cycle.

@@ -37,15 +37,6 @@ pub inline fn lanes_where(is_in: fn(Lane) -> Bool) -> Lanes {
   found
 }
 
-pub inline fn each_lane<E>(lanes: Lanes, visit: fn(Lane) fails E) {
-  var left = lanes
-  while left != 0 {
-    decreases left
-
-    visit(take_lowest(edit left))
-  }
-}
-
 pub inline fn take_lowest(edit lanes: Lanes) -> Lane {
   claim lanes < old lanes and has(old lanes, result)
   claim every lane in 0..lane_count {

@@ -11,9 +11,11 @@ test "each lane is the generator that it was given, after any skips" (seed: u64,
   var generators = side_by_side(rngs)
   for index, chosen in skips {
     generators.skip_where(index % 4, lane => ((chosen >> lane) & 1) != 0)
-    each_lane(chosen, lane => {
+    var left: Lanes = chosen
+    while left != 0 {
+      lane = take_lowest(edit left)
       for _ in 0..index % 4 { _ = rngs[lane].next() }
-    })
+    }
   }
 
   for lane in 0..lane_count {

@@ -3,7 +3,7 @@
 //
 // This flies it in full, with every byte of every heap. A campaign takes the shortcut in
 // sortie.stet instead, so a change to the flight program, the allocator or the sensors has to be
-// made there too.
+// made there too, and in model/, which both are proved to follow.
 import random
 import ./flight { Computer, Output, Slack }
 import ./heap { Fault }
@@ -23,8 +23,6 @@ pub data Settings { cycles: Cycles, bursts: u32, slack: Slack, shape: Shape? }
 // Each use of chance has its own stream of the seed, so that changing one setting doesn't change
 // what the others draw.
 pub type Stream = sensors | storm | layout_a | layout_b | layout_c | reference_layout
-
-pub const layout_streams: [Stream; 3] = [:layout_a, :layout_b, :layout_c]
 
 pub fn generator(seed: u64, stream: Stream) -> random.Rng { random.stream(seed, Int(stream)) }
 
