@@ -5,7 +5,6 @@
 // item a slot holds when its burst comes, it's enough to know where that one slot is in the list.
 part proofs/tracker
 
-import arrays
 import ./allocator { SizeClass, class_count }
 import ./flight { packet_delay, sighting_delay }
 import ./forecast { Forecast, missed_item_is_spared }
@@ -56,7 +55,8 @@ pub fn Tracker.new(pools: Pools, forecast: Forecast) -> Tracker {
   claim terminates
   claim result.is_new(pools, forecast)
 
-  var tracker = Tracker { tops: arrays.map(pools.by_class, pool => pool.shoreline) }
+  [a, b, c, d] = pools.by_class
+  var tracker = Tracker { tops: [a.shoreline, b.shoreline, c.shoreline, d.shoreline] }
   for number, slot in forecast.slots {
     invariant tracker.has_started(pools, forecast, number)
 
