@@ -26,6 +26,7 @@ pub fn fly(first_seed: u64, missions: Size, settings: Settings, report: fn(u64, 
 
   var fleet = Fleet.new(first_seed, missions, settings)
   while not fleet.is_done() {
+    // Each step's claims start from this.
     invariant fleet.is_sound()
     decreases (fleet.work_left().0, fleet.work_left().1, fleet.work_left().2, fleet.work_left().3)
 
@@ -151,6 +152,8 @@ inline fn Fleet.step(edit self) -> Landing? {
   lane = lanes.first_of(@awake, 0)
   outcome = try @start_cycle(lane)
   seed = @dismiss(lane)
+
+  // The model has only one outcome for a mission, and its full flight has that one too.
   prove Mission { seed, settings: @settings }.predicts(outcome)
   Landing { seed, outcome }
 }
@@ -173,7 +176,6 @@ inline fn Fleet.dismiss(edit self, lane: Lane) -> u64 {
     @roster.awaits(seed) == ((old @roster).awaits(seed) and seed != result)
   }
 
-  proof sorties_end_in_time(self)
   lanes.remove(edit @roster.taken, lane)
   proof other_lanes_wait(old self, self, lane)
   @roster.seeds[lane]
@@ -264,15 +266,7 @@ fn Fleet.follow(edit self, lane: Lane, cycle: u32, progress: ProofOnly<Int>) {
   proof sortie_is_sound(flown, cycle, progress)
   @wakes[lane] = berth.origin + flown.next_event(cycle)
   for index, replica in flown.replicas {
-    invariant identical(self, Fleet {
-      ..old self,
-      wakes: @wakes,
-      running: @running,
-      layouts: @layouts,
-    })
-
     invariant @has_only_followed(old self, lane) and @can_sleep(lane, cycle)
-    invariant every done in 0..index { @follows_replica(lane, flown, done) }
 
     if replica.fault is none {
       @layouts[index].follow(lane, replica.tracker.surplus, replica.tracker.tops, @pools)
@@ -351,9 +345,8 @@ fn Fleet.allocate(edit self) {
   watched[0] = lanes.lanes_where(lane => @last_bursts[0][lane] > @tick)
   watched[1] = lanes.lanes_where(lane => @last_bursts[1][lane] > @tick)
   watched[2] = lanes.lanes_where(lane => @last_bursts[2][lane] > @tick)
-  spec read = self
   for index in 0..3 {
-    invariant @is_in_order() and @is_in_tick(read)
+    // Each lane has recorded the earlier replicas' allocations, and none of this one's.
     invariant every lane in 0..lane_count {
       not has(@busy, lane) or @records(lane, replica_rows * index, index)
     }
@@ -364,8 +357,6 @@ fn Fleet.allocate(edit self) {
     @tell(index, :packets, watched[2], alerts)
     prove every lane in 0..lane_count {
       not has(@busy, lane) or @records(lane, replica_rows * (index + 1), index + 1)
-    } by {
-      unfold @has_news(lane, index, replica_rows, alerts)
     }
   }
 
@@ -397,14 +388,12 @@ inline fn Fleet.draw(edit self, index: ReplicaIndex, manifests: lanes.Row) -> Al
   }
 
   alerts = @layouts[index].draw(manifests, @stocks, @pools)
-  spec drawn = @layouts[index]
   var doubts = alerts.doubts & @running[index] & @busy
   while doubts != 0 {
     invariant doubts <= all_lanes
       and @is_in_order()
       and @is_in_tick(was)
       and @has_only_drawn(was, index)
-    invariant @layouts[index].has_only_moved(drawn)
     invariant every lane in 0..lane_count {
       not has(@busy, lane)
         or not has(@running[index], lane)
@@ -552,7 +541,6 @@ inline fn Fleet.flagged(self, index: ReplicaIndex, section: Section, among: Lane
   page = @watchlist.page(index, section.first_class)
   var found: Lanes = 0, left = among
   while left != 0 {
-    invariant left <= all_lanes
     invariant every lane in 0..lane_count {
       not has(among, lane)
         or has(left, lane)

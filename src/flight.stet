@@ -501,21 +501,18 @@ fn Computer.record(edit self, readings: Readings) {
 
   proof workload.readings_fit_manifest(course.work, cycle)
   for index, bearing in readings.sightings {
-    invariant @heap.bytes.size == old @heap.bytes.size
     invariant if is_ready { @is_before(course, first + index) }
 
     @record_sighting(bearing, proof_only(Id { value: first + index }))
   }
 
   for index, order in readings.turns {
-    invariant @heap.bytes.size == old @heap.bytes.size
     invariant if is_ready { @is_before(course, first + 20 + index) }
 
     @record_turn(order, proof_only(Id { value: first + 20 + index }))
   }
 
   for index, samples in readings.packets {
-    invariant @heap.bytes.size == old @heap.bytes.size
     invariant if is_ready { @is_before(course, first + 23 + index) }
 
     @record_packet(samples, proof_only(Id { value: first + 23 + index }))
@@ -535,7 +532,6 @@ inline fn Computer.record_sighting(edit self, bearing: u16, id: ProofOnly<Id>) {
     succeeds and @is_before(course, id.value + 1)
   }
 
-  proof if is_ready { workload.item_is_well_made(course.work, id.value) }
   sighting = @push(:sightings, sighting_bytes, sighting_delay, id)
   @fill(sighting, bearing_at, bearing, id)
 }

@@ -59,13 +59,7 @@ pub fn Forecast.new(
   forecast.bursts.reserve(storm.bursts_left)
   forecast.slots.reserve(usual_targets * storm.bursts_left)
   forecast.strikes.reserve(usual_targets * storm.bursts_left)
-  proof unfold plan.storm_before(1)
   for cycle in 1..Int(cycles) + 1 {
-    invariant forecast.is_for(pools)
-      and forecast.last_cycle < cycle
-      and forecast.has_cycles(plan, cycle)
-    invariant forecast.has_room_for(storm) and storm == plan.storm_before(cycle)
-
     if storm.bursts_left == 0 {
       proof rest_is_calm(forecast, plan, cycle, Int(cycles) + 1)
       return forecast
@@ -97,11 +91,7 @@ inline fn Forecast.add_cycle(
   claim @has_room_for(storm) and storm == plan.storm_before(cycle + 1)
 
   spec var bursts = List<Burst>()
-  proof {
-    unfold plan.bursts(cycle)
-    unfold plan.storm_before(cycle + 1)
-    no_hits_are_no_bursts(self, pools, cycle)
-  }
+  proof { no_hits_are_no_bursts(self, pools, cycle) }
 
   loop {
     invariant @is_for(pools)
@@ -144,9 +134,6 @@ fn Forecast.add(edit self, burst: Burst, cycle: u32, pools: Pools) {
   spec middle = @hits
   prove every hit in 0..first.hits {
     any at in old @hits.size..middle.size { middle[at].slot == pools.slot_of(byte_of(burst, hit)) }
-  } by {
-    prove middle[old @hits.size + first.index_of(burst, hit, pools)].slot
-      == pools.slot_of(byte_of(burst, hit))
   }
 
   // A burst may wrap around, or run into the next pool, but no pool is small enough for it to
@@ -154,12 +141,9 @@ fn Forecast.add(edit self, burst: Burst, cycle: u32, pools: Pools) {
   if first.hits == burst.hits { return }
   rest = run_from(burst, first.hits, pools)
   @add_run(rest, cycle, pools)
-  prove rest.class != first.class and first.hits + rest.hits == burst.hits by { cases first.class }
+  prove rest.class != first.class and first.hits + rest.hits == burst.hits
   prove every hit in first.hits..burst.hits {
     any at in old @hits.size..@hits.size { @hits[at].slot == pools.slot_of(byte_of(burst, hit)) }
-  } by {
-    prove @hits[middle.size + rest.index_of(burst, hit, pools)].slot
-      == pools.slot_of(byte_of(burst, hit))
   }
 }
 
@@ -180,11 +164,6 @@ inline fn Forecast.add_run(edit self, run: Run, cycle: u32, pools: Pools) {
   @last_cycles[run.class] = cycle
   for index in 0..run.slots {
     invariant @slots.size == first + index and @strikes.size == @slots.size
-    invariant @slots[..first] == old @slots and @strikes[..first] == old @strikes
-    invariant every at in first..@slots.size {
-      @slots[at] == run.slot(at - first)
-        and @strikes[at] == Strike { cycle, burst: u32(@bursts.size - 1) }
-    }
 
     @slots.push(run.first + u32(index * run.step))
     @strikes.push(Strike { cycle, burst: u32(@bursts.size - 1) })
@@ -213,7 +192,7 @@ inline fn run_from(burst: Burst, hit: Size, pools: Pools) -> Run {
   }
 
   at = burst.address(hit)
-  prove at == start by { cases burst.stride == 1 }
+  prove at == start
   class = pools.class_at(at)
   room = pools.end_of(class) - at
   is_streak = burst.stride != 1
@@ -228,12 +207,6 @@ inline fn run_from(burst: Burst, hit: Size, pools: Pools) -> Run {
     (Int(last - first) + 1, 1)
   }
 
-  prove every later in hit..hit + hits {
-    byte_of(burst, later) == at + (if is_streak { 64 * (later - hit) } else { later - hit })
-      and pools.class_at(byte_of(burst, later)) == class
-  }
-
-  proof { cases class, is_streak }
   Run { hits, class, first, slots, step }
 }
 
@@ -265,9 +238,6 @@ pub inline fn Forecast.next_target(self, slot: Slot, cycle: Int) -> Target? {
   var target = try @find(slot, 0)
   while target.cycle <= cycle {
     invariant @has(target) and @slots[target.number] == slot
-    invariant every number in 0..target.number {
-      @slots[number] != slot or @strikes[number].cycle <= cycle
-    }
 
     decreases @slots.size - target.number
 

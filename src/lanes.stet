@@ -119,8 +119,6 @@ inline fn Generators.step(edit self) {
 
   prove every lane in 0..lane_count {
     lane_words(draws.stepped(@rngs[lane])) == next_words(lane_words(@rngs[lane]))
-  } by {
-    words_follow_steps(@rngs[lane])
   }
 
   for lane in 0..lane_count {
@@ -138,12 +136,6 @@ spec fn next_words(words: (u64, u64, u64, u64)) -> (u64, u64, u64, u64) {
   (b, next_b, next_a, next_b_xor_d) = words
   later_b = next_a ^ b ^ (b <<% 17)
   (next_b, later_b, next_a ^ next_b_xor_d, next_b_xor_d.rotate_left(45) ^ later_b)
-}
-
-proof fn words_follow_steps(rng: random.Rng) {
-  claim lane_words(draws.stepped(rng)) == next_words(lane_words(rng))
-
-  unfold draws.stepped(rng)
 }
 
 pub inline fn Generators.copy_where(edit self, other: Generators, is_copied: fn(Lane) -> Bool) {
@@ -263,9 +255,7 @@ proof fn clear_estimate_is_exact(rng: random.Rng, origin: u64, choices: u64, mar
   top = top_half(rng.stand_in().1)
   count = choices % (1 << 32)
   sum = u64.wrap(top * count + origin)
-  prove guess == sum.rotate_left(32)
   prove (guess >> 32) == sum % (1 << 32) and u32.wrap(guess) == sum / (1 << 32)
-  prove u64.wrap(draws.number(rng) - top * (1 << 32)) < 45 * (1 << 32)
   if (guess >> 32) > margin and 45 * count <= margin and origin % (1 << 32) == margin % (1 << 32) {
     prove 0 < top * count % (1 << 32) < (1 << 32) - margin
     low_half_cannot_carry(draws.number(rng), top, count)

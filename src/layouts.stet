@@ -72,9 +72,6 @@ pub inline fn Layouts.follow(
   claim @is_following(lane, surplus, tops, pools) and @has_only_followed(old self, lane)
 
   for class in 0..class_count {
-    invariant @has_only_followed(old self, lane)
-      and every done in 0..class { @follows_pool(lane, done, surplus, tops, pools) }
-
     @surplus[class][lane] = u64.wrap(surplus[class])
     @low_stock[class][lane] =
       u64(max(Int(tops[class]) - pools.by_class[class].first - surplus[class], 0))
@@ -124,7 +121,6 @@ inline fn Layouts.settle_section(
   }
 
   for index in 0..min(manifest.count(section.kind), section.rows) {
-    invariant @has_only_settled(old self, lane, section.first_row)
     invariant if is_ready {
       @has_drawn(lane, section, index, manifest, stocks, pools)
         and rng == draws.skipped(@before.rngs[lane], first + index)
@@ -293,8 +289,6 @@ inline fn Layouts.draw_packets(
   (medium_origin, large_origin) =
     (estimator.origin(medium_pool.first), estimator.origin(large_pool.first))
   for index in 0..max_packets {
-    invariant @has_only_drawn(old self, :packets)
-    invariant estimator.margin == 45 * max(medium_pool.slots, large_pool.slots)
     invariant every lane in 0..lane_count {
       if (old self).is_ready(lane, old rng, :packets, manifests, stocks, pools) {
         manifest = Manifest { bits: manifests[lane] }

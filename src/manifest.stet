@@ -309,6 +309,4 @@ pub proof fn packet_joins_one_pool(bits: u64, index: Int) {
   claim 0 <= manifest.count_in_pool(class, index)
   claim manifest.count_in_pool(class, index + 1) == manifest.count_in_pool(class, index) + 1
   claim manifest.count_in_pool(5 - class, index + 1) == manifest.count_in_pool(5 - class, index)
-
-  cases index
 }

@@ -82,14 +82,10 @@ pub fn fly(seed: u64, settings: Settings, observe: fn(Event)) -> Outcome {
     spec path = flown.course(0)
     later_cycles = u32(settings.cycles - cycle)
     spec var bursts = List<Burst>()
-    proof {
-      unfold path.bursts(cycle)
-      unfold path.storm_before(cycle + 1)
-    }
+    proof { unfold path.bursts(cycle) }
 
     while probe.strike(later_cycles, proof_only(flown), proof_only(cycle), proof_only(bursts))
         is some(burst) {
-      invariant probe.is_at(flown, cycle, bursts)
       invariant bursts + bursts_from(probe.storm, later_cycles, path.pools) == path.bursts(cycle)
       invariant storm_after(probe.storm, later_cycles, path.pools) == path.storm_before(cycle + 1)
       decreases probe.storm.bursts_left
@@ -197,7 +193,6 @@ inline fn Probe.strike(
     @is_at(flown, cycle, bursts)
   }
 
-  proof unfold course.next_burst(@storm, later_cycles, flown.course(0).pools)
   burst = try @storm.next_burst(later_cycles, @heap_bytes)
   prove every index in 0..3 {
     @scattered.replicas[index].struck(burst).follows(flown.course(index), cycle, bursts + [burst])
@@ -207,8 +202,6 @@ inline fn Probe.strike(
 
   prove every replica in @matching.replicas {
     replica.struck(burst).follows(flown.course(0), cycle, bursts + [burst])
-  } by {
-    burst_keeps_course(replica, flown.course(0), cycle, bursts, burst)
   }
 
   @scattered.strike(burst)
@@ -228,7 +221,6 @@ fn Probe.run_cycle(edit self, cycle: Int, flown: ProofOnly<Mission>) -> Round {
 
   proof {
     unfold flown.work().readings(cycle)
-    unfold flown.work().instruments(cycle + 1)
     calm.no_bursts_are_left(reference_course(flown), cycle)
     calm.unstruck_replica_is_right(reference_course(flown), cycle)
   }
@@ -236,7 +228,6 @@ fn Probe.run_cycle(edit self, cycle: Int, flown: ProofOnly<Mission>) -> Round {
   readings = sensors.read(edit @instruments)
   spec was = self
   spec calm_course = reference_course(flown)
-  prove readings == calm_course.work.readings(cycle) and calm_course.trouble(cycle) is none
   prove @reference.is_at(calm_course, flight.Stage {
     ..flight.start_of(cycle),
     bursts: calm_course.bursts(cycle),
@@ -274,11 +265,6 @@ fn Probe.run_cycle(edit self, cycle: Int, flown: ProofOnly<Mission>) -> Round {
       cycle,
       round.matching.ballots[index],
     )
-  }
-
-  prove every index in 0..3 {
-    round.scattered.faults[index] == @scattered.replicas[index].fault
-      and round.matching.faults[index] == @matching.replicas[index].fault
   }
 
   count_round(edit @outcome, round, flown)
@@ -364,7 +350,6 @@ proof fn course_is_kept(
 
   claim is_kept(now, flown, index, cycle, ballot)
 
-  course.same_storms_strike_alike(flown.course(0), path, cycle)
   prediction.stopping_is_final(path, cycle, flown.settings.cycles)
   if flown.settings.bursts == 0 { calm.unstruck_replica_is_right(path, cycle) }
 }

@@ -78,7 +78,6 @@ pub fn Burst.strike(self, edit memory: Heap) {
   claim @has_struck(before, memory)
 
   for hit in 0..@hits {
-    invariant memory.has_books_of(before)
     invariant every at in 0..before.bytes.size {
       memory.bytes[at]
         == if scars.hit_on(self, at) < hit {
@@ -91,8 +90,6 @@ pub fn Burst.strike(self, edit memory: Heap) {
     at = @address(hit)
     prove every other in 0..before.bytes.size {
       (scars.hit_on(self, other) == hit) == (other == at)
-    } by {
-      cases @stride == 1
     }
 
     memory.corrupt(at, @damaged(hit, memory.bytes[at]))
@@ -105,7 +102,6 @@ pub fn Burst.strike(self, edit memory: Heap) {
       }
     }
   } by {
-    heap.same_books_have_same_words(memory, before, block, at)
     scars.bytes_scar_their_word(
       before.bytes,
       memory.bytes,

@@ -104,15 +104,12 @@ pub inline fn Replica.start_cycle(
   }
 
   proof {
-    unfold @is_at(plan, forecast, cycle - 1, 31)
     unfold plan.stopped_by(cycle - 1)
     unfold plan.stopped_by(cycle)
   }
 
-  prove not plan.work.has(first_id(cycle) - 1) and plan.stopped_by(cycle - 1) is none
   if @tracker.next_event == cycle {
     suffer(edit @wounds, @tracker, cycle, @origin, pools, logbook, forecast, plan)
-    proof tracker.tenants_are_placed(@tracker, plan, forecast, first_id(cycle) - 1, cycle - 1)
     prove every tenant in @tracker.tenants {
       @wounds.due_of(tenant.order, cycle) == plan.due(id_of(tenant.order.item), cycle)
     } by {
@@ -127,7 +124,6 @@ pub inline fn Replica.start_cycle(
     }
   }
 
-  spec noted = @tracker
   error = if @wounds.have_healed() {
     proof wounds.healed_wounds_stay_ready(@wounds, plan, cycle)
     @wounds.lasting_error()
@@ -135,15 +131,11 @@ pub inline fn Replica.start_cycle(
     past = Past { origin: @origin, changes: @tracker.changes, pools }
     @wounds.run_cycle(cycle, stock.turns_due, logbook, past, plan) catch Fault(fault) {
       @fault = fault
-      proof unfold @is_at(plan, forecast, cycle, 0)
       return none
     }
   }
 
   @tracker.release(cycle, stock.vacant, pools, logbook, forecast, plan)
-  prove noted.vacancies == old @tracker.vacancies
-    and @tracker.needs_only_new(old @tracker, forecast, cycle - 1, cycle)
-  proof unfold @is_at(plan, forecast, cycle, 0)
   error
 }
 
@@ -180,10 +172,6 @@ fn suffer(
     invariant wounds.match_up(plan, cycle, forecast.hits[..number])
 
     slot = forecast.slots[number]
-    spec hit = forecast.hits[number]
-    prove hit.slot == slot
-      and hit.cycle == cycle
-      and forecast.hits[..number + 1] == forecast.hits[..number] + [hit]
     if tracker.tenant_in(slot) is some(order) {
       spec id = id_of(order.item)
       proof {
@@ -192,9 +180,7 @@ fn suffer(
       }
 
       offset = pools.offset_of(order.class, slot)
-      prove offset == plan.offset(id) and offset + plan.work.size(id) <= pools.heap_bytes by {
-        cases order.class
-      }
+      prove offset == plan.offset(id) and offset + plan.work.size(id) <= pools.heap_bytes
 
       burst = forecast.burst(Target { number, cycle })
       wounds.strike(
@@ -233,18 +219,9 @@ pub fn Replica.may_run_out(
   claim terminates
   claim result or (@has_room(plan, cycle) and @has_fault_of(plan, cycle))
 
-  proof {
-    unfold @is_at(plan, forecast, cycle, 0)
-    unfold plan.stopped_by(cycle)
-  }
-
   if @fault is not none { return false }
   proof counts_are_bounded(plan, first_id(cycle))
   for class in 0..class_count {
-    invariant every done in 0..class {
-      plan.vacant(done, first_id(cycle)).size >= most_per_cycle[done]
-    }
-
     if stock.vacant[class] + @tracker.surplus[class] < most_per_cycle[class] { return true }
   }
 
@@ -283,13 +260,9 @@ pub inline fn Replica.place(
       and @tracker.needs_less(old @tracker, pools, forecast, cycle, position, result.0, result.1)
   }
 
-  proof {
-    unfold @is_at(plan, forecast, cycle, id - first_id(cycle))
-    counts_are_bounded(plan, id)
-  }
+  proof { counts_are_bounded(plan, id) }
 
   last = u32(pools.by_class[order.class].first + vacant + @tracker.surplus[order.class] - 1)
   has_moved = @tracker.allocate(order, position, last, pools, forecast, plan)
-  proof unfold @is_at(plan, forecast, cycle, id - first_id(cycle) + 1)
   (last, has_moved)
 }

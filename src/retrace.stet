@@ -24,11 +24,7 @@ pub fn heading(first_instruments: random.Rng, cycle: u32) -> u32 {
   claim result == work.heading(cycle - 1)
 
   var instruments = copy first_instruments, total: u32 = 0
-  proof {
-    unfold work.instruments(1)
-    no_turns_are_between(work, cycle, 0, first_id(1))
-    turns_make_the_heading(work, cycle)
-  }
+  proof { turns_make_the_heading(work, cycle) }
 
   for recorded in 1..max(Int(cycle), 1) {
     invariant instruments == work.instruments(recorded)
@@ -37,10 +33,7 @@ pub fn heading(first_instruments: random.Rng, cycle: u32) -> u32 {
     spec first = first_id(recorded) + first_row(:turn)
     turns = sensors.read(edit instruments).turns
     proof {
-      unfold work.readings(recorded)
-      unfold work.instruments(recorded + 1)
       workload.readings_fit_manifest(work, recorded)
-      no_turns_are_between(work, cycle, first_id(recorded), first)
       no_turns_are_between(work, cycle, first + turns.size, first_id(recorded + 1))
     }
 
@@ -138,12 +131,9 @@ fn Replay.new(past: Past, list: Kind, cycle: ProofOnly<Int>, plan: ProofOnly<Cou
     VacantList.new(pools[2]),
     VacantList.new(pools[3]),
   ]
-  prove every class in 0..class_count { vacant[class].holds(plan.vacant(class, 0)) } by {
-    unfold plan.vacant(class, 0)
-  }
+  prove every class in 0..class_count { vacant[class].holds(plan.vacant(class, 0)) }
 
   proof {
-    unfold plan.vacant(1, 0)
     placement.item_is_placed(plan, 0)
     placement.empty_rows_do_nothing(plan, 1, first_id(1) - 1)
   }
@@ -166,14 +156,10 @@ fn Replay.free(edit self, now: Int, cycle: ProofOnly<Int>, plan: ProofOnly<Cours
     counts_are_bounded(plan, time)
   }
 
-  prove every class in 0..class_count { plan.freed(class, now, time).is_empty() } by {
-    unfold plan.freed(class, now, time)
-  }
+  prove every class in 0..class_count { plan.freed(class, now, time).is_empty() }
 
   for index in reverse 0..@live.size {
-    invariant @list == old @list and @live == old @live and @layout == old @layout
     invariant below == if index < @live.size { id_of(@live[index].order.item) } else { time }
-    invariant @has_freed(plan, now, below)
 
     (class, slot) = (@live[index].order.class, @live[index].slot)
     spec id = id_of(@live[index].order.item)
@@ -193,8 +179,6 @@ fn Replay.free(edit self, now: Int, cycle: ProofOnly<Int>, plan: ProofOnly<Cours
     prove every pool in 0..class_count {
       list_of(pool) != @list
         or @vacant[pool].holds(plan.vacant(pool, time - 1) + plan.freed(pool, now, id))
-    } by {
-      unfold plan.freed(pool, now, id)
     }
 
     spec below = id
@@ -252,7 +236,6 @@ inline fn Replay.skip(
   claim never panics
   claim @list == old @list and @is_at(plan, cycle, id + 1)
 
-  proof placement.item_is_placed(plan, id)
   prove born(id + 1) == born(id)
   _ = @layout.next()
 }
@@ -286,8 +269,6 @@ fn Replay.place(
   slot = @vacant[order.class].remove(u32(drawn), proof_only(plan.vacant(order.class, id)))
   due = changes.first_where(change => change.order.item == order.item)?.due else order.due
   @live.push(Placed { order, due, slot })
-  prove id_of(@live[@live.size - 1].order.item) == id
-  prove every at, placed in old @live { @live[at] == placed }
 }
 
 // A pool's list of vacant slots. Only those that have left home take any memory.

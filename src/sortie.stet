@@ -71,7 +71,6 @@ pub fn Sortie.launch(
   storm = Storm.new(settings.shape, settings.bursts, generator(seed, :storm))
   forecast = Forecast.new(storm, settings.cycles, pools, proof_only(flown.course(0)))
   proof {
-    forecast_fits_any_layout(forecast, flown.course(0), flown.course(1))
     forecast_fits_any_layout(forecast, flown.course(0), flown.course(2))
   }
 
@@ -105,18 +104,12 @@ pub fn Sortie.launch(
   ]
 
   var sortie = Sortie { seed, lane, settings, pools, shape: storm.shape, forecast, replicas }
-  proof unfold sortie.is_at(0, 0)
   sortie.renew_flags(edit watchlist, proof_only(0), proof_only(0))
   for index in 0..3 {
     invariant sortie.mission() == flown
       and sortie.lane == lane
       and watchlist.has_kept(old watchlist, lane)
     invariant sortie.is_at(0, replica_rows * index) and sortie.is_watched(watchlist, 0)
-    invariant every at, replica in sortie.replicas {
-      replica.fault is none
-        and replica.origin.is_of(flown.course(at))
-        and replica.origin.control_slot == position_of(flown.course(at), 0)
-    }
 
     proof calm.new_replica_has_healed(flown.course(index))
     slot = sortie.replicas[index].origin.control_slot
@@ -146,7 +139,6 @@ fn Sortie.renew_flags(
   claim self == Sortie { ..old self, max_flags: @max_flags } and @is_at(cycle, progress)
   claim @is_watched(watchlist, cycle) and watchlist.has_kept(old watchlist, @lane)
 
-  proof sortie_is_sound(self, cycle, progress)
   watchlist.clear(@lane)
   for number, slot in @forecast.slots {
     invariant watchlist.has_kept(old watchlist, @lane) and @has_flagged_targets(watchlist, number)
@@ -157,7 +149,6 @@ fn Sortie.renew_flags(
   for index in 0..3 {
     invariant watchlist.has_kept(old watchlist, @lane)
       and @has_flagged_targets(watchlist, @forecast.slots.size)
-    invariant every done in 0..index { @has_flagged_vacancies(watchlist, done, 0) }
 
     @flag_vacancies(index, 0, edit watchlist)
   }
@@ -177,9 +168,6 @@ inline fn Sortie.flag_vacancies(self, index: ReplicaIndex, first: Size, edit wat
 
   vacancies = @replicas[index].tracker.vacancies
   for at in first..max(vacancies.size, first) {
-    invariant watchlist.covers(old watchlist)
-      and every done in first..at { @has_flagged(watchlist, index, vacancies[done]) }
-
     class = @pools.class_of(vacancies[at].slot)
     watchlist.add(Watcher { lane: @lane, replica: index, class }, vacancies[at].position)
   }
@@ -299,21 +287,11 @@ inline fn first_to_matter(
       has_bit(flags, done) or not watchlist.has(watcher, u32.wrap(positions[done][watcher.lane]))
     }
 
-    spec before = flags
     is_flagged = watchlist.has(watcher, u32.wrap(positions[at][watcher.lane]))
     flags |= u32(is_flagged) << at
-    prove every done in 0..at + 1 {
-      has_bit(flags, done) == (has_bit(before, done) or (done == at and is_flagged))
-    } by {
-      bit_is_set(before, at, is_flagged, done)
-    }
   }
 
   first = Size((flags & (u32.max_value() <<% from)).trailing_zeros())
-  proof lowest_bit_is_first(flags, from, from)
-  prove every at in from..first { not has_bit(flags, at) } by {
-    lowest_bit_is_first(flags, from, at)
-  }
 
   min(first, max(before_top, from))
 }
@@ -378,12 +356,7 @@ pub fn Sortie.next_event(self, cycle: u32) -> Int {
   claim @can_rest(cycle, result)
 
   var soonest = max(@forecast.last_cycle, Int(cycle) + 1)
-  for index, replica in @replicas {
-    invariant cycle < soonest <= max(@forecast.last_cycle, cycle + 1)
-    invariant every done in 0..index {
-      soonest == cycle + 1 or @replicas[done].is_resting(soonest - 1)
-    }
-
+  for replica in @replicas {
     if replica.fault is not none { continue }
     if replica.is_wounded() { return Int(cycle) + 1 }
     soonest = max(min(soonest, replica.tracker.next_event), Int(cycle) + 1)

@@ -61,7 +61,6 @@ pub inline fn Logbook.manifest(
   claim never panics
   claim result == work.manifest(born)
 
-  proof unfold @survey.has_read(@lane, @origin, work, cycle)
   @survey.manifest(@origin + born, @lane)
 }
 
@@ -75,7 +74,6 @@ pub inline fn Logbook.instruments(
   claim never panics except [Generators.get]
   claim result == work.instruments(born)
 
-  proof unfold @survey.has_read(@lane, @origin, work, cycle)
   @survey.instruments_at(@origin + born, @lane)
 }
 
@@ -156,12 +154,8 @@ inline fn estimate_sightings(edit rng: Generators, edit estimator: Estimator) ->
 
   more = estimator.peek_between(rng, 0, max_sightings - min_sightings)
   rng.skip(1)
-  spec first = rng.rngs
   rng.skip(min_sightings)
   skip_up_to_8(edit rng, more)
-  prove every lane in 0..lane_count {
-    more[lane] > 8 or rng.rngs[lane] == draws.skipped(first[lane], min_sightings + more[lane])
-  }
 
   row(lane => min_sightings +% more[lane])
 }
@@ -191,7 +185,6 @@ inline fn estimate_turns(
   rng.skip(1)
   var delays: Row = [0; lane_count]
   for turn in 0..max_turns {
-    invariant estimator.margin == old estimator.margin
     invariant every lane in 0..lane_count {
       if estimator.is_sure(lane) {
         (old estimator).is_sure(lane)
@@ -264,7 +257,6 @@ inline fn estimate_packets(
   rng.skip(1)
   var large: Row = [0; lane_count]
   for packet in 0..max_packets {
-    invariant estimator.margin == old estimator.margin
     invariant every lane in 0..lane_count {
       if estimator.is_sure(lane) {
         (old estimator).is_sure(lane)
@@ -302,12 +294,8 @@ inline fn estimate_packet(edit rng: Generators, edit estimator: Estimator) -> Ro
 
   more = estimator.peek_between(rng, 0, max_samples - min_samples)
   rng.skip(1)
-  spec first = rng.rngs
   rng.skip(min_samples)
   skip_up_to_23(edit rng, more)
-  prove every lane in 0..lane_count {
-    more[lane] > 23 or rng.rngs[lane] == draws.skipped(first[lane], min_samples + more[lane])
-  }
 
   more
 }

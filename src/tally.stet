@@ -83,9 +83,6 @@ pub proof fn cycle_is_counted(tally: Tally, flown: Mission, cycle: Int) {
   right = flown.work().output(cycle)
   (a, b, c) =
     (flown.course(0).ballot(cycle), flown.course(1).ballot(cycle), flown.course(2).ballot(cycle))
-  prove stands_for(tally.errors[0], a, right)
-    and stands_for(tally.errors[1], b, right)
-    and stands_for(tally.errors[2], c, right)
   errors_vote_alike(tally.errors, [a, b, c], right)
   errors_vote_alike([tally.errors[0]; 3], [a, a, a], right)
   unfold flown.verdict(false, cycle)
@@ -106,9 +103,7 @@ proof fn errors_vote_alike(errors: Ballots, ballots: Ballots, right: Output) {
     stands_for(errors[2], ballots[2], right)
   claim vote.judge(errors, no_error) == vote.judge(ballots, right)
 
-  errors_differ_alike(errors[0], errors[1], ballots[0], ballots[1], right)
   errors_differ_alike(errors[0], errors[2], ballots[0], ballots[2], right)
-  errors_differ_alike(errors[1], errors[2], ballots[1], ballots[2], right)
 }
 
 proof fn errors_differ_alike(

@@ -60,7 +60,6 @@ pub fn Tracker.new(pools: Pools, forecast: Forecast) -> Tracker {
   for number, slot in forecast.slots {
     invariant tracker.has_started(pools, forecast, number)
 
-    prove forecast.hits[number].slot == slot
     class = pools.class_of(slot)
     if slot < pools.by_class[class].shoreline { continue }
     if tracker.vacancies.any(vacancy => vacancy.slot == slot) { continue }
@@ -111,7 +110,6 @@ pub fn Tracker.allocate(
   // Only items that outstay their delays could fill a pool this far.
   if last < shoreline { fail NoShortcut {} }
 
-  proof counts_are_bounded(plan, id)
   search = Search.of(@vacancies, position, last, shoreline)
   slot = @slot_drawn(search, position)
   has_moved = search.moved >= 0 and position != last
@@ -142,13 +140,6 @@ inline fn Search.of(
 
   var drawn = -1, moved = -1, is_away = false, top = shoreline
   for index, vacancy in vacancies {
-    invariant Search { drawn, moved, is_away, top }.is_of(
-      vacancies[..index],
-      position,
-      last,
-      shoreline,
-    )
-
     drawn = if vacancy.position == position { index } else { drawn }
     moved = if vacancy.position == last { index } else { moved }
     is_away |= vacancy.slot == position
@@ -210,9 +201,6 @@ pub fn Tracker.note_strikes(
   for index in 0..@tenants.size {
     invariant @tenants.size == was.tenants.size
       and self == Tracker { ..was, tenants: @tenants, changes: @changes }
-    invariant every at in 0..index {
-      is_noted(was.tenants[at], @tenants[at], plan, forecast, cycle)
-    }
 
     invariant every at in index..@tenants.size { @tenants[at] == was.tenants[at] }
     invariant have_noted(@changes, was.tenants, index, plan, cycle)
@@ -292,13 +280,11 @@ pub fn Tracker.release(
 
   proof {
     tenants_can_leave(self, plan, forecast, cycle)
-    placement.items_are_freed(plan, cycle)
     counts_are_bounded(plan, time)
   }
 
   add_extra_frees(edit @surplus, @changes, cycle, plan)
   for index, tenant in @tenants {
-    invariant self == Tracker { ..was, vacancies: @vacancies, tops: @tops, surplus: @surplus }
     invariant has_surplus(@surplus, plan, time) and @has_released(was, index, plan, cycle)
 
     if tenant.due != cycle { continue }
@@ -341,10 +327,7 @@ inline fn add_extra_frees(
   claim never panics
   claim has_surplus(surplus, plan, time)
 
-  proof {
-    changes_are_tidy(changes, plan, cycle)
-    counts_are_bounded(plan, time - 1)
-  }
+  proof { counts_are_bounded(plan, time - 1) }
 
   for index, change in changes {
     invariant every class in 0..class_count {
@@ -384,7 +367,6 @@ fn older_and_due(
   claim result == plan.sum(:due(order.class), cycle, id)
 
   proof {
-    changes_are_tidy(changes, plan, cycle)
     changes_account_for_frees(changes, plan, order.class, cycle, id)
     workload.pool_is_within_peak(plan.work, order.class, cycle, id)
   }

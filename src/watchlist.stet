@@ -132,14 +132,7 @@ pub fn Watchlist.clear(edit self, lane: Lane) {
     }
   }
 
-  for flag in @used[lane] {
-    invariant @flags.size == old @flags.size
-    invariant every at in 0..@flags.size {
-      (@flags[at] | (u8(1) << lane)) == (old @flags[at] | (u8(1) << lane))
-    }
-
-    @flags[flag] &= ~(u8(1) << lane)
-  }
+  for flag in @used[lane] { @flags[flag] &= ~(u8(1) << lane) }
 
   @used[lane].clear()
 }

@@ -97,7 +97,6 @@ pub fn Wounds.strike(
       @control = added
     }
 
-    prove @match_up(plan, cycle, hits)
     spec was = self
     edit wound = @control else return
     wound.strike(offset, burst)
@@ -134,7 +133,6 @@ inline fn word_damage(burst: Burst, address: Size) -> (u32, u32) {
 
   (a, b) = (byte_damage(burst, address), byte_damage(burst, address + 1))
   (c, d) = (byte_damage(burst, address + 2), byte_damage(burst, address + 3))
-  proof unfold scars.scar(burst, address)
   (
     u32(a.0) | (u32(b.0) << 8) | (u32(c.0) << 16) | (u32(d.0) << 24),
     u32(a.1) | (u32(b.1) << 8) | (u32(c.1) << 16) | (u32(d.1) << 24),
@@ -185,11 +183,6 @@ fn Wounds.find_or_add(
   prove (every at in 0..index { @blocks[at].id() > id })
     and every at in index..@blocks.size { @blocks[at].id() < id }
   prove is_unharmed(plan, id, cycle, hits)
-  proof {
-    unfold calm.is_intact(plan, id, cycle)
-    workload.item_is_well_made(plan.work, id)
-    unfold plan.work.readings(order.item.born)
-  }
 
   if readings is none {
     var instruments = logbook.instruments(order.item.born, proof_only(plan.work), proof_only(cycle))
@@ -199,9 +192,6 @@ fn Wounds.find_or_add(
   wound = item_wound(order, readings else panic("they've been read"), cycle, proof_only(plan.work))
   proof new_wound_matches(wound, plan, cycle, hits)
   @blocks.insert(index, wound)
-  prove every at, earlier in old @blocks {
-    @blocks[if at < index { at } else { at + 1 }] == earlier
-  }
 
   index
 }
@@ -255,13 +245,7 @@ fn item_wound(order: Order, readings: Readings, cycle: u32, work: ProofOnly<Work
     :packet => {
       samples = readings.packets[order.item.index]
       image[flight.sample_count_at / word_bytes] = u32(samples.size)
-      for index, sample in samples {
-        invariant every word in 0..first_sample + index {
-          image[word] == if word < 2 { 0 } else { work.stored(id, cycle, 4 * word) }
-        }
-
-        image[first_sample + index] = sample
-      }
+      for index, sample in samples { image[first_sample + index] = sample }
 
       flight.samples_at + samples.size * word_bytes
     }
@@ -488,9 +472,6 @@ fn Wound.checksum(self, start: u32, cycle: ProofOnly<Int>, plan: ProofOnly<Cours
   if flight.samples_at + samples * word_bytes > @size { fail Fault.overrun }
   var checksum = start
   for index in 0..samples {
-    invariant checksum == plan.add_samples(start, @id(), cycle, index)
-
-    prove @damaged[first_sample + index] == plan.struck(@id(), cycle, 16 + 4 * index)
     checksum = flight.add_to_checksum(checksum, @damaged[first_sample + index])
   }
 
@@ -605,11 +586,7 @@ fn Wounds.end_cycle(edit self, cycle: u32, turned: u32, plan: ProofOnly<Course>)
   claim terminates
   claim @are_ready(plan, cycle + 1)
 
-  proof {
-    heads_match(self, plan, cycle)
-    unfold plan.heading(cycle)
-    unfold plan.work.heading(cycle)
-  }
+  proof { heads_match(self, plan, cycle) }
 
   @heading_error +%= turned
   if @control is some(wound) {
@@ -618,23 +595,7 @@ fn Wounds.end_cycle(edit self, cycle: u32, turned: u32, plan: ProofOnly<Course>)
 
   @control = none
   prove @heading_error == calm.heading_error(plan, cycle)
-  for index in 0..@blocks.size {
-    invariant self == Wounds {
-      ..old self,
-      blocks: @blocks,
-      control: none,
-      heading_error: calm.heading_error(plan, cycle),
-    }
-
-    invariant @blocks.size == old @blocks.size
-    invariant every at in 0..index {
-      @blocks[at].order == old @blocks[at].order and @blocks[at].matches(plan, cycle + 1, [])
-    }
-
-    invariant every at in index..@blocks.size { @blocks[at] == old @blocks[at] }
-
-    @blocks[index].age(proof_only(cycle), plan)
-  }
+  for index in 0..@blocks.size { @blocks[index].age(proof_only(cycle), plan) }
 
   spec aged = @blocks
   prove are_in_order(aged)
@@ -666,13 +627,9 @@ inline fn Wound.age(edit self, cycle: ProofOnly<Int>, plan: ProofOnly<Course>) {
     if not @is_freed {
       prove every at in 8..@size {
         at % 4 != 0 or @damaged[at / 4] == plan.stored(id, cycle + 1, at)
-      } by {
-        unfold plan.stored(id, cycle + 1, at)
       }
     }
   }
-
-  proof unfold @matches(plan, cycle + 1, [])
 }
 
 // Returns none if the replica has no sightings left, and so no fix.
@@ -722,8 +679,6 @@ fn fix_error(
   if right_count == 0 { fail NoShortcut {} }
   count = right_count +% share.count
   if count == 0 { return none }
-  prove count == plan.total(:steps(:sighting), cycle)
-    and sum +% share.value == u32.wrap(plan.total(:value(:sighting), cycle))
   ((sum +% share.value) / count) -% (sum / right_count)
 }
 

@@ -44,21 +44,11 @@ pub proof fn whole_item_does_its_work(course: Course, id: Int, cycle: Int) {
 
   claim is_intact(course, id, cycle + 1)
 
-  unfold is_intact(course, id, cycle)
-  unfold is_intact(course, id, cycle + 1)
   if work.has(id) {
-    workload.item_is_well_made(work, id)
     placement.due_follows_life(course, id, cycle)
     if course.is_live(id, cycle) {
       prove every at in 8..work.size(id) {
         at % 4 != 0 or course.struck(id, cycle, at) == work.stored(id, cycle, at)
-      }
-
-      prove course.struck(id, cycle, 8) == work.due(id) - cycle + 1
-      prove every at in 8..work.size(id) {
-        at % 4 != 0 or course.stored(id, cycle + 1, at) == work.stored(id, cycle + 1, at)
-      } by {
-        unfold course.stored(id, cycle + 1, at)
       }
     }
   }
@@ -68,17 +58,10 @@ pub proof fn spared_item_keeps_its_due(course: Course, id: Int, cycle: Int) {
   require course.work.has(id), is_spared(course, id, cycle)
   claim course.due(id, cycle) == course.due(id, cycle - 1)
 
-  if id == 0 {
-    unfold course.due(0, cycle)
-    unfold course.due(0, cycle - 1)
-  } else {
-    workload.item_is_well_made(course.work, id)
-    placement.due_follows_life(course, id, cycle)
-    placement.due_follows_life(course, id, cycle - 1)
+  if id != 0 {
     if course.is_live(id, cycle) {
       prove course.scar(id, cycle, 8) == Scar {}
       prove course.struck(id, cycle, 8) == course.stored(id, cycle, 8)
-      unfold course.stored(id, cycle, 8)
     }
   }
 }
@@ -86,19 +69,6 @@ pub proof fn spared_item_keeps_its_due(course: Course, id: Int, cycle: Int) {
 pub proof fn new_item_is_intact(course: Course, id: Int, cycle: Int) {
   require id == 0 or born(id) + 1 >= cycle
   claim is_intact(course, id, cycle)
-
-  unfold is_intact(course, id, cycle)
-  if course.work.has(id) and id != 0 {
-    workload.item_is_well_made(course.work, id)
-    placement.due_follows_life(course, id, cycle - 1)
-    if born(id) + 1 == cycle {
-      prove every at in 8..course.work.size(id) {
-        course.stored(id, cycle, at) == course.work.stored(id, cycle, at)
-      } by {
-        unfold course.stored(id, cycle, at)
-      }
-    }
-  }
 }
 
 pub proof fn same_samples(course: Course, id: Int, cycle: Int, checksum: u32, count: Int) {
@@ -148,7 +118,6 @@ proof fn whole_item_adds_the_same(course: Course, list: Kind, cycle: Int, id: In
       workload.item_is_well_made(work, id)
       unfold course.item_trouble(id, cycle)
       prove course.scar(id, cycle, 0) == Scar {} and course.scar(id, cycle, 4) == Scar {}
-      if list is :turn { prove course.struck(id, cycle, 16) == work.word(id, 16) }
       if list is :packet {
         same_samples(course, id, cycle, work.checksum(cycle, id + 1), work.samples(id).size)
       }
@@ -237,20 +206,13 @@ pub proof fn quiet_cycle(course: Course, cycle: Int) {
   whole_stretch(course, :sighting, cycle, 0, first_id(cycle))
   whole_stretch(course, :turn, cycle, 0, first_id(cycle))
   whole_stretch(course, :packet, cycle, 0, first_id(cycle))
-  prove is_spared(course, 0, cycle)
   prove every at in 0..28 { at % 4 != 0 or course.scar(0, cycle, at) == Scar {} }
   prove course.head_trouble(:sighting, cycle) is none
   prove course.head_trouble(:turn, cycle) is none
   prove course.head_trouble(:packet, cycle) is none
   prove course.scar(0, cycle, 24) == Scar {}
-  unfold course.heading(cycle)
-  unfold work.heading(cycle)
   prove every id in 0..first_id(cycle + 1) { is_intact(course, id, cycle + 1) } by {
-    if id == 0 or born(id) >= cycle {
-      new_item_is_intact(course, id, cycle + 1)
-    } else {
-      whole_item_does_its_work(course, id, cycle)
-    }
+    if id != 0 and born(id) < cycle { whole_item_does_its_work(course, id, cycle) }
   }
 }
 
@@ -281,8 +243,6 @@ pub proof fn healed_replica_has_room(course: Course, cycle: Int, time: Int) {
       placement.slots_are_counted(course, class, id)
       same_items_are_live(course, class, cycle + 1, id)
       workload.pool_is_within_peak(course.work, class, cycle + 1, time)
-      prove born(id) == cycle and course.work.amount(:live(class), cycle + 1, id) == 1
-      prove course.vacant(class, id).size > 0
     }
   }
 }
@@ -290,13 +250,6 @@ pub proof fn healed_replica_has_room(course: Course, cycle: Int, time: Int) {
 pub proof fn new_replica_has_healed(course: Course) {
   claim has_healed(course, 1) and course.has_room(first_id(1))
   claim course.stopped_by(0) is none and heading_error(course, 0) == 0
-
-  prove every id in 0..32 { is_intact(course, id, 1) } by { new_item_is_intact(course, id, 1) }
-
-  healed_replica_has_room(course, 0, 32)
-  unfold course.stopped_by(0)
-  unfold course.heading(0)
-  unfold course.work.heading(0)
 }
 
 // With radiation off, a replica never stops, and always gives the right answer, whatever its layout
@@ -312,19 +265,16 @@ pub proof fn unstruck_replica_is_right(course: Course, cycle: Int) {
     and heading_error(course, cycle) == 0
 
   if cycle == 0 {
+    // The induction starts from a heap that has just its control block.
     new_replica_has_healed(course)
   } else {
     unstruck_replica_is_right(course, cycle - 1)
-    no_bursts_are_left(course, cycle)
     quiet_cycle(course, cycle)
     healed_replica_has_room(course, cycle, first_id(cycle + 1))
-    unfold course.stopped_by(cycle)
   }
 }
 
 pub proof fn no_bursts_are_left(course: Course, cycle: Int) {
   require course.storm_before(cycle).bursts_left == 0
   claim course.bursts(cycle).is_empty()
-
-  unfold course.bursts(cycle)
 }

@@ -80,10 +80,6 @@ pub proof fn same_storms_strike_alike(course: Course, other: Course, cycle: Int)
     and course.bursts(cycle) == other.bursts(cycle)
 
   if cycle > 1 { same_storms_strike_alike(course, other, cycle - 1) }
-  unfold course.storm_before(cycle)
-  unfold other.storm_before(cycle)
-  unfold course.bursts(cycle)
-  unfold other.bursts(cycle)
 }
 
 // What the bursts before a cycle do to a word of an item's block.

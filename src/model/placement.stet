@@ -22,20 +22,6 @@ pub proof fn due_follows_life(course: Course, id: Int, cycle: Int) {
   }
 
   claim if born(id) >= cycle { course.due(id, cycle) == course.work.due(id) }
-
-  due_is_after_birth(course, id, cycle)
-  unfold course.due(id, cycle)
-  unfold course.due(id, cycle - 1)
-}
-
-proof fn due_is_after_birth(course: Course, id: Int, cycle: Int) {
-  require course.work.has(id), id != 0
-  decreases cycle - born(id)
-  claim course.due(id, cycle) > born(id)
-
-  workload.item_is_well_made(course.work, id)
-  unfold course.due(id, cycle)
-  if cycle > born(id) { due_is_after_birth(course, id, cycle - 1) }
 }
 
 pub proof fn items_live_until_due(course: Course, cycle: Int) {
@@ -43,14 +29,10 @@ pub proof fn items_live_until_due(course: Course, cycle: Int) {
   claim every id in 0..first_id(cycle) {
     course.is_live(id, cycle + 1) == (course.is_live(id, cycle) and not course.is_due(id, cycle))
       and (course.is_live(id, cycle) or not course.is_due(id, cycle))
-  } by {
-    if course.work.has(id) and id != 0 { due_follows_life(course, id, cycle) }
   }
 
   claim every id in first_id(cycle)..first_id(cycle + 1) {
     course.is_live(id, cycle + 1) == course.work.has(id)
-  } by {
-    if course.work.has(id) { due_follows_life(course, id, cycle) }
   }
 }
 
@@ -61,7 +43,6 @@ pub proof fn past_is_settled(course: Course, id: Int, cycle: Int, later: Int) {
   claim course.is_due(id, cycle) == (course.due(id, later) == cycle)
   claim course.is_live(id, cycle) == (course.due(id, later) >= cycle)
 
-  due_follows_life(course, id, later)
   if cycle < later { past_is_settled(course, id, cycle, later - 1) }
 }
 
@@ -70,9 +51,6 @@ pub proof fn due_is_in_reach(course: Course, id: Int, cycle: Int) {
   require course.work.has(id), id != 0, born(id) <= cycle
   decreases cycle - born(id)
   claim course.due(id, cycle) <= cycle + (1 << 32)
-
-  workload.item_is_well_made(course.work, id)
-  unfold course.due(id, cycle)
 }
 
 // Whether a pool's list has just the slots that no item holds. The items below `from` are those
@@ -121,50 +99,7 @@ proof fn freeing_is_tidy(course: Course, class: SizeClass, cycle: Int, from: Int
     first_id(cycle),
   )
 
-  unfold course.freed(class, cycle, from)
-  if from < first_id(cycle) {
-    freeing_is_tidy(course, class, cycle, from + 1)
-    if course.work.has(from) and from != 0 { due_follows_life(course, from, cycle) }
-    one_free_is_tidy(course, class, before + course.freed(class, cycle, from + 1), cycle, from)
-  } else {
-    prove not course.work.has(first_id(cycle) - 1)
-  }
-}
-
-proof fn one_free_is_tidy(course: Course, class: SizeClass, list: [Int], cycle: Int, id: Int) {
-  require 0 <= id < first_id(cycle), is_tidy(course, class, list, cycle, id + 1, first_id(cycle))
-
-  spec is_freed = course.is_due(id, cycle) and course.work.class(id) == class
-
-  require course.is_live(id, cycle + 1)
-    == (course.is_live(id, cycle) and not course.is_due(id, cycle))
-  require course.is_live(id, cycle) or not course.is_due(id, cycle)
-
-  claim is_tidy(
-    course,
-    class,
-    if is_freed { list + [course.slot(id)] } else { list },
-    cycle,
-    id,
-    first_id(cycle),
-  )
-
-  cases is_freed
-}
-
-proof fn one_draw_is_tidy(
-  course: Course,
-  class: SizeClass,
-  list: [Int],
-  index: Int,
-  cycle: Int,
-  id: Int,
-) {
-  require 0 <= id,
-    is_tidy(course, class, list, cycle, 0, id),
-    0 <= index < list.size,
-    course.slot(id) == list[index]
-  claim is_tidy(course, class, swap_removed(list, index), cycle, 0, id + 1)
+  if from < first_id(cycle) { freeing_is_tidy(course, class, cycle, from + 1) }
 }
 
 proof fn list_is_tidy(course: Course, class: SizeClass, time: Int) {
@@ -172,16 +107,10 @@ proof fn list_is_tidy(course: Course, class: SizeClass, time: Int) {
   decreases time
   claim is_tidy(course, class, course.vacant(class, time), born(time), 0, time)
 
-  unfold course.vacant(class, time)
   if time > 0 {
     id = time - 1
     list_is_tidy(course, class, id)
-    if time % 32 == 0 {
-      freeing_is_tidy(course, class, born(time), 0)
-    } else if course.work.has(id) and course.work.class(id) == class {
-      unfold course.slot(id)
-      one_draw_is_tidy(course, class, course.vacant(class, id), course.draw(id), born(time), id)
-    }
+    if time % 32 == 0 { freeing_is_tidy(course, class, born(time), 0) }
   }
 }
 
@@ -202,8 +131,6 @@ pub proof fn vacant_slots_differ(course: Course, class: SizeClass, time: Int, in
   } by {
     list_is_tidy(course, course.work.class(id), time)
   }
-
-  list_is_tidy(course, class, time)
 }
 
 // No two items ever share a slot, or a byte.
@@ -217,11 +144,9 @@ pub proof fn placed_slots_differ(course: Course, id: Int, time: Int) {
       or (course.slot(other) != course.slot(id) and course.offset(other) != course.offset(id))
   } by {
     list_is_tidy(course, course.work.class(other), time)
-    unfold course.offset(other)
   }
 
   list_is_tidy(course, course.work.class(id), time)
-  unfold course.offset(id)
 }
 
 // An item that's freed goes on the end of the list, after the newer ones.
@@ -237,13 +162,7 @@ pub proof fn freed_in_order(course: Course, class: SizeClass, cycle: Int, from: 
       or freed.get(course.swept(:due(class), cycle, id + 1)) == course.slot(id)
   }
 
-  unfold course.freed(class, cycle, from)
-  if from < first_id(cycle) {
-    freed_in_order(course, class, cycle, from + 1)
-    if course.work.has(from) and from != 0 { due_follows_life(course, from, cycle) }
-    prove course.amount(:due(class), cycle, from)
-      == Int(course.is_due(from, cycle) and course.work.class(from) == class)
-  }
+  if from < first_id(cycle) { freed_in_order(course, class, cycle, from + 1) }
 }
 
 pub proof fn none_are_freed(course: Course, class: SizeClass, cycle: Int, from: Int, below: Int) {
@@ -255,7 +174,6 @@ pub proof fn none_are_freed(course: Course, class: SizeClass, cycle: Int, from: 
   decreases below - from
   claim course.freed(class, cycle, from) == course.freed(class, cycle, below)
 
-  unfold course.freed(class, cycle, from)
   if from < below { none_are_freed(course, class, cycle, from + 1, below) }
 }
 
@@ -273,10 +191,7 @@ proof fn due_items_leave(course: Course, class: SizeClass, cycle: Int, below: In
   claim course.sum(:live(class), cycle, below)
     == course.sum(:live(class), cycle + 1, below) + course.sum(:due(class), cycle, below)
 
-  if below > 0 {
-    due_items_leave(course, class, cycle, below - 1)
-    if course.work.has(below - 1) and below != 1 { due_follows_life(course, below - 1, cycle) }
-  }
+  if below > 0 { due_items_leave(course, class, cycle, below - 1) }
 }
 
 // Every slot is either vacant or holds an item.
@@ -286,14 +201,12 @@ pub proof fn slots_are_counted(course: Course, class: SizeClass, time: Int) {
   claim course.vacant(class, time).size + course.sum(:live(class), born(time) + 1, time)
     == course.pools.by_class[class].slots
 
-  unfold course.vacant(class, time)
   if time > 0 {
     id = time - 1
     slots_are_counted(course, class, id)
     if time % 32 == 0 {
       freed_in_order(course, class, born(time), 0)
       due_items_leave(course, class, born(time), time)
-      prove not course.work.has(id)
     } else if course.work.has(id) and id != 0 {
       due_follows_life(course, id, born(id))
     }
@@ -307,14 +220,9 @@ pub proof fn empty_rows_do_nothing(course: Course, from: Int, time: Int) {
     every id in from..time { not course.work.has(id) }
   decreases time - from
   claim course.rng(time) == course.rng(from)
-  claim every class in 0..4 { course.vacant(class, time) == course.vacant(class, from) } by {
-    if from < time { unfold course.vacant(class, time) }
-  }
+  claim every class in 0..4 { course.vacant(class, time) == course.vacant(class, from) }
 
-  if from < time {
-    empty_rows_do_nothing(course, from, time - 1)
-    unfold course.rng(time)
-  }
+  if from < time { empty_rows_do_nothing(course, from, time - 1) }
 }
 
 // What placing one item does.
@@ -329,14 +237,7 @@ pub proof fn item_is_placed(course: Course, id: Int) {
   claim course.vacant(class, id + 1) == swap_removed(list, course.draw(id))
   claim every other in 0..4 {
     other == class or course.vacant(other, id + 1) == course.vacant(other, id)
-  } by {
-    unfold course.vacant(other, id + 1)
   }
-
-  prove (id + 1) % 32 != 0
-  unfold course.slot(id)
-  unfold course.rng(id + 1)
-  unfold course.vacant(class, id + 1)
 }
 
 // What a cycle's frees do.
@@ -347,9 +248,5 @@ pub proof fn items_are_freed(course: Course, cycle: Int) {
   claim not course.work.has(time - 1) and course.rng(time) == course.rng(time - 1)
   claim every class in 0..4 {
     course.vacant(class, time) == course.vacant(class, time - 1) + course.freed(class, cycle, 0)
-  } by {
-    unfold course.vacant(class, time)
   }
-
-  unfold course.rng(time)
 }

@@ -83,7 +83,5 @@ pub proof fn stopping_is_final(course: Course, cycle: Int, later: Int) {
   decreases later - cycle
   claim course.stopped_by(cycle) is none or course.stopped_by(later) == course.stopped_by(cycle)
 
-  unfold course.stopped_by(cycle)
-  unfold course.stopped_by(later)
   if cycle < later { stopping_is_final(course, cycle, later - 1) }
 }

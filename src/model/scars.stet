@@ -71,11 +71,6 @@ pub spec fn scar_of_all(bursts: [Burst], address: Int) -> Scar {
 pub proof fn missed_word_has_no_scar(burst: Burst, address: Int) {
   require every at in address..address + 4 { hit_on(burst, at) < 0 }
   claim scar(burst, address) == Scar {}
-
-  prove hit_on(burst, address) < 0 and hit_on(burst, address + 1) < 0
-  prove hit_on(burst, address + 2) < 0 and hit_on(burst, address + 3) < 0
-
-  unfold scar(burst, address)
 }
 
 proof fn word_has_its_bytes(bytes: [u8], at: Int) {
@@ -92,8 +87,6 @@ pub proof fn bytes_scar_their_word(before: [u8], after: [u8], at: Int, burst: Bu
   claim after.load_le32(at) == scar(burst, address).on(before.load_le32(at))
 
   word_has_its_bytes(before, at)
-  word_has_its_bytes(after, at)
-  unfold scar(burst, address)
   bytes_scar_alike(
     [before[at], before[at + 1], before[at + 2], before[at + 3]],
     [
@@ -131,8 +124,6 @@ pub proof fn bytes_mark_their_word(before: [u8], after: [u8], at: Int, burst: Bu
   claim after.load_le32(at) == (before.load_le32(at) | scar(burst, address).wiped)
 
   word_has_its_bytes(before, at)
-  word_has_its_bytes(after, at)
-  unfold scar(burst, address)
   bytes_mark_alike(
     [before[at], before[at + 1], before[at + 2], before[at + 3]],
     [
@@ -191,7 +182,5 @@ pub proof fn one_hit_counts(hits: [Hit], count: Int, only: Int, address: Int) {
   claim scar_of_hits(hits, hit.cycle, hit.slot, address)
     == scar_of_hits(hits[..count], hit.cycle, hit.slot, address).then(scar(hit.burst, address))
 
-  other_hits_are_ignored(hits, only + 1, hit.cycle, hit.slot, address)
   other_hits_are_ignored(hits[..only], count, hit.cycle, hit.slot, address)
-  prove hits[..only + 1][..only] == hits[..only] and hits[..only][..count] == hits[..count]
 }

@@ -289,10 +289,6 @@ pub proof fn item_is_well_made(work: Workload, id: Int) {
 proof fn turn_takes_its_ticks(turn: sensors.Turn) {
   claim ticks(u32.wrap(turn.rate * turn.ticks), u32.wrap(turn.rate)) <= turn.ticks
 
-  prove u32.wrap(u32.wrap(turn.rate) * turn.ticks) == u32.wrap(turn.rate * turn.ticks) by {
-    cases turn.rate < 0
-  }
-
   ticks_are_fewest(u32.wrap(turn.rate * turn.ticks), u32.wrap(turn.rate), turn.ticks)
 }
 
@@ -305,8 +301,6 @@ pub proof fn readings_fit_manifest(work: Workload, cycle: Int) {
   claim work.readings(cycle).sightings.size == work.manifest(cycle).count(:sighting)
   claim work.readings(cycle).turns.size == work.manifest(cycle).count(:turn)
   claim work.readings(cycle).packets.size == work.manifest(cycle).count(:packet)
-
-  prove work.manifest(cycle).describes(work.instruments(cycle))
 }
 
 // How many ids of a list are below one, from the first cycle whose items could still be live.
@@ -371,7 +365,6 @@ pub proof fn watchdog_never_fires(work: Workload, cycle: Int) {
     <= watchdog_steps
 
   pool_is_within_peak(work, 1, cycle, first_id(cycle))
-  steps_are_within_window(work, :sighting, cycle, first_id(cycle))
   steps_are_within_window(work, :turn, cycle, first_id(cycle))
   steps_are_within_window(work, :packet, cycle, first_id(cycle))
 }
@@ -463,8 +456,6 @@ pub proof fn whole_cycle_is_its_manifest(manifest: Manifest, class: SizeClass, d
   claim taken_before(manifest, class, 31) == manifest.taken(class)
   claim taken_before(manifest, class, 32) == manifest.taken(class)
   claim due_before(manifest, class, 32, delay) == manifest.due_after(class, delay)
-
-  cases manifest.count(:packet)
 }
 
 // Whether no item of a pool is due in a cycle, between two ids.

@@ -274,10 +274,6 @@ proof fn sorties_end_in_time(fleet: Fleet) {
   claim fleet.ends_by(
     min(fleet.roster.deadline, min(fleet.tick, last_tick) + fleet.settings.cycles)
   )
-
-  prove every lane in 0..lane_count { not has(fleet.busy, lane) or fleet.has_berth(lane) } by {
-    unfold fleet.waits(lane)
-  }
 }
 
 proof fn lane_is_launched(fleet: Fleet, lane: Lane) {
@@ -309,8 +305,6 @@ proof fn lane_is_launched(fleet: Fleet, lane: Lane) {
   if fleet.berth(lane).sortie is some(flown) and not has(fleet.awake, lane) {
     sortie.sortie_rests(flown, fleet.watchlist, 1, fleet.wakes[lane] - fleet.berth(lane).origin)
   }
-
-  unfold fleet.waits(lane)
 }
 
 proof fn lane_has_read(was: Fleet, now: Fleet, lane: Lane) {
@@ -338,7 +332,6 @@ proof fn lane_has_read(was: Fleet, now: Fleet, lane: Lane) {
     was.pools,
     was.cycle(lane),
   )
-  unfold now.records(lane, 0, 0)
 }
 
 proof fn lane_moves_on(was: Fleet, now: Fleet, lane: Lane) {
@@ -348,7 +341,6 @@ proof fn lane_moves_on(was: Fleet, now: Fleet, lane: Lane) {
   require has(now.awake, lane) == (now.wakes[lane] == now.tick)
   claim now.waits(lane)
 
-  unfold was.records(lane, all_rows, 3)
   if was.berth(lane).sortie is some(flown) and not has(now.awake, lane) {
     sortie.sortie_rests(
       flown,
@@ -357,8 +349,6 @@ proof fn lane_moves_on(was: Fleet, now: Fleet, lane: Lane) {
       was.wakes[lane] - was.berth(lane).origin,
     )
   }
-
-  unfold now.waits(lane)
 }
 
 // Whether a replica's layout knows how many slots its course has vacant.
@@ -405,9 +395,6 @@ proof fn lane_has_drawn(was: Fleet, now: Fleet, lane: Lane, index: ReplicaIndex,
     lane_has_vacant(was, lane, index)
     layouts.cycle_is_drawn(drawn, lane, was.layouts[index].rng(lane), was.stocks, course, cycle)
   }
-
-  unfold now.records(lane, replica_rows * index, index + 1)
-  unfold now.has_news(lane, index, 0, alerts)
 }
 
 // Whether none of a section's first few positions is on the watchlist.
@@ -486,21 +473,15 @@ proof fn lane_passes_by(
   unfold fleet.has_news(lane, index, start, alerts)
   unfold fleet.records(lane, replica_rows * index + start, index + 1)
   if fleet.berth(lane).sortie is some(flown) {
-    prove fleet.follows_replica(lane, flown, index)
     if has(fleet.running[index], lane) {
       lane_can_be_told(fleet, lane, index, section, alerts)
       prove every row in 0..section.rows {
         flown.can_pass(fleet.watchlist, cycle, index, section.kind, row)
-      } by {
-        cases section
       }
     }
 
     sortie.rows_pass_by(flown, fleet.watchlist, cycle, index, section.kind, 0, section.rows)
   }
-
-  unfold fleet.records(lane, replica_rows * index + end, index + 1)
-  unfold fleet.has_news(lane, index, end, alerts)
 }
 
 proof fn lane_is_told(
@@ -536,13 +517,10 @@ proof fn lane_is_told(
   claim now.has_news(lane, index, end, alerts)
 
   unfold was.has_news(lane, index, start, alerts)
-  unfold was.records(lane, replica_rows * index + start, index + 1)
   prove now.has_berth(lane)
     and now.is_following(lane)
     and now.has_draws(lane, index + 1)
     and now.can_sleep(lane, cycle)
-  unfold now.records(lane, replica_rows * index + end, index + 1)
-  unfold now.has_news(lane, index, end, alerts)
 }
 
 proof fn news_is_kept(
@@ -566,7 +544,4 @@ proof fn news_is_kept(
   if was.berth(lane).sortie is some(flown) {
     flags_are_kept(flown, was.watchlist, now.watchlist, was.cycle(lane), changed)
   }
-
-  unfold now.records(lane, replica_rows * index + row, index + 1)
-  unfold now.has_news(lane, index, row, alerts)
 }

@@ -146,16 +146,11 @@ spec fn Stage.has_words_of(self, other: Stage, course: Course) -> Bool {
 proof fn same_words_are_held(memory: Heap, course: Course, stage: Stage, next: Stage) {
   require has_words(memory, course, stage), next.has_words_of(stage, course)
   claim has_words(memory, course, next)
-
-  unfold has_words(memory, course, stage)
-  unfold has_words(memory, course, next)
 }
 
 proof fn word_is_held(memory: Heap, course: Course, stage: Stage, id: Int, at: Int) {
   require has_words(memory, course, stage), stage.has_word(course, id, at)
   claim memory.word(course.block(id), at) == stage.word(course, id, at)
-
-  unfold has_words(memory, course, stage)
 }
 
 proof fn new_heap_is_on_course(empty: Heap, memory: Heap, control: Block, course: Course) {
@@ -172,23 +167,14 @@ proof fn new_heap_is_on_course(empty: Heap, memory: Heap, control: Block, course
   claim control == course.block(0) and holds(memory, course, start_of(1))
 
   stage = start_of(1)
-  calm.new_replica_has_healed(course)
-  unfold course.rng(0)
-  prove course.work.has(0) and course.vacant(1, 0).size > 0
   allocation_follows_course(empty, memory, control, course, 0)
   placement.empty_rows_do_nothing(course, 1, 31)
-  prove every class in 0..class_count { course.freed(class, 1, 32).is_empty() } by {
-    unfold course.freed(class, 1, 32)
-  }
 
-  unfold course.heading(0)
   prove every at in 0..28 {
     at % 4 != 0 or memory.word(control, at) == stage.word(course, 0, at)
   } by {
     unfold stage.word(course, 0, at)
   }
-
-  unfold has_words(memory, course, stage)
 }
 
 proof fn allocation_follows_course(
@@ -210,8 +196,6 @@ proof fn allocation_follows_course(
   }
 
   workload.item_is_well_made(course.work, id)
-  placement.item_is_placed(course, id)
-  unfold course.offset(id)
 }
 
 proof fn burst_scars_the_words(
@@ -235,17 +219,12 @@ proof fn burst_scars_the_words(
     }
   } by {
     word_is_held(before, course, stage, id, at)
-    unfold stage.word(course, id, at)
-    unfold next.word(course, id, at)
-    prove next.written_word(course, id, at) == stage.written_word(course, id, at)
     scars.scars_combine(
       scars.scar_of_all(stage.bursts, course.offset(id) + at),
       scars.scar(burst, course.offset(id) + at),
       stage.written_word(course, id, at),
     )
   }
-
-  unfold has_words(after, course, next)
 }
 
 spec fn Chain.list(self) -> Kind {
@@ -332,8 +311,6 @@ proof fn link_is_judged(memory: Heap, course: Course, stage: Stage, id: Int, at:
   word_is_held(memory, course, stage, id, at)
   word_is_held(memory, course, stage, id, at + 4)
   if next != 0 { word_is_held(memory, course, stage, next, 0) }
-  unfold stage.word(course, id, at)
-  unfold stage.word(course, id, at + 4)
   prove stage.written_word(course, id, at) == course.link_to(next)
   prove stage.written_word(course, id, at + 4) == ~course.link_to(next)
 }
@@ -346,20 +323,6 @@ proof fn sweep_starts(memory: Heap, course: Course, stage: Stage, list: Kind) {
   claim holds(memory, course, next)
 
   prove every kind: Kind { kind is :control or next.edge(kind) == stage.edge(kind) }
-  prove every id in 0..stage.time {
-    every at in 0..128 {
-      not next.has_word(course, id, at) or next.word(course, id, at) == stage.word(course, id, at)
-    }
-  } by {
-    unfold stage.word(course, id, at)
-    unfold next.word(course, id, at)
-    prove next.written_word(course, id, at) == stage.written_word(course, id, at)
-    if id == 0 and at < heading_at and list_at(at) == list {
-      prove stage.next(course, list, stage.time)
-        == course.older(list, stage.cycle, first_id(stage.cycle))
-      prove at == head_at(list) or at == head_at(list) + 4
-    }
-  }
 
   same_words_are_held(memory, course, stage, next)
 }
@@ -374,20 +337,6 @@ proof fn sweep_skips(memory: Heap, course: Course, stage: Stage, swept: Int) {
   claim holds(memory, course, next)
 
   placement.items_live_until_due(course, stage.cycle)
-  prove course.older(stage.list, stage.cycle, swept)
-    == course.older(stage.list, stage.cycle, stage.swept)
-  prove every id in 0..stage.time { next.has(course, id) == stage.has(course, id) }
-  prove every id in 0..stage.time {
-    every at in 0..128 {
-      not next.has_word(course, id, at) or next.word(course, id, at) == stage.word(course, id, at)
-    }
-  } by {
-    unfold stage.word(course, id, at)
-    unfold next.word(course, id, at)
-    prove next.is_done(id) == stage.is_done(id)
-    prove next.next(course, kind_of(id), id) == stage.next(course, kind_of(id), id) or id == 0
-    prove next.next(course, list_at(at), stage.time) == stage.next(course, list_at(at), stage.time)
-  }
 
   same_words_are_held(memory, course, stage, next)
   prove every class in 0..class_count {
@@ -418,7 +367,6 @@ proof fn next_item_is_held(memory: Heap, course: Course, stage: Stage, id: Int) 
     at % 4 != 0 or memory.word(course.block(id), at) == course.struck(id, stage.cycle, at)
   } by {
     word_is_held(memory, course, stage, id, at)
-    unfold stage.word(course, id, at)
   }
 }
 
@@ -458,16 +406,10 @@ proof fn postponing_changes_one_word(course: Course, stage: Stage, item: Int, id
   placement.items_live_until_due(course, stage.cycle)
   prove course.older(stage.list, stage.cycle, item + 1) == item
     and course.is_live(item, stage.cycle + 1)
-  unfold stage.word(course, id, at)
   unfold next.word(course, id, at)
   if id == item {
-    unfold course.stored(id, stage.cycle + 1, at)
     prove next.next(course, stage.list, id) == course.older(stage.list, stage.cycle, id)
     prove at == 0 or at == 4 or at >= 8
-  } else if id == 0 {
-    prove next.next(course, list_at(at), stage.time) == stage.next(course, list_at(at), stage.time)
-  } else if stage.is_done(id) {
-    prove next.next(course, kind_of(id), id) == stage.next(course, kind_of(id), id)
   }
 }
 
@@ -506,11 +448,7 @@ proof fn postponing_follows_course(
   }
 
   unfold has_words(after, course, next)
-  prove every class in 0..class_count {
-    next.vacant(course, class) == stage.vacant(course, class)
-  } by {
-    unfold course.freed(class, stage.cycle, item)
-  }
+  prove every class in 0..class_count { next.vacant(course, class) == stage.vacant(course, class) }
 }
 
 proof fn unlinking_changes_one_link(
@@ -540,23 +478,6 @@ proof fn unlinking_changes_one_link(
   placement.items_live_until_due(course, stage.cycle)
   prove course.older(stage.list, stage.cycle, item + 1) == item
     and not course.is_live(item, stage.cycle + 1)
-  unfold stage.word(course, id, at)
-  unfold next.word(course, id, at)
-  if id == 0 and at < heading_at {
-    prove next.next(course, list_at(at), stage.time)
-      == if list_at(at) == stage.list and cursor.holder_id.value == 0 {
-        course.older(stage.list, stage.cycle, item)
-      } else {
-        stage.next(course, list_at(at), stage.time)
-      }
-  } else if stage.is_done(id) {
-    prove next.next(course, kind_of(id), id)
-      == if id == cursor.holder_id.value {
-        course.older(stage.list, stage.cycle, item)
-      } else {
-        stage.next(course, kind_of(id), id)
-      }
-  }
 }
 
 proof fn unlinking_follows_course(
@@ -634,10 +555,8 @@ proof fn item_can_be_passed(memory: Heap, course: Course, stage: Stage, cursor: 
   placement.items_live_until_due(course, stage.cycle)
   link_is_judged(memory, course, stage, item, 0, next)
   word_is_held(memory, course, stage, item, 0)
-  word_is_held(memory, course, stage, item, delay_at)
   word_is_held(memory, course, stage, cursor.holder_id.value, cursor.link_at)
   placement.placed_slots_differ(course, item, stage.time)
-  prove placement.is_placed(course, cursor.holder_id.value, stage.time)
 }
 
 // What a sweep has added up, once it's down to an id.
@@ -687,8 +606,6 @@ proof fn trouble_comes_in_order(course: Course, list: Kind, cycle: Int, swept: I
 
   calm.empty_stretch(course, list, cycle, id + 1, swept)
   placement.due_follows_life(course, id, cycle)
-  unfold course.item_trouble(id, cycle)
-  cases list
 }
 
 proof fn steering_follows_course(before: Heap, after: Heap, course: Course, stage: Stage) {
@@ -705,12 +622,7 @@ proof fn steering_follows_course(before: Heap, after: Heap, course: Course, stag
     }
   } by {
     word_is_held(before, course, stage, id, at)
-    unfold stage.word(course, id, at)
-    unfold next.word(course, id, at)
-    prove id == 0 or course.block(id).size != control_bytes
   }
-
-  unfold has_words(after, course, next)
 }
 
 // The stage at which every list has been swept, and the items below an id have been recorded.
@@ -734,8 +646,6 @@ proof fn recorded_word(course: Course, stage: Stage, id: Int, at: Int) {
     } else {
       course.stored(id, stage.cycle + 1, at)
     }
-
-  unfold stage.word(course, id, at)
 }
 
 // Whether it has written the last item in full, and the next to be recorded is this one.
@@ -760,19 +670,6 @@ proof fn recording_skips(memory: Heap, course: Course, stage: Stage, time: Int) 
 
   spec next = recording(course, stage.cycle, time)
   claim holds(memory, course, next)
-
-  prove every list: Kind {
-    course.older(list, stage.cycle + 1, time) == course.older(list, stage.cycle + 1, stage.time)
-  }
-
-  prove every id in 0..time {
-    every at in 0..128 {
-      not next.has_word(course, id, at) or next.word(course, id, at) == stage.word(course, id, at)
-    }
-  } by {
-    recorded_word(course, stage, id, at)
-    recorded_word(course, next, id, at)
-  }
 
   same_words_are_held(memory, course, stage, next)
   placement.items_are_freed(course, stage.cycle)
@@ -829,7 +726,6 @@ proof fn pushing_follows_course(before: Heap, after: Heap, course: Course, cycle
       == if list == kind_of(item) { item } else { course.older(list, cycle + 1, item) }
   }
 
-  unfold course.stored(item, cycle + 1, delay_at)
   prove every id in 0..item + 1 {
     every at in 0..128 {
       not next.has_word(course, id, at)
@@ -844,8 +740,6 @@ proof fn pushing_follows_course(before: Heap, after: Heap, course: Course, cycle
       prove id == 0 or course.block(id).size != control_bytes
     }
   }
-
-  unfold has_words(after, course, next)
 }
 
 // Whether it has recorded an item, up to one of its words.
@@ -861,7 +755,6 @@ proof fn next_word_is_held(computer: Computer, id: Int, at: Int) {
     at % 4 == 0
   claim computer.heap.word(computer.course.block(id), at) is not none
 
-  placement.items_live_until_due(computer.course, born(id))
   word_is_held(computer.heap, computer.course, computer.stage, id, at)
 }
 
@@ -891,7 +784,6 @@ proof fn filling_follows_course(
 
   placement.items_live_until_due(course, stage.cycle)
   placement.placed_slots_differ(course, item, stage.time)
-  unfold course.stored(item, stage.cycle + 1, stage.filled)
   prove every id in 0..stage.time {
     every at in 0..128 {
       not next.has_word(course, id, at)
@@ -901,10 +793,7 @@ proof fn filling_follows_course(
     recorded_word(course, next, id, at)
     recorded_word(course, stage, id, at)
     word_is_held(before, course, stage, id, at)
-    prove placement.is_placed(course, id, stage.time)
   }
-
-  unfold has_words(after, course, next)
 }
 
 proof fn cycle_ends(memory: Heap, course: Course, stage: Stage) {
@@ -917,10 +806,6 @@ proof fn cycle_ends(memory: Heap, course: Course, stage: Stage) {
   last = recording(course, stage.cycle, next.time)
   recording_skips(memory, course, stage, next.time)
   placement.items_are_freed(course, next.cycle)
-  prove every list: Kind {
-    list is :control
-      or next.next(course, list, next.time) == course.older(list, next.cycle, next.time)
-  }
 
   prove every id in 0..next.time {
     every at in 0..128 {
@@ -930,18 +815,7 @@ proof fn cycle_ends(memory: Heap, course: Course, stage: Stage) {
     recorded_word(course, last, id, at)
     unfold next.word(course, id, at)
     prove not next.is_done(id) and next.word(course, id, at) == next.written_word(course, id, at)
-    if id == 0 and at < heading_at {
-      prove next.next(course, list_at(at), next.time)
-        == course.older(list_at(at), next.cycle, next.time)
-    }
-
-    cases id == 0, at < 8, at == heading_at
   }
 
   same_words_are_held(memory, course, last, next)
-  prove every class in 0..class_count {
-    course.freed(class, next.cycle, first_id(next.cycle)).is_empty()
-  } by {
-    unfold course.freed(class, next.cycle, first_id(next.cycle))
-  }
 }

@@ -59,8 +59,6 @@ proof fn no_hits_are_no_bursts(forecast: Forecast, pools: Pools, cycle: Int) {
   } by {
     scars.other_hits_are_ignored(forecast.hits, 0, cycle, pools.slot_of(address), address)
   }
-
-  unfold has_bursts(forecast.hits, pools, cycle, [])
 }
 
 proof fn rest_is_calm(forecast: Forecast, plan: Course, cycle: Int, until: Int) {
@@ -70,9 +68,7 @@ proof fn rest_is_calm(forecast: Forecast, plan: Course, cycle: Int, until: Int) 
   claim forecast.has_cycles(plan, until)
 
   if cycle < until {
-    calm.no_bursts_are_left(plan, cycle)
     no_hits_are_no_bursts(forecast, plan.pools, cycle)
-    unfold plan.storm_before(cycle + 1)
     rest_is_calm(forecast, plan, cycle + 1, until)
   }
 }
@@ -109,16 +105,6 @@ proof fn other_cycle_is_kept(
     after[..before.size] == before
   require every at in before.size..after.size { after[at].cycle != cycle }
   claim has_bursts(after, pools, cycle, bursts)
-
-  prove every address in 0..pools.heap_bytes {
-    scar_of_hits(after, cycle, pools.slot_of(address), address)
-      == scar_of_hits(before, cycle, pools.slot_of(address), address)
-  } by {
-    scars.other_hits_are_ignored(after, before.size, cycle, pools.slot_of(address), address)
-  }
-
-  unfold has_bursts(before, pools, cycle, bursts)
-  unfold has_bursts(after, pools, cycle, bursts)
 }
 
 proof fn word_gets_its_scar(
@@ -139,13 +125,8 @@ proof fn word_gets_its_scar(
   if after[before.size..].find_where(hit => hit.slot == slot) is some(index) {
     scars.one_hit_counts(after, before.size, before.size + index, address)
   } else {
-    prove every at in before.size..after.size { after[at].slot != slot } by {
-      prove after[before.size..][at - before.size] == after[at]
-    }
-
     scars.other_hits_are_ignored(after, before.size, cycle, slot, address)
     prove every at in address..address + 4 { scars.hit_on(burst, at) < 0 } by {
-      prove at < pools.heap_bytes and pools.slot_of(at) == slot by { cases pools.class_at(address) }
       prove byte_of(burst, scars.hit_on(burst, at)) == at
     }
 
@@ -165,7 +146,6 @@ proof fn burst_is_added(
   require burst.fits(pools.heap_bytes)
   claim has_bursts(after, pools, cycle, bursts + [burst])
 
-  unfold has_bursts(before, pools, cycle, bursts)
   prove every address in 0..pools.heap_bytes {
     address % 4 != 0
       or scar_of_hits(after, cycle, pools.slot_of(address), address)
@@ -173,8 +153,6 @@ proof fn burst_is_added(
   } by {
     word_gets_its_scar(before, after, pools, cycle, burst, address)
   }
-
-  unfold has_bursts(after, pools, cycle, bursts + [burst])
 }
 
 // A placed item's words get the scars of its slot's targets.
@@ -187,18 +165,13 @@ pub proof fn item_gets_its_hits(forecast: Forecast, plan: Course, id: Int, cycle
         == scar_of_hits(forecast.hits, cycle, plan.slot(id), plan.offset(id) + at)
   } by {
     prove plan.offset(id) + at < plan.pools.heap_bytes
-        and plan.pools.slot_of(plan.offset(id) + at) == plan.slot(id)
-        and plan.offset(id) % 4 == 0 by {
-      cases plan.work.class(id)
-    }
+      and plan.pools.slot_of(plan.offset(id) + at) == plan.slot(id)
+      and plan.offset(id) % 4 == 0
   }
-
-  prove not plan.work.has(32 * cycle - 1)
 
   placement.placed_slots_differ(plan, id, 32 * cycle - 1)
   workload.item_is_well_made(plan.work, id)
   prove has_bursts(forecast.hits, plan.pools, cycle, plan.bursts(cycle))
-  unfold has_bursts(forecast.hits, plan.pools, cycle, plan.bursts(cycle))
 }
 
 pub proof fn missed_item_is_spared(forecast: Forecast, plan: Course, id: Int, cycle: Int) {
@@ -235,8 +208,4 @@ spec fn Run.index_of(self, burst: Burst, hit: Int, pools: Pools) -> Int {
 pub proof fn forecast_fits_any_layout(forecast: Forecast, plan: Course, other: Course) {
   require forecast.is_of(plan), other == Course { ..plan, layout: other.layout }
   claim forecast.is_of(other)
-
-  prove every cycle in 1..plan.cycles + 1 { other.bursts(cycle) == plan.bursts(cycle) } by {
-    course.same_storms_strike_alike(plan, other, cycle)
-  }
 }

@@ -111,10 +111,6 @@ pub spec fn Layouts.has_same_gauges(self, was: Layouts) -> Bool {
   @surplus == was.surplus and @low_stock == was.low_stock
 }
 
-pub spec fn Layouts.has_only_moved(self, was: Layouts) -> Bool {
-  identical(self, Layouts { ..was, positions: @positions })
-}
-
 // Whether the alerts have each pool that a lane's cycle takes below its low stock.
 pub spec fn Layouts.has_alerted(self, lane: Lane, alerts: Alerts, stocks: Stocks) -> Bool {
   every class in 0..class_count {
@@ -185,10 +181,7 @@ pub spec fn is_drawn_until(course: Course, rng: random.Rng, cycle: Int) -> Bool 
 pub proof fn control_block_is_drawn(course: Course) {
   claim is_drawn_until(course, course.rng(1), 1)
 
-  calm.new_replica_has_healed(course)
   placement.empty_rows_do_nothing(course, 1, 31)
-  placement.items_are_freed(course, 1)
-  unfold is_drawn_until(course, course.rng(1), 1)
 }
 
 // Whether the first few of a lane's rows have the positions that its course draws.
@@ -242,9 +235,7 @@ proof fn rows_are_drawn(
       + items_before(manifest, :packet, row),
   )
 
-  if row == 0 {
-    unfold is_drawn_until(course, start, cycle)
-  } else {
+  if row > 0 {
     rows_are_drawn(layouts, lane, start, stocks, course, cycle, row - 1)
     id = time - 1
     prove workload.born(id) == cycle
@@ -254,23 +245,11 @@ proof fn rows_are_drawn(
       item_has_its_place(course, cycle, section.kind, index)
       class = course.work.class(id)
       prove course.rng(id) == draws.skipped(start, draws_before(section, manifest) + index)
-      prove layouts.has_drawn(
-        lane,
-        section,
-        manifest.count(section.kind),
-        manifest,
-        stocks,
-        course.pools,
-      )
       prove draws.is_one_draw(
         course.rng(id),
         course.vacant(class, id).size,
         layouts.position(section, index, lane) - course.pools.by_class[class].first,
       )
-      placement.item_is_placed(course, id)
-      prove course.rng(time) == draws.skipped(start, draws_before(section, manifest) + index + 1)
-    } else {
-      placement.empty_rows_do_nothing(course, id, time)
     }
   }
 }
@@ -289,5 +268,4 @@ pub proof fn cycle_is_drawn(
 
   rows_are_drawn(layouts, lane, start, stocks, course, cycle, row_count)
   placement.items_are_freed(course, cycle + 1)
-  unfold is_drawn_until(course, layouts.rng(lane), cycle + 1)
 }

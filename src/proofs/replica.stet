@@ -70,13 +70,7 @@ proof fn replica_starts(replica: Replica, course: Course, forecast: Forecast) {
     and replica.origin.is_of(course)
     and replica.origin.control_slot == position_of(course, 0)
 
-  unfold course.vacant(1, 0)
-  unfold course.rng(0)
-  unfold course.stopped_by(-1)
-  placement.item_is_placed(course, 0)
   tracker.new_tracker_follows(replica.tracker, course, forecast)
-  wounds.new_wounds_are_ready(course)
-  unfold replica.is_at(course, forecast, 0, 0)
 }
 
 proof fn earlier_hits_are_past(hurt: Wounds, course: Course, cycle: Int, hits: [Hit]) {
@@ -115,7 +109,6 @@ proof fn vacant_slot_is_struck(
 
   claim hurt.match_up(course, cycle, after)
 
-  prove after[..number] == before and not course.work.has(first_id(cycle) - 1)
   prove every id in 0..first_id(cycle) { wounds.scar_alike(course, id, cycle, before, after) } by {
     if course.is_live(id, cycle) and course.slot(id) == forecast.hits[number].slot {
       tracker.struck_item_is_a_tenant(tracked, course, forecast, first_id(cycle) - 1, cycle - 1, id)
@@ -162,10 +155,6 @@ proof fn quiet_wounds_match(hurt: Wounds, course: Course, cycle: Int) {
   require cycle >= 1, hurt.match_up(course, cycle, []), calm.is_quiet(course, cycle)
   claim hurt.match_up(course, cycle, none)
 
-  prove every id in 0..first_id(cycle) { wounds.scar_alike(course, id, cycle, [], none) } by {
-    prove calm.is_spared(course, id, cycle)
-  }
-
   wounds.wounds_still_match(hurt, course, cycle, [], none)
 }
 
@@ -180,17 +169,11 @@ pub proof fn replica_rests(replica: Replica, course: Course, forecast: Forecast,
     or is_ballot_error(replica.steady_error(), course, cycle)
 
   unfold replica.is_at(course, forecast, cycle - 1, 31)
-  unfold course.stopped_by(cycle - 1)
-  unfold course.stopped_by(cycle)
   if replica.fault is none {
-    prove not course.work.has(first_id(cycle) - 1) and course.stopped_by(cycle - 1) is none
     tracker.no_tenant_is_struck(replica.tracker, course, forecast, cycle)
-    quiet_wounds_match(replica.wounds, course, cycle)
     wounds.healed_wounds_stay_ready(replica.wounds, course, cycle)
     tracker.no_tenant_is_freed(replica.tracker, course, forecast, cycle)
   }
-
-  unfold replica.is_at(course, forecast, cycle, 0)
 }
 
 pub proof fn settled_replica_is_steady(
@@ -209,8 +192,6 @@ pub proof fn settled_replica_is_steady(
   claim later == cycle or is_ballot_error(replica.steady_error(), course, later)
   claim replica.fault is not none or replica.is_running(course, later)
 
-  unfold replica.is_at(course, forecast, cycle, 0)
-  unfold course.stopped_by(later)
   if later > cycle {
     settled_replica_is_steady(replica, course, forecast, cycle, later - 1)
   }
@@ -221,11 +202,9 @@ pub proof fn settled_replica_is_steady(
         missed_item_is_spared(forecast, course, id, later)
       }
 
-      quiet_wounds_match(replica.wounds, course, later)
       wounds.healed_wounds_stay_ready(replica.wounds, course, later)
     }
 
-    wounds.healed_wounds_are_whole(replica.wounds, course, later + 1)
     calm.healed_replica_has_room(course, later, first_id(later + 1))
   }
 }
@@ -267,11 +246,9 @@ pub proof fn rows_take_slots(course: Course, class: SizeClass, cycle: Int, row: 
   claim stock(course, class, first + row) == stock(course, class, first) - taken
 
   workload.rows_add_up(course.work, class, cycle, row, cycle)
-  prove born(first + row) == cycle
   if row > 0 {
     rows_take_slots(course, class, cycle, row - 1)
     workload.row_adds_its_item(course.work, class, cycle, row - 1)
-    unfold course.vacant(class, first + row)
   }
 }
 
@@ -293,12 +270,9 @@ pub proof fn item_has_its_place(course: Course, cycle: Int, kind: Kind, index: I
   claim manifest.count_in_pool(class, index) <= index
     and manifest.count_in_pool(class, index) < manifest.taken(class)
 
-  prove born(id) == cycle and kind_of(id) == kind
-  unfold course.work.class(id)
   rows_take_slots(course, class, cycle, first_row(kind) + index)
   items_are_taken(course, class, cycle, first_row(kind) + index + 1)
   workload.row_adds_its_item(course.work, class, cycle, first_row(kind) + index)
-  prove manifest.count_in_pool(class, index) <= index by { cases index }
 }
 
 proof fn items_are_taken(course: Course, class: SizeClass, cycle: Int, row: Int) {
@@ -336,9 +310,7 @@ pub proof fn replica_has_its_surplus(
     rows_take_slots(course, class, cycle, row)
   }
 
-  unfold replica.is_at(course, forecast, cycle, row)
   counts_are_bounded(course, first_id(cycle) + row)
-  tracker.tenants_are_placed(replica.tracker, course, forecast, first_id(cycle) + row, cycle)
 }
 
 // Whether it needn't hear of one of a cycle's allocations.
@@ -386,7 +358,6 @@ pub proof fn rows_are_skipped(
 
   claim replica.is_at(course, forecast, cycle, first_row(kind) + until)
 
-  unfold replica.is_at(course, forecast, cycle, first_row(kind) + from)
   if replica.fault is none {
     replica_has_its_surplus(replica, course, forecast, cycle, first_row(kind) + from)
     prove every id in first + from..first + until {
@@ -400,8 +371,6 @@ pub proof fn rows_are_skipped(
 
     tracker.rows_are_ignored(replica.tracker, course, forecast, first + from, first + until)
   }
-
-  unfold replica.is_at(course, forecast, cycle, first_row(kind) + until)
 }
 
 // Nothing but the control block is placed before the first cycle.
@@ -409,9 +378,7 @@ pub proof fn control_block_is_alone(replica: Replica, course: Course, forecast: 
   require replica.is_at(course, forecast, 0, 1), forecast.is_of(course), replica.fault is none
   claim replica.is_at(course, forecast, 0, 31)
 
-  unfold replica.is_at(course, forecast, 0, 1)
   tracker.rows_are_ignored(replica.tracker, course, forecast, 1, 31)
-  unfold replica.is_at(course, forecast, 0, 31)
 }
 
 // Whether nothing has changed but what allocations for one list can.

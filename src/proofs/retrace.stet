@@ -38,25 +38,16 @@ proof fn due_turns_are_made(work: Workload, cycle: Int, below: Int) {
   claim turned(work, cycle + 1, below)
     == turned(work, cycle, below) + work.sum(:value(:turn), cycle, below)
 
-  if below > 0 {
-    due_turns_are_made(work, cycle, below - 1)
-    if work.has(below - 1) { workload.item_is_well_made(work, below - 1) }
-  }
+  if below > 0 { due_turns_are_made(work, cycle, below - 1) }
 }
 
 proof fn turns_make_the_heading(work: Workload, cycle: Int) {
   decreases cycle
   claim work.heading(cycle - 1) == u32.wrap(turned(work, cycle, first_id(max(cycle, 1))))
 
-  unfold work.heading(cycle - 1)
-  if cycle <= 1 {
-    no_turns_are_between(work, cycle, 0, first_id(1))
-  } else {
+  if cycle > 1 {
     turns_make_the_heading(work, cycle - 1)
     due_turns_are_made(work, cycle - 1, first_id(cycle - 1))
-    prove every id in first_id(cycle - 1)..first_id(cycle) { not is_made(work, cycle, id) } by {
-      workload.item_is_well_made(work, id)
-    }
 
     no_turns_are_between(work, cycle, first_id(cycle - 1), first_id(cycle))
   }

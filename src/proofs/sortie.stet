@@ -65,8 +65,6 @@ pub proof fn sortie_is_sound(sortie: Sortie, cycle: Int, progress: Int) {
       row_of(index, progress),
     )
   }
-
-  unfold sortie.is_at(cycle, progress)
 }
 
 pub spec fn Sortie.is_same_mission(self, was: Sortie) -> Bool {
@@ -97,9 +95,7 @@ proof fn replica_goes_on(
   require now.replicas[index].is_at(now.course(index), now.forecast, cycle, row_of(index, later))
   claim now.is_at(cycle, later)
 
-  unfold was.is_at(cycle, progress)
   prove now.steady_errors() == was.steady_errors() and now.has_room(cycle) == was.has_room(cycle)
-  unfold now.is_at(cycle, later)
 }
 
 proof fn launch_goes_on(sortie: Sortie, index: ReplicaIndex) {
@@ -108,15 +104,6 @@ proof fn launch_goes_on(sortie: Sortie, index: ReplicaIndex) {
 
   unfold sortie.is_at(0, replica_rows * index + 1)
   replica.control_block_is_alone(sortie.replicas[index], sortie.course(index), sortie.forecast)
-  replica_goes_on(
-    sortie,
-    sortie,
-    0,
-    index,
-    :turn,
-    replica_rows * index + 1,
-    replica_rows * (index + 1),
-  )
 }
 
 // Whether every position that a replica has to hear of is flagged.
@@ -144,9 +131,6 @@ pub proof fn flags_are_kept(
 ) {
   require sortie.is_watched(before, cycle), after.has_kept(before, lane), sortie.lane != lane
   claim sortie.is_watched(after, cycle)
-
-  unfold sortie.is_watched(before, cycle)
-  unfold sortie.is_watched(after, cycle)
 }
 
 spec fn Sortie.has_flagged_targets(self, watchlist: Watchlist, count: Int) -> Bool {
@@ -228,9 +212,6 @@ proof fn flags_follow_draw(
   }
 
   claim now.is_watched(after, cycle)
-
-  unfold was.is_watched(before, cycle)
-  unfold now.is_watched(after, cycle)
 }
 
 // Whether a replica's tracker needn't hear of an allocation, going by the watchlist.
@@ -322,26 +303,9 @@ proof fn needed_position_is_flagged(
   require sortie.is_watched(watchlist, cycle), sortie.pools.has_slot(class, at)
   claim not sortie.replicas[index].needs(sortie.forecast, class, cycle, at)
     or watchlist.has(Watcher { lane: sortie.lane, replica: index, class: min(class, 2) }, at)
-
-  unfold sortie.is_watched(watchlist, cycle)
-  prove not sortie.replicas[index].needs(sortie.forecast, class, cycle, at)
-    or watchlist.has(Watcher { lane: sortie.lane, replica: index, class }, at)
 }
 
 spec fn has_bit(bits: u32, at: Int) -> Bool { 0 <= at < 32 and ((bits >> at) & 1) != 0 }
-
-proof fn bit_is_set(bits: u32, at: Int, is_set: Bool, other: Int) {
-  require 0 <= at < 32, 0 <= other < 32
-  claim has_bit(bits | (u32(is_set) << at), other)
-    == (has_bit(bits, other) or (other == at and is_set)) by bits
-}
-
-proof fn lowest_bit_is_first(bits: u32, from: Int, at: Int) {
-  require 0 <= from <= at < 32
-
-  spec first = (bits & (u32.max_value() <<% from)).trailing_zeros()
-  claim from <= first and (at >= first or not has_bit(bits, at)) by bits
-}
 
 // Whether start_cycle can be left out for the cycles between these two.
 pub spec fn Sortie.can_rest(self, cycle: Int, until: Int) -> Bool {
@@ -357,8 +321,6 @@ proof fn cycle_is_over(sortie: Sortie, cycle: Int) {
     and sortie.tally.is_of(sortie.mission(), cycle)
 
   sortie_is_sound(sortie, cycle, all_rows)
-  unfold sortie.is_at(cycle, all_rows)
-  prove not sortie.mission().work().has(first_id(cycle) + 31)
   prove every index in 0..3 { sortie.replicas[index].has_room(sortie.course(index), cycle) }
 }
 
@@ -421,9 +383,7 @@ proof fn cycle_has_started(
     not now.has_room(cycle) or now.tally.is_of(now.mission(), cycle)
   claim now.is_at(cycle, 0) and now.is_sound(cycle, 0) and now.is_watched(after, cycle)
 
-  unfold now.is_at(cycle, 0)
   sortie_is_sound(now, cycle, 0)
-  unfold was.is_watched(before, cycle - 1)
   prove every index in 0..3 {
     every class in 0..class_count {
       every at: Position {
@@ -433,7 +393,6 @@ proof fn cycle_has_started(
       }
     }
   } by {
-    prove now.has_started(was, after, cycle, index, errors[index])
     (known, vacancies) =
       (was.replicas[index].tracker.vacancies.size, now.replicas[index].tracker.vacancies)
     if was.replicas[index].needs(now.forecast, class, cycle - 1, at) {
@@ -447,8 +406,6 @@ proof fn cycle_has_started(
       }
     }
   }
-
-  unfold now.is_watched(after, cycle)
 }
 
 // Whether its votes and its faults are the mission's, at the end of a cycle.
@@ -464,7 +421,6 @@ proof fn settled_sortie_is_done(sortie: Sortie, cycle: Int, later: Int) {
   decreases later
   claim sortie.is_done(later)
 
-  unfold sortie.is_at(cycle, 0)
   prove every index in 0..3 {
     (flier, course) = (sortie.replicas[index], sortie.course(index))
     flier.has_room(course, later)

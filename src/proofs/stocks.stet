@@ -70,8 +70,6 @@ proof fn calendar_moves_on(calendar: u64, items: u64, delay: Int) {
     due_in_calendar(after, 0, cycles)
       == due_in_calendar(calendar, 0, cycles + 1) + if cycles == delay { items } else { 0 }
   }
-
-  cases delay == 8
 }
 
 proof fn turns_move_on(sooner: u64, later: u64, bits: u64) {
@@ -172,20 +170,7 @@ pub proof fn first_cycle_is_next(stocks: Stocks, lane: Lane, work: Workload, poo
     every cycle in 1..17 {
       work.sum(:live(class), 2, 32) == Int(class == 1) and work.sum(:due(class), cycle, 32) == 0
     }
-  } by {
-    control_block_is_alone(work, class, cycle, 32)
   }
-
-  unfold stocks.is_before(lane, work, pools, 1)
-}
-
-proof fn control_block_is_alone(work: Workload, class: SizeClass, cycle: Int, below: Int) {
-  require 1 <= below <= first_id(1)
-  decreases below
-  claim work.sum(:live(class), 2, below) == Int(class == 1)
-    and work.sum(:due(class), cycle, below) == 0
-
-  if below > 1 { control_block_is_alone(work, class, cycle, below - 1) }
 }
 
 pub proof fn stock_is_kept(
@@ -198,17 +183,11 @@ pub proof fn stock_is_kept(
 ) {
   require was.is_before(lane, work, pools, cycle), now.has_kept(was, lane)
   claim now.is_before(lane, work, pools, cycle)
-
-  unfold was.is_before(lane, work, pools, cycle)
-  unfold now.is_before(lane, work, pools, cycle)
 }
 
 pub proof fn stock_is_the_courses(stocks: Stocks, lane: Lane, course: Course, cycle: Int) {
   require stocks.is_before(lane, course.work, course.pools, cycle)
   claim stocks.next_stock(lane).is_of(course, cycle)
-
-  unfold stocks.is_before(lane, course.work, course.pools, cycle)
-  prove stocks.due_in(lane, 1, 1) == course.work.total(:due(1), cycle)
 }
 
 proof fn dues_move_on(work: Workload, class: SizeClass, cycle: Int, cycles: Int) {
@@ -220,11 +199,7 @@ proof fn dues_move_on(work: Workload, class: SizeClass, cycle: Int, cycles: Int)
   workload.rows_add_up(work, class, cycle, 32, cycle + cycles)
   workload.whole_cycle_is_its_manifest(work.manifest(cycle), class, cycles)
   if cycles == 16 {
-    prove every id in 0..first_id(cycle) { not work.is_due(id, cycle + 16) } by {
-      if work.has(id) { workload.item_is_well_made(work, id) }
-    }
-
-    workload.none_are_due(work, class, cycle + 16, 0, first_id(cycle))
+    prove every id in 0..first_id(cycle) { not work.is_due(id, cycle + 16) }
   }
 }
 

@@ -38,9 +38,6 @@ pub spec fn Survey.has_moved_on(self, was: Survey, lane: Lane, tick: Size) -> Bo
 pub proof fn first_cycle_is_next(survey: Survey, lane: Lane, origin: Size, work: Workload) {
   require survey.next_instruments(lane) == work.sensors, origin < 1 << 56
   claim survey.has_read(lane, origin, work, 1)
-
-  unfold work.instruments(1)
-  unfold survey.has_read(lane, origin, work, 1)
 }
 
 pub proof fn reading_is_kept(
@@ -53,9 +50,6 @@ pub proof fn reading_is_kept(
 ) {
   require was.has_read(lane, origin, work, cycle), now.has_kept(was, lane)
   claim now.has_read(lane, origin, work, cycle)
-
-  unfold was.has_read(lane, origin, work, cycle)
-  unfold now.has_read(lane, origin, work, cycle)
 }
 
 pub proof fn cycle_is_read(
@@ -72,15 +66,6 @@ pub proof fn cycle_is_read(
     now.has_moved_on(was, lane, origin + cycle)
   claim now.has_read(lane, origin, work, cycle + 1)
     and now.manifest(origin + cycle, lane) == work.manifest(cycle)
-
-  unfold was.has_read(lane, origin, work, cycle)
-  unfold work.manifest(cycle)
-  unfold work.instruments(cycle + 1)
-  prove every born in max(cycle + 1 - kept_ticks, 1)..cycle {
-    identical(now.log[(origin + born) % kept_ticks], was.log[(origin + born) % kept_ticks])
-  }
-
-  unfold now.has_read(lane, origin, work, cycle + 1)
 }
 
 pub spec fn Logbook.has_read(self, work: Workload, cycle: Int) -> Bool {

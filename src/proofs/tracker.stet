@@ -165,9 +165,6 @@ pub proof fn changes_give_due(changes: [Change], course: Course, now: Int, order
 
   claim order.due == course.due(id, now)
     or any change in changes { change.order.item == order.item }
-
-  unfold are_changes(changes, course, now)
-  prove gives_due(changes, course.work, id, course.due(id, now))
 }
 
 // How many slots an undamaged replica has vacant.
@@ -212,7 +209,6 @@ pub proof fn struck_item_is_a_tenant(
 
   (class, slot) = (course.work.class(id), course.slot(id))
   placement.placed_slots_differ(course, id, time)
-  prove is_active(forecast, class, now)
   prove every index in 0..course.vacant(class, time).size {
     course.vacant(class, time)[index] != slot
   } by {
@@ -220,9 +216,7 @@ pub proof fn struck_item_is_a_tenant(
   }
 
   unfold has_vacancies(tracker.vacancies, tracker.tops, course, forecast, time, now)
-  unfold has_tenants(tracker.tenants, tracker.next_event, course, forecast, time, now)
   unfold tracker.covers(course, forecast, time, now)
-  prove not is_at_home(course, time, slot)
   prove every vacancy in tracker.vacancies { vacancy.slot != slot }
 }
 
@@ -242,9 +236,6 @@ pub proof fn tenants_are_placed(
   }
 
   claim every vacancy in tracker.vacancies { is_in_heap(vacancy, course.pools) }
-
-  unfold has_vacancies(tracker.vacancies, tracker.tops, course, forecast, time, now)
-  unfold has_tenants(tracker.tenants, tracker.next_event, course, forecast, time, now)
 }
 
 // What placing an item does to all that isn't about its own slot.
@@ -263,11 +254,8 @@ proof fn placing_keeps_the_rest(tracker: Tracker, course: Course, forecast: Fore
 
   workload.item_is_well_made(course.work, id)
   placement.item_is_placed(course, id)
-  unfold course.due(id, now)
-  prove born(id + 1) == now
   placement.vacant_slots_differ(course, course.work.class(id), id, course.draw(id))
   unfold has_tenants(tracker.tenants, tracker.next_event, course, forecast, id, now)
-  unfold has_tenants(tracker.tenants, tracker.next_event, course, forecast, id + 1, now)
 }
 
 pub spec fn position_of(course: Course, id: Int) -> Int {
@@ -294,8 +282,6 @@ proof fn draw_moves_one_slot(course: Course, id: Int, class: SizeClass, position
     }
 
   claim slot_at(course, course.work.class(id), id, position_of(course, id)) == course.slot(id)
-
-  placement.item_is_placed(course, id)
 }
 
 proof fn other_homes_are_kept(course: Course, forecast: Forecast, id: Int) {
@@ -313,7 +299,6 @@ proof fn other_homes_are_kept(course: Course, forecast: Forecast, id: Int) {
         and hit.slot == course.slot(id)
         and is_active(forecast, class, born(id)))
   } by {
-    draw_moves_one_slot(course, id, 0, hit.slot)
     draw_moves_one_slot(course, id, 1, hit.slot)
     draw_moves_one_slot(course, id, 2, hit.slot)
     draw_moves_one_slot(course, id, 3, hit.slot)
@@ -342,13 +327,7 @@ proof fn draw_is_ignored(tracker: Tracker, course: Course, forecast: Forecast, i
   unfold has_vacancies(tracker.vacancies, tracker.tops, course, forecast, id, now)
   prove every vacancy in tracker.vacancies {
     is_vacancy(vacancy, tracker.tops, course, forecast, id + 1, now)
-  } by {
-    draw_moves_one_slot(course, id, course.pools.class_of(vacancy.slot), vacancy.position)
   }
-
-  unfold has_vacancies(tracker.vacancies, tracker.tops, course, forecast, id + 1, now)
-  unfold tracker.covers(course, forecast, id, now)
-  unfold tracker.covers(course, forecast, id + 1, now)
 }
 
 proof fn empty_row_is_ignored(tracker: Tracker, course: Course, forecast: Forecast, id: Int) {
@@ -358,7 +337,6 @@ proof fn empty_row_is_ignored(tracker: Tracker, course: Course, forecast: Foreca
 
   claim tracker.follows(course, forecast, id + 1, now)
 
-  placement.empty_rows_do_nothing(course, id, id + 1)
   unfold has_vacancies(tracker.vacancies, tracker.tops, course, forecast, id, now)
   unfold has_vacancies(tracker.vacancies, tracker.tops, course, forecast, id + 1, now)
   unfold has_tenants(tracker.tenants, tracker.next_event, course, forecast, id, now)
@@ -387,7 +365,6 @@ pub proof fn rows_are_ignored(
 
   if from < time {
     rows_are_ignored(tracker, course, forecast, from, time - 1)
-    prove born(time - 1) == born(from)
     if course.work.has(time - 1) {
       draw_is_ignored(tracker, course, forecast, time - 1)
     } else {
@@ -669,10 +646,8 @@ proof fn others_keep_their_dues(
   claim not course.work.has(id) or course.due(id, cycle) == course.due(id, cycle - 1)
 
   time = first_id(cycle) - 1
-  prove not course.work.has(time)
   if course.is_live(id, cycle) and forecast.strikes_later(course.slot(id), cycle - 1) {
     struck_item_is_a_tenant(tracker, course, forecast, time, cycle - 1, id)
-    unfold has_tenants(tracker.tenants, tracker.next_event, course, forecast, time, cycle - 1)
   }
 
   missed_item_is_spared(forecast, course, id, cycle)
@@ -714,34 +689,12 @@ proof fn noting_starts(tracker: Tracker, course: Course, forecast: Forecast, cyc
       and (tenant.struck_in == cycle or course.due(id, cycle) == tenant.due)
   } by {
     id = id_of(tenant.order.item)
-    if id == 0 {
-      unfold course.due(0, cycle)
-      unfold course.due(0, cycle - 1)
-    } else {
-      placement.due_follows_life(course, id, cycle)
-    }
 
     if tenant.struck_in > cycle { others_keep_their_dues(tracker, course, forecast, cycle, id) }
   }
 
   claim every i in 0..tracker.tenants.size {
     every j in 0..i { tracker.tenants[i].slot != tracker.tenants[j].slot }
-  }
-
-  unfold has_tenants(
-    tracker.tenants,
-    tracker.next_event,
-    course,
-    forecast,
-    first_id(cycle) - 1,
-    cycle - 1,
-  )
-  unfold are_changes(tracker.changes, course, cycle - 1)
-  prove every id in 1..first_id(cycle + 1) {
-    not course.work.has(id)
-      or gives_due(tracker.changes, course.work, id, course.due(id, cycle - 1))
-  } by {
-    if born(id) == cycle { unfold course.due(id, cycle - 1) }
   }
 
   prove every id in 1..first_id(cycle + 1) {
@@ -809,28 +762,10 @@ proof fn noting_ends(
   claim now.needs_only_new(was, forecast, cycle - 1, cycle)
 
   noting_starts(was, course, forecast, cycle)
-  unfold are_changes(now.changes, course, cycle)
-  unfold has_vacancies(was.vacancies, was.tops, course, forecast, time, cycle - 1)
-  unfold has_vacancies(now.vacancies, now.tops, course, forecast, time, cycle)
-  prove every tenant in noted {
-    tenant.struck_in <= cycle
-      or (is_tenant(tenant, course, forecast, time, cycle)
-        and now.next_event <= min(tenant.due, tenant.struck_in))
-  }
-
-  unfold has_tenants(now.tenants, now.next_event, course, forecast, time, cycle)
-  prove every at, tenant in was.tenants {
-    not forecast.strikes_later(tenant.slot, cycle) or now.lists(tenant.slot)
-  } by {
-    prove noted[at].slot == tenant.slot
-  }
 
   prove every hit in forecast.hits {
     hit.cycle <= cycle or not was.lists(hit.slot) or now.lists(hit.slot)
   }
-
-  unfold was.covers(course, forecast, time, cycle - 1)
-  unfold now.covers(course, forecast, time, cycle)
 }
 
 // A cycle that has no event strikes no live item.
@@ -845,15 +780,12 @@ pub proof fn no_tenant_is_struck(tracker: Tracker, course: Course, forecast: For
   claim tracker.follows(course, forecast, time, cycle) and calm.is_quiet(course, cycle)
   claim tracker.needs_only_new(tracker, forecast, cycle - 1, cycle)
 
-  noting_starts(tracker, course, forecast, cycle)
   prove every id in 0..first_id(cycle + 1) {
     calm.is_spared(course, id, cycle)
       and (not course.work.has(id) or course.due(id, cycle) == course.due(id, cycle - 1))
   } by {
     others_keep_their_dues(tracker, course, forecast, cycle, id)
   }
-
-  noting_ends(tracker, tracker, tracker.tenants, course, forecast, cycle)
 }
 
 // How many more of a pool's items below an id are freed in a cycle than would have been.
@@ -890,16 +822,6 @@ proof fn one_id_has_one_change(
   }
 }
 
-proof fn no_change_is_below_the_first(changes: [Change], work: Workload, class: Int, cycle: Int) {
-  require are_tidy(changes, work, cycle)
-  decreases changes.size
-  claim extra_frees(changes, class, cycle, 0) == 0
-
-  if changes.size > 0 {
-    no_change_is_below_the_first(changes[..changes.size - 1], work, class, cycle)
-  }
-}
-
 proof fn changes_account_for_frees(
   changes: [Change],
   course: Course,
@@ -913,25 +835,12 @@ proof fn changes_account_for_frees(
     == course.work.sum(:due(class), cycle, below) + extra_frees(changes, class, cycle, below)
 
   unfold are_changes(changes, course, cycle)
-  if below == 0 {
-    no_change_is_below_the_first(changes, course.work, class, cycle)
-  } else {
+  if below > 0 {
     id = below - 1
     changes_account_for_frees(changes, course, class, cycle, id)
-    if course.work.has(id) and id != 0 {
-      placement.due_follows_life(course, id, cycle)
-      prove gives_due(changes, course.work, id, course.due(id, cycle))
-    }
 
     one_id_has_one_change(changes, course.work, class, cycle, id, course.due(id, cycle))
   }
-}
-
-proof fn changes_are_tidy(changes: [Change], course: Course, cycle: Int) {
-  require are_changes(changes, course, cycle)
-  claim are_tidy(changes, course.work, cycle)
-
-  unfold are_changes(changes, course, cycle)
 }
 
 // Where a freed item's slot ends up.
@@ -1010,39 +919,24 @@ proof fn releasing_ends(
   claim now.follows(course, forecast, time, cycle)
   claim now.needs_only_new(was, forecast, cycle, cycle)
 
-  placement.items_are_freed(course, cycle)
   tenants_can_leave(was, course, forecast, cycle)
   unfold has_tenants(now.tenants, now.next_event, course, forecast, time, cycle)
-  unfold has_vacancies(was.vacancies, was.tops, course, forecast, time - 1, cycle)
   prove every at, vacancy in now.vacancies {
     is_vacancy(vacancy, now.tops, course, forecast, time, cycle)
   } by {
     if at < was.vacancies.size { prove vacancy == was.vacancies[at] }
   }
 
-  prove every at, vacancy in was.vacancies { now.vacancies[at] == vacancy }
   prove every vacancy in was.vacancies {
     every tenant in was.tenants { vacancy.slot != tenant.slot }
   } by {
-    unfold has_tenants(was.tenants, was.next_event, course, forecast, time - 1, cycle)
     tenant_is_not_vacant(tenant, vacancy, was.tops, course, forecast, time - 1, cycle)
   }
 
-  prove every i in 0..now.vacancies.size {
-    every j in 0..i { now.vacancies[i].slot != now.vacancies[j].slot }
-  } by {
-    if j < was.vacancies.size { prove now.vacancies[j] == was.vacancies[j] }
-    if i < was.vacancies.size { prove now.vacancies[i] == was.vacancies[i] }
-  }
-
-  unfold has_vacancies(now.vacancies, now.tops, course, forecast, time, cycle)
   prove every hit in forecast.hits { not was.lists(hit.slot) or now.lists(hit.slot) }
   prove every hit in forecast.hits {
     not is_at_home(course, time - 1, hit.slot) or is_at_home(course, time, hit.slot)
   }
-
-  unfold was.covers(course, forecast, time - 1, cycle)
-  unfold now.covers(course, forecast, time, cycle)
 }
 
 proof fn tenant_is_not_vacant(
@@ -1061,7 +955,6 @@ proof fn tenant_is_not_vacant(
 
   class = course.pools.class_of(vacancy.slot)
   if vacancy.slot == tenant.slot {
-    prove is_active(forecast, class, now)
     placement.vacant_slots_differ(
       course,
       class,
@@ -1089,20 +982,11 @@ proof fn tenants_can_leave(tracker: Tracker, course: Course, forecast: Forecast,
       } else {
         is_tenant(tenant, course, forecast, time, cycle)
       }
-  } by {
-    id = id_of(tenant.order.item)
-    if id == 0 {
-      unfold course.due(0, cycle)
-    } else {
-      placement.due_follows_life(course, id, cycle)
-    }
   }
 
   claim every i in 0..tracker.tenants.size {
     every j in 0..i { tracker.tenants[i].slot != tracker.tenants[j].slot }
   }
-
-  unfold has_tenants(tracker.tenants, tracker.next_event, course, forecast, time - 1, cycle)
 }
 
 // A cycle that has no event, in a replica that has healed, frees nothing that it follows.
@@ -1117,19 +1001,15 @@ pub proof fn no_tenant_is_freed(tracker: Tracker, course: Course, forecast: Fore
 
   claim tracker.follows(course, forecast, time, cycle)
 
-  placement.items_are_freed(course, cycle)
   prove has_surplus(tracker.surplus, course, time) by {
     prove every class in 0..class_count {
       tracker.surplus[class] == 0 and course.vacant(class, time).size == stock(course, class, time)
     } by {
-      placement.slots_are_counted(course, class, time - 1)
       placement.slots_are_counted(course, class, time)
       calm.same_items_are_live(course, class, cycle, time - 1)
-      calm.same_items_are_live(course, class, cycle + 1, time)
     }
   }
 
-  tenants_can_leave(tracker, course, forecast, cycle)
   releasing_ends(tracker, tracker, course, forecast, cycle)
 }
 
@@ -1157,25 +1037,6 @@ pub spec fn Tracker.is_new(self, pools: Pools, forecast: Forecast) -> Bool {
 pub proof fn new_tracker_follows(tracker: Tracker, course: Course, forecast: Forecast) {
   require tracker.is_new(course.pools, forecast), forecast.is_of(course)
   claim tracker.follows(course, forecast, 0, 0) and tracker.next_event > 0
-
-  prove every class in 0..class_count {
-    pool = course.pools.by_class[class]
-    course.vacant(class, 0) == range_list(pool.first, pool.first + pool.slots)
-  } by {
-    unfold course.vacant(class, 0)
-  }
-
-  unfold has_vacancies(tracker.vacancies, tracker.tops, course, forecast, 0, 0)
-  unfold has_tenants(tracker.tenants, tracker.next_event, course, forecast, 0, 0)
-  unfold are_changes(tracker.changes, course, 0)
-  prove every number, hit in forecast.hits {
-    tracker.lists(hit.slot) or is_at_home(course, 0, hit.slot)
-  } by {
-    prove hit.slot == forecast.slots[number]
-    cases course.pools.class_of(forecast.slots[number])
-  }
-
-  unfold tracker.covers(course, forecast, 0, 0)
 }
 
 spec fn is_rescheduled(before: [Change], after: [Change], id: Int, due: Int) -> Bool {
@@ -1231,6 +1092,5 @@ proof fn one_more_is_noted(
       id,
       course.due(id, if was_waiting { cycle - 1 } else { cycle }),
     )
-    cases id == item, was_waiting
   }
 }

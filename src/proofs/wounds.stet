@@ -98,11 +98,7 @@ pub spec fn Wounds.are_ready(self, course: Course, cycle: Int) -> Bool {
   @control is none and @match_up(course, cycle, [])
 }
 
-pub proof fn new_wounds_are_ready(course: Course) {
-  claim Wounds.new().are_ready(course, 1)
-
-  calm.new_replica_has_healed(course)
-}
+pub proof fn new_wounds_are_ready(course: Course) { claim Wounds.new().are_ready(course, 1) }
 
 // Healed wounds only have to keep their lasting error.
 pub proof fn healed_wounds_stay_ready(wounds: Wounds, course: Course, cycle: Int) {
@@ -144,9 +140,6 @@ proof fn wound_still_matches(
 ) {
   require wound.matches(course, cycle, hits), scar_alike(course, wound.id(), cycle, hits, others)
   claim wound.matches(course, cycle, others)
-
-  unfold wound.matches(course, cycle, hits)
-  unfold wound.matches(course, cycle, others)
 }
 
 pub proof fn wounds_still_match(
@@ -163,15 +156,7 @@ pub proof fn wounds_still_match(
   prove scar_alike(course, 0, cycle, hits, others)
 
   if wounds.control is some(wound) { wound_still_matches(wound, course, cycle, hits, others) }
-  prove every wound in wounds.blocks { wound.matches(course, cycle, others) } by {
-    wound_still_matches(wound, course, cycle, hits, others)
-  }
-
-  prove every id in 1..first_id(cycle) {
-    wounds.has(id) or is_unharmed(course, id, cycle, others)
-  } by {
-    prove is_unharmed(course, id, cycle, hits) and scar_alike(course, id, cycle, hits, others)
-  }
+  prove every wound in wounds.blocks { wound.matches(course, cycle, others) }
 }
 
 // An item that's unharmed so far is as the workload made it.
@@ -195,7 +180,6 @@ proof fn new_wound_matches(wound: Wound, course: Course, cycle: Int, hits: [Hit]
 
   claim wound.matches(course, cycle, hits)
 
-  unfold calm.is_intact(course, id, cycle)
   prove id != 0 or wound.intact[heading_at / 4] == course.heading(cycle - 1)
   prove every at in 0..if id == 0 { heading_at } else { 8 } {
     at % 4 != 0 or wound.link_scar(at / 4) == Scar {}
@@ -240,8 +224,6 @@ proof fn struck_wound_matches(
 
   claim now.matches(course, cycle, more)
 
-  unfold was.matches(course, cycle, hits)
-  prove more[..more.size - 1] == hits
   prove every at in 0..was.size {
     (earlier, latest) =
       (scar_so_far(course, id, cycle, at, hits), scars.scar(burst, course.offset(id) + at))
@@ -252,8 +234,6 @@ proof fn struck_wound_matches(
         and now.damaged[at / 4] == latest.on(was.damaged[at / 4])
         and (at >= heading_at or now.link_scar(at / 4) == was.link_scar(at / 4).then(latest)))
   }
-
-  unfold now.matches(course, cycle, more)
 }
 
 proof fn one_wound_is_struck(
@@ -301,8 +281,6 @@ proof fn one_wound_is_struck(
   placement.placed_slots_differ(course, id, first_id(cycle) - 1)
   prove every other in 0..first_id(cycle) {
     other == id or scar_alike(course, other, cycle, hits, more)
-  } by {
-    prove not course.is_live(other, cycle) or course.slot(other) != course.slot(id)
   }
 
   if was.control is some(before) and now.control is some(after) {
@@ -320,8 +298,6 @@ proof fn one_wound_is_struck(
   } by {
     if id != 0 and at == index {
       struck_wound_matches(was.blocks[at], wound, course, cycle, hits, burst)
-    } else {
-      wound_still_matches(wound, course, cycle, hits, more)
     }
   }
 
@@ -329,7 +305,6 @@ proof fn one_wound_is_struck(
   prove every other in 1..first_id(cycle) {
     now.has(other) or is_unharmed(course, other, cycle, more)
   } by {
-    prove not was.has(other) and other != id
     prove is_unharmed(course, other, cycle, hits) and scar_alike(course, other, cycle, hits, more)
   }
 }
@@ -345,11 +320,7 @@ pub proof fn wounds_give_due(wounds: Wounds, course: Course, cycle: u32, order: 
 
   if wounds.blocks.first_where(wound => wound.order.item == order.item) is some(wound) {
     wound_has_its_words(wound, course, cycle)
-    placement.due_follows_life(course, id, cycle)
-  } else if id == 0 {
-    unfold course.due(0, cycle)
-  } else {
-    prove not wounds.has(id) and is_unharmed(course, id, cycle, none)
+  } else if id != 0 {
     calm.whole_item_does_its_work(course, id, cycle)
   }
 }
@@ -438,9 +409,6 @@ proof fn steps_are_counted(course: Course, list: Kind, cycle: Int, id: Int) {
   claim id == first_id(cycle) or course.steps(list, cycle, id + 1) >= 0
 
   workload.watchdog_never_fires(course.work, cycle)
-  if id < first_id(cycle) {
-    placement.sums_grow(course, :steps(list), cycle, id + 1, first_id(cycle))
-  }
 }
 
 // Whether a sweep has come down to an id without trouble, and this is its difference so far.
@@ -499,8 +467,6 @@ proof fn gap_is_swept(
 
   prove every id in from..below {
     kind_of(id) != list or (not wounds.has(id) and calm.is_whole(course, id, cycle))
-  } by {
-    prove not wounds.has(id) and is_unharmed(course, id, cycle, none)
   }
 
   calm.whole_stretch(course, list, cycle, from, below)
@@ -553,8 +519,6 @@ proof fn item_is_swept(
       and (sends_all or not (course.is_due(id, cycle) or work.is_due(id, cycle))))
 
   claim now.is_of(course, list, cycle, id, sends_all, spare)
-
-  cases list
 }
 
 proof fn seal_is_tested(target: u32, flips: u32, seal_flips: u32, wiped: u32, seal_wiped: u32) {
@@ -589,17 +553,12 @@ proof fn cycle_ends(was: Wounds, now: Wounds, aged: [Wound], course: Course, cyc
 
   claim now.are_ready(course, cycle + 1)
 
-  calm.new_item_is_intact(course, 0, cycle + 1)
   prove every id in 1..first_id(cycle + 1) {
     now.has(id) or calm.is_intact(course, id, cycle + 1)
   } by {
     if born(id) >= cycle {
       calm.new_item_is_intact(course, id, cycle + 1)
-    } else if was.blocks.find_where(wound => wound.id() == id) is some(at) {
-      unfold aged[at].matches(course, cycle + 1, [])
-      unfold calm.is_intact(course, id, cycle + 1)
-    } else {
-      prove is_unharmed(course, id, cycle, none)
+    } else if not was.has(id) {
       calm.whole_item_does_its_work(course, id, cycle)
     }
   }
@@ -647,7 +606,6 @@ proof fn sightings_add_up(work: Workload, cycle: Int, recorded: Int, row: Int) {
   workload.readings_fit_manifest(work, recorded)
   if row > 0 {
     sightings_add_up(work, cycle, recorded, row - 1)
-    prove born(first + row - 1) == recorded
     if work.has(first + row - 1) { workload.item_is_well_made(work, first + row - 1) }
   }
 }
