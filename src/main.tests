@@ -70,3 +70,18 @@ test "the report and the replay both show a replica that ran out of memory" with
     )
   })
 }
+
+// Two streaks come just before cycle 8, four bytes apart, and flip the same bit in both words of
+// one of A's links. Its seal still fits, and its offset is now that of another live block.
+test "a replica loses its vote for a corrupted offset whose seal still fits" with scenarios {
+  with_tool(() => {
+    options = "--cycles 12 --slack 1 --shape streak"
+    replayed = run_command("replay 394436494 {options}").stdout
+    expect replayed.contains("  ! A followed a corrupted offset\n")
+    expect replayed.ends_with("Matching:  7 correct, 5 deadlocked, 0 wrong\n")
+
+    printed = run_command("fly --first-seed 394436494 --missions 1 {options}").stdout
+    expect printed.contains("        matching         7           5          0  41.67%\n")
+    expect printed.contains("Replicas that followed a corrupted offset            3         3\n")
+  })
+}
