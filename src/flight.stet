@@ -10,7 +10,7 @@ import ./allocator { Block, BlockSize, SizeClass, SlotCount, class_count, class_
 import ./heap { Fault, Heap, word_bytes }
 import ./manifest { Kind }
 import ./model/calm
-import ./model/course { Course, Trouble, head_at, link_trouble, unplanned }
+import ./model/course { Course, head_at, link_trouble, unplanned }
 import ./model/placement
 import ./model/scars
 import ./model/workload { born, first_id, kind_of }
@@ -153,13 +153,13 @@ pub fn Computer.run_cycle(edit self, readings: Readings) -> Output {
     succeeds and result == course.output(cycle) and @is_at(course, start_of(cycle + 1))
   }
 
-  claim if is_ready and course.trouble(cycle) is some(:fault(fault)) { fails fault }
+  claim if is_ready and course.trouble(cycle) is some(fault) { fails fault }
 
   var watchdog = Watchdog { steps_left: watchdog_steps }
   fix = @navigate(edit watchdog)
   heading = @steer(edit watchdog)
   (checksum, _) = @sweep(:packets, 0, edit watchdog)
-  prove if is_ready and course.trouble(cycle) != :astray {
+  prove if is_ready {
     course.sweep_trouble(cycle) is none
       and @is_at(course, recording(course, cycle, first_id(cycle) - 1))
   }
@@ -181,7 +181,7 @@ fn Computer.navigate(edit self, edit watchdog: Watchdog) -> u32? {
   spec cycle = old @stage.cycle
   spec is_ready = (old self).is_ready(:sightings, old watchdog)
   claim @heap.bytes.size == old @heap.bytes.size and @stage.has_steered == old @stage.has_steered
-  claim if is_ready and course.list_trouble(:sighting, cycle) is some(:fault(fault)) { fails fault }
+  claim if is_ready and course.list_trouble(:sighting, cycle) is some(fault) { fails fault }
   claim if is_ready and course.list_trouble(:sighting, cycle) is none {
     succeeds and result == course.output(cycle).fix and @has_swept(old self, :sightings, watchdog)
   }
@@ -196,7 +196,7 @@ fn Computer.steer(edit self, edit watchdog: Watchdog) -> u32 {
   spec cycle = old @stage.cycle
   spec is_ready = (old self).is_ready(:turns, old watchdog) and not old @stage.has_steered
   claim @heap.bytes.size == old @heap.bytes.size
-  claim if is_ready and course.list_trouble(:turn, cycle) is some(:fault(fault)) { fails fault }
+  claim if is_ready and course.list_trouble(:turn, cycle) is some(fault) { fails fault }
   claim if is_ready and course.list_trouble(:turn, cycle) is none {
     succeeds
       and result == course.heading(cycle)
@@ -349,7 +349,7 @@ inline fn Computer.sweep(
   spec list = chain.list()
   spec is_ready = (old self).is_ready(chain, old watchdog) and (list is not :packet or start == 0)
   claim @heap.bytes.size == old @heap.bytes.size and @stage.has_steered == old @stage.has_steered
-  claim if is_ready and course.list_trouble(list, cycle) is some(:fault(fault)) { fails fault }
+  claim if is_ready and course.list_trouble(list, cycle) is some(fault) { fails fault }
   claim if is_ready and course.list_trouble(list, cycle) is none {
     succeeds
       and result.0 == swept_total(course, list, cycle, start, 0)
@@ -408,7 +408,7 @@ inline fn Computer.first(edit self, chain: Chain) -> Cursor {
     and Int(stage.list) + 1 == Int(list)
   claim @heap == old @heap and @stage.has_steered == stage.has_steered
   claim if succeeds and result.next is some(block) { @heap.contains(block) }
-  claim if is_ready and trouble is some(:fault(fault)) { fails fault }
+  claim if is_ready and trouble is some(fault) { fails fault }
   claim if is_ready and trouble is none {
     succeeds
       and @is_at(old @course, Stage { ..stage, list, swept: first_id(stage.cycle) })
@@ -452,7 +452,7 @@ inline fn Computer.pass(
     and delay == course.struck(id.value, stage.cycle, delay_at)
   claim @heap.bytes.size == old @heap.bytes.size and @stage.has_steered == stage.has_steered
   claim if succeeds and cursor.next is some(block) { @heap.contains(block) }
-  claim if is_ready and trouble is some(:fault(fault)) { fails fault }
+  claim if is_ready and trouble is some(fault) { fails fault }
   claim if is_ready and trouble is none {
     succeeds and @is_at(course, Stage { ..stage, swept: id.value }) and cursor.is_in(course, @stage)
   }

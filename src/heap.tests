@@ -43,6 +43,41 @@ test "any change to one byte of a link is caught" {
   }
 }
 
+// What radiation might leave in one of a link's words. Few drawn numbers would look like an offset.
+type Forgery = slot(u8) | end_of_list | noise(u32)
+
+fn Forgery.offset(self) -> u32 {
+  match self {
+    :slot(number) => u32(number % 16) * 16
+    :end_of_list => no_block
+    :noise(word) => word
+  }
+}
+
+test "whatever a link is changed to, it's followed only if it's as it was written" (
+  seed: u64,
+  is_last: Bool,
+  forged: Forgery,
+  sealed_as: Forgery?,
+) {
+  var (heap, first, second) = linked_pair(seed)
+  target: Block? = if is_last { none } else { second }
+  heap.store_link(first, 0, target)
+  written = copy heap.bytes
+
+  for half, word in [forged.offset(), ~(sealed_as else forged).offset()] {
+    for at, byte in word.le_bytes() {
+      heap.corrupt(Int(first.offset) + half * word_bytes + at, byte)
+    }
+  }
+
+  if heap.bytes == written {
+    expect heap.load_link(first, 0) == target
+  } else {
+    expect heap.load_link(first, 0) fails :bad_link
+  }
+}
+
 test "a wiped link is caught" (seed: u64) {
   var (heap, first, _) = linked_pair(seed)
   for at in 0..link_bytes { heap.corrupt(Int(first.offset) + at, 0) }

@@ -44,7 +44,7 @@ pub fn outcome_of(seed: u64, settings: Settings) -> Outcome {
   spec flown = Mission { seed, settings }
   claim never panics
   claim terminates
-  claim if flown.stays_on_course() { flown.predicts(result) }
+  claim flown.predicts(result)
   claim result.has_votes_for(settings.cycles)
 
   fly(seed, settings, _ => {})
@@ -58,7 +58,7 @@ pub spec fn Outcome.has_votes_for(self, cycles: Int) -> Bool {
 // Flies a mission, and passes each event to observe as it happens.
 pub fn fly(seed: u64, settings: Settings, observe: fn(Event)) -> Outcome {
   spec flown = Mission { seed, settings }
-  claim if flown.stays_on_course() { flown.predicts(result) }
+  claim flown.predicts(result)
 
   // Every cycle's vote is counted once.
   claim result.has_votes_for(settings.cycles)
@@ -138,7 +138,7 @@ spec fn Probe.is_at(self, flown: Mission, cycle: Int, bursts: [Burst]) -> Bool {
 spec fn has_counted(outcome: Outcome, flown: Mission, cycles: Int) -> Bool {
   flawless = Score { votes: Votes { correct: Int.of(cycles) else 0 } }
   outcome.has_votes_for(cycles)
-    and (not flown.stays_on_course() or flown.has_outcome(cycles, outcome))
+    and flown.has_outcome(cycles, outcome)
     and (flown.settings.bursts > 0
       or (outcome.scattered == flawless and outcome.matching == flawless))
 }
@@ -297,10 +297,8 @@ fn count_round(edit outcome: Outcome, round: Round, flown: ProofOnly<Mission>) {
   claim never panics
   claim has_counted(outcome, flown, round.cycle)
 
-  prove if flown.stays_on_course() {
-    round.scattered.verdict == flown.verdict(false, round.cycle)
-      and round.matching.verdict == flown.verdict(true, round.cycle)
-  } by {
+  prove round.scattered.verdict == flown.verdict(false, round.cycle)
+      and round.matching.verdict == flown.verdict(true, round.cycle) by {
     unfold flown.verdict(false, round.cycle)
     unfold flown.verdict(true, round.cycle)
   }
@@ -318,8 +316,8 @@ spec fn is_predicted(
   fault: Fault?,
 ) -> Bool {
   path = flown.course(index)
-  (not flown.stays_on_course()
-      or (ballot == path.ballot(cycle) and fault == prediction.fault_of(path, cycle)))
+  ballot == path.ballot(cycle)
+    and fault == path.stopped_by(cycle)
     and (flown.settings.bursts > 0 or (ballot == flown.work().output(cycle) and fault is none))
 }
 

@@ -9,7 +9,7 @@ import ./heap { Fault }
 import ./lanes { Generators }
 import ./manifest { Kind, Manifest, Order, control_order }
 import ./model/calm
-import ./model/course { Course, Trouble }
+import ./model/course { Course }
 import ./model/draws
 import ./model/placement
 import ./model/scars { Hit, scar_of_hits }

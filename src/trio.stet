@@ -48,12 +48,11 @@ pub fn Replica.stepped(self, readings: Readings) -> (Replica, Output?) {
   (alone, ballot)
 }
 
-// Whether it's where its course is after some of a cycle's bursts, unless that has gone astray.
+// Whether it's where its course is after some of a cycle's bursts.
 pub spec fn Replica.follows(self, course: Course, cycle: Int, bursts: [Burst]) -> Bool {
   match course.stopped_by(cycle - 1) {
     none => @fault is none and @computer.is_at(course, Stage { ..start_of(cycle), bursts })
-    some(:fault(fault)) => @fault == fault
-    some(:astray) => true
+    some(fault) => @fault == fault
   }
 }
 
@@ -79,8 +78,7 @@ pub spec fn Replica.has_kept(
   ballot: Output?,
 ) -> Bool {
   if was.follows(course, cycle, course.bursts(cycle)) and readings == course.work.readings(cycle) {
-    @follows(course, cycle + 1, [])
-      and (course.stopped_by(cycle) == :astray or ballot == course.ballot(cycle))
+    @follows(course, cycle + 1, []) and ballot == course.ballot(cycle)
   } else {
     true
   }

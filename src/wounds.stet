@@ -10,7 +10,7 @@ import ./heap { Fault, word_bytes }
 import ./lanes { Generators }
 import ./manifest { Item, Kind, Order }
 import ./model/calm
-import ./model/course { Course, Trouble, head_at, link_trouble, unplanned }
+import ./model/course { Course, head_at, link_trouble, unplanned }
 import ./model/outline
 import ./model/placement
 import ./model/scars { Hit, Scar, scar_of_hits }
@@ -273,7 +273,7 @@ pub fn Wounds.run_cycle(
   proved require turns_due == plan.work.total(:due(1), cycle)
   claim never panics except [Generators.get]
   claim terminates
-  claim if fails Fault(fault) { plan.sweep_trouble(cycle) == Trouble.fault(fault) }
+  claim if fails Fault(fault) { plan.sweep_trouble(cycle) == fault }
   claim if succeeds {
     plan.sweep_trouble(cycle) is none
       and is_error(result, plan.output(cycle), plan.work.output(cycle))
@@ -310,7 +310,7 @@ inline fn Wounds.sweep(
     and has_spare_steps(plan, list, cycle, first_id(cycle), spare_steps)
   claim never panics
   claim terminates
-  claim if fails Fault(fault) { plan.list_trouble(list, cycle) == Trouble.fault(fault) }
+  claim if fails Fault(fault) { plan.list_trouble(list, cycle) == fault }
   claim if succeeds {
     plan.list_trouble(list, cycle) is none
       and result.is_of(plan, list, cycle, 0, sends_all, spare_steps)
@@ -392,9 +392,7 @@ inline fn Share.add(
     and (sends_all or not wound.affects_checksum(cycle))
   claim never panics
   claim terminates
-  claim if fails Fault(fault) {
-    plan.trouble_below(kind, cycle, id + 1) == Trouble.fault(fault)
-  }
+  claim if fails Fault(fault) { plan.trouble_below(kind, cycle, id + 1) == fault }
 
   claim if succeeds { @is_of(plan, kind, cycle, id, sends_all, spare_steps) }
 
@@ -554,7 +552,7 @@ fn Wound.follow_link(
   }
 
   claim if fails Fault(fault) {
-    link_trouble(target, @link_scar(word), @link_scar(word + 1)) == Trouble.fault(fault)
+    link_trouble(target, @link_scar(word), @link_scar(word + 1)) == fault
   }
 
   (flips, seal_flips) = (@damaged[word], @damaged[word + 1])

@@ -303,13 +303,10 @@ pub spec fn Course.output(self, cycle: Int) -> Output {
   }
 }
 
-// A replica goes astray if it follows a damaged link whose seal still fits. The course says nothing
-// of what it does then.
-pub spec type Trouble = fault(Fault) | astray
-
-pub spec fn link_trouble(target: u32, offset_scar: Scar, seal_scar: Scar) -> Trouble? {
-  if seal_scar.on(~target) != ~offset_scar.on(target) { return :fault(:bad_link) }
-  if offset_scar.on(target) == target { none } else { :astray }
+// A link is followed only if the bursts left it just as it was written.
+pub spec fn link_trouble(target: u32, offset_scar: Scar, seal_scar: Scar) -> Fault? {
+  is_intact = offset_scar.on(target) == target and seal_scar.on(~target) == ~target
+  if is_intact { none } else { :bad_link }
 }
 
 // Where the control block has the head of a list.
@@ -317,7 +314,7 @@ pub spec fn head_at(list: Kind) -> Int {
   if list is :packet { 16 } else if list is :turn { 8 } else { 0 }
 }
 
-pub spec fn Course.head_trouble(self, list: Kind, cycle: Int) -> Trouble? {
+pub spec fn Course.head_trouble(self, list: Kind, cycle: Int) -> Fault? {
   target = @link_to(@older(list, cycle, first_id(cycle)))
   link_trouble(target, @scar(0, cycle, head_at(list)), @scar(0, cycle, head_at(list) + 4))
 }
@@ -329,44 +326,42 @@ pub spec fn Course.steps(self, list: Kind, cycle: Int, from: Int) -> Int {
     + if list is :packet { @total(:steps(:turn), cycle) } else { 0 }
 }
 
-pub spec fn Course.item_trouble(self, id: Int, cycle: Int) -> Trouble? {
+pub spec fn Course.item_trouble(self, id: Int, cycle: Int) -> Fault? {
   opaque
 
   list = kind_of(id)
-  if @steps(list, cycle, id) > watchdog_steps { return :fault(:watchdog) }
+  if @steps(list, cycle, id) > watchdog_steps { return :watchdog }
   samples_end = flight.samples_at + 4 * @struck(id, cycle, flight.sample_count_at)
-  if list is :packet and @is_due(id, cycle) and samples_end > @work.size(id) {
-    return :fault(:overrun)
-  }
+  if list is :packet and @is_due(id, cycle) and samples_end > @work.size(id) { return :overrun }
 
   link_trouble(@link_to(@older(list, cycle, id)), @scar(id, cycle, 0), @scar(id, cycle, 4))
 }
 
 // The first trouble that a sweep meets among a list's items below an id.
-pub spec fn Course.trouble_below(self, list: Kind, cycle: Int, id: Int) -> Trouble? {
+pub spec fn Course.trouble_below(self, list: Kind, cycle: Int, id: Int) -> Fault? {
   if id <= 1 { return none }
   is_visited = kind_of(id - 1) == list and @is_live(id - 1, cycle)
   if is_visited and @item_trouble(id - 1, cycle) is some(trouble) { return trouble }
   @trouble_below(list, cycle, id - 1)
 }
 
-pub spec fn Course.list_trouble(self, list: Kind, cycle: Int) -> Trouble? {
+pub spec fn Course.list_trouble(self, list: Kind, cycle: Int) -> Fault? {
   @head_trouble(list, cycle) else @trouble_below(list, cycle, first_id(cycle))
 }
 
-pub spec fn Course.sweep_trouble(self, cycle: Int) -> Trouble? {
+pub spec fn Course.sweep_trouble(self, cycle: Int) -> Fault? {
   @list_trouble(:sighting, cycle)
     else @list_trouble(:turn, cycle)
     else @list_trouble(:packet, cycle)
 }
 
-pub spec fn Course.trouble(self, cycle: Int) -> Trouble? {
+pub spec fn Course.trouble(self, cycle: Int) -> Fault? {
   if @sweep_trouble(cycle) is some(trouble) { return trouble }
-  if @has_room(first_id(cycle + 1)) { none } else { :fault(:out_of_memory) }
+  if @has_room(first_id(cycle + 1)) { none } else { :out_of_memory }
 }
 
 // What has stopped the replica by the end of a cycle, if anything.
-pub spec fn Course.stopped_by(self, cycle: Int) -> Trouble? {
+pub spec fn Course.stopped_by(self, cycle: Int) -> Fault? {
   opaque
 
   if cycle <= 0 { none } else { @stopped_by(cycle - 1) else @trouble(cycle) }

@@ -1,6 +1,5 @@
 // The outcome that a mission's three courses give it, for proofs.
 import /src/flight { Output }
-import /src/heap { Fault }
 import /src/mission { Outcome, Settings, generator }
 import /src/pools { Pools }
 import /src/radiation { Storm }
@@ -49,27 +48,19 @@ pub spec fn Mission.has_votes(self, is_matching: Bool, cycles: Int, votes: Votes
     and votes.wrong == @count(is_matching, :wrong, cycles)
 }
 
-pub spec fn Mission.stays_on_course(self) -> Bool {
-  every index in 0..3 { @course(index).stopped_by(@settings.cycles) != :astray }
-}
-
-pub spec fn fault_of(course: Course, cycle: Int) -> Fault? {
-  if course.stopped_by(cycle) is some(:fault(fault)) { fault } else { none }
-}
-
 // Whether this is the outcome after some cycles.
 pub spec fn Mission.has_outcome(self, cycles: Int, outcome: Outcome) -> Bool {
   outcome.shape == @course(0).storm.shape
     and @has_votes(false, cycles, outcome.scattered.votes)
     and @has_votes(true, cycles, outcome.matching.votes)
     and every index in 0..3 {
-      outcome.scattered.faults[index] == fault_of(@course(index), cycles)
-        and outcome.matching.faults[index] == fault_of(@course(0), cycles)
+      outcome.scattered.faults[index] == @course(index).stopped_by(cycles)
+        and outcome.matching.faults[index] == @course(0).stopped_by(cycles)
     }
 }
 
 pub spec fn Mission.predicts(self, outcome: Outcome) -> Bool {
-  @stays_on_course() and @has_outcome(@settings.cycles, outcome)
+  @has_outcome(@settings.cycles, outcome)
 }
 
 pub proof fn only_one_outcome(flown: Mission, a: Outcome, b: Outcome) {

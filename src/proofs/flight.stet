@@ -244,7 +244,7 @@ spec fn Stage.is_sweeping(self, course: Course) -> Bool {
     and 0 <= @swept <= first_id(@cycle)
 }
 
-// Whether it's time to sweep a list, and nothing in that list would lead it astray.
+// Whether it's time to sweep a list.
 spec fn Computer.is_ready(self, chain: Chain, watchdog: Watchdog) -> Bool {
   (list, cycle) = (chain.list(), @stage.cycle)
   @is_on_course()
@@ -252,7 +252,6 @@ spec fn Computer.is_ready(self, chain: Chain, watchdog: Watchdog) -> Bool {
     and Int(@stage.list) + 1 == Int(list)
     and @stage.swept == 0
     and watchdog.steps_left == watchdog_steps - @course.steps(list, cycle, first_id(cycle))
-    and @course.list_trouble(list, cycle) != :astray
 }
 
 spec fn Computer.has_swept(self, was: Computer, chain: Chain, watchdog: Watchdog) -> Bool {
@@ -304,9 +303,7 @@ proof fn link_is_judged(memory: Heap, course: Course, stage: Stage, id: Int, at:
   )
   claim next == 0 or memory.word(course.block(next), 0) is not none
   claim if trouble is none { memory.has_link(block, at, target(course, next)) }
-  claim if trouble is some(:fault(fault)) {
-    fault is :bad_link and memory.has_broken_link(block, at)
-  }
+  claim if trouble is some(fault) { fault is :bad_link and memory.has_broken_link(block, at) }
 
   word_is_held(memory, course, stage, id, at)
   word_is_held(memory, course, stage, id, at + 4)
@@ -380,7 +377,7 @@ spec fn Stage.has_reached(self, course: Course, id: Int) -> Bool {
     and own_link_trouble(course, id, @cycle) is none
 }
 
-spec fn own_link_trouble(course: Course, id: Int, cycle: Int) -> Trouble? {
+spec fn own_link_trouble(course: Course, id: Int, cycle: Int) -> Fault? {
   link_trouble(
     course.link_to(course.older(kind_of(id), cycle, id)),
     course.scar(id, cycle, 0),
@@ -544,9 +541,7 @@ proof fn item_can_be_passed(memory: Heap, course: Course, stage: Stage, cursor: 
   spec trouble = own_link_trouble(course, item, stage.cycle)
   claim next == 0 or memory.word(course.block(next), 0) is not none
   claim if trouble is none { memory.has_link(block, 0, target(course, next)) }
-  claim if trouble is some(:fault(fault)) {
-    fault is :bad_link and memory.has_broken_link(block, 0)
-  }
+  claim if trouble is some(fault) { fault is :bad_link and memory.has_broken_link(block, 0) }
 
   claim memory.word(block, 0) is not none and memory.word(block, delay_at) is not none
   claim memory.word(cursor.holder, cursor.link_at) is not none and cursor.holder != block
@@ -591,9 +586,9 @@ proof fn trouble_comes_in_order(course: Course, list: Kind, cycle: Int, swept: I
 
   claim course.trouble_below(list, cycle, swept)
     == if left == 0 {
-      some(Trouble.fault(:watchdog))
+      some(Fault.watchdog)
     } else if visit_trouble(course, id, cycle, left - 1) is some(fault) {
-      some(Trouble.fault(fault))
+      some(fault)
     } else {
       own_link_trouble(course, id, cycle) else course.trouble_below(list, cycle, id)
     }

@@ -16,7 +16,7 @@ pub spec fn Replica.is_at(self, course: Course, forecast: Forecast, cycle: Int, 
   0 <= cycle <= course.cycles
     and 0 <= row <= 31
     and if @fault is some(fault) {
-      course.stopped_by(cycle) == Trouble.fault(fault)
+      course.stopped_by(cycle) == fault
     } else {
       @is_running(course, cycle)
         and @origin.is_of(course)
@@ -211,11 +211,7 @@ pub proof fn settled_replica_is_steady(
 
 // Whether its fault, or lack of one, is how its course stands at the end of a cycle.
 pub spec fn Replica.has_fault_of(self, course: Course, cycle: Int) -> Bool {
-  if @fault is some(fault) {
-    course.stopped_by(cycle) == Trouble.fault(fault)
-  } else {
-    course.stopped_by(cycle) is none
-  }
+  @fault == course.stopped_by(cycle)
 }
 
 proof fn roomy_pools_last(course: Course, cycle: Int, row: Int) {
