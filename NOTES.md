@@ -22,8 +22,8 @@
 7. A campaign's shortcuts never change a mission's votes or faults.
 
 ## Other rules
-- Radiation reaches only the heaps' bytes. The allocator's books, the watchdog, the sensors and the
-  voter are taken to be hardened.
+- Radiation reaches only the heaps' bytes. The allocator's books, the ledger of offsets, the
+  watchdog, the sensors and the voter are taken to be hardened.
 - Bursts come between cycles. Any cycle and any address is as likely as another, and a burst that
   runs past the end of the heap wraps around to its start.
 - A new block is zeroed, so damage to vacant slots is harmless.

@@ -43,8 +43,9 @@ To replay a mission, give the same first four options as when it was flown.
 - **Bursts.** An `upset` flips one bit. A `streak` flips the same bit in 2 to 8 bytes, 64 apart. A
   `splash` scrambles 8 to 48 bytes in a row, and a `wipe` zeroes 32 to 256.
 - **Faults.** A replica stops if it follows a corrupted offset, runs off the end of a block, runs
-  out of memory, or loops until its watchdog fires. An offset is stored beside its complement, which
-  is how a corrupted one is noticed. Other data has no protection.
+  out of memory, or loops until its watchdog fires. A link is an offset and its complement, and any
+  change to either counts as corruption, since the simulator keeps a ledger of the offsets that were
+  written. Other data has no protection.
 - **Votes.** An answer that two replicas give wins, and otherwise the vote is deadlocked. A flight
   with no radiation says whether the winner was correct.
 
@@ -69,9 +70,8 @@ flight program does with the damaged bytes. The matching replicas vote as A does
 | `proofs/` | Why each module follows that course |
 
 A mission is flown in full if it has over 4,096 bursts, if a replica has over 256 vacant slots to
-follow, or if something very rare happens, such as damage that leaves a link's seal intact, or a
-pool that's nearly full in the last cycle. That changes only the time and memory, which is then
-about 70 KB for each unit of slack on each core.
+follow, or if something very rare happens, such as a pool that's nearly full in the last cycle. That
+changes only the time and memory, which is then about 100 KB for each unit of slack on each core.
 
 ## What's proved
 These hold for every seed and all settings, so long as the simulator's own memory lasts.
@@ -96,11 +96,9 @@ These hold for every seed and all settings, so long as the simulator's own memor
   alone, on the same readings. So no damage to one disturbs another.
 - A mission's outcome is the one that its seed and settings give in the model, where all six
   replicas have the same readings and bursts, and the matching ones have A's layout. So `replay`
-  and a campaign agree on it. This stops short of a mission in which a replica goes *astray*, by
-  following a damaged link whose seal still fits. The shortcut never settles such a mission, so a
-  campaign flies it in full, with the code that `replay` runs.
-- An offset that doesn't match its complement is never followed. Zeroing any of their bits breaks
-  the match, and so does any other damage, unless it flips exactly the same bits in both.
+  and a campaign agree on it.
+- A link never leads anywhere but where it was written to. A replica that comes to one that bursts
+  have changed, in any way, stops in that cycle and casts no vote in it.
 
 **Votes**
 - A vote is correct exactly when two replicas gave the right answer, and a wrong answer wins exactly

@@ -17,8 +17,15 @@ pub const link_bytes = 8
 // What a link holds in place of an offset at the end of a list.
 pub const no_block: u32 = 0xffff_ffff
 
-pub type Heap { pub readonly bytes: List<u8>, allocator: Allocator }
-  claim @bytes.size == @allocator.extent()
+pub type Heap {
+  pub readonly bytes: List<u8>,
+  allocator: Allocator,
+
+  // For each place that a link could be, the offset that was last stored there. Like the
+  // allocator's books, this is out of radiation's reach.
+  ledger: List<u32>,
+}
+  claim @bytes.size == @allocator.extent() and @bytes.size == @ledger.size * link_bytes
 
 // To a proof, a heap is its live blocks' words, and its allocator's books. This is none unless the
 // block is live, and one of its words starts there.
@@ -41,8 +48,22 @@ pub spec fn Heap.vacant(self, class: SizeClass) -> [u32] { @allocator.vacant(cla
 
 pub spec fn Heap.rng(self) -> random.Rng { @allocator.generator() }
 
+pub spec fn Heap.written_offset(self, block: Block, at: Int) -> u32? {
+  @ledger.get((block.offset + at) / link_bytes)
+}
+
+pub spec fn Heap.has_ledger_of(self, other: Heap) -> Bool { @ledger == other.ledger }
+
+// Whether a word is the same in both heaps, and so is its place in their ledgers.
+pub spec fn Heap.has_word_of(self, other: Heap, block: Block, at: Int) -> Bool {
+  @word(block, at) == other.word(block, at)
+    and (@word(block, at) is none or @written_offset(block, at) == other.written_offset(block, at))
+}
+
 pub spec fn Heap.has_link(self, block: Block, at: Int, target: Block?) -> Bool {
-  @word(block, at) == link_word(target, 0) and @word(block, at + word_bytes) == link_word(target, 4)
+  @word(block, at) == link_word(target, 0)
+    and @word(block, at + word_bytes) == link_word(target, 4)
+    and @written_offset(block, at) == link_word(target, 0)
 }
 
 pub spec fn link_word(target: Block?, at: Int) -> u32 {
@@ -53,7 +74,7 @@ pub spec fn link_word(target: Block?, at: Int) -> u32 {
 pub spec fn Heap.has_broken_link(self, block: Block, at: Int) -> Bool {
   @word(block, at) is some(offset)
     and @word(block, at + word_bytes) is some(other)
-    and other != seal(offset)
+    and (other != seal(offset) or @written_offset(block, at) != offset)
 }
 
 pub spec fn Heap.has_books_of(self, other: Heap) -> Bool { @allocator == other.allocator }
@@ -69,13 +90,13 @@ pub spec fn Heap.has_allocated(self, before: Heap, block: Block) -> Bool {
 
 // In each of these, no other word changes, in this block or any other.
 pub spec fn Heap.has_freed(self, before: Heap, block: Block) -> Bool {
-  @allocator.has_freed(before.allocator, block) and every other: Block {
+  @allocator.has_freed(before.allocator, block) and @has_ledger_of(before) and every other: Block {
     every at: Int { other == block or @word(other, at) == before.word(other, at) }
   }
 }
 
 pub spec fn Heap.has_stored(self, before: Heap, block: Block, at: Int, word: u32) -> Bool {
-  every other: Block {
+  @has_ledger_of(before) and every other: Block {
     every other_at: Int {
       @word(other, other_at)
         == if other == block and other_at == at { word } else { before.word(other, other_at) }
@@ -86,8 +107,7 @@ pub spec fn Heap.has_stored(self, before: Heap, block: Block, at: Int, word: u32
 pub spec fn Heap.has_linked(self, before: Heap, block: Block, at: Int, target: Block?) -> Bool {
   @has_link(block, at, target) and every other: Block {
     every other_at: Int {
-      (other == block and at <= other_at < at + link_bytes)
-        or @word(other, other_at) == before.word(other, other_at)
+      (other == block and at <= other_at < at + link_bytes) or @has_word_of(before, other, other_at)
     }
   }
 }
@@ -103,12 +123,17 @@ pub fn Heap.new(slot_counts: [SlotCount; class_count], layout: random.Rng) -> He
   }
 
   books = Allocator.new(slot_counts, layout)
-  Heap { bytes: List.filled(books.extent(), u8(0)), allocator: books }
+  Heap {
+    bytes: List.filled(books.extent(), u8(0)),
+    allocator: books,
+    ledger: List.filled(books.extent() / link_bytes, u32(0)),
+  }
 }
 
 // The block is zeroed, since what its slot last held depends on the layout.
 pub inline fn Heap.allocate(edit self, size: BlockSize) -> Block {
   spec room = (old self).vacant(class_of(size)).size
+  claim @has_ledger_of(old self)
   claim if room > 0 { succeeds } else { fails :out_of_memory }
   claim if succeeds and room < 1 << 32 { @has_allocated(old self, result) }
   claim if succeeds {
@@ -153,6 +178,9 @@ pub inline fn Heap.store(edit self, block: Block, at: Size, word: u32) {
 
 // Follows the link that's stored in a block. Returns none at the end of a list.
 pub inline fn Heap.load_link(self, block: Block, at: Size) -> Block? {
+  // Whatever its bytes hold, a link never leads anywhere but where it was written to.
+  claim if succeeds { @written_offset(block, at) == link_word(result, 0) }
+
   // A link whose seal is broken is never followed.
   claim if succeeds {
     @bytes.load_le32(block.offset + at + word_bytes) == seal(@bytes.load_le32(block.offset + at))
@@ -171,13 +199,16 @@ pub inline fn Heap.load_link(self, block: Block, at: Size) -> Block? {
   start = address(block, at, link_bytes)
   offset = @bytes.load_le32(start)
   if @bytes.load_le32(start + word_bytes) != seal(offset) { fail Fault.bad_link }
+  if offset != @ledger[start / link_bytes] { fail Fault.bad_link }
   if offset == no_block { return none }
   target = @allocator.block_at(offset) else fail Fault.bad_link
   target
 }
 
 pub inline fn Heap.store_link(edit self, block: Block, at: Size, target: Block?) {
-  spec fits = (old self).word(block, at) is not none and has_word(block, at + word_bytes)
+  spec fits = (old self).word(block, at) is not none
+    and has_word(block, at + word_bytes)
+    and at % link_bytes == 0
   claim @has_books_of(old self)
   claim if fits { succeeds and @has_linked(old self, block, at, target) }
 
@@ -185,6 +216,7 @@ pub inline fn Heap.store_link(edit self, block: Block, at: Size, target: Block?)
   offset = target?.offset else no_block
   @bytes.store_le32(start, offset)
   @bytes.store_le32(start + word_bytes, seal(offset))
+  @ledger[start / link_bytes] = offset
 }
 
 pub fn Heap.is_in_use(self, at: Size) -> Bool { @allocator.is_in_use(at) }
@@ -192,7 +224,8 @@ pub fn Heap.is_in_use(self, at: Size) -> Bool { @allocator.is_in_use(at) }
 // Replaces a byte, whether or not it's in a block. This is how radiation gets in.
 pub fn Heap.corrupt(edit self, at: Size, byte: u8) {
   require at < @bytes.size
-  claim @has_books_of(old self) and @bytes == (old @bytes).with_item_at(at, byte)
+  claim @has_books_of(old self) and @has_ledger_of(old self)
+  claim @bytes == (old @bytes).with_item_at(at, byte)
 
   @bytes[at] = byte
 }
@@ -204,18 +237,6 @@ inline fn address(block: Block, at: Size, width: Size) -> Size {
   Int(block.offset) + at
 }
 
-// A link is two words: an offset, and then its seal. Without the seal, a corrupted offset could
-// land on another live block and be followed unnoticed.
+// A link is two words: an offset, and then its seal. Damage to either is a fault. The seal misses
+// damage that flips the same bits in both, so the offset is compared with the ledger too.
 inline fn seal(offset: u32) -> u32 { ~offset }
-
-// Damage to a link is caught unless it flips exactly the same bits in both words.
-pub proof fn damage_breaks_the_seal(offset: u32, offset_flips: u32, seal_flips: u32) {
-  require offset_flips != seal_flips
-  claim seal(offset ^ offset_flips) != seal(offset) ^ seal_flips
-}
-
-// Zeroing never does that, whichever bits it reaches.
-pub proof fn wiping_breaks_the_seal(offset: u32, offset_mask: u32, seal_mask: u32) {
-  require (offset & offset_mask) != offset or (seal(offset) & seal_mask) != seal(offset)
-  claim seal(offset & offset_mask) != seal(offset) & seal_mask
-}

@@ -74,7 +74,7 @@ pub fn Burst.strike(self, edit memory: Heap) {
   proved require @fits(memory.bytes.size) and memory.bytes.size >= 512
   spec before = old memory
   claim never panics
-  claim memory.has_books_of(before)
+  claim memory.has_books_of(before) and memory.has_ledger_of(before)
   claim @has_struck(before, memory)
 
   for hit in 0..@hits {

@@ -530,7 +530,7 @@ fn Wound.steps(self) -> Int {
   )
 }
 
-// Fails as the heap does if the seal of the link that starts at a word is broken.
+// Fails as the heap does if the link that starts at a word has been changed.
 fn Wound.follow_link(
   self,
   word: Size,
@@ -559,10 +559,7 @@ fn Wound.follow_link(
   (wiped, seal_wiped) = (@wiped[word], @wiped[word + 1])
   proof seal_is_tested(target, flips, seal_flips, wiped, seal_wiped)
   if wiped == 0 and seal_wiped == 0 {
-    if flips != seal_flips { fail Fault.bad_link }
-
-    // The seal still fits, and there's no telling from here where the link leads.
-    if flips != 0 { fail NoShortcut {} }
+    if flips != 0 or seal_flips != 0 { fail Fault.bad_link }
     return
   }
 

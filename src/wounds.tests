@@ -171,12 +171,12 @@ test "a second hit on the heading can undo the first" {
 
 const first_turn = Order { item: Item { kind: :turn, born: 1, index: 0 }, class: 1, due: 2 }
 
-test "the same flips in an offset and its seal have no shortcut" {
+test "the same flips in an offset and its seal are a fault" {
   var patient = Patient.new(1)
   _ = patient.run_cycle()
   burst = Burst { start: 0, hits: 2, stride: 4, heap_bytes: 1024, damage: :flip(32) }
   _ = patient.strike(first_turn, 0, burst)
-  expect patient.run_cycle(1) fails NoShortcut {}
+  expect patient.run_cycle(1) fails Fault.bad_link
 }
 
 test "a cycle that might just trip the watchdog has no shortcut" {

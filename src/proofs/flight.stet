@@ -52,10 +52,20 @@ spec fn has_words(memory: Heap, course: Course, stage: Stage) -> Bool {
 
   every id in 0..stage.time {
     every at in 0..128 {
-      not stage.has_word(course, id, at)
-        or memory.word(course.block(id), at) == stage.word(course, id, at)
+      not stage.has_word(course, id, at) or holds_word(memory, course, stage, id, at)
     }
   }
+}
+
+// If the word is a link's offset, the heap's ledger has it too, as it was before any burst.
+spec fn holds_word(memory: Heap, course: Course, stage: Stage, id: Int, at: Int) -> Bool {
+  memory.word(course.block(id), at) == stage.word(course, id, at)
+    and (not is_offset(id, at)
+      or memory.written_offset(course.block(id), at) == stage.written_word(course, id, at))
+}
+
+spec fn is_offset(id: Int, at: Int) -> Bool {
+  at == next_at or (id == 0 and (at == turns_at or at == packets_at))
 }
 
 spec fn Stage.has_word(self, course: Course, id: Int, at: Int) -> Bool {
@@ -138,9 +148,15 @@ spec fn Stage.written_word(self, course: Course, id: Int, at: Int) -> u32 {
 spec fn Stage.has_words_of(self, other: Stage, course: Course) -> Bool {
   every id in 0..max(@time, other.time) {
     @has(course, id) == other.has(course, id) and every at in 0..128 {
-      not @has_word(course, id, at) or @word(course, id, at) == other.word(course, id, at)
+      not @has_word(course, id, at) or @has_word_of(other, course, id, at)
     }
   }
+}
+
+spec fn Stage.has_word_of(self, other: Stage, course: Course, id: Int, at: Int) -> Bool {
+  @word(course, id, at) == other.word(course, id, at)
+    and (not is_offset(id, at)
+      or @written_word(course, id, at) == other.written_word(course, id, at))
 }
 
 proof fn same_words_are_held(memory: Heap, course: Course, stage: Stage, next: Stage) {
@@ -150,7 +166,7 @@ proof fn same_words_are_held(memory: Heap, course: Course, stage: Stage, next: S
 
 proof fn word_is_held(memory: Heap, course: Course, stage: Stage, id: Int, at: Int) {
   require has_words(memory, course, stage), stage.has_word(course, id, at)
-  claim memory.word(course.block(id), at) == stage.word(course, id, at)
+  claim holds_word(memory, course, stage, id, at)
 }
 
 proof fn new_heap_is_on_course(empty: Heap, memory: Heap, control: Block, course: Course) {
@@ -207,15 +223,14 @@ proof fn burst_scars_the_words(
 ) {
   require holds(before, course, stage),
     stage == Stage { ..start_of(stage.cycle), bursts: stage.bursts }
-  require after.has_books_of(before), burst.has_struck(before, after)
+  require after.has_books_of(before), after.has_ledger_of(before), burst.has_struck(before, after)
 
   spec next = Stage { ..stage, bursts: stage.bursts + [burst] }
   claim holds(after, course, next)
 
   prove every id in 0..stage.time {
     every at in 0..128 {
-      not next.has_word(course, id, at)
-        or after.word(course.block(id), at) == next.word(course, id, at)
+      not next.has_word(course, id, at) or holds_word(after, course, next, id, at)
     }
   } by {
     word_is_held(before, course, stage, id, at)
@@ -393,6 +408,10 @@ proof fn postponing_changes_one_word(course: Course, stage: Stage, item: Int, id
   require next.has_word(course, id, at)
 
   claim stage.has_word(course, id, at)
+  claim if is_offset(id, at) {
+    next.written_word(course, id, at) == stage.written_word(course, id, at)
+  }
+
   claim next.word(course, id, at)
     == if id == item and at == delay_at {
       course.struck(item, stage.cycle, at) -% 1
@@ -435,8 +454,7 @@ proof fn postponing_follows_course(
   placement.placed_slots_differ(course, item, stage.time)
   prove every id in 0..stage.time {
     every at in 0..128 {
-      not next.has_word(course, id, at)
-        or after.word(course.block(id), at) == next.word(course, id, at)
+      not next.has_word(course, id, at) or holds_word(after, course, next, id, at)
     }
   } by {
     postponing_changes_one_word(course, stage, item, id, at)
@@ -465,12 +483,12 @@ proof fn unlinking_changes_one_link(
   require next.has_word(course, id, at)
 
   claim stage.has_word(course, id, at) and id != item
-  claim next.word(course, id, at)
-    == if id == cursor.holder_id.value and cursor.link_at <= at < cursor.link_at + 8 {
-      link_half(course.link_to(course.older(stage.list, stage.cycle, item)), at)
-    } else {
-      stage.word(course, id, at)
-    }
+  claim if id == cursor.holder_id.value and cursor.link_at <= at < cursor.link_at + 8 {
+    half = link_half(course.link_to(course.older(stage.list, stage.cycle, item)), at)
+    next.word(course, id, at) == half and next.written_word(course, id, at) == half
+  } else {
+    next.has_word_of(stage, course, id, at)
+  }
 
   placement.items_live_until_due(course, stage.cycle)
   prove course.older(stage.list, stage.cycle, item + 1) == item
@@ -506,8 +524,7 @@ proof fn unlinking_follows_course(
   placement.placed_slots_differ(course, cursor.holder_id.value, stage.time)
   prove every id in 0..stage.time {
     every at in 0..128 {
-      not next.has_word(course, id, at)
-        or after.word(course.block(id), at) == next.word(course, id, at)
+      not next.has_word(course, id, at) or holds_word(after, course, next, id, at)
     }
   } by {
     unlinking_changes_one_link(course, stage, cursor, item, id, at)
@@ -612,8 +629,7 @@ proof fn steering_follows_course(before: Heap, after: Heap, course: Course, stag
 
   prove every id in 0..stage.time {
     every at in 0..128 {
-      not next.has_word(course, id, at)
-        or after.word(course.block(id), at) == next.word(course, id, at)
+      not next.has_word(course, id, at) or holds_word(after, course, next, id, at)
     }
   } by {
     word_is_held(before, course, stage, id, at)
@@ -629,6 +645,7 @@ spec fn recording(course: Course, cycle: Int, time: Int) -> Stage {
 proof fn recorded_word(course: Course, stage: Stage, id: Int, at: Int) {
   require stage == Stage { ..recording(course, stage.cycle, stage.time), filled: stage.filled }
   require 0 <= id, 0 <= at, id > 0 or at <= heading_at
+  claim stage.word(course, id, at) == stage.written_word(course, id, at)
   claim stage.word(course, id, at)
     == if id == 0 and at == heading_at {
       course.heading(stage.cycle)
@@ -700,7 +717,7 @@ spec fn has_pushed(before: Heap, after: Heap, course: Course, cycle: Int, id: In
       every at: Int {
         other == block
           or (other == course.block(0) and head <= at < head + 8)
-          or after.word(other, at) == before.word(other, at)
+          or after.has_word_of(before, other, at)
       }
     }
 }
@@ -723,8 +740,7 @@ proof fn pushing_follows_course(before: Heap, after: Heap, course: Course, cycle
 
   prove every id in 0..item + 1 {
     every at in 0..128 {
-      not next.has_word(course, id, at)
-        or after.word(course.block(id), at) == next.word(course, id, at)
+      not next.has_word(course, id, at) or holds_word(after, course, next, id, at)
     }
   } by {
     recorded_word(course, next, id, at)
@@ -781,8 +797,7 @@ proof fn filling_follows_course(
   placement.placed_slots_differ(course, item, stage.time)
   prove every id in 0..stage.time {
     every at in 0..128 {
-      not next.has_word(course, id, at)
-        or after.word(course.block(id), at) == next.word(course, id, at)
+      not next.has_word(course, id, at) or holds_word(after, course, next, id, at)
     }
   } by {
     recorded_word(course, next, id, at)
@@ -804,7 +819,7 @@ proof fn cycle_ends(memory: Heap, course: Course, stage: Stage) {
 
   prove every id in 0..next.time {
     every at in 0..128 {
-      not next.has_word(course, id, at) or next.word(course, id, at) == last.word(course, id, at)
+      not next.has_word(course, id, at) or next.has_word_of(last, course, id, at)
     }
   } by {
     recorded_word(course, last, id, at)

@@ -522,15 +522,13 @@ proof fn item_is_swept(
 }
 
 proof fn seal_is_tested(target: u32, flips: u32, seal_flips: u32, wiped: u32, seal_wiped: u32) {
-  spec offset = (target & ~wiped) ^ flips
-  spec is_sealed = ((~target & ~seal_wiped) ^ seal_flips) == ~offset
-  claim wiped != 0
-    or seal_wiped != 0
-    or (is_sealed == (flips == seal_flips) and (flips != 0 or offset == target)) by bits
+  spec is_intact =
+    ((target & ~wiped) ^ flips) == target and ((~target & ~seal_wiped) ^ seal_flips) == ~target
+  claim wiped != 0 or seal_wiped != 0 or is_intact == (flips == 0 and seal_flips == 0) by bits
   claim flips != 0
     or seal_flips != 0
-    or (is_sealed == ((target & wiped) == 0 and (~target & seal_wiped) == 0)
-      and (not is_sealed or (offset == target and (wiped & seal_wiped) == 0))) by bits
+    or (is_intact == ((target & wiped) == 0 and (~target & seal_wiped) == 0)
+      and (not is_intact or (wiped & seal_wiped) == 0)) by bits
 }
 
 proof fn cycle_ends(was: Wounds, now: Wounds, aged: [Wound], course: Course, cycle: Int) {
