@@ -259,19 +259,24 @@ pub proof fn orders_are_the_readings(
   claim manifest.count(:turn) == readings.turns.size
   claim manifest.count(:packet) == readings.packets.size
   claim every index in 0..readings.sightings.size {
-    order = manifest.order(Item { kind: :sighting, born, index })
-    order.class == class_of(flight.sighting_bytes) and order.due == born + sighting_delay
+    item = Item { kind: :sighting, born, index }
+    manifest.order(item) returns _
+      and manifest.order(item).class == class_of(flight.sighting_bytes)
+      and manifest.order(item).due == born + sighting_delay
   }
 
   claim every index, turn in readings.turns {
-    order = manifest.order(Item { kind: :turn, born, index })
-    order.class == class_of(flight.turn_bytes) and order.due == born + turn.delay
+    item = Item { kind: :turn, born, index }
+    manifest.order(item) returns _
+      and manifest.order(item).class == class_of(flight.turn_bytes)
+      and manifest.order(item).due == born + turn.delay
   }
 
   claim every index, samples in readings.packets {
-    order = manifest.order(Item { kind: :packet, born, index })
-    order.class == class_of(flight.samples_at + samples.size * heap.word_bytes)
-      and order.due == born + packet_delay
+    item = Item { kind: :packet, born, index }
+    manifest.order(item) returns _
+      and manifest.order(item).class == class_of(flight.samples_at + samples.size * heap.word_bytes)
+      and manifest.order(item).due == born + packet_delay
   }
 
   large_packets_has_bits(rng, outline.packets(rng))
