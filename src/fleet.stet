@@ -24,10 +24,29 @@ pub fn fly(first_seed: u64, missions: Size, settings: Settings, report: fn(u64, 
   require missions == 0 or first_seed <= u64.max_value() - u64(missions - 1)
   claim terminates
 
+  // It doesn't return until every one of the missions has landed.
+  claim every seed: u64 {
+    if first_seed <= seed < first_seed + missions {
+      any Fleet.step(_) returned landed { landed?.seed == seed }
+    }
+  }
+
+  // No other mission lands, and each has the outcome of its full flight with these settings.
+  claim every Fleet.step(_) returned landed {
+    if landed is some(landing) and mission.outcome_of(landing.seed, settings) returns in_full {
+      first_seed <= landing.seed < first_seed + missions and landing.outcome == in_full
+    }
+  }
+
   var fleet = Fleet.new(first_seed, missions, settings)
   while not fleet.is_done() {
     // Each step's claims start from this.
-    invariant fleet.is_sound()
+    invariant fleet.is_sound() and fleet.settings == settings
+    invariant every seed: u64 {
+      (first_seed <= seed < first_seed + missions)
+        == (fleet.roster.awaits(seed) or any Fleet.step(_) returned landed { landed?.seed == seed })
+    }
+
     decreases (fleet.work_left().0, fleet.work_left().1, fleet.work_left().2, fleet.work_left().3)
 
     if fleet.step() is some(landing) { report(landing.seed, landing.outcome) }
