@@ -50,3 +50,10 @@ test "the rows cover every cycle once, and agree with the mission's score" (seed
   expect lines.count(line => line.starts_with("  ! "))
     == outcome.scattered.faults.count(fault => fault is not none)
 }
+
+test "a long mission's rows stay under their headings" {
+  lines = story(3, Settings { cycles: 20_000, bursts: 3, slack: 16, shape: none })
+  (heading, last_row) = (lines[4], lines[lines.size - 4])
+  status = last_row.words().get(1) else panic("a row has A's status")
+  expect last_row.find_bytes(status) == heading.find('A')
+}
