@@ -57,3 +57,16 @@ test "a long mission's rows stay under their headings" {
   status = last_row.words().get(1) else panic("a row has A's status")
   expect last_row.find_bytes(status) == heading.find('A')
 }
+
+// Cells are at least two spaces apart.
+fn column_starts(line: Str) -> List<Int> {
+  List.filled_by(line.size, at => at).filter(at => line[at] != ' ' and line[..at].ends_with("  "))
+}
+
+test "every cell starts under its heading, however long the mission is" {
+  cycles = u32(each(1, 200, 9999, 10_000, 100_000))
+  lines = story(1, Settings { cycles, bursts: 40, slack: 1, shape: :wipe })
+  for line in lines[5..lines.size - 3] {
+    expect line.starts_with(" ") or column_starts(line) == column_starts(lines[4])
+  }
+}
