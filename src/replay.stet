@@ -6,6 +6,7 @@ import ./trio
 import ./vote { Verdict, Votes }
 
 const replica_names: List<Text> = ["A", "B", "C"]
+const min_cycles_width = 9
 
 type Status = right | wrong | stopped
 
@@ -19,17 +20,19 @@ pub fn narrate(seed: u64, settings: Settings, print: fn(Str)) {
   print(report.describe(settings))
   print("A, B and C are the scattered replicas. The matching ones all have A's layout.")
   print("")
-  print(row("Cycles", ["A", "B", "C"], "Scattered", "Matching"))
+
+  cycles_width = max("{settings.cycles}-{settings.cycles}".size, min_cycles_width)
+  print(row("Cycles".pad_end(cycles_width), ["A", "B", "C"], "Scattered", "Matching"))
 
   var pending: Stretch? = none, has_stopped = [false; 3]
   outcome = mission.fly(seed, settings, event => match event {
     :strike(strike) => {
-      flush(edit pending, print)
+      flush(edit pending, cycles_width, print)
       print(strike_line(strike))
     }
     :round(round) => {
       scene = scene_of(round)
-      if pending?.scene != scene { flush(edit pending, print) }
+      if pending?.scene != scene { flush(edit pending, cycles_width, print) }
       for index, stopped_by in round.scattered.faults {
         if stopped_by is some(fault) and not has_stopped[index] {
           print("  ! {replica_names[index]} {fault.description}")
@@ -41,7 +44,7 @@ pub fn narrate(seed: u64, settings: Settings, print: fn(Str)) {
     }
   })
 
-  flush(edit pending, print)
+  flush(edit pending, cycles_width, print)
 
   print("")
   print("Scattered: {summary(outcome.scattered.votes)}")
@@ -60,12 +63,12 @@ fn status(ballot: Output?, right: Output) -> Status {
   if ballot is none { :stopped } else if ballot == right { :right } else { :wrong }
 }
 
-fn flush(edit pending: Stretch?, print: fn(Str)) {
+fn flush(edit pending: Stretch?, cycles_width: Size, print: fn(Str)) {
   Stretch { first, last, scene } = pending.take() else return
   cycles = if first == last { "{first}" } else { "{first}-{last}" }
   print(
     row(
-      cycles,
+      cycles.pad_end(cycles_width),
       scene.replicas.map(one => one.name),
       verdict_text(scene.scattered),
       verdict_text(scene.matching),
@@ -81,7 +84,7 @@ table verdict_text(verdict: Verdict) -> Str {
 
 fn row(cycles: Str, replicas: [Str], scattered: Str, matching: Str) -> Text {
   statuses = replicas.map(cell => cell.pad_end(7)).join("  ")
-  "{cycles.pad_end(9)}  {statuses}  {scattered.pad_end(10)}  {matching}"
+  "{cycles}  {statuses}  {scattered.pad_end(10)}  {matching}"
 }
 
 fn strike_line(strike: Strike) -> Text {
