@@ -85,3 +85,10 @@ test "a replica loses its vote for a corrupted offset whose seal still fits" wit
     expect printed.contains("Replicas that followed a corrupted offset            3         3\n")
   })
 }
+
+test "a refusal doesn't offer a mission of no cycles" with scenarios {
+  with_tool(() => {
+    expect run_command("fly --cycles -1").stderr
+      == "heaps: --cycles must be 1 to 4294967295 (see --help)\n"
+  })
+}
