@@ -92,3 +92,15 @@ test "a refusal doesn't offer a mission of no cycles" with scenarios {
       == "heaps: --cycles must be 1 to 4294967295 (see --help)\n"
   })
 }
+
+test "each option's range starts where its refusal says it does" with scenarios {
+  option = each("--cycles", "--bursts", "--slack", "--missions")
+  bad_value = each(-1, 1 << 32)
+  with_tool(() => {
+    command = "fly --missions 1 --cycles 1 {option}"
+    refusal = run_command("{command} {bad_value}").stderr
+    least = refusal.words().filter_map(word => word.to_int())[0]
+    expect run_command("{command} {least}").exit_code == 0
+    expect run_command("{command} {least - 1}").exit_code == 2
+  })
+}
