@@ -1,21 +1,24 @@
 // heaps: flies space probe missions under radiation, with scattered and with matching heap layouts.
 import cli
-import ./campaign { Missions, Plan }
+import ./campaign { Plan }
 import ./flight { Slack }
-import ./mission { Cycles, Settings }
+import ./mission { Settings }
 import ./radiation { Shape }
 import ./replay
 import ./report
 
+// This is an Int so that a refusal gives its range. For a u32, cli would say that it starts at 0.
+type Count = Int where 1 <= it < 1 << 32
+
 // Measures how much random heap placement helps three voting replicas under radiation.
 data Options {
-  cycles: Cycles = 200,  // control cycles in a mission, each with one vote
-  bursts: u32 = 2,       // radiation bursts in a mission, or 0 to turn radiation off
-  slack: Slack = 16,     // make each heap N times the most that the workload could need
-  shape: Shape?,         // the bursts' shape; without this, each mission picks one
+  cycles: Count = 200,  // control cycles in a mission, each with one vote
+  bursts: u32 = 2,      // radiation bursts in a mission, or 0 to turn radiation off
+  slack: Slack = 16,    // make each heap N times the most that the workload could need
+  shape: Shape?,        // the bursts' shape; without this, each mission picks one
   command: Command,
 }
-  where command is not :fly(fly) or u64(cycles) * fly.missions <= Int.max_value(),
+  where command is not :fly(fly) or u64(cycles) * u64(fly.missions) <= Int.max_value(),
     "there would be too many votes to count"
 
 type Command =
@@ -23,9 +26,9 @@ type Command =
   | replay(seed: u64)  // fly one mission again, and show what happened in it
 
 data Fly {
-  missions: Missions = 3000,  // how many to fly
-  first_seed: u64 = 1,        // the first mission's seed; the others count up from it
-} where first_seed <= u64.max_value() - (missions - 1), "the last mission's seed is over 64 bits"
+  missions: Count = 3000,  // how many to fly
+  first_seed: u64 = 1,     // the first mission's seed; the others count up from it
+} where first_seed <= u64.max_value() - u64(missions - 1), "the last mission's seed is over 64 bits"
 
 Options is cli.Cli { shape as "--shape", command as "COMMAND" }
 Fly is cli.Cli
@@ -33,7 +36,7 @@ Fly is cli.Cli
 fn main() -> u8 {
   options = cli.read<Options>("heaps") catch e { return cli.report(e) }
   settings = Settings {
-    cycles: options.cycles,
+    cycles: u32(options.cycles),
     bursts: options.bursts,
     slack: options.slack,
     shape: options.shape,
@@ -41,7 +44,7 @@ fn main() -> u8 {
 
   match options.command {
     :fly(fly) => {
-      plan = Plan { first_seed: fly.first_seed, missions: fly.missions, settings }
+      plan = Plan { first_seed: fly.first_seed, missions: u32(fly.missions), settings }
       Console.print(report.text(plan, campaign.fly(plan)).trim_end())
     }
     :replay(seed) => replay.narrate(seed, settings, line => Console.print(line))
