@@ -107,6 +107,13 @@ test "a turn that can never reach its goal trips the watchdog" {
   expect computer.run_cycle(Readings {}) fails :watchdog
 }
 
+// The model shares this limit, so no claim would notice if it changed. A healthy cycle visits up to
+// 240 items, and makes up to 48 turns of 32 ticks.
+test "the watchdog allows no more steps than a healthy cycle could take" {
+  expect ticks_to_turn(1776, 1) == 1776
+  expect ticks_to_turn(1777, 1) fails :watchdog
+}
+
 test "a corrupted sample count is a fault" {
   var (computer, packet) = computer_and_item(packets_at)
   computer.heap.store(packet, sample_count_at, each(u32(6), u32(0xffff_ffff)))

@@ -21,6 +21,16 @@ test "every cycle is about as likely to get a burst as the others" {
   expect totals.all(total => 900 <= total <= 1100)
 }
 
+test "every part of a heap is about as likely to get a burst as the others" {
+  heap_bytes = each(10_272, 10_272_000)
+  var rng = random.new(1), totals = [0; 8]
+  for _ in 0..8000 {
+    totals[random_burst(:upset, heap_bytes, edit rng).start * 8 / heap_bytes] += 1
+  }
+
+  expect totals.all(total => 900 <= total <= 1100)
+}
+
 test "each shape does the damage that it describes" (seed: u64, shape: Shape) {
   var memory = Heap.new([64, 0, 0, 0], random.new(1)), rng = random.new(seed)
   for at in 0..1024 { memory.corrupt(at, 0xff) }

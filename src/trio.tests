@@ -32,6 +32,24 @@ test "a burst does the same to the same addresses in all three heaps" {
   }
 }
 
+// Just after booting, the only live block is the control block.
+test "a replica's exposure is how many of a burst's hits are in its live blocks" (
+  layouts: [u64; 3],
+  lead: u8,
+  more_hits: u8,
+) {
+  trio = boot(1, layouts)
+  start = Int(trio.replicas[0].computer.control.offset) - lead
+  hits = 1 + Int(more_hits)
+  exposure =
+    trio.exposure(Burst { start, hits, stride: 1, heap_bytes: flight.heap_bytes(1), damage: :zero })
+  for index, replica in trio.replicas {
+    offset = Int(replica.computer.control.offset)
+    overlap = min(start + hits, offset + flight.control_bytes) - max(start, offset)
+    expect exposure[index] == max(overlap, 0)
+  }
+}
+
 test "however badly one replica is hit, the others go on as if it hadn't been" (
   seed: u64,
   shape: Shape,
