@@ -8,6 +8,12 @@
 - **Must a campaign run an undamaged replica's flight program?** Here it doesn't. It makes every
   placement that could affect a vote, and relies on rule 2 for the rest. So `fly --bursts 0` runs no
   replica, but `replay --bursts 0` runs all six.
+- **Should damage to just an offset's complement cost a vote?** Here it does, and is reported as a
+  corrupted offset. The ledger alone would catch every corrupted offset, so links could be half the
+  size and would be hit less often. That would change what seeds give.
+- **Should bursts come independently of each other?** Here they bunch, since every order of bursts and
+  cycles is as likely as another. Two bursts share a cycle about twice as often as independent ones
+  would. Drawing each one's cycle separately would change what every seed gives.
 
 ## Rules that must always hold
 1. The allocator never hands out overlapping blocks.

@@ -22,6 +22,9 @@ missions that are worth replaying. With the defaults, its totals are:
 Scattering all but stops wrong answers from winning, since two replicas are seldom wrong in the same
 way. It does less for deadlocks, since a wide burst can hit different blocks in two replicas.
 
+Wrong wins come from only a few missions, so their count is noisy: the next five runs of 3,000 seeds
+have from 9 to 198 with scattering. Fly more missions before you quote it.
+
 | Option | Default | Meaning |
 |-|-|-|
 | `--cycles N` | 200 | Control cycles in a mission. Each has one vote, and about 24 allocations per replica. |
@@ -107,15 +110,19 @@ These hold for every seed and all settings, so long as the simulator's own memor
 
 The model takes its readings, bursts and random numbers from the program's own `sensors`,
 `radiation` and `random`. The proofs say that every replica gets the same ones, and not that they're
-as described above.
+as described above. It also shares the program's pool sizes, its watchdog limit, and its choice of a
+generator for each layout.
 
 ## What's only tested
 - The shortcut is taken for ordinary missions. A program that flew them all in full would meet the
   same claims.
 - A campaign shares its seeds out among fleets, passes on what they land, and adds it up. Its report
   is the same on one core as on several.
-- The shapes and timing of the bursts, that placement is uniform, and that a request is only refused
-  when every slot of its class is in use.
+- The scattered replicas have different layouts. A program that gave all three the same one would
+  meet the same claims.
+- The shapes, places and timing of the bursts, that placement is uniform, and that a request is only
+  refused when every slot of its class is in use.
+- How soon the watchdog fires. It's proved to end every loop, and to spare an undamaged replica.
 - The command line, the printed report, and the story that `replay` tells.
 
 Tests also compare the two ways of flying on 20,000 crowded missions, and on missions in which A, B,
