@@ -207,7 +207,6 @@ fn Computer.steer(edit self, edit watchdog: Watchdog) -> u32 {
   proof if is_ready {
     word_is_held(@heap, course, @stage, 0, heading_at)
     unfold @stage.word(course, 0, heading_at)
-    unfold course.heading(cycle)
   }
 
   (heading, _) = @sweep(:turns, @heap.load(@control, heading_at), edit watchdog)

@@ -237,8 +237,6 @@ pub inline fn Forecast.next_target(self, slot: Slot, cycle: Int) -> Target? {
 
   var target = try @find(slot, 0)
   while target.cycle <= cycle {
-    invariant @has(target) and @slots[target.number] == slot
-
     decreases @slots.size - target.number
 
     target = try @target_after(target)

@@ -220,7 +220,6 @@ fn Probe.run_cycle(edit self, cycle: Int, flown: ProofOnly<Mission>) -> Round {
   }
 
   proof {
-    unfold flown.work().readings(cycle)
     calm.no_bursts_are_left(reference_course(flown), cycle)
     calm.unstruck_replica_is_right(reference_course(flown), cycle)
   }
@@ -298,10 +297,7 @@ fn count_round(edit outcome: Outcome, round: Round, flown: ProofOnly<Mission>) {
   claim has_counted(outcome, flown, round.cycle)
 
   prove round.scattered.verdict == flown.verdict(false, round.cycle)
-      and round.matching.verdict == flown.verdict(true, round.cycle) by {
-    unfold flown.verdict(false, round.cycle)
-    unfold flown.verdict(true, round.cycle)
-  }
+    and round.matching.verdict == flown.verdict(true, round.cycle)
 
   outcome.scattered.count(round.scattered)
   outcome.matching.count(round.matching)
@@ -348,7 +344,6 @@ proof fn course_is_kept(
 
   claim is_kept(now, flown, index, cycle, ballot)
 
-  prediction.stopping_is_final(path, cycle, flown.settings.cycles)
   if flown.settings.bursts == 0 { calm.unstruck_replica_is_right(path, cycle) }
 }
 

@@ -70,9 +70,6 @@ pub fn Sortie.launch(
   if settings.bursts > max_forecast_bursts { fail NoShortcut {} }
   storm = Storm.new(settings.shape, settings.bursts, generator(seed, :storm))
   forecast = Forecast.new(storm, settings.cycles, pools, proof_only(flown.course(0)))
-  proof {
-    forecast_fits_any_layout(forecast, flown.course(0), flown.course(2))
-  }
 
   tracker = Tracker.new(pools, forecast)
   instruments = generator(seed, :sensors)
@@ -146,12 +143,7 @@ fn Sortie.renew_flags(
     watchlist.add_for_all(@lane, @pools.class_of(slot), slot)
   }
 
-  for index in 0..3 {
-    invariant watchlist.has_kept(old watchlist, @lane)
-      and @has_flagged_targets(watchlist, @forecast.slots.size)
-
-    @flag_vacancies(index, 0, edit watchlist)
-  }
+  for index in 0..3 { @flag_vacancies(index, 0, edit watchlist) }
 
   @max_flags = 2 * min(watchlist.added(@lane), 1 << 40) + min_spare_flags
   proof all_is_flagged(old self, self, watchlist, cycle, progress)

@@ -85,6 +85,8 @@ pub proof fn cycle_is_counted(tally: Tally, flown: Mission, cycle: Int) {
     (flown.course(0).ballot(cycle), flown.course(1).ballot(cycle), flown.course(2).ballot(cycle))
   errors_vote_alike(tally.errors, [a, b, c], right)
   errors_vote_alike([tally.errors[0]; 3], [a, a, a], right)
+
+  // The scattered trio's verdict, and then the matching one's.
   unfold flown.verdict(false, cycle)
   unfold flown.verdict(true, cycle)
 }

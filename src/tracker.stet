@@ -199,9 +199,6 @@ pub fn Tracker.note_strikes(
 
   proof noting_starts(self, plan, forecast, cycle)
   for index in 0..@tenants.size {
-    invariant @tenants.size == was.tenants.size
-      and self == Tracker { ..was, tenants: @tenants, changes: @changes }
-
     invariant every at in index..@tenants.size { @tenants[at] == was.tenants[at] }
     invariant have_noted(@changes, was.tenants, index, plan, cycle)
 

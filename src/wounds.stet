@@ -618,12 +618,6 @@ inline fn Wound.age(edit self, cycle: ProofOnly<Int>, plan: ProofOnly<Course>) {
   @damaged[delay_at / word_bytes] -%= 1
   prove @is_freed or every at in 8..@size {
     at % 4 != 0 or @damaged[at / 4] == plan.stored(id, cycle + 1, at)
-  } by {
-    if not @is_freed {
-      prove every at in 8..@size {
-        at % 4 != 0 or @damaged[at / 4] == plan.stored(id, cycle + 1, at)
-      }
-    }
   }
 }
 

@@ -60,7 +60,6 @@ pub proof fn spared_item_keeps_its_due(course: Course, id: Int, cycle: Int) {
 
   if id != 0 {
     if course.is_live(id, cycle) {
-      prove course.scar(id, cycle, 8) == Scar {}
       prove course.struck(id, cycle, 8) == course.stored(id, cycle, 8)
     }
   }
@@ -207,6 +206,8 @@ pub proof fn quiet_cycle(course: Course, cycle: Int) {
   whole_stretch(course, :turn, cycle, 0, first_id(cycle))
   whole_stretch(course, :packet, cycle, 0, first_id(cycle))
   prove every at in 0..28 { at % 4 != 0 or course.scar(0, cycle, at) == Scar {} }
+
+  // So the heads of all three lists are intact.
   prove course.head_trouble(:sighting, cycle) is none
   prove course.head_trouble(:turn, cycle) is none
   prove course.head_trouble(:packet, cycle) is none

@@ -86,7 +86,6 @@ pub proof fn bytes_scar_their_word(before: [u8], after: [u8], at: Int, burst: Bu
 
   claim after.load_le32(at) == scar(burst, address).on(before.load_le32(at))
 
-  word_has_its_bytes(before, at)
   bytes_scar_alike(
     [before[at], before[at + 1], before[at + 2], before[at + 3]],
     [

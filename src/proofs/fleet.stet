@@ -315,7 +315,6 @@ proof fn lane_has_read(was: Fleet, now: Fleet, lane: Lane) {
     now.stocks.has_moved_on(was.stocks, lane, now.survey.manifest(was.tick, lane))
   claim now.records(lane, 0, 0)
 
-  unfold was.waits(lane)
   survey.cycle_is_read(
     was.survey,
     now.survey,

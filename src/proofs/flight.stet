@@ -422,7 +422,6 @@ proof fn postponing_changes_one_word(course: Course, stage: Stage, item: Int, id
   placement.items_live_until_due(course, stage.cycle)
   prove course.older(stage.list, stage.cycle, item + 1) == item
     and course.is_live(item, stage.cycle + 1)
-  unfold next.word(course, id, at)
   if id == item {
     prove next.next(course, stage.list, id) == course.older(stage.list, stage.cycle, id)
     prove at == 0 or at == 4 or at >= 8
@@ -463,7 +462,6 @@ proof fn postponing_follows_course(
   }
 
   unfold has_words(after, course, next)
-  prove every class in 0..class_count { next.vacant(course, class) == stage.vacant(course, class) }
 }
 
 proof fn unlinking_changes_one_link(
@@ -491,8 +489,6 @@ proof fn unlinking_changes_one_link(
   }
 
   placement.items_live_until_due(course, stage.cycle)
-  prove course.older(stage.list, stage.cycle, item + 1) == item
-    and not course.is_live(item, stage.cycle + 1)
 }
 
 proof fn unlinking_follows_course(
@@ -566,7 +562,6 @@ proof fn item_can_be_passed(memory: Heap, course: Course, stage: Stage, cursor: 
 
   placement.items_live_until_due(course, stage.cycle)
   link_is_judged(memory, course, stage, item, 0, next)
-  word_is_held(memory, course, stage, item, 0)
   word_is_held(memory, course, stage, cursor.holder_id.value, cursor.link_at)
   placement.placed_slots_differ(course, item, stage.time)
 }
@@ -800,7 +795,6 @@ proof fn filling_follows_course(
       not next.has_word(course, id, at) or holds_word(after, course, next, id, at)
     }
   } by {
-    recorded_word(course, next, id, at)
     recorded_word(course, stage, id, at)
     word_is_held(before, course, stage, id, at)
   }

@@ -238,7 +238,6 @@ proof fn rows_are_drawn(
   if row > 0 {
     rows_are_drawn(layouts, lane, start, stocks, course, cycle, row - 1)
     id = time - 1
-    prove workload.born(id) == cycle
     section: Section = if row <= 20 { :sightings } else if row <= 23 { :turns } else { :packets }
     index = row - 1 - section.first_row
     if course.work.has(id) {

@@ -168,7 +168,6 @@ pub proof fn replica_rests(replica: Replica, course: Course, forecast: Forecast,
   claim not replica.has_room(course, cycle)
     or is_ballot_error(replica.steady_error(), course, cycle)
 
-  unfold replica.is_at(course, forecast, cycle - 1, 31)
   if replica.fault is none {
     tracker.no_tenant_is_struck(replica.tracker, course, forecast, cycle)
     wounds.healed_wounds_stay_ready(replica.wounds, course, cycle)

@@ -229,7 +229,6 @@ pub proof fn cycle_is_run(
     now.has_moved_on(was, lane, work.manifest(cycle))
   claim now.has_run(lane, work, pools, cycle)
 
-  unfold was.is_before(lane, work, pools, cycle)
   prove every class in 0..class_count {
     every cycles in 1..17 {
       now.due_in(lane, class, cycles) == work.sum(:due(class), cycle + cycles, first_id(cycle + 1))

@@ -299,7 +299,6 @@ proof fn other_homes_are_kept(course: Course, forecast: Forecast, id: Int) {
         and hit.slot == course.slot(id)
         and is_active(forecast, class, born(id)))
   } by {
-    draw_moves_one_slot(course, id, 1, hit.slot)
     draw_moves_one_slot(course, id, 2, hit.slot)
     draw_moves_one_slot(course, id, 3, hit.slot)
   }
@@ -339,9 +338,7 @@ proof fn empty_row_is_ignored(tracker: Tracker, course: Course, forecast: Foreca
 
   unfold has_vacancies(tracker.vacancies, tracker.tops, course, forecast, id, now)
   unfold has_vacancies(tracker.vacancies, tracker.tops, course, forecast, id + 1, now)
-  unfold has_tenants(tracker.tenants, tracker.next_event, course, forecast, id, now)
   unfold has_tenants(tracker.tenants, tracker.next_event, course, forecast, id + 1, now)
-  unfold tracker.covers(course, forecast, id, now)
   unfold tracker.covers(course, forecast, id + 1, now)
 }
 
@@ -834,7 +831,6 @@ proof fn changes_account_for_frees(
   claim course.sum(:due(class), cycle, below)
     == course.work.sum(:due(class), cycle, below) + extra_frees(changes, class, cycle, below)
 
-  unfold are_changes(changes, course, cycle)
   if below > 0 {
     id = below - 1
     changes_account_for_frees(changes, course, class, cycle, id)
@@ -920,12 +916,6 @@ proof fn releasing_ends(
   claim now.needs_only_new(was, forecast, cycle, cycle)
 
   tenants_can_leave(was, course, forecast, cycle)
-  unfold has_tenants(now.tenants, now.next_event, course, forecast, time, cycle)
-  prove every at, vacancy in now.vacancies {
-    is_vacancy(vacancy, now.tops, course, forecast, time, cycle)
-  } by {
-    if at < was.vacancies.size { prove vacancy == was.vacancies[at] }
-  }
 
   prove every vacancy in was.vacancies {
     every tenant in was.tenants { vacancy.slot != tenant.slot }

@@ -181,9 +181,6 @@ proof fn new_wound_matches(wound: Wound, course: Course, cycle: Int, hits: [Hit]
   claim wound.matches(course, cycle, hits)
 
   prove id != 0 or wound.intact[heading_at / 4] == course.heading(cycle - 1)
-  prove every at in 0..if id == 0 { heading_at } else { 8 } {
-    at % 4 != 0 or wound.link_scar(at / 4) == Scar {}
-  }
 
   prove every at in 0..wound.size {
     word = if id == 0 { course.heading(cycle - 1) } else { course.stored(id, cycle, at) }
@@ -193,8 +190,6 @@ proof fn new_wound_matches(wound: Wound, course: Course, cycle: Int, hits: [Hit]
         and scar.on(word) == word
         and (id == 0 or at < 8 or word == course.work.stored(id, cycle, at)))
   }
-
-  unfold wound.matches(course, cycle, hits)
 }
 
 proof fn unscarred_link_holds(target: u32) { claim link_trouble(target, Scar {}, Scar {}) is none }
