@@ -171,6 +171,9 @@ proof fn all_is_flagged(was: Sortie, now: Sortie, watchlist: Watchlist, cycle: I
   claim now.is_at(cycle, progress)
   claim now.is_watched(watchlist, cycle)
 
+  // Without this step, the first claim needs the prover's longer search.
+  prove now.steady_errors() == was.steady_errors()
+
   sortie_is_sound(was, cycle, progress)
   unfold was.is_at(cycle, progress)
   unfold now.is_at(cycle, progress)
