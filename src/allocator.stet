@@ -201,6 +201,23 @@ pub inline fn Allocator.free(edit self, offset: u32) -> Bool {
   true
 }
 
+// The live blocks, in order of their offsets.
+pub fn Allocator.blocks(self) -> List<Block> {
+  var found = List<Block>()
+  for at in 0..@pools[class_count - 1].end / granule {
+    if @block_at(u32(at * granule)) is some(block) { found.push(block) }
+  }
+
+  found
+}
+
+// Drops all of its blocks, and starts again with empty pools of the same sizes as another's. It
+// keeps its own generator.
+pub fn Allocator.clear_for(edit self, other: Allocator) {
+  self = Allocator { ..other, rng: @rng }
+  for block in other.blocks() { _ = @free(block.offset) }
+}
+
 // However they came to be there, no two live blocks share a byte.
 pub proof fn live_blocks_are_apart(allocator: Allocator, a: Block, b: Block) {
   require allocator.block_at(a.offset) == a, allocator.block_at(b.offset) == b, a != b

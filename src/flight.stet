@@ -16,6 +16,7 @@ import ./model/scars
 import ./model/workload { born, first_id, kind_of }
 import ./radiation { Burst }
 import ./sensors { Readings, max_packets, max_sightings, max_turn_delay, max_turn_ticks, max_turns }
+import ./transplant
 
 // What the replicas vote on. There's no fix until a star has been sighted.
 pub data Output { fix: u32?, heading: u32, checksum: u32 }
@@ -133,6 +134,14 @@ pub fn Computer.suffer(edit self, burst: Burst) {
   proof if is_ready {
     burst_scars_the_words(old @heap, @heap, @course, stage, burst)
   }
+}
+
+// Replaces all that it knows with what the donor does, in new blocks that it places itself.
+pub fn Computer.restore(edit self, donor: Computer) {
+  proved require @heap.bytes.size == donor.heap.bytes.size
+
+  twins = transplant.copy_all(edit @heap, donor.heap, donor.control)
+  @control = twins[donor.control]
 }
 
 // Runs one control cycle. After a Fault, the heap may be half changed.

@@ -1,3 +1,4 @@
+import ./radiation { Shape, Storm }
 import ./sensors { Turn }
 
 // The plain version has no heap. It works a cycle's output out from all the earlier readings.
@@ -149,4 +150,101 @@ test "a corrupted bearing gives a wrong fix, with no fault" {
 test "heap_bytes is the size of a booted computer's heap" {
   slack = each(1, 8, 1000)
   expect Computer.boot(slack, random.new(1)).heap.bytes.size == heap_bytes(slack)
+}
+
+fn flown(slack: Slack, layout: u64, seed: u64, cycles: Size) -> Computer {
+  var computer = Computer.boot(slack, random.new(layout)), rng = random.new(seed)
+  for _ in 0..cycles { _ = computer.run_cycle(sensors.read(edit rng)) }
+  computer
+}
+
+// The words of a list's items, as far as its links can be followed.
+data Walk { items: List<List<u32>> = [], is_broken: Bool = false }
+
+fn Computer.walk(self, chain: Chain) -> Walk {
+  var walk = Walk {}, holder = @control, link_at = chain.head_at
+  loop {
+    next = @heap.load_link(holder, link_at) catch _ { return Walk { ..walk, is_broken: true } }
+    item = next else return walk
+    words = (item.size - delay_at) / word_bytes
+    walk.items.push(List.filled_by(words, word => @heap.load(item, delay_at + word * word_bytes)))
+    (holder, link_at) = (item, next_at)
+  }
+}
+
+fn Computer.knowledge(self) -> (u32, List<Walk>) {
+  (@heap.load(@control, heading_at), Chain.all.map(chain => @walk(chain)))
+}
+
+fn Computer.live_bytes(self) -> List<Int> {
+  List.filled_by(@heap.bytes.size, at => at).filter(at => @heap.is_in_use(at))
+}
+
+fn Computer.try_cycle(edit self, readings: Readings) -> (Output?, Fault?) {
+  output = @run_cycle(readings) catch fault { return (none, fault) }
+  (output, none)
+}
+
+test "a restored computer has its donor's data and damage, and goes on as the donor does" (
+  seed: u64,
+  shape: Shape,
+  bursts: u8,
+  cycles: u8,
+) {
+  var donor = flown(1, 1, seed, cycles % 20), computer = flown(1, 2, seed +% 1, 12)
+  var storm = Storm.new(shape, bursts % 6, random.new(seed)), rng = random.stream(seed, 1)
+  while storm.next_burst(0, heap_bytes(1)) is some(burst) {
+    donor.suffer(burst)
+    computer.suffer(burst)
+  }
+
+  _ = computer.try_cycle(sensors.read(edit rng))
+  computer.restore(donor)
+  expect computer.knowledge() == donor.knowledge()
+  expect computer.live_bytes().size == donor.live_bytes().size
+  for _ in 0..20 {
+    readings = sensors.read(edit rng)
+    (output, fault) = donor.try_cycle(readings)
+    expect computer.try_cycle(readings) == (output, fault)
+    if fault is not none { break }
+  }
+}
+
+test "a packet is restored whole, whatever its count of samples says" {
+  var (donor, packet) = computer_and_item(packets_at)
+  donor.heap.store(packet, sample_count_at, each(u32(0), u32(6), u32(0xffff_ffff)))
+  var computer = flown(1, 2, 1, 5)
+  computer.restore(donor)
+  expect computer.knowledge() == donor.knowledge()
+}
+
+test "a full heap can be restored from a full donor" {
+  busiest = Readings {
+    sightings: List.filled_by(20, bearing => u16(bearing)),
+    turns: List.filled(3, Turn { delay: 16, rate: 1, ticks: 1 }),
+    packets: List.filled(8, List.filled(each(5, 28), u32(7))),
+  }
+
+  var donor = Computer.boot(1, random.new(1)), computer = Computer.boot(1, random.new(2))
+  for _ in 0..20 {
+    expect computer.run_cycle(busiest) == donor.run_cycle(busiest)
+    computer.restore(donor)
+  }
+}
+
+// About one byte in 30 is live, so that's how many two independent layouts would share.
+test "a restored computer's layout is neither its donor's nor its own old one" {
+  donor = flown(16, 1, 7, 20)
+  var computer = flown(16, 2, 7, 20), live = 0, with_donor = 0, with_old = 0
+  for _ in 0..10 {
+    was = copy computer
+    computer.restore(donor)
+    expect computer.control != donor.control and computer.control != was.control
+    bytes = computer.live_bytes()
+    live += bytes.size
+    with_donor += bytes.count(at => donor.heap.is_in_use(at))
+    with_old += bytes.count(at => was.heap.is_in_use(at))
+  }
+
+  expect live / 60 < with_donor < live / 15 and live / 60 < with_old < live / 15
 }

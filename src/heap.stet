@@ -160,6 +160,22 @@ pub inline fn Heap.free(edit self, block: Block) {
   if not @allocator.free(block.offset) { fail Fault.bad_link }
 }
 
+// For each live block of one heap, the block that stands for it in another.
+pub type Twins = Map<Block, Block>
+
+// Drops all of its blocks, and allocates one of the same size for each of the donor's.
+pub fn Heap.mirror(edit self, donor: Heap) -> Twins {
+  proved require @bytes.size == donor.bytes.size
+
+  @allocator.clear_for(donor.allocator)
+  var twins = Map<Block, Block>()
+  for original in donor.allocator.blocks() {
+    twins[original] = @allocate(original.size) catch _ { panic("the donor has room for them all") }
+  }
+
+  twins
+}
+
 pub inline fn Heap.load(self, block: Block, at: Size) -> u32 {
   claim if @word(block, at) is some(word) { succeeds and result == word }
   claim if at + word_bytes > block.size { fails :overrun }
