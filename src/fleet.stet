@@ -16,7 +16,8 @@ import ./stocks { Stocks }
 import ./survey { Logbook, Survey }
 import ./tracker { NoShortcut }
 import ./trio { three }
-import ./watchlist { ReplicaIndex, Watcher, Watchlist }
+import ./vote { ReplicaIndex }
+import ./watchlist { Watcher, Watchlist }
 import ./retrace
 
 // Passes each mission's seed and outcome to report, in the order that they're settled.

@@ -25,8 +25,8 @@ import ./retrace { is_smooth }
 import ./survey { Logbook }
 import ./tally { Tally, is_ballot_error }
 import ./tracker { NoShortcut, Tracker, is_active, position_of }
-import ./vote { Ballots }
-import ./watchlist { ReplicaIndex, Watcher, Watchlist }
+import ./vote { Ballots, ReplicaIndex }
+import ./watchlist { Watcher, Watchlist }
 
 pub type Sortie {
   pub readonly seed: u64,

@@ -1,13 +1,14 @@
-// Three replicas that fly side by side. Each owns its heap, and nothing passes between them.
+// Three replicas that fly side by side. Each owns its heap, and only a repair passes anything
+// between them.
 import random
 import ./flight { Computer, Output, Slack, Stage, start_of }
 import ./heap { Fault }
 import ./model/course { Course, unplanned }
 import ./radiation { Burst }
 import ./sensors { Readings }
-import ./vote { Ballots }
+import ./vote { Ballots, ReplicaIndex }
 
-// A replica that has had a fault stays stopped for the rest of the mission.
+// A replica that has had a fault stays stopped unless it's repaired.
 pub type Replica { pub readonly computer: Computer, pub readonly fault: Fault? = none }
 
 fn Replica.run_cycle(edit self, readings: Readings) -> Output? {
@@ -84,7 +85,12 @@ pub spec fn Replica.has_kept(
   }
 }
 
-pub type Trio { pub readonly replicas: [Replica; 3] }
+pub type Trio {
+  pub readonly replicas: [Replica; 3],
+
+  // How many votes in a row each has missed.
+  pub readonly misses: [u32; 3] = [0; 3],
+}
 
 pub fn Trio.boot(
   slack: Slack,
@@ -140,7 +146,7 @@ pub fn Trio.run_cycle(edit self, readings: Readings) -> Ballots {
   claim never panics
   claim terminates
 
-  // A replica votes exactly if it has never had a fault.
+  // A replica votes exactly if it isn't stopped by a fault.
   claim every index in 0..3 {
     (result[index] is none) == (@replicas[index].fault is not none)
   }
@@ -173,6 +179,25 @@ pub fn Trio.run_cycle(edit self, readings: Readings) -> Ballots {
     @replicas[1].run_cycle(readings),
     @replicas[2].run_cycle(readings),
   ]
+}
+
+// The fault is the one that had stopped the replica, or none if it was only outvoted.
+pub data Repair { replica: ReplicaIndex, donor: ReplicaIndex, fault: Fault? }
+
+// Takes note of who missed a vote, and repairs a replica that has now missed this many in a row.
+pub fn Trio.review(edit self, ballots: Ballots, repair_after: u32) -> Repair? {
+  misses = replace(edit @misses, [0; 3])
+  index = try vote.missed_by(ballots)
+  if Int(misses[index]) + 1 >= repair_after { return @repair(index) }
+  @misses[index] = misses[index] + 1
+  none
+}
+
+fn Trio.repair(edit self, index: ReplicaIndex) -> Repair {
+  donor: ReplicaIndex = if index == 0 { 1 } else { 0 }
+  fault = @replicas[index].fault.take()
+  @replicas.edit_two(index, donor, (replica, source) => replica.computer.restore(source.computer))
+  Repair { replica: index, donor, fault }
 }
 
 pub fn Trio.faults(self) -> [Fault?; 3] { three(index => @replicas[index].fault) }

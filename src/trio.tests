@@ -75,3 +75,62 @@ test "however badly one replica is hit, the others go on as if it hadn't been" (
     }
   }
 }
+
+// Two different answers, and a replica that has stopped.
+type Cast = yes | no | nothing
+
+table ballot_of(cast: Cast) -> Output? {
+  :yes     => Output { fix: none, heading: 1, checksum: 0 }
+  :no      => Output { fix: none, heading: 2, checksum: 0 }
+  :nothing => none
+}
+
+// The plain version looks back over the votes since a replica was last repaired.
+test "a replica is repaired just when it has missed enough votes in a row" (
+  runs: List<([Cast; 3], u8)>,
+  patience: u8,
+) {
+  limit = 1 + Int(patience % 4)
+  var trio = boot(1, [1, 2, 3]), missed = three(_ => List<Bool>())
+  for (casts, length) in runs {
+    for _ in 0..=length % 5 {
+      repair = trio.review(three(index => ballot_of(casts[index])), u32(limit))
+      for index in 0..3 {
+        missed[index].push([Cast.yes, Cast.no].any(answer => {
+          casts[index] != answer and casts.count(cast => cast == answer) == 2
+        }))
+
+        is_due = missed[index].last_items(limit).count(one => one) == limit
+        expect (repair?.replica == index) == is_due
+        if is_due { missed[index].clear() }
+      }
+    }
+  }
+}
+
+test "the longest wait for a repair is counted to its end" {
+  var trio = Trio { ..boot(1, [1, 2, 3]), misses: [u32.max_value() - 2, 0, 0] }
+  ballots = [ballot_of(:no), ballot_of(:yes), ballot_of(:yes)]
+  expect trio.review(ballots, u32.max_value()) is none
+  expect trio.review(ballots, u32.max_value()) == Repair { replica: 0, donor: 1, fault: none }
+}
+
+test "a stopped replica is repaired from the first of the others, which don't change" {
+  (victim, donor, bystander) = each((0, 1, 2), (1, 0, 2), (2, 0, 1))
+  var trio = boot(1, [1, 2, 3]), rng = random.new(1)
+
+  // Each has its own readings, so that its data can be told from the others'.
+  for edit replica in trio.replicas { _ = replica.run_cycle(sensors.read(edit rng)) }
+  trio.replicas[victim].fault = :overrun
+
+  before = copy trio.replicas
+  ballots = three(index => ballot_of(if index == victim { :nothing } else { :yes }))
+  expect trio.review(ballots, 1) == Repair { replica: victim, donor, fault: :overrun }
+  for other in [donor, bystander] {
+    expect trio.replicas[other].computer.heap.bytes == before[other].computer.heap.bytes
+  }
+
+  outputs = trio.run_cycle(sensors.read(edit rng))
+  expect outputs[victim] is not none and outputs[victim] == outputs[donor]
+  expect outputs[victim] != outputs[bystander]
+}

@@ -1,6 +1,8 @@
 // The voter, and the count of how its votes turned out.
 import ./flight { Output }
 
+pub type ReplicaIndex = Int where 0 <= it < 3
+
 // A replica that has stopped casts no ballot.
 pub type Ballots = [Output?; 3]
 
@@ -12,6 +14,24 @@ pub fn winner(ballots: Ballots) -> Output? {
 
   [a, b, c] = ballots
   if a is not none and (a == b or a == c) { a } else if b == c { b } else { none }
+}
+
+// Returns the replica that missed the vote, by being stopped or outvoted. Nobody misses a deadlock.
+pub fn missed_by(ballots: Ballots) -> ReplicaIndex? {
+  claim every index in 0..3 { (result == index) == has_missed(ballots, index) }
+
+  answer = try winner(ballots)
+  for index in 0..3 {
+    if ballots[index] != answer { return index }
+  }
+
+  none
+}
+
+// Whether the other two gave one answer, and this replica didn't.
+pub spec fn has_missed(ballots: Ballots, index: ReplicaIndex) -> Bool {
+  (one, other) = (ballots[(index + 1) % 3], ballots[(index + 2) % 3])
+  one is not none and one == other and ballots[index] != one
 }
 
 // Only the simulator knows the right answer. The voter never sees it.

@@ -4,12 +4,12 @@
 import ./allocator { SizeClass }
 import ./lanes { Lane, lane_count }
 import ./pools { Pools, Position }
+import ./vote { ReplicaIndex }
 
 // Positions share a flag if they have the same low bits, so any u16 is in range.
 const page_size = 1 << 16
 const page_count = 3
 
-pub type ReplicaIndex = Int where 0 <= it < 3
 type PageIndex = Int where 0 <= it < page_count
 
 // Whose positions are meant.
