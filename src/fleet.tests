@@ -88,3 +88,9 @@ test "a replica that runs out of memory in the very last cycle loses that vote" 
   expect stopped_in == 30
   expect_plain_outcomes(127_074, 1, settings)
 }
+
+test "missions with repair have the outcomes that they have alone" {
+  bursts = u32(each(0, 4))
+  repair_after = u32(each(1, 3))
+  expect_plain_outcomes(1, 30, Settings { cycles: 30, bursts, slack: 2, shape: none, repair_after })
+}

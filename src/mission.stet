@@ -3,7 +3,8 @@
 //
 // This flies it in full, with every byte of every heap. A campaign takes the shortcut in
 // sortie.stet instead, so a change to the flight program, the allocator or the sensors has to be
-// made there too, and in model/, which both are proved to follow.
+// made there too, and in model/, which both are proved to follow. Neither of those knows of repair,
+// so a mission that may have one is always flown here.
 import random
 import ./flight { Computer, Output, Slack }
 import ./heap { Fault }
@@ -13,12 +14,21 @@ import ./model/prediction { Mission }
 import ./pools { Pools }
 import ./radiation { Burst, Shape, Storm }
 import ./sensors
-import ./trio { Trio, burst_keeps_course }
+import ./trio { MissLimit, Repair, Trio, burst_keeps_course }
 import ./vote { Ballots, Verdict, Votes }
 
 pub type Cycles = u32 where it >= 1, "must be at least 1"
 
-pub data Settings { cycles: Cycles, bursts: u32, slack: Slack, shape: Shape? }
+pub data Settings {
+  cycles: Cycles,
+  bursts: u32,
+  slack: Slack,
+  shape: Shape?,
+  repair_after: MissLimit? = none,
+}
+
+// With radiation off, no replica ever misses a vote.
+pub fn Settings.may_repair(self) -> Bool { @repair_after is not none and @bursts > 0 }
 
 // Each use of chance has its own stream of the seed, so that changing one setting doesn't change
 // what the others draw.
@@ -32,10 +42,21 @@ pub data Poll { ballots: Ballots, faults: [Fault?; 3], verdict: Verdict }
 // Cycles count from 1, and a burst comes just before the cycle that it names.
 pub data Strike { cycle: Int, shape: Shape, burst: Burst, scattered_exposure: [Int?; 3] }
 pub data Round { cycle: Int, right: Output, scattered: Poll, matching: Poll }
-pub type Event = strike(Strike) | round(Round)
 
-// How one trio did over the whole mission.
-pub data Score { votes: Votes = Votes {}, faults: [Fault?; 3] = [none; 3] }
+// A repair is of a scattered replica, and comes straight after a round.
+pub type Event = strike(Strike) | round(Round) | repair(Repair)
+
+// How one trio did over the whole mission. The faults are those that it ended with.
+pub data Score {
+  votes: Votes = Votes {},
+  faults: [Fault?; 3] = [none; 3],
+  repairs: Repairs = Repairs {},
+}
+
+pub data Repairs {
+  stopped: [u32; 4] = [0; 4],  // by Fault
+  outvoted: u32 = 0,
+}
 
 pub data Outcome { shape: Shape, scattered: Score = Score {}, matching: Score = Score {} }
 
@@ -95,7 +116,13 @@ pub fn fly(seed: u64, settings: Settings, observe: fn(Event)) -> Outcome {
       observe(:strike(Strike { cycle, shape: probe.storm.shape, burst, scattered_exposure }))
     }
 
-    observe(:round(probe.run_cycle(cycle, proof_only(flown))))
+    round = probe.run_cycle(cycle, proof_only(flown))
+    observe(:round(round))
+    if later_cycles > 0
+        and settings.repair_after is some(limit)
+        and probe.review(round, limit) is some(repair) {
+      observe(:repair(repair))
+    }
   }
 
   probe.outcome
@@ -270,6 +297,17 @@ fn Probe.run_cycle(edit self, cycle: Int, flown: ProofOnly<Mission>) -> Round {
   round
 }
 
+// Makes the repairs that are due after a round, and returns the scattered trio's.
+fn Probe.review(edit self, round: Round, limit: MissLimit) -> Repair? {
+  if @matching.review(round.matching.ballots, limit) is some(repair) {
+    @outcome.matching.repairs.count(repair)
+  }
+
+  repair = try @scattered.review(round.scattered.ballots, limit)
+  @outcome.scattered.repairs.count(repair)
+  repair
+}
+
 fn count_round(edit outcome: Outcome, round: Round, flown: ProofOnly<Mission>) {
   proved require 1 <= round.cycle <= flown.settings.cycles
     and has_counted(outcome, flown, round.cycle - 1)
@@ -376,4 +414,8 @@ fn poll(edit voters: Trio, readings: sensors.Readings, right: Output) -> Poll {
 fn Score.count(edit self, latest: Poll) {
   @votes.count(latest.verdict)
   @faults = latest.faults
+}
+
+fn Repairs.count(edit self, repair: Repair) {
+  if repair.fault is some(fault) { @stopped[Int(fault)] += 1 } else { @outvoted += 1 }
 }

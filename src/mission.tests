@@ -82,6 +82,7 @@ test "a replica is never wrong or stopped until a burst has hit its live data" (
       match event {
         :strike(strike) => if strike.scattered_exposure[index] != 0 { was_hit[index] = true }
         :round(round) => expect was_hit[index] or round.scattered.ballots[index] == round.right
+        :repair(_) => panic("repair is off")
       }
     }
   }
@@ -98,4 +99,93 @@ test "a replica that runs out of memory stops there, and the others vote on" {
 
   expect outcome.scattered.votes == Votes { correct: 16, deadlocked: 184 }
   expect outcome.matching.votes == Votes { correct: 16, deadlocked: 111, wrong: 73 }
+}
+
+fn repairing(limit: u8) -> Settings {
+  Settings { cycles: 40, bursts: 8, slack: 4, shape: none, repair_after: 1 + u32(limit % 3) }
+}
+
+fn repairs(events: [Event]) -> List<Repair> {
+  events.filter_map(event => if event is :repair(repair) { repair } else { none })
+}
+
+// The plain version takes the repairs out of a mission's events, and puts in those that are due.
+fn with_plain_repairs(events: [Event], settings: Settings) -> List<Event> {
+  var expected = List<Event>(), misses = [u32(0); 3]
+  for event in events {
+    if event is not :repair(_) { expected.push(event) }
+    :round(round) = event else continue
+    for replica, (donor, other) in [(1, 2), (0, 2), (0, 1)] {
+      ballots = round.scattered.ballots
+      others_agree = ballots[donor] is not none and ballots[donor] == ballots[other]
+      has_missed = others_agree and ballots[replica] != ballots[donor]
+      misses[replica] = if has_missed { misses[replica] + 1 } else { 0 }
+      if settings.repair_after == misses[replica] and round.cycle < settings.cycles {
+        expected.push(:repair(Repair { replica, donor, fault: round.scattered.faults[replica] }))
+        misses[replica] = 0
+      }
+    }
+  }
+
+  expected
+}
+
+test "each repair comes straight after the vote that calls for it, and is counted once" (
+  seed: u64,
+  limit: u8,
+) {
+  (outcome, events) = record(seed, repairing(limit))
+  expect events == with_plain_repairs(events, repairing(limit))
+  made = repairs(events)
+  expect outcome.scattered.repairs.outvoted == made.count(one => one.fault is none)
+  for fault in Fault.all {
+    expect outcome.scattered.repairs.stopped[Int(fault)] == made.count(one => one.fault == fault)
+  }
+}
+
+test "no repair follows a mission's last cycle" {
+  settings = Settings { cycles: 2, bursts: 4, slack: 1, shape: :wipe, repair_after: 1 }
+  var last_misses = 0
+  for seed in 0..100 {
+    some(:round(last)) = record(u64(seed), settings).1.last() else panic("a round comes last")
+    last_misses += Int(vote.missed_by(last.scattered.ballots) is not none)
+  }
+
+  expect last_misses >= 10
+}
+
+test "a repaired replica votes as its donor does, until a burst hits one of them" (
+  seed: u64,
+  limit: u8,
+) {
+  var latest: Repair? = none
+  for event in record(seed, repairing(limit)).1 {
+    if event is :repair(repair) { latest = repair }
+    Repair { replica, donor, .. } = latest else continue
+    if event is :strike(strike)
+        and [replica, donor].any(index => strike.scattered_exposure[index] != 0) {
+      latest = none
+    }
+
+    if event is :round(round) {
+      expect round.scattered.ballots[replica] == round.scattered.ballots[donor]
+      expect round.scattered.faults[replica] == round.scattered.faults[donor]
+    }
+  }
+}
+
+fn bursts_of(events: [Event]) -> List<(Int, Burst)> {
+  events.filter_map(event => if event is :strike(one) { (one.cycle, one.burst) } else { none })
+}
+
+test "repair leaves the bursts, the right answers and the matching trio as they were" (
+  seed: u64,
+  limit: u8,
+) {
+  (outcome, events) = record(seed, repairing(limit))
+  (unrepaired, plain_events) = record(seed, Settings { ..repairing(limit), repair_after: none })
+  expect outcome.matching == unrepaired.matching
+  expect bursts_of(events) == bursts_of(plain_events)
+  expect rounds(events).map(round => (round.right, round.matching))
+    == rounds(plain_events).map(round => (round.right, round.matching))
 }

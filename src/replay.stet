@@ -1,4 +1,4 @@
-// The story of one mission: its bursts, its faults and its votes.
+// The story of one mission: its bursts, its faults, its votes and its repairs.
 import ./flight { Output }
 import ./mission { Round, Settings, Strike }
 import ./report
@@ -17,8 +17,9 @@ data Scene { replicas: [Status; 3], scattered: Verdict, matching: Verdict }
 // Passes each line to print as soon as it's known, so a long mission needs no more memory.
 pub fn narrate(seed: u64, settings: Settings, print: fn(Str)) {
   print("Mission {seed}")
-  print(report.describe(settings))
-  print("A, B and C are the scattered replicas. The matching ones all have A's layout.")
+  for line in report.describe(settings).lines() { print(line) }
+  layout = if settings.repair_after is none { "layout" } else { "first layout" }
+  print("A, B and C are the scattered replicas. The matching ones all have A's {layout}.")
   print("")
 
   cycles_width = max("{settings.cycles}-{settings.cycles}".size, min_cycles_width)
@@ -41,6 +42,11 @@ pub fn narrate(seed: u64, settings: Settings, print: fn(Str)) {
       }
 
       pending = Stretch { first: pending?.first else round.cycle, last: round.cycle, scene }
+    }
+    :repair(repair) => {
+      flush(edit pending, cycles_width, print)
+      print("  + {replica_names[repair.replica]} repaired from {replica_names[repair.donor]}")
+      has_stopped[repair.replica] = false
     }
   })
 

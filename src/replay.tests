@@ -70,3 +70,19 @@ test "every cell starts under its heading, however long the mission is" {
     expect line.starts_with(" ") or column_starts(line) == column_starts(lines[4])
   }
 }
+
+test "every stop and every repair gets its line, even a replica's second" {
+  settings = Settings { cycles: 60, bursts: 8, slack: 4, shape: none, repair_after: 1 }
+  var most_stops = 0
+  for seed in 0..40 {
+    lines = story(u64(seed), settings)
+    score = mission.outcome_of(u64(seed), settings).scattered
+    revivals = score.repairs.stopped.sum(count => Int(count))
+    stops = lines.count(line => line.starts_with("  ! "))
+    expect stops == revivals + score.faults.count(fault => fault is not none)
+    expect lines.count(line => line.starts_with("  + ")) == revivals + score.repairs.outvoted
+    most_stops = max(most_stops, stops)
+  }
+
+  expect most_stops > 3
+}

@@ -23,7 +23,9 @@ pub fn describe(settings: Settings) -> Text {
   size = "{flight.heap_bytes(settings.slack).with_noun("byte")} (slack {settings.slack})"
   cycles = Int(settings.cycles).with_noun("cycle")
   bursts = Int(settings.bursts).with_noun("burst")
-  "{cycles} and {bursts} per mission, in heaps of {size}"
+  outline = "{cycles} and {bursts} per mission, in heaps of {size}"
+  limit = settings.repair_after else return outline
+  "{outline}\nReplicas are repaired after {Int(limit).with_noun("missed vote")}."
 }
 
 fn votes_table(totals: Totals, has_radiation: Bool) -> Text {

@@ -67,7 +67,7 @@ pub fn Sortie.launch(
       }
   }
 
-  if settings.bursts > max_forecast_bursts { fail NoShortcut {} }
+  if settings.bursts > max_forecast_bursts or settings.may_repair() { fail NoShortcut {} }
   storm = Storm.new(settings.shape, settings.bursts, generator(seed, :storm))
   forecast = Forecast.new(storm, settings.cycles, pools, proof_only(flown.course(0)))
 

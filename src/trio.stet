@@ -181,14 +181,17 @@ pub fn Trio.run_cycle(edit self, readings: Readings) -> Ballots {
   ]
 }
 
+// A replica is repaired once it has missed this many votes in a row.
+pub type MissLimit = u32 where it >= 1
+
 // The fault is the one that had stopped the replica, or none if it was only outvoted.
 pub data Repair { replica: ReplicaIndex, donor: ReplicaIndex, fault: Fault? }
 
-// Takes note of who missed a vote, and repairs a replica that has now missed this many in a row.
-pub fn Trio.review(edit self, ballots: Ballots, repair_after: u32) -> Repair? {
+// Takes note of who missed a vote, and repairs a replica that has now reached the limit.
+pub fn Trio.review(edit self, ballots: Ballots, limit: MissLimit) -> Repair? {
   misses = replace(edit @misses, [0; 3])
   index = try vote.missed_by(ballots)
-  if Int(misses[index]) + 1 >= repair_after { return @repair(index) }
+  if Int(misses[index]) + 1 >= limit { return @repair(index) }
   @misses[index] = misses[index] + 1
   none
 }
