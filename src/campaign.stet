@@ -15,7 +15,9 @@ pub data Plan { first_seed: u64, missions: Missions, settings: Settings }
 // How one kind of layout did.
 pub data LayoutTotals {
   by_shape: [Votes; 4] = [Votes {}; 4],
-  replicas_lost: [Int; 4] = [0; 4],  // by Fault
+  replicas_lost: [Int; 4] = [0; 4],  // by Fault, whether or not they were repaired
+  stopped_repairs: Int = 0,
+  outvoted_repairs: Int = 0,
   flawless_missions: Int = 0,
   missions_with_wrong_win: Int = 0,
 }
@@ -88,6 +90,13 @@ fn LayoutTotals.count(edit self, shape: Shape, score: Score) {
   for stopped in score.faults {
     if stopped is some(fault) { @replicas_lost[Int(fault)] += 1 }
   }
+
+  for fault, repairs in score.repairs.stopped {
+    @replicas_lost[fault] += repairs
+    @stopped_repairs += repairs
+  }
+
+  @outvoted_repairs += score.repairs.outvoted
 }
 
 fn LayoutTotals.add(edit self, other: LayoutTotals) {
@@ -96,6 +105,8 @@ fn LayoutTotals.add(edit self, other: LayoutTotals) {
     @replicas_lost[Int(fault)] += other.replicas_lost[Int(fault)]
   }
 
+  @stopped_repairs += other.stopped_repairs
+  @outvoted_repairs += other.outvoted_repairs
   @flawless_missions += other.flawless_missions
   @missions_with_wrong_win += other.missions_with_wrong_win
 }

@@ -18,6 +18,8 @@ fn plain_layout(scores: [(Shape, Score)]) -> LayoutTotals {
   var totals = LayoutTotals {
     flawless_missions: scores.count(((_, score)) => score.votes.correct == score.votes.total()),
     missions_with_wrong_win: scores.count(((_, score)) => score.votes.wrong != 0),
+    stopped_repairs: scores.sum(((_, score)) => score.repairs.stopped.sum(count => Int(count))),
+    outvoted_repairs: scores.sum(((_, score)) => Int(score.repairs.outvoted)),
   }
 
   for index, shape in Shape.all {
@@ -30,8 +32,9 @@ fn plain_layout(scores: [(Shape, Score)]) -> LayoutTotals {
   }
 
   for index, fault in Fault.all {
-    totals.replicas_lost[index] =
-      scores.sum(((_, score)) => score.faults.count(one => one == fault))
+    totals.replicas_lost[index] = scores.sum(
+      ((_, score)) => score.faults.count(one => one == fault)
+    ) + scores.sum(((_, score)) => Int(score.repairs.stopped[index]))
   }
 
   totals
@@ -49,6 +52,14 @@ test "a campaign's totals are those of its missions, flown one at a time" {
   expect totals == plain_totals(plan)
   expect totals.scattered.votes().total() == 18_000 and totals.matching.votes().total() == 18_000
   expect totals.helped.count > 1 and totals.hurt.count > 1 and totals.fooled.count > 1
+}
+
+test "a campaign with repair adds up its missions' stops and repairs" {
+  settings = Settings { cycles: 20, bursts: 3, slack: 2, shape: none, repair_after: 2 }
+  plan = Plan { first_seed: 40, missions: 200, settings }
+  totals = fly(plan)
+  expect totals == plain_totals(plan)
+  expect totals.scattered.stopped_repairs > 1 and totals.scattered.outvoted_repairs > 1
 }
 
 test "a campaign can end on the last seed" {

@@ -16,6 +16,7 @@ data Options {
   bursts: u32 = 2,      // radiation bursts in a mission, or 0 to turn radiation off
   slack: Slack = 16,    // make each heap N times the most that the workload could need
   shape: Shape?,        // the bursts' shape; without this, each mission picks one
+  repair: Count?,       // repair a replica from another once it has missed N votes in a row
   command: Command,
 }
   where command is not :fly(fly) or u64(cycles) * u64(fly.missions) <= Int.max_value(),
@@ -40,6 +41,7 @@ fn main() -> u8 {
     bursts: options.bursts,
     slack: options.slack,
     shape: options.shape,
+    repair_after: options.repair.map(limit => u32(limit)),
   }
 
   match options.command {

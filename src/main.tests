@@ -94,7 +94,7 @@ test "a refusal doesn't offer a mission of no cycles" with scenarios {
 }
 
 test "each option's range starts where its refusal says it does" with scenarios {
-  option = each("--cycles", "--bursts", "--slack", "--missions")
+  option = each("--cycles", "--bursts", "--slack", "--missions", "--repair")
   bad_value = each(-1, 1 << 32)
   with_tool(() => {
     command = "fly --missions 1 --cycles 1 {option}"
@@ -102,5 +102,223 @@ test "each option's range starts where its refusal says it does" with scenarios 
     least = refusal.words().filter_map(word => word.to_int())[0]
     expect run_command("{command} {least}").exit_code == 0
     expect run_command("{command} {least - 1}").exit_code == 2
+  })
+}
+
+test "an outvoted replica is repaired" with scenarios {
+  with_tool(() => {
+    run = run_command("replay 3 --repair 1")
+    expect run.exit_code == 0 and run.stdout == """
+      Mission 3
+      200 cycles and 2 bursts per mission, in heaps of 164,352 bytes (slack 16)
+      Replicas are repaired after 1 missed vote.
+      A, B and C are the scattered replicas. The matching ones all have A's first layout.
+
+      Cycles     A        B        C        Scattered   Matching
+      1-101      right    right    right    correct     correct
+        * splash of 28 bytes at 0x237e1; live bytes hit: none
+      102-149    right    right    right    correct     correct
+        * splash of 29 bytes at 0x267c2; live bytes hit: 22 in A
+      150-152    right    right    right    correct     correct
+      153        wrong    right    right    correct     WRONG WON
+        + A repaired from B
+      154-200    right    right    right    correct     correct
+
+      Scattered: 200 correct, 0 deadlocked, 0 wrong
+      Matching:  199 correct, 0 deadlocked, 1 wrong
+
+      """
+  })
+}
+
+test "a repair passes on damage that hasn't shown yet" with scenarios {
+  with_tool(() => {
+    run = run_command("replay 54 --cycles 24 --bursts 1 --slack 1 --shape streak --repair 1")
+    expect run.exit_code == 0 and run.stdout == """
+      Mission 54
+      24 cycles and 1 burst per mission, in heaps of 10,272 bytes (slack 1)
+      Replicas are repaired after 1 missed vote.
+      A, B and C are the scattered replicas. The matching ones all have A's first layout.
+
+      Cycles     A        B        C        Scattered   Matching
+      1-13       right    right    right    correct     correct
+        * streak of 5 bytes at 0x00f13; live bytes hit: 3 in A, 2 in B, 4 in C
+        ! B hung until the watchdog fired
+      14         right    stopped  right    correct     correct
+        + B repaired from A
+      15-16      right    right    right    correct     correct
+        ! C hung until the watchdog fired
+      17         right    right    stopped  correct     correct
+        + C repaired from A
+        ! A hung until the watchdog fired
+        ! B hung until the watchdog fired
+        ! C hung until the watchdog fired
+      18-24      stopped  stopped  stopped  deadlocked  deadlocked
+
+      Scattered: 17 correct, 7 deadlocked, 0 wrong
+      Matching:  17 correct, 7 deadlocked, 0 wrong
+
+      """
+  })
+}
+
+test "a right replica that's outvoted is repaired from a wrong one" with scenarios {
+  with_tool(() => {
+    run = run_command("replay 23 --cycles 24 --bursts 1 --slack 1 --shape streak --repair 2")
+    expect run.exit_code == 0 and run.stdout == """
+      Mission 23
+      24 cycles and 1 burst per mission, in heaps of 10,272 bytes (slack 1)
+      Replicas are repaired after 2 missed votes.
+      A, B and C are the scattered replicas. The matching ones all have A's first layout.
+
+      Cycles     A        B        C        Scattered   Matching
+      1          right    right    right    correct     correct
+        * streak of 7 bytes at 0x0046f; live bytes hit: 1 in B, 1 in C
+      2-3        right    wrong    wrong    WRONG WON   correct
+        + A repaired from B
+      4-9        wrong    wrong    wrong    WRONG WON   correct
+      10-24      right    right    right    correct     correct
+
+      Scattered: 16 correct, 0 deadlocked, 8 wrong
+      Matching:  24 correct, 0 deadlocked, 0 wrong
+
+      """
+  })
+}
+
+test "a deadlock restarts the count of missed votes" with scenarios {
+  with_tool(() => {
+    run = run_command("replay 270 --cycles 24 --bursts 1 --slack 1 --shape streak --repair 2")
+    expect run.exit_code == 0 and run.stdout == """
+      Mission 270
+      24 cycles and 1 burst per mission, in heaps of 10,272 bytes (slack 1)
+      Replicas are repaired after 2 missed votes.
+      A, B and C are the scattered replicas. The matching ones all have A's first layout.
+
+      Cycles     A        B        C        Scattered   Matching
+      1-20       right    right    right    correct     correct
+        * streak of 4 bytes at 0x00fc2; live bytes hit: 2 in B, 1 in C
+        ! B followed a corrupted offset
+      21         right    stopped  right    correct     correct
+      22         right    stopped  wrong    deadlocked  correct
+      23-24      right    stopped  right    correct     correct
+
+      Scattered: 23 correct, 1 deadlocked, 0 wrong
+      Matching:  24 correct, 0 deadlocked, 0 wrong
+
+      """
+  })
+}
+
+test "a winning answer restarts the count of missed votes" with scenarios {
+  with_tool(() => {
+    run = run_command("replay 5 --cycles 24 --bursts 1 --slack 1 --shape streak --repair 3")
+    expect run.exit_code == 0 and run.stdout == """
+      Mission 5
+      24 cycles and 1 burst per mission, in heaps of 10,272 bytes (slack 1)
+      Replicas are repaired after 3 missed votes.
+      A, B and C are the scattered replicas. The matching ones all have A's first layout.
+
+      Cycles     A        B        C        Scattered   Matching
+      1-8        right    right    right    correct     correct
+        * streak of 7 bytes at 0x0059d; live bytes hit: 7 in A, 7 in B, 6 in C
+      9          wrong    wrong    right    deadlocked  WRONG WON
+      10         right    wrong    right    correct     correct
+      11-12      wrong    wrong    wrong    WRONG WON   WRONG WON
+        + B repaired from A
+      13         right    right    wrong    correct     correct
+      14-15      wrong    wrong    wrong    WRONG WON   WRONG WON
+        + C repaired from A
+      16         wrong    wrong    wrong    WRONG WON   WRONG WON
+      17-24      right    right    right    correct     correct
+
+      Scattered: 18 correct, 1 deadlocked, 5 wrong
+      Matching:  18 correct, 0 deadlocked, 6 wrong
+
+      """
+  })
+}
+
+test "the report counts every stop and every repair" with scenarios {
+  with_tool(() => {
+    run = run_command("fly --missions 120 --cycles 24 --bursts 1 --slack 1 --repair 2")
+    expect run.exit_code == 0 and run.stdout == """
+      120 missions, starting from seed 1
+      24 cycles and 1 burst per mission, in heaps of 10,272 bytes (slack 1)
+      Replicas are repaired after 2 missed votes.
+
+      Bursts  Layouts    Correct  Deadlocked  Wrong won  Failed
+      upset   scattered      896          63          1   6.67%
+              matching       898          57          5   6.46%
+      streak  scattered      530          39         31  11.67%
+              matching       528          16         56  12.00%
+      splash  scattered      542          82          0  13.14%
+              matching       545          74          5  12.66%
+      wipe    scattered      431         265          0  38.07%
+              matching       377         307         12  45.83%
+      all     scattered    2,399         449         32  16.70%
+              matching     2,348         454         78  18.47%
+
+                                                   Scattered  Matching
+      Missions with every vote correct                    61        56
+      Missions where a wrong answer won                    8        23
+      Replicas that followed a corrupted offset          118       120
+      Replicas that ran off the end of a block             2         0
+      Replicas that ran out of memory                      0         0
+      Replicas that hung until the watchdog fired          5         3
+      Repairs of a stopped replica                        14         0
+      Repairs of an outvoted replica                      12         0
+
+      Wrong answers that won: 58.97% fewer with scattering.
+      Deadlocked votes: 1.10% fewer with scattering.
+      Scattering gained correct votes in 14 missions, and lost some in 10.
+
+      Scattering helped:          heaps replay 1 --cycles 24 --bursts 1 --slack 1 --repair 2
+      Scattering hurt:            heaps replay 4 --cycles 24 --bursts 1 --slack 1 --repair 2
+      A wrong answer won anyway:  heaps replay 1 --cycles 24 --bursts 1 --slack 1 --repair 2
+
+      """
+  })
+}
+
+test "with radiation off, nothing is repaired" with scenarios {
+  with_tool(() => {
+    run = run_command("fly --missions 5 --cycles 30 --bursts 0 --repair 1000")
+    expect run.exit_code == 0 and run.stdout == """
+      5 missions, starting from seed 1
+      30 cycles and 0 bursts per mission, in heaps of 164,352 bytes (slack 16)
+      Replicas are repaired after 1,000 missed votes.
+
+      Bursts  Layouts    Correct  Deadlocked  Wrong won  Failed
+      none    scattered      150           0          0   0.00%
+              matching       150           0          0   0.00%
+
+                                                   Scattered  Matching
+      Missions with every vote correct                     5         5
+      Missions where a wrong answer won                    0         0
+      Replicas that followed a corrupted offset            0         0
+      Replicas that ran off the end of a block             0         0
+      Replicas that ran out of memory                      0         0
+      Replicas that hung until the watchdog fired          0         0
+      Repairs of a stopped replica                         0         0
+      Repairs of an outvoted replica                       0         0
+
+      Every vote was correct.
+
+      """
+  })
+}
+
+test "--repair takes 1 to 4294967295, and nothing else" with scenarios {
+  with_tool(() => {
+    refusal = "heaps: --repair must be 1 to 4294967295 (see --help)\n"
+    for command in ["fly --missions 2", "replay 3"] {
+      expect run_command("{command} --repair 4294967295").exit_code == 0
+      expect run_command("{command} --repair soon").exit_code == 2
+      for limit in [0, -1, 1 << 32] {
+        expect run_command("{command} --repair {limit}")
+          == CommandResult { exit_code: 2, stderr: refusal }
+      }
+    }
   })
 }

@@ -12,7 +12,7 @@ pub fn text(plan: Plan, totals: Totals) -> Text {
   sections: List<Text> = [
     "{heading}\n{describe(plan.settings)}\n",
     votes_table(totals, has_radiation: plan.settings.bursts > 0),
-    missions_table(totals),
+    missions_table(totals, has_repair: plan.settings.repair_after is not none),
     findings(totals),
     replays(plan.settings, totals),
   ]
@@ -68,7 +68,7 @@ fn percent(part: Int, whole: Int) -> Text {
   "{rounded}%"
 }
 
-fn missions_table(totals: Totals) -> Text {
+fn missions_table(totals: Totals, has_repair: Bool) -> Text {
   var rows: List<List<Text>> = [
     ["", "Scattered", "Matching"],
     compare("Missions with every vote correct", totals, layout => layout.flawless_missions),
@@ -77,6 +77,11 @@ fn missions_table(totals: Totals) -> Text {
   for fault in Fault.all {
     label = "Replicas that {fault.description}"
     rows.push(compare(label, totals, layout => layout.replicas_lost[Int(fault)]))
+  }
+
+  if has_repair {
+    rows.push(compare("Repairs of a stopped replica", totals, layout => layout.stopped_repairs))
+    rows.push(compare("Repairs of an outvoted replica", totals, layout => layout.outvoted_repairs))
   }
 
   unicode.format_table(rows, [:left, :right, :right])
@@ -112,6 +117,7 @@ fn change(matching: Int, scattered: Int) -> Text {
 fn replays(settings: Settings, totals: Totals) -> Text {
   var options = "--cycles {settings.cycles} --bursts {settings.bursts} --slack {settings.slack}"
   if settings.shape is some(shape) { options.add(" --shape {shape.name}") }
+  if settings.repair_after is some(limit) { options.add(" --repair {limit}") }
 
   kinds: List<(Str, Cases)> = [
     ("Scattering helped:", totals.helped),
