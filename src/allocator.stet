@@ -201,10 +201,36 @@ pub inline fn Allocator.free(edit self, offset: u32) -> Bool {
   true
 }
 
+pub spec fn Allocator.is_live(self, block: Block) -> Bool { @block_at(block.offset) == block }
+
+spec fn is_in_order(blocks: [Block]) -> Bool {
+  every i in 0..blocks.size {
+    every j in 0..i { blocks[j].offset < blocks[i].offset }
+  }
+}
+
+pub spec fn Allocator.has_room_for(self, blocks: [Block]) -> Bool {
+  every class in 0..class_count {
+    @vacant(class).size >= blocks.count(block => class_of(block.size) == class)
+  }
+}
+
 // The live blocks, in order of their offsets.
 pub fn Allocator.blocks(self) -> List<Block> {
+  claim never panics
+  claim terminates
+  claim every block: Block { result.has(block) == @is_live(block) }
+  claim is_in_order(result)
+
   var found = List<Block>()
   for at in 0..@pools[class_count - 1].end / granule {
+    invariant every block: Block {
+      found.has(block) == (@is_live(block) and block.offset < at * granule)
+    }
+
+    invariant every block in found { block.offset < at * granule }
+    invariant is_in_order(found)
+
     if @block_at(u32(at * granule)) is some(block) { found.push(block) }
   }
 
@@ -214,8 +240,25 @@ pub fn Allocator.blocks(self) -> List<Block> {
 // Drops all of its blocks, and starts again with empty pools of the same sizes as another's. It
 // keeps its own generator.
 pub fn Allocator.clear_for(edit self, other: Allocator) {
+  claim never panics
+  claim terminates
+  claim @extent() == other.extent() and @generator() == old @generator()
+  claim every block: Block { not @is_live(block) }
+  claim @has_room_for(other.blocks())
+
   self = Allocator { ..other, rng: @rng }
-  for block in other.blocks() { _ = @free(block.offset) }
+  blocks = other.blocks()
+  for at, block in blocks {
+    invariant @extent() == other.extent() and @generator() == old @generator()
+    invariant every one: Block {
+      @is_live(one) == (other.is_live(one) and not blocks[..at].has(one))
+    }
+
+    invariant @has_room_for(blocks[..at])
+
+    prove @is_live(block)
+    _ = @free(block.offset)
+  }
 }
 
 // However they came to be there, no two live blocks share a byte.

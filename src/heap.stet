@@ -95,6 +95,12 @@ pub spec fn Heap.has_freed(self, before: Heap, block: Block) -> Bool {
   }
 }
 
+pub spec fn Heap.has_only_changed(self, before: Heap, block: Block) -> Bool {
+  @has_books_of(before) and every other: Block {
+    every at: Int { other == block or @has_word_of(before, other, at) }
+  }
+}
+
 pub spec fn Heap.has_stored(self, before: Heap, block: Block, at: Int, word: u32) -> Bool {
   @has_ledger_of(before) and every other: Block {
     every other_at: Int {
@@ -163,13 +169,52 @@ pub inline fn Heap.free(edit self, block: Block) {
 // For each live block of one heap, the block that stands for it in another.
 pub type Twins = Map<Block, Block>
 
+pub spec fn Heap.is_live(self, block: Block) -> Bool { @allocator.is_live(block) }
+
+// Whether its live blocks are paired off with the donor's, size for size, with none left over.
+pub spec fn Heap.mirrors(self, donor: Heap, twins: Twins) -> Bool {
+  @has_only(twins) and every block: Block { twins.has(block) == donor.is_live(block) }
+}
+
+spec fn Heap.has_only(self, twins: Twins) -> Bool {
+  (every original, twin in twins {
+    @is_live(twin)
+      and twin.size == original.size
+      and every other, other_twin in twins { other == original or other_twin != twin }
+  })
+    and every block: Block {
+      not @is_live(block) or any _, twin in twins { twin == block }
+    }
+}
+
+// Whether no link was ever written that leads to a block.
+pub spec fn Heap.has_no_link_to(self, block: Block) -> Bool {
+  block.offset != no_block and every offset in @ledger { offset != block.offset }
+}
+
 // Drops all of its blocks, and allocates one of the same size for each of the donor's.
 pub fn Heap.mirror(edit self, donor: Heap) -> Twins {
   proved require @bytes.size == donor.bytes.size
+  claim never panics
+  claim terminates
+  claim @bytes.size == old @bytes.size and @mirrors(donor, result)
+  claim every block: Block {
+    every at: Int { (@word(block, at) else 0) == 0 }
+  }
 
   @allocator.clear_for(donor.allocator)
   var twins = Map<Block, Block>()
-  for original in donor.allocator.blocks() {
+  originals = donor.allocator.blocks()
+  for index, original in originals {
+    invariant @bytes.size == old @bytes.size
+    invariant @allocator.has_room_for(originals[index..])
+    invariant @has_only(twins)
+    invariant every block: Block { twins.has(block) == originals[..index].has(block) }
+    invariant every block: Block {
+      every at: Int { (@word(block, at) else 0) == 0 }
+    }
+
+    prove not twins.has(original)
     twins[original] = @allocate(original.size) catch _ { panic("the donor has room for them all") }
   }
 
