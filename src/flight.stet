@@ -7,7 +7,7 @@ part proofs/flight
 
 import random
 import ./allocator { Block, BlockSize, SizeClass, SlotCount, class_count, class_of }
-import ./heap { Fault, Heap, word_bytes }
+import ./heap { Fault, Heap, Twins, word_bytes }
 import ./manifest { Kind }
 import ./model/calm
 import ./model/course { Course, head_at, link_trouble, unplanned }
@@ -76,6 +76,9 @@ pub type Computer {
 }
   claim @heap.contains(@control)
 
+  // No list leads to the control block, so it's never freed.
+  claim @heap.is_live(@control) and @heap.has_no_link_to(@control)
+
 // The control block is in the turns' size class, and any packet may be in either of the last two.
 pub fn slot_counts(slack: Slack) -> [SlotCount; class_count] {
   [slack * peak_sightings, slack * (peak_turns + 1), slack * peak_packets, slack * peak_packets]
@@ -139,9 +142,20 @@ pub fn Computer.suffer(edit self, burst: Burst) {
 // Replaces all that it knows with what the donor does, in new blocks that it places itself.
 pub fn Computer.restore(edit self, donor: Computer) {
   proved require @heap.bytes.size == donor.heap.bytes.size
+  claim never panics
+  claim terminates
+  claim @heap.bytes.size == old @heap.bytes.size and @is_copy_of(donor)
 
   twins = transplant.copy_all(edit @heap, donor.heap, donor.control)
   @control = twins[donor.control]
+  prove transplant.is_copy(@heap, donor.heap, donor.control, twins)
+}
+
+pub spec fn Computer.is_copy_of(self, donor: Computer) -> Bool {
+  any twins: Twins {
+    transplant.is_copy(@heap, donor.heap, donor.control, twins)
+      and twins.get(donor.control) == @control
+  }
 }
 
 // Runs one control cycle. After a Fault, the heap may be half changed.
@@ -344,6 +358,10 @@ inline fn Computer.visit(
 // Where a sweep has got to. The link to its next item is at link_at in holder.
 data Cursor { holder: Block, link_at: Size, next: Block?, holder_id: ProofOnly<Id> }
 
+spec fn Computer.may_have_item(self, block: Block) -> Bool {
+  @heap.contains(block) and block.offset != @control.offset
+}
+
 // Visits each item of a list, newest first, and returns their total and their number. Those that
 // are due are freed, and the rest come a cycle closer.
 inline fn Computer.sweep(
@@ -369,7 +387,7 @@ inline fn Computer.sweep(
 
   var cursor = @first(chain), total = start, count: u32 = 0
   while cursor.next is some(item) {
-    invariant if cursor.next is some(block) { @heap.contains(block) }
+    invariant if cursor.next is some(block) { @may_have_item(block) }
     invariant @heap.bytes.size == old @heap.bytes.size
       and @stage.has_steered == old @stage.has_steered
     invariant if is_ready {
@@ -415,7 +433,7 @@ inline fn Computer.first(edit self, chain: Chain) -> Cursor {
     and stage.swept == 0
     and Int(stage.list) + 1 == Int(list)
   claim @heap == old @heap and @stage.has_steered == stage.has_steered
-  claim if succeeds and result.next is some(block) { @heap.contains(block) }
+  claim if succeeds and result.next is some(block) { @may_have_item(block) }
   claim if is_ready and trouble is some(fault) { fails fault }
   claim if is_ready and trouble is none {
     succeeds
@@ -458,8 +476,9 @@ inline fn Computer.pass(
     and id.value == course.older(stage.list, stage.cycle, stage.swept)
     and item == course.block(id.value)
     and delay == course.struck(id.value, stage.cycle, delay_at)
+  proved require @may_have_item(item)
   claim @heap.bytes.size == old @heap.bytes.size and @stage.has_steered == stage.has_steered
-  claim if succeeds and cursor.next is some(block) { @heap.contains(block) }
+  claim if succeeds and cursor.next is some(block) { @may_have_item(block) }
   claim if is_ready and trouble is some(fault) { fails fault }
   claim if is_ready and trouble is none {
     succeeds and @is_at(course, Stage { ..stage, swept: id.value }) and cursor.is_in(course, @stage)

@@ -187,12 +187,12 @@ spec fn Heap.has_only(self, twins: Twins) -> Bool {
     }
 }
 
-// Whether no link was ever written that leads to a block.
 pub spec fn Heap.has_no_link_to(self, block: Block) -> Bool {
   block.offset != no_block and every offset in @ledger { offset != block.offset }
 }
 
-// Drops all of its blocks, and allocates one of the same size for each of the donor's.
+// Drops all of its blocks and links, and allocates a block of the same size for each of the
+// donor's.
 pub fn Heap.mirror(edit self, donor: Heap) -> Twins {
   proved require @bytes.size == donor.bytes.size
   claim never panics
@@ -202,7 +202,10 @@ pub fn Heap.mirror(edit self, donor: Heap) -> Twins {
     every at: Int { (@word(block, at) else 0) == 0 }
   }
 
+  claim every _, twin in result { @has_no_link_to(twin) }
+
   @allocator.clear_for(donor.allocator)
+  @ledger.fill(no_block)
   var twins = Map<Block, Block>()
   originals = donor.allocator.blocks()
   for index, original in originals {

@@ -65,10 +65,23 @@ pub fn outcome_of(seed: u64, settings: Settings) -> Outcome {
   spec flown = Mission { seed, settings }
   claim never panics
   claim terminates
-  claim flown.predicts(result)
+  claim settings.may_repair() or flown.predicts(result)
+  claim flown.has_score(true, settings.cycles, result.matching)
   claim result.has_votes_for(settings.cycles)
 
   fly(seed, settings, _ => {})
+}
+
+// Matching replicas only fail together, so none is ever repaired.
+pub proof fn matching_trio_ignores_repair(seed: u64, settings: Settings) {
+  spec without = Settings { ..settings, repair_after: none }
+  claim outcome_of(seed, settings).matching == outcome_of(seed, without).matching
+
+  prediction.repair_is_ignored(
+    Mission { seed, settings },
+    Mission { seed, settings: without },
+    settings.cycles,
+  )
 }
 
 // Whether each trio has one vote for each cycle.
@@ -79,7 +92,8 @@ pub spec fn Outcome.has_votes_for(self, cycles: Int) -> Bool {
 // Flies a mission, and passes each event to observe as it happens.
 pub fn fly(seed: u64, settings: Settings, observe: fn(Event)) -> Outcome {
   spec flown = Mission { seed, settings }
-  claim flown.predicts(result)
+  claim settings.may_repair() or flown.predicts(result)
+  claim flown.has_score(true, settings.cycles, result.matching)
 
   // Every cycle's vote is counted once.
   claim result.has_votes_for(settings.cycles)
@@ -120,7 +134,7 @@ pub fn fly(seed: u64, settings: Settings, observe: fn(Event)) -> Outcome {
     observe(:round(round))
     if later_cycles > 0
         and settings.repair_after is some(limit)
-        and probe.review(round, limit) is some(repair) {
+        and probe.review(round, limit, proof_only(flown)) is some(repair) {
       observe(:repair(repair))
     }
   }
@@ -146,7 +160,8 @@ spec fn reference_course(flown: Mission) -> Course {
   Course { ..flown.course(0), pools: Pools.new(1), storm: Storm.new(none, 0, layout), layout }
 }
 
-// Whether it's where the mission's courses are, after some of a cycle's bursts.
+// Whether it's where the mission's courses are, after some of a cycle's bursts. A repair takes a
+// scattered replica off its course.
 spec fn Probe.is_at(self, flown: Mission, cycle: Int, bursts: [Burst]) -> Bool {
   cycle >= 1
     and @heap_bytes == flown.course(0).pools.heap_bytes
@@ -154,7 +169,7 @@ spec fn Probe.is_at(self, flown: Mission, cycle: Int, bursts: [Burst]) -> Bool {
     and @scattered.has_heaps_of(@heap_bytes)
     and @instruments == flown.work().instruments(cycle)
     and @reference.is_at(reference_course(flown), flight.start_of(cycle))
-    and (every index in 0..3 {
+    and (flown.settings.may_repair() or every index in 0..3 {
       @scattered.replicas[index].follows(flown.course(index), cycle, bursts)
     })
     and (every replica in @matching.replicas { replica.follows(flown.course(0), cycle, bursts) })
@@ -165,7 +180,9 @@ spec fn Probe.is_at(self, flown: Mission, cycle: Int, bursts: [Burst]) -> Bool {
 spec fn has_counted(outcome: Outcome, flown: Mission, cycles: Int) -> Bool {
   flawless = Score { votes: Votes { correct: Int.of(cycles) else 0 } }
   outcome.has_votes_for(cycles)
-    and flown.has_outcome(cycles, outcome)
+    and (flown.settings.may_repair() or flown.has_outcome(cycles, outcome))
+    and flown.has_score(true, cycles, outcome.matching)
+    and outcome.scattered.repairs.are_at_most(cycles)
     and (flown.settings.bursts > 0
       or (outcome.scattered == flawless and outcome.matching == flawless))
 }
@@ -222,7 +239,9 @@ inline fn Probe.strike(
 
   burst = try @storm.next_burst(later_cycles, @heap_bytes)
   prove every index in 0..3 {
-    @scattered.replicas[index].struck(burst).follows(flown.course(index), cycle, bursts + [burst])
+    flown.settings.may_repair()
+      or @scattered.replicas[index].struck(burst)
+        .follows(flown.course(index), cycle, bursts + [burst])
   } by {
     burst_keeps_course(@scattered.replicas[index], flown.course(index), cycle, bursts, burst)
   }
@@ -242,6 +261,8 @@ fn Probe.run_cycle(edit self, cycle: Int, flown: ProofOnly<Mission>) -> Round {
   claim never panics
   claim terminates
   claim @is_at(flown, cycle + 1, []) and @storm == old @storm
+  claim result.cycle == cycle and @outcome.scattered.repairs == old @outcome.scattered.repairs
+  claim is_unanimous(result.matching.ballots)
   claim if flown.settings.bursts == 0 {
     every ballot in result.scattered.ballots + result.matching.ballots { ballot == result.right }
   }
@@ -268,7 +289,8 @@ fn Probe.run_cycle(edit self, cycle: Int, flown: ProofOnly<Mission>) -> Round {
   }
 
   prove every index in 0..3 {
-    is_kept(@scattered.replicas[index], flown, index, cycle, round.scattered.ballots[index])
+    flown.settings.may_repair()
+      or is_kept(@scattered.replicas[index], flown, index, cycle, round.scattered.ballots[index])
   } by {
     course_is_kept(
       was.scattered.replicas[index],
@@ -298,7 +320,15 @@ fn Probe.run_cycle(edit self, cycle: Int, flown: ProofOnly<Mission>) -> Round {
 }
 
 // Makes the repairs that are due after a round, and returns the scattered trio's.
-fn Probe.review(edit self, round: Round, limit: MissLimit) -> Repair? {
+fn Probe.review(edit self, round: Round, limit: MissLimit, flown: ProofOnly<Mission>) -> Repair? {
+  proved require round.cycle < flown.settings.cycles and @is_at(flown, round.cycle + 1, [])
+  proved require @outcome.scattered.repairs.are_at_most(round.cycle - 1)
+  proved require is_unanimous(round.matching.ballots)
+  proved require flown.settings.may_repair() or is_unanimous(round.scattered.ballots)
+  claim never panics
+  claim terminates
+  claim @is_at(flown, round.cycle + 1, []) and @storm == old @storm
+
   if @matching.review(round.matching.ballots, limit) is some(repair) {
     @outcome.matching.repairs.count(repair)
   }
@@ -308,6 +338,10 @@ fn Probe.review(edit self, round: Round, limit: MissLimit) -> Repair? {
   repair
 }
 
+spec fn is_unanimous(ballots: Ballots) -> Bool {
+  ballots[0] == ballots[1] and ballots[1] == ballots[2]
+}
+
 fn count_round(edit outcome: Outcome, round: Round, flown: ProofOnly<Mission>) {
   proved require 1 <= round.cycle <= flown.settings.cycles
     and has_counted(outcome, flown, round.cycle - 1)
@@ -315,13 +349,14 @@ fn count_round(edit outcome: Outcome, round: Round, flown: ProofOnly<Mission>) {
   proved require round.scattered.verdict == vote.judge(round.scattered.ballots, round.right)
   proved require round.matching.verdict == vote.judge(round.matching.ballots, round.right)
   proved require every index in 0..3 {
-    is_predicted(
-      flown,
-      index,
-      round.cycle,
-      round.scattered.ballots[index],
-      round.scattered.faults[index],
-    )
+    (flown.settings.may_repair()
+        or is_predicted(
+          flown,
+          index,
+          round.cycle,
+          round.scattered.ballots[index],
+          round.scattered.faults[index],
+        ))
       and is_predicted(
         flown,
         0,
@@ -333,8 +368,10 @@ fn count_round(edit outcome: Outcome, round: Round, flown: ProofOnly<Mission>) {
 
   claim never panics
   claim has_counted(outcome, flown, round.cycle)
+  claim outcome.scattered.repairs == old outcome.scattered.repairs
 
-  prove round.scattered.verdict == flown.verdict(false, round.cycle)
+  prove (flown.settings.may_repair()
+      or round.scattered.verdict == flown.verdict(false, round.cycle))
     and round.matching.verdict == flown.verdict(true, round.cycle)
 
   outcome.scattered.count(round.scattered)
@@ -414,6 +451,10 @@ fn poll(edit voters: Trio, readings: sensors.Readings, right: Output) -> Poll {
 fn Score.count(edit self, latest: Poll) {
   @votes.count(latest.verdict)
   @faults = latest.faults
+}
+
+spec fn Repairs.are_at_most(self, limit: Int) -> Bool {
+  @outvoted <= limit and every count in @stopped { count <= limit }
 }
 
 fn Repairs.count(edit self, repair: Repair) {

@@ -57,6 +57,7 @@ pub fn Sortie.launch(
   claim never panics
   claim terminates
   claim watchlist.has_kept(old watchlist, lane)
+  claim if settings.may_repair() { fails }
   claim if succeeds {
     result.mission() == flown
       and result.lane == lane

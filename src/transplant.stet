@@ -42,11 +42,18 @@ pub fn copy_all(edit memory: Heap, donor: Heap, control: Block) -> Twins {
   claim never panics
   claim terminates
   claim memory.bytes.size == donor.bytes.size and is_copy(memory, donor, control, result)
+  claim if donor.has_no_link_to(control) and result.get(control) is some(twin) {
+    memory.has_no_link_to(twin)
+  }
 
   twins = memory.mirror(donor)
   spec empty = memory
   for original, _ in twins {
     invariant memory.has_books_of(empty)
+    invariant if donor.has_no_link_to(control) and twins.get(control) is some(twin) {
+      memory.has_no_link_to(twin)
+    }
+
     invariant every block, twin in twins {
       every at in 0..block.size {
         if _rest.has(block) {
@@ -64,16 +71,21 @@ pub fn copy_all(edit memory: Heap, donor: Heap, control: Block) -> Twins {
 }
 
 fn copy_block(edit memory: Heap, donor: Heap, control: Block, twins: Twins, original: Block) {
+  spec is_unlinked = donor.has_no_link_to(control)
+    and twins.has(control)
+    and (old memory).has_no_link_to(twins[control])
   proved require memory.mirrors(donor, twins) and twins.has(original)
   proved require every at in 0..original.size { (memory.word(twins[original], at) else 0) == 0 }
   claim never panics
   claim terminates
   claim memory.has_only_changed(old memory, twins[original])
   claim every at in 0..original.size { is_copied(memory, donor, control, twins, original, at) }
+  claim if is_unlinked { memory.has_no_link_to(twins[control]) }
 
   twin = twins[original]
   for word in 0..original.size / word_bytes {
     invariant memory.has_only_changed(old memory, twin)
+    invariant if is_unlinked { memory.has_no_link_to(twins[control]) }
     invariant every done in 0..word * word_bytes {
       is_copied(memory, donor, control, twins, original, done)
     }

@@ -189,6 +189,25 @@ pub data Repair { replica: ReplicaIndex, donor: ReplicaIndex, fault: Fault? }
 
 // Takes note of who missed a vote, and repairs a replica that has now reached the limit.
 pub fn Trio.review(edit self, ballots: Ballots, limit: MissLimit) -> Repair? {
+  proved require @has_heaps_of(@replicas[0].computer.heap.bytes.size)
+  claim never panics
+  claim terminates
+  claim @has_heaps_of(old @replicas[0].computer.heap.bytes.size)
+  claim every index in 0..3 {
+    in_a_row = if vote.has_missed(ballots, index) { old @misses[index] + 1 } else { 0 }
+    (result?.replica == index) == (in_a_row >= limit)
+      and @misses[index] == if in_a_row >= limit { 0 } else { in_a_row }
+  }
+
+  claim if result is some(repair) { @has_had(repair, old self) } else { @replicas == old @replicas }
+
+  // A replica that gave the winning answer is never overwritten, and no other is ever copied.
+  claim if result is some(repair) {
+    vote.winner(ballots) is some(answer)
+      and ballots[repair.donor] == answer
+      and ballots[repair.replica] != answer
+  }
+
   misses = replace(edit @misses, [0; 3])
   index = try vote.missed_by(ballots)
   if Int(misses[index]) + 1 >= limit { return @repair(index) }
@@ -197,10 +216,26 @@ pub fn Trio.review(edit self, ballots: Ballots, limit: MissLimit) -> Repair? {
 }
 
 fn Trio.repair(edit self, index: ReplicaIndex) -> Repair {
+  proved require @has_heaps_of(@replicas[0].computer.heap.bytes.size)
+  claim @has_heaps_of(old @replicas[0].computer.heap.bytes.size)
+  claim result.replica == index and @has_had(result, old self)
+
   donor: ReplicaIndex = if index == 0 { 1 } else { 0 }
   fault = @replicas[index].fault.take()
   @replicas.edit_two(index, donor, (replica, source) => replica.computer.restore(source.computer))
   Repair { replica: index, donor, fault }
+}
+
+// Whether a replica is running with the data of the first of the others, which haven't changed.
+pub spec fn Trio.has_had(self, repair: Repair, was: Trio) -> Bool {
+  repaired = @replicas[repair.replica]
+  repair.fault == was.replicas[repair.replica].fault
+    and repaired.fault is none
+    and repair.donor != repair.replica
+    and repaired.computer.is_copy_of(was.replicas[repair.donor].computer)
+    and every other in 0..3 {
+      other == repair.replica or (repair.donor <= other and @replicas[other] == was.replicas[other])
+    }
 }
 
 pub fn Trio.faults(self) -> [Fault?; 3] { three(index => @replicas[index].fault) }

@@ -1,6 +1,6 @@
-// The outcome that a mission's three courses give it, for proofs.
+// The outcome that a mission's three courses give it if no replica is repaired, for proofs.
 import /src/flight { Output }
-import /src/mission { Outcome, Settings, generator }
+import /src/mission { Outcome, Repairs, Score, Settings, generator }
 import /src/pools { Pools }
 import /src/radiation { Storm }
 import /src/vote { Ballots, Verdict, Votes }
@@ -51,11 +51,15 @@ pub spec fn Mission.has_votes(self, is_matching: Bool, cycles: Int, votes: Votes
 // Whether this is the outcome after some cycles.
 pub spec fn Mission.has_outcome(self, cycles: Int, outcome: Outcome) -> Bool {
   outcome.shape == @course(0).storm.shape
-    and @has_votes(false, cycles, outcome.scattered.votes)
-    and @has_votes(true, cycles, outcome.matching.votes)
+    and @has_score(false, cycles, outcome.scattered)
+    and @has_score(true, cycles, outcome.matching)
+}
+
+pub spec fn Mission.has_score(self, is_matching: Bool, cycles: Int, score: Score) -> Bool {
+  @has_votes(is_matching, cycles, score.votes)
+    and score.repairs == Repairs {}
     and every index in 0..3 {
-      outcome.scattered.faults[index] == @course(index).stopped_by(cycles)
-        and outcome.matching.faults[index] == @course(0).stopped_by(cycles)
+      score.faults[index] == @course(if is_matching { 0 } else { index }).stopped_by(cycles)
     }
 }
 
@@ -66,6 +70,21 @@ pub spec fn Mission.predicts(self, outcome: Outcome) -> Bool {
 pub proof fn only_one_outcome(flown: Mission, a: Outcome, b: Outcome) {
   require flown.predicts(a), flown.predicts(b)
   claim a == b
+}
+
+pub proof fn repair_is_ignored(flown: Mission, other: Mission, cycles: Int) {
+  require other.seed == flown.seed,
+    other.settings == Settings { ..flown.settings, repair_after: none }
+  decreases cycles
+  claim every verdict: Verdict {
+    flown.count(true, verdict, cycles) == other.count(true, verdict, cycles)
+  }
+
+  if cycles > 0 {
+    repair_is_ignored(flown, other, cycles - 1)
+    unfold flown.verdict(true, cycles)
+    unfold other.verdict(true, cycles)
+  }
 }
 
 // A replica that has stopped stays stopped, and casts no more votes.
