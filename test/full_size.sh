@@ -11,6 +11,11 @@ timeout 60 "$PROGRAM" fly > default
 expect_line default 'all scattered 579,376 20,608 16 3.44%'
 expect_line default ' matching 567,085 30,069 2,846 5.49%'
 
+# With repair they're flown in full, and the matching trios do just as they did without it.
+timeout 60 "$PROGRAM" fly --repair 1 > repaired
+expect_line repaired 'all scattered 582,089 17,202 709 2.99%'
+expect_line repaired ' matching 567,085 30,069 2,846 5.49%'
+
 # A campaign takes shortcuts. These totals are from flying every mission in full.
 expect_totals() {
   "$PROGRAM" fly $1 > totals
@@ -49,9 +54,11 @@ done
 # The report doesn't depend on the number of cores.
 if command -v taskset > /dev/null; then
   first_core=$(taskset -cp $$ | sed 's/.*: //; s/[-,].*//')
-  "$PROGRAM" fly --missions 500 > all_cores
-  taskset -c "$first_core" "$PROGRAM" fly --missions 500 > one_core
-  cmp all_cores one_core
+  for repair in '' '--repair 2'; do
+    "$PROGRAM" fly --missions 500 $repair > all_cores
+    taskset -c "$first_core" "$PROGRAM" fly --missions 500 $repair > one_core
+    cmp all_cores one_core
+  done
 fi
 
 # A mission that's replayed alone has the votes that it has in a campaign.
@@ -59,6 +66,12 @@ fi
 "$PROGRAM" replay 21 > alone
 expect_line campaign 'wipe scattered 118 82 0 41.00%'
 expect_line alone 'Scattered: 118 correct, 82 deadlocked, 0 wrong'
+
+# So does README.md's example of a repair that spreads damage.
+"$PROGRAM" fly --first-seed 220 --missions 1 --cycles 2000 --bursts 20 --repair 1 > campaign
+"$PROGRAM" replay 220 --cycles 2000 --bursts 20 --repair 1 > alone
+expect_line campaign 'streak scattered 92 0 1,908 95.40%'
+expect_line alone 'Scattered: 92 correct, 0 deadlocked, 1,908 wrong'
 
 # The roomiest heaps, a very long mission on the last seed, and a storm that leaves nothing standing.
 "$PROGRAM" fly --slack 1000 --missions 20 --bursts 0 > roomy
