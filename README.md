@@ -11,6 +11,7 @@ flown with **scattered** layouts, where each replica places its blocks independe
     tmp/heaps fly --bursts 0               # radiation off
     tmp/heaps fly --slack 64 --bursts 8    # four times the room, and the same bursts per byte
     tmp/heaps fly --slack 2 --bursts 8     # crowded heaps, where scattering adds deadlocks
+    tmp/heaps fly --repair 2               # repair replicas that miss votes, in about 2.5 seconds
 
 The report counts votes for each shape of burst, and replicas lost to each fault. It ends with some
 missions that are worth replaying. With the defaults, its totals are:
@@ -31,12 +32,38 @@ have from 9 to 198 with scattering. Fly more missions before you quote it.
 | `--bursts N` | 2 | Bursts in a mission, however large the heap is. |
 | `--slack N` | 16 | The heap is N times the most that the workload could need, from 1 to 1,000. |
 | `--shape NAME` | any | The bursts' shape. Without it, each mission picks one. |
+| `--repair N` | off | Repair a replica once it has missed N votes in a row, from 1 to 4,294,967,295. |
 | `--missions N` | 3,000 | For `fly`, how many missions to fly. |
 | `--first-seed N` | 1 | For `fly`, the first mission's seed. The others count up from it. |
 
 A campaign's missions times its cycles has to be under 2^63, so that its votes can be counted.
 
-To replay a mission, give the same first four options as when it was flown.
+To replay a mission, give the same first five options as when it was flown.
+
+## Repair
+A replica **misses** a vote when an answer wins that it didn't give, because it was stopped or
+outvoted. With `--repair N`, it's repaired straight after its Nth miss in a row. It loses its fault
+and its blocks, and gets the data of the first of the other two, in new blocks at random places of
+its own. A deadlock restarts the count, so a trio with two stopped replicas never recovers.
+
+These are the totals for long missions, from `fly --cycles 2000 --bursts 20`. With repair, that takes
+15 to 20 seconds on four cores.
+
+| Layouts | Repair | Correct | Deadlocked | Wrong won | Failed | Missions with every vote correct |
+|-|-|-:|-:|-:|-:|-:|
+| matching | any or none | 3,788,123 | 2,066,081 | 145,796 | 36.86% | 844 |
+| scattered | none | 3,832,872 | 2,166,987 | 141 | 36.12% | 916 |
+| scattered | `--repair 1` | 4,632,535 | 1,332,817 | 34,648 | 22.79% | 1,685 |
+| scattered | `--repair 3` | 4,572,851 | 1,399,358 | 27,791 | 23.79% | 1,688 |
+| scattered | `--repair 30` | 4,483,938 | 1,515,834 | 228 | 25.27% | 1,606 |
+
+Repair does nothing for matching replicas, which only fail together. It saves about a third of the
+scattered trios' failed votes.
+
+But it can spread damage that hasn't shown yet, and then two replicas are wrong in the same way. In
+`replay 220 --cycles 2000 --bursts 20 --repair 1`, A is repaired from a damaged B. Those two then
+outvote C, which was right, and it's overwritten too. That turns 1,908 deadlocks into wrong wins.
+Waiting 30 votes gives a donor's damage time to show, which avoids most of that.
 
 ## The model
 - **Workload.** The flight program keeps star sightings, pending turns and science packets in linked
@@ -44,7 +71,9 @@ To replay a mission, give the same first four options as when it was flown.
 - **Heap.** There's a pool of slots for each of four size classes, and a block goes in any vacant
   slot of its class, in constant time.
 - **Bursts.** An `upset` flips one bit. A `streak` flips the same bit in 2 to 8 bytes, 64 apart. A
-  `splash` scrambles 8 to 48 bytes in a row, and a `wipe` zeroes 32 to 256.
+  `splash` scrambles 8 to 48 bytes in a row, and a `wipe` zeroes 32 to 256. Bursts bunch in time,
+  since every order of bursts and cycles is as likely as another: two share a cycle about twice as
+  often as independent ones would.
 - **Faults.** A replica stops if it follows a corrupted offset, runs off the end of a block, runs
   out of memory, or loops until its watchdog fires. A link is an offset and its complement, and any
   change to either counts as corruption, since the simulator keeps a ledger of the offsets that were
@@ -64,7 +93,7 @@ flight program does with the damaged bytes. The matching replicas vote as A does
 
 | Modules | Job |
 |-|-|
-| `allocator`, `heap`, `flight`, `trio`, `mission` | The full flight, which defines the right outcome |
+| `allocator`, `heap`, `flight`, `transplant`, `trio`, `mission` | The full flight, which defines the right outcome |
 | `forecast`, `pools`, `manifest`, `tracker`, `watchlist` | Which block each burst lands on |
 | `wounds`, `retrace` | What the damage does |
 | `replica`, `tally`, `sortie` | One mission, by the shortcut |
@@ -72,12 +101,14 @@ flight program does with the damaged bytes. The matching replicas vote as A does
 | `model/` | Each replica's **course** through a mission, as plain functions of time, for proofs |
 | `proofs/` | Why each module follows that course |
 
-A mission is flown in full if it has over 4,096 bursts, if a replica has over 256 vacant slots to
-follow, or if something very rare happens, such as a pool that's nearly full in the last cycle. That
-changes only the time and memory, which is then about 100 KB for each unit of slack on each core.
+A mission is flown in full if it has both repair and radiation, if it has over 4,096 bursts, if a
+replica has over 256 vacant slots to follow, or if something very rare happens, such as a pool that's
+nearly full in the last cycle. That changes only the time and memory, which is then about 100 KB for
+each unit of slack on each core, however many repairs there are.
 
 ## What's proved
-These hold for every seed and all settings, so long as the simulator's own memory lasts.
+These hold for every seed and all settings, with repair or without unless they say otherwise, so
+long as the simulator's own memory lasts.
 
 **The shortcut**
 - A mission in a campaign gets exactly the shape, votes and faults that it gets when it's flown
@@ -93,15 +124,25 @@ These hold for every seed and all settings, so long as the simulator's own memor
 - With radiation off, no replica ever stops, and all six give the same output in every cycle,
   whatever their layouts and the slack. So every vote is correct.
 - Whatever bytes the heaps hold, running a cycle of the replicas neither crashes nor hangs the
-  simulator, and nor does a whole mission. A replica that has had a fault casts no more votes, and
-  one that hasn't always votes.
+  simulator, and nor does a whole mission. A replica that has had a fault casts no more votes until
+  it's repaired, and any other always votes.
 - In a trio's cycle, each replica ends with just the heap, fault and ballot that it would have
-  alone, on the same readings. So no damage to one disturbs another.
-- A mission's outcome is the one that its seed and settings give in the model, where all six
-  replicas have the same readings and bursts, and the matching ones have A's layout. So `replay`
-  and a campaign agree on it.
+  alone, on the same readings. So only a repair can pass one's damage to another.
+- Without repair, a mission's outcome is the one that its seed and settings give in the model, where
+  all six replicas have the same readings and bursts, and the matching ones have A's layout. So
+  `replay` and a campaign agree on it.
 - A link never leads anywhere but where it was written to. A replica that comes to one that bursts
   have changed, in any way, stops in that cycle and casts no vote in it.
+
+**Repair**
+- When a trio reviews a vote, a replica's count goes up if it missed that vote, and otherwise
+  returns to zero. It's repaired exactly when the count reaches N, which returns it to zero too.
+- The donor is the first of the other two. It always gave the winning answer, and the repaired
+  replica never did.
+- The replica loses its fault, and is left with one block for each of the donor's and no others.
+  Each has the same data, damaged or not, and its links lead to the corresponding blocks. The other
+  two replicas don't change at all.
+- The matching trio is never repaired, and has the votes and faults that it has without `--repair`.
 
 **Votes**
 - A vote is correct exactly when two replicas gave the right answer, and a wrong answer wins exactly
@@ -120,6 +161,10 @@ generator for each layout.
   is the same on one core as on several.
 - The scattered replicas have different layouts. A program that gave all three the same one would
   meet the same claims.
+- A repaired replica's layout is independent of its donor's.
+- With repair, a mission reviews every vote but its last, before the next bursts, and keeps its
+  counts of misses from one review to the next. Every stop and repair is counted, the bursts are
+  those that it has without repair, and `replay` agrees with a campaign.
 - The shapes, places and timing of the bursts, that placement is uniform, and that a request is only
   refused when every slot of its class is in use.
 - How soon the watchdog fires. It's proved to end every loop, and to spare an undamaged replica.
