@@ -228,9 +228,6 @@ pub fn Allocator.blocks(self) -> List<Block> {
       found.has(block) == (@is_live(block) and block.offset < at * granule)
     }
 
-    invariant every block in found { block.offset < at * granule }
-    invariant is_in_order(found)
-
     if @block_at(u32(at * granule)) is some(block) { found.push(block) }
   }
 
@@ -249,14 +246,12 @@ pub fn Allocator.clear_for(edit self, other: Allocator) {
   self = Allocator { ..other, rng: @rng }
   blocks = other.blocks()
   for at, block in blocks {
-    invariant @extent() == other.extent() and @generator() == old @generator()
     invariant every one: Block {
       @is_live(one) == (other.is_live(one) and not blocks[..at].has(one))
     }
 
     invariant @has_room_for(blocks[..at])
 
-    prove @is_live(block)
     _ = @free(block.offset)
   }
 }

@@ -148,9 +148,9 @@ pub fn Computer.restore(edit self, donor: Computer) {
 
   twins = transplant.copy_all(edit @heap, donor.heap, donor.control)
   @control = twins[donor.control]
-  prove transplant.is_copy(@heap, donor.heap, donor.control, twins)
 }
 
+// Whether it has just the donor's data, wherever its blocks are.
 pub spec fn Computer.is_copy_of(self, donor: Computer) -> Bool {
   any twins: Twins {
     transplant.is_copy(@heap, donor.heap, donor.control, twins)

@@ -77,6 +77,7 @@ pub proof fn matching_trio_ignores_repair(seed: u64, settings: Settings) {
   spec without = Settings { ..settings, repair_after: none }
   claim outcome_of(seed, settings).matching == outcome_of(seed, without).matching
 
+  // Both have the model's score, and the model never reads the repair setting.
   prediction.repair_is_ignored(
     Mission { seed, settings },
     Mission { seed, settings: without },

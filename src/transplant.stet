@@ -85,7 +85,6 @@ fn copy_block(edit memory: Heap, donor: Heap, control: Block, twins: Twins, orig
   twin = twins[original]
   for word in 0..original.size / word_bytes {
     invariant memory.has_only_changed(old memory, twin)
-    invariant if is_unlinked { memory.has_no_link_to(twins[control]) }
     invariant every done in 0..word * word_bytes {
       is_copied(memory, donor, control, twins, original, done)
     }

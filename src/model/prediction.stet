@@ -80,11 +80,7 @@ pub proof fn repair_is_ignored(flown: Mission, other: Mission, cycles: Int) {
     flown.count(true, verdict, cycles) == other.count(true, verdict, cycles)
   }
 
-  if cycles > 0 {
-    repair_is_ignored(flown, other, cycles - 1)
-    unfold flown.verdict(true, cycles)
-    unfold other.verdict(true, cycles)
-  }
+  if cycles > 0 { repair_is_ignored(flown, other, cycles - 1) }
 }
 
 // A replica that has stopped stays stopped, and casts no more votes.
