@@ -1,7 +1,11 @@
 # Notes
 
 ## Open questions about the spec
-None.
+- Should a fractional `--bursts` be dealt from a total of zero whatever `--first-seed` is? The ticket
+  deals "as the campaign goes", but then a seed's bursts would depend on where its campaign began,
+  which `replay` isn't told, and that breaks rule 6. So the total is zero just before seed 1, and a
+  campaign that starts elsewhere takes up the fraction that's carried to its first seed:
+  `fly --bursts 0.25 --first-seed 3` deals 0, 1, 0, 0, 0, 1, and so on. Rule 9 holds either way.
 
 ## Rules that must always hold
 These hold with `--repair` and without it.
@@ -19,6 +23,9 @@ These hold with `--repair` and without it.
 7. A campaign's shortcuts never change a mission's votes, faults or repairs.
 8. A repair leaves the replica with exactly its donor's data, in a layout of its own, and changes
    nothing in the other two.
+9. With `--bursts B`, a campaign's bursts add up to its missions times B, give or take less than one.
+10. A whole B gives every mission exactly B bursts, and the same reports and replays as before
+    fractions were allowed.
 
 ## Other rules
 - Radiation reaches only the heaps' bytes. The allocator's books, the ledger of offsets, the
@@ -38,6 +45,14 @@ These hold with `--repair` and without it.
   its right answers as they were.
 - A replica that runs out of memory loses that cycle's vote too, even in a mission's last cycle.
 - The program exits with 0 however the votes went, and with 2 for a bad command line.
+
+With `--bursts B`:
+- B is a whole number, or digits, a point and one to three more digits. Only a whole number may have a
+  sign, so `+2` and `-0` are accepted, and `+2.5` and `-0.0` aren't. Every refusal gives the range.
+- The dealing repeats every 1,000 seeds, so seed 0 gets what seed 1,000 does, which is B rounded up.
+- A mission that's dealt no bursts counts in the row of its shape. The `none` row is for a B of zero.
+- Reports, replays and suggested commands give B, and not what a mission was dealt. They drop the
+  zeros from the end of its fraction.
 
 With `--repair N`:
 - A replica misses a vote when an answer wins that it didn't give, even if its own was the right one.
