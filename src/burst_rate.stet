@@ -4,6 +4,9 @@ pub type BurstRate = Decimal(3) where 0 <= it <= 4_294_967_295
 
 const units_per_burst = 1000
 
+// Its shortest spelling, such as 0.5 or 1000.
+pub fn BurstRate.digits(self) -> Text { @text().without_trailing_zeros() }
+
 // From seed 1 on, each mission adds the rate to a running total, takes the whole bursts, and
 // carries the fraction on. That's worked out from the seed alone, so that a mission has the same
 // bursts in a replay as in any campaign.

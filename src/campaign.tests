@@ -62,6 +62,12 @@ test "a campaign with repair adds up its missions' stops and repairs" {
   expect totals.scattered.stopped_repairs > 1 and totals.scattered.outvoted_repairs > 1
 }
 
+test "a fraction of a burst is dealt the same way wherever a campaign and its parts begin" {
+  settings = Settings { cycles: 20, bursts: 0.7, slack: 1, shape: none }
+  plan = Plan { first_seed: each(0, 1, 998, u64.max_value() - 99), missions: 100, settings }
+  expect fly(plan) == plain_totals(plan)
+}
+
 test "a campaign can end on the last seed" {
   settings = Settings { cycles: 5, bursts: 3, slack: 1, shape: :wipe }
   plan = Plan { first_seed: u64.max_value() - 2, missions: 3, settings }

@@ -1,3 +1,4 @@
+import ./burst_rate { BurstRate }
 import ./radiation { Shape }
 
 fn expect_plain_outcomes(first_seed: u64, missions: Size, settings: Settings) {
@@ -17,7 +18,13 @@ test "each mission is reported once, with the outcome that it has in full" (
   bursts: u8,
   slack: u8,
 ) {
-  settings = Settings { cycles: 1 + cycles % 40, bursts: bursts % 12, slack: 1 + slack % 6, shape }
+  settings = Settings {
+    cycles: 1 + cycles % 40,
+    bursts: BurstRate(bursts % 12),
+    slack: 1 + slack % 6,
+    shape,
+  }
+
   expect_plain_outcomes(first_seed, missions % 20, settings)
 }
 
@@ -54,7 +61,7 @@ test "a mission whose outcome turns on a doubted estimate" {
 // About one such mission in 10,000 has a replica that runs out of memory. In these it's A, B, C or
 // several, and the missions before it put it in each lane in turn.
 test "a replica that runs out of memory does so in a campaign too" {
-  cases: List<(u64, u32, u32, [Bool; 3])> = [
+  cases: List<(u64, u32, BurstRate, [Bool; 3])> = [
     (175_169, 200, 3, [true, false, false]),
     (9812, 100, 3, [false, true, false]),
     (9812, 100, 8, [false, false, true]),
@@ -90,7 +97,17 @@ test "a replica that runs out of memory in the very last cycle loses that vote" 
 }
 
 test "missions with repair have the outcomes that they have alone" {
-  bursts = u32(each(0, 4))
+  bursts = BurstRate(each(0, 4))
   repair_after = u32(each(1, 3))
   expect_plain_outcomes(1, 30, Settings { cycles: 30, bursts, slack: 2, shape: none, repair_after })
+}
+
+test "missions that are dealt different numbers of bursts share a fleet" {
+  bursts = BurstRate.units(each(100, 750, 2500))
+  repair_after: u32? = each(none, 1)
+  expect_plain_outcomes(7, 40, Settings { cycles: 30, bursts, slack: 1, shape: none, repair_after })
+}
+
+test "so do missions on both sides of the longest storm that's forecast" {
+  expect_plain_outcomes(1, 4, Settings { cycles: 2, bursts: 4096.5, slack: 16, shape: :upset })
 }

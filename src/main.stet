@@ -1,5 +1,6 @@
 // heaps: flies space probe missions under radiation, with scattered and with matching heap layouts.
 import cli
+import ./burst_rate { BurstRate }
 import ./campaign { Plan }
 import ./flight { Slack }
 import ./mission { Settings }
@@ -38,7 +39,7 @@ fn main() -> u8 {
   options = cli.read<Options>("heaps") catch e { return cli.report(e) }
   settings = Settings {
     cycles: u32(options.cycles),
-    bursts: options.bursts,
+    bursts: BurstRate(options.bursts),
     slack: options.slack,
     shape: options.shape,
     repair_after: options.repair.map(limit => u32(limit)),

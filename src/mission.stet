@@ -6,6 +6,7 @@
 // made there too, and in model/, which both are proved to follow. Neither of those knows of repair,
 // so a mission that may have one is always flown here.
 import random
+import ./burst_rate { BurstRate }
 import ./flight { Computer, Output, Slack }
 import ./heap { Fault }
 import ./model/calm
@@ -21,14 +22,16 @@ pub type Cycles = u32 where it >= 1, "must be at least 1"
 
 pub data Settings {
   cycles: Cycles,
-  bursts: u32,
+  bursts: BurstRate,
   slack: Slack,
   shape: Shape?,
   repair_after: MissLimit? = none,
 }
 
-// With radiation off, no replica ever misses a vote.
-pub fn Settings.may_repair(self) -> Bool { @repair_after is not none and @bursts > 0 }
+// In a mission with no bursts, no replica ever misses a vote.
+pub fn Settings.may_repair(self, seed: u64) -> Bool {
+  @repair_after is not none and @bursts.dealt_to(seed) > 0
+}
 
 // Each use of chance has its own stream of the seed, so that changing one setting doesn't change
 // what the others draw.
@@ -65,7 +68,7 @@ pub fn outcome_of(seed: u64, settings: Settings) -> Outcome {
   spec flown = Mission { seed, settings }
   claim never panics
   claim terminates
-  claim settings.may_repair() or flown.predicts(result)
+  claim flown.may_repair() or flown.predicts(result)
   claim flown.has_score(true, settings.cycles, result.matching)
   claim result.has_votes_for(settings.cycles)
 
@@ -93,20 +96,20 @@ pub spec fn Outcome.has_votes_for(self, cycles: Int) -> Bool {
 // Flies a mission, and passes each event to observe as it happens.
 pub fn fly(seed: u64, settings: Settings, observe: fn(Event)) -> Outcome {
   spec flown = Mission { seed, settings }
-  claim settings.may_repair() or flown.predicts(result)
+  claim flown.may_repair() or flown.predicts(result)
   claim flown.has_score(true, settings.cycles, result.matching)
 
   // Every cycle's vote is counted once.
   claim result.has_votes_for(settings.cycles)
 
-  // With radiation off, all six replicas give the same output in every cycle, and none stops.
-  claim if settings.bursts == 0 {
+  // If it's dealt no bursts, all six replicas give the same output in every cycle, and none stops.
+  claim if flown.bursts() == 0 {
     every Probe.run_cycle(_, _, _) returned round {
       every ballot in round.scattered.ballots + round.matching.ballots { ballot == round.right }
     }
   }
 
-  claim if settings.bursts == 0 {
+  claim if flown.bursts() == 0 {
     flawless = Score { votes: Votes { correct: settings.cycles } }
     result.scattered == flawless and result.matching == flawless
   }
@@ -170,7 +173,7 @@ spec fn Probe.is_at(self, flown: Mission, cycle: Int, bursts: [Burst]) -> Bool {
     and @scattered.has_heaps_of(@heap_bytes)
     and @instruments == flown.work().instruments(cycle)
     and @reference.is_at(reference_course(flown), flight.start_of(cycle))
-    and (flown.settings.may_repair() or every index in 0..3 {
+    and (flown.may_repair() or every index in 0..3 {
       @scattered.replicas[index].follows(flown.course(index), cycle, bursts)
     })
     and (every replica in @matching.replicas { replica.follows(flown.course(0), cycle, bursts) })
@@ -181,11 +184,10 @@ spec fn Probe.is_at(self, flown: Mission, cycle: Int, bursts: [Burst]) -> Bool {
 spec fn has_counted(outcome: Outcome, flown: Mission, cycles: Int) -> Bool {
   flawless = Score { votes: Votes { correct: Int.of(cycles) else 0 } }
   outcome.has_votes_for(cycles)
-    and (flown.settings.may_repair() or flown.has_outcome(cycles, outcome))
+    and (flown.may_repair() or flown.has_outcome(cycles, outcome))
     and flown.has_score(true, cycles, outcome.matching)
     and outcome.scattered.repairs.are_at_most(cycles)
-    and (flown.settings.bursts > 0
-      or (outcome.scattered == flawless and outcome.matching == flawless))
+    and (flown.bursts() > 0 or (outcome.scattered == flawless and outcome.matching == flawless))
 }
 
 fn Probe.launch(seed: u64, settings: Settings) -> Probe {
@@ -196,7 +198,7 @@ fn Probe.launch(seed: u64, settings: Settings) -> Probe {
   a = generator(seed, :layout_a)
   b = generator(seed, :layout_b)
   c = generator(seed, :layout_c)
-  storm = Storm.new(settings.shape, settings.bursts, generator(seed, :storm))
+  storm = Storm.new(settings.shape, settings.bursts.dealt_to(seed), generator(seed, :storm))
   proof {
     unfold flown.course(0).storm_before(1)
     unfold flown.work().instruments(1)
@@ -240,7 +242,7 @@ inline fn Probe.strike(
 
   burst = try @storm.next_burst(later_cycles, @heap_bytes)
   prove every index in 0..3 {
-    flown.settings.may_repair()
+    flown.may_repair()
       or @scattered.replicas[index].struck(burst)
         .follows(flown.course(index), cycle, bursts + [burst])
   } by {
@@ -264,7 +266,7 @@ fn Probe.run_cycle(edit self, cycle: Int, flown: ProofOnly<Mission>) -> Round {
   claim @is_at(flown, cycle + 1, []) and @storm == old @storm
   claim result.cycle == cycle and @outcome.scattered.repairs == old @outcome.scattered.repairs
   claim is_unanimous(result.matching.ballots)
-  claim if flown.settings.bursts == 0 {
+  claim if flown.bursts() == 0 {
     every ballot in result.scattered.ballots + result.matching.ballots { ballot == result.right }
   }
 
@@ -290,7 +292,7 @@ fn Probe.run_cycle(edit self, cycle: Int, flown: ProofOnly<Mission>) -> Round {
   }
 
   prove every index in 0..3 {
-    flown.settings.may_repair()
+    flown.may_repair()
       or is_kept(@scattered.replicas[index], flown, index, cycle, round.scattered.ballots[index])
   } by {
     course_is_kept(
@@ -325,7 +327,7 @@ fn Probe.review(edit self, round: Round, limit: MissLimit, flown: ProofOnly<Miss
   proved require round.cycle < flown.settings.cycles and @is_at(flown, round.cycle + 1, [])
   proved require @outcome.scattered.repairs.are_at_most(round.cycle - 1)
   proved require is_unanimous(round.matching.ballots)
-  proved require flown.settings.may_repair() or is_unanimous(round.scattered.ballots)
+  proved require flown.may_repair() or is_unanimous(round.scattered.ballots)
   claim never panics
   claim terminates
   claim @is_at(flown, round.cycle + 1, []) and @storm == old @storm
@@ -350,7 +352,7 @@ fn count_round(edit outcome: Outcome, round: Round, flown: ProofOnly<Mission>) {
   proved require round.scattered.verdict == vote.judge(round.scattered.ballots, round.right)
   proved require round.matching.verdict == vote.judge(round.matching.ballots, round.right)
   proved require every index in 0..3 {
-    (flown.settings.may_repair()
+    (flown.may_repair()
         or is_predicted(
           flown,
           index,
@@ -371,8 +373,7 @@ fn count_round(edit outcome: Outcome, round: Round, flown: ProofOnly<Mission>) {
   claim has_counted(outcome, flown, round.cycle)
   claim outcome.scattered.repairs == old outcome.scattered.repairs
 
-  prove (flown.settings.may_repair()
-      or round.scattered.verdict == flown.verdict(false, round.cycle))
+  prove (flown.may_repair() or round.scattered.verdict == flown.verdict(false, round.cycle))
     and round.matching.verdict == flown.verdict(true, round.cycle)
 
   outcome.scattered.count(round.scattered)
@@ -390,7 +391,7 @@ spec fn is_predicted(
   path = flown.course(index)
   ballot == path.ballot(cycle)
     and fault == path.stopped_by(cycle)
-    and (flown.settings.bursts > 0 or (ballot == flown.work().output(cycle) and fault is none))
+    and (flown.bursts() > 0 or (ballot == flown.work().output(cycle) and fault is none))
 }
 
 spec fn is_kept(
@@ -420,7 +421,7 @@ proof fn course_is_kept(
 
   claim is_kept(now, flown, index, cycle, ballot)
 
-  if flown.settings.bursts == 0 { calm.unstruck_replica_is_right(path, cycle) }
+  if flown.bursts() == 0 { calm.unstruck_replica_is_right(path, cycle) }
 }
 
 fn poll(edit voters: Trio, readings: sensors.Readings, right: Output) -> Poll {

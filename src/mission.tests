@@ -189,3 +189,21 @@ test "repair leaves the bursts, the right answers and the matching trio as they 
   expect rounds(events).map(round => (round.right, round.matching))
     == rounds(plain_events).map(round => (round.right, round.matching))
 }
+
+test "a mission that's dealt N bursts flies as it does at a rate of N" (
+  seed: u64,
+  thousandths: u16,
+  has_repair: Bool,
+) {
+  settings = if has_repair { repairing(0) } else { stormy }
+  rate = BurstRate.units(thousandths % 4000)
+  whole = BurstRate(rate.dealt_to(seed))
+  expect record(seed, Settings { ..settings, bursts: rate })
+    == record(seed, Settings { ..settings, bursts: whole })
+}
+
+test "each mission is struck by the bursts that it's dealt" {
+  settings = Settings { ..stormy, bursts: 1.25 }
+  struck = List.filled_by(8, index => bursts_of(record(u64(index + 1), settings).1).size)
+  expect struck == [1, 1, 1, 2, 1, 1, 1, 2]
+}

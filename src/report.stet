@@ -22,8 +22,9 @@ pub fn text(plan: Plan, totals: Totals) -> Text {
 pub fn describe(settings: Settings) -> Text {
   size = "{flight.heap_bytes(settings.slack).with_noun("byte")} (slack {settings.slack})"
   cycles = Int(settings.cycles).with_noun("cycle")
-  bursts = Int(settings.bursts).with_noun("burst")
-  outline = "{cycles} and {bursts} per mission, in heaps of {size}"
+  bursts = settings.bursts.digits().with_commas()
+  noun = if settings.bursts == 1 { "burst" } else { "bursts" }
+  outline = "{cycles} and {bursts} {noun} per mission, in heaps of {size}"
   limit = settings.repair_after else return outline
   "{outline}\nReplicas are repaired after {Int(limit).with_noun("missed vote")}."
 }
@@ -115,7 +116,8 @@ fn change(matching: Int, scattered: Int) -> Text {
 
 // Names the first mission of each kind, with all the options that it needs to come out the same.
 fn replays(settings: Settings, totals: Totals) -> Text {
-  var options = "--cycles {settings.cycles} --bursts {settings.bursts} --slack {settings.slack}"
+  bursts = settings.bursts.digits()
+  var options = "--cycles {settings.cycles} --bursts {bursts} --slack {settings.slack}"
   if settings.shape is some(shape) { options.add(" --shape {shape.name}") }
   if settings.repair_after is some(limit) { options.add(" --repair {limit}") }
 

@@ -1,3 +1,5 @@
+import ./burst_rate { BurstRate }
+
 // Every number is different, so that one in the wrong place would show.
 const made_up = Totals {
   scattered: LayoutTotals {
@@ -58,6 +60,22 @@ test "the report puts each total in its place, and says so when scattering did w
     A wrong answer won anyway:  heaps replay 103 --cycles 100 --bursts 1 --slack 2
 
     """
+}
+
+test "a rate has no zeros at the end of its fraction, and no commas in a command" {
+  cases: List<(BurstRate, Str, Str)> = [
+    (0, "0 bursts", "0"),
+    (0.050, "0.05 bursts", "0.05"),
+    (1.0, "1 burst", "1"),
+    (1.001, "1.001 bursts", "1.001"),
+    (1000, "1,000 bursts", "1000"),
+    (1000.25, "1,000.25 bursts", "1000.25"),
+  ]
+
+  (bursts, described, option) = each(cases)
+  settings = Settings { cycles: 200, bursts, slack: 2, shape: none }
+  expect describe(settings).starts_with("200 cycles and {described} per mission, ")
+  expect replays(settings, made_up).ends_with(" --cycles 200 --bursts {option} --slack 2\n")
 }
 
 test "a rare failure isn't rounded away" {

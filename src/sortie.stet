@@ -57,7 +57,7 @@ pub fn Sortie.launch(
   claim never panics
   claim terminates
   claim watchlist.has_kept(old watchlist, lane)
-  claim if settings.may_repair() { fails }
+  claim if flown.may_repair() { fails }
   claim if succeeds {
     result.mission() == flown
       and result.lane == lane
@@ -68,8 +68,9 @@ pub fn Sortie.launch(
       }
   }
 
-  if settings.bursts > max_forecast_bursts or settings.may_repair() { fail NoShortcut {} }
-  storm = Storm.new(settings.shape, settings.bursts, generator(seed, :storm))
+  bursts = settings.bursts.dealt_to(seed)
+  if bursts > max_forecast_bursts or settings.may_repair(seed) { fail NoShortcut {} }
+  storm = Storm.new(settings.shape, bursts, generator(seed, :storm))
   forecast = Forecast.new(storm, settings.cycles, pools, proof_only(flown.course(0)))
 
   tracker = Tracker.new(pools, forecast)

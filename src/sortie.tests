@@ -1,3 +1,4 @@
+import ./burst_rate { BurstRate }
 import ./trio
 import ./lanes { lane_count }
 import ./survey { Survey }
@@ -75,7 +76,13 @@ test "a sortie has the outcome of the mission flown in full" (
   bursts: u8,
   slack: u8,
 ) {
-  settings = Settings { cycles: 1 + cycles % 60, bursts: bursts % 16, slack: 1 + slack % 8, shape }
+  settings = Settings {
+    cycles: 1 + cycles % 60,
+    bursts: BurstRate(bursts % 16),
+    slack: 1 + slack % 8,
+    shape,
+  }
+
   outcome = fly(seed, settings) catch _ { return }
   expect outcome == flown_in_full(seed, settings)
 }
@@ -85,4 +92,10 @@ test "ordinary missions don't have to be flown in full" {
   for seed in 0..100 {
     expect fly(u64(seed), settings) == flown_in_full(u64(seed), settings)
   }
+}
+
+test "with repair, only the missions that are dealt a burst have to be flown in full" {
+  settings = Settings { cycles: 40, bursts: 0.5, slack: 2, shape: none, repair_after: 1 }
+  expect fly(1, settings) == flown_in_full(1, settings)
+  expect fly(2, settings) fails NoShortcut {}
 }

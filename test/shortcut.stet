@@ -2,6 +2,7 @@
 // crowded heaps, in which most missions have wounds, and wounds meet each other.
 import parallel
 import random
+import /src/burst_rate { BurstRate }
 import /src/fleet
 import /src/mission { Settings }
 import /src/radiation { Shape }
@@ -15,7 +16,7 @@ fn random_settings(edit rng: random.Rng) -> Settings {
   max_bursts = min(slack * [3, 8, 30][rng.below(3)], 1000)
   Settings {
     cycles: u32(rng.between(1, max_cycles)),
-    bursts: u32(rng.between(1, max_bursts)),
+    bursts: BurstRate(rng.between(1, max_bursts)),
     slack,
     shape: Shape.all[rng.below(Shape.all.size)],
   }

@@ -11,12 +11,16 @@ pub spec data Mission { seed: u64, settings: Settings }
 
 pub spec fn Mission.work(self) -> Workload { Workload { sensors: generator(@seed, :sensors) } }
 
+pub spec fn Mission.bursts(self) -> u32 { @settings.bursts.dealt_to(@seed) }
+
+pub spec fn Mission.may_repair(self) -> Bool { @settings.may_repair(@seed) }
+
 // The replicas have the same readings, heap size and bursts, and differ only in their layouts.
 pub spec fn Mission.course(self, index: Int) -> Course {
   Course {
     work: @work(),
     pools: Pools.new(@settings.slack),
-    storm: Storm.new(@settings.shape, @settings.bursts, generator(@seed, :storm)),
+    storm: Storm.new(@settings.shape, @bursts(), generator(@seed, :storm)),
     cycles: @settings.cycles,
     layout: generator(
       @seed,
