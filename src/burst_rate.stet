@@ -1,8 +1,24 @@
 // Bursts per mission, which may have a fraction, and how they're dealt out as whole bursts.
 
-pub type BurstRate = Decimal(3) where 0 <= it <= 4_294_967_295
+pub type Thousandths = Decimal(3)
+pub type BurstRate = Thousandths where 0 <= it <= 4_294_967_295
 
 const units_per_burst = 1000
+
+// Reads a whole number, or digits, a point and one to three more digits. A Decimal's own `read`
+// would also take .5, 2., 1e3 and 0.5000.
+pub fn parse(text: Str) -> BurstRate? {
+  is_well_formed = match text.cut('.') {
+    (whole, none) => whole.to_int() is not none
+    (whole, some(fraction)) => is_digits(whole) and is_digits(fraction) and fraction.size <= 3
+  }
+
+  if is_well_formed { BurstRate.of(try Thousandths.read(text)) } else { none }
+}
+
+fn is_digits(text: Str) -> Bool {
+  not text.is_empty() and text.bytes.all(byte => byte.is_digit())
+}
 
 // Its shortest spelling, such as 0.5 or 1000.
 pub fn BurstRate.digits(self) -> Text { @text().without_trailing_zeros() }

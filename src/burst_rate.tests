@@ -32,3 +32,14 @@ test "the largest rates are dealt exactly, up to the last seed" {
   expect deal(4_294_967_295, u64.max_value() - 2, 3) == [most, most, most]
   expect deal(4_294_967_294.5, u64.max_value() - 2, 3) == [most - 1, most, most - 1]
 }
+
+test "a rate is read exactly" {
+  expect parse("0.001") == 0.001 and parse("0.290") == 0.29 and parse("007.5") == 7.5
+  expect parse("4294967295.000") == 4_294_967_295
+}
+
+test "a whole number may have a sign, and any number of leading zeros" {
+  expect parse("+2") == 2 and parse("-0") == 0 and parse("0".repeat(5000) + "2") == 2
+}
+
+test "a rate reads back from its digits" (rate: BurstRate) { expect parse(rate.digits()) == rate }

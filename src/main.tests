@@ -42,11 +42,13 @@ test "an option that's out of range is refused" with scenarios {
 }
 
 test "the command that a report suggests replays the mission that it means" with scenarios {
+  options = "--cycles 25 --bursts {each("3", "2.5")} --slack 2 --shape wipe"
+  first_seed = each(1, 2)
   with_tool(() => {
-    printed = run_command("fly --missions 60 --cycles 25 --bursts 3 --slack 2 --shape wipe").stdout
+    printed = run_command("fly --missions 60 --first-seed {first_seed} {options}").stdout
     suggested = printed.lines().filter(line => line.starts_with("Scattering hurt:"))
     command = suggested[0].cut_text("heaps ").1 else panic("the line names a command")
-    expect command.ends_with(" --cycles 25 --bursts 3 --slack 2 --shape wipe")
+    expect command.ends_with(" {options}")
 
     replayed = run_command(command)
     expect replayed.exit_code == 0
@@ -320,5 +322,206 @@ test "--repair takes 1 to 4294967295, and nothing else" with scenarios {
           == CommandResult { exit_code: 2, stderr: refusal }
       }
     }
+  })
+}
+
+test "a quarter of a burst strikes one mission in four" with scenarios {
+  with_tool(() => {
+    run = run_command("fly --missions 4 --bursts 0.25 --cycles 24 --slack 1 --shape wipe")
+    expect run.exit_code == 0 and run.stdout == """
+      4 missions, starting from seed 1
+      24 cycles and 0.25 bursts per mission, in heaps of 10,272 bytes (slack 1)
+
+      Bursts  Layouts    Correct  Deadlocked  Wrong won  Failed
+      wipe    scattered       88           8          0   8.33%
+              matching        88           8          0   8.33%
+
+                                                   Scattered  Matching
+      Missions with every vote correct                     3         3
+      Missions where a wrong answer won                    0         0
+      Replicas that followed a corrupted offset            3         3
+      Replicas that ran off the end of a block             0         0
+      Replicas that ran out of memory                      0         0
+      Replicas that hung until the watchdog fired          0         0
+
+      Wrong answers that won: scattering made no difference.
+      Deadlocked votes: scattering made no difference.
+      Scattering gained correct votes in 0 missions, and lost some in 0.
+
+      """
+  })
+}
+
+test "a rate's sums are exact, and the suggested commands give the rate" with scenarios {
+  with_tool(() => {
+    run = run_command("fly --missions 100 --bursts 0.290 --cycles 24 --slack 1 --shape wipe")
+    expect run.exit_code == 0 and run.stdout == """
+      100 missions, starting from seed 1
+      24 cycles and 0.29 bursts per mission, in heaps of 10,272 bytes (slack 1)
+
+      Bursts  Layouts    Correct  Deadlocked  Wrong won  Failed
+      wipe    scattered    2,128         272          0  11.33%
+              matching     2,111         289          0  12.04%
+
+                                                   Scattered  Matching
+      Missions with every vote correct                    77        77
+      Missions where a wrong answer won                    0         0
+      Replicas that followed a corrupted offset           58        69
+      Replicas that ran off the end of a block             0         0
+      Replicas that ran out of memory                      0         0
+      Replicas that hung until the watchdog fired          1         0
+
+      Wrong answers that won: scattering made no difference.
+      Deadlocked votes: 5.88% fewer with scattering.
+      Scattering gained correct votes in 2 missions, and lost some in 1.
+
+      Scattering helped:  heaps replay 21 --cycles 24 --bursts 0.29 --slack 1 --shape wipe
+      Scattering hurt:    heaps replay 97 --cycles 24 --bursts 0.29 --slack 1 --shape wipe
+
+      """
+  })
+}
+
+test "a fraction of a burst works with repair" with scenarios {
+  with_tool(() => {
+    run = run_command("fly --missions 120 --bursts 1.125 --cycles 24 --slack 2 --repair 2")
+    expect run.exit_code == 0 and run.stdout == """
+      120 missions, starting from seed 1
+      24 cycles and 1.125 bursts per mission, in heaps of 20,544 bytes (slack 2)
+      Replicas are repaired after 2 missed votes.
+
+      Bursts  Layouts    Correct  Deadlocked  Wrong won  Failed
+      upset   scattered      940          18          2   2.08%
+              matching       930          27          3   3.13%
+      streak  scattered      538          60          2  10.33%
+              matching       529          32         39  11.83%
+      splash  scattered      561          63          0  10.10%
+              matching       555          68          1  11.06%
+      wipe    scattered      488         208          0  29.89%
+              matching       484         212          0  30.46%
+      all     scattered    2,527         349          4  12.26%
+              matching     2,498         339         43  13.26%
+
+                                                   Scattered  Matching
+      Missions with every vote correct                    82        77
+      Missions where a wrong answer won                    2        12
+      Replicas that followed a corrupted offset           91        96
+      Replicas that ran off the end of a block             0         0
+      Replicas that ran out of memory                      0         0
+      Replicas that hung until the watchdog fired          2         0
+      Repairs of a stopped replica                        15         0
+      Repairs of an outvoted replica                       3         0
+
+      Wrong answers that won: 90.70% fewer with scattering.
+      Deadlocked votes: 2.95% more with scattering.
+      Scattering gained correct votes in 16 missions, and lost some in 6.
+
+      Scattering helped:          heaps replay 1 --cycles 24 --bursts 1.125 --slack 2 --repair 2
+      Scattering hurt:            heaps replay 39 --cycles 24 --bursts 1.125 --slack 2 --repair 2
+      A wrong answer won anyway:  heaps replay 75 --cycles 24 --bursts 1.125 --slack 2 --repair 2
+
+      """
+  })
+}
+
+test "missions that are dealt no bursts count in the rows of their shapes" with scenarios {
+  with_tool(() => {
+    run = run_command("fly --missions 9 --bursts 0.001 --cycles 10")
+    expect run.exit_code == 0 and run.stdout == """
+      9 missions, starting from seed 1
+      10 cycles and 0.001 bursts per mission, in heaps of 164,352 bytes (slack 16)
+
+      Bursts  Layouts    Correct  Deadlocked  Wrong won  Failed
+      upset   scattered       20           0          0   0.00%
+              matching        20           0          0   0.00%
+      streak  scattered       40           0          0   0.00%
+              matching        40           0          0   0.00%
+      splash  scattered       30           0          0   0.00%
+              matching        30           0          0   0.00%
+      all     scattered       90           0          0   0.00%
+              matching        90           0          0   0.00%
+
+                                                   Scattered  Matching
+      Missions with every vote correct                     9         9
+      Missions where a wrong answer won                    0         0
+      Replicas that followed a corrupted offset            0         0
+      Replicas that ran off the end of a block             0         0
+      Replicas that ran out of memory                      0         0
+      Replicas that hung until the watchdog fired          0         0
+
+      Every vote was correct.
+
+      """
+  })
+}
+
+test "a replay gives the rate, and has the bursts that its mission is dealt" with scenarios {
+  with_tool(() => {
+    run = run_command("replay 1 --bursts 2.5 --cycles 30 --slack 2")
+    expect run.exit_code == 0 and run.stdout == """
+      Mission 1
+      30 cycles and 2.5 bursts per mission, in heaps of 20,544 bytes (slack 2)
+      A, B and C are the scattered replicas. The matching ones all have A's layout.
+
+      Cycles     A        B        C        Scattered   Matching
+      1-12       right    right    right    correct     correct
+        * streak of 3 bytes at 0x0121d; live bytes hit: 2 in A, 2 in C
+      13         right    right    right    correct     correct
+      14         wrong    right    right    correct     WRONG WON
+      15         wrong    right    wrong    deadlocked  WRONG WON
+      16-18      wrong    right    right    correct     WRONG WON
+      19-28      right    right    right    correct     correct
+        * streak of 4 bytes at 0x00373; live bytes hit: 2 in A, 1 in B, 3 in C
+        ! A followed a corrupted offset
+        ! B followed a corrupted offset
+        ! C followed a corrupted offset
+      29-30      stopped  stopped  stopped  deadlocked  deadlocked
+
+      Scattered: 27 correct, 3 deadlocked, 0 wrong
+      Matching:  23 correct, 2 deadlocked, 5 wrong
+
+      """
+  })
+}
+
+test "a rate of 1.000 is 1 burst" with scenarios {
+  with_tool(() => {
+    run = run_command("replay 3 --bursts 1.000")
+    expect run.exit_code == 0 and run.stdout == """
+      Mission 3
+      200 cycles and 1 burst per mission, in heaps of 164,352 bytes (slack 16)
+      A, B and C are the scattered replicas. The matching ones all have A's layout.
+
+      Cycles     A        B        C        Scattered   Matching
+      1-101      right    right    right    correct     correct
+        * splash of 28 bytes at 0x237e1; live bytes hit: none
+      102-200    right    right    right    correct     correct
+
+      Scattered: 200 correct, 0 deadlocked, 0 wrong
+      Matching:  200 correct, 0 deadlocked, 0 wrong
+
+      """
+  })
+}
+
+test "--bursts refuses any other spelling, and anything out of range" with scenarios {
+  misspelled = ".5 2. . 0.0625 0.5000 +0.5 -0.0 1.+5 1.2.3 1e3 1.5e1 1,000 half"
+  out_of_range = "-0.5 -1 4294967295.001 4294967296 9223372036854775807 99999999999999999999.5"
+  refusal = "heaps: --bursts must be from 0 to 4294967295, written like 2 or 0.5, "
+    + "with at most 3 decimal places (see --help)\n"
+  with_tool(() => {
+    for command in ["fly", "replay 3"] {
+      for bursts in "{misspelled} {out_of_range}".words() {
+        expect run_command("{command} --bursts {bursts}")
+          == CommandResult { exit_code: 2, stderr: refusal }
+      }
+    }
+  })
+}
+
+test "the help says that --bursts takes a decimal" with scenarios {
+  with_tool(() => {
+    help = run_command("--help").stdout
+    expect help.contains("--bursts B ") and help.contains("up to 3 decimal places")
   })
 }
