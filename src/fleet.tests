@@ -108,6 +108,6 @@ test "missions that are dealt different numbers of bursts share a fleet" {
   expect_plain_outcomes(7, 40, Settings { cycles: 30, bursts, slack: 1, shape: none, repair_after })
 }
 
-test "so do missions on both sides of the longest storm that's forecast" {
+test "so do those of a rate that's just too high to forecast" {
   expect_plain_outcomes(1, 4, Settings { cycles: 2, bursts: 4096.5, slack: 16, shape: :upset })
 }

@@ -7,6 +7,7 @@
 part proofs/sortie
 
 import ./allocator { SizeClass, class_count }
+import ./burst_rate { BurstRate }
 import ./flight
 import ./forecast { Forecast, forecast_fits_any_layout }
 import ./lanes { Generators, Lane, Row }
@@ -42,8 +43,9 @@ pub type Sortie {
   max_flags: Size = 0,
 }
 
-// A forecast takes memory for each burst, and a full flight doesn't.
-const max_forecast_bursts = 4096
+// A forecast takes memory for each burst, and a full flight doesn't. One this long can be slower
+// too, so the limit is on the rate: a campaign at 4,096.5 is flown as one at 4,097 is.
+const max_forecast_bursts: BurstRate = 4096
 
 pub fn Sortie.launch(
   seed: u64,
@@ -68,9 +70,8 @@ pub fn Sortie.launch(
       }
   }
 
-  bursts = settings.bursts.dealt_to(seed)
-  if bursts > max_forecast_bursts or settings.may_repair(seed) { fail NoShortcut {} }
-  storm = Storm.new(settings.shape, bursts, generator(seed, :storm))
+  if settings.bursts > max_forecast_bursts or settings.may_repair(seed) { fail NoShortcut {} }
+  storm = Storm.new(settings.shape, settings.bursts.dealt_to(seed), generator(seed, :storm))
   forecast = Forecast.new(storm, settings.cycles, pools, proof_only(flown.course(0)))
 
   tracker = Tracker.new(pools, forecast)
