@@ -88,6 +88,21 @@ pub proof fn matching_trio_ignores_repair(seed: u64, settings: Settings) {
   )
 }
 
+// Without repair, a mission that's dealt N bursts has the outcome that it has at a rate of N.
+pub proof fn only_dealt_bursts_matter(seed: u64, settings: Settings) {
+  spec whole = Settings { ..settings, bursts: BurstRate(settings.bursts.dealt_to(seed)) }
+
+  require not settings.may_repair(seed)
+
+  claim outcome_of(seed, settings) == outcome_of(seed, whole)
+
+  prediction.rate_is_ignored(
+    Mission { seed, settings },
+    Mission { seed, settings: whole },
+    settings.cycles,
+  )
+}
+
 // Whether each trio has one vote for each cycle.
 pub spec fn Outcome.has_votes_for(self, cycles: Int) -> Bool {
   @scattered.votes.add_up_to(cycles) and @matching.votes.add_up_to(cycles)

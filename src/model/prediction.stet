@@ -87,6 +87,20 @@ pub proof fn repair_is_ignored(flown: Mission, other: Mission, cycles: Int) {
   if cycles > 0 { repair_is_ignored(flown, other, cycles - 1) }
 }
 
+pub proof fn rate_is_ignored(flown: Mission, other: Mission, cycles: Int) {
+  require other.seed == flown.seed,
+    other.bursts() == flown.bursts(),
+    other.settings == Settings { ..flown.settings, bursts: other.settings.bursts }
+  decreases cycles
+  claim every is_matching: Bool {
+    every verdict: Verdict {
+      flown.count(is_matching, verdict, cycles) == other.count(is_matching, verdict, cycles)
+    }
+  }
+
+  if cycles > 0 { rate_is_ignored(flown, other, cycles - 1) }
+}
+
 // A replica that has stopped stays stopped, and casts no more votes.
 pub proof fn stopping_is_final(course: Course, cycle: Int, later: Int) {
   require cycle <= later
