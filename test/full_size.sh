@@ -39,6 +39,12 @@ expect_totals '--slack 1 --bursts 3 --cycles 60 --missions 20000' \
 expect_totals '--slack 8 --bursts 20 --cycles 5000 --missions 200' \
   '467,798 532,186 16 53.22%' '438,898 513,812 47,290 56.11%' '402 402'
 
+# These are from flying each mission alone, with the whole number of bursts that it's dealt.
+expect_totals '--slack 4 --bursts 0.5' \
+  '576,282 23,671 47 3.95%' '573,198 25,308 1,494 4.47%' '737 735'
+expect_totals '--slack 12 --bursts 1.5' \
+  '577,280 22,684 36 3.79%' '563,759 32,484 3,757 6.04%' '883 903'
+
 # With radiation off, no replica is lost or outvoted, even in the tightest heaps.
 "$PROGRAM" fly --bursts 0 --slack 1 > calm
 expect_line calm 'none scattered 600,000 0 0 0.00%'
@@ -54,9 +60,9 @@ done
 # The report doesn't depend on the number of cores.
 if command -v taskset > /dev/null; then
   first_core=$(taskset -cp $$ | sed 's/.*: //; s/[-,].*//')
-  for repair in '' '--repair 2'; do
-    "$PROGRAM" fly --missions 500 $repair > all_cores
-    taskset -c "$first_core" "$PROGRAM" fly --missions 500 $repair > one_core
+  for options in '' '--repair 2' '--bursts 0.7'; do
+    "$PROGRAM" fly --missions 500 $options > all_cores
+    taskset -c "$first_core" "$PROGRAM" fly --missions 500 $options > one_core
     cmp all_cores one_core
   done
 fi

@@ -1,4 +1,4 @@
-// Flies 20,000 missions both ways, and compares each one's votes and faults. The settings favor
+// Flies 25,000 missions both ways, and compares each one's votes and faults. The settings favor
 // crowded heaps, in which most missions have wounds, and wounds meet each other.
 import parallel
 import random
@@ -7,7 +7,8 @@ import /src/fleet
 import /src/mission { Settings }
 import /src/radiation { Shape }
 
-const batches = 400
+const batches = 500
+const whole_rate_batches = 400  // The rest have a fraction of a burst less.
 const missions_per_batch = 50
 
 fn random_settings(edit rng: random.Rng) -> Settings {
@@ -25,7 +26,8 @@ fn random_settings(edit rng: random.Rng) -> Settings {
 // Returns a line for each mission that differs, or isn't reported exactly once.
 fn differences(batch: Int) -> List<Text> {
   var rng = random.stream(1, batch), lines = List<Text>(), reports = [0; missions_per_batch]
-  settings = random_settings(edit rng)
+  var settings = random_settings(edit rng)
+  if batch >= whole_rate_batches { settings.bursts -= BurstRate.units(rng.between(1, 999)) }
   first_seed = rng.next() >> 1
   fleet.fly(first_seed, missions_per_batch, settings, (seed, outcome) => {
     reports[Int(seed - first_seed)] += 1
