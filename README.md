@@ -10,6 +10,7 @@ flown with **scattered** layouts, where each replica places its blocks independe
     tmp/heaps replay 3                     # what happened in the mission with seed 3
     tmp/heaps fly --bursts 0               # radiation off
     tmp/heaps fly --slack 64 --bursts 8    # four times the room, and the same bursts per byte
+    tmp/heaps fly --slack 4 --bursts 0.5   # a quarter of the room, and the same bursts per byte
     tmp/heaps fly --slack 2 --bursts 8     # crowded heaps, where scattering adds deadlocks
     tmp/heaps fly --repair 2               # repair replicas that miss votes, in about 2.5 seconds
 
@@ -29,7 +30,7 @@ have from 9 to 198 with scattering. Fly more missions before you quote it.
 | Option | Default | Meaning |
 |-|-|-|
 | `--cycles N` | 200 | Control cycles in a mission. Each has one vote, and about 24 allocations per replica. |
-| `--bursts N` | 2 | Bursts in a mission, however large the heap is. |
+| `--bursts B` | 2 | Bursts per mission, however large the heap is, from 0 to 4,294,967,295, with up to three decimal places. |
 | `--slack N` | 16 | The heap is N times the most that the workload could need, from 1 to 1,000. |
 | `--shape NAME` | any | The bursts' shape. Without it, each mission picks one. |
 | `--repair N` | off | Repair a replica once it has missed N votes in a row, from 1 to 4,294,967,295. |
@@ -39,6 +40,22 @@ have from 9 to 198 with scattering. Fly more missions before you quote it.
 A campaign's missions times its cycles has to be under 2^63, so that its votes can be counted.
 
 To replay a mission, give the same first five options as when it was flown.
+
+## Choosing a slack
+To compare slacks, keep the **dose**, which is the bursts per byte, the same. The default dose is one
+burst for every 8 of slack. Each of these rows is from `fly --missions 100000`, in under a second.
+
+| Options | Failed, scattered | Failed, matching | Wrong won, scattered | Wrong won, matching |
+|-|-:|-:|-:|-:|
+| `--slack 4 --bursts 0.5` | 3.71% | 4.34% | 2,539 | 72,714 |
+| `--slack 8 --bursts 1` | 3.72% | 5.25% | 1,953 | 87,552 |
+| `--slack 12 --bursts 1.5` | 3.63% | 5.51% | 2,226 | 94,397 |
+| `--slack 16 --bursts 2` | 3.44% | 5.71% | 1,297 | 93,596 |
+| `--slack 32 --bursts 4` | 2.89% | 5.80% | 708 | 93,240 |
+
+A fraction is dealt out in whole bursts. From seed 1 on, each mission adds B to a running total, takes
+the whole bursts, and carries the fraction on. So `--bursts 0.25` gives one to seeds 4, 8, 12 and so
+on, and none to the others. A seed gets the same bursts in a replay, and whatever `--first-seed` is.
 
 ## Repair
 A replica **misses** a vote when an answer wins that it didn't give, because it was stopped or
@@ -101,7 +118,7 @@ flight program does with the damaged bytes. The matching replicas vote as A does
 | `model/` | Each replica's **course** through a mission, as plain functions of time, for proofs |
 | `proofs/` | Why each module follows that course |
 
-A mission is flown in full if it has both repair and radiation, if it has over 4,096 bursts, if a
+A mission is flown in full if it has both repair and a burst, if `--bursts` is over 4,096, if a
 replica has over 256 vacant slots to follow, or if something very rare happens, such as a pool that's
 nearly full in the last cycle. That changes only the time and memory, which is then about 100 KB for
 each unit of slack on each core, however many repairs there are.
@@ -109,6 +126,13 @@ each unit of slack on each core, however many repairs there are.
 ## What's proved
 These hold for every seed and all settings, with repair or without unless they say otherwise, so
 long as the simulator's own memory lasts.
+
+**Dealing bursts**
+- Each seed is dealt just what the running total gives it, which for a whole B is B.
+- The bursts that are dealt to any run of seeds add up to their number times B, give or take less
+  than one.
+- Without repair, a mission that's dealt N bursts has the shape, votes and faults that it has with
+  `--bursts N`.
 
 **The shortcut**
 - A mission in a campaign gets exactly the shape, votes and faults that it gets when it's flown
@@ -121,8 +145,8 @@ long as the simulator's own memory lasts.
 **A full flight**
 - A new block shares no byte with any live block, and lies inside the heap. Allocating or freeing
   one block leaves the others where they were.
-- With radiation off, no replica ever stops, and all six give the same output in every cycle,
-  whatever their layouts and the slack. So every vote is correct.
+- With radiation off, or in any mission that's dealt no bursts, no replica ever stops, and all six
+  give the same output in every cycle, whatever their layouts and the slack. So every vote is correct.
 - Whatever bytes the heaps hold, running a cycle of the replicas neither crashes nor hangs the
   simulator, and nor does a whole mission. A replica that has had a fault casts no more votes until
   it's repaired, and any other always votes.
@@ -165,10 +189,12 @@ generator for each layout.
 - With repair, a mission reviews every vote but its last, before the next bursts, and keeps its
   counts of misses from one review to the next. Every stop and repair is counted, the bursts are
   those that it has without repair, and `replay` agrees with a campaign.
+- A mission is struck as many times as it was dealt bursts. If that's N, it flies event for event as
+  it does with `--bursts N`, with repair too.
 - The shapes, places and timing of the bursts, that placement is uniform, and that a request is only
   refused when every slot of its class is in use.
 - How soon the watchdog fires. It's proved to end every loop, and to spare an undamaged replica.
 - The command line, the printed report, and the story that `replay` tells.
 
-Tests also compare the two ways of flying on 20,000 crowded missions, and on missions in which A, B,
+Tests also compare the two ways of flying on 25,000 crowded missions, and on missions in which A, B,
 C or all three run out of memory, in every lane and in the very last cycle.
