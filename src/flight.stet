@@ -234,7 +234,6 @@ fn Computer.steer(edit self, edit watchdog: Watchdog) -> u32 {
 
   (heading, _) = @sweep(:turns, @heap.load(@control, heading_at), edit watchdog)
   spec swept = self
-  proof if is_ready { word_is_held(@heap, course, @stage, 0, heading_at) }
   @heap.store(@control, heading_at, heading)
   @stage = proof_only(Stage { ..@stage, has_steered: true })
   proof if is_ready {

@@ -244,6 +244,4 @@ pub proof fn cycle_is_run(
     pool_moves_on(work, pools, class, cycle)
     prove now.due_in(lane, class, 1) == work.total(:due(class), cycle + 1)
   }
-
-  unfold now.is_before(lane, work, pools, cycle + 1)
 }

@@ -336,9 +336,6 @@ proof fn empty_row_is_ignored(tracker: Tracker, course: Course, forecast: Foreca
 
   claim tracker.follows(course, forecast, id + 1, now)
 
-  unfold has_vacancies(tracker.vacancies, tracker.tops, course, forecast, id, now)
-  unfold has_vacancies(tracker.vacancies, tracker.tops, course, forecast, id + 1, now)
-  unfold has_tenants(tracker.tenants, tracker.next_event, course, forecast, id + 1, now)
   unfold tracker.covers(course, forecast, id + 1, now)
 }
 
