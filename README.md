@@ -125,70 +125,75 @@ each unit of slack on each core, however many repairs there are.
 
 ## What's proved
 These hold for every seed and all settings, with repair or without unless they say otherwise, so
-long as the simulator's own memory lasts.
+long as the simulator's own memory lasts. They're about how missions are flown. Reading the options,
+adding missions up and printing the results are only tested.
 
 **Dealing bursts**
-- Each seed is dealt just what the running total gives it, which for a whole B is B.
-- The bursts that are dealt to any run of seeds add up to their number times B, give or take less
-  than one.
+- Each seed is dealt just what the running total from seed 1 gives it, which for a whole B is B.
+- Any N seeds in a row are dealt N times B bursts in all, give or take less than one.
 - Without repair, a mission that's dealt N bursts has the shape, votes and faults that it has with
   `--bursts N`.
-
-**The shortcut**
-- A mission in a campaign gets exactly the shape, votes and faults that it gets when it's flown
-  alone and in full, whichever lane it takes and whatever is in the others. Both ways are proved to
-  follow the same course, so what's said below of a mission's votes and faults holds for `fly` too.
-- A fleet that's given a run of seeds lands each of them once, and no others.
-- The shortcut never hangs, and has only one crash that isn't ruled out: `Generators.get` panics if
-  a generator's state is all zeros, which the `random` package never lets it be.
 
 **A full flight**
 - A new block shares no byte with any live block, and lies inside the heap. Allocating or freeing
   one block leaves the others where they were.
-- With radiation off, or in any mission that's dealt no bursts, no replica ever stops, and all six
-  give the same output in every cycle, whatever their layouts and the slack. So every vote is correct.
-- Whatever bytes the heaps hold, running a cycle of the replicas neither crashes nor hangs the
-  simulator, and nor does a whole mission. A replica that has had a fault casts no more votes until
-  it's repaired, and any other always votes.
-- In a trio's cycle, each replica ends with just the heap, fault and ballot that it would have
-  alone, on the same readings. So only a repair can pass one's damage to another.
-- Without repair, a mission's outcome is the one that its seed and settings give in the model, where
-  all six replicas have the same readings and bursts, and the matching ones have A's layout. So
-  `replay` and a campaign agree on it.
-- A link never leads anywhere but where it was written to. A replica that comes to one that bursts
-  have changed, in any way, stops in that cycle and casts no vote in it.
+- In a mission with no bursts, no replica ever stops, and all six give the same output in every
+  cycle, whatever their layouts and the slack. So every vote is correct.
+- No damage to the heaps can crash or hang the simulator, in one cycle or over a whole mission.
+- A replica that has had a fault casts no more votes until it's repaired, and any other always votes.
+- In a cycle, each replica does just what it would do alone, on the same readings. So only a repair
+  can pass one's damage to another.
+- A link never leads anywhere but where it was written to, and one that bursts have left changed is
+  never followed. Without repair, a replica that comes to such a link loses that cycle's vote and
+  stops.
+- Without repair, a mission's outcome depends only on its seed and settings, so `replay` and `fly`
+  agree on it. All six replicas get the same readings and bursts, and the matching ones have A's
+  layout.
 
-**Repair**
-- When a trio reviews a vote, a replica's count goes up if it missed that vote, and otherwise
-  returns to zero. It's repaired exactly when the count reaches N, which returns it to zero too.
-- The donor is the first of the other two. It always gave the winning answer, and the repaired
-  replica never did.
-- The replica loses its fault, and is left with one block for each of the donor's and no others.
-  Each has the same data, damaged or not, and its links lead to the corresponding blocks. The other
-  two replicas don't change at all.
-- The matching trio is never repaired, and has the votes and faults that it has without `--repair`.
+**The shortcut**
+- A mission in a campaign gets exactly the shape, votes and faults that it gets when it's flown
+  alone and in full, whichever missions are flown beside it.
+- Each seed in a batch gets one outcome, and no other seed gets any. Splitting a campaign into
+  batches is only tested.
+- The shortcut never hangs. It could crash only if a random generator's state were all zeros, which
+  we trust the `random` package to prevent.
 
 **Votes**
 - A vote is correct exactly when two replicas gave the right answer, and a wrong answer wins exactly
   when two gave the same wrong one.
 - Each trio has one vote counted for each cycle.
 
-The model takes its readings, bursts and random numbers from the program's own `sensors`,
-`radiation` and `random`. The proofs say that every replica gets the same ones, and not that they're
-as described above. It also shares the program's pool sizes, its watchdog limit, and its choice of a
-generator for each layout.
+**Repair**
+- When a vote is checked for misses, a replica's count goes up if it missed that vote, and otherwise
+  returns to zero. It's repaired exactly when the count reaches N, which returns it to zero too.
+- The donor is the first of the other two. It always gave the winning answer, and the repaired
+  replica never did.
+- The repaired replica loses its fault, and is left with one block for each of the donor's and no
+  others. The other two replicas don't change at all.
+- Each new block has the donor's data, damaged or not, and its links lead to the corresponding new
+  blocks. This is proved only if the repair is right about which bytes are links and which are data,
+  and that's only tested.
+- The matching trio is never repaired, and has the votes and faults that it has without `--repair`.
+
+With repair, the scattered trio's cycles, votes and repairs are each proved separately. That a
+mission puts them together correctly is only tested.
+
+The proofs take the sensor readings, bursts, random numbers, pool sizes and watchdog limit from the
+program as they are. They don't show that those are as described under "The model".
 
 ## What's only tested
 - The shortcut is taken for ordinary missions. A program that flew them all in full would meet the
   same claims.
-- A campaign shares its seeds out among fleets, passes on what they land, and adds it up. Its report
-  is the same on one core as on several.
+- A campaign splits its seeds into batches, collects their outcomes, and adds them up. Its report is
+  the same on one core as on several.
 - The scattered replicas have different layouts. A program that gave all three the same one would
   meet the same claims.
-- A repaired replica's layout is independent of its donor's.
-- With repair, a mission reviews every vote but its last, before the next bursts, and keeps its
-  counts of misses from one review to the next. Every stop and repair is counted, the bursts are
-  those that it has without repair, and `replay` agrees with a campaign.
+- A repaired replica goes on to vote as its donor does, until a burst hits one of them. Its layout
+  is independent of its donor's.
+- With repair, a mission checks every vote but its last for misses, before the next bursts, and keeps
+  its counts from one vote to the next. Its correct, deadlocked and wrong votes are counted as such,
+  and so is every stop and repair. The bursts are those that it has without repair, and `replay`
+  agrees with a campaign.
 - A mission is struck as many times as it was dealt bursts. If that's N, it flies event for event as
   it does with `--bursts N`, with repair too.
 - The shapes, places and timing of the bursts, that placement is uniform, and that a request is only
@@ -197,4 +202,4 @@ generator for each layout.
 - The command line, the printed report, and the story that `replay` tells.
 
 Tests also compare the two ways of flying on 25,000 crowded missions, and on missions in which A, B,
-C or all three run out of memory, in every lane and in the very last cycle.
+C or all three run out of memory, even in the very last cycle.
