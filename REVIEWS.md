@@ -43,3 +43,46 @@ I count it since about 99% of their cycles come after the outcome is settled.
    `data_start`, which says where a block's links end. In a scratch copy, I moved it 8 bytes on for
    the control block, so that every repair lost the heading. All 886 claims were still proved, and
    two tests in src/flight.tests failed. The committed code is right.
+
+## 2027-01-07, a second review, at eea42a4
+I found no new bug. The code hasn't changed since the review above, so its bug and gaps still stand.
+That review compared the program with itself, so this one looked for mistakes that `fly` and `replay`
+would share. Times are for four cores.
+
+### What I tried
+- I wrote a second simulator, in C, after reading the code. It keeps its lists outside the heap, and
+  has its own voter, dealing and repair. It makes the same random draws, so the two should agree
+  exactly, and they did on 3,300 random campaigns of 258,055 missions, at slacks from 1 to 1,000.
+  I compared every count, percentage, finding and suggested command in their reports. A percentage
+  that's an exact tie may round either way.
+- Those missions had 101,767 repairs and every kind of fault, including 363 scattered replicas that
+  ran out of memory, which I aimed 300 of the campaigns at.
+- 6,528 of their replays agreed too, in each burst's place and live bytes, each replica's state in
+  each cycle, and every fault and repair. That includes repairs while all three replicas are wrong,
+  whose timing the review above couldn't check.
+- Whether consecutive seeds bias a campaign. In my simulator, 80,000 default missions from seed 1 had
+  the same rates of votes and faults, within noise, as 80,000 seeded by the system's randomness.
+- The shortcut's time against a full flight's, in 12 extreme settings, up to 1,000,000 cycles and
+  4,096 bursts. At worst it was three times as slow, in a campaign that took 0.2 seconds. I stopped
+  four missions of 150,000,000 cycles after two minutes, so that length is unchecked.
+- 3,000,000 missions in one campaign, and a campaign with repair on one, two, three and four cores.
+  Also an empty environment, another locale, a small stack and a closed standard input.
+
+### For the owner to decide
+1. **With repair, a replay can say that a burst hit nothing when it stopped all three matching
+   replicas.** `replay 2344 --repair 1` ends with these lines:
+
+       69-107     right    right    right    correct     correct
+         * wipe of 203 bytes at 0x0d7f1; live bytes hit: none
+       108-200    right    right    right    correct     deadlocked
+
+   That wipe hit 20 live bytes in each matching replica, as `replay 2344` shows. The `*` and `!`
+   lines tell only of A, B and C, so once A has been repaired, nothing explains the Matching column.
+   The matching trio stops straight after a burst marked `none` in 2 of the 3,000 default missions
+   with `--repair 1`, and in 24 of the first 500 with `--cycles 2000 --bursts 20` as well. The votes
+   are right, and the repair ticket didn't ask for more lines, so I don't count it as a bug. But
+   neither README.md nor NOTES.md says whose bytes are counted.
+2. **A sweep of slack with repair is slow at its top, even for short missions.** `fly --repair 2`
+   takes 2.7 seconds. The same dose at slack 256 (`--bursts 32`) takes 10, and at slack 1,000
+   (`--bursts 125`) it takes 27 seconds and 465 MB, against 0.1 seconds without repair. With just two
+   bursts, slack 1,000 still takes 24 seconds. README.md gives the memory, but not the time.
