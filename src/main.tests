@@ -525,3 +525,145 @@ test "the help says that --bursts takes a decimal" with scenarios {
     expect help.contains("--bursts B ") and help.contains("up to 3 decimal places")
   })
 }
+
+test "once A has been repaired, a replay tells of a burst that stops the matching trio"
+    with scenarios {
+  with_tool(() => {
+    run = run_command("replay 2344 --repair 1")
+    expect run.exit_code == 0 and run.stdout == """
+      Mission 2344
+      200 cycles and 2 bursts per mission, in heaps of 164,352 bytes (slack 16)
+      Replicas are repaired after 1 missed vote.
+      A, B and C are the scattered replicas. The matching ones all have A's first layout.
+
+      Cycles     A        B        C        Scattered   Matching
+      1-67       right    right    right    correct     correct
+        * wipe of 87 bytes at 0x267e3; live bytes hit: 13 in A
+      68         wrong    right    right    correct     WRONG WON
+        + A repaired from B
+      69-107     right    right    right    correct     correct
+        * wipe of 203 bytes at 0x0d7f1; live bytes hit: 20 in each matching replica
+        ! each matching replica followed a corrupted offset
+      108-200    right    right    right    correct     deadlocked
+
+      Scattered: 200 correct, 0 deadlocked, 0 wrong
+      Matching:  106 correct, 93 deadlocked, 1 wrong
+
+      """
+  })
+}
+
+test "the matching replicas' bytes and stop come after those of A, B and C" with scenarios {
+  with_tool(() => {
+    run = run_command("replay 100 --cycles 30 --bursts 4 --slack 2 --repair 1")
+    expect run.exit_code == 0 and run.stdout == """
+      Mission 100
+      30 cycles and 4 bursts per mission, in heaps of 20,544 bytes (slack 2)
+      Replicas are repaired after 1 missed vote.
+      A, B and C are the scattered replicas. The matching ones all have A's first layout.
+
+      Cycles     A        B        C        Scattered   Matching
+      1-12       right    right    right    correct     correct
+        * splash of 9 bytes at 0x04549; live bytes hit: 9 in A
+      13-15      right    right    right    correct     correct
+      16         wrong    right    right    correct     WRONG WON
+        + A repaired from B
+      17-24      right    right    right    correct     correct
+        * splash of 13 bytes at 0x03252; live bytes hit: none
+        * splash of 26 bytes at 0x009e0; live bytes hit: 26 in A, 10 in B, 10 in each matching replica
+        ! A followed a corrupted offset
+        ! B followed a corrupted offset
+        ! each matching replica followed a corrupted offset
+      25-26      stopped  stopped  right    deadlocked  deadlocked
+        * splash of 40 bytes at 0x02cad; live bytes hit: 11 in C
+      27-28      stopped  stopped  right    deadlocked  deadlocked
+      29         stopped  stopped  wrong    deadlocked  deadlocked
+      30         stopped  stopped  right    deadlocked  deadlocked
+
+      Scattered: 24 correct, 6 deadlocked, 0 wrong
+      Matching:  23 correct, 6 deadlocked, 1 wrong
+
+      """
+  })
+}
+
+test "the matching trio's stop is told even if its burst came before A's repair" with scenarios {
+  with_tool(() => {
+    run = run_command("replay 547 --cycles 30 --bursts 4 --slack 2 --repair 1")
+    expect run.exit_code == 0 and run.stdout == """
+      Mission 547
+      30 cycles and 4 bursts per mission, in heaps of 20,544 bytes (slack 2)
+      Replicas are repaired after 1 missed vote.
+      A, B and C are the scattered replicas. The matching ones all have A's first layout.
+
+      Cycles     A        B        C        Scattered   Matching
+      1-9        right    right    right    correct     correct
+        * streak of 5 bytes at 0x01d8e; live bytes hit: 1 in A, 1 in C
+      10-14      right    right    right    correct     correct
+        * streak of 2 bytes at 0x04bae; live bytes hit: 1 in A
+      15         right    right    right    correct     correct
+      16         wrong    right    right    correct     WRONG WON
+        + A repaired from B
+      17         right    right    right    correct     correct
+        ! C hung until the watchdog fired
+        ! each matching replica hung until the watchdog fired
+      18         right    right    stopped  correct     deadlocked
+        + C repaired from A
+      19         right    right    right    correct     deadlocked
+        * streak of 7 bytes at 0x03605; live bytes hit: none
+      20-28      right    right    right    correct     deadlocked
+        * streak of 4 bytes at 0x032c2; live bytes hit: 2 in B, 2 in C
+        ! B followed a corrupted offset
+        ! C followed a corrupted offset
+      29-30      right    stopped  stopped  deadlocked  deadlocked
+
+      Scattered: 28 correct, 2 deadlocked, 0 wrong
+      Matching:  16 correct, 13 deadlocked, 1 wrong
+
+      """
+  })
+}
+
+test "a replay lists every burst, even after all six replicas have stopped" with scenarios {
+  with_tool(() => {
+    run = run_command("replay 2 --cycles 40 --bursts 12 --slack 1 --shape wipe --repair 2")
+    expect run.exit_code == 0 and run.stdout == """
+      Mission 2
+      40 cycles and 12 bursts per mission, in heaps of 10,272 bytes (slack 1)
+      Replicas are repaired after 2 missed votes.
+      A, B and C are the scattered replicas. The matching ones all have A's first layout.
+
+      Cycles     A        B        C        Scattered   Matching
+        * wipe of 176 bytes at 0x01cc9; live bytes hit: none
+        * wipe of 32 bytes at 0x019e9; live bytes hit: none
+      1-4        right    right    right    correct     correct
+        * wipe of 111 bytes at 0x02129; live bytes hit: 75 in B
+      5          right    wrong    right    correct     correct
+      6-9        right    right    right    correct     correct
+        * wipe of 36 bytes at 0x0247e; live bytes hit: 2 in A
+        * wipe of 248 bytes at 0x01125; live bytes hit: 99 in A, 56 in B, 139 in C
+        ! A followed a corrupted offset
+        ! B followed a corrupted offset
+        ! C followed a corrupted offset
+      10-11      stopped  stopped  stopped  deadlocked  deadlocked
+        * wipe of 109 bytes at 0x00dc5; live bytes hit: none
+      12-16      stopped  stopped  stopped  deadlocked  deadlocked
+        * wipe of 136 bytes at 0x015b2; live bytes hit: none
+      17-29      stopped  stopped  stopped  deadlocked  deadlocked
+        * wipe of 106 bytes at 0x0136a; live bytes hit: none
+      30-34      stopped  stopped  stopped  deadlocked  deadlocked
+        * wipe of 64 bytes at 0x01dd8; live bytes hit: none
+      35         stopped  stopped  stopped  deadlocked  deadlocked
+        * wipe of 228 bytes at 0x01557; live bytes hit: none
+      36-37      stopped  stopped  stopped  deadlocked  deadlocked
+        * wipe of 195 bytes at 0x00162; live bytes hit: none
+      38         stopped  stopped  stopped  deadlocked  deadlocked
+        * wipe of 39 bytes at 0x00302; live bytes hit: none
+      39-40      stopped  stopped  stopped  deadlocked  deadlocked
+
+      Scattered: 9 correct, 31 deadlocked, 0 wrong
+      Matching:  9 correct, 31 deadlocked, 0 wrong
+
+      """
+  })
+}
