@@ -1,3 +1,5 @@
+import ./radiation { Shape }
+
 fn story(seed: u64, settings: Settings) -> List<Text> {
   var lines = List<Text>()
   narrate(seed, settings, line => lines.push(line))
@@ -85,4 +87,43 @@ test "every stop and every repair gets its line, even a replica's second" {
   }
 
   expect most_stops > 3
+}
+
+// What a story says of the matching replicas: their bytes that a burst hit, or their fault and the
+// cycle that it came in.
+type News = hit(Int) | stop(Text, Int)
+
+// A's lines speak for them until it's repaired, and they have lines of their own only after that.
+fn matching_news(lines: [Text]) -> List<News> {
+  var news = List<News>(), name = "A"
+  for at, line in lines {
+    expect name != "A" or not line.contains("each matching replica")
+    if line.starts_with("  + A ") { name = "each matching replica" }
+    if line.cut_text("live bytes hit: ").1 is some(effect) {
+      counts = effect.split_text(", ").filter_map(count => count.strip_suffix(" in {name}"))
+      news.push(:hit(counts.sum(count => count.to_int() else panic("it counts bytes"))))
+    }
+
+    if line.strip_prefix("  ! {name} ") is some(fault) {
+      next_row = lines[at..].first_where(later => not later.starts_with(" ")) else panic("no row")
+      cycle = next_row.cut(' ').0.cut('-').0.to_int() else panic("a row starts with its cycles")
+      news.push(:stop(fault, cycle))
+    }
+  }
+
+  news
+}
+
+// Without repair, A has the matching layout throughout, so its lines are the plain version.
+test "repair hides nothing that befalls the matching replicas" (
+  first_seed: u32,
+  shape: Shape?,
+  slack: u8,
+  limit: u8,
+) {
+  plain = Settings { cycles: 40, bursts: 8, slack: 2 + slack % 4, shape }
+  repairing = Settings { ..plain, repair_after: 1 + u32(limit % 3) }
+  for seed in u64(first_seed)..u64(first_seed) + 4 {
+    expect matching_news(story(seed, repairing)) == matching_news(story(seed, plain))
+  }
 }
