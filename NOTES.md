@@ -26,6 +26,8 @@ These hold with `--repair` and without it.
 9. With `--bursts B`, a campaign's bursts add up to its missions times B, give or take less than one.
 10. A whole B gives every mission exactly B bursts, and the same reports and replays as before
     fractions were allowed.
+11. A replay says `live bytes hit: none` only if the burst hit no live byte in any running replica,
+    scattered or matching.
 
 ## Other rules
 - Radiation reaches only the heaps' bytes. The allocator's books, the ledger of offsets, the
@@ -61,6 +63,8 @@ With `--repair N`:
 - Its count returns to zero when it's repaired, when it gives the winning answer, and at any deadlock.
 - The donor is the first of the other two, and passes on any damage that hasn't shown yet.
 - The new blocks are placed by the replica's own generator, which goes on from where it was.
+- A replay gives the matching replicas a `!` line only if they stop after A's first repair, even if
+  the burst came before it. It follows that cycle's other `!` lines.
 - The report's fault rows count every stop, repaired or not, so they can exceed three for a mission.
   A repair is counted by the replica's state at the time, so one that was outvoted and then stopped
   counts as stopped.

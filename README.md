@@ -39,7 +39,11 @@ have from 9 to 198 with scattering. Fly more missions before you quote it.
 
 A campaign's missions times its cycles has to be under 2^63, so that its votes can be counted.
 
-To replay a mission, give the same first five options as when it was flown.
+To replay a mission, give the same first five options as when it was flown. A replay has a `*` line
+for each burst, a `!` line for each stop and a `+` line for each repair. A burst's **live bytes** are
+those that it hit in the blocks of each replica that's still running, so `none` means that it harmed
+none of the six. A's lines speak for the matching replicas too, until A is first repaired. From then
+on they're told of after A, B and C, as in `live bytes hit: 10 in B, 20 in each matching replica`.
 
 ## Choosing a slack
 To compare slacks, keep the **dose**, which is the bursts per byte, the same. The default dose is one

@@ -43,7 +43,14 @@ pub fn generator(seed: u64, stream: Stream) -> random.Rng { random.stream(seed, 
 pub data Poll { ballots: Ballots, faults: [Fault?; 3], verdict: Verdict }
 
 // Cycles count from 1, and a burst comes just before the cycle that it names.
-pub data Strike { cycle: Int, shape: Shape, burst: Burst, scattered_exposure: [Int?; 3] }
+pub data Strike {
+  cycle: Int,
+  shape: Shape,
+  burst: Burst,
+  scattered_exposure: [Int?; 3],
+  matching_exposure: Int?,  // in each of the three
+}
+
 pub data Round { cycle: Int, right: Output, scattered: Poll, matching: Poll }
 
 // A repair is of a scattered replica, and comes straight after a round.
@@ -145,8 +152,13 @@ pub fn fly(seed: u64, settings: Settings, observe: fn(Event)) -> Outcome {
       decreases probe.storm.bursts_left
 
       spec bursts = bursts + [burst]
-      scattered_exposure = probe.scattered.exposure(burst)
-      observe(:strike(Strike { cycle, shape: probe.storm.shape, burst, scattered_exposure }))
+      observe(:strike(Strike {
+        cycle,
+        shape: probe.storm.shape,
+        burst,
+        scattered_exposure: probe.scattered.exposure(burst),
+        matching_exposure: probe.matching.exposure(burst)[0],
+      }))
     }
 
     round = probe.run_cycle(cycle, proof_only(flown))

@@ -6,6 +6,7 @@ import ./trio
 import ./vote { Verdict, Votes }
 
 const replica_names: List<Text> = ["A", "B", "C"]
+const matching_name = "each matching replica"
 const min_cycles_width = 9
 
 type Status = right | wrong | stopped
@@ -25,11 +26,14 @@ pub fn narrate(seed: u64, settings: Settings, print: fn(Str)) {
   cycles_width = max("{settings.cycles}-{settings.cycles}".size, min_cycles_width)
   print(row("Cycles".pad_end(cycles_width), ["A", "B", "C"], "Scattered", "Matching"))
 
-  var pending: Stretch? = none, has_stopped = [false; 3]
+  var pending: Stretch? = none, has_stopped = [false; 3], matching_has_stopped = false
+
+  // Until A is repaired, it has the matching replicas' layout, and its lines speak for them.
+  var is_a_repaired = false
   outcome = mission.fly(seed, settings, event => match event {
     :strike(strike) => {
       flush(edit pending, cycles_width, print)
-      print(strike_line(strike))
+      print(strike_line(strike, is_a_repaired))
     }
     :round(round) => {
       scene = scene_of(round)
@@ -41,12 +45,18 @@ pub fn narrate(seed: u64, settings: Settings, print: fn(Str)) {
         }
       }
 
+      if round.matching.faults[0] is some(fault) and not matching_has_stopped {
+        if is_a_repaired { print("  ! {matching_name} {fault.description}") }
+        matching_has_stopped = true
+      }
+
       pending = Stretch { first: pending?.first else round.cycle, last: round.cycle, scene }
     }
     :repair(repair) => {
       flush(edit pending, cycles_width, print)
       print("  + {replica_names[repair.replica]} repaired from {replica_names[repair.donor]}")
       has_stopped[repair.replica] = false
+      if repair.replica == 0 { is_a_repaired = true }
     }
   })
 
@@ -93,10 +103,14 @@ fn row(cycles: Str, replicas: [Str], scattered: Str, matching: Str) -> Text {
   "{cycles}  {statuses}  {scattered.pad_end(10)}  {matching}"
 }
 
-fn strike_line(strike: Strike) -> Text {
+fn strike_line(strike: Strike, is_a_repaired: Bool) -> Text {
   var struck = List<Text>()
   for index, exposure in strike.scattered_exposure {
     if exposure is some(bytes) and bytes > 0 { struck.push("{bytes} in {replica_names[index]}") }
+  }
+
+  if is_a_repaired and strike.matching_exposure is some(bytes) and bytes > 0 {
+    struck.push("{bytes} in {matching_name}")
   }
 
   burst = strike.burst

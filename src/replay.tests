@@ -80,7 +80,7 @@ test "every stop and every repair gets its line, even a replica's second" {
     lines = story(u64(seed), settings)
     score = mission.outcome_of(u64(seed), settings).scattered
     revivals = score.repairs.stopped.sum(count => Int(count))
-    stops = lines.count(line => line.starts_with("  ! "))
+    stops = lines.count(line => line.starts_with("  ! ") and not line.contains("each matching"))
     expect stops == revivals + score.faults.count(fault => fault is not none)
     expect lines.count(line => line.starts_with("  + ")) == revivals + score.repairs.outvoted
     most_stops = max(most_stops, stops)
