@@ -111,3 +111,22 @@ test "missions that are dealt different numbers of bursts share a fleet" {
 test "so do those of a rate that's just too high to forecast" {
   expect_plain_outcomes(1, 4, Settings { cycles: 2, bursts: 4096.5, slack: 16, shape: :upset })
 }
+
+// At a burst for every few cycles, no replica lasts long.
+test "a mission of any length is over soon after its replicas are" (
+  first_seed: u32,
+  shape: Shape?,
+  shorter_by: u16,
+  slack: u8,
+  limit: u8?,
+) {
+  cycles = u32.max_value() - shorter_by
+  repair_after = limit.map(misses => 1 + u32(misses % 4))
+  bursts = BurstRate(cycles / 2)
+  settings = Settings { cycles, bursts, slack: 1 + slack % 3, shape, repair_after }
+  fly(first_seed, 2, settings, (_, outcome) => {
+    for score in [outcome.scattered, outcome.matching] {
+      expect score.votes.total() == cycles and score.faults.all(fault => fault is not none)
+    }
+  })
+}

@@ -79,6 +79,11 @@ pub fn outcome_of(seed: u64, settings: Settings) -> Outcome {
   claim flown.has_score(true, settings.cycles, result.matching)
   claim result.has_votes_for(settings.cycles)
 
+  // No cycle is run once every replica has stopped.
+  claim before Probe.run_cycle(probe, _, _) {
+    any replica in probe.scattered.replicas + probe.matching.replicas { replica.fault is none }
+  }
+
   fly(seed, settings, _ => {})
 }
 
