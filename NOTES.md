@@ -39,6 +39,8 @@ These hold with `--repair` and without it.
 - A stopped replica's vote is lost until it's repaired, or else for the rest of the mission.
 - A lone survivor can't win. Anything less than two like answers is a deadlock, even when all three
   replicas have stopped.
+- Once all six replicas have stopped, a campaign counts the mission's other cycles as deadlocks
+  without running them. A replay goes on, and lists every burst.
 - A campaign needn't run an undamaged replica. So `fly --bursts 0` runs none, but
   `replay --bursts 0` runs all six.
 - The vote is on a cycle's whole output, and not on each field.

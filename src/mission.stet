@@ -70,7 +70,7 @@ pub data Repairs {
 
 pub data Outcome { shape: Shape, scattered: Score = Score {}, matching: Score = Score {} }
 
-// Flies a mission for its outcome alone.
+// Flies a mission for its outcome alone, and only until that's settled.
 pub fn outcome_of(seed: u64, settings: Settings) -> Outcome {
   spec flown = Mission { seed, settings }
   claim never panics
@@ -84,7 +84,19 @@ pub fn outcome_of(seed: u64, settings: Settings) -> Outcome {
     any replica in probe.scattered.replicas + probe.matching.replicas { replica.fault is none }
   }
 
-  fly(seed, settings, _ => {})
+  var probe = Probe.launch(seed, settings)
+  for cycle in 1..Int(settings.cycles) + 1 {
+    invariant probe.is_before(flown, cycle)
+
+    // With no winning answer there's no repair, so the rest of the votes are deadlocks.
+    if probe.scattered.has_stopped() and probe.matching.has_stopped() {
+      return probe.write_off(Int(settings.cycles) - cycle + 1, proof_only(flown))
+    }
+
+    probe.advance(cycle, settings, _ => {}, proof_only(flown))
+  }
+
+  probe.outcome
 }
 
 // Matching replicas only fail together, so none is ever repaired.
@@ -143,36 +155,9 @@ pub fn fly(seed: u64, settings: Settings, observe: fn(Event)) -> Outcome {
 
   var probe = Probe.launch(seed, settings)
   for cycle in 1..Int(settings.cycles) + 1 {
-    invariant probe.is_at(flown, cycle, []) and probe.storm == flown.course(0).storm_before(cycle)
+    invariant probe.is_before(flown, cycle)
 
-    spec path = flown.course(0)
-    later_cycles = u32(settings.cycles - cycle)
-    spec var bursts = List<Burst>()
-    proof { unfold path.bursts(cycle) }
-
-    while probe.strike(later_cycles, proof_only(flown), proof_only(cycle), proof_only(bursts))
-        is some(burst) {
-      invariant bursts + bursts_from(probe.storm, later_cycles, path.pools) == path.bursts(cycle)
-      invariant storm_after(probe.storm, later_cycles, path.pools) == path.storm_before(cycle + 1)
-      decreases probe.storm.bursts_left
-
-      spec bursts = bursts + [burst]
-      observe(:strike(Strike {
-        cycle,
-        shape: probe.storm.shape,
-        burst,
-        scattered_exposure: probe.scattered.exposure(burst),
-        matching_exposure: probe.matching.exposure(burst)[0],
-      }))
-    }
-
-    round = probe.run_cycle(cycle, proof_only(flown))
-    observe(:round(round))
-    if later_cycles > 0
-        and settings.repair_after is some(limit)
-        and probe.review(round, limit, proof_only(flown)) is some(repair) {
-      observe(:repair(repair))
-    }
+    probe.advance(cycle, settings, observe, proof_only(flown))
   }
 
   probe.outcome
@@ -213,6 +198,10 @@ spec fn Probe.is_at(self, flown: Mission, cycle: Int, bursts: [Burst]) -> Bool {
     and has_counted(@outcome, flown, cycle - 1)
 }
 
+spec fn Probe.is_before(self, flown: Mission, cycle: Int) -> Bool {
+  @is_at(flown, cycle, []) and @storm == flown.course(0).storm_before(cycle)
+}
+
 spec fn has_counted(outcome: Outcome, flown: Mission, cycles: Int) -> Bool {
   flawless = Score { votes: Votes { correct: Int.of(cycles) else 0 } }
   outcome.has_votes_for(cycles)
@@ -225,7 +214,7 @@ spec fn has_counted(outcome: Outcome, flown: Mission, cycles: Int) -> Bool {
 fn Probe.launch(seed: u64, settings: Settings) -> Probe {
   spec flown = Mission { seed, settings }
   claim never panics
-  claim result.is_at(flown, 1, []) and result.storm == flown.course(0).storm_before(1)
+  claim result.is_before(flown, 1)
 
   a = generator(seed, :layout_a)
   b = generator(seed, :layout_b)
@@ -253,6 +242,70 @@ fn Probe.launch(seed: u64, settings: Settings) -> Probe {
     storm,
     heap_bytes: flight.heap_bytes(settings.slack),
   }
+}
+
+// Takes it through one cycle, with the bursts before it and any repair after it.
+inline fn Probe.advance(
+  edit self,
+  cycle: Int,
+  settings: Settings,
+  observe: fn(Event),
+  flown: ProofOnly<Mission>,
+) {
+  proved require @is_before(flown, cycle)
+    and settings == flown.settings
+    and cycle <= settings.cycles
+  claim @is_before(flown, cycle + 1)
+
+  spec path = flown.course(0)
+  later_cycles = u32(settings.cycles - cycle)
+  spec var bursts = List<Burst>()
+  proof { unfold path.bursts(cycle) }
+
+  while @strike(later_cycles, flown, proof_only(cycle), proof_only(bursts)) is some(burst) {
+    invariant bursts + bursts_from(@storm, later_cycles, path.pools) == path.bursts(cycle)
+    invariant storm_after(@storm, later_cycles, path.pools) == path.storm_before(cycle + 1)
+    decreases @storm.bursts_left
+
+    spec bursts = bursts + [burst]
+    observe(:strike(Strike {
+      cycle,
+      shape: @storm.shape,
+      burst,
+      scattered_exposure: @scattered.exposure(burst),
+      matching_exposure: @matching.exposure(burst)[0],
+    }))
+  }
+
+  round = @run_cycle(cycle, flown)
+  observe(:round(round))
+  if later_cycles > 0
+      and settings.repair_after is some(limit)
+      and @review(round, limit, flown) is some(repair) {
+    observe(:repair(repair))
+  }
+}
+
+// Returns the outcome of a mission that has lost every replica, with some cycles still to come.
+fn Probe.write_off(self, cycles_left: Int, flown: ProofOnly<Mission>) -> Outcome {
+  spec cycles = flown.settings.cycles
+  proved require 0 <= cycles_left <= cycles and @is_before(flown, cycles - cycles_left + 1)
+  proved require @scattered.has_stopped() and @matching.has_stopped()
+  claim never panics
+  claim flown.may_repair() or flown.predicts(result)
+  claim flown.has_score(true, cycles, result.matching) and result.has_votes_for(cycles)
+
+  proof {
+    prediction.lost_trio_is_deadlocked(flown, true, cycles - cycles_left, cycles)
+    if not flown.may_repair() {
+      prediction.lost_trio_is_deadlocked(flown, false, cycles - cycles_left, cycles)
+    }
+  }
+
+  var outcome = @outcome
+  outcome.scattered.votes.count(:deadlocked, cycles_left)
+  outcome.matching.votes.count(:deadlocked, cycles_left)
+  outcome
 }
 
 // Strikes both trios with the next burst, if another comes before this cycle.

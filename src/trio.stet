@@ -240,5 +240,7 @@ pub spec fn Trio.has_had(self, repair: Repair, was: Trio) -> Bool {
 
 pub fn Trio.faults(self) -> [Fault?; 3] { three(index => @replicas[index].fault) }
 
+pub fn Trio.has_stopped(self) -> Bool { @replicas.all(replica => replica.fault is not none) }
+
 // Makes one value for each replica.
 pub inline fn three<T: Owned>(make: fn(Int) -> T) -> [T; 3] { [make(0), make(1), make(2)] }

@@ -109,3 +109,28 @@ pub proof fn stopping_is_final(course: Course, cycle: Int, later: Int) {
 
   if cycle < later { stopping_is_final(course, cycle, later - 1) }
 }
+
+// Once all of a trio's replicas have stopped, each later vote is a deadlock.
+pub proof fn lost_trio_is_deadlocked(flown: Mission, is_matching: Bool, cycle: Int, later: Int) {
+  require 0 <= cycle <= later
+  require every index in 0..3 {
+    flown.course(if is_matching { 0 } else { index }).stopped_by(cycle) is not none
+  }
+
+  decreases later - cycle
+  claim every verdict: Verdict {
+    flown.count(is_matching, verdict, later)
+      == flown.count(is_matching, verdict, cycle)
+        + if verdict is :deadlocked { later - cycle } else { 0 }
+  }
+
+  claim every index in 0..3 {
+    course = flown.course(if is_matching { 0 } else { index })
+    course.stopped_by(later) == course.stopped_by(cycle)
+  }
+
+  if cycle < later {
+    lost_trio_is_deadlocked(flown, is_matching, cycle, later - 1)
+    unfold flown.verdict(is_matching, later)
+  }
+}
