@@ -99,3 +99,8 @@ test "with repair, only the missions that are dealt a burst have to be flown in 
   expect fly(1, settings) == flown_in_full(1, settings)
   expect fly(2, settings) fails NoShortcut {}
 }
+
+test "a mission that will be lost long before its end isn't forecast to that end" {
+  settings = Settings { cycles: u32.max_value(), bursts: 4096, slack: each(1, 16), shape: :wipe }
+  expect fly(1, settings) fails NoShortcut {}
+}
