@@ -47,6 +47,16 @@ pub type Sortie {
 // too, so the limit is on the rate: a campaign at 4,096.5 is flown as one at 4,097 is.
 const max_forecast_bursts: BurstRate = 4096
 
+// A forecast also makes a draw for every cycle, even after the replicas will all have stopped. With
+// this many bursts for each unit of slack, that's nearly all of a long mission's cycles.
+const deadly_dose = 128
+
+fn is_worth_forecasting(settings: Settings) -> Bool {
+  is_soon_lost = settings.bursts > BurstRate(deadly_dose * settings.slack)
+    and BurstRate(settings.cycles) > settings.bursts
+  settings.bursts <= max_forecast_bursts and not is_soon_lost
+}
+
 pub fn Sortie.launch(
   seed: u64,
   settings: Settings,
@@ -70,7 +80,7 @@ pub fn Sortie.launch(
       }
   }
 
-  if settings.bursts > max_forecast_bursts or settings.may_repair(seed) { fail NoShortcut {} }
+  if not is_worth_forecasting(settings) or settings.may_repair(seed) { fail NoShortcut {} }
   storm = Storm.new(settings.shape, settings.bursts.dealt_to(seed), generator(seed, :storm))
   forecast = Forecast.new(storm, settings.cycles, pools, proof_only(flown.course(0)))
 
