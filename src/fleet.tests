@@ -102,6 +102,23 @@ test "missions with repair have the outcomes that they have alone" {
   expect_plain_outcomes(1, 30, Settings { cycles: 30, bursts, slack: 2, shape: none, repair_after })
 }
 
+test "that holds whether a repair comes, just fails to, or is never near" (
+  first_seed: u32,
+  shape: Shape?,
+  cycles: u8,
+  bursts: u8,
+  slack: u8,
+  limit: u8,
+) {
+  expect_plain_outcomes(first_seed, 10, Settings {
+    cycles: 1 + cycles % 40,
+    bursts: BurstRate(bursts % 12),
+    slack: 1 + slack % 6,
+    shape,
+    repair_after: 1 + u32(limit % 10),
+  })
+}
+
 test "missions that are dealt different numbers of bursts share a fleet" {
   bursts = BurstRate.units(each(100, 750, 2500))
   repair_after: u32? = each(none, 1)

@@ -1,4 +1,5 @@
 import ./burst_rate { BurstRate }
+import ./mission { Repairs }
 import ./trio
 import ./lanes { lane_count }
 import ./survey { Survey }
@@ -94,10 +95,26 @@ test "ordinary missions don't have to be flown in full" {
   }
 }
 
-test "with repair, only the missions that are dealt a burst have to be flown in full" {
-  settings = Settings { cycles: 40, bursts: 0.5, slack: 2, shape: none, repair_after: 1 }
-  expect fly(1, settings) == flown_in_full(1, settings)
-  expect fly(2, settings) fails NoShortcut {}
+test "with repair, a mission needs its heaps if it has a repair, and not if it has no miss" (
+  seed: u64,
+  shape: Shape?,
+  bursts: u8,
+  slack: u8,
+  limit: u8,
+) {
+  plain = Settings { cycles: 40, bursts: BurstRate(bursts % 6), slack: 2 + slack % 16, shape }
+  settings = Settings { ..plain, repair_after: 1 + u32(limit % 3) }
+  _ = fly(seed, plain) catch _ { return }
+
+  var has_miss = false
+  in_full = mission.fly(seed, settings, event => {
+    if event is :round(round) {
+      has_miss |= vote.missed_by(round.scattered.ballots) is not none
+    }
+  })
+
+  if in_full.scattered.repairs != Repairs {} { expect fly(seed, settings) fails NoShortcut {} }
+  if not has_miss { expect fly(seed, settings) == in_full }
 }
 
 test "a mission that will be lost long before its end isn't forecast to that end" {
