@@ -122,7 +122,7 @@ flight program does with the damaged bytes. The matching replicas vote as A does
 | `model/` | Each replica's **course** through a mission, as plain functions of time, for proofs |
 | `proofs/` | Why each module follows that course |
 
-A mission is flown in full if it has both repair and a burst, if `--bursts` is over 4,096, if a
+A mission is flown in full if it misses enough votes that a repair may be due, if `--bursts` is over 4,096, if a
 replica has over 256 vacant slots to follow, or if something very rare happens, such as a pool that's
 nearly full in the last cycle. That changes only the time and memory, which is then about 100 KB for
 each unit of slack on each core, however many repairs there are.

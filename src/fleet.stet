@@ -303,7 +303,9 @@ fn Fleet.start_cycle(edit self, lane: Lane) -> Outcome? {
   claim never panics except [Generators.get]
   claim terminates
   claim @is_sound() and @has_same_missions(old self) and @tick == old @tick and @awake < old @awake
-  claim if result is some(outcome) { not has(@busy, lane) and @mission(lane).predicts(outcome) }
+  claim if result is some(outcome) {
+    not has(@busy, lane) and @mission(lane).predicts(outcome) and not @mission(lane).may_repair()
+  }
 
   spec was = self
   proof {

@@ -4,7 +4,7 @@
 // This flies it in full, with every byte of every heap. A campaign takes the shortcut in
 // sortie.stet instead, so a change to the flight program, the allocator or the sensors has to be
 // made there too, and in model/, which both are proved to follow. Neither of those knows of repair,
-// so a mission that may have one is always flown here.
+// so a mission that has one is always flown here.
 import random
 import ./burst_rate { BurstRate }
 import ./flight { Computer, Output, Slack }
@@ -26,11 +26,6 @@ pub data Settings {
   slack: Slack,
   shape: Shape?,
   repair_after: MissLimit? = none,
-}
-
-// In a mission with no bursts, no replica ever misses a vote.
-pub fn Settings.may_repair(self, seed: u64) -> Bool {
-  @repair_after is not none and @bursts.dealt_to(seed) > 0
 }
 
 // Each use of chance has its own stream of the seed, so that changing one setting doesn't change
@@ -116,7 +111,7 @@ pub proof fn matching_trio_ignores_repair(seed: u64, settings: Settings) {
 pub proof fn only_dealt_bursts_matter(seed: u64, settings: Settings) {
   spec whole = Settings { ..settings, bursts: BurstRate(settings.bursts.dealt_to(seed)) }
 
-  require not settings.may_repair(seed)
+  require settings.repair_after is none or settings.bursts.dealt_to(seed) == 0
 
   claim outcome_of(seed, settings) == outcome_of(seed, whole)
 
@@ -199,7 +194,14 @@ spec fn Probe.is_at(self, flown: Mission, cycle: Int, bursts: [Burst]) -> Bool {
 }
 
 spec fn Probe.is_before(self, flown: Mission, cycle: Int) -> Bool {
-  @is_at(flown, cycle, []) and @storm == flown.course(0).storm_before(cycle)
+  @is_at(flown, cycle, [])
+    and @storm == flown.course(0).storm_before(cycle)
+    and @has_few_misses(flown, cycle - 1)
+}
+
+// Until there's a repair, no replica has missed more votes than the model's trio has.
+spec fn Probe.has_few_misses(self, flown: Mission, cycles: Int) -> Bool {
+  flown.may_repair() or every misses in @scattered.misses { misses <= flown.misses(cycles) }
 }
 
 spec fn has_counted(outcome: Outcome, flown: Mission, cycles: Int) -> Bool {
@@ -265,6 +267,7 @@ inline fn Probe.advance(
   while @strike(later_cycles, flown, proof_only(cycle), proof_only(bursts)) is some(burst) {
     invariant bursts + bursts_from(@storm, later_cycles, path.pools) == path.bursts(cycle)
     invariant storm_after(@storm, later_cycles, path.pools) == path.storm_before(cycle + 1)
+    invariant @scattered.misses == old @scattered.misses
     decreases @storm.bursts_left
 
     spec bursts = bursts + [burst]
@@ -350,7 +353,11 @@ fn Probe.run_cycle(edit self, cycle: Int, flown: ProofOnly<Mission>) -> Round {
   claim terminates
   claim @is_at(flown, cycle + 1, []) and @storm == old @storm
   claim result.cycle == cycle and @outcome.scattered.repairs == old @outcome.scattered.repairs
-  claim is_unanimous(result.matching.ballots)
+  claim is_unanimous(result.matching.ballots) and @scattered.misses == old @scattered.misses
+  claim flown.may_repair() or every index in 0..3 {
+    result.scattered.ballots[index] == flown.course(index).ballot(cycle)
+  }
+
   claim if flown.bursts() == 0 {
     every ballot in result.scattered.ballots + result.matching.ballots { ballot == result.right }
   }
@@ -409,13 +416,24 @@ fn Probe.run_cycle(edit self, cycle: Int, flown: ProofOnly<Mission>) -> Round {
 
 // Makes the repairs that are due after a round, and returns the scattered trio's.
 fn Probe.review(edit self, round: Round, limit: MissLimit, flown: ProofOnly<Mission>) -> Repair? {
-  proved require round.cycle < flown.settings.cycles and @is_at(flown, round.cycle + 1, [])
+  proved require 1 <= round.cycle < flown.settings.cycles and @is_at(flown, round.cycle + 1, [])
   proved require @outcome.scattered.repairs.are_at_most(round.cycle - 1)
   proved require is_unanimous(round.matching.ballots)
-  proved require flown.may_repair() or is_unanimous(round.scattered.ballots)
+  proved require flown.settings.repair_after == limit and @has_few_misses(flown, round.cycle - 1)
+  proved require flown.bursts() > 0 or is_unanimous(round.scattered.ballots)
+  proved require flown.may_repair() or every index in 0..3 {
+    round.scattered.ballots[index] == flown.course(index).ballot(round.cycle)
+  }
+
   claim never panics
   claim terminates
   claim @is_at(flown, round.cycle + 1, []) and @storm == old @storm
+  claim @has_few_misses(flown, round.cycle)
+
+  proof {
+    unfold flown.has_miss(round.cycle)
+    prediction.misses_grow(flown, round.cycle, flown.settings.cycles)
+  }
 
   if @matching.review(round.matching.ballots, limit) is some(repair) {
     @outcome.matching.repairs.count(repair)

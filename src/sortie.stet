@@ -3,7 +3,8 @@
 // A replica's answers don't depend on its layout until a burst lands on one of its live blocks. So
 // a sortie holds no heaps. It follows the slots that will be struck through each replica's
 // allocations, and works out the effect on any block that's in one at the time. The matching
-// replicas have A's layout and A's bursts, so they all vote as A does.
+// replicas have A's layout and A's bursts, so they all vote as A does. It knows nothing of repair,
+// and gives up if enough votes are missed that one may be due.
 part proofs/sortie
 
 import ./allocator { SizeClass, class_count }
@@ -69,7 +70,6 @@ pub fn Sortie.launch(
   claim never panics
   claim terminates
   claim watchlist.has_kept(old watchlist, lane)
-  claim if flown.may_repair() { fails }
   claim if succeeds {
     result.mission() == flown
       and result.lane == lane
@@ -80,7 +80,7 @@ pub fn Sortie.launch(
       }
   }
 
-  if not is_worth_forecasting(settings) or settings.may_repair(seed) { fail NoShortcut {} }
+  if not is_worth_forecasting(settings) { fail NoShortcut {} }
   storm = Storm.new(settings.shape, settings.bursts.dealt_to(seed), generator(seed, :storm))
   forecast = Forecast.new(storm, settings.cycles, pools, proof_only(flown.course(0)))
 
@@ -391,7 +391,10 @@ pub fn Sortie.start_cycle(
   claim never panics except [Generators.get]
   claim terminates
   claim watchlist.covers(old watchlist)
-  claim if succeeds and result is some(outcome) { flown.predicts(outcome) }
+  claim if succeeds and result is some(outcome) {
+    flown.predicts(outcome) and not flown.may_repair()
+  }
+
   claim if succeeds and result is none {
     cycle < @settings.cycles
       and @is_at(cycle, 0)
@@ -425,6 +428,12 @@ pub fn Sortie.start_cycle(
   proof if @has_room(cycle) { tally.cycle_is_counted(@tally, flown, cycle) }
   @tally.change_after(cycle, @steady_errors())
   proof cycle_has_started(was, self, old watchlist, watchlist, cycle, errors)
+
+  // A repair moves a replica's blocks, and only a full flight can follow that.
+  if @settings.repair_after is some(limit) and @tally.misses_by(@settings.cycles) >= limit {
+    fail NoShortcut {}
+  }
+
   if @replicas.all(replica => replica.is_settled(cycle, @forecast)) {
     proof settled_sortie_is_done(self, cycle, @settings.cycles)
     return @finish()

@@ -12,12 +12,15 @@ pub type Tally {
   pub readonly counted: u32 = 0,
   pub readonly scattered: Votes = Votes {},
   pub readonly matching: Votes = Votes {},
+
+  // The counted votes that a scattered replica missed.
+  pub readonly misses: u32 = 0,
 }
 
 pub fn Tally.new() -> Tally { Tally {} }
 
 pub spec fn Tally.is_within(self, cycle: Int) -> Bool {
-  @counted <= cycle and @scattered.add_up_to(@counted) and @matching.add_up_to(@counted)
+  @misses <= @counted <= cycle and @scattered.add_up_to(@counted) and @matching.add_up_to(@counted)
 }
 
 // The matching replicas all vote as the first does.
@@ -36,9 +39,15 @@ pub spec fn Tally.votes(self, is_matching: Bool, cycle: Int) -> Votes {
   }
 }
 
+// The missed votes by the end of a cycle, if the errors stay as they are.
+pub fn Tally.misses_by(self, cycle: u32) -> Int {
+  @misses + if vote.missed_by(@errors) is none { 0 } else { Int(cycle) - @counted }
+}
+
 pub spec fn Tally.is_of(self, flown: Mission, cycle: Int) -> Bool {
   flown.has_votes(false, cycle, @votes(false, cycle))
     and flown.has_votes(true, cycle, @votes(true, cycle))
+    and @misses_by(u32.wrap(cycle)) == flown.misses(cycle)
 }
 
 // Takes note of the errors that the cycles after this one have.
@@ -48,6 +57,7 @@ pub inline fn Tally.change_after(edit self, cycle: u32, errors: Ballots) {
   claim @is_within(cycle) and @errors == errors
   claim @votes(false, cycle) == (old self).votes(false, cycle)
     and @votes(true, cycle) == (old self).votes(true, cycle)
+    and @misses_by(cycle) == (old self).misses_by(cycle)
 
   if errors == @errors { return }
   @count_until(cycle)
@@ -59,7 +69,9 @@ pub fn Tally.count_until(edit self, cycle: u32) {
   claim never panics
   claim @is_within(cycle) and @counted == cycle and @errors == old @errors
   claim @scattered == (old self).votes(false, cycle) and @matching == (old self).votes(true, cycle)
+  claim @misses == (old self).misses_by(cycle)
 
+  @misses = u32(@misses_by(cycle))
   @scattered.count(verdict_of(@errors, false), cycle - @counted)
   @matching.count(verdict_of(@errors, true), cycle - @counted)
   @counted = cycle
@@ -89,6 +101,7 @@ pub proof fn cycle_is_counted(tally: Tally, flown: Mission, cycle: Int) {
   // The scattered trio's verdict, and then the matching one's.
   unfold flown.verdict(false, cycle)
   unfold flown.verdict(true, cycle)
+  unfold flown.has_miss(cycle)
 }
 
 spec fn stands_for(error: Output?, ballot: Output?, right: Output) -> Bool {
@@ -104,7 +117,10 @@ proof fn errors_vote_alike(errors: Ballots, ballots: Ballots, right: Output) {
     stands_for(errors[1], ballots[1], right),
     stands_for(errors[2], ballots[2], right)
   claim vote.judge(errors, no_error) == vote.judge(ballots, right)
+  claim vote.missed_by(errors) == vote.missed_by(ballots)
 
+  errors_differ_alike(errors[0], errors[1], ballots[0], ballots[1], right)
+  errors_differ_alike(errors[1], errors[2], ballots[1], ballots[2], right)
   errors_differ_alike(errors[0], errors[2], ballots[0], ballots[2], right)
 }
 

@@ -11,7 +11,7 @@ timeout 60 "$PROGRAM" fly > default
 expect_line default 'all scattered 579,376 20,608 16 3.44%'
 expect_line default ' matching 567,085 30,069 2,846 5.49%'
 
-# With repair they're flown in full, and the matching trios do just as they did without it.
+# With repair, the matching trios do just as they did without it.
 timeout 60 "$PROGRAM" fly --repair 1 > repaired
 expect_line repaired 'all scattered 582,089 17,202 709 2.99%'
 expect_line repaired ' matching 567,085 30,069 2,846 5.49%'

@@ -13,7 +13,10 @@ pub spec fn Mission.work(self) -> Workload { Workload { sensors: generator(@seed
 
 pub spec fn Mission.bursts(self) -> u32 { @settings.bursts.dealt_to(@seed) }
 
-pub spec fn Mission.may_repair(self) -> Bool { @settings.may_repair(@seed) }
+// No replica can be repaired until there have been as many missed votes as the limit.
+pub spec fn Mission.may_repair(self) -> Bool {
+  @settings.repair_after is some(limit) and @bursts() > 0 and @misses(@settings.cycles) >= limit
+}
 
 // The replicas have the same readings, heap size and bursts, and differ only in their layouts.
 pub spec fn Mission.course(self, index: Int) -> Course {
@@ -43,6 +46,28 @@ pub spec fn Mission.count(self, is_matching: Bool, verdict: Verdict, cycles: Int
 
   if cycles <= 0 { return 0 }
   @count(is_matching, verdict, cycles - 1) + Int(@verdict(is_matching, cycles) == verdict)
+}
+
+// Whether one of the scattered replicas misses a cycle's vote.
+pub spec fn Mission.has_miss(self, cycle: Int) -> Bool {
+  opaque
+
+  ballots: Ballots = [@course(0).ballot(cycle), @course(1).ballot(cycle), @course(2).ballot(cycle)]
+  vote.missed_by(ballots) is not none
+}
+
+pub spec fn Mission.misses(self, cycles: Int) -> Int {
+  claim 0 <= result <= max(cycles, 0)
+
+  if cycles <= 0 { 0 } else { @misses(cycles - 1) + Int(@has_miss(cycles)) }
+}
+
+pub proof fn misses_grow(flown: Mission, cycle: Int, later: Int) {
+  require cycle <= later
+  decreases later - cycle
+  claim flown.misses(cycle) <= flown.misses(later)
+
+  if cycle < later { misses_grow(flown, cycle, later - 1) }
 }
 
 // Whether these are a trio's votes after some cycles.

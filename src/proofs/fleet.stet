@@ -63,7 +63,6 @@ spec fn Fleet.has_berth(self, lane: Lane) -> Bool {
   berth = @berth(lane)
   flown = berth.sortie else return false
   flown.mission() == @mission(lane)
-    and not @mission(lane).may_repair()
     and flown.lane == lane
     and berth.origin < last_tick
     and berth.origin + @settings.cycles <= @roster.deadline
