@@ -114,7 +114,7 @@ flight program does with the damaged bytes. The matching replicas vote as A does
 
 | Modules | Job |
 |-|-|
-| `allocator`, `heap`, `flight`, `transplant`, `trio`, `mission` | The full flight, which defines the right outcome |
+| `allocator`, `heap`, `flight`, `transplant`, `trio`, `matching`, `mission` | The full flight, which defines the right outcome |
 | `forecast`, `pools`, `manifest`, `tracker`, `watchlist` | Which block each burst lands on |
 | `wounds`, `retrace` | What the damage does |
 | `replica`, `tally`, `sortie` | One mission, by the shortcut |
@@ -205,5 +205,5 @@ program as they are. They don't show that those are as described under "The mode
 - How soon the watchdog fires. It's proved to end every loop, and to spare an undamaged replica.
 - The command line, the printed report, and the story that `replay` tells.
 
-Tests also compare the two ways of flying on 25,000 crowded missions, and on missions in which A, B,
+Tests also compare the two ways of flying on 35,000 crowded missions, 10,000 of them with repair, and on missions in which A, B,
 C or all three run out of memory, even in the very last cycle.

@@ -9,14 +9,15 @@ import random
 import ./burst_rate { BurstRate }
 import ./flight { Computer, Output, Slack }
 import ./heap { Fault }
+import ./matching { Matching }
 import ./model/calm
 import ./model/course { Course, bursts_from, storm_after }
 import ./model/prediction { Mission }
 import ./pools { Pools }
 import ./radiation { Burst, Shape, Storm }
 import ./sensors
-import ./trio { MissLimit, Repair, Trio, burst_keeps_course }
-import ./vote { Ballots, Verdict, Votes }
+import ./trio { MissLimit, Repair, Replica, Trio, burst_keeps_course, three }
+import ./vote { Ballots, ReplicaIndex, Verdict, Votes }
 
 pub type Cycles = u32 where it >= 1, "must be at least 1"
 
@@ -65,7 +66,8 @@ pub data Repairs {
 
 pub data Outcome { shape: Shape, scattered: Score = Score {}, matching: Score = Score {} }
 
-// Flies a mission for its outcome alone, and only until that's settled.
+// Flies a mission for its outcome alone, so only until that's settled, and with as few heaps as it
+// can.
 pub fn outcome_of(seed: u64, settings: Settings) -> Outcome {
   spec flown = Mission { seed, settings }
   claim never panics
@@ -76,15 +78,17 @@ pub fn outcome_of(seed: u64, settings: Settings) -> Outcome {
 
   // No cycle is run once every replica has stopped.
   claim before Probe.run_cycle(probe, _, _) {
-    any replica in probe.scattered.replicas + probe.matching.replicas { replica.fault is none }
+    any index in 0..3 {
+      probe.scattered.replicas[index].fault is none or probe.matching_replica(index).fault is none
+    }
   }
 
-  var probe = Probe.launch(seed, settings)
+  var probe = Probe.launch(seed, settings, flies_all_six: false)
   for cycle in 1..Int(settings.cycles) + 1 {
     invariant probe.is_before(flown, cycle)
 
     // With no winning answer there's no repair, so the rest of the votes are deadlocks.
-    if probe.scattered.has_stopped() and probe.matching.has_stopped() {
+    if probe.is_lost() {
       return probe.write_off(Int(settings.cycles) - cycle + 1, proof_only(flown))
     }
 
@@ -148,7 +152,7 @@ pub fn fly(seed: u64, settings: Settings, observe: fn(Event)) -> Outcome {
     result.scattered == flawless and result.matching == flawless
   }
 
-  var probe = Probe.launch(seed, settings)
+  var probe = Probe.launch(seed, settings, flies_all_six: true)
   for cycle in 1..Int(settings.cycles) + 1 {
     invariant probe.is_before(flown, cycle)
 
@@ -161,7 +165,7 @@ pub fn fly(seed: u64, settings: Settings, observe: fn(Event)) -> Outcome {
 // Everything that a mission has in flight.
 type Probe {
   scattered: Trio,
-  matching: Trio,
+  matching: Matching,
 
   // The right answers come from a computer that radiation never reaches.
   reference: Computer,
@@ -169,6 +173,17 @@ type Probe {
   storm: Storm,
   heap_bytes: Size,
   outcome: Outcome,
+}
+
+fn Probe.matching_replica(self, index: ReplicaIndex) -> read Replica {
+  @matching.replica(index, @scattered.replicas[0])
+}
+
+fn Probe.matching_faults(self) -> [Fault?; 3] { three(index => @matching_replica(index).fault) }
+
+fn Probe.is_lost(self) -> Bool {
+  @scattered.faults().all(fault => fault is not none)
+    and @matching_faults().all(fault => fault is not none)
 }
 
 spec fn reference_course(flown: Mission) -> Course {
@@ -188,7 +203,9 @@ spec fn Probe.is_at(self, flown: Mission, cycle: Int, bursts: [Burst]) -> Bool {
     and (flown.may_repair() or every index in 0..3 {
       @scattered.replicas[index].follows(flown.course(index), cycle, bursts)
     })
-    and (every replica in @matching.replicas { replica.follows(flown.course(0), cycle, bursts) })
+    and (every index in 0..3 {
+      @matching_replica(index).follows(flown.course(0), cycle, bursts)
+    })
     and @matching.has_heaps_of(@heap_bytes)
     and has_counted(@outcome, flown, cycle - 1)
 }
@@ -213,7 +230,7 @@ spec fn has_counted(outcome: Outcome, flown: Mission, cycles: Int) -> Bool {
     and (flown.bursts() > 0 or (outcome.scattered == flawless and outcome.matching == flawless))
 }
 
-fn Probe.launch(seed: u64, settings: Settings) -> Probe {
+fn Probe.launch(seed: u64, settings: Settings, flies_all_six: Bool) -> Probe {
   spec flown = Mission { seed, settings }
   claim never panics
   claim result.is_before(flown, 1)
@@ -233,7 +250,11 @@ fn Probe.launch(seed: u64, settings: Settings) -> Probe {
   Probe {
     // The matching trio's layout is just as roomy and as random, but all three replicas share it.
     scattered: Trio.boot(settings.slack, [a, b, c], proof_only(flown.course(0))),
-    matching: Trio.boot(settings.slack, [a, a, a], proof_only(flown.course(0))),
+    matching: if flies_all_six {
+      :all(Trio.boot(settings.slack, [a, a, a], proof_only(flown.course(0))))
+    } else {
+      :as_a
+    },
     reference: Computer.boot(
       1,
       generator(seed, :reference_layout),
@@ -276,7 +297,7 @@ inline fn Probe.advance(
       shape: @storm.shape,
       burst,
       scattered_exposure: @scattered.exposure(burst),
-      matching_exposure: @matching.exposure(burst)[0],
+      matching_exposure: @matching_replica(0).exposure(burst),
     }))
   }
 
@@ -293,7 +314,7 @@ inline fn Probe.advance(
 fn Probe.write_off(self, cycles_left: Int, flown: ProofOnly<Mission>) -> Outcome {
   spec cycles = flown.settings.cycles
   proved require 0 <= cycles_left <= cycles and @is_before(flown, cycles - cycles_left + 1)
-  proved require @scattered.has_stopped() and @matching.has_stopped()
+  proved require @is_lost()
   claim never panics
   claim flown.may_repair() or flown.predicts(result)
   claim flown.has_score(true, cycles, result.matching) and result.has_votes_for(cycles)
@@ -337,8 +358,10 @@ inline fn Probe.strike(
     burst_keeps_course(@scattered.replicas[index], flown.course(index), cycle, bursts, burst)
   }
 
-  prove every replica in @matching.replicas {
-    replica.struck(burst).follows(flown.course(0), cycle, bursts + [burst])
+  prove every index in 0..3 {
+    @matching_replica(index).struck(burst).follows(flown.course(0), cycle, bursts + [burst])
+  } by {
+    burst_keeps_course(@matching_replica(index), flown.course(0), cycle, bursts, burst)
   }
 
   @scattered.strike(burst)
@@ -376,11 +399,13 @@ fn Probe.run_cycle(edit self, cycle: Int, flown: ProofOnly<Mission>) -> Round {
   })
 
   right = @reference.run_cycle(readings) catch _ { panic("only radiation can cause a fault") }
+  scattered = @scattered.run_cycle(readings)
+  matching = @matching.run_cycle(readings, scattered[0])
   round = Round {
     cycle,
     right,
-    scattered: poll(edit @scattered, readings, right),
-    matching: poll(edit @matching, readings, right),
+    scattered: poll(scattered, @scattered.faults(), right),
+    matching: poll(matching, @matching_faults(), right),
   }
 
   prove every index in 0..3 {
@@ -398,11 +423,11 @@ fn Probe.run_cycle(edit self, cycle: Int, flown: ProofOnly<Mission>) -> Round {
   }
 
   prove every index in 0..3 {
-    is_kept(@matching.replicas[index], flown, 0, cycle, round.matching.ballots[index])
+    is_kept(@matching_replica(index), flown, 0, cycle, round.matching.ballots[index])
   } by {
     course_is_kept(
-      was.matching.replicas[index],
-      @matching.replicas[index],
+      was.matching_replica(index),
+      @matching_replica(index),
       flown,
       0,
       cycle,
@@ -435,8 +460,13 @@ fn Probe.review(edit self, round: Round, limit: MissLimit, flown: ProofOnly<Miss
     prediction.misses_grow(flown, round.cycle, flown.settings.cycles)
   }
 
-  if @matching.review(round.matching.ballots, limit) is some(repair) {
+  if edit @matching is :all(voters)
+      and voters.review(round.matching.ballots, limit) is some(repair) {
     @outcome.matching.repairs.count(repair)
+  }
+
+  if @matching is :as_a and vote.missed_by(round.scattered.ballots) == 0 {
+    @matching = :one(@scattered.replicas[0])
   }
 
   repair = try @scattered.review(round.scattered.ballots, limit)
@@ -527,30 +557,8 @@ proof fn course_is_kept(
   if flown.bursts() == 0 { calm.unstruck_replica_is_right(path, cycle) }
 }
 
-fn poll(edit voters: Trio, readings: sensors.Readings, right: Output) -> Poll {
-  claim result.verdict == vote.judge(result.ballots, right)
-  claim every index in 0..3 {
-    result.faults[index] == voters.replicas[index].fault
-      and voters.replicas[index].computer.heap.bytes.size
-        == old voters.replicas[index].computer.heap.bytes.size
-  }
-
-  claim every index in 0..3 {
-    every path: Course {
-      every cycle in 1..1 << 32 {
-        voters.replicas[index].has_kept(
-          old voters.replicas[index],
-          path,
-          cycle,
-          readings,
-          result.ballots[index],
-        )
-      }
-    }
-  }
-
-  ballots = voters.run_cycle(readings)
-  Poll { ballots, faults: voters.faults(), verdict: vote.judge(ballots, right) }
+fn poll(ballots: Ballots, faults: [Fault?; 3], right: Output) -> Poll {
+  Poll { ballots, faults, verdict: vote.judge(ballots, right) }
 }
 
 fn Score.count(edit self, latest: Poll) {

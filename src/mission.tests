@@ -190,6 +190,11 @@ test "repair leaves the bursts, the right answers and the matching trio as they 
     == rounds(plain_events).map(round => (round.right, round.matching))
 }
 
+test "a mission has the same outcome when it's flown for that alone" (seed: u64, limit: u8?) {
+  settings = if limit is some(misses) { repairing(misses) } else { stormy }
+  expect outcome_of(seed, settings) == record(seed, settings).0
+}
+
 test "a mission that's dealt N bursts flies as it does at a rate of N" (
   seed: u64,
   thousandths: u16,

@@ -11,7 +11,25 @@ import ./vote { Ballots, ReplicaIndex }
 // A replica that has had a fault stays stopped unless it's repaired.
 pub type Replica { pub readonly computer: Computer, pub readonly fault: Fault? = none }
 
-fn Replica.run_cycle(edit self, readings: Readings) -> Output? {
+// A stopped replica's heap is never read again.
+pub inline fn Replica.strike(edit self, burst: Burst) {
+  proved require burst.fits(@computer.heap.bytes.size), @computer.heap.bytes.size >= 512
+
+  if @fault is none { @computer.suffer(burst) }
+}
+
+// If it's still running, how many of the burst's bytes are in its live blocks.
+pub fn Replica.exposure(self, burst: Burst) -> Int? {
+  proved require burst.fits(burst.heap_bytes)
+  claim never panics
+
+  if @fault is not none { return none }
+  var live = 0
+  for hit in 0..burst.hits { live += Int(@computer.heap.is_in_use(burst.address(hit))) }
+  live
+}
+
+pub fn Replica.run_cycle(edit self, readings: Readings) -> Output? {
   claim never panics
   claim terminates
   claim every course: Course {
@@ -110,7 +128,6 @@ pub spec fn Trio.has_heaps_of(self, bytes: Int) -> Bool {
   bytes >= 512 and every replica in @replicas { replica.computer.heap.bytes.size == bytes }
 }
 
-// A stopped replica's heap is never read again.
 pub fn Trio.strike(edit self, burst: Burst) {
   proved require @has_heaps_of(burst.heap_bytes) and burst.fits(burst.heap_bytes)
   claim never panics
@@ -119,26 +136,14 @@ pub fn Trio.strike(edit self, burst: Burst) {
   // Each replica gets the same burst, and fares as it would alone.
   claim every index in 0..3 { @replicas[index] == (old @replicas[index]).struck(burst) }
 
-  for edit replica in @replicas {
-    if replica.fault is none { replica.computer.suffer(burst) }
-  }
+  for edit replica in @replicas { replica.strike(burst) }
 }
 
-// For each replica that's still running, how many of the burst's bytes are in its live blocks.
 pub fn Trio.exposure(self, burst: Burst) -> [Int?; 3] {
   proved require burst.fits(burst.heap_bytes)
   claim never panics
 
-  three(index => {
-    replica = @replicas[index]
-    if replica.fault is not none { return none }
-    var live = 0
-    for hit in 0..burst.hits {
-      live += Int(replica.computer.heap.is_in_use(burst.address(hit)))
-    }
-
-    some(live)
-  })
+  three(index => @replicas[index].exposure(burst))
 }
 
 pub fn Trio.run_cycle(edit self, readings: Readings) -> Ballots {
@@ -239,8 +244,6 @@ pub spec fn Trio.has_had(self, repair: Repair, was: Trio) -> Bool {
 }
 
 pub fn Trio.faults(self) -> [Fault?; 3] { three(index => @replicas[index].fault) }
-
-pub fn Trio.has_stopped(self) -> Bool { @replicas.all(replica => replica.fault is not none) }
 
 // Makes one value for each replica.
 pub inline fn three<T: Owned>(make: fn(Int) -> T) -> [T; 3] { [make(0), make(1), make(2)] }

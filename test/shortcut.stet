@@ -1,5 +1,5 @@
-// Flies 25,000 missions both ways, and compares each one's votes and faults. The settings favor
-// crowded heaps, in which most missions have wounds, and wounds meet each other.
+// Flies 35,000 missions both ways, and compares each one's votes, faults and repairs. The settings
+// favor crowded heaps, in which most missions have wounds, and wounds meet each other.
 import parallel
 import random
 import /src/burst_rate { BurstRate }
@@ -7,8 +7,9 @@ import /src/fleet
 import /src/mission { Settings }
 import /src/radiation { Shape }
 
-const batches = 500
+const batches = 700
 const whole_rate_batches = 400  // The rest have a fraction of a burst less.
+const unrepaired_batches = 500  // The rest have repair too.
 const missions_per_batch = 50
 
 fn random_settings(edit rng: random.Rng) -> Settings {
@@ -28,6 +29,10 @@ fn differences(batch: Int) -> List<Text> {
   var rng = random.stream(1, batch), lines = List<Text>(), reports = [0; missions_per_batch]
   var settings = random_settings(edit rng)
   if batch >= whole_rate_batches { settings.bursts -= BurstRate.units(rng.between(1, 999)) }
+  if batch >= unrepaired_batches {
+    settings.repair_after = u32([1, 1, 2, 3, 8, 30][rng.below(6)])
+  }
+
   first_seed = rng.next() >> 1
   fleet.fly(first_seed, missions_per_batch, settings, (seed, outcome) => {
     reports[Int(seed - first_seed)] += 1
