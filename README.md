@@ -119,7 +119,7 @@ flight program does with the damaged bytes. The matching replicas vote as A does
 | `wounds`, `retrace` | What the damage does |
 | `replica`, `tally`, `sortie` | One mission, by the shortcut |
 | `lanes`, `survey`, `stocks`, `layouts`, `fleet` | The random draws of eight missions at once, in vectors |
-| `model/` | Each replica's **course** through a mission, as plain functions of time, for proofs |
+| `model/` | Each replica's **course** through a mission, and the scattered trio's **history** with repairs, as plain functions of time, for proofs |
 | `proofs/` | Why each module follows that course |
 
 A mission is flown in full if it misses enough votes that a repair may be due, if `--bursts` is over 4,096, if a
@@ -150,9 +150,10 @@ adding missions up and printing the results are only tested.
 - A link never leads anywhere but where it was written to, and one that bursts have left changed is
   never followed. Without repair, a replica that comes to such a link loses that cycle's vote and
   stops.
-- Without repair, a mission's outcome depends only on its seed and settings, so `replay` and `fly`
-  agree on it. All six replicas get the same readings and bursts, and the matching ones have A's
-  layout.
+- A mission's outcome depends only on its seed and settings, so `replay` and `fly` agree on its
+  votes, faults and repairs. All six replicas get the same readings and bursts, and the matching
+  ones have A's first layout.
+- When a campaign flies a mission on its heaps, it runs no cycle after all six replicas have stopped.
 
 **The shortcut**
 - A mission in a campaign gets exactly the shape, votes and faults that it gets when it's flown
@@ -178,9 +179,9 @@ adding missions up and printing the results are only tested.
   blocks. This is proved only if the repair is right about which bytes are links and which are data,
   and that's only tested.
 - The matching trio is never repaired, and has the votes and faults that it has without `--repair`.
-
-With repair, the scattered trio's cycles, votes and repairs are each proved separately. That a
-mission puts them together correctly is only tested.
+- A mission checks every vote but its last for misses, before the next bursts, and keeps its counts
+  from one vote to the next. Its correct, deadlocked and wrong votes are counted as such, and so is
+  every repair. The bursts are those that it has without repair.
 
 The proofs take the sensor readings, bursts, random numbers, pool sizes and watchdog limit from the
 program as they are. They don't show that those are as described under "The model".
@@ -194,10 +195,6 @@ program as they are. They don't show that those are as described under "The mode
   meet the same claims.
 - A repaired replica goes on to vote as its donor does, until a burst hits one of them. Its layout
   is independent of its donor's.
-- With repair, a mission checks every vote but its last for misses, before the next bursts, and keeps
-  its counts from one vote to the next. Its correct, deadlocked and wrong votes are counted as such,
-  and so is every stop and repair. The bursts are those that it has without repair, and `replay`
-  agrees with a campaign.
 - A mission is struck as many times as it was dealt bursts. If that's N, it flies event for event as
   it does with `--bursts N`, with repair too.
 - The shapes, places and timing of the bursts, that placement is uniform, and that a request is only

@@ -28,8 +28,16 @@ pub spec fn Matching.has_heaps_of(self, bytes: Int) -> Bool {
   }
 }
 
-pub inline fn Matching.strike(edit self, burst: Burst) {
+pub fn Matching.strike(edit self, burst: Burst) {
   proved require @has_heaps_of(burst.heap_bytes) and burst.fits(burst.heap_bytes)
+  claim never panics
+  claim @has_heaps_of(burst.heap_bytes)
+  claim match old self {
+    :all(was) => self is :all(voters)
+      and every index in 0..3 { voters.replicas[index] == was.replicas[index].struck(burst) }
+    :as_a => self is :as_a
+    :one(was) => self is :one(replica) and replica == was.struck(burst)
+  }
 
   match edit self {
     :all(voters) => voters.strike(burst)

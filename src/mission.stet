@@ -3,8 +3,8 @@
 //
 // This flies it in full, with every byte of every heap. A campaign takes the shortcut in
 // sortie.stet instead, so a change to the flight program, the allocator or the sensors has to be
-// made there too, and in model/, which both are proved to follow. Neither of those knows of repair,
-// so a mission that has one is always flown here.
+// made there too, and in model/, which both are proved to follow. The shortcut doesn't know of
+// repair, so a mission that has one is always flown here.
 import random
 import ./burst_rate { BurstRate }
 import ./flight { Computer, Output, Slack }
@@ -12,6 +12,7 @@ import ./heap { Fault }
 import ./matching { Matching }
 import ./model/calm
 import ./model/course { Course, bursts_from, storm_after }
+import ./model/history
 import ./model/prediction { Mission }
 import ./pools { Pools }
 import ./radiation { Burst, Shape, Storm }
@@ -49,6 +50,10 @@ pub data Strike {
 
 pub data Round { cycle: Int, right: Output, scattered: Poll, matching: Poll }
 
+pub spec fn Round.is_all_right(self) -> Bool {
+  every ballot in @scattered.ballots + @matching.ballots { ballot == @right }
+}
+
 // A repair is of a scattered replica, and comes straight after a round.
 pub type Event = strike(Strike) | round(Round) | repair(Repair)
 
@@ -74,10 +79,11 @@ pub fn outcome_of(seed: u64, settings: Settings) -> Outcome {
   claim terminates
   claim flown.may_repair() or flown.predicts(result)
   claim flown.has_score(true, settings.cycles, result.matching)
+  claim history.has_outcome(flown, result)
   claim result.has_votes_for(settings.cycles)
 
   // No cycle is run once every replica has stopped.
-  claim before Probe.run_cycle(probe, _, _) {
+  claim before Probe.advance(probe, _, _, _, _) {
     any index in 0..3 {
       probe.scattered.replicas[index].fault is none or probe.matching_replica(index).fault is none
     }
@@ -136,15 +142,14 @@ pub fn fly(seed: u64, settings: Settings, observe: fn(Event)) -> Outcome {
   spec flown = Mission { seed, settings }
   claim flown.may_repair() or flown.predicts(result)
   claim flown.has_score(true, settings.cycles, result.matching)
+  claim history.has_outcome(flown, result)
 
   // Every cycle's vote is counted once.
   claim result.has_votes_for(settings.cycles)
 
   // If it's dealt no bursts, all six replicas give the same output in every cycle, and none stops.
   claim if flown.bursts() == 0 {
-    every Probe.run_cycle(_, _, _) returned round {
-      every ballot in round.scattered.ballots + round.matching.ballots { ballot == round.right }
-    }
+    every Probe.finish_cycle(_, _, _, _) returned finished { finished.0.is_all_right() }
   }
 
   claim if flown.bursts() == 0 {
@@ -197,6 +202,7 @@ spec fn Probe.is_at(self, flown: Mission, cycle: Int, bursts: [Burst]) -> Bool {
   cycle >= 1
     and @heap_bytes == flown.course(0).pools.heap_bytes
     and @storm.shape == flown.course(0).storm.shape
+    and @outcome.shape == @storm.shape
     and @scattered.has_heaps_of(@heap_bytes)
     and @instruments == flown.work().instruments(cycle)
     and @reference.is_at(reference_course(flown), flight.start_of(cycle))
@@ -214,6 +220,11 @@ spec fn Probe.is_before(self, flown: Mission, cycle: Int) -> Bool {
   @is_at(flown, cycle, [])
     and @storm == flown.course(0).storm_before(cycle)
     and @has_few_misses(flown, cycle - 1)
+    and @has_history(flown, cycle, [])
+}
+
+spec fn Probe.has_history(self, flown: Mission, cycle: Int, bursts: [Burst]) -> Bool {
+  history.is_at(flown, cycle, bursts, @scattered, @outcome.scattered)
 }
 
 // Until there's a repair, no replica has missed more votes than the model's trio has.
@@ -242,6 +253,7 @@ fn Probe.launch(seed: u64, settings: Settings, flies_all_six: Bool) -> Probe {
   proof {
     unfold flown.course(0).storm_before(1)
     unfold flown.work().instruments(1)
+    unfold history.entry(flown, 0)
     prove every index in 0..3 { flown.course(index).stopped_by(0) is none } by {
       calm.new_replica_has_healed(flown.course(index))
     }
@@ -268,7 +280,7 @@ fn Probe.launch(seed: u64, settings: Settings, flies_all_six: Bool) -> Probe {
 }
 
 // Takes it through one cycle, with the bursts before it and any repair after it.
-inline fn Probe.advance(
+fn Probe.advance(
   edit self,
   cycle: Int,
   settings: Settings,
@@ -279,6 +291,9 @@ inline fn Probe.advance(
     and settings == flown.settings
     and cycle <= settings.cycles
   claim @is_before(flown, cycle + 1)
+  claim if flown.bursts() == 0 {
+    every Probe.finish_cycle(_, _, _, _) returned finished { finished.0.is_all_right() }
+  }
 
   spec path = flown.course(0)
   later_cycles = u32(settings.cycles - cycle)
@@ -288,7 +303,7 @@ inline fn Probe.advance(
   while @strike(later_cycles, flown, proof_only(cycle), proof_only(bursts)) is some(burst) {
     invariant bursts + bursts_from(@storm, later_cycles, path.pools) == path.bursts(cycle)
     invariant storm_after(@storm, later_cycles, path.pools) == path.storm_before(cycle + 1)
-    invariant @scattered.misses == old @scattered.misses
+    invariant @has_few_misses(flown, cycle - 1) and @has_history(flown, cycle, bursts)
     decreases @storm.bursts_left
 
     spec bursts = bursts + [burst]
@@ -301,13 +316,41 @@ inline fn Probe.advance(
     }))
   }
 
-  round = @run_cycle(cycle, flown)
+  (round, made) = @finish_cycle(cycle, settings, flown)
   observe(:round(round))
-  if later_cycles > 0
-      and settings.repair_after is some(limit)
-      and @review(round, limit, flown) is some(repair) {
-    observe(:repair(repair))
+  if made is some(repair) { observe(:repair(repair)) }
+}
+
+// Runs a cycle whose bursts have come, and makes any repair that's then due.
+fn Probe.finish_cycle(
+  edit self,
+  cycle: Int,
+  settings: Settings,
+  flown: ProofOnly<Mission>,
+) -> (Round, Repair?) {
+  spec path = flown.course(0)
+  proved require @is_at(flown, cycle, path.bursts(cycle)) and @storm == path.storm_before(cycle + 1)
+  proved require settings == flown.settings and cycle <= settings.cycles
+  proved require @has_few_misses(flown, cycle - 1)
+    and @has_history(flown, cycle, path.bursts(cycle))
+  claim never panics
+  claim terminates
+  claim @is_before(flown, cycle + 1)
+  claim if flown.bursts() == 0 { result.0.is_all_right() }
+
+  proof {
+    unfold history.is_at(flown, cycle, path.bursts(cycle), @scattered, @outcome.scattered)
+    unfold history.entry(flown, cycle)
   }
+
+  round = @run_cycle(cycle, flown)
+  repair = match settings.repair_after {
+    some(limit) if cycle < settings.cycles => @review(round, limit, flown)
+    else => none
+  }
+
+  proof unfold history.is_at(flown, cycle + 1, [], @scattered, @outcome.scattered)
+  (round, repair)
 }
 
 // Returns the outcome of a mission that has lost every replica, with some cycles still to come.
@@ -318,8 +361,10 @@ fn Probe.write_off(self, cycles_left: Int, flown: ProofOnly<Mission>) -> Outcome
   claim never panics
   claim flown.may_repair() or flown.predicts(result)
   claim flown.has_score(true, cycles, result.matching) and result.has_votes_for(cycles)
+  claim history.has_outcome(flown, result)
 
   proof {
+    history.lost_trio_stays_lost(flown, cycles - cycles_left, cycles)
     prediction.lost_trio_is_deadlocked(flown, true, cycles - cycles_left, cycles)
     if not flown.may_repair() {
       prediction.lost_trio_is_deadlocked(flown, false, cycles - cycles_left, cycles)
@@ -333,16 +378,18 @@ fn Probe.write_off(self, cycles_left: Int, flown: ProofOnly<Mission>) -> Outcome
 }
 
 // Strikes both trios with the next burst, if another comes before this cycle.
-inline fn Probe.strike(
+fn Probe.strike(
   edit self,
   later_cycles: u32,
   flown: ProofOnly<Mission>,
   cycle: ProofOnly<Int>,
   bursts: ProofOnly<List<Burst>>,
 ) -> Burst? {
-  proved require @is_at(flown, cycle, bursts)
+  proved require @is_at(flown, cycle, bursts) and @has_history(flown, cycle, bursts)
   claim never panics
   claim (result, @storm) == course.next_burst(old @storm, later_cycles, flown.course(0).pools)
+  claim @scattered.misses == old @scattered.misses
+  claim @has_history(flown, cycle, if result is some(burst) { bursts + [burst] } else { bursts })
   claim if result is some(burst) {
     burst.fits(burst.heap_bytes) and @is_at(flown, cycle, bursts + [burst])
   } else {
@@ -365,6 +412,9 @@ inline fn Probe.strike(
   }
 
   @scattered.strike(burst)
+  prove (old @scattered).struck(burst) == @scattered
+  prove @scattered == history.struck(old @scattered, burst)
+  proof history.burst_is_entered(flown, cycle, bursts, old @scattered, @outcome.scattered, burst)
   @matching.strike(burst)
   burst
 }
@@ -375,15 +425,18 @@ fn Probe.run_cycle(edit self, cycle: Int, flown: ProofOnly<Mission>) -> Round {
   claim never panics
   claim terminates
   claim @is_at(flown, cycle + 1, []) and @storm == old @storm
-  claim result.cycle == cycle and @outcome.scattered.repairs == old @outcome.scattered.repairs
+  claim result.cycle == cycle
+  claim (@scattered, result.scattered.ballots)
+    == history.stepped(old @scattered, flown.work().readings(cycle))
+  claim result.scattered
+    == poll(result.scattered.ballots, @scattered.faults(), flown.work().output(cycle))
+  claim @outcome.scattered.has_counted(old @outcome.scattered, result.scattered)
   claim is_unanimous(result.matching.ballots) and @scattered.misses == old @scattered.misses
   claim flown.may_repair() or every index in 0..3 {
     result.scattered.ballots[index] == flown.course(index).ballot(cycle)
   }
 
-  claim if flown.bursts() == 0 {
-    every ballot in result.scattered.ballots + result.matching.ballots { ballot == result.right }
-  }
+  claim if flown.bursts() == 0 { result.is_all_right() }
 
   proof {
     calm.no_bursts_are_left(reference_course(flown), cycle)
@@ -400,6 +453,8 @@ fn Probe.run_cycle(edit self, cycle: Int, flown: ProofOnly<Mission>) -> Round {
 
   right = @reference.run_cycle(readings) catch _ { panic("only radiation can cause a fault") }
   scattered = @scattered.run_cycle(readings)
+  prove was.scattered.stepped(readings) == some((@scattered, scattered))
+  proof unfold history.stepped(was.scattered, readings)
   matching = @matching.run_cycle(readings, scattered[0])
   round = Round {
     cycle,
@@ -454,6 +509,8 @@ fn Probe.review(edit self, round: Round, limit: MissLimit, flown: ProofOnly<Miss
   claim terminates
   claim @is_at(flown, round.cycle + 1, []) and @storm == old @storm
   claim @has_few_misses(flown, round.cycle)
+  claim (@scattered, result) == history.reviewed(old @scattered, round.scattered.ballots, limit)
+  claim @outcome.scattered.has_added(old @outcome.scattered, result)
 
   proof {
     unfold flown.has_miss(round.cycle)
@@ -469,9 +526,11 @@ fn Probe.review(edit self, round: Round, limit: MissLimit, flown: ProofOnly<Miss
     @matching = :one(@scattered.replicas[0])
   }
 
-  repair = try @scattered.review(round.scattered.ballots, limit)
-  @outcome.scattered.repairs.count(repair)
-  repair
+  made = @scattered.review(round.scattered.ballots, limit)
+  prove (old @scattered).reviewed(round.scattered.ballots, limit) == some((@scattered, made))
+  proof unfold history.reviewed(old @scattered, round.scattered.ballots, limit)
+  if made is some(repair) { @outcome.scattered.repairs.count(repair) }
+  made
 }
 
 spec fn is_unanimous(ballots: Ballots) -> Bool {
@@ -504,7 +563,8 @@ fn count_round(edit outcome: Outcome, round: Round, flown: ProofOnly<Mission>) {
 
   claim never panics
   claim has_counted(outcome, flown, round.cycle)
-  claim outcome.scattered.repairs == old outcome.scattered.repairs
+  claim outcome.scattered.has_counted(old outcome.scattered, round.scattered)
+  claim outcome.shape == old outcome.shape
 
   prove (flown.may_repair() or round.scattered.verdict == flown.verdict(false, round.cycle))
     and round.matching.verdict == flown.verdict(true, round.cycle)
@@ -559,6 +619,24 @@ proof fn course_is_kept(
 
 fn poll(ballots: Ballots, faults: [Fault?; 3], right: Output) -> Poll {
   Poll { ballots, faults, verdict: vote.judge(ballots, right) }
+}
+
+spec fn Score.has_counted(self, was: Score, latest: Poll) -> Bool {
+  @votes.correct == was.votes.correct + Int(latest.verdict is :correct)
+    and @votes.deadlocked == was.votes.deadlocked + Int(latest.verdict is :deadlocked)
+    and @votes.wrong == was.votes.wrong + Int(latest.verdict is :wrong)
+    and @faults == latest.faults
+    and @repairs == was.repairs
+}
+
+spec fn Score.has_added(self, was: Score, latest: Repair?) -> Bool {
+  repair = latest else return self == was
+  @votes == was.votes
+    and @faults == was.faults
+    and @repairs.outvoted == was.repairs.outvoted + Int(repair.fault is none)
+    and every fault: Fault {
+      @repairs.stopped[Int(fault)] == was.repairs.stopped[Int(fault)] + Int(repair.fault == fault)
+    }
 }
 
 fn Score.count(edit self, latest: Poll) {

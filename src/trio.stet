@@ -115,6 +115,8 @@ pub fn Trio.boot(
   layouts: [random.Rng; 3],
   plan: ProofOnly<Course> = unplanned(),
 ) -> Trio {
+  claim never panics
+  claim terminates
   claim every index in 0..3 {
     result.replicas[index] == Replica { computer: Computer.boot(slack, layouts[index], plan) }
   }
@@ -131,6 +133,7 @@ pub spec fn Trio.has_heaps_of(self, bytes: Int) -> Bool {
 pub fn Trio.strike(edit self, burst: Burst) {
   proved require @has_heaps_of(burst.heap_bytes) and burst.fits(burst.heap_bytes)
   claim never panics
+  claim terminates
   claim @has_heaps_of(burst.heap_bytes)
 
   // Each replica gets the same burst, and fares as it would alone.
@@ -241,6 +244,48 @@ pub spec fn Trio.has_had(self, repair: Repair, was: Trio) -> Bool {
     and every other in 0..3 {
       other == repair.replica or (repair.donor <= other and @replicas[other] == was.replicas[other])
     }
+}
+
+// What a trio would be after a burst, a cycle or a review, for proofs. To a proof, each of these is
+// none only if the simulator's own memory runs out.
+pub fn Trio.struck(self, burst: Burst) -> Trio? {
+  proved require @has_heaps_of(burst.heap_bytes) and burst.fits(burst.heap_bytes)
+  claim never panics
+  claim terminates
+  claim result is some(after) and after.faults() == @faults()
+
+  var after = copy self
+  after.strike(burst)
+  after
+}
+
+pub fn Trio.stepped(self, readings: Readings) -> (Trio, Ballots)? {
+  claim never panics
+  claim terminates
+  claim result is some((after, ballots)) and every index, replica in @replicas {
+    replica.fault is none
+      or (after.replicas[index].fault == replica.fault and ballots[index] is none)
+  }
+
+  var after = copy self
+  ballots = after.run_cycle(readings)
+  (after, ballots)
+}
+
+pub fn Trio.reviewed(self, ballots: Ballots, limit: MissLimit) -> (Trio, Repair?)? {
+  proved require @has_heaps_of(@replicas[0].computer.heap.bytes.size)
+  claim never panics
+  claim terminates
+  claim result is some((after, made))
+    and if made is some(repair) {
+      vote.winner(ballots) is not none and after.replicas[repair.replica].fault is none
+    } else {
+      after.faults() == @faults()
+    }
+
+  var after = copy self
+  repair = after.review(ballots, limit)
+  (after, repair)
 }
 
 pub fn Trio.faults(self) -> [Fault?; 3] { three(index => @replicas[index].fault) }
