@@ -176,8 +176,7 @@ adding missions up and printing the results are only tested.
 - The repaired replica loses its fault, and is left with one block for each of the donor's and no
   others. The other two replicas don't change at all.
 - Each new block has the donor's data, damaged or not, and its links lead to the corresponding new
-  blocks. This is proved only if the repair is right about which bytes are links and which are data,
-  and that's only tested.
+  blocks. The data is every word but those where the flight program is proved to keep a link.
 - The matching trio is never repaired, and has the votes and faults that it has without `--repair`.
 - A mission checks every vote but its last for misses, before the next bursts, and keeps its counts
   from one vote to the next. Its correct, deadlocked and wrong votes are counted as such, and so is

@@ -65,6 +65,12 @@ pub const turn_bytes = 20
 pub const sample_count_at = 12
 pub const samples_at = 16
 
+// Whether a link starts here in the control block, or in an item. A flight is proved to keep its
+// links in just these places.
+pub spec fn has_link_at(is_control: Bool, at: Int) -> Bool {
+  if is_control { at == sightings_at or at == turns_at or at == packets_at } else { at == next_at }
+}
+
 // The control block's own place is kept in a register, which radiation doesn't reach.
 pub type Computer {
   pub readonly heap: Heap,

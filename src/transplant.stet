@@ -13,7 +13,9 @@ pub spec fn is_copy(memory: Heap, donor: Heap, control: Block, twins: Twins) -> 
   }
 }
 
-// Data has the same words. A link leads to the twin of its target, or is corrupted in both heaps.
+// A link leads to the twin of its target, or is corrupted in both heaps. Every other word is the
+// same. This goes by where the flight program keeps its links, and not by data_start, so that a
+// slip there can't change the claim too.
 spec fn is_copied(
   memory: Heap,
   donor: Heap,
@@ -23,7 +25,7 @@ spec fn is_copied(
   at: Size,
 ) -> Bool {
   twin = twins.get(original) else return false
-  if at >= data_start(original, control) {
+  if not flight.has_link_at(original == control, at - at % link_bytes) {
     return memory.word(twin, at) == donor.word(original, at)
   }
 

@@ -64,9 +64,7 @@ spec fn holds_word(memory: Heap, course: Course, stage: Stage, id: Int, at: Int)
       or memory.written_offset(course.block(id), at) == stage.written_word(course, id, at))
 }
 
-spec fn is_offset(id: Int, at: Int) -> Bool {
-  at == next_at or (id == 0 and (at == turns_at or at == packets_at))
-}
+spec fn is_offset(id: Int, at: Int) -> Bool { has_link_at(id == 0, at) }
 
 spec fn Stage.has_word(self, course: Course, id: Int, at: Int) -> Bool {
   @has(course, id) and 0 <= at < course.work.size(id) and at % 4 == 0
