@@ -215,6 +215,9 @@ pub spec fn Allocator.has_room_for(self, blocks: [Block]) -> Bool {
   }
 }
 
+// Nearly all of a roomy heap's granules have this, and skip passes over many at a time.
+const no_size = ascii_set_where(size => size == 0)
+
 // The live blocks, in order of their offsets.
 pub fn Allocator.blocks(self) -> List<Block> {
   claim never panics
@@ -222,13 +225,17 @@ pub fn Allocator.blocks(self) -> List<Block> {
   claim every block: Block { result.has(block) == @is_live(block) }
   claim is_in_order(result)
 
-  var found = List<Block>()
-  for at in 0..@pools[class_count - 1].end / granule {
+  sizes = @sizes[..@pools[class_count - 1].end / granule]
+  var found = List<Block>(), at = sizes.skip(0, no_size)
+  while at < sizes.size {
     invariant every block: Block {
       found.has(block) == (@is_live(block) and block.offset < at * granule)
     }
 
+    decreases sizes.size - at
+
     if @block_at(u32(at * granule)) is some(block) { found.push(block) }
+    at = sizes.skip(at + 1, no_size)
   }
 
   found

@@ -45,11 +45,15 @@ pub data Totals {
 }
 
 // There are enough parts to keep every core busy. Past that, a part is kept long, since a fleet's
-// lanes fall idle one by one as it finishes.
-fn part_count(missions: Int) -> Int { min(missions, (missions / 400).clamp(16, 256)) }
+// lanes fall idle one by one as it finishes. With repair, some missions take far longer than
+// others, so it takes more parts for the cores to finish together.
+fn part_count(plan: Plan) -> Int {
+  fewest = if plan.settings.repair_after is none { 16 } else { 64 }
+  min(Int(plan.missions), (Int(plan.missions) / 400).clamp(fewest, 256))
+}
 
 pub fn fly(plan: Plan) -> Totals {
-  parts = part_count(plan.missions)
+  parts = part_count(plan)
   parallel.fold(
     parts,
     parts,

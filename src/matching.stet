@@ -24,7 +24,7 @@ pub spec fn Matching.has_heaps_of(self, bytes: Int) -> Bool {
   match self {
     :all(voters) => voters.has_heaps_of(bytes)
     :as_a => true
-    :one(replica) => bytes >= 512 and replica.computer.heap.bytes.size == bytes
+    :one(replica) => replica.has_heap_of(bytes)
   }
 }
 

@@ -523,7 +523,7 @@ fn Probe.review(edit self, round: Round, limit: MissLimit, flown: ProofOnly<Miss
   }
 
   if @matching is :as_a and vote.missed_by(round.scattered.ballots) == 0 {
-    @matching = :one(@scattered.replicas[0])
+    @matching = :one(@scattered.replicas[0].double())
   }
 
   made = @scattered.review(round.scattered.ballots, limit)

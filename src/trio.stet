@@ -11,9 +11,26 @@ import ./vote { Ballots, ReplicaIndex }
 // A replica that has had a fault stays stopped unless it's repaired.
 pub type Replica { pub readonly computer: Computer, pub readonly fault: Fault? = none }
 
-// A stopped replica's heap is never read again.
+// A stopped replica's heap is never read again, so its double is given just the smallest.
+pub fn Replica.double(self) -> Replica {
+  claim never panics
+  claim terminates
+  claim result.fault == @fault and (@fault is not none or result == self)
+
+  if @fault is none { return self }
+  Replica { computer: Computer.boot(1, random.new(0)), fault: @fault }
+}
+
+pub spec fn Replica.has_heap_of(self, bytes: Int) -> Bool {
+  @fault is not none or (bytes >= 512 and @computer.heap.bytes.size == bytes)
+}
+
+pub spec fn Replica.can_take(self, burst: Burst) -> Bool {
+  burst.fits(burst.heap_bytes) and @has_heap_of(burst.heap_bytes)
+}
+
 pub inline fn Replica.strike(edit self, burst: Burst) {
-  proved require burst.fits(@computer.heap.bytes.size), @computer.heap.bytes.size >= 512
+  proved require @can_take(burst)
 
   if @fault is none { @computer.suffer(burst) }
 }
@@ -49,7 +66,7 @@ pub fn Replica.run_cycle(edit self, readings: Readings) -> Output? {
 
 // What a replica would be after a burst or a cycle, and how it would vote, if it flew alone.
 pub fn Replica.struck(self, burst: Burst) -> Replica {
-  proved require burst.fits(@computer.heap.bytes.size), @computer.heap.bytes.size >= 512
+  proved require @can_take(burst)
   claim never panics
   claim terminates
 
@@ -83,7 +100,7 @@ pub proof fn burst_keeps_course(
   burst: Burst,
 ) {
   require replica.follows(course, cycle, bursts)
-  require burst.fits(replica.computer.heap.bytes.size), replica.computer.heap.bytes.size >= 512
+  require replica.can_take(burst)
   claim replica.struck(burst).follows(course, cycle, bursts + [burst])
 }
 
