@@ -1,11 +1,7 @@
 # Notes
 
 ## Open questions about the spec
-- Should a fractional `--bursts` be dealt from a total of zero whatever `--first-seed` is? The ticket
-  deals "as the campaign goes", but then a seed's bursts would depend on where its campaign began,
-  which `replay` isn't told, and that breaks rule 6. So the total is zero just before seed 1, and a
-  campaign that starts elsewhere takes up the fraction that's carried to its first seed:
-  `fly --bursts 0.25 --first-seed 3` deals 0, 1, 0, 0, 0, 1, and so on. Rule 9 holds either way.
+None.
 
 ## Rules that must always hold
 These hold with `--repair` and without it.
@@ -18,8 +14,8 @@ These hold with `--repair` and without it.
    counted once.
 5. The comparison is fair: every replica, scattered or matching, gets the same sensor readings and
    the same bursts at the same addresses.
-6. Any mission replays exactly from its seed and options, alone or in a campaign, on any number of
-   cores.
+6. Any mission replays exactly from its seed and options, with the same votes, faults and repairs
+   alone or in a campaign, on any number of cores.
 7. A campaign's shortcuts never change a mission's votes, faults or repairs.
 8. A repair leaves the replica with exactly its donor's data, in a layout of its own, and changes
    nothing in the other two.
@@ -53,6 +49,7 @@ These hold with `--repair` and without it.
 With `--bursts B`:
 - B is a whole number, or digits, a point and one to three more digits. Only a whole number may have a
   sign, so `+2` and `-0` are accepted, and `+2.5` and `-0.0` aren't. Every refusal gives the range.
+- A fraction may be somewhat slower than B rounded up.
 - The dealing repeats every 1,000 seeds, so seed 0 gets what seed 1,000 does, which is B rounded up.
 - A mission that's dealt no bursts counts in the row of its shape. The `none` row is for a B of zero.
 - Reports, replays and suggested commands give B, and not what a mission was dealt. They drop the

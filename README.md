@@ -12,7 +12,7 @@ flown with **scattered** layouts, where each replica places its blocks independe
     tmp/heaps fly --slack 64 --bursts 8    # four times the room, and the same bursts per byte
     tmp/heaps fly --slack 4 --bursts 0.5   # a quarter of the room, and the same bursts per byte
     tmp/heaps fly --slack 2 --bursts 8     # crowded heaps, where scattering adds deadlocks
-    tmp/heaps fly --repair 2               # repair replicas that miss votes, in about 2.5 seconds
+    tmp/heaps fly --repair 2               # repair replicas that miss votes, in about 0.5 seconds
 
 The report counts votes for each shape of burst, and replicas lost to each fault. It ends with some
 missions that are worth replaying. With the defaults, its totals are:
@@ -68,7 +68,7 @@ and its blocks, and gets the data of the first of the other two, in new blocks a
 its own. A deadlock restarts the count, so a trio with two stopped replicas never recovers.
 
 These are the totals for long missions, from `fly --cycles 2000 --bursts 20`. With repair, that takes
-15 to 20 seconds on four cores.
+about 13 seconds on four cores.
 
 | Layouts | Repair | Correct | Deadlocked | Wrong won | Failed | Missions with every vote correct |
 |-|-|-:|-:|-:|-:|-:|
@@ -85,6 +85,39 @@ But it can spread damage that hasn't shown yet, and then two replicas are wrong 
 `replay 220 --cycles 2000 --bursts 20 --repair 1`, A is repaired from a damaged B. Those two then
 outvote C, which was right, and it's overwritten too. That turns 1,908 deadlocks into wrong wins.
 Waiting 30 votes gives a donor's damage time to show, which avoids most of that.
+
+## When a campaign is slow
+A campaign flies most missions by a shortcut, which usually takes under 0.2 seconds for each million
+cycles on four cores, and under 20 MB. It has to fly some **in full** instead. That gives the same
+report, but commonly takes ten times as long or more.
+
+Without repair, the slowdown comes in missions of about 500 cycles or more, once
+
+    bursts > 60 + 1,300 * slack / cycles
+
+That's for wipes and streaks. Splashes can have about 3 times as many bursts, and upsets 5 times, so
+without `--shape`, half of the missions slow down first. At the default dose of `slack * cycles / 1,600`
+bursts, missions of 1,000 cycles never get there. Those of 2,000 do from a slack of about 100, and
+those of 10,000 from about 10.
+
+| `fly --cycles 2000` with | Slows from | Time | Memory |
+|-|-:|-:|-:|
+| `--slack 64 --bursts 80` | 102 bursts | 1 s | under 20 MB |
+| `--slack 128 --bursts 160` | 143 bursts | 5 s | 45 MB |
+| `--slack 256 --bursts 320` | 226 bursts | 10 s | 65 MB |
+| `--slack 1000 --bursts 1250` | 710 bursts | 17 s | 240 MB |
+
+A mission of any length is flown in full if `--bursts` is over 4,096, or is over 128 times the slack
+and less than `--cycles`. With `--repair N`, so is one whose replicas miss N votes in all, which at the
+default dose is up to a third of the missions of 200 cycles, and three quarters of those of 2,000. Rarely,
+something else calls for it, such as a pool that's nearly full in the last cycle.
+
+On four cores, the missions that are flown in full cost:
+- 2 to 4 seconds for each million cycles, until all six replicas have stopped. Later cycles are free.
+- About 5 ms each to set up at slack 1,000, and 1 ms for each repair. Both shrink with the slack.
+- About 60 KB for each unit of slack on each core, or up to 90 KB with repair.
+
+So `fly --repair 2 --slack 1000 --bursts 125` takes about 7 seconds and 290 MB.
 
 ## The model
 - **Workload.** The flight program keeps star sightings, pending turns and science packets in linked
@@ -104,7 +137,7 @@ Waiting 30 votes gives a donor's damage time to show, which avoids most of that.
 
 ## How a campaign is flown
 `replay` flies a mission **in full**: it runs every replica through every cycle, on the bytes of its
-heap. `fly` gets exactly the same outcomes by a **shortcut**, which is about 100 times as fast and
+heap. `fly` gets exactly the same outcomes by a **shortcut**, which is up to 100 times as fast and
 takes under 5 MB at slack 1,000 with 125 bursts.
 
 A replica gives the right answers until a burst lands on one of its live blocks. So the shortcut
@@ -122,10 +155,8 @@ flight program does with the damaged bytes. The matching replicas vote as A does
 | `model/` | Each replica's **course** through a mission, and the scattered trio's **history** with repairs, as plain functions of time, for proofs |
 | `proofs/` | Why each module follows that course |
 
-A mission is flown in full if it misses enough votes that a repair may be due, if `--bursts` is over 4,096, if a
-replica has over 256 vacant slots to follow, or if something very rare happens, such as a pool that's
-nearly full in the last cycle. That changes only the time and memory, which is then about 100 KB for
-each unit of slack on each core, however many repairs there are.
+When a campaign does fly a mission in full, one replica stands for the matching three, and it stops
+flying once all six have stopped. The remaining votes are deadlocks, however many there are.
 
 ## What's proved
 These hold for every seed and all settings, with repair or without unless they say otherwise, so
@@ -156,8 +187,8 @@ adding missions up and printing the results are only tested.
 - When a campaign flies a mission on its heaps, it runs no cycle after all six replicas have stopped.
 
 **The shortcut**
-- A mission in a campaign gets exactly the shape, votes and faults that it gets when it's flown
-  alone and in full, whichever missions are flown beside it.
+- A mission in a campaign gets exactly the shape, votes, faults and repairs that it gets when it's
+  flown alone and in full, whichever missions are flown beside it.
 - Each seed in a batch gets one outcome, and no other seed gets any. Splitting a campaign into
   batches is only tested.
 - The shortcut never hangs. It could crash only if a random generator's state were all zeros, which
@@ -186,8 +217,8 @@ The proofs take the sensor readings, bursts, random numbers, pool sizes and watc
 program as they are. They don't show that those are as described under "The model".
 
 ## What's only tested
-- The shortcut is taken for ordinary missions. A program that flew them all in full would meet the
-  same claims.
+- The shortcut is taken for ordinary missions, with repair too if no vote is missed. A program that
+  flew them all in full would meet the same claims.
 - A campaign splits its seeds into batches, collects their outcomes, and adds them up. Its report is
   the same on one core as on several.
 - The scattered replicas have different layouts. A program that gave all three the same one would
@@ -201,5 +232,6 @@ program as they are. They don't show that those are as described under "The mode
 - How soon the watchdog fires. It's proved to end every loop, and to spare an undamaged replica.
 - The command line, the printed report, and the story that `replay` tells.
 
-Tests also compare the two ways of flying on 35,000 crowded missions, 10,000 of them with repair, and on missions in which A, B,
-C or all three run out of memory, even in the very last cycle.
+Tests also compare the two ways of flying on 35,000 crowded missions, 10,000 of them with repair, and
+on missions in which A, B, C or all three run out of memory, even in the very last cycle.
+`slow/repair_slips.sh` checks that a repair which takes data for a link fails its proof.
