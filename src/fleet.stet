@@ -309,7 +309,6 @@ fn Fleet.start_cycle(edit self, lane: Lane) -> Outcome? {
 
   spec was = self
   proof {
-    sorties_end_in_time(self)
     unfold @waits(lane)
     stocks.stock_is_the_courses(@stocks, lane, @mission(lane).course(0), @cycle(lane))
   }
@@ -317,8 +316,6 @@ fn Fleet.start_cycle(edit self, lane: Lane) -> Outcome? {
   prove every index in 0..3 {
     not has(@running[index], lane)
       or retrace.is_smooth(@mission(lane).course(index), first_id(@cycle(lane)))
-  } by {
-    unfold is_drawn_until(@mission(lane).course(index), @layouts[index].rng(lane), @cycle(lane))
   }
 
   lanes.remove(edit @awake, lane)
@@ -332,12 +329,7 @@ fn Fleet.start_cycle(edit self, lane: Lane) -> Outcome? {
     return none
   }
 
-  if outcome is none {
-    @follow(lane, cycle, proof_only(0))
-    proof unfold @waits(lane)
-  } else {
-    lanes.remove(edit @busy, lane)
-  }
+  if outcome is none { @follow(lane, cycle, proof_only(0)) } else { lanes.remove(edit @busy, lane) }
 
   proof other_lanes_wait(was, self, lane)
   outcome

@@ -91,6 +91,7 @@ pub fn outcome_of(seed: u64, settings: Settings) -> Outcome {
 
   var probe = Probe.launch(seed, settings, flies_all_six: false)
   for cycle in 1..Int(settings.cycles) + 1 {
+    // It's where the model is.
     invariant probe.is_before(flown, cycle)
 
     // With no winning answer there's no repair, so the rest of the votes are deadlocks.
@@ -159,6 +160,7 @@ pub fn fly(seed: u64, settings: Settings, observe: fn(Event)) -> Outcome {
 
   var probe = Probe.launch(seed, settings, flies_all_six: true)
   for cycle in 1..Int(settings.cycles) + 1 {
+    // It's where the model is.
     invariant probe.is_before(flown, cycle)
 
     probe.advance(cycle, settings, observe, proof_only(flown))
@@ -338,10 +340,7 @@ fn Probe.finish_cycle(
   claim @is_before(flown, cycle + 1)
   claim if flown.bursts() == 0 { result.0.is_all_right() }
 
-  proof {
-    unfold history.is_at(flown, cycle, path.bursts(cycle), @scattered, @outcome.scattered)
-    unfold history.entry(flown, cycle)
-  }
+  proof { unfold history.entry(flown, cycle) }
 
   round = @run_cycle(cycle, flown)
   repair = match settings.repair_after {
@@ -349,7 +348,6 @@ fn Probe.finish_cycle(
     else => none
   }
 
-  proof unfold history.is_at(flown, cycle + 1, [], @scattered, @outcome.scattered)
   (round, repair)
 }
 
@@ -407,12 +405,9 @@ fn Probe.strike(
 
   prove every index in 0..3 {
     @matching_replica(index).struck(burst).follows(flown.course(0), cycle, bursts + [burst])
-  } by {
-    burst_keeps_course(@matching_replica(index), flown.course(0), cycle, bursts, burst)
   }
 
   @scattered.strike(burst)
-  prove (old @scattered).struck(burst) == @scattered
   prove @scattered == history.struck(old @scattered, burst)
   proof history.burst_is_entered(flown, cycle, bursts, old @scattered, @outcome.scattered, burst)
   @matching.strike(burst)
@@ -453,8 +448,6 @@ fn Probe.run_cycle(edit self, cycle: Int, flown: ProofOnly<Mission>) -> Round {
 
   right = @reference.run_cycle(readings) catch _ { panic("only radiation can cause a fault") }
   scattered = @scattered.run_cycle(readings)
-  prove was.scattered.stepped(readings) == some((@scattered, scattered))
-  proof unfold history.stepped(was.scattered, readings)
   matching = @matching.run_cycle(readings, scattered[0])
   round = Round {
     cycle,
@@ -528,7 +521,6 @@ fn Probe.review(edit self, round: Round, limit: MissLimit, flown: ProofOnly<Miss
 
   made = @scattered.review(round.scattered.ballots, limit)
   prove (old @scattered).reviewed(round.scattered.ballots, limit) == some((@scattered, made))
-  proof unfold history.reviewed(old @scattered, round.scattered.ballots, limit)
   if made is some(repair) { @outcome.scattered.repairs.count(repair) }
   made
 }

@@ -101,7 +101,6 @@ pub proof fn cycle_is_counted(tally: Tally, flown: Mission, cycle: Int) {
   // The scattered trio's verdict, and then the matching one's.
   unfold flown.verdict(false, cycle)
   unfold flown.verdict(true, cycle)
-  unfold flown.has_miss(cycle)
 }
 
 spec fn stands_for(error: Output?, ballot: Output?, right: Output) -> Bool {
@@ -121,7 +120,6 @@ proof fn errors_vote_alike(errors: Ballots, ballots: Ballots, right: Output) {
 
   errors_differ_alike(errors[0], errors[1], ballots[0], ballots[1], right)
   errors_differ_alike(errors[1], errors[2], ballots[1], ballots[2], right)
-  errors_differ_alike(errors[0], errors[2], ballots[0], ballots[2], right)
 }
 
 proof fn errors_differ_alike(

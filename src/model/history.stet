@@ -115,10 +115,6 @@ pub spec fn has_outcome(flown: Mission, outcome: Outcome) -> Bool {
 pub proof fn only_one_outcome(flown: Mission, a: Outcome, b: Outcome) {
   require has_outcome(flown, a), has_outcome(flown, b)
   claim a == b
-
-  prove every fault in Fault.all {
-    a.scattered.repairs.stopped[Int(fault)] == b.scattered.repairs.stopped[Int(fault)]
-  }
 }
 
 // Once all three have stopped, each vote is a deadlock, and none of them is repaired.
@@ -135,6 +131,5 @@ pub proof fn lost_trio_stays_lost(flown: Mission, cycle: Int, later: Int) {
       == votes(flown, verdict, cycle) + if verdict is :deadlocked { later - cycle } else { 0 }
   }
 
-  unfold entry(flown, later)
   if cycle < later { lost_trio_stays_lost(flown, cycle, later - 1) }
 }

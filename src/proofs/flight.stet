@@ -741,7 +741,6 @@ proof fn pushing_follows_course(before: Heap, after: Heap, course: Course, cycle
       recorded_word(course, stage, id, at)
       word_is_held(before, course, stage, id, at)
       word_is_held(before, course, stage, id, 0)
-      prove id == 0 or course.block(id).size != control_bytes
     }
   }
 }
