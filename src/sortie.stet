@@ -429,12 +429,15 @@ pub fn Sortie.start_cycle(
   @tally.change_after(cycle, @steady_errors())
   proof cycle_has_started(was, self, old watchlist, watchlist, cycle, errors)
 
+  is_settled = @replicas.all(replica => replica.is_settled(cycle, @forecast))
+  known_until: u32 = if is_settled { @settings.cycles } else { cycle }
+
   // A repair moves a replica's blocks, and only a full flight can follow that.
-  if @settings.repair_after is some(limit) and @tally.misses_by(@settings.cycles) >= limit {
+  if @settings.repair_after is some(limit) and @tally.misses_by(known_until) >= limit {
     fail NoShortcut {}
   }
 
-  if @replicas.all(replica => replica.is_settled(cycle, @forecast)) {
+  if is_settled {
     proof settled_sortie_is_done(self, cycle, @settings.cycles)
     return @finish()
   }

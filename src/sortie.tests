@@ -121,3 +121,9 @@ test "a mission that will be lost long before its end isn't forecast to that end
   settings = Settings { cycles: u32.max_value(), bursts: 4096, slack: each(1, 16), shape: :wipe }
   expect fly(1, settings) fails NoShortcut {}
 }
+
+// One replica stops while another is wrong, so the votes are deadlocks, which nobody misses.
+test "a stopped replica doesn't call for a full flight until it misses a vote" {
+  settings = Settings { cycles: 40, bursts: 2, slack: 4, shape: :wipe, repair_after: 1 }
+  expect fly(0, settings) == flown_in_full(0, settings)
+}
