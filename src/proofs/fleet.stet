@@ -543,4 +543,9 @@ proof fn news_is_kept(
   if was.berth(lane).sortie is some(flown) {
     flags_are_kept(flown, was.watchlist, now.watchlist, was.cycle(lane), changed)
   }
+
+  // Without this step, the claim needs the prover's longer search.
+  prove now.records(lane, replica_rows * index + row, index + 1) by {
+    unfold now.records(lane, replica_rows * index + row, index + 1)
+  }
 }
