@@ -96,9 +96,9 @@ Without repair, the slowdown comes in missions of about 500 cycles or more, once
     bursts > 60 + 1,300 * slack / cycles
 
 That's for wipes and streaks. Splashes can have about 3 times as many bursts, and upsets 5 times, so
-without `--shape`, half of the missions slow down first. At the default dose of `slack * cycles / 1,600`
-bursts, missions of 1,000 cycles never get there. Those of 2,000 do from a slack of about 100, and
-those of 10,000 from about 10.
+without `--shape`, half of the missions slow down first. At the default dose of
+`slack * cycles / 1,600` bursts, missions of 1,000 cycles never get there. Those of 2,000 do from a
+slack of about 100, and those of 10,000 from about 10.
 
 | `fly --cycles 2000` with | Slows from | Time | Memory |
 |-|-:|-:|-:|
@@ -108,9 +108,9 @@ those of 10,000 from about 10.
 | `--slack 1000 --bursts 1250` | 710 bursts | 17 s | 240 MB |
 
 A mission of any length is flown in full if `--bursts` is over 4,096, or is over 128 times the slack
-and less than `--cycles`. With `--repair N`, so is one whose replicas miss N votes in all, which at the
-default dose is up to a third of the missions of 200 cycles, and three quarters of those of 2,000. Rarely,
-something else calls for it, such as a pool that's nearly full in the last cycle.
+and less than `--cycles`. With `--repair N`, so is one whose replicas miss N votes in all, which at
+the default dose is up to a third of the missions of 200 cycles, and three quarters of those of
+2,000. Rarely, something else calls for it, such as a pool that's nearly full in the last cycle.
 
 On four cores, the missions that are flown in full cost:
 - 2 to 4 seconds for each million cycles, until all six replicas have stopped. Later cycles are free.
