@@ -14,16 +14,14 @@ These hold with `--repair` and without it.
    counted once.
 5. The comparison is fair: every replica, scattered or matching, gets the same sensor readings and
    the same bursts at the same addresses.
-6. Any mission replays exactly from its seed and options, with the same votes, faults and repairs
-   alone or in a campaign, on any number of cores.
-7. A campaign's shortcuts never change a mission's votes, faults or repairs.
-8. A repair leaves the replica with exactly its donor's data, in a layout of its own, and changes
+6. Any mission replays exactly from its seed and options. It has the same votes, faults and repairs
+   alone or in a campaign, whatever shortcuts that takes, on any number of cores.
+7. A repair leaves the replica with exactly its donor's data, in a layout of its own, and changes
    nothing in the other two.
-9. With `--bursts B`, a campaign's bursts add up to its missions times B, give or take less than one.
-10. A whole B gives every mission exactly B bursts, and the same reports and replays as before
-    fractions were allowed.
-11. A replay says `live bytes hit: none` only if the burst hit no live byte in any running replica,
-    scattered or matching.
+8. With `--bursts B`, any campaign's bursts add up to its missions times B, give or take less than
+   one. So a whole B gives every mission exactly B.
+9. A replay says `live bytes hit: none` only if the burst hit no live byte in any running replica,
+   scattered or matching.
 
 ## Other rules
 - Radiation reaches only the heaps' bytes. The allocator's books, the ledger of offsets, the
@@ -32,15 +30,10 @@ These hold with `--repair` and without it.
   runs past the end of the heap wraps around to its start.
 - A new block is zeroed, so damage to vacant slots is harmless.
 - A replica that's outvoted keeps its vote, and may be right again once the damaged block is gone.
-- A stopped replica's vote is lost until it's repaired, or else for the rest of the mission.
-- A lone survivor can't win. Anything less than two like answers is a deadlock, even when all three
-  replicas have stopped.
-- Once all six replicas have stopped, a campaign counts the mission's other cycles as deadlocks
-  without running them. A replay goes on, and lists every burst.
+- A replay lists every burst, even after all six replicas have stopped.
 - A campaign needn't run an undamaged replica. So `fly --bursts 0` runs none, but
   `replay --bursts 0` runs all six.
 - The vote is on a cycle's whole output, and not on each field.
-- The matching replicas all have scattered replica A's first layout.
 - A mission's sensor readings depend only on its seed, so changing the slack or the radiation leaves
   its right answers as they were.
 - A replica that runs out of memory loses that cycle's vote too, even in a mission's last cycle.
@@ -49,19 +42,13 @@ These hold with `--repair` and without it.
 With `--bursts B`:
 - B is a whole number, or digits, a point and one to three more digits. Only a whole number may have a
   sign, so `+2` and `-0` are accepted, and `+2.5` and `-0.0` aren't. Every refusal gives the range.
-- A fraction may be somewhat slower than B rounded up.
 - The dealing repeats every 1,000 seeds, so seed 0 gets what seed 1,000 does, which is B rounded up.
 - A mission that's dealt no bursts counts in the row of its shape. The `none` row is for a B of zero.
 - Reports, replays and suggested commands give B, and not what a mission was dealt. They drop the
   zeros from the end of its fraction.
 
 With `--repair N`:
-- A replica misses a vote when an answer wins that it didn't give, even if its own was the right one.
-- It's repaired straight after its Nth miss in a row, before the next cycle's bursts, and runs in that
-  cycle. No repair follows a mission's last cycle.
-- Its count returns to zero when it's repaired, when it gives the winning answer, and at any deadlock.
-- The donor is the first of the other two, and passes on any damage that hasn't shown yet.
-- The new blocks are placed by the replica's own generator, which goes on from where it was.
+- A repaired replica's new blocks are placed by its own generator, which goes on from where it was.
 - A replay gives the matching replicas a `!` line only if they stop after A's first repair, even if
   the burst came before it. It follows that cycle's other `!` lines.
 - The report's fault rows count every stop, repaired or not, so they can exceed three for a mission.
