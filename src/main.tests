@@ -1,7 +1,14 @@
 // These tests run the real main on a simulated machine.
 import server/scenarios { CommandResult, run_command }
 
-fn with_tool(scene: fn()) { scenarios.run(main, autostart: false, scene) }
+pub fn with_tool(scene: fn()) { scenarios.run(main, autostart: false, scene) }
+
+// Expects a command to succeed, and to print just these lines.
+pub fn expect_output(command: Str, lines: Str) {
+  with_tool(() => {
+    expect run_command(command) == CommandResult { stdout: "{lines}\n" }
+  })
+}
 
 test "with radiation off, every vote is correct" with scenarios {
   with_tool(() => {
@@ -108,9 +115,9 @@ test "each option's range starts where its refusal says it does" with scenarios 
 }
 
 test "an outvoted replica is repaired" with scenarios {
-  with_tool(() => {
-    run = run_command("replay 3 --repair 1")
-    expect run.exit_code == 0 and run.stdout == """
+  expect_output(
+    "replay 3 --repair 1",
+    """
       Mission 3
       200 cycles and 2 bursts per mission, in heaps of 164,352 bytes (slack 16)
       Replicas are repaired after 1 missed vote.
@@ -128,15 +135,14 @@ test "an outvoted replica is repaired" with scenarios {
 
       Scattered: 200 correct, 0 deadlocked, 0 wrong
       Matching:  199 correct, 0 deadlocked, 1 wrong
-
-      """
-  })
+      """,
+  )
 }
 
 test "a repair passes on damage that hasn't shown yet" with scenarios {
-  with_tool(() => {
-    run = run_command("replay 54 --cycles 24 --bursts 1 --slack 1 --shape streak --repair 1")
-    expect run.exit_code == 0 and run.stdout == """
+  expect_output(
+    "replay 54 --cycles 24 --bursts 1 --slack 1 --shape streak --repair 1",
+    """
       Mission 54
       24 cycles and 1 burst per mission, in heaps of 10,272 bytes (slack 1)
       Replicas are repaired after 1 missed vote.
@@ -159,15 +165,14 @@ test "a repair passes on damage that hasn't shown yet" with scenarios {
 
       Scattered: 17 correct, 7 deadlocked, 0 wrong
       Matching:  17 correct, 7 deadlocked, 0 wrong
-
-      """
-  })
+      """,
+  )
 }
 
 test "a right replica that's outvoted is repaired from a wrong one" with scenarios {
-  with_tool(() => {
-    run = run_command("replay 23 --cycles 24 --bursts 1 --slack 1 --shape streak --repair 2")
-    expect run.exit_code == 0 and run.stdout == """
+  expect_output(
+    "replay 23 --cycles 24 --bursts 1 --slack 1 --shape streak --repair 2",
+    """
       Mission 23
       24 cycles and 1 burst per mission, in heaps of 10,272 bytes (slack 1)
       Replicas are repaired after 2 missed votes.
@@ -183,15 +188,14 @@ test "a right replica that's outvoted is repaired from a wrong one" with scenari
 
       Scattered: 16 correct, 0 deadlocked, 8 wrong
       Matching:  24 correct, 0 deadlocked, 0 wrong
-
-      """
-  })
+      """,
+  )
 }
 
 test "a deadlock restarts the count of missed votes" with scenarios {
-  with_tool(() => {
-    run = run_command("replay 270 --cycles 24 --bursts 1 --slack 1 --shape streak --repair 2")
-    expect run.exit_code == 0 and run.stdout == """
+  expect_output(
+    "replay 270 --cycles 24 --bursts 1 --slack 1 --shape streak --repair 2",
+    """
       Mission 270
       24 cycles and 1 burst per mission, in heaps of 10,272 bytes (slack 1)
       Replicas are repaired after 2 missed votes.
@@ -207,15 +211,14 @@ test "a deadlock restarts the count of missed votes" with scenarios {
 
       Scattered: 23 correct, 1 deadlocked, 0 wrong
       Matching:  24 correct, 0 deadlocked, 0 wrong
-
-      """
-  })
+      """,
+  )
 }
 
 test "a winning answer restarts the count of missed votes" with scenarios {
-  with_tool(() => {
-    run = run_command("replay 5 --cycles 24 --bursts 1 --slack 1 --shape streak --repair 3")
-    expect run.exit_code == 0 and run.stdout == """
+  expect_output(
+    "replay 5 --cycles 24 --bursts 1 --slack 1 --shape streak --repair 3",
+    """
       Mission 5
       24 cycles and 1 burst per mission, in heaps of 10,272 bytes (slack 1)
       Replicas are repaired after 3 missed votes.
@@ -236,15 +239,14 @@ test "a winning answer restarts the count of missed votes" with scenarios {
 
       Scattered: 18 correct, 1 deadlocked, 5 wrong
       Matching:  18 correct, 0 deadlocked, 6 wrong
-
-      """
-  })
+      """,
+  )
 }
 
 test "the report counts every stop and every repair" with scenarios {
-  with_tool(() => {
-    run = run_command("fly --missions 120 --cycles 24 --bursts 1 --slack 1 --repair 2")
-    expect run.exit_code == 0 and run.stdout == """
+  expect_output(
+    "fly --missions 120 --cycles 24 --bursts 1 --slack 1 --repair 2",
+    """
       120 missions, starting from seed 1
       24 cycles and 1 burst per mission, in heaps of 10,272 bytes (slack 1)
       Replicas are repaired after 2 missed votes.
@@ -278,15 +280,14 @@ test "the report counts every stop and every repair" with scenarios {
       Scattering helped:          heaps replay 1 --cycles 24 --bursts 1 --slack 1 --repair 2
       Scattering hurt:            heaps replay 4 --cycles 24 --bursts 1 --slack 1 --repair 2
       A wrong answer won anyway:  heaps replay 1 --cycles 24 --bursts 1 --slack 1 --repair 2
-
-      """
-  })
+      """,
+  )
 }
 
 test "with radiation off, nothing is repaired" with scenarios {
-  with_tool(() => {
-    run = run_command("fly --missions 5 --cycles 30 --bursts 0 --repair 1000")
-    expect run.exit_code == 0 and run.stdout == """
+  expect_output(
+    "fly --missions 5 --cycles 30 --bursts 0 --repair 1000",
+    """
       5 missions, starting from seed 1
       30 cycles and 0 bursts per mission, in heaps of 164,352 bytes (slack 16)
       Replicas are repaired after 1,000 missed votes.
@@ -306,9 +307,8 @@ test "with radiation off, nothing is repaired" with scenarios {
       Repairs of an outvoted replica                       0         0
 
       Every vote was correct.
-
-      """
-  })
+      """,
+  )
 }
 
 test "--repair takes 1 to 4294967295, and nothing else" with scenarios {
@@ -326,9 +326,9 @@ test "--repair takes 1 to 4294967295, and nothing else" with scenarios {
 }
 
 test "a quarter of a burst strikes one mission in four" with scenarios {
-  with_tool(() => {
-    run = run_command("fly --missions 4 --bursts 0.25 --cycles 24 --slack 1 --shape wipe")
-    expect run.exit_code == 0 and run.stdout == """
+  expect_output(
+    "fly --missions 4 --bursts 0.25 --cycles 24 --slack 1 --shape wipe",
+    """
       4 missions, starting from seed 1
       24 cycles and 0.25 bursts per mission, in heaps of 10,272 bytes (slack 1)
 
@@ -347,15 +347,14 @@ test "a quarter of a burst strikes one mission in four" with scenarios {
       Wrong answers that won: scattering made no difference.
       Deadlocked votes: scattering made no difference.
       Scattering gained correct votes in 0 missions, and lost some in 0.
-
-      """
-  })
+      """,
+  )
 }
 
 test "a rate's sums are exact, and the suggested commands give the rate" with scenarios {
-  with_tool(() => {
-    run = run_command("fly --missions 100 --bursts 0.290 --cycles 24 --slack 1 --shape wipe")
-    expect run.exit_code == 0 and run.stdout == """
+  expect_output(
+    "fly --missions 100 --bursts 0.290 --cycles 24 --slack 1 --shape wipe",
+    """
       100 missions, starting from seed 1
       24 cycles and 0.29 bursts per mission, in heaps of 10,272 bytes (slack 1)
 
@@ -377,15 +376,14 @@ test "a rate's sums are exact, and the suggested commands give the rate" with sc
 
       Scattering helped:  heaps replay 21 --cycles 24 --bursts 0.29 --slack 1 --shape wipe
       Scattering hurt:    heaps replay 97 --cycles 24 --bursts 0.29 --slack 1 --shape wipe
-
-      """
-  })
+      """,
+  )
 }
 
 test "a fraction of a burst works with repair" with scenarios {
-  with_tool(() => {
-    run = run_command("fly --missions 120 --bursts 1.125 --cycles 24 --slack 2 --repair 2")
-    expect run.exit_code == 0 and run.stdout == """
+  expect_output(
+    "fly --missions 120 --bursts 1.125 --cycles 24 --slack 2 --repair 2",
+    """
       120 missions, starting from seed 1
       24 cycles and 1.125 bursts per mission, in heaps of 20,544 bytes (slack 2)
       Replicas are repaired after 2 missed votes.
@@ -419,15 +417,14 @@ test "a fraction of a burst works with repair" with scenarios {
       Scattering helped:          heaps replay 1 --cycles 24 --bursts 1.125 --slack 2 --repair 2
       Scattering hurt:            heaps replay 39 --cycles 24 --bursts 1.125 --slack 2 --repair 2
       A wrong answer won anyway:  heaps replay 75 --cycles 24 --bursts 1.125 --slack 2 --repair 2
-
-      """
-  })
+      """,
+  )
 }
 
 test "missions that are dealt no bursts count in the rows of their shapes" with scenarios {
-  with_tool(() => {
-    run = run_command("fly --missions 9 --bursts 0.001 --cycles 10")
-    expect run.exit_code == 0 and run.stdout == """
+  expect_output(
+    "fly --missions 9 --bursts 0.001 --cycles 10",
+    """
       9 missions, starting from seed 1
       10 cycles and 0.001 bursts per mission, in heaps of 164,352 bytes (slack 16)
 
@@ -450,15 +447,14 @@ test "missions that are dealt no bursts count in the rows of their shapes" with 
       Replicas that hung until the watchdog fired          0         0
 
       Every vote was correct.
-
-      """
-  })
+      """,
+  )
 }
 
 test "a replay gives the rate, and has the bursts that its mission is dealt" with scenarios {
-  with_tool(() => {
-    run = run_command("replay 1 --bursts 2.5 --cycles 30 --slack 2")
-    expect run.exit_code == 0 and run.stdout == """
+  expect_output(
+    "replay 1 --bursts 2.5 --cycles 30 --slack 2",
+    """
       Mission 1
       30 cycles and 2.5 bursts per mission, in heaps of 20,544 bytes (slack 2)
       A, B and C are the scattered replicas. The matching ones all have A's layout.
@@ -479,15 +475,14 @@ test "a replay gives the rate, and has the bursts that its mission is dealt" wit
 
       Scattered: 27 correct, 3 deadlocked, 0 wrong
       Matching:  23 correct, 2 deadlocked, 5 wrong
-
-      """
-  })
+      """,
+  )
 }
 
 test "a rate of 1.000 is 1 burst" with scenarios {
-  with_tool(() => {
-    run = run_command("replay 3 --bursts 1.000")
-    expect run.exit_code == 0 and run.stdout == """
+  expect_output(
+    "replay 3 --bursts 1.000",
+    """
       Mission 3
       200 cycles and 1 burst per mission, in heaps of 164,352 bytes (slack 16)
       A, B and C are the scattered replicas. The matching ones all have A's layout.
@@ -499,9 +494,8 @@ test "a rate of 1.000 is 1 burst" with scenarios {
 
       Scattered: 200 correct, 0 deadlocked, 0 wrong
       Matching:  200 correct, 0 deadlocked, 0 wrong
-
-      """
-  })
+      """,
+  )
 }
 
 test "--bursts refuses any other spelling, and anything out of range" with scenarios {
@@ -528,9 +522,9 @@ test "the help says that --bursts takes a decimal" with scenarios {
 
 test "once A has been repaired, a replay tells of a burst that stops the matching trio"
     with scenarios {
-  with_tool(() => {
-    run = run_command("replay 2344 --repair 1")
-    expect run.exit_code == 0 and run.stdout == """
+  expect_output(
+    "replay 2344 --repair 1",
+    """
       Mission 2344
       200 cycles and 2 bursts per mission, in heaps of 164,352 bytes (slack 16)
       Replicas are repaired after 1 missed vote.
@@ -548,15 +542,14 @@ test "once A has been repaired, a replay tells of a burst that stops the matchin
 
       Scattered: 200 correct, 0 deadlocked, 0 wrong
       Matching:  106 correct, 93 deadlocked, 1 wrong
-
-      """
-  })
+      """,
+  )
 }
 
 test "the matching replicas' bytes and stop come after those of A, B and C" with scenarios {
-  with_tool(() => {
-    run = run_command("replay 100 --cycles 30 --bursts 4 --slack 2 --repair 1")
-    expect run.exit_code == 0 and run.stdout == """
+  expect_output(
+    "replay 100 --cycles 30 --bursts 4 --slack 2 --repair 1",
+    """
       Mission 100
       30 cycles and 4 bursts per mission, in heaps of 20,544 bytes (slack 2)
       Replicas are repaired after 1 missed vote.
@@ -582,15 +575,14 @@ test "the matching replicas' bytes and stop come after those of A, B and C" with
 
       Scattered: 24 correct, 6 deadlocked, 0 wrong
       Matching:  23 correct, 6 deadlocked, 1 wrong
-
-      """
-  })
+      """,
+  )
 }
 
 test "the matching trio's stop is told even if its burst came before A's repair" with scenarios {
-  with_tool(() => {
-    run = run_command("replay 547 --cycles 30 --bursts 4 --slack 2 --repair 1")
-    expect run.exit_code == 0 and run.stdout == """
+  expect_output(
+    "replay 547 --cycles 30 --bursts 4 --slack 2 --repair 1",
+    """
       Mission 547
       30 cycles and 4 bursts per mission, in heaps of 20,544 bytes (slack 2)
       Replicas are repaired after 1 missed vote.
@@ -619,15 +611,14 @@ test "the matching trio's stop is told even if its burst came before A's repair"
 
       Scattered: 28 correct, 2 deadlocked, 0 wrong
       Matching:  16 correct, 13 deadlocked, 1 wrong
-
-      """
-  })
+      """,
+  )
 }
 
 test "a replay lists every burst, even after all six replicas have stopped" with scenarios {
-  with_tool(() => {
-    run = run_command("replay 2 --cycles 40 --bursts 12 --slack 1 --shape wipe --repair 2")
-    expect run.exit_code == 0 and run.stdout == """
+  expect_output(
+    "replay 2 --cycles 40 --bursts 12 --slack 1 --shape wipe --repair 2",
+    """
       Mission 2
       40 cycles and 12 bursts per mission, in heaps of 10,272 bytes (slack 1)
       Replicas are repaired after 2 missed votes.
@@ -663,15 +654,14 @@ test "a replay lists every burst, even after all six replicas have stopped" with
 
       Scattered: 9 correct, 31 deadlocked, 0 wrong
       Matching:  9 correct, 31 deadlocked, 0 wrong
-
-      """
-  })
+      """,
+  )
 }
 
 test "the cycles after every replica has stopped count as deadlocks" with scenarios {
-  with_tool(() => {
-    run = run_command("fly --missions 60 --cycles 400000 --bursts 4000 --shape wipe")
-    expect run.exit_code == 0 and run.stdout == """
+  expect_output(
+    "fly --missions 60 --cycles 400000 --bursts 4000 --shape wipe",
+    """
       60 missions, starting from seed 1
       400,000 cycles and 4,000 bursts per mission, in heaps of 164,352 bytes (slack 16)
 
@@ -693,15 +683,14 @@ test "the cycles after every replica has stopped count as deadlocks" with scenar
 
       Scattering helped:  heaps replay 5 --cycles 400000 --bursts 4000 --slack 16 --shape wipe
       Scattering hurt:    heaps replay 8 --cycles 400000 --bursts 4000 --slack 16 --shape wipe
-
-      """
-  })
+      """,
+  )
 }
 
 test "billions of them cost next to nothing" with scenarios {
-  with_tool(() => {
-    run = run_command("fly --missions 8 --cycles 4000000000 --bursts 40000000 --shape wipe")
-    expect run.exit_code == 0 and run.stdout == """
+  expect_output(
+    "fly --missions 8 --cycles 4000000000 --bursts 40000000 --shape wipe",
+    """
       8 missions, starting from seed 1
       4,000,000,000 cycles and 40,000,000 bursts per mission, in heaps of 164,352 bytes (slack 16)
 
@@ -723,17 +712,14 @@ test "billions of them cost next to nothing" with scenarios {
 
       Scattering helped:  heaps replay 5 --cycles 4000000000 --bursts 40000000 --slack 16 --shape wipe
       Scattering hurt:    heaps replay 8 --cycles 4000000000 --bursts 40000000 --slack 16 --shape wipe
-
-      """
-  })
+      """,
+  )
 }
 
 test "that's so with repair too, in the longest missions" with scenarios {
-  with_tool(() => {
-    run = run_command(
-      "fly --missions 12 --cycles 4294967295 --bursts 42949672.5 --slack 2 --repair 2"
-    )
-    expect run.exit_code == 0 and run.stdout == """
+  expect_output(
+    "fly --missions 12 --cycles 4294967295 --bursts 42949672.5 --slack 2 --repair 2",
+    """
       12 missions, starting from seed 1
       4,294,967,295 cycles and 42,949,672.5 bursts per mission, in heaps of 20,544 bytes (slack 2)
       Replicas are repaired after 2 missed votes.
@@ -767,7 +753,6 @@ test "that's so with repair too, in the longest missions" with scenarios {
       Scattering helped:          heaps replay 1 --cycles 4294967295 --bursts 42949672.5 --slack 2 --repair 2
       Scattering hurt:            heaps replay 4 --cycles 4294967295 --bursts 42949672.5 --slack 2 --repair 2
       A wrong answer won anyway:  heaps replay 1 --cycles 4294967295 --bursts 42949672.5 --slack 2 --repair 2
-
-      """
-  })
+      """,
+  )
 }
