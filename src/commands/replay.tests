@@ -1,0 +1,93 @@
+// The story that `heaps replay` tells of a mission's bursts, faults and votes.
+import server/scenarios
+import ../main { expect_output }
+
+test "a replay gives the rate, and has the bursts that its mission is dealt" with scenarios {
+  expect_output(
+    "replay 1 --bursts 2.5 --cycles 30 --slack 2",
+    """
+      Mission 1
+      30 cycles and 2.5 bursts per mission, in heaps of 20,544 bytes (slack 2)
+      A, B and C are the scattered replicas. The matching ones all have A's layout.
+
+      Cycles     A        B        C        Scattered   Matching
+      1-12       right    right    right    correct     correct
+        * streak of 3 bytes at 0x0121d; live bytes hit: 2 in A, 2 in C
+      13         right    right    right    correct     correct
+      14         wrong    right    right    correct     WRONG WON
+      15         wrong    right    wrong    deadlocked  WRONG WON
+      16-18      wrong    right    right    correct     WRONG WON
+      19-28      right    right    right    correct     correct
+        * streak of 4 bytes at 0x00373; live bytes hit: 2 in A, 1 in B, 3 in C
+        ! A followed a corrupted offset
+        ! B followed a corrupted offset
+        ! C followed a corrupted offset
+      29-30      stopped  stopped  stopped  deadlocked  deadlocked
+
+      Scattered: 27 correct, 3 deadlocked, 0 wrong
+      Matching:  23 correct, 2 deadlocked, 5 wrong
+      """,
+  )
+}
+
+test "a rate of 1.000 is 1 burst" with scenarios {
+  expect_output(
+    "replay 3 --bursts 1.000",
+    """
+      Mission 3
+      200 cycles and 1 burst per mission, in heaps of 164,352 bytes (slack 16)
+      A, B and C are the scattered replicas. The matching ones all have A's layout.
+
+      Cycles     A        B        C        Scattered   Matching
+      1-101      right    right    right    correct     correct
+        * splash of 28 bytes at 0x237e1; live bytes hit: none
+      102-200    right    right    right    correct     correct
+
+      Scattered: 200 correct, 0 deadlocked, 0 wrong
+      Matching:  200 correct, 0 deadlocked, 0 wrong
+      """,
+  )
+}
+
+test "a replay lists every burst, even after all six replicas have stopped" with scenarios {
+  expect_output(
+    "replay 2 --cycles 40 --bursts 12 --slack 1 --shape wipe --repair 2",
+    """
+      Mission 2
+      40 cycles and 12 bursts per mission, in heaps of 10,272 bytes (slack 1)
+      Replicas are repaired after 2 missed votes.
+      A, B and C are the scattered replicas. The matching ones all have A's first layout.
+
+      Cycles     A        B        C        Scattered   Matching
+        * wipe of 176 bytes at 0x01cc9; live bytes hit: none
+        * wipe of 32 bytes at 0x019e9; live bytes hit: none
+      1-4        right    right    right    correct     correct
+        * wipe of 111 bytes at 0x02129; live bytes hit: 75 in B
+      5          right    wrong    right    correct     correct
+      6-9        right    right    right    correct     correct
+        * wipe of 36 bytes at 0x0247e; live bytes hit: 2 in A
+        * wipe of 248 bytes at 0x01125; live bytes hit: 99 in A, 56 in B, 139 in C
+        ! A followed a corrupted offset
+        ! B followed a corrupted offset
+        ! C followed a corrupted offset
+      10-11      stopped  stopped  stopped  deadlocked  deadlocked
+        * wipe of 109 bytes at 0x00dc5; live bytes hit: none
+      12-16      stopped  stopped  stopped  deadlocked  deadlocked
+        * wipe of 136 bytes at 0x015b2; live bytes hit: none
+      17-29      stopped  stopped  stopped  deadlocked  deadlocked
+        * wipe of 106 bytes at 0x0136a; live bytes hit: none
+      30-34      stopped  stopped  stopped  deadlocked  deadlocked
+        * wipe of 64 bytes at 0x01dd8; live bytes hit: none
+      35         stopped  stopped  stopped  deadlocked  deadlocked
+        * wipe of 228 bytes at 0x01557; live bytes hit: none
+      36-37      stopped  stopped  stopped  deadlocked  deadlocked
+        * wipe of 195 bytes at 0x00162; live bytes hit: none
+      38         stopped  stopped  stopped  deadlocked  deadlocked
+        * wipe of 39 bytes at 0x00302; live bytes hit: none
+      39-40      stopped  stopped  stopped  deadlocked  deadlocked
+
+      Scattered: 9 correct, 31 deadlocked, 0 wrong
+      Matching:  9 correct, 31 deadlocked, 0 wrong
+      """,
+  )
+}
