@@ -39,6 +39,13 @@ test "an option that's out of range is refused" with scenarios {
   })
 }
 
+test "a campaign that would run past the last seed is refused for that reason" with scenarios {
+  with_tool(() => {
+    run = run_command("fly --first-seed 18446744073709551615 --missions 2")
+    expect run.exit_code == 2 and run.stderr.contains("seed")
+  })
+}
+
 test "a refusal doesn't offer a mission of no cycles" with scenarios {
   with_tool(() => {
     expect run_command("fly --cycles -1").stderr

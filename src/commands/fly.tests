@@ -205,3 +205,38 @@ test "missions that are dealt no bursts count in the rows of their shapes" with 
       """,
   )
 }
+
+test "the report says so when scattering only did harm" with scenarios {
+  expect_output(
+    "fly --first-seed 910 --missions 6 --cycles 30 --bursts 2 --slack 1",
+    """
+      6 missions, starting from seed 910
+      30 cycles and 2 bursts per mission, in heaps of 10,272 bytes (slack 1)
+
+      Bursts  Layouts    Correct  Deadlocked  Wrong won  Failed
+      upset   scattered       95          23          2  20.83%
+              matching        97          23          0  19.17%
+      streak  scattered       29           1          0   3.33%
+              matching        30           0          0   0.00%
+      wipe    scattered        4          26          0  86.67%
+              matching         4          26          0  86.67%
+      all     scattered      128          50          2  28.89%
+              matching       131          49          0  27.22%
+
+                                                   Scattered  Matching
+      Missions with every vote correct                     2         4
+      Missions where a wrong answer won                    1         0
+      Replicas that followed a corrupted offset            6         6
+      Replicas that ran off the end of a block             0         0
+      Replicas that ran out of memory                      0         0
+      Replicas that hung until the watchdog fired          0         0
+
+      Wrong answers that won: they only happened with scattering.
+      Deadlocked votes: 2.04% more with scattering.
+      Scattering gained correct votes in 0 missions, and lost some in 2.
+
+      Scattering hurt:            heaps replay 910 --cycles 30 --bursts 2 --slack 1
+      A wrong answer won anyway:  heaps replay 910 --cycles 30 --bursts 2 --slack 1
+      """,
+  )
+}

@@ -91,3 +91,125 @@ test "a replay lists every burst, even after all six replicas have stopped" with
       """,
   )
 }
+
+test "a replay tells of an overrun, and of a hang that comes a cycle after its burst"
+    with scenarios {
+  expect_output(
+    "replay 5099 --cycles 20 --bursts 2 --slack 1 --shape splash",
+    """
+      Mission 5099
+      20 cycles and 2 bursts per mission, in heaps of 10,272 bytes (slack 1)
+      A, B and C are the scattered replicas. The matching ones all have A's layout.
+
+      Cycles     A        B        C        Scattered   Matching
+      1-4        right    right    right    correct     correct
+        * splash of 43 bytes at 0x00def; live bytes hit: 5 in A
+        * splash of 38 bytes at 0x0156c; live bytes hit: 32 in B
+        ! B ran off the end of a block
+      5          right    stopped  right    correct     correct
+        ! A hung until the watchdog fired
+      6-20       stopped  stopped  right    deadlocked  deadlocked
+
+      Scattered: 5 correct, 15 deadlocked, 0 wrong
+      Matching:  5 correct, 15 deadlocked, 0 wrong
+      """,
+  )
+}
+
+test "a replay tells of a replica that runs out of memory" with scenarios {
+  expect_output(
+    "replay 175169 --slack 1 --bursts 3 --shape streak",
+    """
+      Mission 175169
+      200 cycles and 3 bursts per mission, in heaps of 10,272 bytes (slack 1)
+      A, B and C are the scattered replicas. The matching ones all have A's layout.
+
+      Cycles     A        B        C        Scattered   Matching
+      1-15       right    right    right    correct     correct
+        * streak of 6 bytes at 0x00679; live bytes hit: 6 in A, 4 in B, 6 in C
+      16         right    right    right    correct     correct
+      17-19      wrong    wrong    right    deadlocked  WRONG WON
+      20-37      wrong    wrong    wrong    deadlocked  WRONG WON
+        * streak of 7 bytes at 0x00309; live bytes hit: 6 in A, 6 in B, 4 in C
+      38-82      wrong    wrong    wrong    deadlocked  WRONG WON
+        * streak of 4 bytes at 0x012c1; live bytes hit: 3 in A, 2 in B
+      83-89      wrong    wrong    wrong    deadlocked  WRONG WON
+        ! A ran out of memory
+      90-200     stopped  wrong    wrong    deadlocked  deadlocked
+
+      Scattered: 16 correct, 184 deadlocked, 0 wrong
+      Matching:  16 correct, 111 deadlocked, 73 wrong
+      """,
+  )
+}
+
+test "a wipe that wraps around the end of the heap can stop all three replicas" with scenarios {
+  expect_output(
+    "replay 2111 --cycles 20 --bursts 1 --slack 1 --shape wipe",
+    """
+      Mission 2111
+      20 cycles and 1 burst per mission, in heaps of 10,272 bytes (slack 1)
+      A, B and C are the scattered replicas. The matching ones all have A's layout.
+
+      Cycles     A        B        C        Scattered   Matching
+      1-13       right    right    right    correct     correct
+        * wipe of 65 bytes at 0x02817; live bytes hit: 32 in A, 56 in B, 56 in C
+        ! A followed a corrupted offset
+        ! B followed a corrupted offset
+        ! C followed a corrupted offset
+      14-20      stopped  stopped  stopped  deadlocked  deadlocked
+
+      Scattered: 13 correct, 7 deadlocked, 0 wrong
+      Matching:  13 correct, 7 deadlocked, 0 wrong
+      """,
+  )
+}
+
+test "seed 0 is dealt a burst at the lowest rate" with scenarios {
+  expect_output(
+    "replay 0 --bursts 0.001 --cycles 24 --slack 1",
+    """
+      Mission 0
+      24 cycles and 0.001 bursts per mission, in heaps of 10,272 bytes (slack 1)
+      A, B and C are the scattered replicas. The matching ones all have A's layout.
+
+      Cycles     A        B        C        Scattered   Matching
+      1-20       right    right    right    correct     correct
+        * streak of 6 bytes at 0x0251d; live bytes hit: 3 in A, 2 in B, 1 in C
+      21         right    wrong    right    correct     correct
+      22         right    right    wrong    correct     correct
+      23         wrong    wrong    right    deadlocked  WRONG WON
+      24         wrong    right    right    correct     WRONG WON
+
+      Scattered: 23 correct, 1 deadlocked, 0 wrong
+      Matching:  22 correct, 0 deadlocked, 2 wrong
+      """,
+  )
+}
+
+test "the last seed is replayed, with a signed rate and a wider column of cycles" with scenarios {
+  expect_output(
+    "replay 18446744073709551615 --cycles 10000 --bursts +3 --shape streak --slack 4",
+    """
+      Mission 18446744073709551615
+      10,000 cycles and 3 bursts per mission, in heaps of 41,088 bytes (slack 4)
+      A, B and C are the scattered replicas. The matching ones all have A's layout.
+
+      Cycles       A        B        C        Scattered   Matching
+      1-2659       right    right    right    correct     correct
+        * streak of 7 bytes at 0x08d18; live bytes hit: 1 in B
+      2660-2662    right    right    right    correct     correct
+      2663         right    wrong    right    correct     correct
+      2664-3921    right    right    right    correct     correct
+        * streak of 2 bytes at 0x02685; live bytes hit: 1 in A, 1 in C
+        ! A followed a corrupted offset
+        ! C followed a corrupted offset
+      3922-9866    stopped  right    stopped  deadlocked  deadlocked
+        * streak of 8 bytes at 0x04c3f; live bytes hit: none
+      9867-10000   stopped  right    stopped  deadlocked  deadlocked
+
+      Scattered: 3,921 correct, 6,079 deadlocked, 0 wrong
+      Matching:  3,921 correct, 6,079 deadlocked, 0 wrong
+      """,
+  )
+}

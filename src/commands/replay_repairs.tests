@@ -225,3 +225,30 @@ test "the matching trio's stop is told even if its burst came before A's repair"
       """,
   )
 }
+
+test "a replica that stops in the last cycle isn't repaired" with scenarios {
+  expect_output(
+    "replay 222 --cycles 12 --bursts 2 --slack 2 --repair 1",
+    """
+      Mission 222
+      12 cycles and 2 bursts per mission, in heaps of 20,544 bytes (slack 2)
+      Replicas are repaired after 1 missed vote.
+      A, B and C are the scattered replicas. The matching ones all have A's first layout.
+
+      Cycles     A        B        C        Scattered   Matching
+      1-6        right    right    right    correct     correct
+        * streak of 2 bytes at 0x03e76; live bytes hit: 2 in B
+      7          right    right    right    correct     correct
+      8          right    wrong    right    correct     correct
+        + B repaired from A
+      9-10       right    right    right    correct     correct
+        * streak of 6 bytes at 0x0148c; live bytes hit: 1 in A, 1 in B
+      11         right    right    right    correct     correct
+        ! B hung until the watchdog fired
+      12         right    stopped  right    correct     correct
+
+      Scattered: 12 correct, 0 deadlocked, 0 wrong
+      Matching:  12 correct, 0 deadlocked, 0 wrong
+      """,
+  )
+}
