@@ -1,10 +1,7 @@
 #!/bin/sh
 # Runs the built program, $PROGRAM, at the size that the spec asks for and at the ends of its ranges.
 set -eu
-
-expect_line() {
-  tr -s ' ' < "$1" | grep -qxF -- "$2" || { echo "expected '$2' in:"; cat "$1"; exit 1; }
-}
+. "$(dirname "$0")/expect.sh"
 
 # The default is 3,000 missions of about 4,800 allocations per replica, which has to take seconds.
 timeout 60 "$PROGRAM" fly > default
@@ -17,33 +14,27 @@ expect_line repaired 'all scattered 582,089 17,202 709 2.99%'
 expect_line repaired ' matching 567,085 30,069 2,846 5.49%'
 
 # A campaign takes shortcuts. These totals are from flying every mission in full.
-expect_totals() {
-  "$PROGRAM" fly $1 > totals
-  expect_line totals "all scattered $2"
-  expect_line totals " matching $3"
-  expect_line totals "Replicas that followed a corrupted offset $4"
-}
-
+corrupted='Replicas that followed a corrupted offset'
 expect_totals '--missions 20000' \
-  '3,858,628 141,055 317 3.53%' '3,774,358 206,299 19,343 5.64%' '6,110 6,114'
+  '3,858,628 141,055 317 3.53%' '3,774,358 206,299 19,343 5.64%' "$corrupted 6,110 6,114"
 expect_totals '--slack 8 --bursts 1' \
-  '577,273 22,692 35 3.79%' '569,434 28,100 2,466 5.09%' '875 837'
+  '577,273 22,692 35 3.79%' '569,434 28,100 2,466 5.09%' "$corrupted 875 837"
 expect_totals '--slack 64 --bursts 8' \
-  '582,663 17,334 3 2.89%' '564,380 33,052 2,568 5.94%' '969 948'
+  '582,663 17,334 3 2.89%' '564,380 33,052 2,568 5.94%' "$corrupted 969 948"
 expect_totals '--slack 256 --bursts 32' \
-  '587,184 12,815 1 2.14%' '560,802 36,291 2,907 6.53%' '949 1,002'
+  '587,184 12,815 1 2.14%' '560,802 36,291 2,907 6.53%' "$corrupted 949 1,002"
 expect_totals '--slack 1000 --bursts 125' \
-  '586,170 13,830 0 2.31%' '563,871 33,667 2,462 6.02%' '1,002 1,002'
+  '586,170 13,830 0 2.31%' '563,871 33,667 2,462 6.02%' "$corrupted 1,002 1,002"
 expect_totals '--slack 1 --bursts 3 --cycles 60 --missions 20000' \
-  '693,610 501,112 5,278 42.20%' '701,452 449,264 49,284 41.55%' '37,149 37,041'
+  '693,610 501,112 5,278 42.20%' '701,452 449,264 49,284 41.55%' "$corrupted 37,149 37,041"
 expect_totals '--slack 8 --bursts 20 --cycles 5000 --missions 200' \
-  '467,798 532,186 16 53.22%' '438,898 513,812 47,290 56.11%' '402 402'
+  '467,798 532,186 16 53.22%' '438,898 513,812 47,290 56.11%' "$corrupted 402 402"
 
 # These are from flying each mission alone, with the whole number of bursts that it's dealt.
 expect_totals '--slack 4 --bursts 0.5' \
-  '576,282 23,671 47 3.95%' '573,198 25,308 1,494 4.47%' '737 735'
+  '576,282 23,671 47 3.95%' '573,198 25,308 1,494 4.47%' "$corrupted 737 735"
 expect_totals '--slack 12 --bursts 1.5' \
-  '577,280 22,684 36 3.79%' '563,759 32,484 3,757 6.04%' '883 903'
+  '577,280 22,684 36 3.79%' '563,759 32,484 3,757 6.04%' "$corrupted 883 903"
 
 # With radiation off, no replica is lost or outvoted, even in the tightest heaps.
 "$PROGRAM" fly --bursts 0 --slack 1 > calm
