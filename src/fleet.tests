@@ -1,4 +1,5 @@
 import ./burst_rate { BurstRate }
+import ./dice { Dice }
 import ./radiation { Shape }
 
 fn expect_plain_outcomes(first_seed: u64, missions: Size, settings: Settings) {
@@ -13,18 +14,9 @@ fn expect_plain_outcomes(first_seed: u64, missions: Size, settings: Settings) {
 test "each mission is reported once, with the outcome that it has in full" (
   first_seed: u32,
   missions: u8,
-  shape: Shape?,
-  cycles: u8,
-  bursts: u8,
-  slack: u8,
+  dice: Dice,
 ) {
-  settings = Settings {
-    cycles: 1 + cycles % 40,
-    bursts: BurstRate(bursts % 12),
-    slack: 1 + slack % 6,
-    shape,
-  }
-
+  settings = dice.settings(cycles: (1, 40), bursts: (0, 11), slack: (1, 6))
   expect_plain_outcomes(first_seed, missions % 20, settings)
 }
 
@@ -104,19 +96,10 @@ test "missions with repair have the outcomes that they have alone" {
 
 test "that holds whether a repair comes, just fails to, or is never near" (
   first_seed: u32,
-  shape: Shape?,
-  cycles: u8,
-  bursts: u8,
-  slack: u8,
-  limit: u8,
+  dice: Dice,
 ) {
-  expect_plain_outcomes(first_seed, 10, Settings {
-    cycles: 1 + cycles % 40,
-    bursts: BurstRate(bursts % 12),
-    slack: 1 + slack % 6,
-    shape,
-    repair_after: 1 + u32(limit % 10),
-  })
+  settings = dice.settings(cycles: (1, 40), bursts: (0, 11), slack: (1, 6))
+  expect_plain_outcomes(first_seed, 10, dice.with_repair(settings, after: (1, 10)))
 }
 
 test "missions that are dealt different numbers of bursts share a fleet" {
@@ -132,15 +115,13 @@ test "so do those of a rate that's just too high to forecast" {
 // At a burst for every few cycles, no replica lasts long.
 test "a mission of any length is over soon after its replicas are" (
   first_seed: u32,
-  shape: Shape?,
   shorter_by: u16,
-  slack: u8,
-  limit: u8?,
+  dice: Dice,
+  has_repair: Bool,
 ) {
-  cycles = u32.max_value() - shorter_by
-  repair_after = limit.map(misses => 1 + u32(misses % 4))
-  bursts = BurstRate(cycles / 2)
-  settings = Settings { cycles, bursts, slack: 1 + slack % 3, shape, repair_after }
+  cycles = Int(u32.max_value() - shorter_by)
+  plain = dice.settings(cycles: (cycles, cycles), bursts: (cycles / 2, cycles / 2), slack: (1, 3))
+  settings = if has_repair { dice.with_repair(plain, after: (1, 4)) } else { plain }
   fly(first_seed, 2, settings, (_, outcome) => {
     for score in [outcome.scattered, outcome.matching] {
       expect score.votes.total() == cycles and score.faults.all(fault => fault is not none)

@@ -1,3 +1,5 @@
+import ./dice { Dice }
+
 const stormy = Settings { cycles: 30, bursts: 4, slack: 2, shape: none }
 
 fn record(seed: u64, settings: Settings) -> (Outcome, List<Event>) {
@@ -101,9 +103,11 @@ test "a replica that runs out of memory stops there, and the others vote on" {
   expect outcome.matching.votes == Votes { correct: 16, deadlocked: 111, wrong: 73 }
 }
 
-fn repairing(limit: u8) -> Settings {
-  Settings { cycles: 40, bursts: 8, slack: 4, shape: none, repair_after: 1 + u32(limit % 3) }
+fn repairing(dice: Dice) -> Settings {
+  dice.with_repair(Settings { cycles: 40, bursts: 8, slack: 4, shape: none }, after: (1, 3))
 }
+
+fn stormy_or_repairing(dice: Dice?) -> Settings { dice.map(repairing) else stormy }
 
 fn repairs(events: [Event]) -> List<Repair> {
   events.filter_map(event => if event is :repair(repair) { repair } else { none })
@@ -132,10 +136,10 @@ fn with_plain_repairs(events: [Event], settings: Settings) -> List<Event> {
 
 test "each repair comes straight after the vote that calls for it, and is counted once" (
   seed: u64,
-  limit: u8,
+  dice: Dice,
 ) {
-  (outcome, events) = record(seed, repairing(limit))
-  expect events == with_plain_repairs(events, repairing(limit))
+  (outcome, events) = record(seed, repairing(dice))
+  expect events == with_plain_repairs(events, repairing(dice))
   made = repairs(events)
   expect outcome.scattered.repairs.outvoted == made.count(one => one.fault is none)
   for fault in Fault.all {
@@ -156,10 +160,10 @@ test "no repair follows a mission's last cycle" {
 
 test "a repaired replica votes as its donor does, until a burst hits one of them" (
   seed: u64,
-  limit: u8,
+  dice: Dice,
 ) {
   var latest: Repair? = none
-  for event in record(seed, repairing(limit)).1 {
+  for event in record(seed, repairing(dice)).1 {
     if event is :repair(repair) { latest = repair }
     Repair { replica, donor, .. } = latest else continue
     if event is :strike(strike)
@@ -180,27 +184,27 @@ fn bursts_of(events: [Event]) -> List<(Int, Burst)> {
 
 test "repair leaves the bursts, the right answers and the matching trio as they were" (
   seed: u64,
-  limit: u8,
+  dice: Dice,
 ) {
-  (outcome, events) = record(seed, repairing(limit))
-  (unrepaired, plain_events) = record(seed, Settings { ..repairing(limit), repair_after: none })
+  (outcome, events) = record(seed, repairing(dice))
+  (unrepaired, plain_events) = record(seed, Settings { ..repairing(dice), repair_after: none })
   expect outcome.matching == unrepaired.matching
   expect bursts_of(events) == bursts_of(plain_events)
   expect rounds(events).map(round => (round.right, round.matching))
     == rounds(plain_events).map(round => (round.right, round.matching))
 }
 
-test "a mission has the same outcome when it's flown for that alone" (seed: u64, limit: u8?) {
-  settings = if limit is some(misses) { repairing(misses) } else { stormy }
+test "a mission has the same outcome when it's flown for that alone" (seed: u64, dice: Dice?) {
+  settings = stormy_or_repairing(dice)
   expect outcome_of(seed, settings) == record(seed, settings).0
 }
 
 test "a mission that's dealt N bursts flies as it does at a rate of N" (
   seed: u64,
   thousandths: u16,
-  has_repair: Bool,
+  dice: Dice?,
 ) {
-  settings = if has_repair { repairing(0) } else { stormy }
+  settings = stormy_or_repairing(dice)
   rate = BurstRate.units(thousandths % 4000)
   whole = BurstRate(rate.dealt_to(seed))
   expect record(seed, Settings { ..settings, bursts: rate })

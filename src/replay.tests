@@ -1,4 +1,4 @@
-import ./radiation { Shape }
+import ./dice { Dice }
 
 fn story(seed: u64, settings: Settings) -> List<Text> {
   var lines = List<Text>()
@@ -115,14 +115,9 @@ fn matching_news(lines: [Text]) -> List<News> {
 }
 
 // Without repair, A has the matching layout throughout, so its lines are the plain version.
-test "repair hides nothing that befalls the matching replicas" (
-  first_seed: u32,
-  shape: Shape?,
-  slack: u8,
-  limit: u8,
-) {
-  plain = Settings { cycles: 40, bursts: 8, slack: 2 + slack % 4, shape }
-  repairing = Settings { ..plain, repair_after: 1 + u32(limit % 3) }
+test "repair hides nothing that befalls the matching replicas" (first_seed: u32, dice: Dice) {
+  plain = dice.settings(cycles: (40, 40), bursts: (8, 8), slack: (2, 5))
+  repairing = dice.with_repair(plain, after: (1, 3))
   for seed in u64(first_seed)..u64(first_seed) + 4 {
     expect matching_news(story(seed, repairing)) == matching_news(story(seed, plain))
   }

@@ -1,4 +1,4 @@
-import ./burst_rate { BurstRate }
+import ./dice { Dice }
 import ./mission { Repairs }
 import ./trio
 import ./lanes { lane_count }
@@ -70,20 +70,8 @@ fn flown_in_full(seed: u64, settings: Settings) -> Outcome {
   mission.fly(seed, settings, _ => {})
 }
 
-test "a sortie has the outcome of the mission flown in full" (
-  seed: u64,
-  shape: Shape?,
-  cycles: u8,
-  bursts: u8,
-  slack: u8,
-) {
-  settings = Settings {
-    cycles: 1 + cycles % 60,
-    bursts: BurstRate(bursts % 16),
-    slack: 1 + slack % 8,
-    shape,
-  }
-
+test "a sortie has the outcome of the mission flown in full" (seed: u64, dice: Dice) {
+  settings = dice.settings(cycles: (1, 60), bursts: (0, 15), slack: (1, 8))
   outcome = fly(seed, settings) catch _ { return }
   expect outcome == flown_in_full(seed, settings)
 }
@@ -97,13 +85,10 @@ test "ordinary missions don't have to be flown in full" {
 
 test "with repair, a mission needs its heaps if it has a repair, and not if it has no miss" (
   seed: u64,
-  shape: Shape?,
-  bursts: u8,
-  slack: u8,
-  limit: u8,
+  dice: Dice,
 ) {
-  plain = Settings { cycles: 40, bursts: BurstRate(bursts % 6), slack: 2 + slack % 16, shape }
-  settings = Settings { ..plain, repair_after: 1 + u32(limit % 3) }
+  plain = dice.settings(cycles: (40, 40), bursts: (0, 5), slack: (2, 17))
+  settings = dice.with_repair(plain, after: (1, 3))
   _ = fly(seed, plain) catch _ { return }
 
   var has_miss = false
