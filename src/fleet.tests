@@ -11,6 +11,17 @@ fn expect_plain_outcomes(first_seed: u64, missions: Size, settings: Settings) {
   })
 }
 
+// Returns the missions that the shortcut gives up on. They land without a sortie leaving its lane.
+fn seeds_flown_in_full(first_seed: u64, missions: Size, settings: Settings) -> List<u64> {
+  var fleet = Fleet.new(first_seed, missions, settings), seeds = List<u64>()
+  while not fleet.is_done() {
+    busy = fleet.busy
+    if fleet.step() is some(landing) and fleet.busy == busy { seeds.push(landing.seed) }
+  }
+
+  seeds.sorted()
+}
+
 test "each mission is reported once, with the outcome that it has in full" (
   first_seed: u32,
   missions: u8,
@@ -33,16 +44,26 @@ test "it holds in heaps so roomy that flags are shared and estimates are often d
   expect_plain_outcomes(1, 10, Settings { cycles: 40, bursts: 600, slack: 300, shape: none })
 }
 
+test "a fleet flies none of its ordinary missions in full" {
+  settings = Settings { cycles: 40, bursts: 4, slack: 2, shape: none }
+  expect seeds_flown_in_full(1, 20, settings).is_empty()
+}
+
 test "a storm that's too long to forecast is flown in full" {
-  expect_plain_outcomes(1, 2, Settings { cycles: 2, bursts: 5000, slack: 1, shape: :upset })
+  settings = Settings { cycles: 2, bursts: 5000, slack: 1, shape: :upset }
+  expect seeds_flown_in_full(1, 2, settings) == [1, 2]
+  expect_plain_outcomes(1, 2, settings)
 }
 
 test "it holds in missions that are long enough to renew their flags" {
   expect_plain_outcomes(1, 8, Settings { cycles: 300, bursts: 12, slack: 4, shape: :streak })
 }
 
+// Seeds 2, 6 and 8 have from 251 to 254 vacancies, which is just within a tracker's limit.
 test "a mission with too many slots to follow is flown in full" {
-  expect_plain_outcomes(1, 9, Settings { cycles: 200, bursts: 300, slack: 1, shape: :streak })
+  settings = Settings { cycles: 200, bursts: 300, slack: 1, shape: :streak }
+  expect seeds_flown_in_full(1, 9, settings) == [1, 3, 4, 5, 7, 9]
+  expect_plain_outcomes(1, 9, settings)
 }
 
 // This seed was found by leaving doubted estimates as they were.
