@@ -3,7 +3,10 @@ type Step = allocate(BlockSize) | free_live(u8) | free_anywhere(u16)
 fn plain_class(size: Int) -> Int { [16, 32, 64].count(limit => size > limit) }
 
 // The plain version is a list of the live blocks. The pools are small, so that they often fill up.
-test "it agrees with a plain list of blocks, none of which overlap" (seed: u64, steps: List<Step>) {
+test "the allocator agrees with a plain list of blocks, none of which overlap" (
+  seed: u64,
+  steps: List<Step>,
+) {
   var allocator = Allocator.new([3; 4], random.new(seed)), live = List<Block>()
   for step in steps {
     match step {

@@ -31,7 +31,7 @@ test "each mission is reported once, with the outcome that it has in full" (
   expect_plain_outcomes(first_seed, missions % 20, settings)
 }
 
-test "that holds for every shape, when lanes are reused many times" {
+test "a lane that's reused many times gives the right outcomes, for every shape" {
   expect_plain_outcomes(1, 100, Settings {
     cycles: 40,
     bursts: 4,
@@ -40,7 +40,7 @@ test "that holds for every shape, when lanes are reused many times" {
   })
 }
 
-test "it holds in heaps so roomy that flags are shared and estimates are often doubted" {
+test "outcomes are right in heaps so roomy that flags are shared and estimates often doubted" {
   expect_plain_outcomes(1, 10, Settings { cycles: 40, bursts: 600, slack: 300, shape: none })
 }
 
@@ -55,7 +55,7 @@ test "a storm that's too long to forecast is flown in full" {
   expect_plain_outcomes(1, 2, settings)
 }
 
-test "it holds in missions that are long enough to renew their flags" {
+test "outcomes are right in missions that are long enough to renew their flags" {
   expect_plain_outcomes(1, 8, Settings { cycles: 300, bursts: 12, slack: 4, shape: :streak })
 }
 
@@ -67,7 +67,7 @@ test "a mission with too many slots to follow is flown in full" {
 }
 
 // This seed was found by leaving doubted estimates as they were.
-test "a mission whose outcome turns on a doubted estimate" {
+test "an outcome that turns on a doubted estimate is right" {
   expect_plain_outcomes(799, 1, Settings { cycles: 20, bursts: 1000, slack: 1000, shape: :upset })
 }
 
@@ -115,7 +115,7 @@ test "missions with repair have the outcomes that they have alone" {
   expect_plain_outcomes(1, 30, Settings { cycles: 30, bursts, slack: 2, shape: none, repair_after })
 }
 
-test "that holds whether a repair comes, just fails to, or is never near" (
+test "outcomes are right whether a repair comes, just fails to, or is never near" (
   first_seed: u32,
   dice: Dice,
 ) {
@@ -129,7 +129,7 @@ test "missions that are dealt different numbers of bursts share a fleet" {
   expect_plain_outcomes(7, 40, Settings { cycles: 30, bursts, slack: 1, shape: none, repair_after })
 }
 
-test "so do those of a rate that's just too high to forecast" {
+test "outcomes are right at a fractional rate that's just too high to forecast" {
   expect_plain_outcomes(1, 4, Settings { cycles: 2, bursts: 4096.5, slack: 16, shape: :upset })
 }
 

@@ -7,7 +7,7 @@ fn origin_of(seed: u64, pools: Pools) -> Origin {
   Origin { instruments: random.stream(seed, 1), layout, control_slot }
 }
 
-test "it recovers the heading and the links of a real computer" (seed: u64, cycles: u8) {
+test "retracing recovers the heading and the links of a real computer" (seed: u64, cycles: u8) {
   flown = u32(cycles % 24)
   pools = Pools.new(2)
   var computer = Computer.boot(2, random.new(seed)), instruments = random.stream(seed, 1)
@@ -40,7 +40,7 @@ fn live_items(seed: u64, flown: Int, list: Kind) -> List<Item> {
   items.reversed()
 }
 
-test "it allows for an item whose delay was corrupted" (seed: u64, delay: u8) {
+test "retracing allows for an item whose delay was corrupted" (seed: u64, delay: u8) {
   pools = Pools.new(2)
   var computer = Computer.boot(2, random.new(seed)), instruments = random.stream(seed, 1)
   _ = computer.run_cycle(sensors.read(edit instruments))

@@ -18,7 +18,7 @@ pub fn giving(number: u64, after: Size = 0) -> random.Rng {
   random.Rng.from_stand_in((a, b, c, d)) else panic("the state isn't all zeros")
 }
 
-test "it gives the number" (number: u64, after: u8) {
+test "a rigged generator gives its number after the others" (number: u64, after: u8) {
   var rng = giving(number, after)
   for _ in 0..after { _ = rng.next() }
   expect rng.next() == number

@@ -18,7 +18,7 @@ test "each lane has the manifests that its generator gives alone" (seed: u64) {
 
 // Rng.below rejects 0 unless it's choosing from a power of two, and the others are just past a
 // step.
-test "that holds wherever a draw is rejected, or is too close to call" {
+test "a lane's manifests are right wherever a draw is rejected, or is too close to call" {
   number = each(u64(0), 0x5555_5555_5555_5556, 0x3333_3333_3333_3334, 0x8000_0000_0000_0000)
   for first in 0..160 by lane_count {
     expect_plain_manifests(

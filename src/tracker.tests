@@ -15,7 +15,7 @@ fn is_struck_in(cycle: Int, number: Size, forecast: Forecast) -> Bool {
 
 // The plain version is the real allocator, and a list of all the live blocks, oldest first. A block
 // that's hit gets a new delay, which depends on its slot.
-test "it finds the same items under the bursts as the allocator puts there" (
+test "a tracker finds the same items under the bursts as the allocator puts there" (
   seed: u64,
   shape: Shape,
   is_roomy: Bool,

@@ -8,7 +8,7 @@ fn place_of(pick: Pick, is_roomy: Bool) -> (Watcher, Position) {
   (watcher, u32(pick.index) + u32(pick.page) * if is_roomy { 65_536 } else { 2 })
 }
 
-test "it never misses a position, and is exact unless flags are shared" (
+test "a watchlist never misses a position, and is exact unless flags are shared" (
   steps: List<Step>,
   is_roomy: Bool,
 ) {

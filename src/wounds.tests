@@ -80,7 +80,7 @@ fn error_in(output: Output, right: Output) -> Output {
   }
 }
 
-test "the errors and the fault are those of a real computer" (seed: u64, is_wipe: Bool) {
+test "wounds give the errors and the fault of a real computer" (seed: u64, is_wipe: Bool) {
   var computer = Computer.boot(2, random.new(seed)), reference = Computer.boot(1, random.new(1))
   var patient = Patient.new(seed), planned = List<Order>(), instruments = random.stream(seed, 1)
   var live: List<Live> = [Live { order: manifest.control_order, block: computer.control, due: 99 }]
