@@ -1,8 +1,10 @@
+import ./probe
+
 // The plain version flies the missions one at a time, and then counts each thing separately.
 fn plain_totals(plan: Plan) -> Totals {
   flown = List.filled_by(plan.missions, index => {
     seed = plan.first_seed + u64(index)
-    (seed, mission.fly(seed, plan.settings, _ => {}))
+    (seed, probe.fly(seed, plan.settings, _ => {}))
   })
 
   Totals {

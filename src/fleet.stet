@@ -11,6 +11,7 @@ import ./mission { Outcome, Settings }
 import ./model/prediction { Mission }
 import ./model/workload { first_id, first_row, rows }
 import ./pools { Pools }
+import ./probe
 import ./sortie { Sortie, all_rows, flags_are_kept, replica_rows, sortie_is_sound }
 import ./stocks { Stocks }
 import ./survey { Logbook, Survey }
@@ -34,7 +35,7 @@ pub fn fly(first_seed: u64, missions: Size, settings: Settings, report: fn(u64, 
 
   // No other mission lands, and each has the outcome of its full flight with these settings.
   claim every Fleet.step(_) returned landed {
-    if landed is some(landing) and mission.outcome_of(landing.seed, settings) returns in_full {
+    if landed is some(landing) and probe.outcome_of(landing.seed, settings) returns in_full {
       first_seed <= landing.seed < first_seed + missions and landing.outcome == in_full
     }
   }
@@ -142,7 +143,7 @@ inline fn Fleet.step(edit self) -> Landing? {
 
   // A mission has just the outcome that it has when it's flown alone and in full, whichever lane it
   // takes, and whatever is in the others.
-  claim if result is some(landing) and mission.outcome_of(landing.seed, @settings) returns in_full {
+  claim if result is some(landing) and probe.outcome_of(landing.seed, @settings) returns in_full {
     landing.outcome == in_full
   }
 
@@ -155,7 +156,7 @@ inline fn Fleet.step(edit self) -> Landing? {
   if (@roster.taken & ~@busy) != 0 {
     lane = lanes.first_of(@roster.taken, @busy)
     seed = @dismiss(lane)
-    return Landing { seed, outcome: mission.outcome_of(seed, @settings) }
+    return Landing { seed, outcome: probe.outcome_of(seed, @settings) }
   }
 
   // A lane that has just been freed is better off with a new mission than idle for this tick.

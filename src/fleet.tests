@@ -7,7 +7,7 @@ fn expect_plain_outcomes(first_seed: u64, missions: Size, settings: Settings) {
   fly(first_seed, missions, settings, (seed, outcome) => reported.push((seed, outcome)))
   expect reported.sorted_by(pair => pair.0) == List.filled_by(missions, index => {
     seed = first_seed + u64(index)
-    (seed, mission.fly(seed, settings, _ => {}))
+    (seed, probe.fly(seed, settings, _ => {}))
   })
 }
 
@@ -83,7 +83,7 @@ test "a replica that runs out of memory does so in a campaign too" {
 
   (seed, cycles, bursts, lost) = each(cases)
   settings = Settings { cycles, bursts, slack: 1, shape: :streak }
-  expected = mission.fly(seed, settings, _ => {})
+  expected = probe.fly(seed, settings, _ => {})
   expect expected.scattered.faults.map(fault => fault == :out_of_memory) == lost
   for lane in 0..lane_count {
     var found = List<Outcome>()
@@ -101,7 +101,7 @@ test "a replica that runs out of memory does so in a campaign too" {
 test "a replica that runs out of memory in the very last cycle loses that vote" {
   settings = Settings { cycles: 30, bursts: 6, slack: 1, shape: :streak }
   var stopped_in = 0
-  _ = mission.fly(127_074, settings, event => {
+  _ = probe.fly(127_074, settings, event => {
     if event is :round(round) and round.scattered.faults[1] is none { stopped_in = round.cycle + 1 }
   })
 

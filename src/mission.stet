@@ -1,24 +1,13 @@
-// One mission, flown by a scattered trio and a matching trio at once. Everything about it follows
+// What a mission is, however it's flown: its settings, its streams of chance, the events in it and
+// its outcome. A scattered trio and a matching trio fly it at once, and everything about it follows
 // from its seed and its settings.
-//
-// This flies it in full, with every byte of every heap. A campaign takes the shortcut in
-// sortie.stet instead, so a change to the flight program, the allocator or the sensors has to be
-// made there too, and in model/, which both are proved to follow. The shortcut doesn't know of
-// repair, so a mission that has one is always flown here.
 import random
 import ./burst_rate { BurstRate }
-import ./flight { Computer, Output, Slack }
+import ./flight { Output, Slack }
 import ./heap { Fault }
-import ./matching { Matching }
-import ./model/calm
-import ./model/course { Course, bursts_from, storm_after }
-import ./model/history
-import ./model/prediction { Mission }
-import ./pools { Pools }
-import ./radiation { Burst, Shape, Storm }
-import ./sensors
-import ./trio { MissLimit, Repair, Replica, Trio, burst_keeps_course, three }
-import ./vote { Ballots, ReplicaIndex, Verdict, Votes }
+import ./radiation { Burst, Shape }
+import ./trio { MissLimit, Repair }
+import ./vote { Ballots, Verdict, Votes }
 
 pub type Cycles = u32 where it >= 1, "must be at least 1"
 
@@ -71,549 +60,12 @@ pub data Repairs {
 
 pub data Outcome { shape: Shape, scattered: Score = Score {}, matching: Score = Score {} }
 
-// Flies a mission for its outcome alone, so only until that's settled, and with as few heaps as it
-// can.
-pub fn outcome_of(seed: u64, settings: Settings) -> Outcome {
-  spec flown = Mission { seed, settings }
-  claim never panics
-  claim terminates
-  claim flown.may_repair() or flown.predicts(result)
-  claim flown.has_score(true, settings.cycles, result.matching)
-  claim history.has_outcome(flown, result)
-  claim result.has_votes_for(settings.cycles)
-
-  // No cycle is run once every replica has stopped.
-  claim before Probe.advance(probe, _, _, _, _) {
-    any index in 0..3 {
-      probe.scattered.replicas[index].fault is none or probe.matching_replica(index).fault is none
-    }
-  }
-
-  var probe = Probe.launch(seed, settings, flies_all_six: false)
-  for cycle in 1..Int(settings.cycles) + 1 {
-    // It's where the model is.
-    invariant probe.is_before(flown, cycle)
-
-    // With no winning answer there's no repair, so the rest of the votes are deadlocks.
-    if probe.is_lost() {
-      return probe.write_off(Int(settings.cycles) - cycle + 1, proof_only(flown))
-    }
-
-    probe.advance(cycle, settings, _ => {}, proof_only(flown))
-  }
-
-  probe.outcome
-}
-
-// Matching replicas only fail together, so none is ever repaired.
-pub proof fn matching_trio_ignores_repair(seed: u64, settings: Settings) {
-  spec without = Settings { ..settings, repair_after: none }
-  claim outcome_of(seed, settings).matching == outcome_of(seed, without).matching
-
-  // Both have the model's score, and the model never reads the repair setting.
-  prediction.repair_is_ignored(
-    Mission { seed, settings },
-    Mission { seed, settings: without },
-    settings.cycles,
-  )
-}
-
-// Without repair, a mission that's dealt N bursts has the outcome that it has at a rate of N.
-pub proof fn only_dealt_bursts_matter(seed: u64, settings: Settings) {
-  spec whole = Settings { ..settings, bursts: BurstRate(settings.bursts.dealt_to(seed)) }
-
-  require settings.repair_after is none or settings.bursts.dealt_to(seed) == 0
-
-  claim outcome_of(seed, settings) == outcome_of(seed, whole)
-
-  prediction.rate_is_ignored(
-    Mission { seed, settings },
-    Mission { seed, settings: whole },
-    settings.cycles,
-  )
-}
-
 // Whether each trio has one vote for each cycle.
 pub spec fn Outcome.has_votes_for(self, cycles: Int) -> Bool {
   @scattered.votes.add_up_to(cycles) and @matching.votes.add_up_to(cycles)
 }
 
-// Flies a mission, and passes each event to observe as it happens.
-pub fn fly(seed: u64, settings: Settings, observe: fn(Event)) -> Outcome {
-  spec flown = Mission { seed, settings }
-  claim flown.may_repair() or flown.predicts(result)
-  claim flown.has_score(true, settings.cycles, result.matching)
-  claim history.has_outcome(flown, result)
-
-  // Every cycle's vote is counted once.
-  claim result.has_votes_for(settings.cycles)
-
-  // If it's dealt no bursts, all six replicas give the same output in every cycle, and none stops.
-  claim if flown.bursts() == 0 {
-    every Probe.finish_cycle(_, _, _, _) returned finished { finished.0.is_all_right() }
-  }
-
-  claim if flown.bursts() == 0 {
-    flawless = Score { votes: Votes { correct: settings.cycles } }
-    result.scattered == flawless and result.matching == flawless
-  }
-
-  var probe = Probe.launch(seed, settings, flies_all_six: true)
-  for cycle in 1..Int(settings.cycles) + 1 {
-    // It's where the model is.
-    invariant probe.is_before(flown, cycle)
-
-    probe.advance(cycle, settings, observe, proof_only(flown))
-  }
-
-  probe.outcome
-}
-
-// Everything that a mission has in flight.
-type Probe {
-  scattered: Trio,
-  matching: Matching,
-
-  // The right answers come from a computer that radiation never reaches.
-  reference: Computer,
-  instruments: random.Rng,
-  storm: Storm,
-  heap_bytes: Size,
-  outcome: Outcome,
-}
-
-fn Probe.matching_replica(self, index: ReplicaIndex) -> read Replica {
-  @matching.replica(index, @scattered.replicas[0])
-}
-
-fn Probe.matching_faults(self) -> [Fault?; 3] { three(index => @matching_replica(index).fault) }
-
-fn Probe.is_lost(self) -> Bool {
-  @scattered.faults().all(fault => fault is not none)
-    and @matching_faults().all(fault => fault is not none)
-}
-
-spec fn reference_course(flown: Mission) -> Course {
-  layout = generator(flown.seed, :reference_layout)
-  Course { ..flown.course(0), pools: Pools.new(1), storm: Storm.new(none, 0, layout), layout }
-}
-
-// Whether it's where the mission's courses are, after some of a cycle's bursts. A repair takes a
-// scattered replica off its course.
-spec fn Probe.is_at(self, flown: Mission, cycle: Int, bursts: [Burst]) -> Bool {
-  cycle >= 1
-    and @heap_bytes == flown.course(0).pools.heap_bytes
-    and @storm.shape == flown.course(0).storm.shape
-    and @outcome.shape == @storm.shape
-    and @scattered.has_heaps_of(@heap_bytes)
-    and @instruments == flown.work().instruments(cycle)
-    and @reference.is_at(reference_course(flown), flight.start_of(cycle))
-    and (flown.may_repair() or every index in 0..3 {
-      @scattered.replicas[index].follows(flown.course(index), cycle, bursts)
-    })
-    and (every index in 0..3 {
-      @matching_replica(index).follows(flown.course(0), cycle, bursts)
-    })
-    and @matching.has_heaps_of(@heap_bytes)
-    and has_counted(@outcome, flown, cycle - 1)
-}
-
-spec fn Probe.is_before(self, flown: Mission, cycle: Int) -> Bool {
-  @is_at(flown, cycle, [])
-    and @storm == flown.course(0).storm_before(cycle)
-    and @has_few_misses(flown, cycle - 1)
-    and @has_history(flown, cycle, [])
-}
-
-spec fn Probe.has_history(self, flown: Mission, cycle: Int, bursts: [Burst]) -> Bool {
-  history.is_at(flown, cycle, bursts, @scattered, @outcome.scattered)
-}
-
-// Until there's a repair, no replica has missed more votes than the model's trio has.
-spec fn Probe.has_few_misses(self, flown: Mission, cycles: Int) -> Bool {
-  flown.may_repair() or every misses in @scattered.misses { misses <= flown.misses(cycles) }
-}
-
-spec fn has_counted(outcome: Outcome, flown: Mission, cycles: Int) -> Bool {
-  flawless = Score { votes: Votes { correct: Int.of(cycles) else 0 } }
-  outcome.has_votes_for(cycles)
-    and (flown.may_repair() or flown.has_outcome(cycles, outcome))
-    and flown.has_score(true, cycles, outcome.matching)
-    and outcome.scattered.repairs.are_at_most(cycles)
-    and (flown.bursts() > 0 or (outcome.scattered == flawless and outcome.matching == flawless))
-}
-
-fn Probe.launch(seed: u64, settings: Settings, flies_all_six: Bool) -> Probe {
-  spec flown = Mission { seed, settings }
-  claim never panics
-  claim result.is_before(flown, 1)
-
-  a = generator(seed, :layout_a)
-  b = generator(seed, :layout_b)
-  c = generator(seed, :layout_c)
-  storm = Storm.new(settings.shape, settings.bursts.dealt_to(seed), generator(seed, :storm))
-  proof {
-    unfold flown.course(0).storm_before(1)
-    unfold flown.work().instruments(1)
-    unfold history.entry(flown, 0)
-    prove every index in 0..3 { flown.course(index).stopped_by(0) is none } by {
-      calm.new_replica_has_healed(flown.course(index))
-    }
-  }
-
-  Probe {
-    // The matching trio's layout is just as roomy and as random, but all three replicas share it.
-    scattered: Trio.boot(settings.slack, [a, b, c], proof_only(flown.course(0))),
-    matching: if flies_all_six {
-      :all(Trio.boot(settings.slack, [a, a, a], proof_only(flown.course(0))))
-    } else {
-      :as_a
-    },
-    reference: Computer.boot(
-      1,
-      generator(seed, :reference_layout),
-      proof_only(reference_course(flown)),
-    ),
-    instruments: generator(seed, :sensors),
-    outcome: Outcome { shape: storm.shape },
-    storm,
-    heap_bytes: flight.heap_bytes(settings.slack),
-  }
-}
-
-// Takes it through one cycle, with the bursts before it and any repair after it.
-fn Probe.advance(
-  edit self,
-  cycle: Int,
-  settings: Settings,
-  observe: fn(Event),
-  flown: ProofOnly<Mission>,
-) {
-  proved require @is_before(flown, cycle)
-    and settings == flown.settings
-    and cycle <= settings.cycles
-  claim @is_before(flown, cycle + 1)
-  claim if flown.bursts() == 0 {
-    every Probe.finish_cycle(_, _, _, _) returned finished { finished.0.is_all_right() }
-  }
-
-  spec path = flown.course(0)
-  later_cycles = u32(settings.cycles - cycle)
-  spec var bursts = List<Burst>()
-  proof { unfold path.bursts(cycle) }
-
-  while @strike(later_cycles, flown, proof_only(cycle), proof_only(bursts)) is some(burst) {
-    invariant bursts + bursts_from(@storm, later_cycles, path.pools) == path.bursts(cycle)
-    invariant storm_after(@storm, later_cycles, path.pools) == path.storm_before(cycle + 1)
-    invariant @has_few_misses(flown, cycle - 1) and @has_history(flown, cycle, bursts)
-    decreases @storm.bursts_left
-
-    spec bursts = bursts + [burst]
-    observe(:strike(Strike {
-      cycle,
-      shape: @storm.shape,
-      burst,
-      scattered_exposure: @scattered.exposure(burst),
-      matching_exposure: @matching_replica(0).exposure(burst),
-    }))
-  }
-
-  (round, made) = @finish_cycle(cycle, settings, flown)
-  observe(:round(round))
-  if made is some(repair) { observe(:repair(repair)) }
-}
-
-// Runs a cycle whose bursts have come, and makes any repair that's then due.
-fn Probe.finish_cycle(
-  edit self,
-  cycle: Int,
-  settings: Settings,
-  flown: ProofOnly<Mission>,
-) -> (Round, Repair?) {
-  spec path = flown.course(0)
-  proved require @is_at(flown, cycle, path.bursts(cycle)) and @storm == path.storm_before(cycle + 1)
-  proved require settings == flown.settings and cycle <= settings.cycles
-  proved require @has_few_misses(flown, cycle - 1)
-    and @has_history(flown, cycle, path.bursts(cycle))
-  claim never panics
-  claim terminates
-  claim @is_before(flown, cycle + 1)
-  claim if flown.bursts() == 0 { result.0.is_all_right() }
-
-  proof { unfold history.entry(flown, cycle) }
-
-  round = @run_cycle(cycle, flown)
-  repair = match settings.repair_after {
-    some(limit) if cycle < settings.cycles => @review(round, limit, flown)
-    else => none
-  }
-
-  (round, repair)
-}
-
-// Returns the outcome of a mission that has lost every replica, with some cycles still to come.
-fn Probe.write_off(self, cycles_left: Int, flown: ProofOnly<Mission>) -> Outcome {
-  spec cycles = flown.settings.cycles
-  proved require 0 <= cycles_left <= cycles and @is_before(flown, cycles - cycles_left + 1)
-  proved require @is_lost()
-  claim never panics
-  claim flown.may_repair() or flown.predicts(result)
-  claim flown.has_score(true, cycles, result.matching) and result.has_votes_for(cycles)
-  claim history.has_outcome(flown, result)
-
-  proof {
-    history.lost_trio_stays_lost(flown, cycles - cycles_left, cycles)
-    prediction.lost_trio_is_deadlocked(flown, true, cycles - cycles_left, cycles)
-    if not flown.may_repair() {
-      prediction.lost_trio_is_deadlocked(flown, false, cycles - cycles_left, cycles)
-    }
-  }
-
-  var outcome = @outcome
-  outcome.scattered.votes.count(:deadlocked, cycles_left)
-  outcome.matching.votes.count(:deadlocked, cycles_left)
-  outcome
-}
-
-// Strikes both trios with the next burst, if another comes before this cycle.
-fn Probe.strike(
-  edit self,
-  later_cycles: u32,
-  flown: ProofOnly<Mission>,
-  cycle: ProofOnly<Int>,
-  bursts: ProofOnly<List<Burst>>,
-) -> Burst? {
-  proved require @is_at(flown, cycle, bursts) and @has_history(flown, cycle, bursts)
-  claim never panics
-  claim (result, @storm) == course.next_burst(old @storm, later_cycles, flown.course(0).pools)
-  claim @scattered.misses == old @scattered.misses
-  claim @has_history(flown, cycle, if result is some(burst) { bursts + [burst] } else { bursts })
-  claim if result is some(burst) {
-    burst.fits(burst.heap_bytes) and @is_at(flown, cycle, bursts + [burst])
-  } else {
-    @is_at(flown, cycle, bursts)
-  }
-
-  burst = try @storm.next_burst(later_cycles, @heap_bytes)
-  prove every index in 0..3 {
-    flown.may_repair()
-      or @scattered.replicas[index].struck(burst)
-        .follows(flown.course(index), cycle, bursts + [burst])
-  } by {
-    burst_keeps_course(@scattered.replicas[index], flown.course(index), cycle, bursts, burst)
-  }
-
-  prove every index in 0..3 {
-    @matching_replica(index).struck(burst).follows(flown.course(0), cycle, bursts + [burst])
-  }
-
-  @scattered.strike(burst)
-  prove @scattered == history.struck(old @scattered, burst)
-  proof history.burst_is_entered(flown, cycle, bursts, old @scattered, @outcome.scattered, burst)
-  @matching.strike(burst)
-  burst
-}
-
-fn Probe.run_cycle(edit self, cycle: Int, flown: ProofOnly<Mission>) -> Round {
-  proved require @is_at(flown, cycle, flown.course(0).bursts(cycle))
-    and cycle <= flown.settings.cycles
-  claim never panics
-  claim terminates
-  claim @is_at(flown, cycle + 1, []) and @storm == old @storm
-  claim result.cycle == cycle
-  claim (@scattered, result.scattered.ballots)
-    == history.stepped(old @scattered, flown.work().readings(cycle))
-  claim result.scattered
-    == poll(result.scattered.ballots, @scattered.faults(), flown.work().output(cycle))
-  claim @outcome.scattered.has_counted(old @outcome.scattered, result.scattered)
-  claim is_unanimous(result.matching.ballots) and @scattered.misses == old @scattered.misses
-  claim flown.may_repair() or every index in 0..3 {
-    result.scattered.ballots[index] == flown.course(index).ballot(cycle)
-  }
-
-  claim if flown.bursts() == 0 { result.is_all_right() }
-
-  proof {
-    calm.no_bursts_are_left(reference_course(flown), cycle)
-    calm.unstruck_replica_is_right(reference_course(flown), cycle)
-  }
-
-  readings = sensors.read(edit @instruments)
-  spec was = self
-  spec calm_course = reference_course(flown)
-  prove @reference.is_at(calm_course, flight.Stage {
-    ..flight.start_of(cycle),
-    bursts: calm_course.bursts(cycle),
-  })
-
-  right = @reference.run_cycle(readings) catch _ { panic("only radiation can cause a fault") }
-  scattered = @scattered.run_cycle(readings)
-  matching = @matching.run_cycle(readings, scattered[0])
-  round = Round {
-    cycle,
-    right,
-    scattered: poll(scattered, @scattered.faults(), right),
-    matching: poll(matching, @matching_faults(), right),
-  }
-
-  prove every index in 0..3 {
-    flown.may_repair()
-      or is_kept(@scattered.replicas[index], flown, index, cycle, round.scattered.ballots[index])
-  } by {
-    course_is_kept(
-      was.scattered.replicas[index],
-      @scattered.replicas[index],
-      flown,
-      index,
-      cycle,
-      round.scattered.ballots[index],
-    )
-  }
-
-  prove every index in 0..3 {
-    is_kept(@matching_replica(index), flown, 0, cycle, round.matching.ballots[index])
-  } by {
-    course_is_kept(
-      was.matching_replica(index),
-      @matching_replica(index),
-      flown,
-      0,
-      cycle,
-      round.matching.ballots[index],
-    )
-  }
-
-  count_round(edit @outcome, round, flown)
-  round
-}
-
-// Makes the repairs that are due after a round, and returns the scattered trio's.
-fn Probe.review(edit self, round: Round, limit: MissLimit, flown: ProofOnly<Mission>) -> Repair? {
-  proved require 1 <= round.cycle < flown.settings.cycles and @is_at(flown, round.cycle + 1, [])
-  proved require @outcome.scattered.repairs.are_at_most(round.cycle - 1)
-  proved require is_unanimous(round.matching.ballots)
-  proved require flown.settings.repair_after == limit and @has_few_misses(flown, round.cycle - 1)
-  proved require flown.bursts() > 0 or is_unanimous(round.scattered.ballots)
-  proved require flown.may_repair() or every index in 0..3 {
-    round.scattered.ballots[index] == flown.course(index).ballot(round.cycle)
-  }
-
-  claim never panics
-  claim terminates
-  claim @is_at(flown, round.cycle + 1, []) and @storm == old @storm
-  claim @has_few_misses(flown, round.cycle)
-  claim (@scattered, result) == history.reviewed(old @scattered, round.scattered.ballots, limit)
-  claim @outcome.scattered.has_added(old @outcome.scattered, result)
-
-  proof {
-    unfold flown.has_miss(round.cycle)
-    prediction.misses_grow(flown, round.cycle, flown.settings.cycles)
-  }
-
-  if edit @matching is :all(voters)
-      and voters.review(round.matching.ballots, limit) is some(repair) {
-    @outcome.matching.repairs.count(repair)
-  }
-
-  if @matching is :as_a and vote.missed_by(round.scattered.ballots) == 0 {
-    @matching = :one(@scattered.replicas[0].double())
-  }
-
-  made = @scattered.review(round.scattered.ballots, limit)
-  prove (old @scattered).reviewed(round.scattered.ballots, limit) == some((@scattered, made))
-  if made is some(repair) { @outcome.scattered.repairs.count(repair) }
-  made
-}
-
-spec fn is_unanimous(ballots: Ballots) -> Bool {
-  ballots[0] == ballots[1] and ballots[1] == ballots[2]
-}
-
-fn count_round(edit outcome: Outcome, round: Round, flown: ProofOnly<Mission>) {
-  proved require 1 <= round.cycle <= flown.settings.cycles
-    and has_counted(outcome, flown, round.cycle - 1)
-  proved require round.right == flown.work().output(round.cycle)
-  proved require round.scattered.verdict == vote.judge(round.scattered.ballots, round.right)
-  proved require round.matching.verdict == vote.judge(round.matching.ballots, round.right)
-  proved require every index in 0..3 {
-    (flown.may_repair()
-        or is_predicted(
-          flown,
-          index,
-          round.cycle,
-          round.scattered.ballots[index],
-          round.scattered.faults[index],
-        ))
-      and is_predicted(
-        flown,
-        0,
-        round.cycle,
-        round.matching.ballots[index],
-        round.matching.faults[index],
-      )
-  }
-
-  claim never panics
-  claim has_counted(outcome, flown, round.cycle)
-  claim outcome.scattered.has_counted(old outcome.scattered, round.scattered)
-  claim outcome.shape == old outcome.shape
-
-  prove (flown.may_repair() or round.scattered.verdict == flown.verdict(false, round.cycle))
-    and round.matching.verdict == flown.verdict(true, round.cycle)
-
-  outcome.scattered.count(round.scattered)
-  outcome.matching.count(round.matching)
-}
-
-// Whether a replica's ballot and fault in a cycle are the ones that they have to be.
-spec fn is_predicted(
-  flown: Mission,
-  index: Int,
-  cycle: Int,
-  ballot: Output?,
-  fault: Fault?,
-) -> Bool {
-  path = flown.course(index)
-  ballot == path.ballot(cycle)
-    and fault == path.stopped_by(cycle)
-    and (flown.bursts() > 0 or (ballot == flown.work().output(cycle) and fault is none))
-}
-
-spec fn is_kept(
-  replica: trio.Replica,
-  flown: Mission,
-  index: Int,
-  cycle: Int,
-  ballot: Output?,
-) -> Bool {
-  replica.follows(flown.course(index), cycle + 1, [])
-    and is_predicted(flown, index, cycle, ballot, replica.fault)
-}
-
-proof fn course_is_kept(
-  was: trio.Replica,
-  now: trio.Replica,
-  flown: Mission,
-  index: Int,
-  cycle: Int,
-  ballot: Output?,
-) {
-  spec path = flown.course(index)
-
-  require 1 <= cycle <= flown.settings.cycles, 0 <= index < 3
-  require was.follows(path, cycle, flown.course(0).bursts(cycle))
-  require now.has_kept(was, path, cycle, flown.work().readings(cycle), ballot)
-
-  claim is_kept(now, flown, index, cycle, ballot)
-
-  if flown.bursts() == 0 { calm.unstruck_replica_is_right(path, cycle) }
-}
-
-fn poll(ballots: Ballots, faults: [Fault?; 3], right: Output) -> Poll {
-  Poll { ballots, faults, verdict: vote.judge(ballots, right) }
-}
-
-spec fn Score.has_counted(self, was: Score, latest: Poll) -> Bool {
+pub spec fn Score.has_counted(self, was: Score, latest: Poll) -> Bool {
   @votes.correct == was.votes.correct + Int(latest.verdict is :correct)
     and @votes.deadlocked == was.votes.deadlocked + Int(latest.verdict is :deadlocked)
     and @votes.wrong == was.votes.wrong + Int(latest.verdict is :wrong)
@@ -621,7 +73,7 @@ spec fn Score.has_counted(self, was: Score, latest: Poll) -> Bool {
     and @repairs == was.repairs
 }
 
-spec fn Score.has_added(self, was: Score, latest: Repair?) -> Bool {
+pub spec fn Score.has_added(self, was: Score, latest: Repair?) -> Bool {
   repair = latest else return self == was
   @votes == was.votes
     and @faults == was.faults
@@ -631,15 +83,15 @@ spec fn Score.has_added(self, was: Score, latest: Repair?) -> Bool {
     }
 }
 
-fn Score.count(edit self, latest: Poll) {
+pub fn Score.count(edit self, latest: Poll) {
   @votes.count(latest.verdict)
   @faults = latest.faults
 }
 
-spec fn Repairs.are_at_most(self, limit: Int) -> Bool {
+pub spec fn Repairs.are_at_most(self, limit: Int) -> Bool {
   @outvoted <= limit and every count in @stopped { count <= limit }
 }
 
-fn Repairs.count(edit self, repair: Repair) {
+pub fn Repairs.count(edit self, repair: Repair) {
   if repair.fault is some(fault) { @stopped[Int(fault)] += 1 } else { @outvoted += 1 }
 }

@@ -1,6 +1,7 @@
 // The story of one mission: its bursts, its faults, its votes and its repairs.
 import ./flight { Output }
 import ./mission { Round, Settings, Strike }
+import ./probe
 import ./report
 import ./trio
 import ./vote { Verdict, Votes }
@@ -30,7 +31,7 @@ pub fn narrate(seed: u64, settings: Settings, print: fn(Str)) {
 
   // Until A is repaired, it has the matching replicas' layout, and its lines speak for them.
   var is_a_repaired = false
-  outcome = mission.fly(seed, settings, event => match event {
+  outcome = probe.fly(seed, settings, event => match event {
     :strike(strike) => {
       flush(edit pending, cycles_width, print)
       print(strike_line(strike, is_a_repaired))

@@ -46,7 +46,7 @@ test "the rows cover every cycle once, and agree with the mission's score" (seed
     }
   }
 
-  outcome = mission.fly(seed, settings, _ => {})
+  outcome = probe.fly(seed, settings, _ => {})
   expect scattered == outcome.scattered.votes and matching == outcome.matching.votes
   expect lines.count(line => line.starts_with("  * ")) == 4
   expect lines.count(line => line.starts_with("  ! "))
@@ -78,7 +78,7 @@ test "every stop and every repair gets its line, even a replica's second" {
   var most_stops = 0
   for seed in 0..40 {
     lines = story(u64(seed), settings)
-    score = mission.outcome_of(u64(seed), settings).scattered
+    score = probe.outcome_of(u64(seed), settings).scattered
     revivals = score.repairs.stopped.sum(count => Int(count))
     stops = lines.count(line => line.starts_with("  ! ") and not line.contains("each matching"))
     expect stops == revivals + score.faults.count(fault => fault is not none)

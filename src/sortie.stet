@@ -1,4 +1,4 @@
-// A mission that's flown for its outcome alone, which is exactly mission.fly's.
+// A mission that's flown for its outcome alone, which is exactly probe.fly's.
 //
 // A replica's answers don't depend on its layout until a burst lands on one of its live blocks. So
 // a sortie holds no heaps. It follows the slots that will be struck through each replica's

@@ -1,5 +1,6 @@
 import ./dice { Dice }
 import ./mission { Repairs }
+import ./probe
 import ./trio
 import ./lanes { lane_count }
 import ./survey { Survey }
@@ -67,7 +68,7 @@ fn fly(seed: u64, settings: Settings) -> Outcome {
 }
 
 fn flown_in_full(seed: u64, settings: Settings) -> Outcome {
-  mission.fly(seed, settings, _ => {})
+  probe.fly(seed, settings, _ => {})
 }
 
 test "a sortie has the outcome of the mission flown in full" (seed: u64, dice: Dice) {
@@ -92,7 +93,7 @@ test "with repair, a mission needs its heaps if it has a repair, and not if it h
   _ = fly(seed, plain) catch _ { return }
 
   var has_miss = false
-  in_full = mission.fly(seed, settings, event => {
+  in_full = probe.fly(seed, settings, event => {
     if event is :round(round) {
       has_miss |= vote.missed_by(round.scattered.ballots) is not none
     }

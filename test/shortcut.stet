@@ -5,6 +5,7 @@ import random
 import /src/burst_rate { BurstRate }
 import /src/fleet
 import /src/mission { Settings }
+import /src/probe
 import /src/radiation { Shape }
 
 const batches = 700
@@ -36,7 +37,7 @@ fn differences(batch: Int) -> List<Text> {
   first_seed = rng.next() >> 1
   fleet.fly(first_seed, missions_per_batch, settings, (seed, outcome) => {
     reports[Int(seed - first_seed)] += 1
-    if outcome != mission.fly(seed, settings, _ => {}) {
+    if outcome != probe.fly(seed, settings, _ => {}) {
       lines.push("mission {seed} differs, with {settings}")
     }
   })

@@ -1,4 +1,5 @@
 import ./dice { Dice }
+import ./radiation { Shape }
 
 const stormy = Settings { cycles: 30, bursts: 4, slack: 2, shape: none }
 
