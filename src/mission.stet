@@ -25,6 +25,9 @@ pub type Stream = sensors | storm | layout_a | layout_b | layout_c | reference_l
 
 pub fn generator(seed: u64, stream: Stream) -> random.Rng { random.stream(seed, Int(stream)) }
 
+// Which of a mission's two trios is meant.
+pub type TrioKind = scattered | matching
+
 // One trio's vote in one cycle.
 pub data Poll { ballots: Ballots, faults: [Fault?; 3], verdict: Verdict }
 

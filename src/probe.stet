@@ -30,7 +30,7 @@ pub fn outcome_of(seed: u64, settings: Settings) -> Outcome {
   claim never panics
   claim terminates
   claim flown.may_repair() or flown.predicts(result)
-  claim flown.has_score(true, settings.cycles, result.matching)
+  claim flown.has_score(:matching, settings.cycles, result.matching)
   claim history.has_outcome(flown, result)
   claim result.has_votes_for(settings.cycles)
 
@@ -61,7 +61,7 @@ pub fn outcome_of(seed: u64, settings: Settings) -> Outcome {
 pub fn fly(seed: u64, settings: Settings, observe: fn(Event)) -> Outcome {
   spec flown = Mission { seed, settings }
   claim flown.may_repair() or flown.predicts(result)
-  claim flown.has_score(true, settings.cycles, result.matching)
+  claim flown.has_score(:matching, settings.cycles, result.matching)
   claim history.has_outcome(flown, result)
 
   // Every cycle's vote is counted once.
@@ -227,14 +227,14 @@ fn Probe.write_off(self, cycles_left: Int, flown: ProofOnly<Mission>) -> Outcome
   proved require @is_lost()
   claim never panics
   claim flown.may_repair() or flown.predicts(result)
-  claim flown.has_score(true, cycles, result.matching) and result.has_votes_for(cycles)
+  claim flown.has_score(:matching, cycles, result.matching) and result.has_votes_for(cycles)
   claim history.has_outcome(flown, result)
 
   proof {
     history.lost_trio_stays_lost(flown, cycles - cycles_left, cycles)
-    prediction.lost_trio_is_deadlocked(flown, true, cycles - cycles_left, cycles)
+    prediction.lost_trio_is_deadlocked(flown, :matching, cycles - cycles_left, cycles)
     if not flown.may_repair() {
-      prediction.lost_trio_is_deadlocked(flown, false, cycles - cycles_left, cycles)
+      prediction.lost_trio_is_deadlocked(flown, :scattered, cycles - cycles_left, cycles)
     }
   }
 
@@ -423,8 +423,8 @@ fn count_round(edit outcome: Outcome, round: Round, flown: ProofOnly<Mission>) {
   claim outcome.scattered.has_counted(old outcome.scattered, round.scattered)
   claim outcome.shape == old outcome.shape
 
-  prove (flown.may_repair() or round.scattered.verdict == flown.verdict(false, round.cycle))
-    and round.matching.verdict == flown.verdict(true, round.cycle)
+  prove (flown.may_repair() or round.scattered.verdict == flown.verdict(:scattered, round.cycle))
+    and round.matching.verdict == flown.verdict(:matching, round.cycle)
 
   outcome.scattered.count(round.scattered)
   outcome.matching.count(round.matching)

@@ -1,6 +1,7 @@
 // Counts a sortie's votes, a run of like cycles at a time. Two outputs are equal exactly if their
 // errors are, so the voter can be given those.
 import ./flight { Output }
+import ./mission { TrioKind }
 import ./model/course { Course }
 import ./model/prediction { Mission }
 import ./vote { Ballots, Verdict, Votes }
@@ -24,14 +25,14 @@ pub spec fn Tally.is_within(self, cycle: Int) -> Bool {
 }
 
 // The matching replicas all vote as the first does.
-inline fn verdict_of(errors: Ballots, is_matching: Bool) -> Verdict {
-  vote.judge(if is_matching { [errors[0]; 3] } else { errors }, no_error)
+inline fn verdict_of(errors: Ballots, kind: TrioKind) -> Verdict {
+  vote.judge(if kind is :matching { [errors[0]; 3] } else { errors }, no_error)
 }
 
 // The votes once a cycle has been counted.
-pub spec fn Tally.votes(self, is_matching: Bool, cycle: Int) -> Votes {
-  votes = if is_matching { @matching } else { @scattered }
-  (verdict, more) = (verdict_of(@errors, is_matching), cycle - @counted)
+pub spec fn Tally.votes(self, kind: TrioKind, cycle: Int) -> Votes {
+  votes = if kind is :matching { @matching } else { @scattered }
+  (verdict, more) = (verdict_of(@errors, kind), cycle - @counted)
   Votes {
     correct: Int.wrap(votes.correct + if verdict is :correct { more } else { 0 }),
     deadlocked: Int.wrap(votes.deadlocked + if verdict is :deadlocked { more } else { 0 }),
@@ -45,8 +46,8 @@ pub fn Tally.misses_by(self, cycle: u32) -> Int {
 }
 
 pub spec fn Tally.is_of(self, flown: Mission, cycle: Int) -> Bool {
-  flown.has_votes(false, cycle, @votes(false, cycle))
-    and flown.has_votes(true, cycle, @votes(true, cycle))
+  flown.has_votes(:scattered, cycle, @votes(:scattered, cycle))
+    and flown.has_votes(:matching, cycle, @votes(:matching, cycle))
     and @misses_by(u32.wrap(cycle)) == flown.misses(cycle)
 }
 
@@ -55,8 +56,8 @@ pub inline fn Tally.change_after(edit self, cycle: u32, errors: Ballots) {
   proved require @is_within(cycle)
   claim never panics
   claim @is_within(cycle) and @errors == errors
-  claim @votes(false, cycle) == (old self).votes(false, cycle)
-    and @votes(true, cycle) == (old self).votes(true, cycle)
+  claim @votes(:scattered, cycle) == (old self).votes(:scattered, cycle)
+    and @votes(:matching, cycle) == (old self).votes(:matching, cycle)
     and @misses_by(cycle) == (old self).misses_by(cycle)
 
   if errors == @errors { return }
@@ -68,12 +69,13 @@ pub fn Tally.count_until(edit self, cycle: u32) {
   proved require @is_within(cycle)
   claim never panics
   claim @is_within(cycle) and @counted == cycle and @errors == old @errors
-  claim @scattered == (old self).votes(false, cycle) and @matching == (old self).votes(true, cycle)
+  claim @scattered == (old self).votes(:scattered, cycle)
+    and @matching == (old self).votes(:matching, cycle)
   claim @misses == (old self).misses_by(cycle)
 
   @misses = u32(@misses_by(cycle))
-  @scattered.count(verdict_of(@errors, false), cycle - @counted)
-  @matching.count(verdict_of(@errors, true), cycle - @counted)
+  @scattered.count(verdict_of(@errors, :scattered), cycle - @counted)
+  @matching.count(verdict_of(@errors, :matching), cycle - @counted)
   @counted = cycle
 }
 
@@ -98,9 +100,8 @@ pub proof fn cycle_is_counted(tally: Tally, flown: Mission, cycle: Int) {
   errors_vote_alike(tally.errors, [a, b, c], right)
   errors_vote_alike([tally.errors[0]; 3], [a, a, a], right)
 
-  // The scattered trio's verdict, and then the matching one's.
-  unfold flown.verdict(false, cycle)
-  unfold flown.verdict(true, cycle)
+  unfold flown.verdict(:scattered, cycle)
+  unfold flown.verdict(:matching, cycle)
 }
 
 spec fn stands_for(error: Output?, ballot: Output?, right: Output) -> Bool {

@@ -109,7 +109,7 @@ pub proof fn burst_is_entered(
 pub spec fn has_outcome(flown: Mission, outcome: Outcome) -> Bool {
   outcome.shape == flown.course(0).storm.shape
     and has_score(flown, flown.settings.cycles, outcome.scattered)
-    and flown.has_score(true, flown.settings.cycles, outcome.matching)
+    and flown.has_score(:matching, flown.settings.cycles, outcome.matching)
 }
 
 pub proof fn only_one_outcome(flown: Mission, a: Outcome, b: Outcome) {

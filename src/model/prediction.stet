@@ -1,6 +1,6 @@
 // The outcome that a mission's three courses give it if no replica is repaired, for proofs.
 import /src/flight { Output }
-import /src/mission { Outcome, Repairs, Score, Settings, generator }
+import /src/mission { Outcome, Repairs, Score, Settings, TrioKind, generator }
 import /src/pools { Pools }
 import /src/radiation { Storm }
 import /src/vote { Ballots, Verdict, Votes }
@@ -33,19 +33,22 @@ pub spec fn Mission.course(self, index: Int) -> Course {
 }
 
 // The matching replicas all have the first course.
-pub spec fn Mission.verdict(self, is_matching: Bool, cycle: Int) -> Verdict {
-  opaque
-
-  (b, c) = if is_matching { (0, 0) } else { (1, 2) }
-  ballots: Ballots = [@course(0).ballot(cycle), @course(b).ballot(cycle), @course(c).ballot(cycle)]
-  vote.judge(ballots, @work().output(cycle))
+pub spec fn Mission.course_in(self, kind: TrioKind, index: Int) -> Course {
+  @course(if kind is :matching { 0 } else { index })
 }
 
-pub spec fn Mission.count(self, is_matching: Bool, verdict: Verdict, cycles: Int) -> Int {
+pub spec fn Mission.verdict(self, kind: TrioKind, cycle: Int) -> Verdict {
+  opaque
+
+  (a, b, c) = (@course_in(kind, 0), @course_in(kind, 1), @course_in(kind, 2))
+  vote.judge([a.ballot(cycle), b.ballot(cycle), c.ballot(cycle)], @work().output(cycle))
+}
+
+pub spec fn Mission.count(self, kind: TrioKind, verdict: Verdict, cycles: Int) -> Int {
   claim 0 <= result <= max(cycles, 0)
 
   if cycles <= 0 { return 0 }
-  @count(is_matching, verdict, cycles - 1) + Int(@verdict(is_matching, cycles) == verdict)
+  @count(kind, verdict, cycles - 1) + Int(@verdict(kind, cycles) == verdict)
 }
 
 // Whether one of the scattered replicas misses a cycle's vote.
@@ -71,25 +74,23 @@ pub proof fn misses_grow(flown: Mission, cycle: Int, later: Int) {
 }
 
 // Whether these are a trio's votes after some cycles.
-pub spec fn Mission.has_votes(self, is_matching: Bool, cycles: Int, votes: Votes) -> Bool {
-  votes.correct == @count(is_matching, :correct, cycles)
-    and votes.deadlocked == @count(is_matching, :deadlocked, cycles)
-    and votes.wrong == @count(is_matching, :wrong, cycles)
+pub spec fn Mission.has_votes(self, kind: TrioKind, cycles: Int, votes: Votes) -> Bool {
+  votes.correct == @count(kind, :correct, cycles)
+    and votes.deadlocked == @count(kind, :deadlocked, cycles)
+    and votes.wrong == @count(kind, :wrong, cycles)
 }
 
 // Whether this is the outcome after some cycles.
 pub spec fn Mission.has_outcome(self, cycles: Int, outcome: Outcome) -> Bool {
   outcome.shape == @course(0).storm.shape
-    and @has_score(false, cycles, outcome.scattered)
-    and @has_score(true, cycles, outcome.matching)
+    and @has_score(:scattered, cycles, outcome.scattered)
+    and @has_score(:matching, cycles, outcome.matching)
 }
 
-pub spec fn Mission.has_score(self, is_matching: Bool, cycles: Int, score: Score) -> Bool {
-  @has_votes(is_matching, cycles, score.votes)
-    and score.repairs == Repairs {}
-    and every index in 0..3 {
-      score.faults[index] == @course(if is_matching { 0 } else { index }).stopped_by(cycles)
-    }
+pub spec fn Mission.has_score(self, kind: TrioKind, cycles: Int, score: Score) -> Bool {
+  @has_votes(kind, cycles, score.votes) and score.repairs == Repairs {} and every index in 0..3 {
+    score.faults[index] == @course_in(kind, index).stopped_by(cycles)
+  }
 }
 
 pub spec fn Mission.predicts(self, outcome: Outcome) -> Bool {
@@ -106,7 +107,7 @@ pub proof fn repair_is_ignored(flown: Mission, other: Mission, cycles: Int) {
     other.settings == Settings { ..flown.settings, repair_after: none }
   decreases cycles
   claim every verdict: Verdict {
-    flown.count(true, verdict, cycles) == other.count(true, verdict, cycles)
+    flown.count(:matching, verdict, cycles) == other.count(:matching, verdict, cycles)
   }
 
   if cycles > 0 { repair_is_ignored(flown, other, cycles - 1) }
@@ -117,9 +118,9 @@ pub proof fn rate_is_ignored(flown: Mission, other: Mission, cycles: Int) {
     other.bursts() == flown.bursts(),
     other.settings == Settings { ..flown.settings, bursts: other.settings.bursts }
   decreases cycles
-  claim every is_matching: Bool {
+  claim every kind: TrioKind {
     every verdict: Verdict {
-      flown.count(is_matching, verdict, cycles) == other.count(is_matching, verdict, cycles)
+      flown.count(kind, verdict, cycles) == other.count(kind, verdict, cycles)
     }
   }
 
@@ -136,26 +137,23 @@ pub proof fn stopping_is_final(course: Course, cycle: Int, later: Int) {
 }
 
 // Once all of a trio's replicas have stopped, each later vote is a deadlock.
-pub proof fn lost_trio_is_deadlocked(flown: Mission, is_matching: Bool, cycle: Int, later: Int) {
+pub proof fn lost_trio_is_deadlocked(flown: Mission, kind: TrioKind, cycle: Int, later: Int) {
   require 0 <= cycle <= later
-  require every index in 0..3 {
-    flown.course(if is_matching { 0 } else { index }).stopped_by(cycle) is not none
-  }
+  require every index in 0..3 { flown.course_in(kind, index).stopped_by(cycle) is not none }
 
   decreases later - cycle
   claim every verdict: Verdict {
-    flown.count(is_matching, verdict, later)
-      == flown.count(is_matching, verdict, cycle)
-        + if verdict is :deadlocked { later - cycle } else { 0 }
+    flown.count(kind, verdict, later)
+      == flown.count(kind, verdict, cycle) + if verdict is :deadlocked { later - cycle } else { 0 }
   }
 
   claim every index in 0..3 {
-    course = flown.course(if is_matching { 0 } else { index })
+    course = flown.course_in(kind, index)
     course.stopped_by(later) == course.stopped_by(cycle)
   }
 
   if cycle < later {
-    lost_trio_is_deadlocked(flown, is_matching, cycle, later - 1)
-    unfold flown.verdict(is_matching, later)
+    lost_trio_is_deadlocked(flown, kind, cycle, later - 1)
+    unfold flown.verdict(kind, later)
   }
 }

@@ -74,7 +74,7 @@ spec fn has_counted(outcome: Outcome, flown: Mission, cycles: Int) -> Bool {
   flawless = Score { votes: Votes { correct: Int.of(cycles) else 0 } }
   outcome.has_votes_for(cycles)
     and (flown.may_repair() or flown.has_outcome(cycles, outcome))
-    and flown.has_score(true, cycles, outcome.matching)
+    and flown.has_score(:matching, cycles, outcome.matching)
     and outcome.scattered.repairs.are_at_most(cycles)
     and (flown.bursts() > 0 or (outcome.scattered == flawless and outcome.matching == flawless))
 }
