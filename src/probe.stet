@@ -21,7 +21,7 @@ import ./pools { Pools }
 import ./radiation { Burst, Storm }
 import ./sensors
 import ./trio { MissLimit, Repair, Replica, Trio, burst_keeps_course, three }
-import ./vote { Ballots, ReplicaIndex, Votes }
+import ./vote { Ballots, Votes, is_unanimous }
 
 // Flies a mission for its outcome alone, so only until that's settled, and with as few heaps as it
 // can.
@@ -37,11 +37,11 @@ pub fn outcome_of(seed: u64, settings: Settings) -> Outcome {
   // No cycle is run once every replica has stopped.
   claim before Probe.advance(probe, _, _, _, _) {
     any index in 0..3 {
-      probe.scattered.replicas[index].fault is none or probe.matching_replica(index).fault is none
+      probe.scattered.replicas[index].fault is none or probe.matching_faults()[index] is none
     }
   }
 
-  var probe = Probe.launch(seed, settings, flies_all_six: false)
+  var probe = Probe.launch(seed, settings, Matching.relying_on_a())
   for cycle in 1..Int(settings.cycles) + 1 {
     // It's where the model is.
     invariant probe.is_before(flown, cycle)
@@ -77,7 +77,9 @@ pub fn fly(seed: u64, settings: Settings, observe: fn(Event)) -> Outcome {
     result.scattered == flawless and result.matching == flawless
   }
 
-  var probe = Probe.launch(seed, settings, flies_all_six: true)
+  matching =
+    Matching.with_own_heaps(settings.slack, generator(seed, :layout_a), proof_only(flown.course(0)))
+  var probe = Probe.launch(seed, settings, matching)
   for cycle in 1..Int(settings.cycles) + 1 {
     // It's where the model is.
     invariant probe.is_before(flown, cycle)
@@ -101,19 +103,18 @@ type Probe {
   outcome: Outcome,
 }
 
-fn Probe.matching_replica(self, index: ReplicaIndex) -> read Replica {
-  @matching.replica(index, @scattered.replicas[0])
-}
+fn Probe.a(self) -> read Replica { @scattered.replicas[0] }
 
-fn Probe.matching_faults(self) -> [Fault?; 3] { three(index => @matching_replica(index).fault) }
+fn Probe.matching_faults(self) -> [Fault?; 3] { @matching.faults(@a()) }
 
 fn Probe.is_lost(self) -> Bool {
   @scattered.faults().all(fault => fault is not none)
     and @matching_faults().all(fault => fault is not none)
 }
 
-fn Probe.launch(seed: u64, settings: Settings, flies_all_six: Bool) -> Probe {
+fn Probe.launch(seed: u64, settings: Settings, take matching: Matching) -> Probe {
   spec flown = Mission { seed, settings }
+  proved require matching.own_replicas_follow(flown.course(0), 1, [])
   claim never panics
   claim result.is_before(flown, 1)
 
@@ -131,13 +132,8 @@ fn Probe.launch(seed: u64, settings: Settings, flies_all_six: Bool) -> Probe {
   }
 
   Probe {
-    // The matching trio's layout is just as roomy and as random, but all three replicas share it.
     scattered: Trio.boot(settings.slack, [a, b, c], proof_only(flown.course(0))),
-    matching: if flies_all_six {
-      :all(Trio.boot(settings.slack, [a, a, a], proof_only(flown.course(0))))
-    } else {
-      :as_a
-    },
+    matching,
     reference: Computer.boot(
       1,
       generator(seed, :reference_layout),
@@ -183,7 +179,7 @@ fn Probe.advance(
       shape: @storm.shape,
       burst,
       scattered_exposure: @scattered.exposure(burst),
-      matching_exposure: @matching_replica(0).exposure(burst),
+      matching_exposure: @matching.exposure(@a(), burst),
     }))
   }
 
@@ -272,14 +268,10 @@ fn Probe.strike(
     burst_keeps_course(@scattered.replicas[index], flown.course(index), cycle, bursts, burst)
   }
 
-  prove every index in 0..3 {
-    @matching_replica(index).struck(burst).follows(flown.course(0), cycle, bursts + [burst])
-  }
-
   @scattered.strike(burst)
   prove @scattered == history.struck(old @scattered, burst)
   proof history.burst_is_entered(flown, cycle, bursts, old @scattered, @outcome.scattered, burst)
-  @matching.strike(burst)
+  @matching.strike(burst, proof_only(flown.course(0)), cycle, bursts)
   burst
 }
 
@@ -317,7 +309,8 @@ fn Probe.run_cycle(edit self, cycle: Int, flown: ProofOnly<Mission>) -> Round {
 
   right = @reference.run_cycle(readings) catch _ { panic("only radiation can cause a fault") }
   scattered = @scattered.run_cycle(readings)
-  matching = @matching.run_cycle(readings, scattered[0])
+  matching =
+    @matching.run_cycle(readings, scattered[0], proof_only(flown.course(0)), proof_only(cycle))
   round = Round {
     cycle,
     right,
@@ -339,18 +332,7 @@ fn Probe.run_cycle(edit self, cycle: Int, flown: ProofOnly<Mission>) -> Round {
     )
   }
 
-  prove every index in 0..3 {
-    is_kept(@matching_replica(index), flown, 0, cycle, round.matching.ballots[index])
-  } by {
-    course_is_kept(
-      was.matching_replica(index),
-      @matching_replica(index),
-      flown,
-      0,
-      cycle,
-      round.matching.ballots[index],
-    )
-  }
+  proof if flown.bursts() == 0 { calm.unstruck_replica_is_right(flown.course(0), cycle) }
 
   count_round(edit @outcome, round, flown)
   round
@@ -379,13 +361,10 @@ fn Probe.review(edit self, round: Round, limit: MissLimit, flown: ProofOnly<Miss
     prediction.misses_grow(flown, round.cycle, flown.settings.cycles)
   }
 
-  if edit @matching is :all(voters)
-      and voters.review(round.matching.ballots, limit) is some(repair) {
-    @outcome.matching.repairs.count(repair)
-  }
-
-  if @matching is :as_a and vote.missed_by(round.scattered.ballots) == 0 {
-    @matching = :one(@scattered.replicas[0].double())
+  spec path = flown.course(0)
+  @matching.review(round.matching.ballots, limit, proof_only(path), proof_only(round.cycle + 1))
+  if vote.missed_by(round.scattered.ballots) == 0 {
+    @matching.stop_relying_on(@scattered.replicas[0], proof_only(path), proof_only(round.cycle + 1))
   }
 
   made = @scattered.review(round.scattered.ballots, limit)

@@ -11,18 +11,8 @@ import ./vote { Ballots, ReplicaIndex }
 // A replica that has had a fault stays stopped unless it's repaired.
 pub type Replica { pub readonly computer: Computer, pub readonly fault: Fault? = none }
 
-// A stopped replica's heap is never read again, so its double is given just the smallest.
-pub fn Replica.double(self) -> Replica {
-  claim never panics
-  claim terminates
-  claim result.fault == @fault and (@fault is not none or result == self)
-
-  if @fault is none { return self }
-  Replica { computer: Computer.boot(1, random.new(0)), fault: @fault }
-}
-
 pub spec fn Replica.has_heap_of(self, bytes: Int) -> Bool {
-  @fault is not none or (bytes >= 512 and @computer.heap.bytes.size == bytes)
+  bytes >= 512 and @computer.heap.bytes.size == bytes
 }
 
 pub spec fn Replica.can_take(self, burst: Burst) -> Bool {

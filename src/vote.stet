@@ -34,6 +34,10 @@ pub spec fn has_missed(ballots: Ballots, index: ReplicaIndex) -> Bool {
   one is not none and one == other and ballots[index] != one
 }
 
+pub spec fn is_unanimous(ballots: Ballots) -> Bool {
+  ballots[0] == ballots[1] and ballots[1] == ballots[2]
+}
+
 // Only the simulator knows the right answer. The voter never sees it.
 pub fn judge(ballots: Ballots, right: Output) -> Verdict {
   // Two healthy replicas always win, whatever the third does.

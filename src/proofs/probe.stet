@@ -47,10 +47,7 @@ spec fn Probe.is_at(self, flown: Mission, cycle: Int, bursts: [Burst]) -> Bool {
     and (flown.may_repair() or every index in 0..3 {
       @scattered.replicas[index].follows(flown.course(index), cycle, bursts)
     })
-    and (every index in 0..3 {
-      @matching_replica(index).follows(flown.course(0), cycle, bursts)
-    })
-    and @matching.has_heaps_of(@heap_bytes)
+    and @matching.follows(@a(), flown.course(0), cycle, bursts)
     and has_counted(@outcome, flown, cycle - 1)
 }
 
@@ -77,10 +74,6 @@ spec fn has_counted(outcome: Outcome, flown: Mission, cycles: Int) -> Bool {
     and flown.has_score(:matching, cycles, outcome.matching)
     and outcome.scattered.repairs.are_at_most(cycles)
     and (flown.bursts() > 0 or (outcome.scattered == flawless and outcome.matching == flawless))
-}
-
-spec fn is_unanimous(ballots: Ballots) -> Bool {
-  ballots[0] == ballots[1] and ballots[1] == ballots[2]
 }
 
 // Whether a replica's ballot and fault in a cycle are the ones that they have to be.
