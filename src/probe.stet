@@ -17,10 +17,11 @@ import ./model/calm
 import ./model/course { Course, bursts_from, storm_after }
 import ./model/history
 import ./model/prediction { Mission }
+import ./model/unrepaired
 import ./pools { Pools }
 import ./radiation { Burst, Storm }
 import ./sensors
-import ./trio { MissLimit, Repair, Replica, Trio, burst_keeps_course, three }
+import ./trio { MissLimit, Repair, Replica, Trio }
 import ./vote { Ballots, Votes, is_unanimous }
 
 // Flies a mission for its outcome alone, so only until that's settled, and with as few heaps as it
@@ -29,8 +30,7 @@ pub fn outcome_of(seed: u64, settings: Settings) -> Outcome {
   spec flown = Mission { seed, settings }
   claim never panics
   claim terminates
-  claim flown.may_repair() or flown.predicts(result)
-  claim flown.has_score(:matching, settings.cycles, result.matching)
+  claim unrepaired.has_outcome(flown, result)
   claim history.has_outcome(flown, result)
   claim result.has_votes_for(settings.cycles)
 
@@ -60,8 +60,7 @@ pub fn outcome_of(seed: u64, settings: Settings) -> Outcome {
 // Flies a mission, and passes each event to observe as it happens.
 pub fn fly(seed: u64, settings: Settings, observe: fn(Event)) -> Outcome {
   spec flown = Mission { seed, settings }
-  claim flown.may_repair() or flown.predicts(result)
-  claim flown.has_score(:matching, settings.cycles, result.matching)
+  claim unrepaired.has_outcome(flown, result)
   claim history.has_outcome(flown, result)
 
   // Every cycle's vote is counted once.
@@ -170,7 +169,7 @@ fn Probe.advance(
   while @strike(later_cycles, flown, proof_only(cycle), proof_only(bursts)) is some(burst) {
     invariant bursts + bursts_from(@storm, later_cycles, path.pools) == path.bursts(cycle)
     invariant storm_after(@storm, later_cycles, path.pools) == path.storm_before(cycle + 1)
-    invariant @has_few_misses(flown, cycle - 1) and @has_history(flown, cycle, bursts)
+    invariant @has_scattered_at(flown, cycle, bursts)
     decreases @storm.bursts_left
 
     spec bursts = bursts + [burst]
@@ -198,8 +197,7 @@ fn Probe.finish_cycle(
   spec path = flown.course(0)
   proved require @is_at(flown, cycle, path.bursts(cycle)) and @storm == path.storm_before(cycle + 1)
   proved require settings == flown.settings and cycle <= settings.cycles
-  proved require @has_few_misses(flown, cycle - 1)
-    and @has_history(flown, cycle, path.bursts(cycle))
+  proved require @has_scattered_at(flown, cycle, path.bursts(cycle))
   claim never panics
   claim terminates
   claim @is_before(flown, cycle + 1)
@@ -222,21 +220,25 @@ fn Probe.write_off(self, cycles_left: Int, flown: ProofOnly<Mission>) -> Outcome
   proved require 0 <= cycles_left <= cycles and @is_before(flown, cycles - cycles_left + 1)
   proved require @is_lost()
   claim never panics
-  claim flown.may_repair() or flown.predicts(result)
-  claim flown.has_score(:matching, cycles, result.matching) and result.has_votes_for(cycles)
+  claim unrepaired.has_outcome(flown, result)
+  claim result.has_votes_for(cycles)
   claim history.has_outcome(flown, result)
 
   proof {
     history.lost_trio_stays_lost(flown, cycles - cycles_left, cycles)
     prediction.lost_trio_is_deadlocked(flown, :matching, cycles - cycles_left, cycles)
-    if not flown.may_repair() {
-      prediction.lost_trio_is_deadlocked(flown, :scattered, cycles - cycles_left, cycles)
-    }
   }
 
   var outcome = @outcome
   outcome.scattered.votes.count(:deadlocked, cycles_left)
   outcome.matching.votes.count(:deadlocked, cycles_left)
+  proof unrepaired.loss_is_followed(
+    flown,
+    cycles - cycles_left,
+    @scattered,
+    @outcome.scattered,
+    outcome,
+  )
   outcome
 }
 
@@ -248,11 +250,14 @@ fn Probe.strike(
   cycle: ProofOnly<Int>,
   bursts: ProofOnly<List<Burst>>,
 ) -> Burst? {
-  proved require @is_at(flown, cycle, bursts) and @has_history(flown, cycle, bursts)
+  proved require @is_at(flown, cycle, bursts) and @has_scattered_at(flown, cycle, bursts)
   claim never panics
   claim (result, @storm) == course.next_burst(old @storm, later_cycles, flown.course(0).pools)
-  claim @scattered.misses == old @scattered.misses
-  claim @has_history(flown, cycle, if result is some(burst) { bursts + [burst] } else { bursts })
+  claim @has_scattered_at(
+    flown,
+    cycle,
+    if result is some(burst) { bursts + [burst] } else { bursts },
+  )
   claim if result is some(burst) {
     burst.fits(burst.heap_bytes) and @is_at(flown, cycle, bursts + [burst])
   } else {
@@ -260,24 +265,29 @@ fn Probe.strike(
   }
 
   burst = try @storm.next_burst(later_cycles, @heap_bytes)
-  prove every index in 0..3 {
-    flown.may_repair()
-      or @scattered.replicas[index].struck(burst)
-        .follows(flown.course(index), cycle, bursts + [burst])
-  } by {
-    burst_keeps_course(@scattered.replicas[index], flown.course(index), cycle, bursts, burst)
-  }
-
   @scattered.strike(burst)
   prove @scattered == history.struck(old @scattered, burst)
-  proof history.burst_is_entered(flown, cycle, bursts, old @scattered, @outcome.scattered, burst)
+  proof {
+    history.burst_is_entered(flown, cycle, bursts, old @scattered, @outcome.scattered, burst)
+    unrepaired.burst_is_followed(
+      flown,
+      cycle,
+      bursts,
+      old @scattered,
+      @scattered,
+      @outcome.scattered,
+      burst,
+    )
+  }
+
   @matching.strike(burst, proof_only(flown.course(0)), cycle, bursts)
   burst
 }
 
 fn Probe.run_cycle(edit self, cycle: Int, flown: ProofOnly<Mission>) -> Round {
-  proved require @is_at(flown, cycle, flown.course(0).bursts(cycle))
-    and cycle <= flown.settings.cycles
+  spec bursts = flown.course(0).bursts(cycle)
+  proved require @is_at(flown, cycle, bursts) and cycle <= flown.settings.cycles
+  proved require unrepaired.is_at(flown, cycle, bursts, @scattered, @outcome.scattered)
   claim never panics
   claim terminates
   claim @is_at(flown, cycle + 1, []) and @storm == old @storm
@@ -287,11 +297,8 @@ fn Probe.run_cycle(edit self, cycle: Int, flown: ProofOnly<Mission>) -> Round {
   claim result.scattered
     == poll(result.scattered.ballots, @scattered.faults(), flown.work().output(cycle))
   claim @outcome.scattered.has_counted(old @outcome.scattered, result.scattered)
-  claim is_unanimous(result.matching.ballots) and @scattered.misses == old @scattered.misses
-  claim flown.may_repair() or every index in 0..3 {
-    result.scattered.ballots[index] == flown.course(index).ballot(cycle)
-  }
-
+  claim is_unanimous(result.matching.ballots)
+  claim unrepaired.has_voted(flown, cycle, result.scattered.ballots, @scattered, @outcome.scattered)
   claim if flown.bursts() == 0 { result.is_all_right() }
 
   proof {
@@ -318,23 +325,16 @@ fn Probe.run_cycle(edit self, cycle: Int, flown: ProofOnly<Mission>) -> Round {
     matching: poll(matching, @matching_faults(), right),
   }
 
-  prove every index in 0..3 {
-    flown.may_repair()
-      or is_kept(@scattered.replicas[index], flown, index, cycle, round.scattered.ballots[index])
-  } by {
-    course_is_kept(
-      was.scattered.replicas[index],
-      @scattered.replicas[index],
-      flown,
-      index,
-      cycle,
-      round.scattered.ballots[index],
+  @outcome.scattered.count(round.scattered)
+  @outcome.matching.count(round.matching)
+  proof {
+    unrepaired.vote_is_followed(
+      flown, cycle, was.scattered, @scattered, was.outcome.scattered, @outcome.scattered,
+      round.scattered,
     )
+    round_is_counted(was.outcome, @outcome, round, flown)
   }
 
-  proof if flown.bursts() == 0 { calm.unstruck_replica_is_right(flown.course(0), cycle) }
-
-  count_round(edit @outcome, round, flown)
   round
 }
 
@@ -343,23 +343,17 @@ fn Probe.review(edit self, round: Round, limit: MissLimit, flown: ProofOnly<Miss
   proved require 1 <= round.cycle < flown.settings.cycles and @is_at(flown, round.cycle + 1, [])
   proved require @outcome.scattered.repairs.are_at_most(round.cycle - 1)
   proved require is_unanimous(round.matching.ballots)
-  proved require flown.settings.repair_after == limit and @has_few_misses(flown, round.cycle - 1)
+  proved require flown.settings.repair_after == limit
   proved require flown.bursts() > 0 or is_unanimous(round.scattered.ballots)
-  proved require flown.may_repair() or every index in 0..3 {
-    round.scattered.ballots[index] == flown.course(index).ballot(round.cycle)
-  }
-
+  proved require unrepaired.has_voted(
+    flown, round.cycle, round.scattered.ballots, @scattered, @outcome.scattered,
+  )
   claim never panics
   claim terminates
   claim @is_at(flown, round.cycle + 1, []) and @storm == old @storm
-  claim @has_few_misses(flown, round.cycle)
+  claim unrepaired.is_at(flown, round.cycle + 1, [], @scattered, @outcome.scattered)
   claim (@scattered, result) == history.reviewed(old @scattered, round.scattered.ballots, limit)
   claim @outcome.scattered.has_added(old @outcome.scattered, result)
-
-  proof {
-    unfold flown.has_miss(round.cycle)
-    prediction.misses_grow(flown, round.cycle, flown.settings.cycles)
-  }
 
   spec path = flown.course(0)
   @matching.review(round.matching.ballots, limit, proof_only(path), proof_only(round.cycle + 1))
@@ -370,43 +364,18 @@ fn Probe.review(edit self, round: Round, limit: MissLimit, flown: ProofOnly<Miss
   made = @scattered.review(round.scattered.ballots, limit)
   prove (old @scattered).reviewed(round.scattered.ballots, limit) == some((@scattered, made))
   if made is some(repair) { @outcome.scattered.repairs.count(repair) }
+  proof unrepaired.review_is_followed(
+    flown,
+    round.cycle,
+    round.scattered.ballots,
+    limit,
+    old @scattered,
+    @scattered,
+    old @outcome.scattered,
+    @outcome.scattered,
+    made,
+  )
   made
-}
-
-fn count_round(edit outcome: Outcome, round: Round, flown: ProofOnly<Mission>) {
-  proved require 1 <= round.cycle <= flown.settings.cycles
-    and has_counted(outcome, flown, round.cycle - 1)
-  proved require round.right == flown.work().output(round.cycle)
-  proved require round.scattered.verdict == vote.judge(round.scattered.ballots, round.right)
-  proved require round.matching.verdict == vote.judge(round.matching.ballots, round.right)
-  proved require every index in 0..3 {
-    (flown.may_repair()
-        or is_predicted(
-          flown,
-          index,
-          round.cycle,
-          round.scattered.ballots[index],
-          round.scattered.faults[index],
-        ))
-      and is_predicted(
-        flown,
-        0,
-        round.cycle,
-        round.matching.ballots[index],
-        round.matching.faults[index],
-      )
-  }
-
-  claim never panics
-  claim has_counted(outcome, flown, round.cycle)
-  claim outcome.scattered.has_counted(old outcome.scattered, round.scattered)
-  claim outcome.shape == old outcome.shape
-
-  prove (flown.may_repair() or round.scattered.verdict == flown.verdict(:scattered, round.cycle))
-    and round.matching.verdict == flown.verdict(:matching, round.cycle)
-
-  outcome.scattered.count(round.scattered)
-  outcome.matching.count(round.matching)
 }
 
 fn poll(ballots: Ballots, faults: [Fault?; 3], right: Output) -> Poll {

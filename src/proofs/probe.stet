@@ -34,8 +34,8 @@ spec fn reference_course(flown: Mission) -> Course {
   Course { ..flown.course(0), pools: Pools.new(1), storm: Storm.new(none, 0, layout), layout }
 }
 
-// Whether it's where the mission's courses are, after some of a cycle's bursts. A repair takes a
-// scattered replica off its course.
+// Whether all but the scattered trio is where the mission's courses are, after some of a cycle's
+// bursts.
 spec fn Probe.is_at(self, flown: Mission, cycle: Int, bursts: [Burst]) -> Bool {
   cycle >= 1
     and @heap_bytes == flown.course(0).pools.heap_bytes
@@ -44,78 +44,52 @@ spec fn Probe.is_at(self, flown: Mission, cycle: Int, bursts: [Burst]) -> Bool {
     and @scattered.has_heaps_of(@heap_bytes)
     and @instruments == flown.work().instruments(cycle)
     and @reference.is_at(reference_course(flown), flight.start_of(cycle))
-    and (flown.may_repair() or every index in 0..3 {
-      @scattered.replicas[index].follows(flown.course(index), cycle, bursts)
-    })
     and @matching.follows(@a(), flown.course(0), cycle, bursts)
-    and has_counted(@outcome, flown, cycle - 1)
+    and is_outcome_after(@outcome, flown, cycle - 1)
 }
 
 spec fn Probe.is_before(self, flown: Mission, cycle: Int) -> Bool {
   @is_at(flown, cycle, [])
     and @storm == flown.course(0).storm_before(cycle)
-    and @has_few_misses(flown, cycle - 1)
-    and @has_history(flown, cycle, [])
+    and @has_scattered_at(flown, cycle, [])
 }
 
-spec fn Probe.has_history(self, flown: Mission, cycle: Int, bursts: [Burst]) -> Bool {
+// The scattered trio always follows its history, and follows its courses too until a repair.
+spec fn Probe.has_scattered_at(self, flown: Mission, cycle: Int, bursts: [Burst]) -> Bool {
   history.is_at(flown, cycle, bursts, @scattered, @outcome.scattered)
+    and unrepaired.is_at(flown, cycle, bursts, @scattered, @outcome.scattered)
 }
 
-// Until there's a repair, no replica has missed more votes than the model's trio has.
-spec fn Probe.has_few_misses(self, flown: Mission, cycles: Int) -> Bool {
-  flown.may_repair() or every misses in @scattered.misses { misses <= flown.misses(cycles) }
-}
-
-spec fn has_counted(outcome: Outcome, flown: Mission, cycles: Int) -> Bool {
+// What's known of an outcome after some cycles, even in a mission with repairs.
+spec fn is_outcome_after(outcome: Outcome, flown: Mission, cycles: Int) -> Bool {
   flawless = Score { votes: Votes { correct: Int.of(cycles) else 0 } }
   outcome.has_votes_for(cycles)
-    and (flown.may_repair() or flown.has_outcome(cycles, outcome))
     and flown.has_score(:matching, cycles, outcome.matching)
     and outcome.scattered.repairs.are_at_most(cycles)
     and (flown.bursts() > 0 or (outcome.scattered == flawless and outcome.matching == flawless))
 }
 
-// Whether a replica's ballot and fault in a cycle are the ones that they have to be.
-spec fn is_predicted(
-  flown: Mission,
-  index: Int,
-  cycle: Int,
-  ballot: Output?,
-  fault: Fault?,
-) -> Bool {
-  path = flown.course(index)
-  ballot == path.ballot(cycle)
-    and fault == path.stopped_by(cycle)
-    and (flown.bursts() > 0 or (ballot == flown.work().output(cycle) and fault is none))
-}
+proof fn round_is_counted(was: Outcome, now: Outcome, round: Round, flown: Mission) {
+  spec course = flown.course(0)
 
-spec fn is_kept(
-  replica: trio.Replica,
-  flown: Mission,
-  index: Int,
-  cycle: Int,
-  ballot: Output?,
-) -> Bool {
-  replica.follows(flown.course(index), cycle + 1, [])
-    and is_predicted(flown, index, cycle, ballot, replica.fault)
-}
+  require 1 <= round.cycle <= flown.settings.cycles, is_outcome_after(was, flown, round.cycle - 1)
+  require now.scattered.has_counted(was.scattered, round.scattered)
+  require now.matching.has_counted(was.matching, round.matching)
+  require round.right == flown.work().output(round.cycle)
+  require round.scattered.verdict == vote.judge(round.scattered.ballots, round.right)
+  require round.matching.verdict == vote.judge(round.matching.ballots, round.right)
+  require every index in 0..3 {
+    round.matching.ballots[index] == course.ballot(round.cycle)
+      and round.matching.faults[index] == course.stopped_by(round.cycle)
+  }
 
-proof fn course_is_kept(
-  was: trio.Replica,
-  now: trio.Replica,
-  flown: Mission,
-  index: Int,
-  cycle: Int,
-  ballot: Output?,
-) {
-  spec path = flown.course(index)
+  require flown.bursts() > 0 or every index in 0..3 {
+    round.scattered.ballots[index] == round.right and round.scattered.faults[index] is none
+  }
 
-  require 1 <= cycle <= flown.settings.cycles, 0 <= index < 3
-  require was.follows(path, cycle, flown.course(0).bursts(cycle))
-  require now.has_kept(was, path, cycle, flown.work().readings(cycle), ballot)
+  claim is_outcome_after(now, flown, round.cycle)
+  claim if flown.bursts() == 0 { round.is_all_right() }
 
-  claim is_kept(now, flown, index, cycle, ballot)
-
-  if flown.bursts() == 0 { calm.unstruck_replica_is_right(path, cycle) }
+  unfold flown.verdict(:matching, round.cycle)
+  if flown.bursts() == 0 { calm.unstruck_replica_is_right(course, round.cycle) }
 }
