@@ -14,14 +14,15 @@ import ./radiation { Burst, Storm }
 // bursts.
 pub data Target { number: Size, cycle: Int }
 
-data Strike { cycle: u32, burst: u32 }
+// The burst that lands on a target, and the cycle that it comes before.
+data Cause { cycle: u32, burst: u32 }
 
 pub type Forecast {
   pub readonly bursts: List<Burst> = [],
 
   // By target. The slots have a list to themselves, since they're searched often.
   pub readonly slots: List<Slot> = [],
-  strikes: List<Strike> = [],
+  causes: List<Cause> = [],
 
   // The last cycle that a burst comes before, or 0, for each pool and for the whole heap.
   pub readonly last_cycles: [Int; class_count] = [0; class_count],
@@ -30,18 +31,18 @@ pub type Forecast {
   // For proofs, all about each target in one place.
   pub readonly hits: ProofOnly<List<Hit>> = proof_only([]),
 }
-  claim @slots.size == @strikes.size and 0 <= @last_cycle <= u32.max_value()
+  claim @slots.size == @causes.size and 0 <= @last_cycle <= u32.max_value()
   claim every cycle in @last_cycles { 0 <= cycle <= @last_cycle }
-  claim every strike in @strikes {
-    strike.burst < @bursts.size and 1 <= strike.cycle <= @last_cycle
+  claim every cause in @causes {
+    cause.burst < @bursts.size and 1 <= cause.cycle <= @last_cycle
   }
-  claim every later in 0..@strikes.size {
-    every earlier in 0..later { @strikes[earlier].cycle <= @strikes[later].cycle }
+  claim every later in 0..@causes.size {
+    every earlier in 0..later { @causes[earlier].cycle <= @causes[later].cycle }
   }
-  claim @hits.size == @strikes.size and every number, strike in @strikes {
-    strike.burst < @bursts.size
+  claim @hits.size == @causes.size and every number, cause in @causes {
+    cause.burst < @bursts.size
       and @hits[number]
-        == Hit { cycle: strike.cycle, slot: @slots[number], burst: @bursts[strike.burst] }
+        == Hit { cycle: cause.cycle, slot: @slots[number], burst: @bursts[cause.burst] }
   }
 
 pub fn Forecast.new(
@@ -58,7 +59,7 @@ pub fn Forecast.new(
   var forecast = Forecast {}, storm = copy new_storm
   forecast.bursts.reserve(storm.bursts_left)
   forecast.slots.reserve(usual_targets * storm.bursts_left)
-  forecast.strikes.reserve(usual_targets * storm.bursts_left)
+  forecast.causes.reserve(usual_targets * storm.bursts_left)
   for cycle in 1..Int(cycles) + 1 {
     if storm.bursts_left == 0 {
       proof rest_is_calm(forecast, plan, cycle, Int(cycles) + 1)
@@ -163,10 +164,10 @@ inline fn Forecast.add_run(edit self, run: Run, cycle: u32, pools: Pools) {
 
   @last_cycles[run.class] = cycle
   for index in 0..run.slots {
-    invariant @slots.size == first + index and @strikes.size == @slots.size
+    invariant @slots.size == first + index and @causes.size == @slots.size
 
     @slots.push(run.first + u32(index * run.step))
-    @strikes.push(Strike { cycle, burst: u32(@bursts.size - 1) })
+    @causes.push(Cause { cycle, burst: u32(@bursts.size - 1) })
   }
 
   @hits = proof_only(
@@ -218,12 +219,12 @@ pub fn Forecast.targets_in(self, cycle: Int) -> (Size, Size) {
   claim result.0 <= result.1 <= @hits.size
   claim every number, hit in @hits { (hit.cycle == cycle) == (result.0 <= number < result.1) }
 
-  first = @strikes.partition_point(strike => strike.cycle < cycle)
-  (first, max(first, @strikes.partition_point(strike => strike.cycle <= cycle)))
+  first = @causes.partition_point(cause => cause.cycle < cycle)
+  (first, max(first, @causes.partition_point(cause => cause.cycle <= cycle)))
 }
 
 pub inline fn Forecast.burst(self, target: Target) -> read Burst {
-  @bursts[@strikes[target.number].burst]
+  @bursts[@causes[target.number].burst]
 }
 
 // Returns the first time that the slot is struck after this cycle has started.
@@ -258,7 +259,7 @@ pub fn Forecast.target_after(self, target: Target) -> Target? {
     @has(next)
       and @slots[next.number] == slot
       and next.number > target.number
-      and next.cycle >= @strikes[target.number].cycle
+      and next.cycle >= @causes[target.number].cycle
   }
 
   @find(@slots[target.number], target.number + 1)
@@ -266,5 +267,5 @@ pub fn Forecast.target_after(self, target: Target) -> Target? {
 
 fn Forecast.find(self, slot: Slot, from: Size) -> Target? {
   number = from + (try @slots[from..].find(slot))
-  Target { number, cycle: @strikes[number].cycle }
+  Target { number, cycle: @causes[number].cycle }
 }

@@ -15,7 +15,7 @@ import ./manifest {
 }
 import ./pools { Pools, Position }
 import ./sensors { max_packets, max_sightings, max_turns, min_packets, min_sightings, min_turns }
-import ./replica { item_has_its_place }
+import ./tracked_replica { item_has_its_place }
 import ./retrace { is_smooth }
 import ./stocks { Stocks }
 import ./tracker { NoShortcut, position_of }

@@ -68,12 +68,12 @@ pub fn Past.link(
   claim terminates
   claim result == plan.link_to(plan.older(list, cycle, below))
 
-  var replay = Replay.new(self, list, proof_only(cycle), plan)
+  var books = ListBooks.new(self, list, proof_only(cycle), plan)
   var instruments = copy @origin.instruments
   proof unfold plan.work.instruments(1)
   for now in 1..Int(cycle) {
-    invariant replay.list == list and instruments == plan.work.instruments(now)
-    invariant replay.is_at(plan, cycle, first_id(now) - 1)
+    invariant books.list == list and instruments == plan.work.instruments(now)
+    invariant books.is_at(plan, cycle, first_id(now) - 1)
 
     manifest = Manifest.read(edit instruments)
     proof {
@@ -81,19 +81,17 @@ pub fn Past.link(
       unfold plan.work.instruments(now + 1)
     }
 
-    replay.free(now, proof_only(cycle), plan)
-    replay.record(:sighting, manifest, now, self, proof_only(cycle), plan)
-    replay.record(:turn, manifest, now, self, proof_only(cycle), plan)
-    replay.record(:packet, manifest, now, self, proof_only(cycle), plan)
+    books.free(now, proof_only(cycle), plan)
+    books.record(:sighting, manifest, now, self, proof_only(cycle), plan)
+    books.record(:turn, manifest, now, self, proof_only(cycle), plan)
+    books.record(:packet, manifest, now, self, proof_only(cycle), plan)
   }
 
-  proof items_are_live(replay.live, plan, list, cycle, cycle)
-  for index in reverse 0..replay.live.size {
-    invariant every later in index..replay.live.size {
-      id_of(replay.live[later].order.item) >= below
-    }
+  proof items_are_live(books.live, plan, list, cycle, cycle)
+  for index in reverse 0..books.live.size {
+    invariant every later in index..books.live.size { id_of(books.live[later].order.item) >= below }
 
-    next = replay.live[index]
+    next = books.live[index]
     if holder.kind is :control or next.order.item.is_older_than(holder) {
       prove not plan.work.has(first_id(cycle) - 1)
       proof placement.placed_slots_differ(plan, id_of(next.order.item), first_id(cycle) - 1)
@@ -111,15 +109,20 @@ pub fn Past.link(
 
 data Placed { order: Order, due: Int, slot: Slot }
 
-// One list's part of an allocator. No two lists share a pool.
-type Replay {
+// One list's part of an allocator's books. No two lists share a pool.
+type ListBooks {
   list: Kind,
   layout: random.Rng,
   vacant: [VacantList; class_count],
   live: List<Placed> = [],
 }
 
-fn Replay.new(past: Past, list: Kind, cycle: ProofOnly<Int>, plan: ProofOnly<Course>) -> Replay {
+fn ListBooks.new(
+  past: Past,
+  list: Kind,
+  cycle: ProofOnly<Int>,
+  plan: ProofOnly<Course>,
+) -> ListBooks {
   proved require past.is_of(plan, cycle) and list is not :control
   claim never panics
   claim result.list == list and result.is_at(plan, cycle, first_id(1) - 1)
@@ -139,10 +142,10 @@ fn Replay.new(past: Past, list: Kind, cycle: ProofOnly<Int>, plan: ProofOnly<Cou
   }
 
   _ = vacant[1].remove(past.origin.control_slot - pools[1].first, proof_only(plan.vacant(1, 0)))
-  Replay { list, layout: past.origin.layout, vacant }
+  ListBooks { list, layout: past.origin.layout, vacant }
 }
 
-fn Replay.free(edit self, now: Int, cycle: ProofOnly<Int>, plan: ProofOnly<Course>) {
+fn ListBooks.free(edit self, now: Int, cycle: ProofOnly<Int>, plan: ProofOnly<Course>) {
   spec time = first_id(now)
   proved require 1 <= now < cycle and @is_at(plan, cycle, time - 1) and plan.has_room(time)
   claim never panics
@@ -189,7 +192,7 @@ fn Replay.free(edit self, now: Int, cycle: ProofOnly<Int>, plan: ProofOnly<Cours
 }
 
 // Makes a cycle's draws for one kind of item.
-fn Replay.record(
+fn ListBooks.record(
   edit self,
   kind: Kind,
   manifest: Manifest,
@@ -225,7 +228,7 @@ fn Replay.record(
   proof placement.empty_rows_do_nothing(plan, first + manifest.count(kind), first + rows(kind))
 }
 
-inline fn Replay.skip(
+inline fn ListBooks.skip(
   edit self,
   id: ProofOnly<Int>,
   cycle: ProofOnly<Int>,
@@ -240,7 +243,7 @@ inline fn Replay.skip(
   _ = @layout.next()
 }
 
-fn Replay.place(
+fn ListBooks.place(
   edit self,
   order: Order,
   changes: [Change],

@@ -20,8 +20,8 @@ import ./model/prediction { Mission }
 import ./model/workload { first_id, first_row, id_of, list_of, rows }
 import ./pools { Pools, Position }
 import ./radiation { Shape, Storm }
-import ./replica {
-  Replica, Stock, is_stock, item_has_its_place, replica_has_its_surplus, rows_are_skipped,
+import ./tracked_replica {
+  TrackedReplica, Stock, is_stock, item_has_its_place, replica_has_its_surplus, rows_are_skipped,
 }
 import ./retrace { is_smooth }
 import ./survey { Logbook }
@@ -37,7 +37,7 @@ pub type Sortie {
   pools: Pools,
   shape: Shape,
   pub readonly forecast: Forecast,
-  pub readonly replicas: [Replica; 3],
+  pub readonly replicas: [TrackedReplica; 3],
   tally: Tally = Tally.new(),
 
   // The flags are renewed once more than this have been added.
@@ -87,7 +87,7 @@ pub fn Sortie.launch(
   tracker = Tracker.new(pools, forecast)
   instruments = generator(seed, :sensors)
   replicas = [
-    Replica.new(
+    TrackedReplica.new(
       tracker,
       instruments,
       generator(seed, :layout_a),
@@ -95,7 +95,7 @@ pub fn Sortie.launch(
       forecast,
       proof_only(flown.course(0)),
     ),
-    Replica.new(
+    TrackedReplica.new(
       tracker,
       instruments,
       generator(seed, :layout_b),
@@ -103,7 +103,7 @@ pub fn Sortie.launch(
       forecast,
       proof_only(flown.course(1)),
     ),
-    Replica.new(
+    TrackedReplica.new(
       tracker,
       instruments,
       generator(seed, :layout_c),
@@ -253,7 +253,7 @@ pub inline fn Sortie.allocate(
     proof {
       rows_pass_by(self, watchlist, cycle, index, kind, done, at)
       item_has_its_place(plan, cycle, kind, at)
-      replica.rows_take_slots(plan, manifest.class(kind, at), cycle, first_row(kind) + at)
+      tracked_replica.rows_take_slots(plan, manifest.class(kind, at), cycle, first_row(kind) + at)
     }
 
     order = manifest.order(Item { kind, born: cycle, index: at })

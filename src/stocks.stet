@@ -13,7 +13,7 @@ import ./model/course { Course }
 import ./model/workload { Workload, first_id }
 import ./pools { Pools }
 import ./sensors { max_turn_delay, max_turns }
-import ./replica { Stock }
+import ./tracked_replica { Stock }
 
 const zeros: Row = [0; lane_count]
 

@@ -1,7 +1,7 @@
 // What a fleet knows of the mission in each of its lanes.
 part of fleet
 
-import ../replica
+import ../tracked_replica
 
 // Whether a mission is yet to land.
 spec fn Roster.awaits(self, seed: u64) -> Bool {
@@ -435,7 +435,7 @@ proof fn lane_can_be_told(
     and flown.is_watched(fleet.watchlist, cycle)
     and flown.replicas[index].fault is none
   claim course.has_room(first_id(cycle + 1))
-    and replica.is_stock(fleet.stocks.vacant_before(lane), course, cycle)
+    and tracked_replica.is_stock(fleet.stocks.vacant_before(lane), course, cycle)
   claim every row in 0..manifest.count(section.kind) {
     fleet.layouts[index].position(section, row, lane)
       == tracker.position_of(course, first_id(cycle) + section.first_row + row)

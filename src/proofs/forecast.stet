@@ -2,7 +2,7 @@
 part of forecast
 
 pub spec fn Forecast.has(self, target: Target) -> Bool {
-  target.number < @strikes.size and target.cycle == @strikes[target.number].cycle
+  target.number < @causes.size and target.cycle == @causes[target.number].cycle
 }
 
 // Whether a burst lands on a slot after this cycle has started.

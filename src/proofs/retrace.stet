@@ -62,7 +62,7 @@ pub spec fn Past.is_of(self, course: Course, cycle: Int) -> Bool {
     and is_smooth(course, first_id(cycle))
 }
 
-spec fn Replay.is_at(self, course: Course, cycle: Int, time: Int) -> Bool {
+spec fn ListBooks.is_at(self, course: Course, cycle: Int, time: Int) -> Bool {
   @list is not :control
     and @layout == course.rng(time)
     and are_placed(@live, course, @list, cycle, time)
@@ -112,7 +112,7 @@ proof fn items_are_live(live: [Placed], course: Course, list: Kind, cycle: Int, 
   }
 }
 
-spec fn Replay.has_freed(self, course: Course, now: Int, from: Int) -> Bool {
+spec fn ListBooks.has_freed(self, course: Course, now: Int, from: Int) -> Bool {
   every class in 0..class_count {
     list_of(class) != @list
       or @vacant[class].holds(
@@ -121,13 +121,13 @@ spec fn Replay.has_freed(self, course: Course, now: Int, from: Int) -> Bool {
   }
 }
 
-proof fn none_are_freed(replay: Replay, course: Course, now: Int, from: Int, below: Int) {
-  require 0 <= from <= below <= first_id(now), replay.has_freed(course, now, below)
-  require every id in from..below { kind_of(id) != replay.list or not course.is_due(id, now) }
-  claim replay.has_freed(course, now, from)
+proof fn none_are_freed(books: ListBooks, course: Course, now: Int, from: Int, below: Int) {
+  require 0 <= from <= below <= first_id(now), books.has_freed(course, now, below)
+  require every id in from..below { kind_of(id) != books.list or not course.is_due(id, now) }
+  claim books.has_freed(course, now, from)
 
   prove every class in 0..class_count {
-    list_of(class) != replay.list
+    list_of(class) != books.list
       or course.freed(class, now, from) == course.freed(class, now, below)
   } by {
     placement.none_are_freed(course, class, now, from, below)

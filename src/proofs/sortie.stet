@@ -103,7 +103,11 @@ proof fn launch_goes_on(sortie: Sortie, index: ReplicaIndex) {
   claim sortie.is_at(0, replica_rows * (index + 1))
 
   unfold sortie.is_at(0, replica_rows * index + 1)
-  replica.control_block_is_alone(sortie.replicas[index], sortie.course(index), sortie.forecast)
+  tracked_replica.control_block_is_alone(
+    sortie.replicas[index],
+    sortie.course(index),
+    sortie.forecast,
+  )
 }
 
 // Whether every position that a replica has to hear of is flagged.
@@ -341,7 +345,12 @@ pub proof fn sortie_rests(sortie: Sortie, watchlist: Watchlist, cycle: Int, unti
   prove every index in 0..3 {
     sortie.has_started(sortie, watchlist, cycle, index, sortie.tally.errors[index])
   } by {
-    replica.replica_rests(sortie.replicas[index], sortie.course(index), sortie.forecast, cycle)
+    tracked_replica.replica_rests(
+      sortie.replicas[index],
+      sortie.course(index),
+      sortie.forecast,
+      cycle,
+    )
   }
 
   if sortie.has_room(cycle) {
@@ -430,7 +439,7 @@ proof fn settled_sortie_is_done(sortie: Sortie, cycle: Int, later: Int) {
       and flier.has_fault_of(course, later)
       and (later == cycle or is_ballot_error(sortie.tally.errors[index], course, later))
   } by {
-    replica.settled_replica_is_steady(
+    tracked_replica.settled_replica_is_steady(
       sortie.replicas[index],
       sortie.course(index),
       sortie.forecast,

@@ -1,5 +1,5 @@
 // One replica of a sortie: where its struck slots are, and what the strikes have done.
-part proofs/replica
+part proofs/tracked_replica
 
 import random
 import ./allocator { SizeClass, class_count }
@@ -25,7 +25,7 @@ import ./tracker {
 }
 import ./wounds { Wounds, is_error }
 
-pub type Replica {
+pub type TrackedReplica {
   pub readonly tracker: Tracker,
   wounds: Wounds = Wounds.new(),
   pub readonly fault: Fault? = none,
@@ -36,14 +36,14 @@ pub type Replica {
 pub data Stock { vacant: [Int; class_count], turns_due: Int }
 
 // The control block has been drawn, but the tracker is yet to hear of it.
-pub inline fn Replica.new(
+pub inline fn TrackedReplica.new(
   tracker: Tracker,
   instruments: random.Rng,
   first_layout: random.Rng,
   pools: Pools,
   forecast: Forecast,
   plan: ProofOnly<Course>,
-) -> Replica {
+) -> TrackedReplica {
   proved require tracker.is_new(pools, forecast) and forecast.is_of(plan) and pools == plan.pools
   proved require instruments == plan.work.sensors and first_layout == plan.layout
   claim never panics
@@ -56,25 +56,25 @@ pub inline fn Replica.new(
   pool = pools.by_class[control_order.class]
   var layout = copy first_layout
   control_slot = pool.first + u32(layout.below(pool.slots))
-  replica = Replica { tracker, origin: Origin { instruments, layout, control_slot } }
+  replica = TrackedReplica { tracker, origin: Origin { instruments, layout, control_slot } }
   proof replica_starts(replica, plan, forecast)
   replica
 }
 
-pub fn Replica.is_wounded(self) -> Bool { @fault is none and not @wounds.have_healed() }
+pub fn TrackedReplica.is_wounded(self) -> Bool { @fault is none and not @wounds.have_healed() }
 
 // The ballot of a replica that isn't wounded, less the right answer.
-pub fn Replica.steady_error(self) -> Output? {
+pub fn TrackedReplica.steady_error(self) -> Output? {
   if @fault is none { @wounds.lasting_error() } else { none }
 }
 
 // Whether a cycle's sweep has nothing for it to do.
-pub inline fn Replica.is_resting(self, cycle: Int) -> Bool {
+pub inline fn TrackedReplica.is_resting(self, cycle: Int) -> Bool {
   @fault is not none or (@wounds.have_healed() and @tracker.next_event > cycle)
 }
 
 // Does all of a cycle but its allocations, and returns the output less the right one.
-pub inline fn Replica.start_cycle(
+pub inline fn TrackedReplica.start_cycle(
   edit self,
   cycle: u32,
   stock: Stock,
@@ -202,12 +202,12 @@ fn suffer(
 }
 
 // Whether every cycle after this one has its steady error.
-pub inline fn Replica.is_settled(self, cycle: Int, forecast: Forecast) -> Bool {
+pub inline fn TrackedReplica.is_settled(self, cycle: Int, forecast: Forecast) -> Bool {
   @fault is not none or (@wounds.have_healed() and cycle >= forecast.last_cycle)
 }
 
 // Whether the most that a cycle could record wouldn't fit.
-pub fn Replica.may_run_out(
+pub fn TrackedReplica.may_run_out(
   self,
   stock: Stock,
   forecast: Forecast,
@@ -233,7 +233,7 @@ const most_per_cycle = [max_sightings, max_turns, max_packets, max_packets]
 
 // Tells the tracker of an allocation. `vacant` is how many slots an undamaged replica has before
 // it. Returns the end of the list, and whether a vacancy moved from there to the position.
-pub inline fn Replica.place(
+pub inline fn TrackedReplica.place(
   edit self,
   order: Order,
   position: Position,

@@ -1,5 +1,5 @@
 // What a sortie's replica knows of its course.
-part of replica
+part of tracked_replica
 
 pub spec fn is_stock(vacant: [Int; class_count], course: Course, cycle: Int) -> Bool {
   every class in 0..class_count { vacant[class] == stock(course, class, first_id(cycle)) }
@@ -10,7 +10,13 @@ pub spec fn Stock.is_of(self, course: Course, cycle: Int) -> Bool {
 }
 
 // Whether it has followed its course through a cycle's sweep, and some rows of its allocations.
-pub spec fn Replica.is_at(self, course: Course, forecast: Forecast, cycle: Int, row: Int) -> Bool {
+pub spec fn TrackedReplica.is_at(
+  self,
+  course: Course,
+  forecast: Forecast,
+  cycle: Int,
+  row: Int,
+) -> Bool {
   opaque
 
   0 <= cycle <= course.cycles
@@ -25,19 +31,19 @@ pub spec fn Replica.is_at(self, course: Course, forecast: Forecast, cycle: Int, 
     }
 }
 
-spec fn Replica.is_running(self, course: Course, cycle: Int) -> Bool {
+spec fn TrackedReplica.is_running(self, course: Course, cycle: Int) -> Bool {
   course.stopped_by(cycle - 1) is none
     and (cycle == 0 or course.sweep_trouble(cycle) is none)
     and @wounds.are_ready(course, cycle + 1)
 }
 
 // Whether it gets through a cycle's allocations, if it comes to them.
-pub spec fn Replica.has_room(self, course: Course, cycle: Int) -> Bool {
+pub spec fn TrackedReplica.has_room(self, course: Course, cycle: Int) -> Bool {
   @fault is not none or course.has_room(first_id(cycle + 1))
 }
 
 // Whether it has to hear of an allocation that draws a position.
-pub spec fn Replica.needs(
+pub spec fn TrackedReplica.needs(
   self,
   forecast: Forecast,
   class: SizeClass,
@@ -48,12 +54,17 @@ pub spec fn Replica.needs(
 }
 
 // Whether it needs no positions that it didn't a cycle ago, but for its latest vacancies'.
-pub spec fn Replica.needs_only_new(self, was: Replica, forecast: Forecast, cycle: Int) -> Bool {
+pub spec fn TrackedReplica.needs_only_new(
+  self,
+  was: TrackedReplica,
+  forecast: Forecast,
+  cycle: Int,
+) -> Bool {
   @fault is not none
     or (was.fault is none and @tracker.needs_only_new(was.tracker, forecast, cycle - 1, cycle))
 }
 
-proof fn replica_starts(replica: Replica, course: Course, forecast: Forecast) {
+proof fn replica_starts(replica: TrackedReplica, course: Course, forecast: Forecast) {
   spec pool = course.pools.by_class[1]
 
   require replica.tracker.is_new(course.pools, forecast),
@@ -158,7 +169,12 @@ proof fn quiet_wounds_match(hurt: Wounds, course: Course, cycle: Int) {
   wounds.wounds_still_match(hurt, course, cycle, [], none)
 }
 
-pub proof fn replica_rests(replica: Replica, course: Course, forecast: Forecast, cycle: Int) {
+pub proof fn replica_rests(
+  replica: TrackedReplica,
+  course: Course,
+  forecast: Forecast,
+  cycle: Int,
+) {
   require 1 <= cycle <= course.cycles,
     forecast.is_of(course),
     replica.is_at(course, forecast, cycle - 1, 31),
@@ -176,7 +192,7 @@ pub proof fn replica_rests(replica: Replica, course: Course, forecast: Forecast,
 }
 
 pub proof fn settled_replica_is_steady(
-  replica: Replica,
+  replica: TrackedReplica,
   course: Course,
   forecast: Forecast,
   cycle: Int,
@@ -209,7 +225,7 @@ pub proof fn settled_replica_is_steady(
 }
 
 // Whether its fault, or lack of one, is how its course stands at the end of a cycle.
-pub spec fn Replica.has_fault_of(self, course: Course, cycle: Int) -> Bool {
+pub spec fn TrackedReplica.has_fault_of(self, course: Course, cycle: Int) -> Bool {
   @fault == course.stopped_by(cycle)
 }
 
@@ -285,7 +301,7 @@ proof fn items_are_taken(course: Course, class: SizeClass, cycle: Int, row: Int)
 
 // What a running replica knows of its pools, anywhere in a cycle.
 pub proof fn replica_has_its_surplus(
-  replica: Replica,
+  replica: TrackedReplica,
   course: Course,
   forecast: Forecast,
   cycle: Int,
@@ -309,7 +325,7 @@ pub proof fn replica_has_its_surplus(
 }
 
 // Whether it needn't hear of one of a cycle's allocations.
-pub spec fn Replica.can_skip(
+pub spec fn TrackedReplica.can_skip(
   self,
   course: Course,
   forecast: Forecast,
@@ -335,7 +351,7 @@ pub spec fn Replica.can_skip(
 }
 
 pub proof fn rows_are_skipped(
-  replica: Replica,
+  replica: TrackedReplica,
   course: Course,
   forecast: Forecast,
   cycle: Int,
@@ -369,7 +385,7 @@ pub proof fn rows_are_skipped(
 }
 
 // Nothing but the control block is placed before the first cycle.
-pub proof fn control_block_is_alone(replica: Replica, course: Course, forecast: Forecast) {
+pub proof fn control_block_is_alone(replica: TrackedReplica, course: Course, forecast: Forecast) {
   require replica.is_at(course, forecast, 0, 1), forecast.is_of(course), replica.fault is none
   claim replica.is_at(course, forecast, 0, 31)
 
@@ -377,7 +393,7 @@ pub proof fn control_block_is_alone(replica: Replica, course: Course, forecast: 
 }
 
 // Whether nothing has changed but what allocations for one list can.
-pub spec fn Replica.has_only_placed(self, was: Replica, list: Kind) -> Bool {
+pub spec fn TrackedReplica.has_only_placed(self, was: TrackedReplica, list: Kind) -> Bool {
   @fault == was.fault
     and @wounds == was.wounds
     and @origin == was.origin
