@@ -44,22 +44,22 @@ pub data Totals {
   fooled: Cases = Cases {},
 }
 
-// There are enough parts to keep every core busy. Past that, a part is kept long, since a fleet's
-// lanes fall idle one by one as it finishes. With repair, some missions take far longer than
-// others, so it takes more parts for the cores to finish together.
-fn part_count(plan: Plan) -> Int {
+// There are enough batches to keep every core busy. Past that, a batch is kept long, since a
+// fleet's lanes fall idle one by one as it finishes. With repair, some missions take far longer
+// than others, so it takes more batches for the cores to finish together.
+fn batch_count(plan: Plan) -> Int {
   fewest = if plan.settings.repair_after is none { 16 } else { 64 }
   min(Int(plan.missions), (Int(plan.missions) / 400).clamp(fewest, 256))
 }
 
 pub fn fly(plan: Plan) -> Totals {
-  parts = part_count(plan)
+  batches = batch_count(plan)
   parallel.fold(
-    parts,
-    parts,
+    batches,
+    batches,
     Totals {},
-    (edit totals, part) => {
-      (start, end) = (plan.missions * part / parts, plan.missions * (part + 1) / parts)
+    (edit totals, batch) => {
+      (start, end) = (plan.missions * batch / batches, plan.missions * (batch + 1) / batches)
       fleet.fly(plan.first_seed + u64(start), end - start, plan.settings, (seed, outcome) => {
         totals.count(seed, outcome)
       })

@@ -64,7 +64,7 @@ test "a campaign with repair adds up its missions' stops and repairs" {
   expect totals.scattered.stopped_repairs > 1 and totals.scattered.outvoted_repairs > 1
 }
 
-test "a fraction of a burst is dealt the same way wherever a campaign and its parts begin" {
+test "a fraction of a burst is dealt the same way wherever a campaign and its batches begin" {
   settings = Settings { cycles: 20, bursts: 0.7, slack: 1, shape: none }
   plan = Plan { first_seed: each(0, 1, 998, u64.max_value() - 99), missions: 100, settings }
   expect fly(plan) == plain_totals(plan)

@@ -12,7 +12,9 @@ import ./model/prediction { Mission }
 import ./model/workload { first_id, first_row, rows }
 import ./pools { Pools }
 import ./probe
-import ./sortie { Sortie, all_rows, flags_are_kept, replica_rows, sortie_is_sound }
+import ./sortie {
+  Sortie, all_rows, flags_are_kept, replica_rows, rows_pass_by, sortie_is_sound, sortie_rests,
+}
 import ./stocks { Stocks }
 import ./survey { Logbook, Survey }
 import ./tracker { NoShortcut }
@@ -249,7 +251,7 @@ fn Fleet.launch(edit self, lane: Lane) {
     return
   }
 
-  spec flown = Mission { seed, settings: @settings }
+  spec work = Mission { seed, settings: @settings }.work()
   origin = @tick - 1
   @survey.start(lane, mission.generator(seed, :sensors))
   @stocks.start(lane, @pools)
@@ -265,8 +267,8 @@ fn Fleet.launch(edit self, lane: Lane) {
   lanes.add(edit @busy, lane)
   if @wakes[lane] == @tick { lanes.add(edit @awake, lane) }
   proof {
-    survey.first_cycle_is_next(@survey, lane, origin, flown.work())
-    stocks.first_cycle_is_next(@stocks, lane, flown.work(), @pools)
+    survey.first_cycle_is_next(@survey, lane, origin, work)
+    stocks.first_cycle_is_next(@stocks, lane, work, @pools)
     lane_is_launched(self, lane)
     other_lanes_wait(was, self, lane)
   }
@@ -275,18 +277,18 @@ fn Fleet.launch(edit self, lane: Lane) {
 // Brings the vectors up to date with a sortie, which has been told of everything up to a cycle.
 fn Fleet.follow(edit self, lane: Lane, cycle: u32, progress: ProofOnly<Int>) {
   proved require @has_berth(lane)
-    and @berth(lane).sortie is some(flown)
-    and flown.is_at(cycle, progress)
+    and @berth(lane).sortie is some(sortie)
+    and sortie.is_at(cycle, progress)
   claim never panics
   claim terminates
   claim identical(self, Fleet { ..old self, wakes: @wakes, running: @running, layouts: @layouts })
   claim @has_only_followed(old self, lane) and @is_following(lane) and @can_sleep(lane, cycle)
 
   berth = @berths[lane]
-  flown = berth.sortie else panic("the lane is busy")
-  proof sortie_is_sound(flown, cycle, progress)
-  @wakes[lane] = berth.origin + flown.next_event(cycle)
-  for index, replica in flown.replicas {
+  sortie = berth.sortie else panic("the lane is busy")
+  proof sortie_is_sound(sortie, cycle, progress)
+  @wakes[lane] = berth.origin + sortie.next_event(cycle)
+  for index, replica in sortie.replicas {
     invariant @has_only_followed(old self, lane) and @can_sleep(lane, cycle)
 
     if replica.fault is none {
@@ -322,9 +324,9 @@ fn Fleet.start_cycle(edit self, lane: Lane) -> Outcome? {
   lanes.remove(edit @awake, lane)
   origin = @berths[lane].origin
   cycle = u32(@tick - origin)
-  edit flown = @berths[lane].sortie else panic("the lane is busy")
+  edit sortie = @berths[lane].sortie else panic("the lane is busy")
   logbook = Logbook { survey: @survey, lane, origin }
-  outcome = flown.start_cycle(cycle, @stocks.next_stock(lane), logbook, edit @watchlist) catch _ {
+  outcome = sortie.start_cycle(cycle, @stocks.next_stock(lane), logbook, edit @watchlist) catch _ {
     lanes.remove(edit @busy, lane)
     proof other_lanes_wait(was, self, lane)
     return none
@@ -519,8 +521,8 @@ inline fn Fleet.tell_lane(
   spec was = self
   proof lane_can_be_told(self, lane, index, section, alerts)
   origin = @berths[lane].origin
-  edit flown = @berths[lane].sortie else panic("the lane is busy")
-  flown.allocate(
+  edit sortie = @berths[lane].sortie else panic("the lane is busy")
+  sortie.allocate(
     index,
     section.kind,
     u32(@tick - origin),
@@ -534,11 +536,11 @@ inline fn Fleet.tell_lane(
   }
 
   proof sortie_is_sound(
-    flown,
+    sortie,
     @tick - origin,
     replica_rows * index + section.first_row + section.rows,
   )
-  tracker = flown.replicas[index].tracker
+  tracker = sortie.replicas[index].tracker
   @wakes[lane] = origin + min(@wakes[lane] - origin, tracker.next_event)
   @layouts[index].follow(lane, tracker.surplus, tracker.tops, @pools)
   proof lane_is_told(was, self, lane, index, section, alerts)

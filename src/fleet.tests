@@ -87,8 +87,8 @@ test "a replica that runs out of memory does so in a campaign too" {
   expect expected.scattered.faults.map(fault => fault == :out_of_memory) == lost
   for lane in 0..lane_count {
     var found = List<Outcome>()
-    fly(seed - u64(lane), lane_count, settings, (flown, outcome) => {
-      if flown == seed { found.push(outcome) }
+    fly(seed - u64(lane), lane_count, settings, (landed, outcome) => {
+      if landed == seed { found.push(outcome) }
     })
 
     expect found == [expected]

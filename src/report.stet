@@ -33,14 +33,14 @@ fn votes_table(totals: Totals, has_radiation: Bool) -> Text {
   var rows: List<List<Text>> = [
     ["Bursts", "Layouts", "Correct", "Deadlocked", "Wrong won", "Failed"],
   ]
-  flown =
+  shapes =
     Shape.all.filter(shape => has_radiation and totals.scattered.by_shape[Int(shape)].total() > 0)
-  for shape in flown {
+  for shape in shapes {
     rows.push(votes_row(shape.name, "scattered", totals.scattered.by_shape[Int(shape)]))
     rows.push(votes_row("", "matching", totals.matching.by_shape[Int(shape)]))
   }
 
-  if flown.size != 1 {
+  if shapes.size != 1 {
     rows.push(
       votes_row(if has_radiation { "all" } else { "none" }, "scattered", totals.scattered.votes())
     )

@@ -61,32 +61,32 @@ spec fn Fleet.cycle(self, lane: Lane) -> Int { @tick - @berth(lane).origin }
 
 spec fn Fleet.has_berth(self, lane: Lane) -> Bool {
   berth = @berth(lane)
-  flown = berth.sortie else return false
-  flown.mission() == @mission(lane)
-    and flown.lane == lane
+  sortie = berth.sortie else return false
+  sortie.mission() == @mission(lane)
+    and sortie.lane == lane
     and berth.origin < last_tick
     and berth.origin + @settings.cycles <= @roster.deadline
     and 1 <= @cycle(lane) <= @settings.cycles
     and every class in 0..class_count {
-      @last_bursts[min(class, 2)][lane] >= berth.origin + flown.forecast.last_cycles[class]
+      @last_bursts[min(class, 2)][lane] >= berth.origin + sortie.forecast.last_cycles[class]
     }
 }
 
-spec fn Fleet.follows_replica(self, lane: Lane, flown: Sortie, index: ReplicaIndex) -> Bool {
-  replica = flown.replicas[index]
+spec fn Fleet.follows_replica(self, lane: Lane, sortie: Sortie, index: ReplicaIndex) -> Bool {
+  replica = sortie.replicas[index]
   has(@running[index], lane) == (replica.fault is none)
     and (replica.fault is not none
       or @layouts[index].is_following(lane, replica.tracker.surplus, replica.tracker.tops, @pools))
 }
 
 spec fn Fleet.is_following(self, lane: Lane) -> Bool {
-  @berth(lane).sortie is some(flown)
-    and every index in 0..3 { @follows_replica(lane, flown, index) }
+  @berth(lane).sortie is some(sortie)
+    and every index in 0..3 { @follows_replica(lane, sortie, index) }
 }
 
 // Whether a sortie has no event after a cycle, until its lane wakes.
 spec fn Fleet.can_sleep(self, lane: Lane, cycle: Int) -> Bool {
-  @berth(lane).sortie is some(flown) and flown.can_rest(cycle, @wakes[lane] - @berth(lane).origin)
+  @berth(lane).sortie is some(sortie) and sortie.can_rest(cycle, @wakes[lane] - @berth(lane).origin)
 }
 
 // Whether the first few replicas have made this tick's draws, and the rest are about to.
@@ -106,18 +106,18 @@ spec fn Fleet.waits(self, lane: Lane) -> Bool {
   opaque
 
   (cycle, work) = (@cycle(lane), @mission(lane).work())
-  flown = @berth(lane).sortie else return false
+  sortie = @berth(lane).sortie else return false
   @has_berth(lane)
     and @is_following(lane)
     and @has_draws(lane, 0)
     and @survey.has_read(lane, @berth(lane).origin, work, cycle)
     and @stocks.is_before(lane, work, @pools, cycle)
     and if has(@awake, lane) {
-      flown.is_at(cycle - 1, all_rows) and flown.is_watched(@watchlist, cycle - 1)
+      sortie.is_at(cycle - 1, all_rows) and sortie.is_watched(@watchlist, cycle - 1)
     } else {
       cycle < @settings.cycles
-        and flown.is_at(cycle, 0)
-        and flown.is_watched(@watchlist, cycle)
+        and sortie.is_at(cycle, 0)
+        and sortie.is_watched(@watchlist, cycle)
         and @can_sleep(lane, cycle)
     }
 }
@@ -127,7 +127,7 @@ spec fn Fleet.records(self, lane: Lane, progress: Int, drawn: Int) -> Bool {
   opaque
 
   (cycle, work) = (@cycle(lane), @mission(lane).work())
-  flown = @berth(lane).sortie else return false
+  sortie = @berth(lane).sortie else return false
   @has_berth(lane)
     and @is_following(lane)
     and @has_draws(lane, drawn)
@@ -135,8 +135,8 @@ spec fn Fleet.records(self, lane: Lane, progress: Int, drawn: Int) -> Bool {
     and @survey.manifest(@tick, lane) == work.manifest(cycle)
     and @stocks.has_run(lane, work, @pools, cycle)
     and cycle < @settings.cycles
-    and flown.is_at(cycle, progress)
-    and flown.is_watched(@watchlist, cycle)
+    and sortie.is_at(cycle, progress)
+    and sortie.is_watched(@watchlist, cycle)
     and @can_sleep(lane, cycle)
 }
 
@@ -145,8 +145,8 @@ spec fn Fleet.has_news(self, lane: Lane, index: ReplicaIndex, row: Int, alerts: 
   opaque
 
   (cycle, course) = (@cycle(lane), @mission(lane).course(index))
-  flown = @berth(lane).sortie else return false
-  tracked = flown.replicas[index].tracker
+  sortie = @berth(lane).sortie else return false
+  tracked = sortie.replicas[index].tracker
   @records(lane, replica_rows * index + row, index + 1)
     and (not has(@running[index], lane)
       or (@layouts[index].has_positions(lane, course, cycle, replica_rows)
@@ -232,8 +232,8 @@ proof fn lane_still_waits(was: Fleet, now: Fleet, lane: Lane, changed: Lane) {
 
   unfold was.waits(lane)
   cycle = was.cycle(lane)
-  if was.berth(lane).sortie is some(flown) {
-    flags_are_kept(flown, was.watchlist, now.watchlist, cycle - Int(has(was.awake, lane)), changed)
+  if was.berth(lane).sortie is some(sortie) {
+    flags_are_kept(sortie, was.watchlist, now.watchlist, cycle - Int(has(was.awake, lane)), changed)
   }
 
   survey.reading_is_kept(
@@ -285,9 +285,9 @@ proof fn lane_is_launched(fleet: Fleet, lane: Lane) {
     fleet.can_sleep(lane, 0)
   require fleet.survey.has_read(lane, fleet.berth(lane).origin, work, 1),
     fleet.stocks.is_before(lane, work, fleet.pools, 1)
-  require fleet.berth(lane).sortie is some(flown)
-    and flown.is_at(0, all_rows)
-    and flown.is_watched(fleet.watchlist, 0)
+  require fleet.berth(lane).sortie is some(sortie)
+    and sortie.is_at(0, all_rows)
+    and sortie.is_watched(fleet.watchlist, 0)
   require every index in 0..3 {
     fleet.layouts[index].rng(lane) == fleet.mission(lane).course(index).rng(1)
   }
@@ -302,8 +302,8 @@ proof fn lane_is_launched(fleet: Fleet, lane: Lane) {
     layouts.control_block_is_drawn(fleet.mission(lane).course(index))
   }
 
-  if fleet.berth(lane).sortie is some(flown) and not has(fleet.awake, lane) {
-    sortie.sortie_rests(flown, fleet.watchlist, 1, fleet.wakes[lane] - fleet.berth(lane).origin)
+  if fleet.berth(lane).sortie is some(sortie) and not has(fleet.awake, lane) {
+    sortie_rests(sortie, fleet.watchlist, 1, fleet.wakes[lane] - fleet.berth(lane).origin)
   }
 }
 
@@ -340,13 +340,8 @@ proof fn lane_moves_on(was: Fleet, now: Fleet, lane: Lane) {
   require has(now.awake, lane) == (now.wakes[lane] == now.tick)
   claim now.waits(lane)
 
-  if was.berth(lane).sortie is some(flown) and not has(now.awake, lane) {
-    sortie.sortie_rests(
-      flown,
-      was.watchlist,
-      now.cycle(lane),
-      was.wakes[lane] - was.berth(lane).origin,
-    )
+  if was.berth(lane).sortie is some(sortie) and not has(now.awake, lane) {
+    sortie_rests(sortie, was.watchlist, now.cycle(lane), was.wakes[lane] - was.berth(lane).origin)
   }
 }
 
@@ -366,10 +361,10 @@ proof fn lane_has_vacant(fleet: Fleet, lane: Lane, index: ReplicaIndex) {
   claim fleet.has_vacant(lane, index)
 
   unfold fleet.records(lane, replica_rows * index, index)
-  if fleet.berth(lane).sortie is some(flown) {
-    prove fleet.follows_replica(lane, flown, index)
-    sortie_is_sound(flown, fleet.cycle(lane), replica_rows * index)
-    tracker.counts_are_bounded(flown.course(index), first_id(fleet.cycle(lane)))
+  if fleet.berth(lane).sortie is some(sortie) {
+    prove fleet.follows_replica(lane, sortie, index)
+    sortie_is_sound(sortie, fleet.cycle(lane), replica_rows * index)
+    tracker.counts_are_bounded(sortie.course(index), first_id(fleet.cycle(lane)))
   }
 }
 
@@ -389,8 +384,8 @@ proof fn lane_has_drawn(was: Fleet, now: Fleet, lane: Lane, index: ReplicaIndex,
 
   (cycle, course) = (was.cycle(lane), was.mission(lane).course(index))
   unfold was.records(lane, replica_rows * index, index)
-  if has(was.running[index], lane) and was.berth(lane).sortie is some(flown) {
-    prove was.follows_replica(lane, flown, index)
+  if has(was.running[index], lane) and was.berth(lane).sortie is some(sortie) {
+    prove was.follows_replica(lane, sortie, index)
     lane_has_vacant(was, lane, index)
     layouts.cycle_is_drawn(drawn, lane, was.layouts[index].rng(lane), was.stocks, course, cycle)
   }
@@ -430,10 +425,10 @@ proof fn lane_can_be_told(
   claim fleet.has_berth(lane)
     and fleet.can_sleep(lane, cycle)
     and fleet.survey.manifest(fleet.tick, lane) == manifest
-  claim fleet.berth(lane).sortie is some(flown)
-    and flown.is_at(cycle, replica_rows * index + section.first_row)
-    and flown.is_watched(fleet.watchlist, cycle)
-    and flown.replicas[index].fault is none
+  claim fleet.berth(lane).sortie is some(sortie)
+    and sortie.is_at(cycle, replica_rows * index + section.first_row)
+    and sortie.is_watched(fleet.watchlist, cycle)
+    and sortie.replicas[index].fault is none
   claim course.has_room(first_id(cycle + 1))
     and tracked_replica.is_stock(fleet.stocks.vacant_before(lane), course, cycle)
   claim every row in 0..manifest.count(section.kind) {
@@ -446,7 +441,7 @@ proof fn lane_can_be_told(
   unfold fleet.has_news(lane, index, section.first_row, alerts)
   unfold fleet.records(lane, replica_rows * index + section.first_row, index + 1)
   unfold is_drawn_until(course, fleet.layouts[index].rng(lane), cycle + 1)
-  if fleet.berth(lane).sortie is some(flown) { prove fleet.follows_replica(lane, flown, index) }
+  if fleet.berth(lane).sortie is some(sortie) { prove fleet.follows_replica(lane, sortie, index) }
 }
 
 // A sortie that isn't told of a section had no need to be.
@@ -471,15 +466,15 @@ proof fn lane_passes_by(
   cycle = fleet.cycle(lane)
   unfold fleet.has_news(lane, index, start, alerts)
   unfold fleet.records(lane, replica_rows * index + start, index + 1)
-  if fleet.berth(lane).sortie is some(flown) {
+  if fleet.berth(lane).sortie is some(sortie) {
     if has(fleet.running[index], lane) {
       lane_can_be_told(fleet, lane, index, section, alerts)
       prove every row in 0..section.rows {
-        flown.can_pass(fleet.watchlist, cycle, index, section.kind, row)
+        sortie.can_pass(fleet.watchlist, cycle, index, section.kind, row)
       }
     }
 
-    sortie.rows_pass_by(flown, fleet.watchlist, cycle, index, section.kind, 0, section.rows)
+    rows_pass_by(sortie, fleet.watchlist, cycle, index, section.kind, 0, section.rows)
   }
 }
 
@@ -504,14 +499,14 @@ proof fn lane_is_told(
   }
 
   require was.berth(lane).sortie is some(before)
-    and now.berth(lane).sortie is some(flown)
-    and flown.has_only_placed(before, index, section.kind)
-    and flown.is_at(cycle, replica_rows * index + end)
-    and flown.is_watched(now.watchlist, cycle)
-    and now.follows_replica(lane, flown, index)
-    and flown.replicas[index].tracker.next_event > cycle
+    and now.berth(lane).sortie is some(sortie)
+    and sortie.has_only_placed(before, index, section.kind)
+    and sortie.is_at(cycle, replica_rows * index + end)
+    and sortie.is_watched(now.watchlist, cycle)
+    and now.follows_replica(lane, sortie, index)
+    and sortie.replicas[index].tracker.next_event > cycle
     and now.wakes[lane]
-      == min(was.wakes[lane], was.berth(lane).origin + flown.replicas[index].tracker.next_event)
+      == min(was.wakes[lane], was.berth(lane).origin + sortie.replicas[index].tracker.next_event)
 
   claim now.has_news(lane, index, end, alerts)
 
@@ -540,8 +535,8 @@ proof fn news_is_kept(
   unfold was.has_news(lane, index, row, alerts)
   unfold was.records(lane, replica_rows * index + row, index + 1)
   prove identical(now.berth(lane), was.berth(lane))
-  if was.berth(lane).sortie is some(flown) {
-    flags_are_kept(flown, was.watchlist, now.watchlist, was.cycle(lane), changed)
+  if was.berth(lane).sortie is some(sortie) {
+    flags_are_kept(sortie, was.watchlist, now.watchlist, was.cycle(lane), changed)
   }
 
   // Without this step, the claim needs the prover's longer search.
