@@ -10,7 +10,7 @@ import ./allocator { Block, BlockSize, SizeClass, SlotCount, class_count, class_
 import ./heap { Fault, Heap, Twins, word_bytes }
 import ./manifest { Kind }
 import ./model/calm
-import ./model/course { Course, head_at, link_trouble, unplanned }
+import ./model/course { Course, head_at, link_trouble, no_course }
 import ./model/placement
 import ./model/scars
 import ./model/workload { born, first_id, kind_of }
@@ -92,12 +92,13 @@ pub fn slot_counts(slack: Slack) -> [SlotCount; class_count] {
 
 pub fn heap_bytes(slack: Slack) -> Size { allocator.extent_for(slot_counts(slack)) }
 
+// For proofs, its course is `base` with this layout.
 pub fn Computer.boot(
   slack: Slack,
   layout: random.Rng,
-  plan: ProofOnly<Course> = unplanned(),
+  base: ProofOnly<Course> = no_course(),
 ) -> Computer {
-  spec course = Course { ..plan, layout }
+  spec course = Course { ..base, layout }
   claim never panics
   claim result.heap.bytes.size == heap_bytes(slack)
   claim if course.pools.is_for(slack) { result.is_at(course, start_of(1)) }

@@ -3,7 +3,7 @@ part proofs/forecast
 
 import ./allocator { SizeClass, class_count }
 import ./model/calm
-import ./model/course { Course, bursts_from, storm_after, unplanned }
+import ./model/course { Course, bursts_from, next_burst, no_course, storm_after }
 import ./model/placement
 import ./model/scars { Hit, Scar, scar_of_hits }
 import ./model/workload
@@ -49,12 +49,12 @@ pub fn Forecast.new(
   new_storm: Storm,
   cycles: u32,
   pools: Pools,
-  plan: ProofOnly<Course> = unplanned(),
+  course: ProofOnly<Course> = no_course(),
 ) -> Forecast {
-  proved require new_storm == plan.storm and cycles == plan.cycles and pools == plan.pools
+  proved require new_storm == course.storm and cycles == course.cycles and pools == course.pools
   claim never panics
   claim terminates
-  claim result.is_of(plan)
+  claim result.is_of(course)
 
   var forecast = Forecast {}, storm = copy new_storm
   forecast.bursts.reserve(storm.bursts_left)
@@ -62,11 +62,11 @@ pub fn Forecast.new(
   forecast.causes.reserve(usual_targets * storm.bursts_left)
   for cycle in 1..Int(cycles) + 1 {
     if storm.bursts_left == 0 {
-      proof rest_is_calm(forecast, plan, cycle, Int(cycles) + 1)
+      proof rest_is_calm(forecast, course, cycle, Int(cycles) + 1)
       return forecast
     }
 
-    forecast.add_cycle(edit storm, u32(cycle), u32(cycles - cycle), pools, plan)
+    forecast.add_cycle(edit storm, u32(cycle), u32(cycles - cycle), pools, course)
   }
 
   forecast
@@ -81,15 +81,15 @@ inline fn Forecast.add_cycle(
   cycle: u32,
   later_cycles: u32,
   pools: Pools,
-  plan: ProofOnly<Course>,
+  course: ProofOnly<Course>,
 ) {
-  proved require cycle >= 1 and later_cycles == plan.cycles - cycle and pools == plan.pools
-  proved require @is_for(pools) and @last_cycle < cycle and @has_cycles(plan, cycle)
-  proved require @has_room_for(storm) and storm == plan.storm_before(cycle)
+  proved require cycle >= 1 and later_cycles == course.cycles - cycle and pools == course.pools
+  proved require @is_for(pools) and @last_cycle < cycle and @has_cycles(course, cycle)
+  proved require @has_room_for(storm) and storm == course.storm_before(cycle)
   claim never panics
   claim terminates
-  claim @is_for(pools) and @last_cycle <= cycle and @has_cycles(plan, cycle + 1)
-  claim @has_room_for(storm) and storm == plan.storm_before(cycle + 1)
+  claim @is_for(pools) and @last_cycle <= cycle and @has_cycles(course, cycle + 1)
+  claim @has_room_for(storm) and storm == course.storm_before(cycle + 1)
 
   spec var bursts = List<Burst>()
   proof { no_hits_are_no_bursts(self, pools, cycle) }
@@ -97,22 +97,22 @@ inline fn Forecast.add_cycle(
   loop {
     invariant @is_for(pools)
       and @last_cycle <= cycle
-      and @has_cycles(plan, cycle)
+      and @has_cycles(course, cycle)
       and @has_room_for(storm)
     invariant has_bursts(@hits, pools, cycle, bursts)
-    invariant bursts + bursts_from(storm, later_cycles, pools) == plan.bursts(cycle)
-    invariant storm_after(storm, later_cycles, pools) == plan.storm_before(cycle + 1)
+    invariant bursts + bursts_from(storm, later_cycles, pools) == course.bursts(cycle)
+    invariant storm_after(storm, later_cycles, pools) == course.storm_before(cycle + 1)
     decreases storm.bursts_left
 
-    proof unfold course.next_burst(storm, later_cycles, pools)
+    proof unfold next_burst(storm, later_cycles, pools)
     burst = storm.next_burst(later_cycles, pools.heap_bytes) else return
     spec before = @hits
     @add(burst, cycle, pools)
     proof burst_is_added(before, @hits, pools, cycle, bursts, burst)
     prove every earlier in 1..Int(cycle) {
-      has_bursts(@hits, pools, earlier, plan.bursts(earlier))
+      has_bursts(@hits, pools, earlier, course.bursts(earlier))
     } by {
-      other_cycle_is_kept(before, @hits, pools, earlier, plan.bursts(earlier))
+      other_cycle_is_kept(before, @hits, pools, earlier, course.bursts(earlier))
     }
 
     spec bursts = bursts + [burst]

@@ -14,7 +14,7 @@ import ./heap { Fault }
 import ./matching { Matching }
 import ./mission { Event, Outcome, Poll, Round, Score, Settings, Strike, generator }
 import ./model/calm
-import ./model/course { Course, bursts_from, storm_after }
+import ./model/course { Course, bursts_from, next_burst, storm_after }
 import ./model/history
 import ./model/prediction { Mission }
 import ./model/unrepaired
@@ -161,14 +161,14 @@ fn Probe.advance(
     every Probe.finish_cycle(_, _, _, _) returned finished { finished.0.is_all_right() }
   }
 
-  spec path = flown.course(0)
+  spec course = flown.course(0)
   later_cycles = u32(settings.cycles - cycle)
   spec var bursts = List<Burst>()
-  proof { unfold path.bursts(cycle) }
+  proof { unfold course.bursts(cycle) }
 
   while @strike(later_cycles, flown, proof_only(cycle), proof_only(bursts)) is some(burst) {
-    invariant bursts + bursts_from(@storm, later_cycles, path.pools) == path.bursts(cycle)
-    invariant storm_after(@storm, later_cycles, path.pools) == path.storm_before(cycle + 1)
+    invariant bursts + bursts_from(@storm, later_cycles, course.pools) == course.bursts(cycle)
+    invariant storm_after(@storm, later_cycles, course.pools) == course.storm_before(cycle + 1)
     invariant @has_scattered_at(flown, cycle, bursts)
     decreases @storm.bursts_left
 
@@ -194,10 +194,11 @@ fn Probe.finish_cycle(
   settings: Settings,
   flown: ProofOnly<Mission>,
 ) -> (Round, Repair?) {
-  spec path = flown.course(0)
-  proved require @is_at(flown, cycle, path.bursts(cycle)) and @storm == path.storm_before(cycle + 1)
+  spec course = flown.course(0)
+  proved require @is_at(flown, cycle, course.bursts(cycle))
+    and @storm == course.storm_before(cycle + 1)
   proved require settings == flown.settings and cycle <= settings.cycles
-  proved require @has_scattered_at(flown, cycle, path.bursts(cycle))
+  proved require @has_scattered_at(flown, cycle, course.bursts(cycle))
   claim never panics
   claim terminates
   claim @is_before(flown, cycle + 1)
@@ -252,7 +253,7 @@ fn Probe.strike(
 ) -> Burst? {
   proved require @is_at(flown, cycle, bursts) and @has_scattered_at(flown, cycle, bursts)
   claim never panics
-  claim (result, @storm) == course.next_burst(old @storm, later_cycles, flown.course(0).pools)
+  claim (result, @storm) == next_burst(old @storm, later_cycles, flown.course(0).pools)
   claim @has_scattered_at(
     flown,
     cycle,
@@ -355,10 +356,14 @@ fn Probe.review(edit self, round: Round, limit: MissLimit, flown: ProofOnly<Miss
   claim (@scattered, result) == history.reviewed(old @scattered, round.scattered.ballots, limit)
   claim @outcome.scattered.has_added(old @outcome.scattered, result)
 
-  spec path = flown.course(0)
-  @matching.review(round.matching.ballots, limit, proof_only(path), proof_only(round.cycle + 1))
+  spec course = flown.course(0)
+  @matching.review(round.matching.ballots, limit, proof_only(course), proof_only(round.cycle + 1))
   if vote.missed_by(round.scattered.ballots) == 0 {
-    @matching.stop_relying_on(@scattered.replicas[0], proof_only(path), proof_only(round.cycle + 1))
+    @matching.stop_relying_on(
+      @scattered.replicas[0],
+      proof_only(course),
+      proof_only(round.cycle + 1),
+    )
   }
 
   made = @scattered.review(round.scattered.ballots, limit)

@@ -5,7 +5,7 @@ import random
 import ./allocator { SizeClass, class_count }
 import ./heap
 import ./manifest { Item, Kind, Manifest, Order }
-import ./model/course { Course, swap_removed, unplanned }
+import ./model/course { Course, no_course, swap_removed }
 import ./model/draws
 import ./model/placement
 import ./model/workload { Workload, born, first_id, first_row, id_of, kind_of, list_of, rows }
@@ -58,52 +58,52 @@ pub fn Past.link(
   holder: Item,
   list: Kind,
   cycle: u32,
-  plan: ProofOnly<Course> = unplanned(),
+  course: ProofOnly<Course> = no_course(),
 ) -> u32 {
   spec below = if holder.kind is :control { first_id(cycle) } else { id_of(holder) }
-  proved require @is_of(plan, cycle) and list is not :control
+  proved require @is_of(course, cycle) and list is not :control
   proved require holder.kind is :control
     or (holder.kind == list and holder.born < cycle and 0 <= holder.index < rows(list))
   claim never panics
   claim terminates
-  claim result == plan.link_to(plan.older(list, cycle, below))
+  claim result == course.link_to(course.older(list, cycle, below))
 
-  var books = ListBooks.new(self, list, proof_only(cycle), plan)
+  var books = ListBooks.new(self, list, proof_only(cycle), course)
   var instruments = copy @origin.instruments
-  proof unfold plan.work.instruments(1)
+  proof unfold course.work.instruments(1)
   for now in 1..Int(cycle) {
-    invariant books.list == list and instruments == plan.work.instruments(now)
-    invariant books.is_at(plan, cycle, first_id(now) - 1)
+    invariant books.list == list and instruments == course.work.instruments(now)
+    invariant books.is_at(course, cycle, first_id(now) - 1)
 
     manifest = Manifest.read(edit instruments)
     proof {
-      unfold plan.work.manifest(now)
-      unfold plan.work.instruments(now + 1)
+      unfold course.work.manifest(now)
+      unfold course.work.instruments(now + 1)
     }
 
-    books.free(now, proof_only(cycle), plan)
-    books.record(:sighting, manifest, now, self, proof_only(cycle), plan)
-    books.record(:turn, manifest, now, self, proof_only(cycle), plan)
-    books.record(:packet, manifest, now, self, proof_only(cycle), plan)
+    books.free(now, proof_only(cycle), course)
+    books.record(:sighting, manifest, now, self, proof_only(cycle), course)
+    books.record(:turn, manifest, now, self, proof_only(cycle), course)
+    books.record(:packet, manifest, now, self, proof_only(cycle), course)
   }
 
-  proof items_are_live(books.live, plan, list, cycle, cycle)
+  proof items_are_live(books.live, course, list, cycle, cycle)
   for index in reverse 0..books.live.size {
     invariant every later in index..books.live.size { id_of(books.live[later].order.item) >= below }
 
     next = books.live[index]
     if holder.kind is :control or next.order.item.is_older_than(holder) {
-      prove not plan.work.has(first_id(cycle) - 1)
-      proof placement.placed_slots_differ(plan, id_of(next.order.item), first_id(cycle) - 1)
-      prove plan.older(list, cycle, below) == id_of(next.order.item)
+      prove not course.work.has(first_id(cycle) - 1)
+      proof placement.placed_slots_differ(course, id_of(next.order.item), first_id(cycle) - 1)
+      prove course.older(list, cycle, below) == id_of(next.order.item)
       prove @pools.has_slot(next.order.class, next.slot)
       offset = @pools.offset_of(next.order.class, next.slot)
-      prove offset == plan.offset(id_of(next.order.item)) by { cases next.order.class }
+      prove offset == course.offset(id_of(next.order.item)) by { cases next.order.class }
       return u32(offset)
     }
   }
 
-  prove plan.older(list, cycle, below) == 0
+  prove course.older(list, cycle, below) == 0
   heap.no_block
 }
 
@@ -121,11 +121,11 @@ fn ListBooks.new(
   past: Past,
   list: Kind,
   cycle: ProofOnly<Int>,
-  plan: ProofOnly<Course>,
+  course: ProofOnly<Course>,
 ) -> ListBooks {
-  proved require past.is_of(plan, cycle) and list is not :control
+  proved require past.is_of(course, cycle) and list is not :control
   claim never panics
-  claim result.list == list and result.is_at(plan, cycle, first_id(1) - 1)
+  claim result.list == list and result.is_at(course, cycle, first_id(1) - 1)
 
   pools = past.pools.by_class
   var vacant = [
@@ -134,32 +134,32 @@ fn ListBooks.new(
     VacantList.new(pools[2]),
     VacantList.new(pools[3]),
   ]
-  prove every class in 0..class_count { vacant[class].holds(plan.vacant(class, 0)) }
+  prove every class in 0..class_count { vacant[class].holds(course.vacant(class, 0)) }
 
   proof {
-    placement.item_is_placed(plan, 0)
-    placement.empty_rows_do_nothing(plan, 1, first_id(1) - 1)
+    placement.item_is_placed(course, 0)
+    placement.empty_rows_do_nothing(course, 1, first_id(1) - 1)
   }
 
-  _ = vacant[1].remove(past.origin.control_slot - pools[1].first, proof_only(plan.vacant(1, 0)))
+  _ = vacant[1].remove(past.origin.control_slot - pools[1].first, proof_only(course.vacant(1, 0)))
   ListBooks { list, layout: past.origin.layout, vacant }
 }
 
-fn ListBooks.free(edit self, now: Int, cycle: ProofOnly<Int>, plan: ProofOnly<Course>) {
+fn ListBooks.free(edit self, now: Int, cycle: ProofOnly<Int>, course: ProofOnly<Course>) {
   spec time = first_id(now)
-  proved require 1 <= now < cycle and @is_at(plan, cycle, time - 1) and plan.has_room(time)
+  proved require 1 <= now < cycle and @is_at(course, cycle, time - 1) and course.has_room(time)
   claim never panics
   claim terminates
-  claim @list == old @list and @is_at(plan, cycle, time)
+  claim @list == old @list and @is_at(course, cycle, time)
 
   spec var below = time
   proof {
-    items_are_live(@live, plan, @list, cycle, now)
-    placement.items_are_freed(plan, now)
-    counts_are_bounded(plan, time)
+    items_are_live(@live, course, @list, cycle, now)
+    placement.items_are_freed(course, now)
+    counts_are_bounded(course, time)
   }
 
-  prove every class in 0..class_count { plan.freed(class, now, time).is_empty() }
+  prove every class in 0..class_count { course.freed(class, now, time).is_empty() }
 
   for index in reverse 0..@live.size {
     invariant below == if index < @live.size { id_of(@live[index].order.item) } else { time }
@@ -167,27 +167,27 @@ fn ListBooks.free(edit self, now: Int, cycle: ProofOnly<Int>, plan: ProofOnly<Co
     (class, slot) = (@live[index].order.class, @live[index].slot)
     spec id = id_of(@live[index].order.item)
     proof {
-      none_are_freed(self, plan, now, id + 1, below)
-      placement.freed_in_order(plan, class, now, id)
-      placement.freed_in_order(plan, class, now, 0)
+      none_are_freed(self, course, now, id + 1, below)
+      placement.freed_in_order(course, class, now, id)
+      placement.freed_in_order(course, class, now, 0)
     }
 
     if @live[index].due == now {
       @vacant[class].push(
         slot,
-        proof_only(plan.vacant(class, time - 1) + plan.freed(class, now, id + 1)),
+        proof_only(course.vacant(class, time - 1) + course.freed(class, now, id + 1)),
       )
     }
 
     prove every pool in 0..class_count {
       list_of(pool) != @list
-        or @vacant[pool].holds(plan.vacant(pool, time - 1) + plan.freed(pool, now, id))
+        or @vacant[pool].holds(course.vacant(pool, time - 1) + course.freed(pool, now, id))
     }
 
     spec below = id
   }
 
-  proof none_are_freed(self, plan, now, 0, below)
+  proof none_are_freed(self, course, now, 0, below)
   @live.retain(placed => placed.due != now)
 }
 
@@ -199,45 +199,48 @@ fn ListBooks.record(
   now: Int,
   past: Past,
   cycle: ProofOnly<Int>,
-  plan: ProofOnly<Course>,
+  course: ProofOnly<Course>,
 ) {
   spec first = first_id(now) + first_row(kind)
   proved require kind is not :control
     and 1 <= now < cycle <= u32.max_value()
-    and past.is_of(plan, cycle)
-  proved require manifest == plan.work.manifest(now) and @is_at(plan, cycle, first)
+    and past.is_of(course, cycle)
+  proved require manifest == course.work.manifest(now) and @is_at(course, cycle, first)
   claim never panics
   claim terminates
-  claim @list == old @list and @is_at(plan, cycle, first + rows(kind))
+  claim @list == old @list and @is_at(course, cycle, first + rows(kind))
 
   for index in 0..manifest.count(kind) {
-    invariant @list == old @list and @is_at(plan, cycle, first + index)
+    invariant @list == old @list and @is_at(course, cycle, first + index)
 
     item = Item { kind, born: now, index }
     prove born(first + index) == now
       and kind_of(first + index) == kind
-      and plan.work.has(first + index)
+      and course.work.has(first + index)
     if kind == @list {
-      proof unfold plan.work.class(first + index)
-      @place(manifest.order(item), past.changes, cycle, plan)
+      proof unfold course.work.class(first + index)
+      @place(manifest.order(item), past.changes, cycle, course)
     } else {
-      @skip(proof_only(first + index), cycle, plan)
+      @skip(proof_only(first + index), cycle, course)
     }
   }
 
-  proof placement.empty_rows_do_nothing(plan, first + manifest.count(kind), first + rows(kind))
+  proof placement.empty_rows_do_nothing(course, first + manifest.count(kind), first + rows(kind))
 }
 
 inline fn ListBooks.skip(
   edit self,
   id: ProofOnly<Int>,
   cycle: ProofOnly<Int>,
-  plan: ProofOnly<Course>,
+  course: ProofOnly<Course>,
 ) {
-  proved require id >= 1 and plan.work.has(id) and kind_of(id) != @list and @is_at(plan, cycle, id)
-  proved require plan.has_room(id + 1) and is_smooth(plan, id + 1)
+  proved require id >= 1
+    and course.work.has(id)
+    and kind_of(id) != @list
+    and @is_at(course, cycle, id)
+  proved require course.has_room(id + 1) and is_smooth(course, id + 1)
   claim never panics
-  claim @list == old @list and @is_at(plan, cycle, id + 1)
+  claim @list == old @list and @is_at(course, cycle, id + 1)
 
   prove born(id + 1) == born(id)
   _ = @layout.next()
@@ -248,28 +251,28 @@ fn ListBooks.place(
   order: Order,
   changes: [Change],
   cycle: ProofOnly<Int>,
-  plan: ProofOnly<Course>,
+  course: ProofOnly<Course>,
 ) {
   spec id = id_of(order.item)
-  proved require plan.work.has_order(order)
+  proved require course.work.has_order(order)
     and order.item.kind == @list
     and 1 <= order.item.born < cycle
-  proved require @is_at(plan, cycle, id)
-    and plan.has_room(id + 1)
-    and are_changes(changes, plan, cycle)
+  proved require @is_at(course, cycle, id)
+    and course.has_room(id + 1)
+    and are_changes(changes, course, cycle)
   claim never panics
   claim terminates
-  claim @list == old @list and @is_at(plan, cycle, id + 1)
+  claim @list == old @list and @is_at(course, cycle, id + 1)
 
   proof {
-    placement.item_is_placed(plan, id)
-    placement.due_follows_life(plan, id, cycle)
-    changes_give_due(changes, plan, cycle, order)
+    placement.item_is_placed(course, id)
+    placement.due_follows_life(course, id, cycle)
+    changes_give_due(changes, course, cycle, order)
   }
 
   prove born(id + 1) == born(id)
   drawn = @layout.below(@vacant[order.class].size)
-  slot = @vacant[order.class].remove(u32(drawn), proof_only(plan.vacant(order.class, id)))
+  slot = @vacant[order.class].remove(u32(drawn), proof_only(course.vacant(order.class, id)))
   due = changes.first_where(change => change.order.item == order.item)?.due else order.due
   @live.push(Placed { order, due, slot })
 }

@@ -194,7 +194,7 @@ pub inline fn Sortie.allocate(
   positions: [Row],
   edit watchlist: Watchlist,
 ) {
-  spec plan = (old self).course(index)
+  spec course = (old self).course(index)
   spec start = replica_rows * index + first_row(kind)
   spec first = first_id(cycle) + first_row(kind)
   proved require kind is not :control
@@ -202,13 +202,13 @@ pub inline fn Sortie.allocate(
     and @is_at(cycle, start)
     and @is_watched(watchlist, cycle)
   proved require @replicas[index].fault is none
-    and plan.has_room(first_id(cycle + 1))
-    and watchlist.is_for(plan.pools)
-  proved require manifest == plan.work.manifest(cycle)
-    and is_stock(vacant, plan, cycle)
+    and course.has_room(first_id(cycle + 1))
+    and watchlist.is_for(course.pools)
+  proved require manifest == course.work.manifest(cycle)
+    and is_stock(vacant, course, cycle)
     and positions.size == rows(kind)
   proved require every at in 0..manifest.count(kind) {
-    u32.wrap(positions[at][@lane]) == position_of(plan, first + at)
+    u32.wrap(positions[at][@lane]) == position_of(course, first + at)
   }
 
   claim never panics
@@ -252,8 +252,8 @@ pub inline fn Sortie.allocate(
 
     proof {
       rows_pass_by(self, watchlist, cycle, index, kind, done, at)
-      item_has_its_place(plan, cycle, kind, at)
-      tracked_replica.rows_take_slots(plan, manifest.class(kind, at), cycle, first_row(kind) + at)
+      item_has_its_place(course, cycle, kind, at)
+      tracked_replica.rows_take_slots(course, manifest.class(kind, at), cycle, first_row(kind) + at)
     }
 
     order = manifest.order(Item { kind, born: cycle, index: at })
@@ -309,17 +309,17 @@ fn Sortie.place(
   vacant: Int,
   edit watchlist: Watchlist,
 ) {
-  spec plan = (old self).course(index)
+  spec course = (old self).course(index)
   spec id = id_of(order.item)
   spec cycle = order.item.born
   spec progress = replica_rows * index + id - first_id(cycle)
-  proved require plan.work.has_order(order)
+  proved require course.work.has_order(order)
     and @is_at(cycle, progress)
     and @is_watched(watchlist, cycle)
-    and watchlist.is_for(plan.pools)
-  proved require @replicas[index].fault is none and plan.has_room(id + 1)
-  proved require position == position_of(plan, id)
-    and vacant == tracker.stock(plan, order.class, id)
+    and watchlist.is_for(course.pools)
+  proved require @replicas[index].fault is none and course.has_room(id + 1)
+  proved require position == position_of(course, id)
+    and vacant == tracker.stock(course, order.class, id)
   claim never panics
   claim terminates
   claim watchlist.has_kept(old watchlist, old @lane)
@@ -331,7 +331,7 @@ fn Sortie.place(
 
   proof sortie_is_sound(self, cycle, progress)
   (last, has_moved) =
-    @replicas[index].place(order, position, vacant, @pools, @forecast, proof_only(plan))
+    @replicas[index].place(order, position, vacant, @pools, @forecast, proof_only(course))
   proof replica_goes_on(old self, self, cycle, index, list_of(order.class), progress, progress + 1)
   watcher = Watcher { lane: @lane, replica: index, class: order.class }
   watchlist.forget(watcher, position)

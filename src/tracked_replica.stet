@@ -42,22 +42,24 @@ pub inline fn TrackedReplica.new(
   first_layout: random.Rng,
   pools: Pools,
   forecast: Forecast,
-  plan: ProofOnly<Course>,
+  course: ProofOnly<Course>,
 ) -> TrackedReplica {
-  proved require tracker.is_new(pools, forecast) and forecast.is_of(plan) and pools == plan.pools
-  proved require instruments == plan.work.sensors and first_layout == plan.layout
+  proved require tracker.is_new(pools, forecast)
+    and forecast.is_of(course)
+    and pools == course.pools
+  proved require instruments == course.work.sensors and first_layout == course.layout
   claim never panics
   claim terminates
-  claim result.is_at(plan, forecast, 0, 0)
+  claim result.is_at(course, forecast, 0, 0)
     and result.fault is none
     and result.steady_error() == wounds.no_error
-  claim result.origin.is_of(plan) and result.origin.control_slot == position_of(plan, 0)
+  claim result.origin.is_of(course) and result.origin.control_slot == position_of(course, 0)
 
   pool = pools.by_class[control_order.class]
   var layout = copy first_layout
   control_slot = pool.first + u32(layout.below(pool.slots))
   replica = TrackedReplica { tracker, origin: Origin { instruments, layout, control_slot } }
-  proof replica_starts(replica, plan, forecast)
+  proof replica_starts(replica, course, forecast)
   replica
 }
 
@@ -81,61 +83,61 @@ pub inline fn TrackedReplica.start_cycle(
   pools: Pools,
   logbook: Logbook,
   forecast: Forecast,
-  plan: ProofOnly<Course>,
+  course: ProofOnly<Course>,
 ) -> Output? {
-  proved require 1 <= cycle <= plan.cycles
-    and @is_at(plan, forecast, cycle - 1, 31)
-    and forecast.is_of(plan)
-    and pools == plan.pools
-  proved require stock.is_of(plan, cycle)
-    and logbook.has_read(plan.work, cycle)
-    and (@fault is not none or is_smooth(plan, first_id(cycle)))
+  proved require 1 <= cycle <= course.cycles
+    and @is_at(course, forecast, cycle - 1, 31)
+    and forecast.is_of(course)
+    and pools == course.pools
+  proved require stock.is_of(course, cycle)
+    and logbook.has_read(course.work, cycle)
+    and (@fault is not none or is_smooth(course, first_id(cycle)))
   claim never panics except [Generators.get]
   claim terminates
   claim if succeeds {
-    @is_at(plan, forecast, cycle, 0)
+    @is_at(course, forecast, cycle, 0)
       and @needs_only_new(old self, forecast, cycle)
-      and (not @has_room(plan, cycle) or is_ballot_error(result, plan, cycle))
+      and (not @has_room(course, cycle) or is_ballot_error(result, course, cycle))
   }
 
   if @is_resting(cycle) {
-    proof replica_rests(self, plan, forecast, cycle)
+    proof replica_rests(self, course, forecast, cycle)
     return @steady_error()
   }
 
   proof {
-    unfold plan.stopped_by(cycle - 1)
-    unfold plan.stopped_by(cycle)
+    unfold course.stopped_by(cycle - 1)
+    unfold course.stopped_by(cycle)
   }
 
   if @tracker.next_event == cycle {
-    suffer(edit @wounds, @tracker, cycle, @origin, pools, logbook, forecast, plan)
+    suffer(edit @wounds, @tracker, cycle, @origin, pools, logbook, forecast, course)
     prove every tenant in @tracker.tenants {
-      @wounds.due_of(tenant.order, cycle) == plan.due(id_of(tenant.order.item), cycle)
+      @wounds.due_of(tenant.order, cycle) == course.due(id_of(tenant.order.item), cycle)
     } by {
-      wounds.wounds_give_due(@wounds, plan, cycle, tenant.order)
+      wounds.wounds_give_due(@wounds, course, cycle, tenant.order)
     }
 
-    @tracker.note_strikes(cycle, forecast, order => @wounds.due_of(order, cycle), plan)
+    @tracker.note_strikes(cycle, forecast, order => @wounds.due_of(order, cycle), course)
   } else {
     proof {
-      tracker.no_tenant_is_struck(@tracker, plan, forecast, cycle)
-      quiet_wounds_match(@wounds, plan, cycle)
+      tracker.no_tenant_is_struck(@tracker, course, forecast, cycle)
+      quiet_wounds_match(@wounds, course, cycle)
     }
   }
 
   error = if @wounds.have_healed() {
-    proof wounds.healed_wounds_stay_ready(@wounds, plan, cycle)
+    proof wounds.healed_wounds_stay_ready(@wounds, course, cycle)
     @wounds.lasting_error()
   } else {
     past = Past { origin: @origin, changes: @tracker.changes, pools }
-    @wounds.run_cycle(cycle, stock.turns_due, logbook, past, plan) catch Fault(fault) {
+    @wounds.run_cycle(cycle, stock.turns_due, logbook, past, course) catch Fault(fault) {
       @fault = fault
       return none
     }
   }
 
-  @tracker.release(cycle, stock.vacant, pools, logbook, forecast, plan)
+  @tracker.release(cycle, stock.vacant, pools, logbook, forecast, course)
   error
 }
 
@@ -148,39 +150,39 @@ fn suffer(
   pools: Pools,
   logbook: Logbook,
   forecast: Forecast,
-  plan: ProofOnly<Course>,
+  course: ProofOnly<Course>,
 ) {
   spec time = first_id(cycle) - 1
-  proved require 1 <= cycle <= plan.cycles
-    and forecast.is_of(plan)
-    and pools == plan.pools
-    and origin.is_of(plan)
-  proved require wounds.match_up(plan, cycle, [])
-    and tracker.follows(plan, forecast, time, cycle - 1)
-    and logbook.has_read(plan.work, cycle)
+  proved require 1 <= cycle <= course.cycles
+    and forecast.is_of(course)
+    and pools == course.pools
+    and origin.is_of(course)
+  proved require wounds.match_up(course, cycle, [])
+    and tracker.follows(course, forecast, time, cycle - 1)
+    and logbook.has_read(course.work, cycle)
   claim never panics except [Generators.get]
   claim terminates
-  claim wounds.match_up(plan, cycle, none)
+  claim wounds.match_up(course, cycle, none)
 
   (first, end) = forecast.targets_in(cycle)
   proof {
-    tenants_are_placed(tracker, plan, forecast, time, cycle - 1)
-    earlier_hits_are_past(wounds, plan, cycle, forecast.hits[..first])
+    tenants_are_placed(tracker, course, forecast, time, cycle - 1)
+    earlier_hits_are_past(wounds, course, cycle, forecast.hits[..first])
   }
 
   for number in first..end {
-    invariant wounds.match_up(plan, cycle, forecast.hits[..number])
+    invariant wounds.match_up(course, cycle, forecast.hits[..number])
 
     slot = forecast.slots[number]
     if tracker.tenant_in(slot) is some(order) {
       spec id = id_of(order.item)
       proof {
-        placement.placed_slots_differ(plan, id, time)
-        workload.item_is_well_made(plan.work, id)
+        placement.placed_slots_differ(course, id, time)
+        workload.item_is_well_made(course.work, id)
       }
 
       offset = pools.offset_of(order.class, slot)
-      prove offset == plan.offset(id) and offset + plan.work.size(id) <= pools.heap_bytes
+      prove offset == course.offset(id) and offset + course.work.size(id) <= pools.heap_bytes
 
       burst = forecast.burst(Target { number, cycle })
       wounds.strike(
@@ -191,14 +193,14 @@ fn suffer(
         origin,
         logbook,
         proof_only(forecast.hits[..number]),
-        plan,
+        course,
       )
     } else {
-      proof vacant_slot_is_struck(wounds, tracker, plan, forecast, cycle, number)
+      proof vacant_slot_is_struck(wounds, tracker, course, forecast, cycle, number)
     }
   }
 
-  proof all_hits_are_in(wounds, plan, forecast, cycle, end)
+  proof all_hits_are_in(wounds, course, forecast, cycle, end)
 }
 
 // Whether every cycle after this one has its steady error.
@@ -212,20 +214,20 @@ pub fn TrackedReplica.may_run_out(
   stock: Stock,
   forecast: Forecast,
   cycle: ProofOnly<Int>,
-  plan: ProofOnly<Course>,
+  course: ProofOnly<Course>,
 ) -> Bool {
-  proved require cycle >= 1 and @is_at(plan, forecast, cycle, 0) and stock.is_of(plan, cycle)
+  proved require cycle >= 1 and @is_at(course, forecast, cycle, 0) and stock.is_of(course, cycle)
   claim never panics
   claim terminates
-  claim result or (@has_room(plan, cycle) and @has_fault_of(plan, cycle))
+  claim result or (@has_room(course, cycle) and @has_fault_of(course, cycle))
 
   if @fault is not none { return false }
-  proof counts_are_bounded(plan, first_id(cycle))
+  proof counts_are_bounded(course, first_id(cycle))
   for class in 0..class_count {
     if stock.vacant[class] + @tracker.surplus[class] < most_per_cycle[class] { return true }
   }
 
-  proof roomy_pools_last(plan, cycle, 32)
+  proof roomy_pools_last(course, cycle, 32)
   false
 }
 
@@ -240,29 +242,29 @@ pub inline fn TrackedReplica.place(
   vacant: Int,
   pools: Pools,
   forecast: Forecast,
-  plan: ProofOnly<Course>,
+  course: ProofOnly<Course>,
 ) -> (Position, Bool) {
   spec id = id_of(order.item)
   spec cycle = order.item.born
-  proved require plan.work.has_order(order)
-    and pools == plan.pools
-    and forecast.is_of(plan)
+  proved require course.work.has_order(order)
+    and pools == course.pools
+    and forecast.is_of(course)
     and @fault is none
-  proved require @is_at(plan, forecast, cycle, id - first_id(cycle)) and plan.has_room(id + 1)
-  proved require position == position_of(plan, id) and vacant == stock(plan, order.class, id)
+  proved require @is_at(course, forecast, cycle, id - first_id(cycle)) and course.has_room(id + 1)
+  proved require position == position_of(course, id) and vacant == stock(course, order.class, id)
   claim never panics
   claim terminates
   claim if succeeds {
-    @is_at(plan, forecast, cycle, id - first_id(cycle) + 1)
+    @is_at(course, forecast, cycle, id - first_id(cycle) + 1)
       and @has_only_placed(old self, list_of(order.class))
       and pools.has_slot(order.class, position)
       and pools.has_slot(order.class, result.0)
       and @tracker.needs_less(old @tracker, pools, forecast, cycle, position, result.0, result.1)
   }
 
-  proof { counts_are_bounded(plan, id) }
+  proof { counts_are_bounded(course, id) }
 
   last = u32(pools.by_class[order.class].first + vacant + @tracker.surplus[order.class] - 1)
-  has_moved = @tracker.allocate(order, position, last, pools, forecast, plan)
+  has_moved = @tracker.allocate(order, position, last, pools, forecast, course)
   (last, has_moved)
 }

@@ -10,7 +10,7 @@ import ./flight { packet_delay, sighting_delay }
 import ./forecast { Forecast, missed_item_is_spared }
 import ./manifest { Item, Order }
 import ./model/calm
-import ./model/course { Course, unplanned }
+import ./model/course { Course, no_course }
 import ./model/placement { is_placed }
 import ./model/workload { Workload, born, first_id, id_of }
 import ./pools { Pools, Position, Slot }
@@ -86,17 +86,17 @@ pub fn Tracker.allocate(
   last: Position,
   pools: Pools,
   forecast: Forecast,
-  plan: ProofOnly<Course> = unplanned(),
+  course: ProofOnly<Course> = no_course(),
 ) -> Bool {
   spec id = id_of(order.item)
   spec cycle = order.item.born
-  proved require plan.work.has_order(order) and pools == plan.pools and forecast.is_of(plan)
-  proved require @follows(plan, forecast, id, cycle) and plan.vacant(order.class, id).size > 0
-  proved require position == position_of(plan, id) and last == last_position(plan, id)
+  proved require course.work.has_order(order) and pools == course.pools and forecast.is_of(course)
+  proved require @follows(course, forecast, id, cycle) and course.vacant(order.class, id).size > 0
+  proved require position == position_of(course, id) and last == last_position(course, id)
   claim never panics
   claim terminates
   claim if succeeds {
-    @follows(plan, forecast, id + 1, cycle)
+    @follows(course, forecast, id + 1, cycle)
       and @needs_less(old self, pools, forecast, cycle, position, last, result)
       and (old @next_event <= cycle or @next_event > cycle)
       and @next_event <= old @next_event
@@ -120,7 +120,7 @@ pub fn Tracker.allocate(
     @next_event = min(@next_event, min(order.due, target.cycle))
   }
 
-  proof draw_is_followed(old self, self, plan, forecast, order, search, position, last, slot)
+  proof draw_is_followed(old self, self, course, forecast, order, search, position, last, slot)
   has_moved
 }
 
@@ -182,39 +182,39 @@ pub fn Tracker.note_strikes(
   cycle: u32,
   forecast: Forecast,
   due_of: fn(Order) -> Int,
-  plan: ProofOnly<Course> = unplanned(),
+  course: ProofOnly<Course> = no_course(),
 ) {
   spec time = first_id(cycle) - 1
   spec was = old self
-  proved require 1 <= cycle <= plan.cycles and @next_event == cycle and forecast.is_of(plan)
-  proved require @follows(plan, forecast, time, cycle - 1)
+  proved require 1 <= cycle <= course.cycles and @next_event == cycle and forecast.is_of(course)
+  proved require @follows(course, forecast, time, cycle - 1)
   proved require every tenant in @tenants {
-    due_of(tenant.order) == plan.due(id_of(tenant.order.item), cycle)
+    due_of(tenant.order) == course.due(id_of(tenant.order.item), cycle)
   }
 
   claim never panics
   claim terminates
-  claim @follows(plan, forecast, time, cycle) and @needs_only_new(was, forecast, cycle - 1, cycle)
+  claim @follows(course, forecast, time, cycle) and @needs_only_new(was, forecast, cycle - 1, cycle)
   claim @vacancies == was.vacancies
 
-  proof noting_starts(self, plan, forecast, cycle)
+  proof noting_starts(self, course, forecast, cycle)
   for index in 0..@tenants.size {
     invariant every at in index..@tenants.size { @tenants[at] == was.tenants[at] }
-    invariant have_noted(@changes, was.tenants, index, plan, cycle)
+    invariant have_noted(@changes, was.tenants, index, course, cycle)
 
     tenant = copy @tenants[index]
     spec changes = @changes
     if tenant.struck_in == cycle {
       due = due_of(tenant.order)
       if due != tenant.due {
-        reschedule(edit @changes, tenant.order, due, proof_only(plan.work), cycle)
+        reschedule(edit @changes, tenant.order, due, proof_only(course.work), cycle)
       }
 
       struck_in = forecast.next_target(tenant.slot, cycle)?.cycle else 0
       @tenants[index] = Tenant { ..tenant, due, struck_in }
     }
 
-    proof one_more_is_noted(changes, @changes, was.tenants, index, plan, cycle)
+    proof one_more_is_noted(changes, @changes, was.tenants, index, course, cycle)
   }
 
   spec noted = @tenants
@@ -223,7 +223,7 @@ pub fn Tracker.note_strikes(
   }
 
   @tenants.retain(tenant => tenant.struck_in > cycle)
-  proof noting_ends(was, self, noted, plan, forecast, cycle)
+  proof noting_ends(was, self, noted, course, forecast, cycle)
 }
 
 fn reschedule(
@@ -259,45 +259,45 @@ pub fn Tracker.release(
   pools: Pools,
   logbook: Logbook,
   forecast: Forecast,
-  plan: ProofOnly<Course> = unplanned(),
+  course: ProofOnly<Course> = no_course(),
 ) {
   spec time = first_id(cycle)
   spec was = old self
   proved require cycle >= 1
-    and pools == plan.pools
-    and forecast.is_of(plan)
-    and logbook.has_read(plan.work, cycle)
-  proved require @follows(plan, forecast, time - 1, cycle)
-  proved require every class in 0..class_count { vacant[class] == stock(plan, class, time) }
+    and pools == course.pools
+    and forecast.is_of(course)
+    and logbook.has_read(course.work, cycle)
+  proved require @follows(course, forecast, time - 1, cycle)
+  proved require every class in 0..class_count { vacant[class] == stock(course, class, time) }
   claim never panics
   claim terminates
-  claim @follows(plan, forecast, time, cycle)
+  claim @follows(course, forecast, time, cycle)
     and @needs_only_new(was, forecast, cycle, cycle)
     and @next_event > cycle
 
   proof {
-    tenants_can_leave(self, plan, forecast, cycle)
-    counts_are_bounded(plan, time)
+    tenants_can_leave(self, course, forecast, cycle)
+    counts_are_bounded(course, time)
   }
 
-  add_extra_frees(edit @surplus, @changes, cycle, plan)
+  add_extra_frees(edit @surplus, @changes, cycle, course)
   for index, tenant in @tenants {
-    invariant has_surplus(@surplus, plan, time) and @has_released(was, index, plan, cycle)
+    invariant has_surplus(@surplus, course, time) and @has_released(was, index, course, cycle)
 
     if tenant.due != cycle { continue }
     class = tenant.order.class
-    proof freed_slot_is_listed(plan, cycle, id_of(tenant.order.item))
+    proof freed_slot_is_listed(course, cycle, id_of(tenant.order.item))
 
     // A sweep frees the newest items first, so the oldest ends up last in the list.
     last = pools.by_class[class].first + vacant[class] + @surplus[class] - 1
-    position = u32(last - older_and_due(tenant.order, cycle, @changes, logbook, plan))
+    position = u32(last - older_and_due(tenant.order, cycle, @changes, logbook, course))
     @vacancies.push(Vacancy { slot: tenant.slot, position })
     @tops[class] = max(@tops[class], position + 1)
   }
 
   @tenants.retain(tenant => tenant.due != cycle)
   @next_event = soonest_event(@tenants)
-  proof releasing_ends(was, self, plan, forecast, cycle)
+  proof releasing_ends(was, self, course, forecast, cycle)
 }
 
 inline fn soonest_event(tenants: [Tenant]) -> Int {
@@ -314,17 +314,17 @@ inline fn add_extra_frees(
   edit surplus: [Int; class_count],
   changes: [Change],
   cycle: u32,
-  plan: ProofOnly<Course>,
+  course: ProofOnly<Course>,
 ) {
   spec time = first_id(cycle)
   proved require cycle >= 1
-    and are_changes(changes, plan, cycle)
-    and plan.has_room(time - 1)
-    and has_surplus(surplus, plan, time - 1)
+    and are_changes(changes, course, cycle)
+    and course.has_room(time - 1)
+    and has_surplus(surplus, course, time - 1)
   claim never panics
-  claim has_surplus(surplus, plan, time)
+  claim has_surplus(surplus, course, time)
 
-  proof { counts_are_bounded(plan, time - 1) }
+  proof { counts_are_bounded(course, time - 1) }
 
   for index, change in changes {
     invariant every class in 0..class_count {
@@ -334,13 +334,13 @@ inline fn add_extra_frees(
     surplus[change.order.class] += change.extra_frees(cycle)
   }
 
-  proof placement.items_are_freed(plan, cycle)
+  proof placement.items_are_freed(course, cycle)
   prove every class in 0..class_count {
-    plan.vacant(class, time).size == stock(plan, class, time) + surplus[class]
+    course.vacant(class, time).size == stock(course, class, time) + surplus[class]
   } by {
-    changes_account_for_frees(changes, plan, class, cycle, time)
-    placement.freed_in_order(plan, class, cycle, 0)
-    workload.due_items_leave(plan.work, class, cycle, time)
+    changes_account_for_frees(changes, course, class, cycle, time)
+    placement.freed_in_order(course, class, cycle, 0)
+    workload.due_items_leave(course.work, class, cycle, time)
   }
 }
 
@@ -354,29 +354,29 @@ fn older_and_due(
   cycle: u32,
   changes: [Change],
   logbook: Logbook,
-  plan: ProofOnly<Course>,
+  course: ProofOnly<Course>,
 ) -> Int {
   spec id = id_of(order.item)
-  proved require plan.work.has_order(order) and 1 <= order.item.born < cycle
-  proved require are_changes(changes, plan, cycle) and logbook.has_read(plan.work, cycle)
+  proved require course.work.has_order(order) and 1 <= order.item.born < cycle
+  proved require are_changes(changes, course, cycle) and logbook.has_read(course.work, cycle)
   claim never panics
   claim terminates
-  claim result == plan.sum(:due(order.class), cycle, id)
+  claim result == course.sum(:due(order.class), cycle, id)
 
   proof {
-    changes_account_for_frees(changes, plan, order.class, cycle, id)
-    workload.pool_is_within_peak(plan.work, order.class, cycle, id)
+    changes_account_for_frees(changes, course, order.class, cycle, id)
+    workload.pool_is_within_peak(course.work, order.class, cycle, id)
   }
 
   var count = if order.item.kind is :turn {
-    older_turns_due(order, cycle, logbook, proof_only(plan.work))
+    older_turns_due(order, cycle, logbook, proof_only(course.work))
   } else {
-    older_items_due(order, cycle, logbook, proof_only(plan.work))
+    older_items_due(order, cycle, logbook, proof_only(course.work))
   }
 
   for index, change in changes {
     invariant count
-      == plan.work.sum(:due(order.class), cycle, id)
+      == course.work.sum(:due(order.class), cycle, id)
         + extra_frees(changes[..index], order.class, cycle, id)
 
     if change.order.class == order.class and change.order.item.is_older_than(order.item) {

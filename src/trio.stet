@@ -3,7 +3,7 @@
 import random
 import ./flight { Computer, Output, Slack, Stage, start_of }
 import ./heap { Fault }
-import ./model/course { Course, unplanned }
+import ./model/course { Course, no_course }
 import ./radiation { Burst }
 import ./sensors { Readings }
 import ./vote { Ballots, ReplicaIndex }
@@ -120,16 +120,16 @@ pub type Trio {
 pub fn Trio.boot(
   slack: Slack,
   layouts: [random.Rng; 3],
-  plan: ProofOnly<Course> = unplanned(),
+  course: ProofOnly<Course> = no_course(),
 ) -> Trio {
   claim never panics
   claim terminates
   claim every index in 0..3 {
-    result.replicas[index] == Replica { computer: Computer.boot(slack, layouts[index], plan) }
+    result.replicas[index] == Replica { computer: Computer.boot(slack, layouts[index], course) }
   }
 
   Trio {
-    replicas: three(index => Replica { computer: Computer.boot(slack, layouts[index], plan) }),
+    replicas: three(index => Replica { computer: Computer.boot(slack, layouts[index], course) }),
   }
 }
 

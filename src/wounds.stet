@@ -10,7 +10,7 @@ import ./heap { Fault, word_bytes }
 import ./lanes { Generators }
 import ./manifest { Item, Kind, Order }
 import ./model/calm
-import ./model/course { Course, head_at, link_trouble, unplanned }
+import ./model/course { Course, head_at, link_trouble, no_course }
 import ./model/outline
 import ./model/placement
 import ./model/scars { Hit, Scar, scar_of_hits }
@@ -72,41 +72,41 @@ pub fn Wounds.strike(
   origin: Origin,
   logbook: Logbook,
   hits: ProofOnly<[Hit]>,
-  plan: ProofOnly<Course>,
+  course: ProofOnly<Course>,
 ) {
   spec id = id_of(order.item)
-  spec hit = Hit { cycle, slot: plan.slot(id), burst }
+  spec hit = Hit { cycle, slot: course.slot(id), burst }
   proved require cycle >= 1
-    and @match_up(plan, cycle, hits)
-    and plan.work.has_order(order)
-    and plan.is_live(id, cycle)
-  proved require offset == plan.offset(id)
+    and @match_up(course, cycle, hits)
+    and course.work.has_order(order)
+    and course.is_live(id, cycle)
+  proved require offset == course.offset(id)
     and burst.fits(burst.heap_bytes)
-    and offset + plan.work.size(id) <= burst.heap_bytes
-  proved require plan.has_room(first_id(cycle) - 1)
-    and origin.is_of(plan)
-    and logbook.has_read(plan.work, cycle)
+    and offset + course.work.size(id) <= burst.heap_bytes
+  proved require course.has_room(first_id(cycle) - 1)
+    and origin.is_of(course)
+    and logbook.has_read(course.work, cycle)
   claim never panics except [Generators.get]
   claim terminates
-  claim @match_up(plan, cycle, hits + [hit])
+  claim @match_up(course, cycle, hits + [hit])
 
   if order.item.kind is :control {
     if @control is none {
       added = control_wound(retrace.heading(origin.instruments, cycle) +% @heading_error)
-      proof new_wound_matches(added, plan, cycle, hits)
+      proof new_wound_matches(added, course, cycle, hits)
       @control = added
     }
 
     spec was = self
     edit wound = @control else return
     wound.strike(offset, burst)
-    proof one_wound_is_struck(was, self, 0, plan, cycle, hits, id, burst)
+    proof one_wound_is_struck(was, self, 0, course, cycle, hits, id, burst)
   } else {
     var readings: Readings? = none
-    index = @find_or_add(order, cycle, logbook, edit readings, proof_only(hits), plan)
+    index = @find_or_add(order, cycle, logbook, edit readings, proof_only(hits), course)
     spec was = self
     @blocks[index].strike(offset, burst)
-    proof one_wound_is_struck(was, self, index, plan, cycle, hits, id, burst)
+    proof one_wound_is_struck(was, self, index, course, cycle, hits, id, burst)
   }
 }
 
@@ -165,32 +165,34 @@ fn Wounds.find_or_add(
   logbook: Logbook,
   edit readings: Readings?,
   hits: ProofOnly<[Hit]?>,
-  plan: ProofOnly<Course>,
+  course: ProofOnly<Course>,
 ) -> Size {
   spec id = id_of(order.item)
-  proved require @match_up(plan, cycle, hits) and plan.work.has_order(order) and id != 0
-  proved require readings is none or readings == plan.work.readings(order.item.born)
-  proved require (plan.is_live(id, cycle) or plan.work.is_live(id, cycle))
-    and logbook.has_read(plan.work, cycle)
+  proved require @match_up(course, cycle, hits) and course.work.has_order(order) and id != 0
+  proved require readings is none or readings == course.work.readings(order.item.born)
+  proved require (course.is_live(id, cycle) or course.work.is_live(id, cycle))
+    and logbook.has_read(course.work, cycle)
   claim never panics except [Generators.get]
   claim terminates
-  claim @match_up(plan, cycle, hits) and result < @blocks.size and @blocks[result].id() == id
+  claim @match_up(course, cycle, hits) and result < @blocks.size and @blocks[result].id() == id
   claim every wound in old @blocks { @has(wound.id()) }
-  claim readings is none or readings == plan.work.readings(order.item.born)
+  claim readings is none or readings == course.work.readings(order.item.born)
 
   index = @blocks.find_where(wound => not is_older(order.item, wound.order.item)) else @blocks.size
   if index < @blocks.size and @blocks[index].order.item == order.item { return index }
   prove (every at in 0..index { @blocks[at].id() > id })
     and every at in index..@blocks.size { @blocks[at].id() < id }
-  prove is_unharmed(plan, id, cycle, hits)
+  prove is_unharmed(course, id, cycle, hits)
 
   if readings is none {
-    var instruments = logbook.instruments(order.item.born, proof_only(plan.work), proof_only(cycle))
+    var instruments =
+      logbook.instruments(order.item.born, proof_only(course.work), proof_only(cycle))
     readings = sensors.read(edit instruments)
   }
 
-  wound = item_wound(order, readings else panic("they've been read"), cycle, proof_only(plan.work))
-  proof new_wound_matches(wound, plan, cycle, hits)
+  wound =
+    item_wound(order, readings else panic("they've been read"), cycle, proof_only(course.work))
+  proof new_wound_matches(wound, course, cycle, hits)
   @blocks.insert(index, wound)
 
   index
@@ -265,31 +267,31 @@ pub fn Wounds.run_cycle(
   turns_due: Int,
   logbook: Logbook,
   past: Past,
-  plan: ProofOnly<Course>,
+  course: ProofOnly<Course>,
 ) -> Output {
-  proved require @match_up(plan, cycle, none)
-    and past.is_of(plan, cycle)
-    and logbook.has_read(plan.work, cycle)
-  proved require turns_due == plan.work.total(:due(1), cycle)
+  proved require @match_up(course, cycle, none)
+    and past.is_of(course, cycle)
+    and logbook.has_read(course.work, cycle)
+  proved require turns_due == course.work.total(:due(1), cycle)
   claim never panics except [Generators.get]
   claim terminates
-  claim if fails Fault(fault) { plan.sweep_trouble(cycle) == fault }
+  claim if fails Fault(fault) { course.sweep_trouble(cycle) == fault }
   claim if succeeds {
-    plan.sweep_trouble(cycle) is none
-      and is_error(result, plan.output(cycle), plan.work.output(cycle))
-      and @are_ready(plan, cycle + 1)
+    course.sweep_trouble(cycle) is none
+      and is_error(result, course.output(cycle), course.work.output(cycle))
+      and @are_ready(course, cycle + 1)
   }
 
   sends_all = @blocks.any(wound => wound.affects_checksum(cycle))
-  if sends_all { @add_due_packets(cycle, logbook, plan) }
+  if sends_all { @add_due_packets(cycle, logbook, course) }
 
-  proof workload.watchdog_never_fires(plan.work, cycle)
+  proof workload.watchdog_never_fires(course.work, cycle)
   var spare_steps = (flight.peak_turns - turns_due) * max_turn_ticks
-  sightings = @sweep(:sighting, edit spare_steps, cycle, past, proof_only(sends_all), plan)
-  turns = @sweep(:turn, edit spare_steps, cycle, past, proof_only(sends_all), plan)
-  packets = @sweep(:packet, edit spare_steps, cycle, past, proof_only(sends_all), plan)
-  fix = fix_error(edit @sighted, sightings, cycle, logbook, plan)
-  @end_cycle(cycle, turns.value, plan)
+  sightings = @sweep(:sighting, edit spare_steps, cycle, past, proof_only(sends_all), course)
+  turns = @sweep(:turn, edit spare_steps, cycle, past, proof_only(sends_all), course)
+  packets = @sweep(:packet, edit spare_steps, cycle, past, proof_only(sends_all), course)
+  fix = fix_error(edit @sighted, sightings, cycle, logbook, course)
+  @end_cycle(cycle, turns.value, course)
   Output { fix, heading: @heading_error, checksum: packets.checksum -% packets.right_checksum }
 }
 
@@ -303,20 +305,22 @@ inline fn Wounds.sweep(
   cycle: u32,
   past: Past,
   sends_all: ProofOnly<Bool>,
-  plan: ProofOnly<Course>,
+  course: ProofOnly<Course>,
 ) -> Share {
-  proved require list is not :control and @match_up(plan, cycle, none) and past.is_of(plan, cycle)
-  proved require @can_send(plan.work, cycle, sends_all)
-    and has_spare_steps(plan, list, cycle, first_id(cycle), spare_steps)
+  proved require list is not :control
+    and @match_up(course, cycle, none)
+    and past.is_of(course, cycle)
+  proved require @can_send(course.work, cycle, sends_all)
+    and has_spare_steps(course, list, cycle, first_id(cycle), spare_steps)
   claim never panics
   claim terminates
-  claim if fails Fault(fault) { plan.list_trouble(list, cycle) == fault }
+  claim if fails Fault(fault) { course.list_trouble(list, cycle) == fault }
   claim if succeeds {
-    plan.list_trouble(list, cycle) is none
-      and result.is_of(plan, list, cycle, 0, sends_all, spare_steps)
+    course.list_trouble(list, cycle) is none
+      and result.is_of(course, list, cycle, 0, sends_all, spare_steps)
   }
 
-  proof heads_match(self, plan, cycle)
+  proof heads_match(self, course, cycle)
   if @control is some(wound) {
     at = if list is :sighting {
       flight.sightings_at
@@ -326,24 +330,24 @@ inline fn Wounds.sweep(
       flight.packets_at
     }
 
-    wound.follow_link(at / word_bytes, list, cycle, past, plan)
+    wound.follow_link(at / word_bytes, list, cycle, past, course)
   }
 
   proof if @control is none {
-    unscarred_link_holds(plan.link_to(plan.older(list, cycle, first_id(cycle))))
+    unscarred_link_holds(course.link_to(course.older(list, cycle, first_id(cycle))))
   }
 
-  prove plan.head_trouble(list, cycle) is none
+  prove course.head_trouble(list, cycle) is none
   var share = Share {}
   spec var below = first_id(cycle)
   for index, wound in @blocks {
     invariant below == if index > 0 { @blocks[index - 1].id() } else { first_id(cycle) }
-    invariant share.is_of(plan, list, cycle, below, sends_all, spare_steps)
+    invariant share.is_of(course, list, cycle, below, sends_all, spare_steps)
 
     proof gap_is_swept(
       self,
       share,
-      plan,
+      course,
       list,
       cycle,
       wound.id() + 1,
@@ -352,12 +356,12 @@ inline fn Wounds.sweep(
       spare_steps,
     )
     if wound.order.item.kind == list {
-      share.add(wound, edit spare_steps, cycle, past, sends_all, plan)
+      share.add(wound, edit spare_steps, cycle, past, sends_all, course)
     } else {
       proof gap_is_swept(
         self,
         share,
-        plan,
+        course,
         list,
         cycle,
         wound.id(),
@@ -370,7 +374,7 @@ inline fn Wounds.sweep(
     spec below = wound.id()
   }
 
-  proof gap_is_swept(self, share, plan, list, cycle, 0, below, sends_all, spare_steps)
+  proof gap_is_swept(self, share, course, list, cycle, 0, below, sends_all, spare_steps)
   share
 }
 
@@ -381,24 +385,24 @@ inline fn Share.add(
   cycle: u32,
   past: Past,
   sends_all: ProofOnly<Bool>,
-  plan: ProofOnly<Course>,
+  course: ProofOnly<Course>,
 ) {
   spec id = wound.id()
   spec kind = wound.order.item.kind
-  proved require wound.is_item(plan.work, cycle)
-    and wound.matches(plan, cycle, none)
-    and past.is_of(plan, cycle)
-  proved require @is_of(plan, kind, cycle, id + 1, sends_all, spare_steps)
+  proved require wound.is_item(course.work, cycle)
+    and wound.matches(course, cycle, none)
+    and past.is_of(course, cycle)
+  proved require @is_of(course, kind, cycle, id + 1, sends_all, spare_steps)
     and (sends_all or not wound.affects_checksum(cycle))
   claim never panics
   claim terminates
-  claim if fails Fault(fault) { plan.trouble_below(kind, cycle, id + 1) == fault }
+  claim if fails Fault(fault) { course.trouble_below(kind, cycle, id + 1) == fault }
 
-  claim if succeeds { @is_of(plan, kind, cycle, id, sends_all, spare_steps) }
+  claim if succeeds { @is_of(course, kind, cycle, id, sends_all, spare_steps) }
 
   proof {
-    wound_has_its_words(wound, plan, cycle)
-    unfold plan.item_trouble(id, cycle)
+    wound_has_its_words(wound, course, cycle)
+    unfold course.item_trouble(id, cycle)
   }
 
   list = wound.order.item.kind
@@ -410,30 +414,30 @@ inline fn Share.add(
     }
 
     if list is :packet and is_due {
-      @right_checksum = wound.right_checksum(@right_checksum, proof_only(plan.work))
+      @right_checksum = wound.right_checksum(@right_checksum, proof_only(course.work))
     }
   }
 
   if not wound.is_freed {
     // The steps of the blocks that weren't hit are only known to be within a bound.
-    proof steps_are_counted(plan, list, cycle, id)
+    proof steps_are_counted(course, list, cycle, id)
     spare_steps -= wound.steps()
     if spare_steps < 0 { fail NoShortcut {} }
 
-    prove plan.steps(list, cycle, id) <= watchdog_steps
+    prove course.steps(list, cycle, id) <= watchdog_steps
     @count +%= 1
     if list is :sighting or (list is :turn and wound.is_due()) {
       @value +%= wound.damaged[flight.bearing_at / word_bytes]
     }
 
     if list is :packet and wound.is_due() {
-      @checksum = wound.checksum(@checksum, proof_only(cycle), plan)
+      @checksum = wound.checksum(@checksum, proof_only(cycle), course)
     }
 
-    wound.follow_link(0, list, cycle, past, plan)
+    wound.follow_link(0, list, cycle, past, course)
   }
 
-  proof item_is_swept(old self, self, plan, cycle, id, sends_all, old spare_steps, spare_steps)
+  proof item_is_swept(old self, self, course, cycle, id, sends_all, old spare_steps, spare_steps)
 }
 
 fn Wound.right_checksum(self, start: u32, work: ProofOnly<Workload>) -> u32 {
@@ -453,17 +457,17 @@ fn Wound.right_checksum(self, start: u32, work: ProofOnly<Workload>) -> u32 {
   checksum
 }
 
-fn Wound.checksum(self, start: u32, cycle: ProofOnly<Int>, plan: ProofOnly<Course>) -> u32 {
-  spec count = plan.struck(@id(), cycle, 12)
+fn Wound.checksum(self, start: u32, cycle: ProofOnly<Int>, course: ProofOnly<Course>) -> u32 {
+  spec count = course.struck(@id(), cycle, 12)
   proved require 16 <= @size and every at in 12..@size {
-    at % 4 != 0 or @damaged[at / 4] == plan.struck(@id(), cycle, at)
+    at % 4 != 0 or @damaged[at / 4] == course.struck(@id(), cycle, at)
   }
 
   claim never panics
   claim if 16 + 4 * count > @size {
     fails :overrun
   } else {
-    succeeds and result == plan.add_samples(start, @id(), cycle, count)
+    succeeds and result == course.add_samples(start, @id(), cycle, count)
   }
 
   samples = Int(@damaged[flight.sample_count_at / word_bytes])
@@ -483,29 +487,29 @@ fn Wound.affects_checksum(self, cycle: Int) -> Bool {
 }
 
 // A checksum depends on the order of all its packets, so those that weren't hit are needed too.
-fn Wounds.add_due_packets(edit self, cycle: u32, logbook: Logbook, plan: ProofOnly<Course>) {
-  proved require @match_up(plan, cycle, none) and logbook.has_read(plan.work, cycle)
+fn Wounds.add_due_packets(edit self, cycle: u32, logbook: Logbook, course: ProofOnly<Course>) {
+  proved require @match_up(course, cycle, none) and logbook.has_read(course.work, cycle)
   claim never panics except [Generators.get]
   claim terminates
-  claim @match_up(plan, cycle, none) and @can_send(plan.work, cycle, true)
+  claim @match_up(course, cycle, none) and @can_send(course.work, cycle, true)
 
   recorded = Int(cycle) - packet_delay
   if recorded < 1 { return }
-  manifest = logbook.manifest(recorded, proof_only(plan.work), proof_only(cycle))
+  manifest = logbook.manifest(recorded, proof_only(course.work), proof_only(cycle))
   spec first = first_id(recorded) + workload.first_row(:packet)
   var readings: Readings? = none
   for index in 0..manifest.count(:packet) {
-    invariant readings is none or readings == plan.work.readings(recorded)
-    invariant @match_up(plan, cycle, none) and every id in first..first + index { @has(id) }
+    invariant readings is none or readings == course.work.readings(recorded)
+    invariant @match_up(course, cycle, none) and every id in first..first + index { @has(id) }
 
-    proof unfold plan.work.class(first + index)
+    proof unfold course.work.class(first + index)
     _ = @find_or_add(
       manifest.order(Item { kind: :packet, born: recorded, index }),
       cycle,
       logbook,
       edit readings,
       proof_only(none),
-      plan,
+      course,
     )
   }
 }
@@ -537,14 +541,14 @@ fn Wound.follow_link(
   list: Kind,
   cycle: u32,
   past: Past,
-  plan: ProofOnly<Course>,
+  course: ProofOnly<Course>,
 ) {
   spec holder = @order.item
-  spec target = plan.link_to(
-    plan.older(list, cycle, if holder.kind is :control { first_id(cycle) } else { @id() })
+  spec target = course.link_to(
+    course.older(list, cycle, if holder.kind is :control { first_id(cycle) } else { @id() })
   )
-  proved require word + 1 < link_words and past.is_of(plan, cycle) and list is not :control
-  proved require holder.kind is :control or (holder.kind == list and @is_item(plan.work, cycle))
+  proved require word + 1 < link_words and past.is_of(course, cycle) and list is not :control
+  proved require holder.kind is :control or (holder.kind == list and @is_item(course.work, cycle))
   claim never panics
   claim terminates
   claim if succeeds {
@@ -568,20 +572,20 @@ fn Wound.follow_link(
 
   // Zeroing any bit that was set breaks the seal, and each bit is set in one word or the other.
   if (wiped & seal_wiped) != 0 { fail Fault.bad_link }
-  link = past.link(@order.item, list, cycle, plan)
+  link = past.link(@order.item, list, cycle, course)
   if (link & wiped) != 0 or (~link & seal_wiped) != 0 { fail Fault.bad_link }
 }
 
 // Takes the wounds on to the start of the next cycle.
-fn Wounds.end_cycle(edit self, cycle: u32, turned: u32, plan: ProofOnly<Course>) {
-  proved require cycle >= 1 and @match_up(plan, cycle, none)
+fn Wounds.end_cycle(edit self, cycle: u32, turned: u32, course: ProofOnly<Course>) {
+  proved require cycle >= 1 and @match_up(course, cycle, none)
   proved require turned
-    == u32.wrap(plan.total(:value(:turn), cycle) - plan.work.total(:value(:turn), cycle))
+    == u32.wrap(course.total(:value(:turn), cycle) - course.work.total(:value(:turn), cycle))
   claim never panics
   claim terminates
-  claim @are_ready(plan, cycle + 1)
+  claim @are_ready(course, cycle + 1)
 
-  proof { heads_match(self, plan, cycle) }
+  proof { heads_match(self, course, cycle) }
 
   @heading_error +%= turned
   if @control is some(wound) {
@@ -589,25 +593,25 @@ fn Wounds.end_cycle(edit self, cycle: u32, turned: u32, plan: ProofOnly<Course>)
   }
 
   @control = none
-  prove @heading_error == calm.heading_error(plan, cycle)
-  for index in 0..@blocks.size { @blocks[index].age(proof_only(cycle), plan) }
+  prove @heading_error == calm.heading_error(course, cycle)
+  for index in 0..@blocks.size { @blocks[index].age(proof_only(cycle), course) }
 
   spec aged = @blocks
   prove are_in_order(aged)
   @blocks.retain(wound => not wound.is_freed or cycle < wound.order.due)
-  proof cycle_ends(old self, self, aged, plan, cycle)
+  proof cycle_ends(old self, self, aged, course, cycle)
 }
 
-inline fn Wound.age(edit self, cycle: ProofOnly<Int>, plan: ProofOnly<Course>) {
-  proved require @is_item(plan.work, cycle) and @matches(plan, cycle, none)
+inline fn Wound.age(edit self, cycle: ProofOnly<Int>, course: ProofOnly<Course>) {
+  proved require @is_item(course.work, cycle) and @matches(course, cycle, none)
   claim never panics
-  claim @order == old @order and @matches(plan, cycle + 1, [])
+  claim @order == old @order and @matches(course, cycle + 1, [])
 
   spec id = @id()
   proof {
-    unfold @matches(plan, cycle, none)
-    wound_has_its_words(self, plan, cycle)
-    placement.due_follows_life(plan, id, cycle)
+    unfold @matches(course, cycle, none)
+    wound_has_its_words(self, course, cycle)
+    placement.due_follows_life(course, id, cycle)
   }
 
   // The link was unchanged, and may be rewritten from here on.
@@ -617,7 +621,7 @@ inline fn Wound.age(edit self, cycle: ProofOnly<Int>, plan: ProofOnly<Course>) {
   @is_freed |= @is_due()
   @damaged[delay_at / word_bytes] -%= 1
   prove @is_freed or every at in 8..@size {
-    at % 4 != 0 or @damaged[at / 4] == plan.stored(id, cycle + 1, at)
+    at % 4 != 0 or @damaged[at / 4] == course.stored(id, cycle + 1, at)
   }
 }
 
@@ -627,20 +631,20 @@ fn fix_error(
   share: Share,
   cycle: u32,
   logbook: Logbook,
-  plan: ProofOnly<Course>,
+  course: ProofOnly<Course>,
 ) -> u32? {
-  spec work = plan.work
+  spec work = course.work
   proved require cycle >= 1 and are_sighted(sighted, work) and logbook.has_read(work, cycle)
   proved require share.value
-    == u32.wrap(plan.total(:value(:sighting), cycle) - work.total(:value(:sighting), cycle))
+    == u32.wrap(course.total(:value(:sighting), cycle) - work.total(:value(:sighting), cycle))
   proved require share.count
-    == u32.wrap(plan.total(:steps(:sighting), cycle) - work.total(:steps(:sighting), cycle))
-  proved require plan.total(:steps(:sighting), cycle) <= watchdog_steps
+    == u32.wrap(course.total(:steps(:sighting), cycle) - work.total(:steps(:sighting), cycle))
+  proved require course.total(:steps(:sighting), cycle) <= watchdog_steps
   claim never panics except [Generators.get]
   claim terminates
   claim if succeeds {
     are_sighted(sighted, work)
-      and is_fix_error(result, plan.output(cycle).fix, work.output(cycle).fix)
+      and is_fix_error(result, course.output(cycle).fix, work.output(cycle).fix)
   }
 
   proof workload.watchdog_never_fires(work, cycle)

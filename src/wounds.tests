@@ -29,7 +29,7 @@ fn Patient.new(seed: u64) -> Patient {
 // Returns the cycle that will now free the item.
 fn Patient.strike(edit self, order: Order, offset: Size, burst: Burst) -> Int {
   logbook = Logbook { survey: @survey, lane: 0, origin: 0 }
-  @wounds.strike(order, offset, burst, @cycle, @origin, logbook, proof_only([]), unplanned())
+  @wounds.strike(order, offset, burst, @cycle, @origin, logbook, proof_only([]), no_course())
   due = @wounds.due_of(order, @cycle)
   @changes.retain(change => change.order != order)
   if due != order.due { @changes.push(Change { order, due }) }
@@ -39,7 +39,7 @@ fn Patient.strike(edit self, order: Order, offset: Size, burst: Burst) -> Int {
 fn Patient.run_cycle(edit self, turns_due: Int = 0) -> Output {
   logbook = Logbook { survey: @survey, lane: 0, origin: 0 }
   past = Past { origin: @origin, changes: @changes, pools: @pools }
-  error = @wounds.run_cycle(@cycle, turns_due, logbook, past, unplanned())
+  error = @wounds.run_cycle(@cycle, turns_due, logbook, past, no_course())
   @survey.read(@cycle, 1)
   @cycle += 1
   error

@@ -18,7 +18,7 @@ import ./workload { Measure, Workload, born, first_id, kind_of }
 pub spec data Course { work: Workload, pools: Pools, storm: Storm, cycles: u32, layout: Rng }
 
 // This stands in where there's nothing to prove, as in a test.
-pub fn unplanned() -> ProofOnly<Course> {
+pub fn no_course() -> ProofOnly<Course> {
   spec rng = random.new(0)
   proof_only(
     Course {

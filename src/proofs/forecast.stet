@@ -61,15 +61,15 @@ proof fn no_hits_are_no_bursts(forecast: Forecast, pools: Pools, cycle: Int) {
   }
 }
 
-proof fn rest_is_calm(forecast: Forecast, plan: Course, cycle: Int, until: Int) {
-  require 1 <= cycle, forecast.last_cycle < cycle, plan.storm_before(cycle).bursts_left == 0
-  require forecast.has_cycles(plan, cycle)
+proof fn rest_is_calm(forecast: Forecast, course: Course, cycle: Int, until: Int) {
+  require 1 <= cycle, forecast.last_cycle < cycle, course.storm_before(cycle).bursts_left == 0
+  require forecast.has_cycles(course, cycle)
   decreases until - cycle
-  claim forecast.has_cycles(plan, until)
+  claim forecast.has_cycles(course, until)
 
   if cycle < until {
-    no_hits_are_no_bursts(forecast, plan.pools, cycle)
-    rest_is_calm(forecast, plan, cycle + 1, until)
+    no_hits_are_no_bursts(forecast, course.pools, cycle)
+    rest_is_calm(forecast, course, cycle + 1, until)
   }
 }
 
@@ -156,35 +156,38 @@ proof fn burst_is_added(
 }
 
 // A placed item's words get the scars of its slot's targets.
-pub proof fn item_gets_its_hits(forecast: Forecast, plan: Course, id: Int, cycle: Int) {
-  require forecast.is_of(plan), 1 <= cycle <= plan.cycles, id >= 0
-  require plan.has_room(32 * cycle - 1), plan.is_live(id, cycle)
-  claim every at in 0..plan.work.size(id) {
+pub proof fn item_gets_its_hits(forecast: Forecast, course: Course, id: Int, cycle: Int) {
+  require forecast.is_of(course), 1 <= cycle <= course.cycles, id >= 0
+  require course.has_room(32 * cycle - 1), course.is_live(id, cycle)
+  claim every at in 0..course.work.size(id) {
     at % 4 != 0
-      or plan.scar(id, cycle, at)
-        == scar_of_hits(forecast.hits, cycle, plan.slot(id), plan.offset(id) + at)
+      or course.scar(id, cycle, at)
+        == scar_of_hits(forecast.hits, cycle, course.slot(id), course.offset(id) + at)
   } by {
-    prove plan.offset(id) + at < plan.pools.heap_bytes
-      and plan.pools.slot_of(plan.offset(id) + at) == plan.slot(id)
-      and plan.offset(id) % 4 == 0
+    prove course.offset(id) + at < course.pools.heap_bytes
+      and course.pools.slot_of(course.offset(id) + at) == course.slot(id)
+      and course.offset(id) % 4 == 0
   }
 
-  placement.placed_slots_differ(plan, id, 32 * cycle - 1)
-  workload.item_is_well_made(plan.work, id)
-  prove has_bursts(forecast.hits, plan.pools, cycle, plan.bursts(cycle))
+  placement.placed_slots_differ(course, id, 32 * cycle - 1)
+  workload.item_is_well_made(course.work, id)
+  prove has_bursts(forecast.hits, course.pools, cycle, course.bursts(cycle))
 }
 
-pub proof fn missed_item_is_spared(forecast: Forecast, plan: Course, id: Int, cycle: Int) {
-  require forecast.is_of(plan), 1 <= cycle <= plan.cycles, id >= 0, plan.has_room(32 * cycle - 1)
-  require not plan.is_live(id, cycle) or forecast.spares(plan.slot(id), cycle - 1, cycle + 1)
-  claim calm.is_spared(plan, id, cycle)
+pub proof fn missed_item_is_spared(forecast: Forecast, course: Course, id: Int, cycle: Int) {
+  require forecast.is_of(course),
+    1 <= cycle <= course.cycles,
+    id >= 0,
+    course.has_room(32 * cycle - 1)
+  require not course.is_live(id, cycle) or forecast.spares(course.slot(id), cycle - 1, cycle + 1)
+  claim calm.is_spared(course, id, cycle)
 
-  if plan.is_live(id, cycle) {
-    item_gets_its_hits(forecast, plan, id, cycle)
+  if course.is_live(id, cycle) {
+    item_gets_its_hits(forecast, course, id, cycle)
     prove every at in 0..128 {
-      scar_of_hits(forecast.hits, cycle, plan.slot(id), plan.offset(id) + at) == Scar {}
+      scar_of_hits(forecast.hits, cycle, course.slot(id), course.offset(id) + at) == Scar {}
     } by {
-      scars.other_hits_are_ignored(forecast.hits, 0, cycle, plan.slot(id), plan.offset(id) + at)
+      scars.other_hits_are_ignored(forecast.hits, 0, cycle, course.slot(id), course.offset(id) + at)
     }
   }
 }
@@ -205,7 +208,7 @@ spec fn Run.index_of(self, burst: Burst, hit: Int, pools: Pools) -> Int {
   if @step == 1 { distance } else if @step == 2 { distance / 2 } else { distance / 4 }
 }
 
-pub proof fn forecast_fits_any_layout(forecast: Forecast, plan: Course, other: Course) {
-  require forecast.is_of(plan), other == Course { ..plan, layout: other.layout }
+pub proof fn forecast_fits_any_layout(forecast: Forecast, course: Course, other: Course) {
+  require forecast.is_of(course), other == Course { ..course, layout: other.layout }
   claim forecast.is_of(other)
 }
