@@ -16,9 +16,15 @@ pub data Item { kind: Kind, born: Int, index: Int }
 
 pub const control_block = Item { kind: :control, born: 0, index: 0 }
 
-// Only meaningful for two items of one list.
+// Whether it was allocated before the other.
 pub inline fn Item.is_older_than(self, other: Item) -> Bool {
-  @born < other.born or (@born == other.born and @index < other.index)
+  if @born != other.born {
+    @born < other.born
+  } else if @kind != other.kind {
+    Int(@kind) < Int(other.kind)
+  } else {
+    @index < other.index
+  }
 }
 
 // An item, the pool that it's in, and the cycle that frees it if its delay isn't corrupted.

@@ -178,7 +178,8 @@ fn Wounds.find_or_add(
   claim every wound in old @blocks { @has(wound.id()) }
   claim readings is none or readings == course.work.readings(order.item.born)
 
-  index = @blocks.find_where(wound => not is_older(order.item, wound.order.item)) else @blocks.size
+  index =
+    @blocks.find_where(wound => not order.item.is_older_than(wound.order.item)) else @blocks.size
   if index < @blocks.size and @blocks[index].order.item == order.item { return index }
   prove (every at in 0..index { @blocks[at].id() > id })
     and every at in index..@blocks.size { @blocks[at].id() < id }
@@ -196,16 +197,6 @@ fn Wounds.find_or_add(
   @blocks.insert(index, wound)
 
   index
-}
-
-inline fn is_older(a: Item, b: Item) -> Bool {
-  if a.born != b.born {
-    a.born < b.born
-  } else if a.kind != b.kind {
-    Int(a.kind) < Int(b.kind)
-  } else {
-    a.index < b.index
-  }
 }
 
 fn control_wound(heading: u32) -> Wound {
