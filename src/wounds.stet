@@ -25,7 +25,11 @@ import ./tracker { NoShortcut }
 pub const no_error = Output { fix: 0, heading: 0, checksum: 0 }
 
 const image_words = max_block_bytes / word_bytes
+const heading_word = heading_at / word_bytes
+
+// A block starts with its links. The control block has the most, and they end at its heading.
 const link_words = heading_at / word_bytes
+
 type Image = [u32; image_words]
 
 // A block that was hit. Its links aren't known, so they start as zeros and collect the flipped
@@ -201,7 +205,7 @@ fn Wounds.find_or_add(
 
 fn control_wound(heading: u32) -> Wound {
   var image: Image = [0; image_words]
-  image[heading_at / word_bytes] = heading
+  image[heading_word] = heading
   Wound { order: manifest.control_order, size: flight.control_bytes, intact: image, damaged: image }
 }
 
@@ -400,9 +404,7 @@ inline fn Share.add(
   is_due = cycle == wound.order.due
   if cycle <= wound.order.due {
     @count -%= 1
-    if list is :sighting or (list is :turn and is_due) {
-      @value -%= wound.intact[flight.bearing_at / word_bytes]
-    }
+    if list is :sighting or (list is :turn and is_due) { @value -%= wound.intact[value_word(list)] }
 
     if list is :packet and is_due {
       @right_checksum = wound.right_checksum(@right_checksum, proof_only(course.work))
@@ -418,7 +420,7 @@ inline fn Share.add(
     prove course.steps(list, cycle, id) <= watchdog_steps
     @count +%= 1
     if list is :sighting or (list is :turn and wound.is_due()) {
-      @value +%= wound.damaged[flight.bearing_at / word_bytes]
+      @value +%= wound.damaged[value_word(list)]
     }
 
     if list is :packet and wound.is_due() {
@@ -429,6 +431,11 @@ inline fn Share.add(
   }
 
   proof item_is_swept(old self, self, course, cycle, id, sends_all, old spare_steps, spare_steps)
+}
+
+// The word that a sighting or a turn adds to its list's sum.
+inline fn value_word(list: Kind) -> Size {
+  (if list is :turn { flight.angle_at } else { flight.bearing_at }) / word_bytes
 }
 
 fn Wound.right_checksum(self, start: u32, work: ProofOnly<Workload>) -> u32 {
@@ -580,7 +587,7 @@ fn Wounds.end_cycle(edit self, cycle: u32, turned: u32, course: ProofOnly<Course
 
   @heading_error +%= turned
   if @control is some(wound) {
-    @heading_error +%= wound.damaged[link_words] -% wound.intact[link_words]
+    @heading_error +%= wound.damaged[heading_word] -% wound.intact[heading_word]
   }
 
   @control = none

@@ -42,7 +42,7 @@ spec fn Wound.matches(self, course: Course, cycle: Int, hits: [Hit]?) -> Bool {
   @size == course.work.size(id)
     and @is_freed == not course.is_live(id, cycle)
     and (if id == 0 {
-      @intact[link_words] == course.heading(cycle - 1)
+      @intact[heading_word] == course.heading(cycle - 1)
     } else {
       every at in 12..@size { at % 4 != 0 or @intact[at / 4] == course.work.word(id, at) }
     })
@@ -329,8 +329,8 @@ proof fn heads_match(wounds: Wounds, course: Course, cycle: Int) {
   }
 
   claim if wounds.control is some(wound) {
-    wound.intact[link_words] == course.heading(cycle - 1)
-      and wound.damaged[link_words]
+    wound.intact[heading_word] == course.heading(cycle - 1)
+      and wound.damaged[heading_word]
         == course.scar(0, cycle, heading_at).on(course.heading(cycle - 1))
   } else {
     course.scar(0, cycle, heading_at) == Scar {}
