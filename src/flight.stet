@@ -14,7 +14,7 @@ import ./model/course { Course, head_at, link_trouble, no_course }
 import ./model/placement
 import ./model/scars
 import ./model/workload { born, first_id, kind_of }
-import ./radiation { Burst }
+import ./radiation { Burst, min_heap_bytes }
 import ./sensors { Readings, max_packets, max_sightings, max_turn_delay, max_turn_ticks, max_turns }
 import ./transplant
 
@@ -129,7 +129,7 @@ fn new_control_block(edit memory: Heap) -> Block {
 }
 
 pub fn Computer.suffer(edit self, burst: Burst) {
-  proved require burst.fits(@heap.bytes.size) and @heap.bytes.size >= 512
+  proved require burst.fits(@heap.bytes.size) and @heap.bytes.size >= min_heap_bytes
   spec stage = old @stage
   spec is_ready =
     (old self).is_at(old @course, Stage { ..start_of(stage.cycle), bursts: stage.bursts })

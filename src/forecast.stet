@@ -7,8 +7,8 @@ import ./model/course { Course, bursts_from, next_burst, no_course, storm_after 
 import ./model/placement
 import ./model/scars { Hit, Scar, scar_of_hits }
 import ./model/workload
-import ./pools { Pools, Slot }
-import ./radiation { Burst, Storm }
+import ./pools { Pools, Slot, size_bits }
+import ./radiation { Burst, Storm, row_bytes }
 
 // One slot that one burst lands on, just before a cycle. They're numbered in the order of their
 // bursts.
@@ -197,13 +197,14 @@ inline fn run_from(burst: Burst, hit: Size, pools: Pools) -> Run {
   class = pools.class_at(at)
   room = pools.end_of(class) - at
   is_streak = burst.stride != 1
-  hits = min(burst.hits - hit, if is_streak { room.ceil_div(64) } else { room })
+  hits = min(burst.hits - hit, if is_streak { room.ceil_div(row_bytes) } else { room })
   first = pools.slot_at(class, at)
-  last = pools.slot_at(class, at + if is_streak { 64 * (hits - 1) } else { hits - 1 })
+  last = pools.slot_at(class, at + if is_streak { row_bytes * (hits - 1) } else { hits - 1 })
 
-  // A streak steps over whole slots, if they're smaller than its stride.
-  (slots, step) = if is_streak and class < 2 {
-    (hits, 4 - 2 * class)
+  // A streak hits once in each row, so it steps over whole slots if a row has several.
+  slots_per_row = row_bytes >> size_bits(class)
+  (slots, step) = if is_streak and slots_per_row > 1 {
+    (hits, slots_per_row)
   } else {
     (Int(last - first) + 1, 1)
   }

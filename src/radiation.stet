@@ -12,7 +12,11 @@ pub type Shape =
   | wipe    // 32 to 256 bytes in a row zeroed
 
 // A streak runs down a column of a memory chip that has rows of this size.
-const row_bytes = 64
+pub const row_bytes = 64
+
+// The longest burst is a streak down 8 rows. In a heap of at least that size, no burst wraps around
+// far enough to hit a byte twice. Even a slack of 1 gives some 20 times as much.
+pub const min_heap_bytes = 512
 
 const max_splash_bytes = 48
 
@@ -40,7 +44,7 @@ pub inline fn Burst.address(self, hit: Size) -> Size {
 // Returns which of the hits lands on an address, if any. No burst goes all the way round a heap.
 pub inline fn Burst.hit_at(self, address: Size) -> Size? {
   // The shortcut finds a byte's hit by this, where a full flight goes from each hit to its byte.
-  claim if @fits(@heap_bytes) and 512 <= @heap_bytes and address < @heap_bytes {
+  claim if @fits(@heap_bytes) and min_heap_bytes <= @heap_bytes and address < @heap_bytes {
     (if result is some(hit) { hit < @hits })
       and every hit in 0..@hits { (result == hit) == (@address(hit) == address) }
   }
@@ -71,7 +75,7 @@ pub spec fn Burst.has_struck(self, before: Heap, after: Heap) -> Bool {
 }
 
 pub fn Burst.strike(self, edit memory: Heap) {
-  proved require @fits(memory.bytes.size) and memory.bytes.size >= 512
+  proved require @fits(memory.bytes.size) and memory.bytes.size >= min_heap_bytes
   spec before = old memory
   claim never panics
   claim memory.has_books_of(before) and memory.has_ledger_of(before)

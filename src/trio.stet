@@ -4,7 +4,7 @@ import random
 import ./flight { Computer, Output, Slack, Stage, start_of }
 import ./heap { Fault }
 import ./model/course { Course, no_course }
-import ./radiation { Burst }
+import ./radiation { Burst, min_heap_bytes }
 import ./sensors { Readings }
 import ./vote { Ballots, ReplicaIndex }
 
@@ -12,7 +12,7 @@ import ./vote { Ballots, ReplicaIndex }
 pub type Replica { pub readonly computer: Computer, pub readonly fault: Fault? = none }
 
 pub spec fn Replica.has_heap_of(self, bytes: Int) -> Bool {
-  bytes >= 512 and @computer.heap.bytes.size == bytes
+  bytes >= min_heap_bytes and @computer.heap.bytes.size == bytes
 }
 
 pub spec fn Replica.can_take(self, burst: Burst) -> Bool {
@@ -134,7 +134,8 @@ pub fn Trio.boot(
 }
 
 pub spec fn Trio.has_heaps_of(self, bytes: Int) -> Bool {
-  bytes >= 512 and every replica in @replicas { replica.computer.heap.bytes.size == bytes }
+  bytes >= min_heap_bytes
+    and every replica in @replicas { replica.computer.heap.bytes.size == bytes }
 }
 
 pub fn Trio.strike(edit self, burst: Burst) {
