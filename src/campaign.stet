@@ -1,9 +1,9 @@
 // Many missions, flown on all cores, and their totals.
 import parallel
 import ./fleet
-import ./heap { Fault }
+import ./heap { Fault, fault_count }
 import ./mission { Outcome, Score, Settings }
-import ./radiation { Shape }
+import ./radiation { Shape, shape_count }
 import ./vote { Votes }
 
 pub type Missions = u32 where it >= 1, "must be at least 1"
@@ -14,8 +14,9 @@ pub data Plan { first_seed: u64, missions: Missions, settings: Settings }
 
 // How one kind of layout did.
 pub data LayoutTotals {
-  by_shape: [Votes; 4] = [Votes {}; 4],
-  replicas_lost: [Int; 4] = [0; 4],  // by Fault, whether or not they were repaired
+  by_shape: [Votes; shape_count] = [Votes {}; shape_count],
+  // by Fault, whether or not they were repaired
+  replicas_lost: [Int; fault_count] = [0; fault_count],
   stopped_repairs: Int = 0,
   outvoted_repairs: Int = 0,
   flawless_missions: Int = 0,

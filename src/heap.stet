@@ -11,6 +11,8 @@ pub table Fault | description: Str {
   watchdog      | "hung until the watchdog fired"
 }
 
+pub const fault_count = Fault.all.size
+
 pub const word_bytes = 4
 pub const link_bytes = 8
 

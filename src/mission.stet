@@ -4,7 +4,7 @@
 import random
 import ./burst_rate { BurstRate }
 import ./flight { Output, Slack }
-import ./heap { Fault }
+import ./heap { Fault, fault_count }
 import ./radiation { Burst, Shape }
 import ./trio { MissLimit, Repair }
 import ./vote { Ballots, Verdict, Votes }
@@ -57,7 +57,7 @@ pub data Score {
 }
 
 pub data Repairs {
-  stopped: [u32; 4] = [0; 4],  // by Fault
+  stopped: [u32; fault_count] = [0; fault_count],  // by Fault
   outvoted: u32 = 0,
 }
 

@@ -11,6 +11,8 @@ pub type Shape =
   | splash  // 8 to 48 bytes in a row scrambled
   | wipe    // 32 to 256 bytes in a row zeroed
 
+pub const shape_count = Shape.all.size
+
 // A streak runs down a column of a memory chip that has rows of this size.
 pub const row_bytes = 64
 
