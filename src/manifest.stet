@@ -94,13 +94,6 @@ pub inline fn Manifest.order(self, item: Item) -> Order {
   Order { item, class: @class(item.kind, item.index), due: item.born + delay }
 }
 
-// Visits the orders in the sequence that the flight program allocates them.
-pub inline fn Manifest.each_order<E>(self, cycle: Int, visit: fn(Order) fails E) {
-  for index in 0..@count(:sighting) { visit(@order(Item { kind: :sighting, born: cycle, index })) }
-  for index in 0..@count(:turn) { visit(@order(Item { kind: :turn, born: cycle, index })) }
-  for index in 0..@count(:packet) { visit(@order(Item { kind: :packet, born: cycle, index })) }
-}
-
 // Whether the sensors could have given it.
 pub spec fn Manifest.is_possible(self) -> Bool {
   sensors.min_sightings <= @count(:sighting) <= sensors.max_sightings

@@ -1,4 +1,5 @@
 import ./flight { Computer }
+import ./manifest { orders_of }
 import ./radiation { Burst }
 
 fn origin_of(seed: u64, pools: Pools) -> Origin {
@@ -32,9 +33,9 @@ test "retracing recovers the heading and the links of a real computer" (seed: u6
 fn live_items(seed: u64, flown: Int, list: Kind) -> List<Item> {
   var instruments = random.stream(seed, 1), items = List<Item>()
   for cycle in 1..=flown {
-    Manifest.read(edit instruments).each_order(cycle, order => {
+    for order in orders_of(Manifest.read(edit instruments), cycle) {
       if order.item.kind == list and order.due > flown { items.push(order.item) }
-    })
+    }
   }
 
   items.reversed()

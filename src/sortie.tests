@@ -1,4 +1,5 @@
 import ./dice { Dice }
+import ./manifest { orders_of }
 import ./mission { Repairs }
 import ./probe
 import ./trio
@@ -56,10 +57,10 @@ fn fly(seed: u64, settings: Settings) -> Outcome {
       }
     }
 
-    manifest.each_order(cycle, order => {
+    for order in orders_of(manifest, cycle) {
       vacant[order.class] -= 1
       frees[order.due % 16][order.class] += 1
-    })
+    }
 
     next_event = sortie.next_event(cycle)
   }

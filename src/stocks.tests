@@ -1,5 +1,5 @@
 import random
-import ./manifest { Manifest, Order }
+import ./manifest { Manifest, Order, orders_of }
 
 test "each pool's stock is its slots less the live items, even in a lane that's reused" (
   seed: u64,
@@ -22,7 +22,7 @@ test "each pool's stock is its slots less the live items, even in a lane that's 
     stocks.run_cycle(manifests)
     for lane, edit orders in live {
       expect stocks.before.map(counts => Int(counts[lane])) == vacant(pools, orders)
-      Manifest { bits: manifests[lane] }.each_order(cycle, order => orders.push(order))
+      orders.extend(orders_of(Manifest { bits: manifests[lane] }, cycle))
       expect stocks.after.map(counts => Int(counts[lane])) == vacant(pools, orders)
     }
   }

@@ -1,7 +1,7 @@
 import random
 import ./allocator { Allocator, slot_bytes }
 import ./forecast { Target }
-import ./manifest { Manifest }
+import ./manifest { Manifest, orders_of }
 import ./radiation { Shape, Storm }
 import ./survey { Survey }
 
@@ -71,7 +71,7 @@ test "a tracker finds the same items under the bursts as the allocator puts ther
 
     live.retain(block => block.due != cycle)
     for index, earlier in manifests {
-      earlier.each_order(index + 1, order => { vacant[order.class] += Int(order.due == cycle) })
+      for order in orders_of(earlier, index + 1) { vacant[order.class] += Int(order.due == cycle) }
     }
 
     known = tracker.vacancies.size
@@ -80,9 +80,7 @@ test "a tracker finds the same items under the bursts as the allocator puts ther
 
     survey.read(cycle, 1)
     manifests.push(manifest.Manifest.read(edit instruments))
-    var orders = List<Order>()
-    manifests[cycle - 1].each_order(cycle, order => orders.push(order))
-    for order in orders {
+    for order in orders_of(manifests[cycle - 1], cycle) {
       block = allocator.allocate(slot_bytes(order.class)) else return
       live.push(Block { order, due: order.due, slot: pools.slot_at(order.class, block.offset) })
 
