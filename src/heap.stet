@@ -81,11 +81,6 @@ pub spec fn Heap.has_broken_link(self, block: Block, at: Int) -> Bool {
 
 pub spec fn Heap.has_books_of(self, other: Heap) -> Bool { @allocator == other.allocator }
 
-pub proof fn same_books_have_same_words(heap: Heap, other: Heap, block: Block, at: Int) {
-  require heap.has_books_of(other)
-  claim (heap.word(block, at) is none) == (other.word(block, at) is none)
-}
-
 pub spec fn Heap.has_allocated(self, before: Heap, block: Block) -> Bool {
   @allocator.has_allocated(before.allocator, block)
 }

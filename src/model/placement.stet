@@ -46,13 +46,6 @@ pub proof fn past_is_settled(course: Course, id: Int, cycle: Int, later: Int) {
   if cycle < later { past_is_settled(course, id, cycle, later - 1) }
 }
 
-// A bound on the delay that a burst can give an item.
-pub proof fn due_is_in_reach(course: Course, id: Int, cycle: Int) {
-  require course.work.has(id), id != 0, born(id) <= cycle
-  decreases cycle - born(id)
-  claim course.due(id, cycle) <= cycle + (1 << 32)
-}
-
 // Whether a pool's list has just the slots that no item holds. The items below `from` are those
 // that are live in this cycle, and the rest are those that are live in the next.
 spec fn is_tidy(

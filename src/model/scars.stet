@@ -73,11 +73,6 @@ pub proof fn missed_word_has_no_scar(burst: Burst, address: Int) {
   claim scar(burst, address) == Scar {}
 }
 
-proof fn word_has_its_bytes(bytes: [u8], at: Int) {
-  require 0 <= at, at + 4 <= bytes.size
-  claim bytes.load_le32(at) == word_of(bytes[at], bytes[at + 1], bytes[at + 2], bytes[at + 3])
-}
-
 pub proof fn bytes_scar_their_word(before: [u8], after: [u8], at: Int, burst: Burst, address: Int) {
   require 0 <= at, at + 4 <= before.size, at + 4 <= after.size
   require every byte in at..at + 4 {
@@ -114,31 +109,6 @@ proof fn bytes_scar_alike(x: [u8; 4], w: [u8; 4], f: [u8; 4]) {
       ^ word_of(f[0], f[1], f[2], f[3]) by bits
 }
 
-pub proof fn bytes_mark_their_word(before: [u8], after: [u8], at: Int, burst: Burst, address: Int) {
-  require 0 <= at, at + 4 <= before.size, at + 4 <= after.size
-  require every byte in at..at + 4 {
-    after[byte] == (before[byte] | wiped_bits(burst, address + byte - at))
-  }
-
-  claim after.load_le32(at) == (before.load_le32(at) | scar(burst, address).wiped)
-
-  word_has_its_bytes(before, at)
-  bytes_mark_alike(
-    [before[at], before[at + 1], before[at + 2], before[at + 3]],
-    [
-      wiped_bits(burst, address),
-      wiped_bits(burst, address + 1),
-      wiped_bits(burst, address + 2),
-      wiped_bits(burst, address + 3),
-    ],
-  )
-}
-
-proof fn bytes_mark_alike(x: [u8; 4], w: [u8; 4]) {
-  claim word_of(x[0] | w[0], x[1] | w[1], x[2] | w[2], x[3] | w[3])
-    == (word_of(x[0], x[1], x[2], x[3]) | word_of(w[0], w[1], w[2], w[3])) by bits
-}
-
 // A burst that lands on a slot, just before a cycle.
 pub spec data Hit { cycle: Int, slot: Int, burst: Burst }
 
@@ -151,10 +121,6 @@ pub spec fn scar_of_hits(hits: [Hit], cycle: Int, slot: Int, address: Int) -> Sc
   } else {
     earlier
   }
-}
-
-pub spec fn lands_on(hits: [Hit], cycle: Int, slot: Int) -> Bool {
-  any hit in hits { hit.cycle == cycle and hit.slot == slot }
 }
 
 // Only the hits in the same cycle and slot count.

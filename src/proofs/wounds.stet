@@ -98,8 +98,6 @@ pub spec fn Wounds.are_ready(self, course: Course, cycle: Int) -> Bool {
   @control is none and @match_up(course, cycle, [])
 }
 
-pub proof fn new_wounds_are_ready(course: Course) { claim Wounds.new().are_ready(course, 1) }
-
 // Healed wounds only have to keep their lasting error.
 pub proof fn healed_wounds_stay_ready(wounds: Wounds, course: Course, cycle: Int) {
   require cycle >= 1, wounds.have_healed(), wounds.match_up(course, cycle, none)
@@ -116,11 +114,6 @@ pub proof fn healed_wounds_stay_ready(wounds: Wounds, course: Course, cycle: Int
   }
 
   calm.quiet_cycle(course, cycle)
-}
-
-pub proof fn healed_wounds_are_whole(wounds: Wounds, course: Course, cycle: Int) {
-  require cycle >= 1, wounds.have_healed(), wounds.are_ready(course, cycle)
-  claim calm.has_healed(course, cycle)
 }
 
 // Whether two sets of hits leave an item with the same scars.
