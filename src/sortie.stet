@@ -44,8 +44,8 @@ pub type Sortie {
   max_flags: Size = 0,
 }
 
-// A forecast takes memory for each burst, and a full flight doesn't. One this long can be slower
-// too, so the limit is on the rate: a campaign at 4,096.5 is flown as one at 4,097 is.
+// A forecast takes memory for each burst, and a full flight doesn't. With more bursts than this, it
+// can be slower too.
 const max_forecast_bursts: BurstRate = 4096
 
 // A forecast also makes a draw for every cycle, even after the replicas will all have stopped. With
