@@ -7,12 +7,11 @@
 import random
 import ./flight { Output, Slack }
 import ./heap { Fault }
-import ./model/calm
 import ./model/course { Course }
 import ./pools { Pools }
 import ./radiation { Burst }
 import ./sensors { Readings }
-import ./trio { MissLimit, Replica, Trio, burst_keeps_course }
+import ./trio { MissLimit, Replica, Trio }
 import ./vote { Ballots }
 
 pub type Matching =
@@ -62,7 +61,6 @@ pub fn Matching.with_own_heaps(
   claim never panics
   claim result.own_replicas_follow(course, 1, [])
 
-  proof calm.new_replica_has_healed(course)
   :all(Trio.boot(slack, [layout, layout, layout], course))
 }
 
@@ -130,7 +128,6 @@ pub inline fn Matching.run_cycle(
   claim @own_replicas_follow(course, cycle + 1, []) and @relies_on_a() == (old self).relies_on_a()
   claim every ballot in result { ballot == course.ballot(cycle) }
 
-  proof unfold course.stopped_by(cycle)
   match edit self {
     :all(voters) => voters.run_cycle(readings)
     :as_a => [ballot_of_a; 3]

@@ -169,6 +169,8 @@ fn Probe.advance(
   while @strike(later_cycles, flown, proof_only(cycle), proof_only(bursts)) is some(burst) {
     invariant bursts + bursts_from(@storm, later_cycles, course.pools) == course.bursts(cycle)
     invariant storm_after(@storm, later_cycles, course.pools) == course.storm_before(cycle + 1)
+
+    // The scattered trio has had just the bursts that have come so far.
     invariant @has_scattered_at(flown, cycle, bursts)
     decreases @storm.bursts_left
 

@@ -133,7 +133,6 @@ pub proof fn review_is_followed(
   require was.reviewed(ballots, limit) == some((now, made)), score.has_added(old_score, made)
   claim is_at(flown, cycle + 1, [], now, score)
 
-  unfold flown.has_miss(cycle)
   prediction.misses_grow(flown, cycle, flown.settings.cycles)
 }
 
