@@ -82,18 +82,6 @@ pub spec fn Replica.follows(self, course: Course, cycle: Int, bursts: [Burst]) -
   }
 }
 
-pub proof fn burst_keeps_course(
-  replica: Replica,
-  course: Course,
-  cycle: Int,
-  bursts: [Burst],
-  burst: Burst,
-) {
-  require replica.follows(course, cycle, bursts)
-  require replica.can_take(burst)
-  claim replica.struck(burst).follows(course, cycle, bursts + [burst])
-}
-
 // Whether it's still following a course after a cycle, and cast its ballot, if it was before.
 pub spec fn Replica.has_kept(
   self,
