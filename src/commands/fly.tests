@@ -2,6 +2,44 @@
 import server/scenarios { run_command }
 import ../main { expect_output, with_tool }
 
+test "the default campaign prints the report that README.md shows" with scenarios {
+  expect_output(
+    "fly",
+    """
+      3,000 missions, starting from seed 1
+      200 cycles and 2 bursts per mission, in heaps of 164,352 bytes (slack 16)
+
+      Bursts  Layouts    Correct  Deadlocked  Wrong won  Failed
+      upset   scattered  146,738         262          0   0.18%
+              matching   145,525         840        635   1.00%
+      streak  scattered  142,008       4,176         16   2.87%
+              matching   138,502       6,048      1,650   5.27%
+      splash  scattered  148,988       2,212          0   1.46%
+              matching   145,713       4,955        532   3.63%
+      wipe    scattered  141,642      13,958          0   8.97%
+              matching   137,345      18,226         29  11.73%
+      all     scattered  579,376      20,608         16   3.44%
+              matching   567,085      30,069      2,846   5.49%
+
+                                                   Scattered  Matching
+      Missions with every vote correct                 2,724     2,538
+      Missions where a wrong answer won                    7       154
+      Replicas that followed a corrupted offset          939       915
+      Replicas that ran off the end of a block            17         9
+      Replicas that ran out of memory                      0         0
+      Replicas that hung until the watchdog fired         22        21
+
+      Wrong answers that won: 99.44% fewer with scattering.
+      Deadlocked votes: 31.46% fewer with scattering.
+      Scattering gained correct votes in 297 missions, and lost some in 87.
+
+      Scattering helped:          heaps replay 3 --cycles 200 --bursts 2 --slack 16
+      Scattering hurt:            heaps replay 21 --cycles 200 --bursts 2 --slack 16
+      A wrong answer won anyway:  heaps replay 74 --cycles 200 --bursts 2 --slack 16
+      """,
+  )
+}
+
 test "with radiation off, every vote is correct" with scenarios {
   with_tool(() => {
     run = run_command("fly --missions 5 --cycles 20 --bursts 0")

@@ -2,6 +2,29 @@
 import server/scenarios
 import ../main { expect_output }
 
+test "mission 3 has the replay that README.md shows" with scenarios {
+  expect_output(
+    "replay 3",
+    """
+      Mission 3
+      200 cycles and 2 bursts per mission, in heaps of 164,352 bytes (slack 16)
+      A, B and C are the scattered replicas. The matching ones all have A's layout.
+
+      Cycles     A        B        C        Scattered   Matching
+      1-101      right    right    right    correct     correct
+        * splash of 28 bytes at 0x237e1; live bytes hit: none
+      102-149    right    right    right    correct     correct
+        * splash of 29 bytes at 0x267c2; live bytes hit: 22 in A
+      150-152    right    right    right    correct     correct
+      153        wrong    right    right    correct     WRONG WON
+      154-200    right    right    right    correct     correct
+
+      Scattered: 200 correct, 0 deadlocked, 0 wrong
+      Matching:  199 correct, 0 deadlocked, 1 wrong
+      """,
+  )
+}
+
 test "a replay gives the rate, and has the bursts that its mission is dealt" with scenarios {
   expect_output(
     "replay 1 --bursts 2.5 --cycles 30 --slack 2",
